@@ -1,0 +1,78 @@
+// What the engineer sets for one site, in config.json.
+import json { Json }
+import time
+import ./units { BurnRate, Level, Percent, Volts, Watts }
+
+pub type Period = time.Seconds where it >= 1s, "must be at least 1 second"
+
+pub data Config is Json {
+  supply: Supply = Supply {},
+  battery: Battery = Battery {},
+  engine: Engine = Engine {},
+  fuel: Fuel,
+  equipment: Equipment,
+}
+  where equipment.in_order().sum(load => load.watts) <= fuel.generator_watts,
+    "the equipment draws more than generator_watts"
+
+// The voltage range applies to both the grid and the generator.
+pub data Supply { min_volts: Volts = 180, max_volts: Volts = 260, grid_return_seconds: Period = 5m }
+  where 0 < min_volts < max_volts, "min_volts must be above 0 and below max_volts"
+
+pub data Battery {
+  cutoff_percent: Percent = 10,
+  low_percent: Percent = 25,
+  start_percent: Percent = 40,
+  stop_percent: Percent = 90,
+}
+  where cutoff_percent < low_percent < start_percent < stop_percent,
+    "the levels must rise from cutoff_percent through low_percent and start_percent to stop_percent"
+
+pub type AttemptLimit = Int where it >= 1
+
+pub data Engine {
+  attempt_limit: AttemptLimit = 3,
+  crank_timeout_seconds: Period = 10s,
+  rest_seconds: Period = 30s,
+  warm_seconds: Period = 1m,
+  warm_timeout_seconds: Period = 3m,
+  load_timeout_seconds: Period = 30s,
+  prove_seconds: Period = 5m,
+  run_timeout_seconds: Period = 8h,
+  cool_seconds: Period = 3m,
+} where warm_seconds < warm_timeout_seconds, "warm_seconds must be below warm_timeout_seconds"
+
+// The generator burns `litres_per_hour` while it delivers `generator_watts` to the equipment and
+// the battery together.
+pub data Fuel {
+  litres_per_hour: BurnRate,
+  generator_watts: Watts,
+  reserve_litres: Level = 10,
+  gauge_tolerance_litres: Level = 5,
+  burn_tolerance_percent: Percent = 15,
+  delivery_interval_seconds: Period = 72h,
+}
+
+const name_characters = ascii_set("abcdefghijklmnopqrstuvwxyz0123456789_-")
+
+// It's also the name of the relay's file.
+pub type Name = Text
+  where 1 <= it.size <= 255 and it.bytes.all(byte => name_characters.has(byte)),
+    "must be 1 to 255 lower-case letters, digits, dashes or underscores"
+
+pub data Load { name: Name, watts: Watts }
+
+// The link has a field of its own, so that no config can put anything after it.
+pub data Equipment { minor: List<Load> = [], major: List<Load> = [], link: Load }
+  where are_names_distinct(minor + major + [link]), "two pieces of equipment have the same name"
+
+fn are_names_distinct(loads: [Load]) -> Bool {
+  Set.of(loads.map(load => load.name)).size == loads.size
+}
+
+// Lists all the equipment, in the order that it's shed.
+pub fn Equipment.in_order(self) -> List<Load> {
+  claim result == @minor + @major + [@link]
+
+  @minor + @major + [@link]
+}

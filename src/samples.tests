@@ -1,0 +1,16 @@
+// The site that most tests use. It keeps every default, and burns a litre an hour with everything
+// switched on.
+import json
+import ./config { Config }
+
+pub const config_json = """
+  \{"fuel": \{"litres_per_hour": 3, "generator_watts": 9000},
+   "equipment": \{
+     "minor": [\{"name": "lights", "watts": 300}, \{"name": "aircon", "watts": 1200}],
+     "major": [\{"name": "radios", "watts": 1200}],
+     "link": \{"name": "backhaul", "watts": 300}}}
+  """
+
+pub fn site() -> Config {
+  json.try_decode<Config>(config_json) else panic("the sample is valid")
+}

@@ -1,0 +1,9 @@
+// The quantities that the keeper measures. The ranges are far beyond any tower's, and are there so
+// that a sensor's nonsense is refused where it comes in.
+
+pub type Litres = Decimal(3)
+pub type Level = Litres where 0 <= it <= 1_000_000
+pub type BurnRate = Litres where 0 < it <= 1000  // for each hour that the engine runs
+pub type Percent = Int where 0 <= it <= 100
+pub type Volts = Int where 0 <= it <= 1000
+pub type Watts = Int where 1 <= it <= 1_000_000
