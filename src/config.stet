@@ -19,6 +19,10 @@ pub data Config is Json {
 pub data Supply { min_volts: Volts = 180, max_volts: Volts = 260, grid_return_seconds: Period = 5m }
   where 0 < min_volts < max_volts, "min_volts must be above 0 and below max_volts"
 
+pub fn Supply.is_good(self, volts: Volts?) -> Bool {
+  volts is some(seen) and @min_volts <= seen <= @max_volts
+}
+
 pub data Battery {
   cutoff_percent: Percent = 10,
   low_percent: Percent = 25,
@@ -72,7 +76,5 @@ fn are_names_distinct(loads: [Load]) -> Bool {
 
 // Lists all the equipment, in the order that it's shed.
 pub fn Equipment.in_order(self) -> List<Load> {
-  claim result == @minor + @major + [@link]
-
   @minor + @major + [@link]
 }

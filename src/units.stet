@@ -7,3 +7,6 @@ pub type BurnRate = Litres where 0 < it <= 1000  // for each hour that the engin
 pub type Percent = Int where 0 <= it <= 100
 pub type Volts = Int where 0 <= it <= 1000
 pub type Watts = Int where 1 <= it <= 1_000_000
+
+// The time since the keeper started. Timeouts use it because the date may jump.
+pub type Uptime = Duration
