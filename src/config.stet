@@ -75,6 +75,4 @@ fn are_names_distinct(loads: [Load]) -> Bool {
 }
 
 // Lists all the equipment, in the order that it's shed.
-pub fn Equipment.in_order(self) -> List<Load> {
-  @minor + @major + [@link]
-}
+pub fn Equipment.in_order(self) -> List<Load> { @minor + @major + [@link] }

@@ -1,0 +1,90 @@
+// Moves the tower between the grid and the generator, breaking one connection before it makes the
+// other. A generator that's connected to the grid would be wrecked when the grid came back, and
+// could kill someone who's mending the line.
+import ./units { Uptime }
+
+pub type Source = grid | generator
+pub type Position = open | closed
+
+// What each switch's own contact reports. It's none if the position isn't known.
+pub data Switches { grid: Position? = none, generator: Position? = none }
+
+// How long a switch has to be released and report open before it counts as confirmed. It's longer
+// than a reading may be old, so no reading from before the release can confirm anything.
+pub const settle_time = 6s
+
+pub type Transfer {
+  // The switch that's told to close. There's room for only one.
+  pub readonly connected: Source?,
+  grid_open_since: Uptime? = none,
+  generator_open_since: Uptime? = none,
+}
+
+// Takes over the switches as they stand, so that a restart doesn't interrupt the supply.
+pub fn Transfer.resume(seen: Switches) -> Transfer {
+  claim if result.connected == :generator { seen.generator == :closed and seen.grid == :open }
+  claim if result.connected == :grid { seen.grid == :closed and seen.generator != :closed }
+  claim result.grid_open_since is none and result.generator_open_since is none
+
+  if seen.generator == :closed {
+    Transfer { connected: if seen.grid == :open { :generator } else { none } }
+  } else {
+    Transfer { connected: if seen.grid == :closed { :grid } else { none } }
+  }
+}
+
+pub fn Transfer.step(edit self, wanted: Source, seen: Switches, now: Uptime) {
+  // The generator is connected, and stays connected, only while the grid switch reports open.
+  claim if @connected == :generator { seen.grid == :open and old @connected != :grid }
+  claim if @connected == :grid { seen.generator != :closed and old @connected != :generator }
+
+  // A new connection waits until the other switch has been open for the whole settle time.
+  claim if @connected == :generator and old @connected is none {
+    @grid_open_since is some(since) and now - since >= settle_time
+  }
+
+  claim if @connected == :grid and old @connected is none {
+    @generator_open_since is some(since) and now - since >= settle_time
+  }
+
+  // That time starts again unless the switch is both released and seen to be open.
+  claim if @grid_open_since is some(since) {
+    seen.grid == :open and old @connected != :grid and since == (old @grid_open_since else now)
+  }
+
+  claim if @generator_open_since is some(since) {
+    seen.generator == :open
+      and old @connected != :generator
+      and since == (old @generator_open_since else now)
+  }
+
+  is_grid_open = seen.grid == :open and @connected != :grid
+  @grid_open_since = if is_grid_open { @grid_open_since else now } else { none }
+  is_generator_open = seen.generator == :open and @connected != :generator
+  @generator_open_since = if is_generator_open { @generator_open_since else now } else { none }
+
+  is_allowed = if @connected is some(source) {
+    source == wanted and may_stay(source, seen)
+  } else {
+    @may_connect(wanted, now)
+  }
+
+  @connected = if is_allowed { wanted } else { none }
+}
+
+fn Transfer.may_connect(self, source: Source, now: Uptime) -> Bool {
+  other_open_since = match source {
+    :grid => @generator_open_since
+    :generator => @grid_open_since
+  }
+
+  other_open_since is some(since) and now - since >= settle_time
+}
+
+// A failed contact on the generator's switch isn't worth losing a working grid for.
+fn may_stay(source: Source, seen: Switches) -> Bool {
+  match source {
+    :grid => seen.generator != :closed
+    :generator => seen.grid == :open
+  }
+}
