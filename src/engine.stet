@@ -1,0 +1,162 @@
+// Takes the engine through a run, and counts the attempts to start it.
+import ./config
+import ./units { Uptime }
+
+pub table Phase | has_fuel: Bool | description: Str {
+  stopped       | false          | "stopped"
+  preparing     | false          | "saving the attempt count before it cranks"
+  cranking      | true           | "cranking"
+  warming       | true           | "warming"
+  loading       | true           | "taking the load"
+  supplying     | true           | "supplying the tower"
+  cooling       | true           | "cooling"
+  resting       | false          | "resting"
+}
+
+pub table Failure | description: Str {
+  no_start        | "the engine didn't fire"
+  stalled         | "the engine stalled"
+  no_voltage      | "the generator gave no usable voltage"
+  no_load         | "the generator didn't take the load"
+}
+
+pub data Inputs {
+  is_needed: Bool,
+  is_running: Bool?,  // none if the sensors can't tell
+  has_voltage: Bool,
+  is_connected: Bool,
+  saved_attempts: Size?,  // the count on the disk, or none while that isn't certain
+}
+
+// `attempts` counts the cranks since the last good start. Firing isn't enough to make a start
+// good, or an engine that fires and dies would be cranked forever.
+pub type Engine {
+  pub readonly phase: Phase,
+  pub readonly since: Uptime,
+  pub readonly attempts: Size,
+  pub readonly failure: Failure? = none,  // why the latest start or run went wrong
+}
+
+// Takes over after a restart. An engine that's running is left running, and one that may have just
+// been cranked gets its rest.
+pub fn Engine.resume(attempts: Size, seen: Inputs, now: Uptime) -> Engine {
+  claim result.attempts == attempts and result.phase is not :cranking
+
+  phase: Phase = if seen.is_running == true {
+    if seen.is_connected { :supplying } else { :warming }
+  } else {
+    if attempts > 0 { :resting } else { :stopped }
+  }
+
+  Engine { phase, since: now, attempts }
+}
+
+// The count that has to be on the disk. A crank is counted there before it begins.
+pub fn Engine.attempts_to_save(self) -> Size {
+  claim result >= @attempts
+
+  if @phase is :preparing { @attempts + 1 } else { @attempts }
+}
+
+pub fn Engine.wants_load(self) -> Bool { @phase is :loading | :supplying }
+
+pub fn Engine.is_locked_out(self, limits: config.Engine) -> Bool {
+  @phase is :stopped | :resting and @attempts >= limits.attempt_limit
+}
+
+pub fn Engine.step(edit self, seen: Inputs, now: Uptime, limits: config.Engine) {
+  // Every crank is counted, is within the limit, and is on the disk before it begins.
+  claim if @phase is :cranking and old @phase is not :cranking {
+    @attempts == old @attempts + 1
+      and @attempts <= limits.attempt_limit
+      and seen.saved_attempts == @attempts
+  }
+
+  // Only a start that turned out well takes the count down.
+  claim if @attempts < old @attempts {
+    seen.is_running == true
+      and seen.has_voltage
+      and (not seen.is_needed
+        or (old @phase is :supplying and now - old @since >= limits.prove_seconds))
+  }
+
+  // The starter never grinds against an engine that's turning, or that might be.
+  claim if @phase is :cranking { seen.is_running == false }
+
+  // No phase outlasts its timeout, and nothing but a new phase restarts the timer.
+  claim @since == if @phase == old @phase { old @since } else { now }
+  claim if @phase is :cranking { now - @since < limits.crank_timeout_seconds }
+  claim if @phase is :warming { now - @since < limits.warm_timeout_seconds }
+  claim if @phase is :loading { now - @since < limits.load_timeout_seconds }
+  claim if @phase is :cooling { now - @since < limits.cool_seconds }
+
+  elapsed = now - @since
+  if @phase is :warming | :loading | :supplying | :cooling and seen.is_running == false {
+    return @give_up(:stalled, :resting, now)
+  }
+
+  match @phase {
+    :stopped | :preparing => @wait_for_need(seen, now, limits)
+    :cranking => @crank(seen, now, limits)
+    :warming | :loading | :supplying => @run(seen, now, limits)
+    :cooling => if seen.is_needed and seen.has_voltage and @failure is none {
+      @enter(:warming, now)
+    } else if elapsed >= limits.cool_seconds {
+      @enter(:resting, now)
+    }
+    :resting => if elapsed >= limits.rest_seconds { @enter(:stopped, now) }
+  }
+}
+
+fn Engine.wait_for_need(edit self, seen: Inputs, now: Uptime, limits: config.Engine) {
+  if seen.is_needed and seen.is_running == true {
+    // Someone has started it by hand, or it never stopped.
+    @failure = none
+    @enter(:warming, now)
+  } else if not seen.is_needed or seen.is_running is none or @attempts >= limits.attempt_limit {
+    @enter(:stopped, now)
+  } else if @phase is :preparing and seen.saved_attempts == @attempts + 1 {
+    @attempts += 1
+    @failure = none
+    @enter(:cranking, now)
+  } else {
+    @enter(:preparing, now)
+  }
+}
+
+// A crank goes on even if the need has passed, so that a sound engine isn't left an attempt short.
+fn Engine.crank(edit self, seen: Inputs, now: Uptime, limits: config.Engine) {
+  if seen.is_running == true {
+    @enter(:warming, now)
+  } else if seen.is_running is none or now - @since >= limits.crank_timeout_seconds {
+    @give_up(:no_start, :resting, now)
+  }
+}
+
+fn Engine.run(edit self, seen: Inputs, now: Uptime, limits: config.Engine) {
+  elapsed = now - @since
+  is_sound = seen.is_running == true and seen.has_voltage
+  is_carrying = is_sound and seen.is_connected
+  if @phase is :warming and (elapsed < limits.warm_seconds or not is_sound) {
+    if elapsed >= limits.warm_timeout_seconds { @give_up(:no_voltage, :cooling, now) }
+  } else if not seen.is_needed {
+    if is_sound { @attempts = 0 }
+    @enter(:cooling, now)
+  } else if @phase is not :warming and is_carrying {
+    if @phase is :supplying and elapsed >= limits.prove_seconds { @attempts = 0 }
+    @enter(:supplying, now)
+  } else if @phase is :loading and elapsed >= limits.load_timeout_seconds {
+    @give_up(:no_load, :cooling, now)
+  } else {
+    @enter(:loading, now)
+  }
+}
+
+fn Engine.enter(edit self, phase: Phase, now: Uptime) {
+  if phase != @phase { (@phase, @since) = (phase, now) }
+}
+
+fn Engine.give_up(edit self, failure: Failure, next: Phase, now: Uptime) {
+  @failure = failure
+  @enter(next, now)
+}
