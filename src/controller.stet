@@ -1,0 +1,137 @@
+// Puts the decisions together: readings go in, and the state of every relay comes out. It uses no
+// ports, so the tests can run it through days of outages in a moment.
+import ./config { Config }
+import ./demand { Demand, Grid }
+import ./engine { Engine }
+import ./gauge { Gauge }
+import ./shedding { Outlook, Shedding }
+import ./transfer { Source, Switches, Transfer }
+import ./units { Level, Percent, Uptime, Volts }
+
+// A reading is none if its sensor has given nothing usable lately.
+pub data Readings {
+  grid_volts: Volts? = none,
+  generator_volts: Volts? = none,
+  battery: Percent? = none,
+  fuel: Level? = none,
+  engine_running: Bool? = none,
+  switches: Switches = Switches {},
+}
+
+// A generator that gives its voltage is running, whatever the engine's own sensor says.
+pub fn Readings.is_running(self, config: Config) -> Bool? {
+  if config.supply.is_good(@generator_volts) { true } else { @engine_running }
+}
+
+pub data Inputs {
+  readings: Readings,
+  now: Uptime,
+  time_to_delivery: Duration,
+  saved_attempts: Size?,
+}
+
+pub data Outputs { fuel: Bool, starter: Bool, connected: Source?, shed: Size }
+
+// How long the grid may be there without its switch closing, before the keeper does without it.
+const grid_switch_timeout = 30s
+
+pub type Controller {
+  pub readonly engine: Engine,
+  pub readonly transfer: Transfer,
+  pub readonly grid: Grid,
+  pub readonly demand: Demand,
+  pub readonly shedding: Shedding = Shedding(),
+  pub readonly gauge: Gauge = Gauge(),
+  grid_awaited_since: Uptime? = none,
+}
+
+pub fn Controller.resume(
+  attempts: Size,
+  seen: Readings,
+  now: Uptime,
+  config: Config,
+) -> Controller {
+  claim result.engine.attempts == attempts and not result.outputs().starter
+
+  // If the engine is running, the grid may have come back only a moment ago.
+  running_since: Uptime? = if seen.is_running(config) == true { now } else { none }
+  Controller {
+    engine: Engine.resume(attempts, engine_inputs(seen, false, none, config), now),
+    transfer: Transfer.resume(seen.switches),
+    grid: Grid { last_bad: running_since },
+    demand: Demand { charging_since: running_since },
+  }
+}
+
+pub fn Controller.outputs(self) -> Outputs {
+  Outputs {
+    fuel: @engine.phase.has_fuel,
+    starter: @engine.phase is :cranking,
+    connected: @transfer.connected,
+    shed: @shedding.count(),
+  }
+}
+
+pub fn Controller.step(edit self, inputs: Inputs, config: Config) {
+  claim if @outputs().connected == :generator {
+    inputs.readings.switches.grid == :open and old @outputs().connected != :grid
+  }
+
+  claim if @outputs().starter and not old @outputs().starter {
+    @engine.attempts == old @engine.attempts + 1
+      and @engine.attempts <= config.engine.attempt_limit
+      and inputs.saved_attempts == @engine.attempts
+  }
+
+  Inputs { readings, now, time_to_delivery, saved_attempts } = inputs
+  @grid.observe(readings.grid_volts, now, config.supply)
+  @gauge.observe(readings.fuel, now)
+  @watch_grid_switch(readings.switches, now, config)
+  has_grid = @grid.is_steady(now, config.supply) and not @is_grid_out_of_reach(now)
+  fuel = @gauge.level()
+
+  @demand.observe_fuel(fuel, config)
+  @demand.update(has_grid, readings.battery, now, config)
+  is_needed = @demand.needs_generator()
+  @engine.step(engine_inputs(readings, is_needed, saved_attempts, config), now, config.engine)
+
+  // Without the generator, the tower stays on the grid even while that's down, so that each brief
+  // return charges the battery a little.
+  @transfer.step(if @engine.wants_load() { :generator } else { :grid }, readings.switches, now)
+
+  has_generator = @engine.phase is :supplying
+  @shedding.update(
+    Outlook { has_grid, has_generator, battery: readings.battery, fuel, time_to_delivery },
+    config,
+  )
+}
+
+// A grid that's steady is still no use if a stuck switch keeps it from the tower.
+pub fn Controller.is_grid_out_of_reach(self, now: Uptime) -> Bool {
+  @grid_awaited_since is some(since) and now - since >= grid_switch_timeout
+}
+
+fn Controller.watch_grid_switch(edit self, seen: Switches, now: Uptime, config: Config) {
+  if seen.grid == :closed {
+    @grid_awaited_since = none
+  } else if @grid.is_steady(now, config.supply) {
+    @grid_awaited_since = @grid_awaited_since else now
+  } else if not @is_grid_out_of_reach(now) {
+    @grid_awaited_since = none
+  }
+}
+
+fn engine_inputs(
+  seen: Readings,
+  is_needed: Bool,
+  saved_attempts: Size?,
+  config: Config,
+) -> engine.Inputs {
+  engine.Inputs {
+    is_needed,
+    is_running: seen.is_running(config),
+    has_voltage: config.supply.is_good(seen.generator_volts),
+    is_connected: seen.switches.generator == :closed,
+    saved_attempts,
+  }
+}

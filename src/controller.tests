@@ -1,0 +1,164 @@
+import ./samples { site }
+import ./tower { Relays, Tower, in_outage }
+
+// The controller wired to a model tower, with a disk that saves at once.
+type Rig {
+  tower: Tower,
+  controller: Controller,
+  now: Uptime = 0s,
+  delivery: Uptime = 72h,
+  config: Config = site(),
+}
+
+fn Rig.new(take tower: Tower) -> Rig {
+  Rig { controller: Controller.resume(0, tower.readings(), 0s, site()), tower }
+}
+
+fn Rig.restart(edit self) {
+  attempts = @controller.engine.attempts_to_save()
+  @controller = Controller.resume(attempts, @tower.readings(), @now, @config)
+}
+
+fn Rig.run(edit self, time: Duration) {
+  for _ in 0..time.seconds() {
+    @now += 1s
+    inputs = Inputs {
+      readings: @tower.readings(),
+      now: @now,
+      time_to_delivery: @delivery - @now,
+      saved_attempts: @controller.engine.attempts_to_save(),
+    }
+
+    @controller.step(inputs, @config)
+    outputs = @controller.outputs()
+    @tower.set_relays(Relays {
+      fuel: outputs.fuel,
+      starter: outputs.starter,
+      grid: outputs.connected == :grid,
+      generator: outputs.connected == :generator,
+      equipment: [outputs.shed < 1, outputs.shed < 2, outputs.shed < 3, outputs.shed < 4],
+    })
+
+    @tower.pass_second()
+  }
+}
+
+fn Rig.is_on_generator(self) -> Bool { @tower.is_running and @tower.generator_switch.is_closed }
+
+test "the battery alone carries a short outage" {
+  var rig = Rig(Tower { has_grid: false })
+  rig.run(90m)
+  rig.tower.has_grid = true
+  rig.run(10m)
+  expect rig.tower.cranks == 0 and rig.tower.relays == Relays {}
+}
+
+test "the generator stays on through brief returns, and stops once the grid is steady" {
+  var rig = Rig(in_outage)
+  rig.run(2m)
+  for _ in 0..5 {
+    rig.tower.has_grid = true
+    rig.run(299s)
+    expect rig.is_on_generator()
+    rig.tower.has_grid = false
+    rig.run(1s)
+  }
+
+  rig.tower.has_grid = true
+  rig.run(315s)
+  expect rig.tower.grid_switch.is_closed and rig.tower.is_running
+  rig.run(3m)
+  expect rig.tower.relays == Relays {} and rig.tower.cranks == 1
+}
+
+test "a day without the grid takes about eight engine hours, and sheds nothing" {
+  var rig = Rig(in_outage)
+  rig.run(24h)
+  expect 8 * 3600 <= rig.tower.seconds_run <= 9 * 3600 + 1800
+  expect rig.tower.seconds_dark == 0 and rig.tower.relays.equipment == [true; 4]
+}
+
+test "shedding stretches 18 usable litres over a day that would take 24" {
+  var rig = Rig(Tower { ..in_outage, microlitres: 28_000_000 })
+  rig.delivery = 24h
+  for _ in 0..24 {
+    rig.run(1h)
+    expect rig.tower.relays.equipment[2]
+  }
+
+  expect rig.tower.seconds_dark == 0 and rig.tower.microlitres > 9_900_000
+}
+
+test "with a dead engine, the link outlasts everything else and returns with the grid" {
+  var rig = Rig(Tower { ..in_outage, will_start: false })
+  rig.run(4h)
+  expect rig.tower.cranks == 3 and rig.tower.relays.equipment == [false, false, false, true]
+  rig.run(2h)
+  expect rig.tower.relays.equipment == [false; 4] and rig.tower.battery_joules > 0
+  rig.tower.has_grid = true
+  rig.run(5m)
+  expect rig.tower.relays == Relays {}
+}
+
+test "a welded grid switch keeps the generator off the tower, and it isn't run forever" {
+  var rig = Rig(in_outage)
+  rig.tower.grid_switch.is_stuck = true
+  rig.run(1h)
+  expect rig.tower.cranks == 3 and not rig.tower.is_running
+}
+
+test "if a stuck switch keeps the grid out, the generator carries the tower" {
+  var rig = Rig(in_outage)
+  rig.run(2m)
+  if each(true, false) {
+    rig.tower.grid_switch.is_stuck = true
+  } else {
+    rig.tower.generator_switch.is_stuck = true
+  }
+
+  rig.tower.has_grid = true
+  rig.run(6h)
+  expect rig.controller.is_grid_out_of_reach(rig.now) and rig.tower.seconds_dark == 0
+  expect rig.tower.relays.equipment[2]
+}
+
+test "a restart doesn't interrupt the generator, even during a brief return" {
+  var rig = Rig(in_outage)
+  rig.run(10m)
+  rig.tower.has_grid = true
+  rig.restart()
+  for _ in 0..299 {
+    rig.run(1s)
+    expect rig.tower.relays.generator
+  }
+}
+
+type Mishap =
+  | grid_flips
+  | engine_flips
+  | stall
+  | grid_switch_flips
+  | generator_switch_flips
+  | restart
+
+type Seconds = Int where 1 <= it <= 200
+
+test "no run of mishaps breaks the tower's rules" (mishaps: List<(Mishap, Seconds)>) {
+  var rig = Rig(in_outage)
+  for (mishap, seconds) in mishaps {
+    edit tower = rig.tower
+    match mishap {
+      :grid_flips => tower.has_grid = not tower.has_grid
+      :engine_flips => tower.will_start = not tower.will_start
+      :stall => tower.is_running = false
+      :grid_switch_flips => tower.grid_switch.is_stuck = not tower.grid_switch.is_stuck
+      :generator_switch_flips =>
+        tower.generator_switch.is_stuck = not tower.generator_switch.is_stuck
+      :restart => rig.restart()
+    }
+
+    rig.run(1s * seconds)
+  }
+
+  expect rig.tower.seconds_cranked <= 10
+}

@@ -1,0 +1,95 @@
+// A model of the sample site's hardware, which fails the test if it's ever treated in a way that
+// the spec forbids. It shares none of the keeper's logic.
+import ./controller { Readings }
+import ./transfer { Switches }
+import ./units
+
+// The equipment is in the configured order.
+pub data Relays {
+  fuel: Bool = false,
+  starter: Bool = false,
+  grid: Bool = true,
+  generator: Bool = false,
+  equipment: [Bool; 4] = [true; 4],
+}
+
+// A switch follows its relay two seconds late, unless it's stuck.
+pub data Switch { is_closed: Bool, is_stuck: Bool = false, travel: Int = 0 }
+
+fn Switch.pass_second(edit self, relay: Bool) {
+  @travel = if relay == @is_closed or @is_stuck { 0 } else { @travel + 1 }
+  if @travel >= 2 { @is_closed = relay }
+}
+
+const equipment_watts = [300, 1200, 1200, 300]
+pub const joules_per_percent = 360_000  // The battery holds 10 kWh.
+
+pub data Tower {
+  has_grid: Bool = true,
+  will_start: Bool = true,
+  battery_joules: Int = 100 * joules_per_percent,
+  microlitres: Int = 500_000_000,
+  grid_switch: Switch = Switch { is_closed: true },
+  generator_switch: Switch = Switch { is_closed: false },
+  relays: Relays = Relays {},
+  is_running: Bool = false,
+  seconds_cranked: Int = 0,
+  cranks: Int = 0,
+  cranks_since_firing: Int = 0,
+  seconds_run: Int = 0,
+  seconds_dark: Int = 0,  // how long the link has been without power
+}
+
+pub fn Tower.set_relays(edit self, relays: Relays) {
+  if relays.generator and not @relays.generator { expect not @grid_switch.is_closed }
+  expect not (relays.generator and relays.grid)
+  expect relays.equipment.is_sorted()
+  if relays.starter and not @relays.starter {
+    @cranks += 1
+    @cranks_since_firing += 1
+    expect not @is_running and @cranks_since_firing <= 3
+  }
+
+  @relays = relays
+}
+
+pub fn Tower.pass_second(edit self) {
+  @grid_switch.pass_second(@relays.grid)
+  @generator_switch.pass_second(@relays.generator)
+  expect not (@grid_switch.is_closed and @generator_switch.is_closed)
+
+  @seconds_cranked = if @relays.starter { @seconds_cranked + 1 } else { 0 }
+  has_fired = @will_start and @seconds_cranked >= 3
+  @is_running = (@is_running or has_fired) and @relays.fuel and @microlitres > 0
+  if @is_running {
+    @cranks_since_firing = 0
+    @seconds_run += 1
+    @microlitres = max(@microlitres - 833, 0)
+  }
+
+  is_fed = (@has_grid and @grid_switch.is_closed) or (@is_running and @generator_switch.is_closed)
+  var watts = if is_fed { 9000 } else { 0 }
+  for index, is_on in @relays.equipment {
+    if is_on { watts -= equipment_watts[index] }
+  }
+
+  @battery_joules = (@battery_joules + watts).clamp(0, 100 * joules_per_percent)
+  if @battery_joules == 0 or not @relays.equipment[3] { @seconds_dark += 1 }
+}
+
+pub fn Tower.readings(self) -> Readings {
+  Readings {
+    grid_volts: if @has_grid { 230 } else { 0 },
+    generator_volts: if @is_running { 230 } else { 0 },
+    battery: @battery_joules / joules_per_percent,
+    fuel: units.Litres.units(@microlitres / 1000),
+    engine_running: @is_running,
+    switches: Switches {
+      grid: if @grid_switch.is_closed { :closed } else { :open },
+      generator: if @generator_switch.is_closed { :closed } else { :open },
+    },
+  }
+}
+
+// An outage has just brought the battery down to the level at which the generator starts.
+pub const in_outage = Tower { has_grid: false, battery_joules: 40 * joules_per_percent }
