@@ -59,10 +59,10 @@ pub data Fuel {
 
 const name_characters = ascii_set("abcdefghijklmnopqrstuvwxyz0123456789_-")
 
-// It's also the name of the relay's file.
+// It has to fit in the name of the relay's file.
 pub type Name = Text
-  where 1 <= it.size <= 255 and it.bytes.all(byte => name_characters.has(byte)),
-    "must be 1 to 255 lower-case letters, digits, dashes or underscores"
+  where 1 <= it.size <= 200 and it.bytes.all(byte => name_characters.has(byte)),
+    "must be 1 to 200 lower-case letters, digits, dashes or underscores"
 
 pub data Load { name: Name, watts: Watts }
 
