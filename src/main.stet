@@ -2,9 +2,13 @@
 //
 // Keeps a cell tower powered from the grid, its batteries and a diesel generator.
 import cli
+import error
 import io
 import settings
+import sockets
 import ./config { Config }
+import ./keeper
+import ./relays
 
 // Keeps a cell tower powered from the grid, its batteries and a diesel generator.
 data Options {
@@ -13,6 +17,7 @@ data Options {
 }
 
 type Command =
+  | run    // keep the tower powered, until stopped by a signal
   | check  // check config.json, and show the order in which equipment is shed
 
 Options is cli.Cli { site as "--site FOLDER", command as "COMMAND" }
@@ -24,11 +29,29 @@ fn show_order(site: Path) {
   Console.print("Equipment is shed in this order: {names.join(", ")}")
 }
 
+fn run(site: Path) {
+  io.make_folders("{site}/state")
+  _lock = io.lock("{site}/state/", 2s) catch io.Error { reason: :busy, .. } {
+    fail error.other("another keeper is running this site")
+  }
+
+  // The last run may have been killed as it cranked, so this comes before anything that can fail.
+  if not relays.set(site, :starter, false) { Log.line("can't turn off the starter") }
+  config = load_config(site)
+  _ = sockets.until_signal([:int, :term, :hup], 10s, () => keeper.run(site, config))
+}
+
+fn perform(command: Command, site: Path) {
+  match command {
+    :run => run(site)
+    :check => show_order(site)
+  }
+}
+
 fn main() -> u8 {
   options = cli.read<Options>("keeper") catch e { return cli.report(e) }
-  site = options.site.path()
-  match options.command {
-    :check => show_order(site) catch e { return io.report(2, "keeper: {e}") }
+  perform(options.command, options.site.path()) catch e {
+    return io.report(if e is settings.Invalid(_) { 2 } else { 1 }, "keeper: {e}")
   }
 
   0

@@ -1,12 +1,21 @@
 // These tests run the real main on a simulated machine.
-import server/scenarios { CommandResult, run_command, write_file }
+import server/scenarios {
+  CommandResult, HostProcess, main_host, read_file, run_command, set_disk_fault, start_command,
+  wait, write_file,
+}
+import ./field { drive, relay_files }
 import ./samples { config_json }
+import ./tower { Relays, Tower, in_outage }
 
 fn at_site(scene: fn()) {
-  scenarios.run(main, autostart: false, files: [("site/config.json", config_json)], scene)
+  config_file: (Str, [u8]) = ("site/config.json", config_json)
+  scenarios.run(main, autostart: false, files: relay_files() + [config_file], scene)
 }
 
 fn keeper(command: Str) -> CommandResult { run_command("--site site {command}") }
+fn start_keeper() -> HostProcess { start_command("--site site run") }
+
+const wont_start = Tower { ..in_outage, will_start: false }
 
 test "check shows the order in which equipment is shed" with scenarios {
   at_site(() => {
@@ -31,5 +40,151 @@ test "a mistake in the config is named" with scenarios {
     write_file("site/config.json", config_json.replace(right, wrong))
     result = keeper("check")
     expect result.exit_code == 2 and result.stderr.contains(complaint)
+  })
+}
+
+test "an outage is carried on the generator, through a restart, until the grid is back"
+    with scenarios {
+  at_site(() => {
+    var tower = in_outage
+    first = start_keeper()
+    drive(edit tower, 90s)
+    expect tower.generator_switch.is_closed and tower.is_running
+
+    first.signal(each(:term, :kill))
+    drive(edit tower, 2s)
+    expect first.exit_code() is not none
+    _ = start_keeper()
+    tower.has_grid = true
+    for _ in 0..295 {
+      drive(edit tower, 1s)
+      expect tower.relays.generator
+    }
+
+    drive(edit tower, 200s)
+    expect tower.relays == Relays {} and tower.cranks == 1
+  })
+}
+
+test "a keeper that dies at each crank still stops at the limit" with scenarios {
+  at_site(() => {
+    var tower = wont_start
+    var running = start_keeper()
+    for _ in 0..200 {
+      drive(edit tower, 1s)
+      if tower.relays.starter {
+        running.signal(:kill)
+        running = start_keeper()
+        drive(edit tower, 1s)
+      }
+    }
+
+    expect tower.cranks == 3 and not tower.relays.starter
+  })
+}
+
+test "a signal ends a crank" with scenarios {
+  at_site(() => {
+    var tower = wont_start
+    running = start_keeper()
+    drive(edit tower, 4s)
+    expect tower.relays.starter
+    running.signal(each(:term, :int, :hup))
+    expect running.wait_for_exit(1s) == 0
+    drive(edit tower, 1s)
+    expect tower.relays == Relays {}
+  })
+}
+
+test "a starter that was left on is turned off, even if the config is broken" with scenarios {
+  at_site(() => {
+    write_file("site/relays/starter", "1\n")
+    write_file("site/config.json", "")
+    expect keeper("run").exit_code == 2 and read_file("site/relays/starter") == "0\n"
+  })
+}
+
+test "a damaged count is taken to be at the limit" with scenarios {
+  at_site(() => {
+    write_file("site/state/attempts.json", each("", "\{}", `{"attempts":-1}`))
+    var tower = in_outage
+    _ = start_keeper()
+    drive(edit tower, 1m)
+    expect tower.cranks == 0
+  })
+}
+
+test "cranking waits while the count can't be saved, and loses no attempt" with scenarios {
+  at_site(() => {
+    var tower = Tower { ..wont_start, has_grid: true }
+    _ = start_keeper()
+    drive(edit tower, 3s)
+    set_disk_fault(each(:error, :full, :stalled("site/state")))
+    tower.has_grid = false
+    tower.battery_joules = in_outage.battery_joules
+    drive(edit tower, 30s)
+    expect tower.cranks == 0
+    set_disk_fault(:ok)
+    drive(edit tower, 150s)
+    expect tower.cranks == 3
+  })
+}
+
+test "a sensor that hangs doesn't keep the starter on" with scenarios {
+  at_site(() => {
+    var tower = wont_start
+    _ = start_keeper()
+    drive(edit tower, 4s)
+    expect tower.relays.starter
+    set_disk_fault(:stalled("site/sensors/fuel_litres"))
+    drive(edit tower, 10s, silent: ["fuel_litres"])
+    expect not tower.relays.starter
+    set_disk_fault(:ok)
+  })
+}
+
+test "a grid switch that can't be read is left closed, and never confirmed open" with scenarios {
+  at_site(() => {
+    var tower = Tower {}
+    _ = start_keeper()
+    drive(edit tower, 20s, silent: ["grid_switch_closed", "generator_switch_closed"])
+    expect tower.relays == Relays {}
+
+    tower = in_outage
+    for _ in 0..120 {
+      drive(edit tower, 1s, silent: ["grid_switch_closed"])
+      expect not tower.relays.generator
+    }
+
+    expect tower.is_running
+  })
+}
+
+test "a second keeper is refused" with scenarios {
+  at_site(() => {
+    _ = start_keeper()
+    wait(1s)
+    result = keeper("run")
+    expect result.exit_code == 1 and result.stderr.contains("another keeper")
+  })
+}
+
+test "whatever happens to the keeper or its disk, cranking stops at the limit" with scenarios {
+  at_site(() => {
+    quick = `"engine": {"crank_timeout_seconds": 2, "rest_seconds": 2}, "fuel"`
+    write_file("site/config.json", config_json.replace(`"fuel"`, quick))
+    var tower = wont_start
+    main_host().start_service("--site site run")
+
+    // The model tower fails the test at a fourth crank.
+    simulate(() => drive(edit tower, 15s))
+    drive(edit tower, 25s)
+    cranks = tower.cranks
+    expect cranks >= 1 and not tower.relays.starter
+
+    main_host().power_loss()
+    main_host().start()
+    drive(edit tower, 10s)
+    expect tower.cranks == cranks
   })
 }

@@ -77,11 +77,13 @@ pub fn Tower.pass_second(edit self) {
   if @battery_joules == 0 or not @relays.equipment[3] { @seconds_dark += 1 }
 }
 
+pub fn Tower.percent(self) -> Int { @battery_joules / joules_per_percent }
+
 pub fn Tower.readings(self) -> Readings {
   Readings {
     grid_volts: if @has_grid { 230 } else { 0 },
     generator_volts: if @is_running { 230 } else { 0 },
-    battery: @battery_joules / joules_per_percent,
+    battery: @percent(),
     fuel: units.Litres.units(@microlitres / 1000),
     engine_running: @is_running,
     switches: Switches {

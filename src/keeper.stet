@@ -1,0 +1,94 @@
+// Runs the keeper's tasks. The control loop owns the controller and the relays. Whatever can be
+// slow, such as a sensor or the disk, has a task of its own, so the loop never waits for it.
+import tasks
+import ./config { Config, Name }
+import ./controller { Controller, Inputs, Readings }
+import ./relays { Relay }
+import ./sensors { Latest, Sensors }
+import ./shedding
+import ./tally { Saver, Tallies, Tally }
+
+const step_interval = 500ms
+
+// Runs until it's canceled.
+pub fn run(site: Path, config: Config) {
+  // A count that can't be read may have been at the limit.
+  saved = tally.load(site) else Tally { attempts: config.engine.attempt_limit }
+  with Sensors = Latest(), Tallies = Saver() {
+    _ = tasks.all(
+      () => control(site, config, saved),
+      () => sensors.poll(site),
+      () => tally.keep_saved(site),
+    )
+  }
+}
+
+type Keeper {
+  site: Path,
+  config: Config,
+  equipment: List<Name>,
+  started: MonotonicTime,
+  controller: Controller,
+  faulty_relays: List<Relay> = [],
+}
+
+fn control(site: Path, config: Config, saved: Tally) {
+  if not wait_for_sensors() { return }
+  var keeper = Keeper {
+    site,
+    config,
+    equipment: config.equipment.in_order().map(load => load.name),
+    started: Clock.monotonic(),
+    controller: Controller.resume(saved.attempts, first_readings(site), 0s, config),
+  }
+
+  loop {
+    keeper.step()
+    if tasks.sleep(step_interval) is not :woke { break }
+  }
+
+  // The rest of the relays stay as they are, so that a restart doesn't interrupt the supply.
+  if keeper.controller.outputs().starter {
+    as_cleanup(() => {
+      for relay in [Relay.starter, :fuel] {
+        if not relays.set(site, relay, false) { Log.line("can't turn off {relay.file_name()}") }
+      }
+    })
+  }
+}
+
+// Gives each sensor time to answer once. Returns false if the task is canceled.
+fn wait_for_sensors() -> Bool {
+  deadline = Clock.monotonic() + sensors.max_age
+  while not Sensors.unreadable(Clock.monotonic()).is_empty() and Clock.monotonic() < deadline {
+    if tasks.sleep(step_interval) is not :woke { return false }
+  }
+
+  true
+}
+
+// A restart mustn't cut off the grid just because its switch can't be read.
+fn first_readings(site: Path) -> Readings {
+  var readings = Sensors.readings(Clock.monotonic())
+  if readings.switches.grid is none and relays.was_left_on(site, :grid_switch) {
+    readings.switches.grid = :closed
+  }
+
+  readings
+}
+
+fn Keeper.step(edit self) {
+  now = Clock.monotonic()
+  var readings = Sensors.readings(now)
+  readings.switches = relays.trusted_positions(readings.switches, @faulty_relays)
+  inputs = Inputs {
+    readings,
+    now: now - @started,
+    time_to_delivery: shedding.time_to_delivery(none, Clock.now(), @config),
+    saved_attempts: Tallies.saved(),
+  }
+
+  @controller.step(inputs, @config)
+  @faulty_relays = relays.apply(@site, @controller.outputs(), @equipment)
+  Tallies.want(Tally { attempts: @controller.engine.attempts_to_save() })
+}

@@ -1,0 +1,69 @@
+// Keeps the count of crank attempts on the disk. A task of its own does the saving, so that a slow
+// disk delays only the next crank, and never the end of this one.
+import cores
+import io
+import json { Json }
+import tasks
+
+pub data Tally is Json { attempts: Size }
+
+fn path(site: Path) -> Path { "{site}/state/attempts.json" }
+
+// Returns none if the file is damaged.
+pub fn load(site: Path) -> Tally? {
+  saved = io.read(path(site)) catch io.Error { reason: :missing, .. } {
+    return Tally { attempts: 0 }
+  }
+
+  json.decode_saved<Tally>(saved) catch _ { return none }
+}
+
+const changed = tasks.Notify.new()
+const retry_interval = 5s
+
+pub shared port Tallies = Saver { want, saved, begin_save, end_save }
+
+// `on_disk` is none from the start of a save until it has succeeded, since the disk may then have
+// either tally.
+pub type Saver { wanted: Tally? = none, on_disk: Tally? = none }
+
+pub fn Saver.new() -> Saver { Saver {} }
+
+pub fn Saver.want(edit self, tally: Tally) {
+  if @wanted != tally {
+    @wanted = tally
+    changed.wake_all()
+  }
+}
+
+// Returns the count, if it's safely on the disk and no other is waiting to be saved.
+pub fn Saver.saved(self) -> Size? {
+  if @on_disk == @wanted { @on_disk?.attempts } else { none }
+}
+
+pub fn Saver.begin_save(edit self) -> Tally? {
+  if @on_disk == @wanted { return none }
+  @on_disk = none
+  @wanted
+}
+
+pub fn Saver.end_save(edit self, tally: Tally) { @on_disk = tally }
+
+// Runs until it's canceled.
+pub fn keep_saved(site: Path) {
+  // A tally never counts as saved unless its save has succeeded.
+  claim before Tallies.end_save(tally) { last save(_, saved) returned true and saved == tally }
+
+  while changed.wait_for_item(() => Tallies.begin_save()) is :ok(tally) {
+    if save(site, tally) {
+      Tallies.end_save(tally)
+    } else if tasks.sleep(retry_interval) is not :woke {
+      return
+    }
+  }
+}
+
+fn save(site: Path, tally: Tally) -> Bool {
+  cores.without_blocking(() => io.save(path(site), json.encode(tally))) catch _ { return false }
+  true
+}
