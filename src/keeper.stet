@@ -3,24 +3,36 @@
 import tasks
 import ./config { Config, Name }
 import ./controller { Controller, Inputs, Readings }
+import ./journal { Backlog, Journal, note }
 import ./relays { Relay }
-import ./sensors { Latest, Sensors }
+import ./sensors { Latest, Sensor, Sensors }
 import ./shedding
+import ./situation { Alarm, Situation }
 import ./tally { Saver, Tallies, Tally }
 
 const step_interval = 500ms
 
 // Runs until it's canceled.
 pub fn run(site: Path, config: Config) {
-  // A count that can't be read may have been at the limit.
-  saved = tally.load(site) else Tally { attempts: config.engine.attempt_limit }
-  with Sensors = Latest(), Tallies = Saver() {
+  with Sensors = Latest(), Tallies = Saver(), Journal = Backlog() {
+    note("keeper: started")
+    saved = load_tally(site, config)
     _ = tasks.all(
       () => control(site, config, saved),
       () => sensors.poll(site),
       () => tally.keep_saved(site),
+      () => journal.keep_written(site),
     )
+
+    note("keeper: stopped")
+    as_cleanup(() => journal.flush(site))
   }
+}
+
+fn load_tally(site: Path, config: Config) -> Tally {
+  if tally.load(site) is some(saved) { return saved }
+  note("FAULT: the attempt count is damaged, and is taken to be at the limit")
+  Tally { attempts: config.engine.attempt_limit }
 }
 
 type Keeper {
@@ -30,6 +42,7 @@ type Keeper {
   started: MonotonicTime,
   controller: Controller,
   faulty_relays: List<Relay> = [],
+  logged: Situation? = none,
 }
 
 fn control(site: Path, config: Config, saved: Tally) {
@@ -51,7 +64,7 @@ fn control(site: Path, config: Config, saved: Tally) {
   if keeper.controller.outputs().starter {
     as_cleanup(() => {
       for relay in [Relay.starter, :fuel] {
-        if not relays.set(site, relay, false) { Log.line("can't turn off {relay.file_name()}") }
+        if not relays.set(site, relay, false) { note("ALARM: {Alarm.relay(relay).describe()}") }
       }
     })
   }
@@ -91,4 +104,13 @@ fn Keeper.step(edit self) {
   @controller.step(inputs, @config)
   @faulty_relays = relays.apply(@site, @controller.outputs(), @equipment)
   Tallies.want(Tally { attempts: @controller.engine.attempts_to_save() })
+  @log_changes(inputs, Sensors.unreadable(now))
+}
+
+fn Keeper.log_changes(edit self, inputs: Inputs, unreadable: [Sensor]) {
+  faults =
+    unreadable.map(sensor => Alarm.sensor(sensor)) + @faulty_relays.map(relay => Alarm.relay(relay))
+  current = Situation.of(@controller, inputs.readings, faults, inputs.now, @config)
+  for line in current.changes(@logged, @config) { note(line) }
+  @logged = current
 }

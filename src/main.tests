@@ -15,6 +15,12 @@ fn at_site(scene: fn()) {
 fn keeper(command: Str) -> CommandResult { run_command("--site site {command}") }
 fn start_keeper() -> HostProcess { start_command("--site site run") }
 
+// Returns the log's lines without their times.
+fn log() -> List<Text> {
+  text = read_file("site/state/keeper.log") else ""
+  text.lines().filter_map(line => line.cut(' ').1.map(message => copy message))
+}
+
 const wont_start = Tower { ..in_outage, will_start: false }
 
 test "check shows the order in which equipment is shed" with scenarios {
@@ -186,5 +192,65 @@ test "whatever happens to the keeper or its disk, cranking stops at the limit" w
     main_host().start()
     drive(edit tower, 10s)
     expect tower.cranks == cranks
+  })
+}
+
+test "the log tells the story of an outage" with scenarios {
+  at_site(() => {
+    var tower = Tower { microlitres: 80_000_000 }
+    running = start_keeper()
+    drive(edit tower, 5s)
+    tower.has_grid = false
+    tower.battery_joules = in_outage.battery_joules
+    drive(edit tower, 90s)
+    tower.has_grid = true
+    drive(edit tower, 9m)
+    running.signal(:term)
+    expect running.wait_for_exit(1s) == 0
+    expect log() == [
+      "keeper: started",
+      "grid: steady",
+      "engine: stopped",
+      "switches: set to the grid",
+      "grid: down or unsteady",
+      "shed: lights, because the fuel may not last",
+      "engine: cranking, attempt 1 of 3",
+      "engine: warming",
+      "engine: taking the load",
+      "switches: both set open",
+      "switches: set to the generator",
+      "engine: supplying the tower",
+      "grid: steady",
+      "engine: cooling",
+      "switches: both set open",
+      "restored: lights",
+      "switches: set to the grid",
+      "engine: resting",
+      "engine: stopped",
+      "keeper: stopped",
+    ]
+  })
+}
+
+test "faults and alarms are logged, even those that came while the disk was failing"
+    with scenarios {
+  at_site(() => {
+    var tower = wont_start
+    _ = start_keeper()
+    drive(edit tower, 5s)
+    set_disk_fault(:error)
+    drive(edit tower, 1m, silent: ["generator_volts"])
+    set_disk_fault(:ok)
+    drive(edit tower, 90s)
+    expect log().filter(line => line.cut(':').0 is "FAULT" | "ALARM" | "cleared") == [
+      "ALARM: sensor generator_volts can't be read",
+      "FAULT: the engine didn't fire",
+      "ALARM: the attempt count can't be saved, so the engine can't be cranked",
+      "cleared: sensor generator_volts can't be read",
+      "cleared: the attempt count can't be saved, so the engine can't be cranked",
+      "FAULT: the engine didn't fire",
+      "FAULT: the engine didn't fire",
+      "ALARM: the attempt limit is reached, and nothing cranks until a reset",
+    ]
   })
 }

@@ -1,5 +1,6 @@
 // The quantities that the keeper measures. The ranges are far beyond any tower's, and are there so
 // that a sensor's nonsense is refused where it comes in.
+import time
 
 pub type Litres = Decimal(3)
 pub type Level = Litres where 0 <= it <= 1_000_000
@@ -10,3 +11,6 @@ pub type Watts = Int where 1 <= it <= 1_000_000
 
 // The time since the keeper started. Timeouts use it because the date may jump.
 pub type Uptime = Duration
+
+// Shows a time to the second, in UTC.
+pub fn show_time(moment: Moment) -> Text { "{time.Timestamp.of(moment.round_down(1s))}" }

@@ -1,0 +1,120 @@
+// What the engineer is told about the tower. The log has a line for each change in it.
+import ./config { Config, Name }
+import ./controller { Controller, Readings }
+import ./engine { Failure, Phase }
+import ./relays { Relay }
+import ./sensors { Sensor }
+import ./transfer { Source }
+import ./units { Uptime }
+
+pub type Alarm =
+  | locked_out
+  | count_unsaved
+  | running_unbidden
+  | out_of_fuel
+  | grid_out_of_reach
+  | sensor(Sensor)
+  | relay(Relay)
+
+pub fn Alarm.describe(self) -> Text {
+  match self {
+    :locked_out => "the attempt limit is reached, and nothing cranks until a reset"
+    :count_unsaved => "the attempt count can't be saved, so the engine can't be cranked"
+    :running_unbidden => "the engine is running with its fuel relay off"
+    :out_of_fuel => "the fuel is down to the reserve"
+    :grid_out_of_reach => "the grid came back, but the switches didn't connect it"
+    :sensor(sensor) => "sensor {sensor.name} can't be read"
+    :relay(relay) => "relay {relay.file_name()} can't be written"
+  }
+}
+
+const slow_save = 10s
+
+pub data Situation {
+  is_grid_steady: Bool,
+  phase: Phase,
+  attempts: Size,
+  failure: Failure?,
+  connected: Source?,
+  shed: Size,
+  is_battery_low: Bool,
+  alarms: List<Alarm>,
+}
+
+// `faults` are the alarms about sensors and relays, which the controller doesn't know by name.
+pub fn Situation.of(
+  state: Controller,
+  readings: Readings,
+  faults: [Alarm],
+  now: Uptime,
+  config: Config,
+) -> Situation {
+  phase = state.engine.phase
+  var alarms = List<Alarm>()
+  if state.engine.is_locked_out(config.engine) { alarms.push(:locked_out) }
+  if phase is :preparing and now - state.engine.since >= slow_save { alarms.push(:count_unsaved) }
+  if phase is :stopped and readings.is_running(config) == true { alarms.push(:running_unbidden) }
+  if state.demand.is_out_of_fuel { alarms.push(:out_of_fuel) }
+  if state.is_grid_out_of_reach(now) { alarms.push(:grid_out_of_reach) }
+  Situation {
+    is_grid_steady: state.grid.is_steady(now, config.supply),
+    phase,
+    attempts: state.engine.attempts,
+    failure: state.engine.failure,
+    connected: state.transfer.connected,
+    shed: state.shedding.count(),
+    is_battery_low: state.shedding.for_battery > 0,
+    alarms: alarms + faults,
+  }
+}
+
+pub fn Situation.describe_grid(self) -> Str {
+  if @is_grid_steady { "steady" } else { "down or unsteady" }
+}
+
+pub fn Situation.describe_engine(self, config: Config) -> Text {
+  if @phase is not :cranking { return @phase.description }
+  "cranking, attempt {@attempts} of {config.engine.attempt_limit}"
+}
+
+pub fn Situation.describe_switches(self) -> Str {
+  match @connected {
+    some(:grid) => "set to the grid"
+    some(:generator) => "set to the generator"
+    none => "both set open"
+  }
+}
+
+// Returns the log's lines for what has changed. With no `before`, that's everything.
+pub fn Situation.changes(self, before: Situation?, config: Config) -> List<Text> {
+  var lines = List<Text>()
+  if before?.is_grid_steady != @is_grid_steady { lines.push("grid: {@describe_grid()}") }
+  if @failure is some(failure) and before?.failure != failure {
+    lines.push("FAULT: {failure.description}")
+  }
+
+  if before?.phase != @phase and @phase is not :preparing {
+    lines.push("engine: {@describe_engine(config)}")
+  }
+
+  if before is none or before?.connected != @connected {
+    lines.push("switches: {@describe_switches()}")
+  }
+
+  names = config.equipment.in_order().map(load => load.name)
+  was_shed = before?.shed else 0
+  reason = if @is_battery_low { "the battery is low" } else { "the fuel may not last" }
+  for index in was_shed..@shed { lines.push("shed: {names[index]}, because {reason}") }
+  for index in reverse @shed..was_shed { lines.push("restored: {names[index]}") }
+
+  old_alarms = before?.alarms else []
+  for alarm in old_alarms {
+    if not @alarms.has(alarm) { lines.push("cleared: {alarm.describe()}") }
+  }
+
+  for alarm in @alarms {
+    if not old_alarms.has(alarm) { lines.push("ALARM: {alarm.describe()}") }
+  }
+
+  lines
+}
