@@ -1,6 +1,7 @@
 // Runs the keeper's tasks. The control loop owns the controller and the relays. Whatever can be
 // slow, such as a sensor or the disk, has a task of its own, so the loop never waits for it.
 import tasks
+import ./bookkeeper { Bookkeeper }
 import ./config { Config, Name }
 import ./controller { Controller, Inputs, Readings }
 import ./journal { Backlog, Journal, note }
@@ -9,8 +10,10 @@ import ./sensors { Latest, Sensor, Sensors }
 import ./shedding
 import ./situation { Alarm, Situation }
 import ./tally { Saver, Tallies, Tally }
+import ./units { Uptime }
 
 const step_interval = 500ms
+const books_interval = 1m
 
 // Runs until it's canceled.
 pub fn run(site: Path, config: Config) {
@@ -41,11 +44,14 @@ type Keeper {
   equipment: List<Name>,
   started: MonotonicTime,
   controller: Controller,
+  bookkeeper: Bookkeeper,
+  next_books_save: Uptime = 0s,
   faulty_relays: List<Relay> = [],
   logged: Situation? = none,
 }
 
 fn control(site: Path, config: Config, saved: Tally) {
+  bookkeeper = Bookkeeper(journal.load_books(site))
   if not wait_for_sensors() { return }
   var keeper = Keeper {
     site,
@@ -53,12 +59,15 @@ fn control(site: Path, config: Config, saved: Tally) {
     equipment: config.equipment.in_order().map(load => load.name),
     started: Clock.monotonic(),
     controller: Controller.resume(saved.attempts, first_readings(site), 0s, config),
+    bookkeeper,
   }
 
   loop {
     keeper.step()
     if tasks.sleep(step_interval) is not :woke { break }
   }
+
+  Journal.post_books(keeper.bookkeeper.books)
 
   // The rest of the relays stay as they are, so that a restart doesn't interrupt the supply.
   if keeper.controller.outputs().starter {
@@ -105,6 +114,7 @@ fn Keeper.step(edit self) {
   @faulty_relays = relays.apply(@site, @controller.outputs(), @equipment)
   Tallies.want(Tally { attempts: @controller.engine.attempts_to_save() })
   @log_changes(inputs, Sensors.unreadable(now))
+  @keep_books(inputs)
 }
 
 fn Keeper.log_changes(edit self, inputs: Inputs, unreadable: [Sensor]) {
@@ -113,4 +123,16 @@ fn Keeper.log_changes(edit self, inputs: Inputs, unreadable: [Sensor]) {
   current = Situation.of(@controller, inputs.readings, faults, inputs.now, @config)
   for line in current.changes(@logged, @config) { note(line) }
   @logged = current
+}
+
+fn Keeper.keep_books(edit self, inputs: Inputs) {
+  // Hours count whoever started the engine. If its sensors have failed, its fuel relay decides.
+  is_running = inputs.readings.is_running(@config) else @controller.outputs().fuel
+  level = @controller.gauge.settled_level()
+  lines = @bookkeeper.step(is_running, level, inputs.now, Clock.now(), @config.fuel)
+  for line in lines { note(line) }
+  if not lines.is_empty() or inputs.now >= @next_books_save {
+    Journal.post_books(@bookkeeper.books)
+    @next_books_save = inputs.now + books_interval
+  }
 }

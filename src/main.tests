@@ -1,7 +1,7 @@
 // These tests run the real main on a simulated machine.
 import server/scenarios {
-  CommandResult, HostProcess, main_host, read_file, run_command, set_disk_fault, start_command,
-  wait, write_file,
+  CommandResult, HostProcess, main_host, power_loss, read_file, run_command, set_disk_fault,
+  start_command, wait, write_file,
 }
 import ./field { drive, relay_files }
 import ./samples { config_json }
@@ -226,6 +226,8 @@ test "the log tells the story of an outage" with scenarios {
       "restored: lights",
       "switches: set to the grid",
       "engine: resting",
+      "fuel: since 2027-03-01T09:00:00Z the engine ran 0.16 h, which should burn 0.5 L; used 1.0 L"
+        + ", unexplained 0.0 L, added 0.0 L; the tank has 79.0 L",
       "engine: stopped",
       "keeper: stopped",
     ]
@@ -252,5 +254,50 @@ test "faults and alarms are logged, even those that came while the disk was fail
       "FAULT: the engine didn't fire",
       "ALARM: the attempt limit is reached, and nothing cranks until a reset",
     ]
+  })
+}
+
+fn losses() -> List<Text> { log().filter(line => line.starts_with("FUEL LOSS")) }
+
+const forty_litres_lost = "FUEL LOSS: 40.0 L more than the engine can explain; the tank has 460.0 L"
+
+test "fuel that's taken while the keeper's power is cut is flagged, and only once" with scenarios {
+  at_site(() => {
+    var tower = Tower {}
+    _ = start_keeper()
+    drive(edit tower, 70s)
+    for _ in 0..2 {
+      power_loss()
+      tower.microlitres = 460_000_000
+      _ = start_keeper()
+      drive(edit tower, 20s)
+      expect losses() == [forty_litres_lost]
+    }
+  })
+}
+
+test "no failure of the keeper or its disk hides a loss" with scenarios {
+  at_site(() => {
+    var tower = Tower {}
+    main_host().start_service("--site site run")
+    drive(edit tower, 20s)
+    main_host().send_sigterm()
+    tower.microlitres = 460_000_000
+    drive(edit tower, 1s)
+    main_host().start()
+    drive(edit tower, 14s)
+    simulate(() => drive(edit tower, 4s))
+    drive(edit tower, 25s)
+    expect losses().has(forty_litres_lost)
+  })
+}
+
+test "damaged books don't stop the keeper" with scenarios {
+  at_site(() => {
+    write_file("site/state/books.json", "scrambled")
+    var tower = in_outage
+    _ = start_keeper()
+    drive(edit tower, 10s)
+    expect tower.is_running and log()[1].starts_with("FAULT: the fuel books can't be read")
   })
 }

@@ -14,3 +14,6 @@ pub type Uptime = Duration
 
 // Shows a time to the second, in UTC.
 pub fn show_time(moment: Moment) -> Text { "{time.Timestamp.of(moment.round_down(1s))}" }
+
+pub fn show_litres(litres: Litres) -> Text { "{(F64(litres.units) / 1000.0).to_fixed(1)} L" }
+pub fn show_hours(span: Duration) -> Text { "{(span.float_seconds() / 3600.0).to_fixed(2)} h" }
