@@ -72,6 +72,8 @@ pub fn Controller.outputs(self) -> Outputs {
   }
 }
 
+pub fn Controller.reset(edit self) { @engine.reset() }
+
 pub fn Controller.step(edit self, inputs: Inputs, config: Config) {
   claim if @outputs().connected == :generator {
     inputs.readings.switches.grid == :open and old @outputs().connected != :grid

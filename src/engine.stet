@@ -64,6 +64,9 @@ pub fn Engine.is_locked_out(self, limits: config.Engine) -> Bool {
   @phase is :stopped | :resting and @attempts >= limits.attempt_limit
 }
 
+// The engineer has seen to the engine, and allows it a new set of attempts.
+pub fn Engine.reset(edit self) { (@attempts, @failure) = (0, none) }
+
 pub fn Engine.step(edit self, seen: Inputs, now: Uptime, limits: config.Engine) {
   // Every crank is counted, is within the limit, and is on the disk before it begins.
   claim if @phase is :cranking and old @phase is not :cranking {

@@ -6,23 +6,26 @@ import ./config { Config, Name }
 import ./controller { Controller, Inputs, Readings }
 import ./journal { Backlog, Journal, note }
 import ./relays { Relay }
+import ./requests { Inbox, Requests }
 import ./sensors { Latest, Sensor, Sensors }
 import ./shedding
 import ./situation { Alarm, Situation }
 import ./tally { Saver, Tallies, Tally }
-import ./units { Uptime }
+import ./units { Uptime, show_time }
 
 const step_interval = 500ms
 const books_interval = 1m
 
 // Runs until it's canceled.
 pub fn run(site: Path, config: Config) {
-  with Sensors = Latest(), Tallies = Saver(), Journal = Backlog() {
+  with Sensors = Latest(), Tallies = Saver(), Journal = Backlog(), Requests = Inbox() {
     note("keeper: started")
+    requests.refresh(site)
     saved = load_tally(site, config)
     _ = tasks.all(
       () => control(site, config, saved),
       () => sensors.poll(site),
+      () => requests.poll(site),
       () => tally.keep_saved(site),
       () => journal.keep_written(site),
     )
@@ -35,7 +38,7 @@ pub fn run(site: Path, config: Config) {
 fn load_tally(site: Path, config: Config) -> Tally {
   if tally.load(site) is some(saved) { return saved }
   note("FAULT: the attempt count is damaged, and is taken to be at the limit")
-  Tally { attempts: config.engine.attempt_limit }
+  Tally { attempts: config.engine.attempt_limit, last_reset: Requests.get(:reset) }
 }
 
 type Keeper {
@@ -45,6 +48,8 @@ type Keeper {
   started: MonotonicTime,
   controller: Controller,
   bookkeeper: Bookkeeper,
+  last_reset: Moment?,
+  delivery: Moment? = none,
   next_books_save: Uptime = 0s,
   faulty_relays: List<Relay> = [],
   logged: Situation? = none,
@@ -60,6 +65,7 @@ fn control(site: Path, config: Config, saved: Tally) {
     started: Clock.monotonic(),
     controller: Controller.resume(saved.attempts, first_readings(site), 0s, config),
     bookkeeper,
+    last_reset: saved.last_reset,
   }
 
   loop {
@@ -100,21 +106,42 @@ fn first_readings(site: Path) -> Readings {
 }
 
 fn Keeper.step(edit self) {
+  @take_requests()
   now = Clock.monotonic()
   var readings = Sensors.readings(now)
   readings.switches = relays.trusted_positions(readings.switches, @faulty_relays)
   inputs = Inputs {
     readings,
     now: now - @started,
-    time_to_delivery: shedding.time_to_delivery(none, Clock.now(), @config),
+    time_to_delivery: shedding.time_to_delivery(@delivery, Clock.now(), @config),
     saved_attempts: Tallies.saved(),
   }
 
   @controller.step(inputs, @config)
   @faulty_relays = relays.apply(@site, @controller.outputs(), @equipment)
-  Tallies.want(Tally { attempts: @controller.engine.attempts_to_save() })
+  Tallies.want(@tally())
   @log_changes(inputs, Sensors.unreadable(now))
   @keep_books(inputs)
+}
+
+fn Keeper.tally(self) -> Tally {
+  Tally { attempts: @controller.engine.attempts_to_save(), last_reset: @last_reset }
+}
+
+fn Keeper.take_requests(edit self) {
+  if Requests.get(:reset) is some(asked) and @last_reset != asked {
+    @controller.reset()
+    @last_reset = asked
+    Tallies.want(@tally())  // What was saved before the reset mustn't allow a crank after it.
+    note("engine: the attempt count was reset by request")
+  }
+
+  delivery = Requests.get(:delivery)
+  if delivery is some(due) and @delivery != due {
+    note("fuel: the next delivery is due at {show_time(due)}")
+  }
+
+  @delivery = delivery
 }
 
 fn Keeper.log_changes(edit self, inputs: Inputs, unreadable: [Sensor]) {

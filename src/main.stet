@@ -6,9 +6,12 @@ import error
 import io
 import settings
 import sockets
+import time
 import ./config { Config }
 import ./keeper
 import ./relays
+import ./requests
+import ./units { show_time }
 
 // Keeps a cell tower powered from the grid, its batteries and a diesel generator.
 data Options {
@@ -17,8 +20,10 @@ data Options {
 }
 
 type Command =
-  | run    // keep the tower powered, until stopped by a signal
+  | run  // keep the tower powered, until stopped by a signal
   | check  // check config.json, and show the order in which equipment is shed
+  | reset  // allow a new set of crank attempts
+  | delivery(time: time.Timestamp)  // say when fuel is next due, as in 2027-03-04T12:00:00+01:00
 
 Options is cli.Cli { site as "--site FOLDER", command as "COMMAND" }
 
@@ -41,10 +46,33 @@ fn run(site: Path) {
   _ = sockets.until_signal([:int, :term, :hup], 10s, () => keeper.run(site, config))
 }
 
+// A mistyped folder mustn't look like a request that has been sent.
+fn send(site: Path, request: requests.Request, moment: Moment) {
+  _ = load_config(site)
+  requests.send(site, request, moment)
+}
+
+fn reset(site: Path) {
+  send(site, :reset, Clock.now())
+  Console.print("The keeper will reset the attempt count. Stand clear: the engine may crank.")
+}
+
+fn announce_delivery(site: Path, due: Moment) {
+  today = Clock.now()
+  if due <= today {
+    fail error.other("that time has passed: it's now {show_time(today)}")
+  }
+
+  send(site, :delivery, due)
+  Console.print("The next delivery is due at {show_time(due)}.")
+}
+
 fn perform(command: Command, site: Path) {
   match command {
     :run => run(site)
     :check => show_order(site)
+    :reset => reset(site)
+    :delivery(due) => announce_delivery(site, due.moment())
   }
 }
 

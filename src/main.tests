@@ -1,4 +1,5 @@
 // These tests run the real main on a simulated machine.
+import tasks
 import server/scenarios {
   CommandResult, HostProcess, main_host, power_loss, read_file, run_command, set_disk_fault,
   start_command, wait, write_file,
@@ -299,5 +300,83 @@ test "damaged books don't stop the keeper" with scenarios {
     _ = start_keeper()
     drive(edit tower, 10s)
     expect tower.is_running and log()[1].starts_with("FAULT: the fuel books can't be read")
+  })
+}
+
+test "a reset allows one more set of attempts, and a restart doesn't repeat it" with scenarios {
+  at_site(() => {
+    var tower = wont_start
+    first = start_keeper()
+    drive(edit tower, 150s)
+    expect tower.cranks == 3
+
+    is_keeper_down = each(true, false)
+    if is_keeper_down { first.signal(:kill) }
+    tower.cranks_since_firing = 0
+    expect keeper("reset").exit_code == 0
+    latest = if is_keeper_down { start_keeper() } else { first }
+    drive(edit tower, 170s)
+    expect tower.cranks == 6
+
+    latest.signal(:kill)
+    _ = start_keeper()
+    drive(edit tower, 1m)
+    expect tower.cranks == 6
+  })
+}
+
+test "an old reset doesn't make up for a damaged count, and a new one does" with scenarios {
+  at_site(() => {
+    expect keeper("reset").exit_code == 0
+    write_file("site/state/attempts.json", "")
+    var tower = in_outage
+    _ = start_keeper()
+    drive(edit tower, 40s)
+    expect tower.cranks == 0
+    expect keeper("reset").exit_code == 0
+    drive(edit tower, 10s)
+    expect tower.is_running
+  })
+}
+
+// The scene begins on 1 March at 09:00 UTC, and the tank has 50 hours of fuel above its reserve.
+test "the delivery date decides what's shed" with scenarios {
+  at_site(() => {
+    var tower = Tower { has_grid: false, microlitres: 60_000_000 }
+    _ = start_keeper()
+    drive(edit tower, 5s)
+    expect tower.relays.equipment == [false, false, true, true]
+
+    expect keeper("delivery 2027-03-02T12:00:00+01:00")
+      == CommandResult { stdout: "The next delivery is due at 2027-03-02T11:00:00Z.\n" }
+    drive(edit tower, 5s)
+    expect tower.relays.equipment == [true; 4]
+
+    expect keeper("delivery 2027-03-03T14:00:00Z").exit_code == 0
+    drive(edit tower, 5s)
+    expect tower.relays.equipment == [false, true, true, true]
+  })
+}
+
+test "a request with a bad time or a mistyped site is refused" with scenarios {
+  at_site(() => {
+    expect keeper("delivery Thursday").exit_code == 2
+    expect keeper("delivery 2027-02-01T12:00:00Z").exit_code == 1
+    expect run_command("--site stie reset").exit_code == 2
+    expect read_file("site/state/delivery") is none and read_file("stie/state/reset") is none
+  })
+}
+
+test "requests that are made at once, while the keeper cranks, all take effect" with scenarios {
+  at_site(() => {
+    var tower = wont_start
+    _ = start_keeper()
+    drive(edit tower, 3s)
+    commands: [Str] = ["reset", "delivery 2027-03-02T12:00:00Z", "reset"]
+    results = simulate(only: [], () => tasks.map(commands, command => keeper(command)))
+    expect results.all(result => result.exit_code == 0)
+    drive(edit tower, 4s)
+    expect log().has("engine: the attempt count was reset by request")
+    expect log().has("fuel: the next delivery is due at 2027-03-02T12:00:00Z")
   })
 }

@@ -5,7 +5,7 @@ import io
 import json { Json }
 import tasks
 
-pub data Tally is Json { attempts: Size }
+pub data Tally is Json { attempts: Size, last_reset: Moment? = none }
 
 fn path(site: Path) -> Path { "{site}/state/attempts.json" }
 
