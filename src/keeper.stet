@@ -10,6 +10,7 @@ import ./requests { Inbox, Requests }
 import ./sensors { Latest, Sensor, Sensors }
 import ./shedding
 import ./situation { Alarm, Situation }
+import ./status { Board, Snapshot, Status }
 import ./tally { Saver, Tallies, Tally }
 import ./units { Uptime, show_time }
 
@@ -18,7 +19,11 @@ const books_interval = 1m
 
 // Runs until it's canceled.
 pub fn run(site: Path, config: Config) {
-  with Sensors = Latest(), Tallies = Saver(), Journal = Backlog(), Requests = Inbox() {
+  with Sensors = Latest(),
+      Tallies = Saver(),
+      Journal = Backlog(),
+      Requests = Inbox(),
+      Status = Board() {
     note("keeper: started")
     requests.refresh(site)
     saved = load_tally(site, config)
@@ -28,6 +33,7 @@ pub fn run(site: Path, config: Config) {
       () => requests.poll(site),
       () => tally.keep_saved(site),
       () => journal.keep_written(site),
+      () => status.keep_saved(site, config),
     )
 
     note("keeper: stopped")
@@ -120,8 +126,7 @@ fn Keeper.step(edit self) {
   @controller.step(inputs, @config)
   @faulty_relays = relays.apply(@site, @controller.outputs(), @equipment)
   Tallies.want(@tally())
-  @log_changes(inputs, Sensors.unreadable(now))
-  @keep_books(inputs)
+  @report(inputs, Sensors.unreadable(now))
 }
 
 fn Keeper.tally(self) -> Tally {
@@ -144,12 +149,21 @@ fn Keeper.take_requests(edit self) {
   @delivery = delivery
 }
 
-fn Keeper.log_changes(edit self, inputs: Inputs, unreadable: [Sensor]) {
+fn Keeper.report(edit self, inputs: Inputs, unreadable: [Sensor]) {
   faults =
     unreadable.map(sensor => Alarm.sensor(sensor)) + @faulty_relays.map(relay => Alarm.relay(relay))
   current = Situation.of(@controller, inputs.readings, faults, inputs.now, @config)
   for line in current.changes(@logged, @config) { note(line) }
   @logged = current
+  @keep_books(inputs)
+  Status.post(Snapshot {
+    today: Clock.now(),
+    situation: current,
+    readings: inputs.readings,
+    fuel: @controller.gauge.level(),
+    delivery: @delivery,
+    books: @bookkeeper.books,
+  })
 }
 
 fn Keeper.keep_books(edit self, inputs: Inputs) {

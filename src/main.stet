@@ -11,6 +11,7 @@ import ./config { Config }
 import ./keeper
 import ./relays
 import ./requests
+import ./status
 import ./units { show_time }
 
 // Keeps a cell tower powered from the grid, its batteries and a diesel generator.
@@ -21,6 +22,7 @@ data Options {
 
 type Command =
   | run  // keep the tower powered, until stopped by a signal
+  | status  // show the tower's state, and any alarms
   | check  // check config.json, and show the order in which equipment is shed
   | reset  // allow a new set of crank attempts
   | delivery(time: time.Timestamp)  // say when fuel is next due, as in 2027-03-04T12:00:00+01:00
@@ -36,6 +38,8 @@ fn show_order(site: Path) {
 
 fn run(site: Path) {
   io.make_folders("{site}/state")
+
+  // `status` holds the lock for a moment, so wait a little.
   _lock = io.lock("{site}/state/", 2s) catch io.Error { reason: :busy, .. } {
     fail error.other("another keeper is running this site")
   }
@@ -44,6 +48,23 @@ fn run(site: Path) {
   if not relays.set(site, :starter, false) { Log.line("can't turn off the starter") }
   config = load_config(site)
   _ = sockets.until_signal([:int, :term, :hup], 10s, () => keeper.run(site, config))
+}
+
+fn show_status(site: Path) {
+  (page, is_recent) = status.load(site) else fail error.other("no keeper has reported here yet")
+  io.write_stdout(page)
+  if not is_keeper_running(site) { fail error.other("the keeper isn't running") }
+  if not is_recent {
+    fail error.other("this is out of date: the keeper or its disk is stuck")
+  }
+}
+
+fn is_keeper_running(site: Path) -> Bool {
+  _lock = io.lock("{site}/state/", 0s, shared: true) catch io.Error { reason: :busy, .. } {
+    return true
+  }
+
+  false
 }
 
 // A mistyped folder mustn't look like a request that has been sent.
@@ -70,6 +91,7 @@ fn announce_delivery(site: Path, due: Moment) {
 fn perform(command: Command, site: Path) {
   match command {
     :run => run(site)
+    :status => show_status(site)
     :check => show_order(site)
     :reset => reset(site)
     :delivery(due) => announce_delivery(site, due.moment())

@@ -1,5 +1,7 @@
 // These tests run the real main on a simulated machine.
+import sim
 import tasks
+import unix
 import server/scenarios {
   CommandResult, HostProcess, main_host, power_loss, read_file, run_command, set_disk_fault,
   start_command, wait, write_file,
@@ -373,10 +375,50 @@ test "requests that are made at once, while the keeper cranks, all take effect" 
     _ = start_keeper()
     drive(edit tower, 3s)
     commands: [Str] = ["reset", "delivery 2027-03-02T12:00:00Z", "reset"]
+    sim.set_max_delay(4s)
     results = simulate(only: [], () => tasks.map(commands, command => keeper(command)))
     expect results.all(result => result.exit_code == 0)
-    drive(edit tower, 4s)
+
+    // The keeper needs 4 s to read and log them, and may have been paused for as long again.
+    drive(edit tower, 8s)
     expect log().has("engine: the attempt count was reset by request")
     expect log().has("fuel: the next delivery is due at 2027-03-02T12:00:00Z")
+  })
+}
+
+test "status shows the tower, and says when that can't be relied on" with scenarios {
+  at_site(() => {
+    expect keeper("status")
+      == CommandResult { exit_code: 1, stderr: "keeper: no keeper has reported here yet\n" }
+
+    var tower = Tower { ..wont_start, microlitres: 60_000_000 }
+    running = start_keeper()
+    drive(edit tower, 122s)
+    expect keeper("status") == CommandResult {
+      stdout: """
+        As of     2027-03-01T09:02:00Z
+        Grid      0 V, down or unsteady
+        Battery   39%
+        Engine    resting
+        Attempts  3 of 3 used
+        Switches  grid closed, generator open
+        Shed      lights, aircon
+        Fuel      60.0 L, with shedding, enough to reach the delivery without the grid
+        Delivery  not announced, so taken to be 72.00 h away
+        Account   since 2027-03-01T09:00:00Z the engine ran 0.00 h, which should burn 0.0 L; used 0.0 L, unexplained 0.0 L, added 0.0 L
+        In all    0.00 h run, 0.0 L unexplained
+        FAULT     the engine didn't fire
+        ALARM     the attempt limit is reached, and nothing cranks until a reset
+
+        """,
+    }
+
+    (signal, complaint) =
+      each((unix.SignalKind.kill, "isn't running"), (unix.SignalKind.stop, "out of date"))
+    running.signal(signal)
+    wait(15s)
+    result = keeper("status")
+    expect result.exit_code == 1 and result.stderr.contains(complaint)
+    expect result.stdout.contains("3 of 3 used")
   })
 }
