@@ -9,11 +9,13 @@ pub fn time_to_delivery(delivery: Moment?, today: Moment, config: Config) -> Dur
   config.fuel.delivery_interval_seconds
 }
 
-// Says whether this much fuel would carry the tower for that long, with the first `shed` items
+// Says whether this much fuel would carry the tower for that long, with `shed` minor items
 // switched off and no help from the grid. The battery stores what the equipment doesn't draw, so
 // the engine runs for the share of the time that the equipment is of its output.
 pub fn fuel_lasts(level: Level, time: Duration, shed: Size, config: Config) -> Bool {
-  watts = config.equipment.in_order()[shed..].sum(load => load.watts)
+  watts = config.equipment.minor[shed..].sum(load => load.watts)
+    + config.equipment.major.sum(load => load.watts)
+    + config.equipment.link.watts
   burned = i128(config.fuel.litres_per_hour.units) * time.seconds() * watts
   usable = i128(level.units - config.fuel.reserve_litres.units)
   burned <= usable * 3600 * config.fuel.generator_watts
