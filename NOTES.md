@@ -4,6 +4,7 @@
 - **What hardware is there?** The spec names none. The keeper reads sensors from files and sets relays by writing files, and the site's I/O driver connects those to the wires.
 - **What if a crank can't be counted, because the disk is full or the saved count is damaged?** The limit has to hold across restarts, so the keeper doesn't crank, even if the tower then goes dark.
 - **May the link be shed to save fuel?** We took it that it may not. It goes only when the battery is about to be ruined.
+- **Which equipment is "minor"?** Whatever the config lists as minor. Major equipment, such as the tower's own radios, stays on even if the fuel then runs out before the delivery, since the grid may yet return.
 
 ## Rules that must always hold
 1. The generator is never connected until the grid switch is confirmed open, and the grid is never connected until the generator's switch is.
@@ -11,5 +12,24 @@
 3. Equipment is shed in the configured order, and the link serving other towers goes last.
 4. Cranking, warming, loading and cooling each end by their timeout.
 5. A brief return of the grid never stops the generator.
-6. If the fuel won't last until the next delivery, minor equipment is switched off, and no more of it than has to be.
+6. If the fuel won't last until the next delivery, minor equipment is switched off, but only as much as that takes.
 7. Fuel that the engine's hours don't explain is flagged in the log, and fuel that they do explain isn't.
+
+## Other rules
+- A start is good once the generator has carried the load for `prove_seconds`, or is running with its voltage when it's no longer needed. A stall, or a timeout in warming or loading, leaves the attempt counted.
+- Neither time nor the grid's return gives attempts back. A crash just before a crank may cost one.
+- A damaged attempt count is taken to be at the limit, and needs a `reset` after the keeper has started. If the disk gives an error when the count is read, the keeper exits, to be restarted.
+- Stopping the keeper ends a crank, and leaves every other relay as it is, so a running engine goes on unwatched. The next run takes it over, and doesn't trust the grid until the return time has passed.
+- An engine that's running when the keeper starts, or when it's needed, is taken over without a crank. Its hours count, whoever started it.
+- The tower is left on the grid whenever the generator isn't taking the load, even if the grid is down or out of range.
+- If the grid is steady but its switch hasn't read closed for 30 seconds, the keeper raises an alarm and acts as in an outage.
+- A reading is used until its file is four seconds old. The fuel level is the median of the last 30 seconds.
+- An unreadable grid counts as down. In an outage, an unreadable battery starts a charge, and an unreadable gauge sheds all the minor equipment but doesn't stop the engine. So a driver that's away for a few seconds can cause a short run.
+- The fuel forecast assumes no grid until the delivery, and nothing is shed while the grid is steady.
+- Equipment that was shed for fuel comes back once there's a gauge's tolerance to spare, and an engine that stopped at the reserve needs the same margin.
+- Equipment that was shed for the battery comes back with the grid or the generator, or once the battery is above `start_percent`.
+- Equipment whose relay can't be written is passed over, but the link then stays on.
+- The log has a reconciliation after each run of a minute or more, and at least daily, as soon as the gauge can be read. Its times are UTC.
+- A flagged loss is the least that can be missing, and a long theft may be flagged in several parts. Fuel that's burned while no keeper is running is unexplained too. A crash may flag a loss twice.
+- Fuel books that can't be read are begun again, and the log says so.
+- The log is never trimmed, and may be rotated by renaming it. While the disk fails, 100,000 lines wait in memory, and later ones are counted and dropped.

@@ -1,5 +1,74 @@
 # Tower Generator Keeper
-Keeps a remote cell tower powered from an unreliable grid, batteries and diesel.
+Keeps a remote cell tower powered from an unreliable grid, batteries and diesel. The battery carries an outage, and the generator runs only to recharge it. The keeper sheds minor equipment if the fuel won't last until the next delivery, and its log reconciles engine hours with fuel used.
+
+## Try it
+demo/driver.sh stands in for the hardware, and the demo's timings are short.
 
     stet build -o tmp/keeper
-    tmp/keeper --site demo check
+    mkdir -p tmp/site && cp demo/config.json tmp/site/
+    sh demo/driver.sh tmp/site & driver=$!
+    sleep 1
+    tmp/keeper --site tmp/site run & keeper=$!
+
+    echo 0 > tmp/site/world/grid_volts
+    echo 35 > tmp/site/world/battery_percent
+    sleep 25
+    tmp/keeper --site tmp/site status
+    cat tmp/site/state/keeper.log
+    kill $keeper $driver
+
+## Commands
+Each follows `keeper --site FOLDER`. The exit code is 2 for a bad command line or config, and 1 for any other failure.
+
+| Command | What it does |
+|-|-|
+| `run` | Keeps the tower powered. Run it under a supervisor that restarts it |
+| `status` | Shows the readings, the fuel outlook and any alarms. It fails if the keeper isn't running |
+| `check` | Checks config.json, and shows the order in which equipment is shed |
+| `delivery TIME` | Says when fuel is next due. TIME is like `2027-03-04T12:00:00+01:00` |
+| `reset` | Allows a new set of crank attempts. **The engine may crank at once** |
+
+## The site's folder
+| Path | What it is |
+|-|-|
+| config.json | Read when the keeper starts |
+| sensors/ | Written by the site's I/O driver: `grid_volts`, `generator_volts`, `battery_percent` and `fuel_litres` as numbers, and `engine_running`, `grid_switch_closed` and `generator_switch_closed` as 0 or 1 |
+| relays/ | Written by the keeper, as 0 or 1: `fuel`, `starter`, `grid_switch`, `generator_switch` and `equipment_NAME`. 1 is on, closed or powered |
+| state/ | keeper.log, the attempt count, the fuel books and the engineer's requests. It has to survive a power cut |
+
+The driver makes sensors/ and relays/, which are best kept in memory and linked here. It has to apply the relays and rewrite each sensor at least once a second, and stop writing a sensor that it can't read. The keeper rewrites every relay twice a second. A keeper that's killed can't end a crank, so have the driver drop the starter if that file is over two seconds old. None of this replaces a mechanical interlock between the switches.
+
+## Config
+demo/config.json is an example. A setting with no default is required.
+
+| Section | Setting | Default | Meaning |
+|-|-|-|-|
+| supply | `min_volts`, `max_volts` | 180, 260 | The usable range, for the grid and the generator |
+| | `grid_return_seconds` | 300 | How long the grid has to stay in range before it's trusted |
+| battery | `start_percent`, `stop_percent` | 40, 90 | In an outage, the generator charges from one to the other |
+| | `low_percent` | 25 | With no supply, everything but the link is shed |
+| | `cutoff_percent` | 10 | With no supply, the link is shed too |
+| engine | `attempt_limit` | 3 | Cranks without a good start, before a `reset` is needed |
+| | `crank_timeout_seconds`, `rest_seconds` | 10, 30 | The longest crank, and the pause after a crank or a run |
+| | `warm_seconds`, `warm_timeout_seconds` | 60, 180 | The least warming, and the longest wait for voltage |
+| | `load_timeout_seconds` | 30 | The longest wait for the switches, which need at least 8 |
+| | `prove_seconds` | 300 | The time under load that makes a start good |
+| | `run_timeout_seconds` | 28800 | Ends a charge that never fills the battery, unless it's still at the start level |
+| | `cool_seconds` | 180 | The time without load before the engine stops |
+| fuel | `litres_per_hour`, `generator_watts` | | What the generator burns, and delivers to the equipment and the battery together |
+| | `reserve_litres` | 10 | The engine is cooled and stopped at this level |
+| | `gauge_tolerance_litres`, `burn_tolerance_percent` | 5, 15 | How far the gauge may wobble and the burn may run over, before a loss is flagged |
+| | `delivery_interval_seconds` | 259200 | How far off a delivery is taken to be if it's overdue or unannounced |
+| equipment | `minor`, `major` | empty | Lists of `name` and `watts`, in the order that they're shed. Only minor ones are shed to save fuel |
+| | `link` | | The `name` and `watts` of the link that serves other towers |
+
+## What's proved, and what's only tested
+These are proved of the keeper's decisions, for any readings.
+- **Switches.** It connects the generator only once the grid switch has been released and has read open for six seconds, and keeps it connected only while that reads open. Connecting the grid waits for the generator's switch in the same way. A restart takes over a generator that reads connected only if the grid switch reads open. The code that writes the switches' relays closes one only after it has written the other open.
+- **Cranking.** Each crank is counted, is within the limit, and begins only once that count is reported saved. It's never begun or continued unless the engine reads stopped. Apart from a `reset`, only a good start lowers the count.
+- **Timeouts.** No step leaves the engine cranking, warming, loading or cooling past that phase's timeout.
+- **Brief returns.** After a bad reading, the grid isn't trusted until the whole return time has passed without another. Until then a charge ends only for a full battery, its timeout or lack of fuel.
+- **Shedding.** Only minor equipment is shed for fuel. With a readable gauge and no grid, either the fuel is forecast to last or all the minor equipment is shed, and more is shed only if the forecast needs it. The link is shed only when there's no supply and the battery is at its cutoff.
+- **Losses.** A fall in the tank is flagged exactly when it's more than the allowed burn and the gauge's tolerance together.
+
+The rest is only tested, against a model tower that fails the test if it's mistreated. That includes reading the sensors, joining the decisions together, that the generator does start and take the load, the order in which equipment's relays are written, the arithmetic of the forecast and the allowed burn, and the log. So is the survival of the attempt count and the fuel books through kills, power cuts and disk failures. test/run.sh takes the built program through an outage. Nothing has been tried on real hardware.

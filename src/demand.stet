@@ -59,7 +59,7 @@ pub fn Demand.update(edit self, has_grid: Bool, battery: Percent?, now: Uptime, 
   }
 }
 
-// A diesel that runs dry has to be bled by hand, so the reserve is never burned. The level has to
+// A diesel that runs dry has to be bled by hand, so it is stopped at the reserve. The level has to
 // rise by more than the gauge can wobble before the engine may run again.
 pub fn Demand.observe_fuel(edit self, level: Level?, config: Config) {
   claim if level is some(litres) and litres <= config.fuel.reserve_litres { not @needs_generator() }
