@@ -34,13 +34,16 @@ pub data Battery {
 
 pub type AttemptLimit = Int where it >= 1
 
+// With less, the switches could never settle, and every start would fail.
+pub type LoadTimeout = time.Seconds where it >= 10s, "must be at least 10 seconds"
+
 pub data Engine {
   attempt_limit: AttemptLimit = 3,
   crank_timeout_seconds: Period = 10s,
   rest_seconds: Period = 30s,
   warm_seconds: Period = 1m,
   warm_timeout_seconds: Period = 3m,
-  load_timeout_seconds: Period = 30s,
+  load_timeout_seconds: LoadTimeout = 30s,
   prove_seconds: Period = 5m,
   run_timeout_seconds: Period = 8h,
   cool_seconds: Period = 3m,
