@@ -64,6 +64,11 @@ pub fn Demand.update(edit self, has_grid: Bool, battery: Percent?, now: Uptime, 
 pub fn Demand.observe_fuel(edit self, level: Level?, config: Config) {
   claim if level is some(litres) and litres <= config.fuel.reserve_litres { not @needs_generator() }
 
+  // Nothing but a level at the reserve stops the engine for lack of fuel.
+  claim if old @needs_generator() and not @needs_generator() {
+    level is some(litres) and litres <= config.fuel.reserve_litres
+  }
+
   litres = level else return
   margin = if @is_out_of_fuel { config.fuel.gauge_tolerance_litres } else { 0 }
   @is_out_of_fuel = litres <= config.fuel.reserve_litres + margin
