@@ -79,6 +79,12 @@ pub fn Controller.step(edit self, inputs: Inputs, config: Config) {
     inputs.readings.switches.grid == :open and old @outputs().connected != :grid
   }
 
+  // The tower is never left on a generator whose voltage is out of range, or can't be read.
+  claim if @outputs().connected == :generator {
+    inputs.readings.generator_volts is some(volts)
+      and config.supply.min_volts <= volts <= config.supply.max_volts
+  }
+
   claim if @outputs().starter and not old @outputs().starter {
     @engine.attempts == old @engine.attempts + 1
       and @engine.attempts <= config.engine.attempt_limit
@@ -99,7 +105,8 @@ pub fn Controller.step(edit self, inputs: Inputs, config: Config) {
 
   // Without the generator, the tower stays on the grid even while that's down, so that each brief
   // return charges the battery a little.
-  @transfer.step(if @engine.wants_load() { :generator } else { :grid }, readings.switches, now)
+  is_generator_ready = @engine.wants_load() and config.supply.is_good(readings.generator_volts)
+  @transfer.step(if is_generator_ready { :generator } else { :grid }, readings.switches, now)
 
   has_generator = @engine.phase is :supplying
   @shedding.update(
@@ -133,6 +140,7 @@ fn engine_inputs(
     is_needed,
     is_running: seen.is_running(config),
     has_voltage: config.supply.is_good(seen.generator_volts),
+    is_voltage_high: seen.generator_volts is some(volts) and volts > config.supply.max_volts,
     is_connected: seen.switches.generator == :closed,
     saved_attempts,
   }

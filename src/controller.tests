@@ -133,13 +133,51 @@ test "a restart doesn't interrupt the generator, even during a brief return" {
   }
 }
 
+fn Rig.set_volts(edit self, volts: Int) {
+  (@tower.unloaded_volts, @tower.loaded_volts) = (volts, volts)
+}
+
+test "a generator that surges under load is released at once, and not tried again until it's rested" {
+  var rig = Rig(in_outage)
+  rig.run(10m)
+  rig.tower.loaded_volts = each(261, 400)
+  for _ in 0..200 {
+    rig.run(1s)
+    expect not rig.tower.relays.generator and rig.controller.engine.failure == :high_voltage
+  }
+
+  rig.run(1h)
+  expect rig.tower.cranks == 4 and not rig.tower.is_running
+}
+
+test "a generator that sags once is released, and takes the load again without a fault" {
+  var rig = Rig(in_outage)
+  rig.run(10m)
+  rig.set_volts(each(0, 120, 179))
+  for _ in 0..each(1, 5, 15) {
+    rig.run(1s)
+    expect not rig.tower.relays.generator
+  }
+
+  rig.set_volts(230)
+  rig.run(15s)
+  expect rig.is_on_generator() and rig.controller.engine.failure is none
+}
+
 type Mishap =
   | grid_flips
   | engine_flips
   | stall
+  | volts(Output, loaded: Output)
   | grid_switch_flips
   | generator_switch_flips
   | restart
+
+table Output | volts: Int {
+  low        | 120
+  usable     | 230
+  high       | 400
+}
 
 type Seconds = Int where 1 <= it <= 200
 
@@ -151,6 +189,8 @@ test "no run of mishaps breaks the tower's rules" (mishaps: List<(Mishap, Second
       :grid_flips => tower.has_grid = not tower.has_grid
       :engine_flips => tower.will_start = not tower.will_start
       :stall => tower.is_running = false
+      :volts(unloaded, loaded) =>
+        (tower.unloaded_volts, tower.loaded_volts) = (unloaded.volts, loaded.volts)
       :grid_switch_flips => tower.grid_switch.is_stuck = not tower.grid_switch.is_stuck
       :generator_switch_flips =>
         tower.generator_switch.is_stuck = not tower.generator_switch.is_stuck

@@ -17,6 +17,7 @@ pub table Failure | description: Str {
   no_start        | "the engine didn't fire"
   stalled         | "the engine stalled"
   no_voltage      | "the generator gave no usable voltage"
+  high_voltage    | "the generator's voltage went too high under load"
   no_load         | "the generator didn't take the load"
 }
 
@@ -24,6 +25,7 @@ pub data Inputs {
   is_needed: Bool,
   is_running: Bool?,  // none if the sensors can't tell
   has_voltage: Bool,
+  is_voltage_high: Bool,
   is_connected: Bool,
   saved_attempts: Size?,  // the count on the disk, or none while that isn't certain
 }
@@ -96,6 +98,11 @@ pub fn Engine.step(edit self, seen: Inputs, now: Uptime, limits: config.Engine) 
   elapsed = now - @since
   if @phase is :warming | :loading | :supplying | :cooling and seen.is_running == false {
     return @give_up(:stalled, :resting, now)
+  }
+
+  // A sag is worth another try, but each surge can burn the equipment.
+  if @wants_load() and seen.is_connected and seen.is_voltage_high {
+    return @give_up(:high_voltage, :cooling, now)
   }
 
   match @phase {

@@ -4,6 +4,7 @@ const idle = Inputs {
   is_needed: false,
   is_running: false,
   has_voltage: false,
+  is_voltage_high: false,
   is_connected: false,
   saved_attempts: none,
 }

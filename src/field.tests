@@ -39,7 +39,7 @@ pub fn drive(edit tower: Tower, time: Duration, silent: [Str] = []) {
 
     values: [(Str, Int)] = [
       ("grid_volts", 230 * bit(tower.has_grid)),
-      ("generator_volts", 230 * bit(tower.is_running)),
+      ("generator_volts", tower.generator_volts()),
       ("battery_percent", tower.percent()),
       ("fuel_litres", tower.microlitres / 1_000_000),
       ("engine_running", bit(tower.is_running)),

@@ -27,6 +27,8 @@ pub const joules_per_percent = 360_000  // The battery holds 10 kWh.
 pub data Tower {
   has_grid: Bool = true,
   will_start: Bool = true,
+  unloaded_volts: Int = 230,
+  loaded_volts: Int = 230,
   battery_joules: Int = 100 * joules_per_percent,
   microlitres: Int = 500_000_000,
   grid_switch: Switch = Switch { is_closed: true },
@@ -37,7 +39,8 @@ pub data Tower {
   cranks: Int = 0,
   cranks_since_firing: Int = 0,
   seconds_run: Int = 0,
-  seconds_dark: Int = 0,  // how long the link has been without power
+  seconds_on_bad_volts: Int = 0,  // how long the generator has been held on while out of range
+  seconds_dark: Int = 0,          // how long the link has been without power
 }
 
 pub fn Tower.set_relays(edit self, relays: Relays) {
@@ -67,7 +70,13 @@ pub fn Tower.pass_second(edit self) {
     @microlitres = max(@microlitres - 833, 0)
   }
 
-  is_fed = (@has_grid and @grid_switch.is_closed) or (@is_running and @generator_switch.is_closed)
+  // The keeper has two seconds to see a bad voltage and release the switch.
+  is_usable = 180 <= @generator_volts() <= 260
+  is_held_on = @relays.generator and @generator_switch.is_closed
+  @seconds_on_bad_volts = if is_held_on and not is_usable { @seconds_on_bad_volts + 1 } else { 0 }
+  expect @seconds_on_bad_volts <= 2
+
+  is_fed = (@has_grid and @grid_switch.is_closed) or (is_usable and @generator_switch.is_closed)
   var watts = if is_fed { 9000 } else { 0 }
   for index, is_on in @relays.equipment {
     if is_on { watts -= equipment_watts[index] }
@@ -77,12 +86,17 @@ pub fn Tower.pass_second(edit self) {
   if @battery_joules == 0 or not @relays.equipment[3] { @seconds_dark += 1 }
 }
 
+pub fn Tower.generator_volts(self) -> Int {
+  if not @is_running { return 0 }
+  if @generator_switch.is_closed { @loaded_volts } else { @unloaded_volts }
+}
+
 pub fn Tower.percent(self) -> Int { @battery_joules / joules_per_percent }
 
 pub fn Tower.readings(self) -> Readings {
   Readings {
     grid_volts: if @has_grid { 230 } else { 0 },
-    generator_volts: if @is_running { 230 } else { 0 },
+    generator_volts: @generator_volts(),
     battery: @percent(),
     fuel: units.Litres.units(@microlitres / 1000),
     engine_running: @is_running,
