@@ -51,7 +51,7 @@ demo/config.json is an example. A setting with no default is required.
 | engine | `attempt_limit` | 3 | Cranks without a good start, before a `reset` is needed |
 | | `crank_timeout_seconds`, `rest_seconds` | 10, 30 | The longest crank, and the pause after a crank or a run |
 | | `warm_seconds`, `warm_timeout_seconds` | 60, 180 | The least warming, and the longest wait for voltage |
-| | `load_timeout_seconds` | 30 | The longest wait for the switches. It has to be at least 10 |
+| | `load_timeout_seconds` | 30 | The longest wait for the generator to take the load, or to take it back after a sag. It has to be at least 10 |
 | | `prove_seconds` | 300 | The time under load that makes a start good |
 | | `run_timeout_seconds` | 28800 | Ends a charge that never fills the battery, unless it's still at the start level |
 | | `cool_seconds` | 180 | The time without load before the engine stops |

@@ -164,6 +164,33 @@ test "a generator that sags once is released, and takes the load again without a
   expect rig.is_on_generator() and rig.controller.engine.failure is none
 }
 
+test "a generator that keeps sagging is given up on, however briefly it recovers" {
+  var rig = Rig(in_outage)
+  rig.config.engine.load_timeout_seconds = 12s
+  rig.run(10m)
+  (bad, good) = each((9s, 1s), (3s, 7s), (1s, 9s))
+  for _ in 0..12s / bad + 1 {
+    rig.set_volts(120)
+    rig.run(bad)
+    rig.set_volts(230)
+    rig.run(good)
+  }
+
+  expect rig.controller.engine.failure == :no_load and not rig.tower.relays.generator
+}
+
+test "sags that are far apart don't add up" {
+  var rig = Rig(in_outage)
+  rig.run(10m)
+  for _ in 0..60 {
+    rig.set_volts(120)
+    rig.run(5s)
+    rig.set_volts(230)
+    rig.run(40s)
+    expect rig.is_on_generator() and rig.controller.engine.failure is none
+  }
+}
+
 type Mishap =
   | grid_flips
   | engine_flips

@@ -30,6 +30,8 @@ pub data Inputs {
   saved_attempts: Size?,  // the count on the disk, or none while that isn't certain
 }
 
+type Span = Duration where it >= 0s
+
 // `attempts` counts the cranks since the last good start. Firing isn't enough to make a start
 // good, or an engine that fires and dies would be cranked forever.
 pub type Engine {
@@ -37,6 +39,7 @@ pub type Engine {
   pub readonly since: Uptime,
   pub readonly attempts: Size,
   pub readonly failure: Failure? = none,  // why the latest start or run went wrong
+  earlier_loading: Span = 0s,  // the part of the load timeout that was used before this phase
 }
 
 // Takes over after a restart. An engine that's running is left running, and one that may have just
@@ -64,6 +67,17 @@ pub fn Engine.wants_load(self) -> Bool { @phase is :loading | :supplying }
 
 pub fn Engine.is_locked_out(self, limits: config.Engine) -> Bool {
   @phase is :stopped | :resting and @attempts >= limits.attempt_limit
+}
+
+// Returns how much of the load timeout is used up. A generator that keeps dropping the load doesn't
+// get a new timeout each time, but only once it has held the load for a whole one.
+pub fn Engine.time_loading(self, now: Uptime, limits: config.Engine) -> Span {
+  elapsed = max(now - @since, 0s)
+  match @phase {
+    :loading => @earlier_loading + elapsed
+    :supplying if elapsed < limits.load_timeout_seconds => @earlier_loading
+    else => 0s
+  }
 }
 
 // The engineer has seen to the engine, and allows it a new set of attempts.
@@ -94,6 +108,12 @@ pub fn Engine.step(edit self, seen: Inputs, now: Uptime, limits: config.Engine) 
   claim if @phase is :warming { now - @since < limits.warm_timeout_seconds }
   claim if @phase is :loading { now - @since < limits.load_timeout_seconds }
   claim if @phase is :cooling { now - @since < limits.cool_seconds }
+
+  // Spells of loading share one timeout, however often the generator drops the load in between.
+  claim if @phase is :loading { @time_loading(now, limits) < limits.load_timeout_seconds }
+  claim if @wants_load() {
+    @time_loading(now, limits) == (old self).time_loading(now, limits)
+  }
 
   elapsed = now - @since
   if @phase is :warming | :loading | :supplying | :cooling and seen.is_running == false {
@@ -154,12 +174,17 @@ fn Engine.run(edit self, seen: Inputs, now: Uptime, limits: config.Engine) {
     @enter(:cooling, now)
   } else if @phase is not :warming and is_carrying {
     if @phase is :supplying and elapsed >= limits.prove_seconds { @attempts = 0 }
-    @enter(:supplying, now)
-  } else if @phase is :loading and elapsed >= limits.load_timeout_seconds {
+    @enter_load_phase(:supplying, now, limits)
+  } else if @time_loading(now, limits) >= limits.load_timeout_seconds {
     @give_up(:no_load, :cooling, now)
   } else {
-    @enter(:loading, now)
+    @enter_load_phase(:loading, now, limits)
   }
+}
+
+fn Engine.enter_load_phase(edit self, phase: Phase, now: Uptime, limits: config.Engine) {
+  if phase != @phase { @earlier_loading = @time_loading(now, limits) }
+  @enter(phase, now)
 }
 
 fn Engine.enter(edit self, phase: Phase, now: Uptime) {

@@ -261,6 +261,22 @@ test "faults and alarms are logged, even those that came while the disk was fail
   })
 }
 
+test "a generator whose voltage goes wrong under load is released, and the log says why"
+    with scenarios {
+  (volts, fault) = each(
+    (400, "FAULT: the generator's voltage went too high under load"),
+    (120, "FAULT: the generator didn't take the load"),
+  )
+  at_site(() => {
+    var tower = in_outage
+    _ = start_keeper()
+    drive(edit tower, 2m)
+    tower.loaded_volts = volts
+    drive(edit tower, 1m)
+    expect log().has(fault) and tower.relays == Relays { fuel: true }
+  })
+}
+
 fn losses() -> List<Text> { log().filter(line => line.starts_with("FUEL LOSS")) }
 
 const forty_litres_lost = "FUEL LOSS: 40.0 L more than the engine can explain; the tank has 460.0 L"
