@@ -29,8 +29,9 @@
 - A reading is used until its file is four seconds old. The fuel level is the median of the last 30 seconds.
 - An unreadable grid counts as down. In an outage, an unreadable battery starts a charge, and an unreadable gauge sheds all the minor equipment but doesn't stop the engine. So a driver that's away for a few seconds can cause a short run.
 - The fuel forecast assumes no grid until the delivery, and nothing is shed while the grid is steady.
-- Equipment that was shed for fuel comes back once there's a gauge's tolerance to spare, and an engine that stopped at the reserve needs the same margin.
+- Equipment that was shed for fuel comes back once there's a gauge's tolerance to spare, and an engine that stopped at the reserve needs the same margin, unless the keeper has restarted since.
 - Equipment that was shed for the battery comes back with the grid or the generator, or once the battery is above `start_percent`.
+- A restart learns what's shed from the relays' files, and leaves it off until those rules bring it back. If anything is shed, the grid isn't trusted until the return time has passed. Equipment whose file is missing, as after a power cut that empties relays/, counts as on.
 - Equipment whose relay can't be written is passed over, but the link then stays on.
 - The log has a reconciliation after each run of a minute or more, and at least daily, as soon as the gauge can be read. Its times are UTC.
 - A flagged loss is the least that can be missing, and a long theft may be flagged in several parts. Fuel that's burned while no keeper is running is unexplained too. A crash may flag a loss twice.

@@ -36,7 +36,7 @@ Each follows `keeper --site FOLDER`. The exit code is 2 for a bad command line o
 | relays/ | Written by the keeper, as 0 or 1: `fuel`, `starter`, `grid_switch`, `generator_switch` and `equipment_NAME`. 1 is on, closed or powered |
 | state/ | keeper.log, the attempt count, the fuel books and the engineer's requests. It has to survive a power cut |
 
-The driver makes sensors/ and relays/, which are best kept in memory and linked here. It has to apply the relays and rewrite each sensor at least once a second, and stop writing a sensor that it can't read. The keeper rewrites every relay twice a second. A keeper that's killed can't end a crank, so have the driver drop the starter if that file is over two seconds old. None of this replaces a mechanical interlock between the switches.
+The driver makes sensors/ and relays/, which are best kept in memory and linked here. It has to apply the relays and rewrite each sensor at least once a second, and stop writing a sensor that it can't read. The keeper rewrites every relay twice a second. A keeper that's killed can't end a crank, so have the driver drop the starter if that file is over two seconds old. A keeper that starts takes equipment whose relay is 0 to have been shed, so a driver that makes those files should write 1. None of this replaces a mechanical interlock between the switches.
 
 ## Config
 demo/config.json is an example. A setting with no default is required.

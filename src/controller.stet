@@ -40,26 +40,31 @@ pub type Controller {
   pub readonly transfer: Transfer,
   pub readonly grid: Grid,
   pub readonly demand: Demand,
-  pub readonly shedding: Shedding = Shedding(),
+  pub readonly shedding: Shedding,
   pub readonly gauge: Gauge = Gauge(),
   grid_awaited_since: Uptime? = none,
 }
 
 pub fn Controller.resume(
   attempts: Size,
+  shed: Size,
   seen: Readings,
   now: Uptime,
   config: Config,
 ) -> Controller {
   claim result.engine.attempts == attempts and not result.outputs().starter
+  claim result.outputs().shed == shed
 
-  // If the engine is running, the grid may have come back only a moment ago.
-  running_since: Uptime? = if seen.is_running(config) == true { now } else { none }
+  // If the engine is running or anything is shed, the grid may have come back only a moment ago.
+  claim if seen.is_running(config) == true or shed > 0 { result.grid.last_bad == now }
+
+  is_running = seen.is_running(config) == true
   Controller {
     engine: Engine.resume(attempts, engine_inputs(seen, false, none, config), now),
     transfer: Transfer.resume(seen.switches),
-    grid: Grid { last_bad: running_since },
-    demand: Demand { charging_since: running_since },
+    grid: Grid { last_bad: if is_running or shed > 0 { now } else { none } },
+    demand: Demand { charging_since: if is_running { now } else { none } },
+    shedding: Shedding.resume(shed, config),
   }
 }
 

@@ -11,12 +11,13 @@ type Rig {
 }
 
 fn Rig.new(take tower: Tower) -> Rig {
-  Rig { controller: Controller.resume(0, tower.readings(), 0s, site()), tower }
+  Rig { controller: Controller.resume(0, 0, tower.readings(), 0s, site()), tower }
 }
 
 fn Rig.restart(edit self) {
   attempts = @controller.engine.attempts_to_save()
-  @controller = Controller.resume(attempts, @tower.readings(), @now, @config)
+  shed = @tower.relays.equipment.count(is_on => not is_on)
+  @controller = Controller.resume(attempts, shed, @tower.readings(), @now, @config)
 }
 
 fn Rig.run(edit self, time: Duration) {

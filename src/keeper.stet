@@ -64,12 +64,14 @@ type Keeper {
 fn control(site: Path, config: Config, saved: Tally) {
   bookkeeper = Bookkeeper(journal.load_books(site))
   if not wait_for_sensors() { return }
+  equipment = config.equipment.in_order().map(load => load.name)
+  shed = relays.left_shed(site, equipment)
   var keeper = Keeper {
     site,
     config,
-    equipment: config.equipment.in_order().map(load => load.name),
+    equipment,
     started: Clock.monotonic(),
-    controller: Controller.resume(saved.attempts, first_readings(site), 0s, config),
+    controller: Controller.resume(saved.attempts, shed, first_readings(site), 0s, config),
     bookkeeper,
     last_reset: saved.last_reset,
   }
@@ -104,7 +106,7 @@ fn wait_for_sensors() -> Bool {
 // A restart mustn't cut off the grid just because its switch can't be read.
 fn first_readings(site: Path) -> Readings {
   var readings = Sensors.readings(Clock.monotonic())
-  if readings.switches.grid is none and relays.was_left_on(site, :grid_switch) {
+  if readings.switches.grid is none and relays.was_left_on(site, :grid_switch) == true {
     readings.switches.grid = :closed
   }
 

@@ -8,7 +8,7 @@ import server/scenarios {
 }
 import ./field { drive, relay_files }
 import ./samples { config_json }
-import ./tower { Relays, Tower, in_outage }
+import ./tower { Relays, Tower, in_outage, joules_per_percent }
 
 fn at_site(scene: fn()) {
   config_file: (Str, [u8]) = ("site/config.json", config_json)
@@ -90,6 +90,62 @@ test "a keeper that dies at each crank still stops at the limit" with scenarios 
     }
 
     expect tower.cranks == 3 and not tower.relays.starter
+  })
+}
+
+test "a link that was shed for the battery stays off through a restart" with scenarios {
+  at_site(() => {
+    var tower = Tower { ..wont_start, battery_joules: 10 * joules_per_percent }
+    first = start_keeper()
+    drive(edit tower, 5s)
+    expect tower.relays.equipment == [false; 4]
+
+    // The battery recovers without its load, and the grid may be back for a moment.
+    tower.battery_joules = 12 * joules_per_percent
+    tower.has_grid = each(false, true)
+    first.signal(each(:term, :kill))
+    drive(edit tower, 2s)
+    _ = start_keeper()
+    for _ in 0..20 {
+      drive(edit tower, 1s)
+      expect tower.relays.equipment == [false; 4]
+    }
+
+    tower.battery_joules = 42 * joules_per_percent
+    drive(edit tower, 3s)
+    expect tower.relays.equipment == [true; 4]
+  })
+}
+
+test "a link that's on stays on through a restart, with the battery near its cutoff"
+    with scenarios {
+  at_site(() => {
+    var tower = Tower { ..wont_start, battery_joules: 12 * joules_per_percent }
+    first = start_keeper()
+    drive(edit tower, 5s)
+    first.signal(:kill)
+    _ = start_keeper()
+    drive(edit tower, 10s)
+    expect tower.relays.equipment == [false, false, false, true] and tower.seconds_dark == 0
+    expect log().has("shed: radios, because the battery is low")
+  })
+}
+
+// For 72 hours the tower needs 82 L with its lights, and they come back at 87 L.
+test "equipment that was shed for fuel still needs its margin after a restart" with scenarios {
+  at_site(() => {
+    var tower = Tower { has_grid: false, microlitres: 81_000_000 }
+    first = start_keeper()
+    drive(edit tower, 5s)
+    first.signal(:kill)
+    tower.microlitres = 86_000_000
+    drive(edit tower, 2s)
+    _ = start_keeper()
+    drive(edit tower, 10s)
+    expect tower.relays.equipment == [false, true, true, true]
+    tower.microlitres = 87_000_000
+    drive(edit tower, 20s)
+    expect tower.relays.equipment == [true; 4]
   })
 }
 

@@ -26,10 +26,19 @@ pub fn set(site: Path, relay: Relay, is_on: Bool) -> Bool {
   true
 }
 
-// Says whether an earlier run is known to have left this relay on.
-pub fn was_left_on(site: Path, relay: Relay) -> Bool {
-  text = io.read(relay.path(site), max_bytes: 4096) catch _ { return false }
-  text.starts_with("1")
+// Says whether an earlier run left this relay on. Returns none if that isn't known.
+pub fn was_left_on(site: Path, relay: Relay) -> Bool? {
+  text = io.read(relay.path(site), max_bytes: 4096) catch _ { return none }
+  if text.starts_with("1") { true } else if text.starts_with("0") { false } else { none }
+}
+
+// Returns how far through the equipment an earlier run had got in shedding it.
+pub fn left_shed(site: Path, equipment: [Name]) -> Size {
+  for index, name in reverse equipment {
+    if was_left_on(site, :equipment(name)) == false { return index + 1 }
+  }
+
+  0
 }
 
 // Writes every relay, and returns those that couldn't be written. It's called at every step, so a

@@ -12,7 +12,7 @@ fn empty_site() -> FakeDisk {
 
 with Fs, Disk, FileInfo, FileControl = empty_site()
 
-fn is_on(relay: Relay) -> Bool { was_left_on("site", relay) }
+fn is_on(relay: Relay) -> Bool { was_left_on("site", relay) == true }
 
 // Nothing can be written where there's a folder.
 fn spoil(relay: Relay) {
@@ -55,4 +55,16 @@ test "the link stays on while something before it can't be switched off" {
   spoil(:equipment("lights"))
   expect apply("site", Outputs { ..on_grid, shed: 3 }, names) == [:equipment("lights")]
   expect not is_on(:equipment("radios")) and is_on(:equipment("backhaul"))
+}
+
+test "a restart finds how much was shed, and takes no missing or empty relay to be off" {
+  expect left_shed("site", names) == 0
+  io.save(Relay.equipment("backhaul").path("site"), "")
+  expect left_shed("site", names) == 0
+
+  shed = each(0..=3)
+  _ = apply("site", Outputs { ..on_grid, shed }, names)
+  expect left_shed("site", names) == shed
+  spoil(:equipment("lights"))
+  expect left_shed("site", names) == if shed == 1 { 0 } else { shed }
 }

@@ -32,6 +32,18 @@ pub data Outlook {
 pub type Shedding { pub readonly for_fuel: Size = 0, pub readonly for_battery: Size = 0 }
 
 pub fn Shedding.new() -> Shedding { Shedding {} }
+
+// Takes over the first `shed` items, which an earlier run left off. Each comes back only when it
+// would have without the restart. If they may have been shed for either reason, both are assumed.
+pub fn Shedding.resume(shed: Size, config: Config) -> Shedding {
+  claim result.count() == shed
+  claim if shed > config.equipment.minor.size { result.for_battery == shed }
+
+  minor = config.equipment.minor.size
+  is_for_battery = shed > minor or shed == minor + config.equipment.major.size
+  Shedding { for_fuel: min(shed, minor), for_battery: if is_for_battery { shed } else { 0 } }
+}
+
 pub fn Shedding.count(self) -> Size { max(@for_fuel, @for_battery) }
 
 pub fn Shedding.update(edit self, outlook: Outlook, config: Config) {

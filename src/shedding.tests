@@ -54,3 +54,16 @@ test "a delivery may be due, overdue, unannounced or very far off" {
   expect time_to_delivery(none, today, site()) == 72h
   expect not fuel_lasts(1_000_000, 24h * 365 * 8000, 0, site())
 }
+
+test "a restart changes nothing about what's shed next" (before: List<Outlook>, next: Outlook) {
+  var shedding = Shedding()
+  for outlook in before { shedding.update(outlook, site()) }
+  var resumed = Shedding.resume(shedding.count(), site())
+  was_for_battery = shedding.for_battery > 0
+  shedding.update(next, site())
+  resumed.update(next, site())
+
+  // Minor equipment that went for the battery may now also wait for fuel to spare.
+  expect resumed.count() == shedding.count()
+    or (was_for_battery and shedding.count() < resumed.count() <= 2)
+}
