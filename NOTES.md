@@ -5,6 +5,7 @@
 - **What if a crank can't be counted, because the disk is full or the saved count is damaged?** The limit has to hold across restarts, so the keeper doesn't crank, even if the tower then goes dark.
 - **May the link be shed to save fuel?** We took it that it may not. It goes only when the battery is about to be ruined.
 - **Which equipment is "minor"?** Whatever the config lists as minor. Major equipment, such as the tower's own radios, stays on even if the fuel then runs out before the delivery, since the grid may yet return.
+- **How far do the real gauges wobble?** `gauge_tolerance_litres` is from top to bottom, so the default of 5 suits a gauge that's good to 2.5 L either way. One that reads 404 and then 396 is flagged for 8 L, since a theft of 8 L reads just the same. We kept that, because taking it as 5 L either way would hide every theft of up to 10 L. If the gauges are that loose, the default should be 10.
 
 ## Rules that must always hold
 1. The generator is never connected until the grid switch is confirmed open, and the grid is never connected until the generator's switch is.
@@ -34,6 +35,6 @@
 - A restart learns what's shed from the relays' files, and leaves it off until those rules bring it back. If anything is shed, the grid isn't trusted until the return time has passed. Equipment whose file is missing, as after a power cut that empties relays/, counts as on.
 - Equipment whose relay can't be written is passed over, but the link then stays on.
 - The log has a reconciliation after each run of a minute or more, and at least daily, as soon as the gauge can be read. Its times are UTC.
-- A flagged loss is the least that can be missing, and a long theft may be flagged in several parts. Fuel that's burned while no keeper is running is unexplained too. A crash may flag a loss twice.
+- A flagged loss is the gauge's fall less the most that the engine may burn, so it can be out by the gauge's tolerance. A long theft may be flagged in several parts. Fuel that's burned while no keeper is running is unexplained too. A crash may flag a loss twice.
 - Fuel books that can't be read are begun again, and the log says so.
 - The log is never trimmed, and may be rotated by renaming it. While the disk fails, 100,000 lines wait in memory, and later ones are counted and dropped.

@@ -57,7 +57,8 @@ demo/config.json is an example. A setting with no default is required.
 | | `cool_seconds` | 180 | The time without load before the engine stops |
 | fuel | `litres_per_hour`, `generator_watts` | | What the generator burns, and delivers to the equipment and the battery together |
 | | `reserve_litres` | 10 | The engine is cooled and stopped at this level |
-| | `gauge_tolerance_litres`, `burn_tolerance_percent` | 5, 15 | How far the gauge may wobble and the burn may run over, before a loss is flagged |
+| | `gauge_tolerance_litres` | 5 | How far the gauge may wobble **from top to bottom**. A gauge that errs by 4 L either way needs 8, or its swings are logged as losses and deliveries |
+| | `burn_tolerance_percent` | 15 | How far the burn may run over, before a loss is flagged |
 | | `delivery_interval_seconds` | 259200 | How far off a delivery is taken to be if it's overdue or unannounced |
 | equipment | `minor`, `major` | empty | Lists of `name` and `watts`, in the order that they're shed. Only minor ones are shed to save fuel |
 | | `link` | | The `name` and `watts` of the link that serves other towers |

@@ -68,11 +68,14 @@ test "a delivery is one finding, and a theft straight after it is another" {
   expect tank.books.account == Account { since: noon, used: 30, added: 204, lost: 30 }
 }
 
-type Wobble = Litres where 0 <= it <= 5
+type Wobble = Litres where -5 <= it <= 5
 type HonestBurn = Litres where 0 <= it <= 3.45  // up to 15% over three litres an hour
 type Hour = idle | run(HonestBurn) | delivery
 
+// The tolerance is from top to bottom, so a gauge that errs either way needs twice its error.
 test "an honest engine is never blamed, however the gauge wobbles" (hours: List<(Hour, Wobble)>) {
+  is_either_way = each(true, false)
+  fuel = Fuel { ..site().fuel, gauge_tolerance_litres: if is_either_way { 10 } else { 5 } }
   var books = Books(noon), level: Litres = 10_000, today = noon
   for (hour, wobble) in hours {
     today += 1h
@@ -85,9 +88,25 @@ test "an honest engine is never blamed, however the gauge wobbles" (hours: List<
       :delivery => level += 100
     }
 
-    _ = books.observe(level + wobble, today, site().fuel)
+    _ = books.observe(
+      level + if is_either_way { wobble } else { max(wobble, -wobble) },
+      today,
+      fuel,
+    )
     expect books.total_lost == 0
   }
+
+  if not hours.any(((hour, _)) => hour is :delivery) { expect books.account.added == 0 }
+}
+
+test "a gauge that swings four litres either way needs a tolerance of eight" {
+  var tank = Tank { level: 400 }
+  tolerances: [Level] = [8, 7.999, 5]
+  tolerance = tolerances[each(0..3)]
+  tank.fuel.gauge_tolerance_litres = tolerance
+  changes: [Litres] = [0, 4, -8, 8, -8]
+  for change in changes { tank.pass(1, change) }
+  expect tank.findings == if tolerance == 8 { [] } else { [Finding.loss(8), :loss(8)] }
 }
 
 test "the books read back as they were saved" (books: Books) {

@@ -55,7 +55,7 @@ pub data Fuel {
   litres_per_hour: BurnRate,
   generator_watts: Watts,
   reserve_litres: Level = 10,
-  gauge_tolerance_litres: Level = 5,
+  gauge_tolerance_litres: Level = 5,  // from the top of its wobble to the bottom
   burn_tolerance_percent: Percent = 15,
   delivery_interval_seconds: Period = 72h,
 }
