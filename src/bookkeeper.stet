@@ -20,6 +20,15 @@ pub fn Bookkeeper.step(
   today: Moment,
   fuel: Fuel,
 ) -> List<Text> {
+  // Every moment of running is booked, whether or not the gauge can be read, and no other is.
+  claim @books.total_run_time
+    == old @books.total_run_time + if is_running { now - old @last_step } else { 0s }
+  claim @last_step == now
+
+  // The books see each level, and a loss always has a line.
+  claim if level is some(litres) { Books.observe(level: litres, fuel: fuel) called }
+  claim if @books.total_lost != old @books.total_lost { not result.is_empty() }
+
   if is_running { @books.add_run_time(now - @last_step) }
   @last_step = now
 

@@ -1,4 +1,6 @@
 // Reconciles the engine's hours with the fuel that leaves the tank.
+part audit
+
 import json { Json }
 import time
 import ./config { Fuel }
@@ -45,12 +47,28 @@ pub fn expected_burn(run_time: RunTime, fuel: Fuel) -> Litres {
   Litres.units(fuel.litres_per_hour.units * run_time.seconds() / 3600)
 }
 
+// The claims scale amounts up so far that nothing is rounded.
+spec fn scaled(litres: Litres) -> Int { litres.units * 3_600_000_000 * 100 }
+
+spec fn may_burn(run_time: Duration, fuel: Fuel) -> Int {
+  fuel.litres_per_hour.units * (100 + fuel.burn_tolerance_percent) * run_time.micros()
+}
+
+spec fn Baseline.shortfall(self, level: Level, fuel: Fuel) -> Int {
+  scaled(@level) - scaled(level) - may_burn(@run_time, fuel)
+}
+
+const burn_scale = 100 * 3_600_000_000  // 100%, times the microseconds in an hour
+
 // Returns the most that running for this time can explain.
 fn allowed_burn(run_time: RunTime, fuel: Fuel) -> Litres {
   claim result >= 0
   claim if run_time == 0s { result == 0 }
+  claim scaled(result) <= may_burn(run_time, fuel) < scaled(result) + scaled(0.001)
 
-  Litres.units(expected_burn(run_time, fuel).units * (100 + fuel.burn_tolerance_percent) / 100)
+  // It's rounded just once, or a burn at the very limit could be flagged.
+  rate = fuel.litres_per_hour.units * (100 + fuel.burn_tolerance_percent)
+  Litres.units(Int(i128(rate) * run_time.micros() / burn_scale))
 }
 
 pub fn Books.add_run_time(edit self, run_time: RunTime) {
@@ -60,6 +78,20 @@ pub fn Books.add_run_time(edit self, run_time: RunTime) {
 }
 
 pub fn Books.observe(edit self, level: Level, today: Moment, fuel: Fuel) -> List<Finding> {
+  // A loss is reported, and the baseline moves, by how far the level is below what may be burned.
+  claim if old @baseline is some(baseline) {
+    shortfall = baseline.shortfall(level, fuel)
+    if result.last() is some(:loss(lost)) {
+      scaled(lost) >= shortfall > scaled(fuel.gauge_tolerance_litres)
+        and @baseline == Baseline { level }
+    } else {
+      shortfall <= scaled(fuel.gauge_tolerance_litres)
+        and @baseline == if shortfall > 0 { baseline } else { Baseline { level } }
+    }
+  } else {
+    result.last() is not some(:loss(_)) and @baseline == Baseline { level }
+  }
+
   var findings = List<Finding>()
   if @follow_level(level, today, fuel) is some(litres) { findings.push(:refill(litres)) }
   if @find_loss(level, fuel) is some(litres) { findings.push(:loss(litres)) }

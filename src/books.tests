@@ -112,3 +112,11 @@ test "a gauge that swings four litres either way needs a tolerance of eight" {
 test "the books read back as they were saved" (books: Books) {
   expect json.decode_saved<Books>(json.encode(books)) == books
 }
+
+test "a burn at the very limit isn't flagged for the sake of a fraction of a second" {
+  var books = Books(noon)
+  _ = books.observe(500, noon, site().fuel)
+  books.add_run_time(2.5s)  // which allows 2.4 mL
+  expect books.observe(494.998, noon, site().fuel).is_empty()
+  expect books.observe(494.997, noon, site().fuel) == [:loss(5.001)]
+}
