@@ -29,7 +29,7 @@
 - If the grid is steady but its switch hasn't read closed for 30 seconds, the keeper raises an alarm and acts as in an outage.
 - A reading is used until its file is four seconds old. The fuel level is the median of the last 30 seconds.
 - An unreadable grid counts as down. In an outage, an unreadable battery starts a charge, and an unreadable gauge sheds all the minor equipment but doesn't stop the engine. So a driver that's away for a few seconds can cause a short run.
-- The fuel forecast assumes no grid until the delivery, and nothing is shed while the grid is steady.
+- The fuel forecast assumes no grid until the delivery. It leaves out the battery's charge and the fuel for warming and cooling, and is made again at every step. Nothing is shed while the grid is steady.
 - Equipment that was shed for fuel comes back once there's a gauge's tolerance to spare, and an engine that stopped at the reserve needs the same margin, unless the keeper has restarted since.
 - Equipment that was shed for the battery comes back with the grid or the generator, or once the battery is above `start_percent`.
 - A restart learns what's shed from the relays' files, and leaves it off until those rules bring it back. If anything is shed, the grid isn't trusted until the return time has passed. Equipment whose file is missing, as after a power cut that empties relays/, counts as on.

@@ -230,3 +230,21 @@ test "no run of mishaps breaks the tower's rules" (mishaps: List<(Mishap, Second
 
   expect rig.tower.seconds_cranked <= 10
 }
+
+// The model tower burns its fuel by the second, and knows nothing of the forecast.
+test "the forecast for a day is what the equipment uses, to a tenth of a litre" {
+  var rig = Rig(in_outage)
+  (delivery, shed) = each((72h, 0), (9000h, 2))
+  rig.delivery = delivery
+  rig.run(24h)
+  expect rig.controller.outputs().shed == shed
+
+  // The forecast leaves out warming and cooling, and the charge that's left in the battery.
+  unloaded = rig.tower.seconds_run_unloaded * 833
+  stored = (rig.tower.battery_joules - in_outage.battery_joules) * 833 / 9000
+  used =
+    units.Litres.units((in_outage.microlitres - rig.tower.microlitres - unloaded - stored) / 1000)
+  level = rig.config.fuel.reserve_litres + used
+  expect shedding.fuel_lasts(level + 0.1, 24h, shed, rig.config)
+  expect not shedding.fuel_lasts(level - 0.1, 24h, shed, rig.config)
+}

@@ -1,21 +1,45 @@
 // Decides how much equipment to switch off. The answer is only ever a count of items from the front
 // of the configured order, so nothing can be shed out of turn.
-import ./config { Config }
+import ./config { Config, Equipment }
 import ./units { Level, Percent }
 
 // A delivery that's overdue, or that nobody has announced, is taken to be a whole interval away.
 pub fn time_to_delivery(delivery: Moment?, today: Moment, config: Config) -> Duration {
+  claim result > 0s
+  claim if delivery is some(due) and due > today {
+    today + result == due
+  } else {
+    result == config.fuel.delivery_interval_seconds
+  }
+
   if delivery is some(due) and due > today { return due - today }
   config.fuel.delivery_interval_seconds
+}
+
+spec fn watts_left_on(equipment: Equipment, shed: Int) -> Int {
+  in_order = equipment.minor + equipment.major + [equipment.link]
+  in_order[shed.clamp(0, in_order.size)..].sum(load => load.watts)
+}
+
+// Says whether the fuel above the reserve holds the energy that the equipment will draw, apart from
+// the first `shed` items. A litre gives generator_watts for 1 / litres_per_hour of an hour.
+pub spec fn is_enough(millilitres: Int, time: Duration, shed: Int, config: Config) -> Bool {
+  joules_needed = watts_left_on(config.equipment, shed) * time.seconds()
+  joules_in_an_hour = config.fuel.generator_watts * 3600
+  joules_needed * config.fuel.litres_per_hour.units
+    <= (millilitres - config.fuel.reserve_litres.units) * joules_in_an_hour
 }
 
 // Says whether this much fuel would carry the tower for that long, with `shed` minor items
 // switched off and no help from the grid. The battery stores what the equipment doesn't draw, so
 // the engine runs for the share of the time that the equipment is of its output.
 pub fn fuel_lasts(level: Level, time: Duration, shed: Size, config: Config) -> Bool {
+  claim result == is_enough(level.units, time, shed, config)
+
   watts = config.equipment.minor[shed..].sum(load => load.watts)
     + config.equipment.major.sum(load => load.watts)
     + config.equipment.link.watts
+  prove watts == watts_left_on(config.equipment, shed)
   burned = i128(config.fuel.litres_per_hour.units) * time.seconds() * watts
   usable = i128(level.units - config.fuel.reserve_litres.units)
   burned <= usable * 3600 * config.fuel.generator_watts
@@ -46,22 +70,61 @@ pub fn Shedding.resume(shed: Size, config: Config) -> Shedding {
 
 pub fn Shedding.count(self) -> Size { max(@for_fuel, @for_battery) }
 
+// Only minor equipment is ever off to save fuel, and none while the grid is there.
+pub spec fn sheds_for_fuel(
+  before: Shedding,
+  after: Shedding,
+  outlook: Outlook,
+  config: Config,
+) -> Bool {
+  minor = config.equipment.minor.size
+  (shed, time) = (after.for_fuel, outlook.time_to_delivery)
+  if outlook.has_grid { return shed == 0 }
+  level = outlook.fuel else return shed == minor
+  cautious = max(level.units - config.fuel.gauge_tolerance_litres.units, 0)
+
+  // The fuel lasts, or all the minor equipment is off.
+  is_shed_enough = shed == minor or (shed < minor and is_enough(level.units, time, shed, config))
+
+  // An item goes off only if the fuel wouldn't last with it on.
+  goes_off_rightly = shed <= before.for_fuel or not is_enough(level.units, time, shed - 1, config)
+
+  // It comes back when the fuel would last with a gauge's tolerance to spare, and no sooner.
+  comes_back = shed == 0 or not is_enough(cautious, time, shed - 1, config)
+  waits = shed >= min(before.for_fuel, minor) or is_enough(cautious, time, shed, config)
+  is_shed_enough and goes_off_rightly and comes_back and waits
+}
+
+// With no supply, everything but the link goes at the low level, and the link at the cutoff. It all
+// comes back with a supply or a battery above its start level, and no sooner.
+pub spec fn sheds_for_battery(
+  before: Shedding,
+  after: Shedding,
+  outlook: Outlook,
+  config: Config,
+) -> Bool {
+  before_link = config.equipment.minor.size + config.equipment.major.size
+  levels = config.battery
+  after.for_battery == match outlook.battery {
+    _ if outlook.has_grid or outlook.has_generator => 0
+    some(percent) if percent > levels.start_percent => 0
+    some(percent) if percent <= levels.cutoff_percent => before_link + 1
+    some(percent) if percent <= levels.low_percent => max(before.for_battery, before_link)
+    else => before.for_battery
+  }
+}
+
 pub fn Shedding.update(edit self, outlook: Outlook, config: Config) {
   spec minor = config.equipment.minor.size
   spec before_link = minor + config.equipment.major.size
 
-  // Nothing is off while the grid is there, and only minor equipment is ever off to save fuel.
+  claim sheds_for_fuel(old self, self, outlook, config)
+  claim sheds_for_battery(old self, self, outlook, config)
+
+  // Nothing is off while the grid is there, and only minor equipment while the generator is.
   claim if outlook.has_grid { @count() == 0 }
   claim @for_fuel <= minor
   claim if outlook.has_generator { @count() <= minor }
-
-  // Either the fuel lasts or all the minor equipment is off, and an item is switched off only if
-  // the fuel wouldn't last with it on.
-  claim if not outlook.has_grid and outlook.fuel is some(level) {
-    (@for_fuel == minor or fuel_lasts(level, outlook.time_to_delivery, @for_fuel, config))
-      and (@for_fuel <= old @for_fuel
-        or not fuel_lasts(level, outlook.time_to_delivery, @for_fuel - 1, config))
-  }
 
   // The link is switched off only when the battery is all that's left, and is at its cutoff.
   claim if @count() > before_link and old @count() <= before_link {
@@ -75,6 +138,12 @@ pub fn Shedding.update(edit self, outlook: Outlook, config: Config) {
   @for_battery = shed_for_battery(@for_battery, outlook, config)
 }
 
+proof fn more_is_enough(less: Int, more: Int, time: Duration, shed: Int, config: Config) {
+  claim if less <= more and is_enough(less, time, shed, config) {
+    is_enough(more, time, shed, config)
+  }
+}
+
 fn shed_for_fuel(already_shed: Size, outlook: Outlook, config: Config) -> Size {
   if outlook.has_grid { return 0 }
   minor = config.equipment.minor.size
@@ -84,8 +153,23 @@ fn shed_for_fuel(already_shed: Size, outlook: Outlook, config: Config) -> Size {
   // An item comes back only once there's fuel to spare, so a wobbling gauge doesn't cycle it.
   cautious_level = max(level - config.fuel.gauge_tolerance_litres, 0)
   var shed = min(already_shed, minor)
-  while shed > 0 and fuel_lasts(cautious_level, time, shed - 1, config) { shed -= 1 }
-  while shed < minor and not fuel_lasts(level, time, shed, config) { shed += 1 }
+  spec start = shed
+  while shed > 0 and fuel_lasts(cautious_level, time, shed - 1, config) {
+    invariant shed == start or is_enough(cautious_level.units, time, shed, config)
+
+    shed -= 1
+  }
+
+  spec restored = shed
+  while shed < minor and not fuel_lasts(level, time, shed, config) {
+    invariant shed == restored
+      or (restored == start and not is_enough(level.units, time, shed - 1, config))
+
+    proof more_is_enough(cautious_level.units, level.units, time, shed, config)
+    shed += 1
+  }
+
+  proof more_is_enough(cautious_level.units, level.units, time, shed - 1, config)
   shed
 }
 

@@ -39,6 +39,7 @@ pub data Tower {
   cranks: Int = 0,
   cranks_since_firing: Int = 0,
   seconds_run: Int = 0,
+  seconds_run_unloaded: Int = 0,
   seconds_on_bad_volts: Int = 0,  // how long the generator has been held on while out of range
   seconds_dark: Int = 0,          // how long the link has been without power
 }
@@ -67,6 +68,7 @@ pub fn Tower.pass_second(edit self) {
   if @is_running {
     @cranks_since_firing = 0
     @seconds_run += 1
+    if not @generator_switch.is_closed { @seconds_run_unloaded += 1 }
     @microlitres = max(@microlitres - 833, 0)
   }
 
