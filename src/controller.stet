@@ -1,8 +1,10 @@
 // Puts the decisions together: readings go in, and the state of every relay comes out. It uses no
 // ports, so the tests can run it through days of outages in a moment.
+part rules
+
 import ./config { Config }
 import ./demand { Demand, Grid }
-import ./engine { Engine }
+import ./engine { Engine, Phase }
 import ./gauge { Gauge }
 import ./shedding { Outlook, Shedding }
 import ./transfer { Source, Switches, Transfer }
@@ -55,6 +57,19 @@ pub fn Controller.resume(
   claim result.engine.attempts == attempts and not result.outputs().starter
   claim result.outputs().shed == shed
 
+  // Its timers start afresh, and only a generator that already has the load skips its warming.
+  claim result.engine.since == now
+  claim result.transfer.grid_open_since is none and result.transfer.generator_open_since is none
+  claim if result.outputs().connected == :generator {
+    seen.switches == Switches { grid: :open, generator: :closed }
+  }
+
+  claim if result.engine.phase is :loading | :supplying {
+    reads_running(seen, config) and seen.switches.generator == :closed
+  }
+
+  claim result.outputs().fuel == reads_running(seen, config)
+
   // If the engine is running or anything is shed, the grid may have come back only a moment ago.
   claim if seen.is_running(config) == true or shed > 0 { result.grid.last_bad == now }
 
@@ -95,6 +110,13 @@ pub fn Controller.step(edit self, inputs: Inputs, config: Config) {
       and @engine.attempts <= config.engine.attempt_limit
       and inputs.saved_attempts == @engine.attempts
   }
+
+  claim breaks_before_making(old self, self, inputs)
+  claim keeps_timeouts(old self, self, inputs.now, config)
+  claim warms_before_loading(old self, self, inputs.now, config)
+  claim cools_before_stopping(old self, self, inputs, config)
+  claim makes_progress(old self, self, inputs, config)
+  claim connects_when_ready(self, inputs, config)
 
   Inputs { readings, now, time_to_delivery, saved_attempts } = inputs
   @grid.observe(readings.grid_volts, now, config.supply)

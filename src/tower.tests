@@ -40,6 +40,8 @@ pub data Tower {
   cranks_since_firing: Int = 0,
   seconds_run: Int = 0,
   seconds_run_unloaded: Int = 0,
+  seconds_since_firing: Int = 0,
+  seconds_since_release: Int = 0,
   seconds_on_bad_volts: Int = 0,  // how long the generator has been held on while out of range
   seconds_dark: Int = 0,          // how long the link has been without power
 }
@@ -47,6 +49,10 @@ pub data Tower {
 pub fn Tower.set_relays(edit self, relays: Relays) {
   if relays.generator and not @relays.generator { expect not @grid_switch.is_closed }
   expect not (relays.generator and relays.grid)
+
+  // The engine warms for a minute and cools for three, give or take the second that a relay takes.
+  if relays.generator and not @generator_switch.is_closed { expect @seconds_since_firing >= 59 }
+  if @is_running and not relays.fuel { expect @seconds_since_release >= 179 }
   expect relays.equipment.is_sorted()
   if relays.starter and not @relays.starter {
     @cranks += 1
@@ -65,6 +71,8 @@ pub fn Tower.pass_second(edit self) {
   @seconds_cranked = if @relays.starter { @seconds_cranked + 1 } else { 0 }
   has_fired = @will_start and @seconds_cranked >= 3
   @is_running = (@is_running or has_fired) and @relays.fuel and @microlitres > 0
+  @seconds_since_firing = if @is_running { @seconds_since_firing + 1 } else { 0 }
+  @seconds_since_release = if @relays.generator { 0 } else { @seconds_since_release + 1 }
   if @is_running {
     @cranks_since_firing = 0
     @seconds_run += 1

@@ -16,8 +16,8 @@ pub const settle_time = 6s
 pub type Transfer {
   // The switch that's told to close. There's room for only one.
   pub readonly connected: Source?,
-  grid_open_since: Uptime? = none,
-  generator_open_since: Uptime? = none,
+  pub readonly grid_open_since: Uptime? = none,
+  pub readonly generator_open_since: Uptime? = none,
 }
 
 // Takes over the switches as they stand, so that a restart doesn't interrupt the supply.

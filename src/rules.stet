@@ -1,0 +1,122 @@
+// The rules that each step of the controller is proved to keep. They compare the controller before
+// and after the step, and use none of the code that decides.
+part of controller
+
+spec fn is_in_range(volts: Volts?, config: Config) -> Bool {
+  volts is some(seen) and config.supply.min_volts <= seen <= config.supply.max_volts
+}
+
+spec fn reads_running(seen: Readings, config: Config) -> Bool {
+  seen.engine_running == true or is_in_range(seen.generator_volts, config)
+}
+
+spec fn reads_stopped(seen: Readings, config: Config) -> Bool {
+  seen.engine_running == false and not is_in_range(seen.generator_volts, config)
+}
+
+spec fn Controller.has_spent(self, phase: Phase, time: Duration, now: Uptime) -> Bool {
+  @engine.phase == phase and now - @engine.since >= time
+}
+
+// A switch closes only once the other has been released, and has read open at every step for six
+// seconds. The generator stays connected only while the grid switch reads open.
+spec fn breaks_before_making(before: Controller, after: Controller, inputs: Inputs) -> Bool {
+  (was, seen, now) = (before.outputs().connected, inputs.readings.switches, inputs.now)
+  (grid_open, generator_open) =
+    (after.transfer.grid_open_since, after.transfer.generator_open_since)
+  is_grid_timed = grid_open
+    == if seen.grid == :open and was != :grid {
+      before.transfer.grid_open_since else now
+    } else {
+      none
+    }
+
+  is_generator_timed = generator_open
+    == if seen.generator == :open and was != :generator {
+      before.transfer.generator_open_since else now
+    } else {
+      none
+    }
+
+  is_grid_timed and is_generator_timed and match after.outputs().connected {
+    some(:generator) => grid_open is some(since) and (was == :generator or now - since >= 6s)
+    some(:grid) if was == :grid => seen.generator != :closed
+    some(:grid) => generator_open is some(since) and now - since >= 6s
+    none => true
+  }
+}
+
+// No phase outlasts its timeout, and nothing but a new phase restarts the timer.
+spec fn keeps_timeouts(before: Controller, after: Controller, now: Uptime, config: Config) -> Bool {
+  limits = config.engine
+  is_same_phase = after.engine.phase == before.engine.phase
+  after.engine.since == (if is_same_phase { before.engine.since } else { now })
+    and not (after.outputs().starter and now - after.engine.since >= limits.crank_timeout_seconds)
+    and not after.has_spent(:warming, limits.warm_timeout_seconds, now)
+    and not after.has_spent(:loading, limits.load_timeout_seconds, now)
+    and not after.has_spent(:cooling, limits.cool_seconds, now)
+}
+
+// The generator is connected only while it's loading or supplying, and those follow nothing but
+// each other or a full warming.
+spec fn warms_before_loading(
+  before: Controller,
+  after: Controller,
+  now: Uptime,
+  config: Config,
+) -> Bool {
+  if after.engine.phase is :loading | :supplying {
+    before.engine.phase is :loading | :supplying
+      or before.has_spent(:warming, config.engine.warm_seconds, now)
+  } else {
+    after.outputs().connected != :generator
+  }
+}
+
+// The fuel is cut only after a full cooling, throughout which the generator is released by the rule
+// above. The exceptions are an engine that has already stopped, and a crank that didn't fire.
+spec fn cools_before_stopping(
+  before: Controller,
+  after: Controller,
+  inputs: Inputs,
+  config: Config,
+) -> Bool {
+  if not before.outputs().fuel or after.outputs().fuel { return true }
+  before.has_spent(:cooling, config.engine.cool_seconds, inputs.now)
+    or reads_stopped(inputs.readings, config)
+    or (before.outputs().starter and not reads_running(inputs.readings, config))
+}
+
+// A controller that did nothing would keep those rules, so this one says that a start goes ahead.
+// While the generator is needed and the readings are good, each phase leads to the next.
+spec fn makes_progress(
+  before: Controller,
+  after: Controller,
+  inputs: Inputs,
+  config: Config,
+) -> Bool {
+  if after.demand.charging_since is none or after.demand.is_out_of_fuel { return true }
+  (seen, now, next) = (inputs.readings, inputs.now, after.engine.phase)
+  may_crank = reads_stopped(seen, config) and before.engine.attempts < config.engine.attempt_limit
+  has_voltage = is_in_range(seen.generator_volts, config)
+  match before.engine.phase {
+    :resting if now - before.engine.since >= config.engine.rest_seconds => next is :stopped
+    :stopped if may_crank => next is :preparing
+    :preparing if may_crank and inputs.saved_attempts == before.engine.attempts + 1 =>
+      after.outputs().starter and after.outputs().fuel
+    :cranking if reads_running(seen, config) => next is :warming and after.outputs().fuel
+    :warming if has_voltage and now - before.engine.since >= config.engine.warm_seconds =>
+      next is :loading
+    :loading | :supplying if has_voltage and seen.switches.generator == :closed =>
+      next is :supplying
+    else => true
+  }
+}
+
+// Once the grid switch has settled open, a generator that's ready is connected.
+spec fn connects_when_ready(after: Controller, inputs: Inputs, config: Config) -> Bool {
+  is_ready = after.engine.phase is :loading | :supplying
+    and is_in_range(inputs.readings.generator_volts, config)
+  is_settled = after.transfer.grid_open_since is some(since) and inputs.now - since >= 6s
+  not (is_ready and is_settled) or after.outputs().connected == :generator
+}
