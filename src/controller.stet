@@ -46,6 +46,8 @@ pub type Controller {
   pub readonly gauge: Gauge = Gauge(),
   grid_awaited_since: Uptime? = none,
 }
+  // The generator has the load only while it's needed.
+  claim if @engine.wants_load() { @demand.needs_generator() }
 
 pub fn Controller.resume(
   attempts: Size,
@@ -117,6 +119,14 @@ pub fn Controller.step(edit self, inputs: Inputs, config: Config) {
   claim cools_before_stopping(old self, self, inputs, config)
   claim makes_progress(old self, self, inputs, config)
   claim connects_when_ready(self, inputs, config)
+  claim watches_grid(old self, self, inputs, config)
+  claim protects_link(old self, self, inputs, config)
+
+  // These take the fuel level from the gauge, which is shown each reading.
+  claim Gauge.observe(reading: inputs.readings.fuel, now: inputs.now) called
+  claim knows_need(self, inputs, @gauge.level(), config)
+  claim ignores_brief_returns(old self, self, inputs, @gauge.level(), config)
+  claim sheds_by_the_rules(old self, self, inputs, @gauge.level(), config)
 
   Inputs { readings, now, time_to_delivery, saved_attempts } = inputs
   @grid.observe(readings.grid_volts, now, config.supply)

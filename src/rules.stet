@@ -120,3 +120,98 @@ spec fn connects_when_ready(after: Controller, inputs: Inputs, config: Config) -
   is_settled = after.transfer.grid_open_since is some(since) and inputs.now - since >= 6s
   not (is_ready and is_settled) or after.outputs().connected == :generator
 }
+
+spec fn Controller.trusts_grid(self, now: Uptime, config: Config) -> Bool {
+  last_bad = @grid.last_bad else return true
+  now - last_bad >= config.supply.grid_return_seconds
+}
+
+spec fn Controller.has_grid(self, now: Uptime, config: Config) -> Bool {
+  @trusts_grid(now, config) and not (@grid_awaited_since is some(since) and now - since >= 30s)
+}
+
+// Every bad reading of the grid is remembered. Its switch is timed only while it doesn't read
+// closed.
+spec fn watches_grid(
+  before: Controller,
+  after: Controller,
+  inputs: Inputs,
+  config: Config,
+) -> Bool {
+  (seen, now) = (inputs.readings, inputs.now)
+  last_bad: Uptime? = if is_in_range(seen.grid_volts, config) { before.grid.last_bad } else { now }
+  if after.grid.last_bad != last_bad { return false }
+  since = after.grid_awaited_since else return true
+  seen.switches.grid != :closed and since == (before.grid_awaited_since else now)
+}
+
+// A sound generator keeps the load until the grid has been good for the whole return time, unless
+// the battery is full, the charge has timed out or the fuel is at its reserve.
+spec fn ignores_brief_returns(
+  before: Controller,
+  after: Controller,
+  inputs: Inputs,
+  fuel: Level?,
+  config: Config,
+) -> Bool {
+  (seen, now) = (inputs.readings, inputs.now)
+  is_carrying = before.engine.phase is :supplying
+    and before.outputs().connected == :generator
+    and seen.switches == Switches { grid: :open, generator: :closed }
+    and is_in_range(seen.generator_volts, config)
+  may_stop = after.trusts_grid(now, config)
+    or (seen.battery is some(percent) and percent >= config.battery.stop_percent)
+    or (before.demand.charging_since is some(since)
+      and now - since >= config.engine.run_timeout_seconds)
+    or (fuel is some(litres) and litres <= config.fuel.reserve_litres)
+  not is_carrying or may_stop or (after.outputs().fuel and after.outputs().connected == :generator)
+}
+
+// The generator is needed when there's no grid, the battery is at its start level or can't be read,
+// and there's fuel. It isn't while there's a grid, or once the fuel is at its reserve.
+spec fn knows_need(after: Controller, inputs: Inputs, fuel: Level?, config: Config) -> Bool {
+  is_needed = after.demand.charging_since is not none and not after.demand.is_out_of_fuel
+  is_charged = inputs.readings.battery is some(percent) and percent > config.battery.start_percent
+  reserve = config.fuel.reserve_litres
+  if after.has_grid(inputs.now, config) { return not is_needed }
+  litres = fuel else return is_needed or is_charged or after.demand.is_out_of_fuel
+  if litres <= reserve { return not is_needed }
+  is_needed or is_charged or litres <= reserve + config.fuel.gauge_tolerance_litres
+}
+
+// The rules of shedding hold of the tower's own readings, and decide what's switched off.
+spec fn sheds_by_the_rules(
+  before: Controller,
+  after: Controller,
+  inputs: Inputs,
+  fuel: Level?,
+  config: Config,
+) -> Bool {
+  outlook = Outlook {
+    has_grid: after.has_grid(inputs.now, config),
+    has_generator: after.engine.phase is :supplying,
+    battery: inputs.readings.battery,
+    fuel,
+    time_to_delivery: inputs.time_to_delivery,
+  }
+
+  shedding.sheds_for_fuel(before.shedding, after.shedding, outlook, config)
+    and shedding.sheds_for_battery(before.shedding, after.shedding, outlook, config)
+    and after.outputs().shed == max(after.shedding.for_fuel, after.shedding.for_battery)
+}
+
+// Other towers lose their link only when this one has no supply and its battery is at the cutoff.
+// They get it back as soon as it has the grid, the generator or a recharged battery.
+spec fn protects_link(
+  before: Controller,
+  after: Controller,
+  inputs: Inputs,
+  config: Config,
+) -> Bool {
+  before_link = config.equipment.minor.size + config.equipment.major.size
+  if after.outputs().shed <= before_link { return true }
+  if after.has_grid(inputs.now, config) or after.engine.phase is :supplying { return false }
+  was_off = before.outputs().shed > before_link
+  percent = inputs.readings.battery else return was_off
+  percent <= if was_off { config.battery.start_percent } else { config.battery.cutoff_percent }
+}
