@@ -44,6 +44,18 @@ pub fn left_shed(site: Path, equipment: [Name]) -> Size {
 // Writes every relay, and returns those that couldn't be written. It's called at every step, so a
 // failed write is tried again, and a driver that has restarted is soon put right.
 pub fn apply(site: Path, outputs: Outputs, equipment: [Name]) -> List<Relay> {
+  // The starter and the fuel are always written, and only as the controller chose.
+  claim set(relay: :starter, is_on: outputs.starter) called
+    and set(relay: :fuel, is_on: outputs.fuel) called
+  claim before set(_, relay, is_on) {
+    (relay != :starter or is_on == outputs.starter) and (relay != :fuel or is_on == outputs.fuel)
+  }
+
+  // The other relays are written only by the two functions below, which have their own claims.
+  claim before set_switches(_, passed) { passed == outputs }
+  claim before set_equipment(_, shed, names) { shed == outputs.shed and names == equipment }
+  claim set_switches called and set_equipment called
+
   var faulty = List<Relay>()
   if not set(site, :starter, outputs.starter) { faulty.push(:starter) }
   if not set(site, :fuel, outputs.fuel) { faulty.push(:fuel) }
@@ -64,6 +76,9 @@ fn set_switches(site: Path, outputs: Outputs) -> List<Relay> {
       outputs.connected == :grid and set(relay: :generator_switch, is_on: false) returned true
     }
   }
+
+  // The generator's switch is always told to open unless the controller chose it.
+  claim outputs.connected == :generator or set(relay: :generator_switch, is_on: false) called
 
   var faulty = List<Relay>()
   (first, second): (Relay, Relay) = if outputs.connected == :grid {
@@ -87,13 +102,57 @@ fn set_switches(site: Path, outputs: Outputs) -> List<Relay> {
 // Switches off from the front of the order, and on from the back, so that the order holds even if
 // the keeper dies partway. The link, which is last, stays on unless all the rest are off.
 fn set_equipment(site: Path, shed: Size, names: [Name]) -> List<Relay> {
+  // An item is told to go off only if it's shed, and after all those before it have been. The link
+  // goes only if those writes all succeeded.
+  claim before set(_, relay, is_on) {
+    if not is_on {
+      any at in 0..min(shed, names.size) {
+        relay == :equipment(names[at])
+          and every earlier in 0..at { set(relay: :equipment(names[earlier]), is_on: false) called }
+          and (at < names.size - 1 or set never returned false)
+      }
+    }
+  }
+
+  // An item is told to come on only if it isn't shed, and after all those behind it have been. The
+  // exception is a link that's held on because a write has failed.
+  claim before set(_, relay, is_on) {
+    if is_on {
+      any at in 0..names.size {
+        relay == :equipment(names[at])
+          and every later in at + 1..names.size {
+            set(relay: :equipment(names[later]), is_on: true) called
+          }
+          and (at >= shed or (at == names.size - 1 and set returned false))
+      }
+    }
+  }
+
+  // None is left out.
+  claim every at in 0..names.size {
+    set(relay: :equipment(names[at]), is_on: at >= shed) called
+      or (at == names.size - 1 and set returned false)
+  }
+
   var faulty = List<Relay>()
   for index in 0..shed {
+    invariant every at in 0..index {
+      at < names.size
+        and (set(relay: :equipment(names[at]), is_on: false) called
+          or (at == names.size - 1 and set returned false))
+    }
+
+    invariant faulty.is_empty() == set never returned false
+
     is_held_on = index == names.size - 1 and not faulty.is_empty()
     if not set(site, :equipment(names[index]), is_held_on) { faulty.push(:equipment(names[index])) }
   }
 
   for index in reverse shed..names.size {
+    invariant every at in index..names.size {
+      set(relay: :equipment(names[at]), is_on: true) called
+    }
+
     if not set(site, :equipment(names[index]), true) { faulty.push(:equipment(names[index])) }
   }
 
