@@ -60,6 +60,11 @@ type Keeper {
   faulty_relays: List<Relay> = [],
   logged: Situation? = none,
 }
+  // The relays are written in the configured order: minor, major, and the link last.
+  claim @equipment
+    == (@config.equipment.minor + @config.equipment.major + [@config.equipment.link]).map(
+      load => load.name
+    )
 
 fn control(site: Path, config: Config, saved: Tally) {
   bookkeeper = Bookkeeper(journal.load_books(site))
@@ -87,7 +92,7 @@ fn control(site: Path, config: Config, saved: Tally) {
   if keeper.controller.outputs().starter {
     as_cleanup(() => {
       for relay in [Relay.starter, :fuel] {
-        if not relays.set(site, relay, false) { note("ALARM: {Alarm.relay(relay).describe()}") }
+        if not relays.turn_off(site, relay) { note("ALARM: {Alarm.relay(relay).describe()}") }
       }
     })
   }
@@ -114,6 +119,29 @@ fn first_readings(site: Path) -> Readings {
 }
 
 fn Keeper.step(edit self) {
+  // The controller takes one step, and the relays are then set as it chose, in the configured
+  // order.
+  claim Controller.step.calls.size == 1 and relays.apply.calls.size == 1
+  claim before Controller.step(_, _, config) { config == old @config }
+  claim before relays.apply(_, outputs, names) {
+    names == old @equipment
+      and any Controller.step(stepped, _, _) returned _ { outputs == stepped.outputs() }
+  }
+
+  // It sees the sensors' own readings, but no switch as open whose relay couldn't be written.
+  claim before Controller.step(_, inputs, _) {
+    seen = inputs.readings.switches
+    faulty = old @faulty_relays
+    last Sensors.readings returned sensed
+      and inputs.readings == Readings { ..sensed, switches: seen }
+      and (seen.grid == sensed.switches.grid or seen.grid is none)
+      and (seen.generator == sensed.switches.generator or seen.generator is none)
+      and not (seen.grid == :open and faulty.has(:grid_switch))
+      and not (seen.generator == :open and faulty.has(:generator_switch))
+  }
+
+  claim last relays.apply returned faulty and @faulty_relays == faulty
+
   @take_requests()
   now = Clock.monotonic()
   var readings = Sensors.readings(now)

@@ -8,11 +8,28 @@ import settings
 import sockets
 import time
 import ./config { Config }
+import ./journal
 import ./keeper
 import ./relays
 import ./requests
 import ./status
+import ./tally
 import ./units { show_time }
+
+// The claims on the keeper's step cover every relay that's turned on, since there's no other way.
+claim never uses relays.set except [relays.apply, relays.turn_off]
+claim never uses relays.apply except [keeper.Keeper.step]
+
+claim never uses files except [
+  files.read,
+  io.lock,
+  io.make_folders,
+  relays.set,
+  tally.save,
+  journal.flush,
+  status.keep_saved,
+  requests.send,
+]
 
 // Keeps a cell tower powered from the grid, its batteries and a diesel generator.
 data Options {
@@ -45,7 +62,7 @@ fn run(site: Path) {
   }
 
   // The last run may have been killed as it cranked, so this comes before anything that can fail.
-  if not relays.set(site, :starter, false) { Log.line("can't turn off the starter") }
+  if not relays.turn_off(site, :starter) { Log.line("can't turn off the starter") }
   config = load_config(site)
   _ = sockets.until_signal([:int, :term, :hup], 10s, () => keeper.run(site, config))
 }

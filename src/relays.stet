@@ -20,10 +20,17 @@ pub fn Relay.file_name(self) -> Text {
 fn Relay.path(self, site: Path) -> Path { "{site}/relays/{@file_name()}" }
 
 // Returns false if it couldn't be written. It writes in place, which works even on a full disk.
-pub fn set(site: Path, relay: Relay, is_on: Bool) -> Bool {
+fn set(site: Path, relay: Relay, is_on: Bool) -> Bool {
   file = io.open_to_write(relay.path(site), durable: false) catch _ { return false }
   file.write_at(0, if is_on { "1\n" } else { "0\n" }) catch _ { return false }
   true
+}
+
+// Returns false if it couldn't be written. Nothing but `apply` can turn a relay on.
+pub fn turn_off(site: Path, relay: Relay) -> Bool {
+  claim before set(_, written, is_on) { written == relay and not is_on }
+
+  set(site, relay, false)
 }
 
 // Says whether an earlier run left this relay on. Returns none if that isn't known.
