@@ -7,6 +7,7 @@ import ./demand { Demand, Grid }
 import ./engine { Engine, Phase }
 import ./gauge { Gauge }
 import ./shedding { Outlook, Shedding }
+import ./tally { Tally }
 import ./transfer { Source, Switches, Transfer }
 import ./units { Level, Percent, Uptime, Volts }
 
@@ -44,19 +45,21 @@ pub type Controller {
   pub readonly demand: Demand,
   pub readonly shedding: Shedding,
   pub readonly gauge: Gauge = Gauge(),
+  pub readonly last_reset: Moment?,
   grid_awaited_since: Uptime? = none,
 }
   // The generator has the load only while it's needed.
   claim if @engine.wants_load() { @demand.needs_generator() }
 
 pub fn Controller.resume(
-  attempts: Size,
+  saved: Tally,
   shed: Size,
   seen: Readings,
   now: Uptime,
   config: Config,
 ) -> Controller {
-  claim result.engine.attempts == attempts and not result.outputs().starter
+  claim result.engine.attempts == saved.attempts and not result.outputs().starter
+  claim result.tally() == saved
   claim result.outputs().shed == shed
 
   // Its timers start afresh, and only a generator that already has the load skips its warming.
@@ -77,11 +80,12 @@ pub fn Controller.resume(
 
   is_running = seen.is_running(config) == true
   Controller {
-    engine: Engine.resume(attempts, engine_inputs(seen, false, none, config), now),
+    engine: Engine.resume(saved.attempts, engine_inputs(seen, false, none, config), now),
     transfer: Transfer.resume(seen.switches),
     grid: Grid { last_bad: if is_running or shed > 0 { now } else { none } },
     demand: Demand { charging_since: if is_running { now } else { none } },
     shedding: Shedding.resume(shed, config),
+    last_reset: saved.last_reset,
   }
 }
 
@@ -94,7 +98,25 @@ pub fn Controller.outputs(self) -> Outputs {
   }
 }
 
-pub fn Controller.reset(edit self) { @engine.reset() }
+// Returns what has to be on the disk.
+pub fn Controller.tally(self) -> Tally {
+  Tally { attempts: @engine.attempts_to_save(), last_reset: @last_reset }
+}
+
+// Grants the engineer's latest reset, unless it has been granted already. Returns true if it does.
+pub fn Controller.take_reset(edit self, asked: Moment?) -> Bool {
+  claim result == (asked is not none and asked != old @last_reset)
+  claim if result {
+    @engine.attempts == 0 and @last_reset == asked
+  } else {
+    identical(self, old self)
+  }
+
+  if asked is none or asked == @last_reset { return false }
+  @engine.reset()
+  @last_reset = asked
+  true
+}
 
 pub fn Controller.step(edit self, inputs: Inputs, config: Config) {
   claim if @outputs().connected == :generator {
@@ -113,6 +135,8 @@ pub fn Controller.step(edit self, inputs: Inputs, config: Config) {
       and inputs.saved_attempts == @engine.attempts
   }
 
+  claim @last_reset == old @last_reset
+  claim cranks_with_care(old self, self, inputs, config)
   claim breaks_before_making(old self, self, inputs)
   claim keeps_timeouts(old self, self, inputs.now, config)
   claim warms_before_loading(old self, self, inputs.now, config)

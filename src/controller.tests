@@ -11,13 +11,15 @@ type Rig {
 }
 
 fn Rig.new(take tower: Tower) -> Rig {
-  Rig { controller: Controller.resume(0, 0, tower.readings(), 0s, site()), tower }
+  Rig {
+    controller: Controller.resume(Tally { attempts: 0 }, 0, tower.readings(), 0s, site()),
+    tower,
+  }
 }
 
 fn Rig.restart(edit self) {
-  attempts = @controller.engine.attempts_to_save()
   shed = @tower.relays.equipment.count(is_on => not is_on)
-  @controller = Controller.resume(attempts, shed, @tower.readings(), @now, @config)
+  @controller = Controller.resume(@controller.tally(), shed, @tower.readings(), @now, @config)
 }
 
 fn Rig.run(edit self, time: Duration) {

@@ -19,6 +19,11 @@ const books_interval = 1m
 
 // Runs until it's canceled.
 pub fn run(site: Path, config: Config) {
+  // The count is read once, and is where the controller starts from.
+  claim before Controller.resume(saved, _, _, _, _) {
+    last load_tally returned loaded and saved == loaded
+  }
+
   with Sensors = Latest(),
       Tallies = Saver(),
       Journal = Backlog(),
@@ -42,6 +47,11 @@ pub fn run(site: Path, config: Config) {
 }
 
 fn load_tally(site: Path, config: Config) -> Tally {
+  claim if succeeds {
+    last tally.load returned loaded
+      and result == (loaded else Tally { ..result, attempts: config.engine.attempt_limit })
+  }
+
   if tally.load(site) is some(saved) { return saved }
   note("FAULT: the attempt count is damaged, and is taken to be at the limit")
   Tally { attempts: config.engine.attempt_limit, last_reset: Requests.get(:reset) }
@@ -54,7 +64,6 @@ type Keeper {
   started: MonotonicTime,
   controller: Controller,
   bookkeeper: Bookkeeper,
-  last_reset: Moment?,
   delivery: Moment? = none,
   next_books_save: Uptime = 0s,
   faulty_relays: List<Relay> = [],
@@ -76,9 +85,8 @@ fn control(site: Path, config: Config, saved: Tally) {
     config,
     equipment,
     started: Clock.monotonic(),
-    controller: Controller.resume(saved.attempts, shed, first_readings(site), 0s, config),
+    controller: Controller.resume(saved, shed, first_readings(site), 0s, config),
     bookkeeper,
-    last_reset: saved.last_reset,
   }
 
   loop {
@@ -142,6 +150,18 @@ fn Keeper.step(edit self) {
 
   claim last relays.apply returned faulty and @faulty_relays == faulty
 
+  // It's told only what the saver says is saved, and the saver is told of each change in the tally.
+  claim before Controller.step(_, inputs, _) {
+    last Tallies.saved returned saved and inputs.saved_attempts == saved
+  }
+
+  claim before Tallies.saved() {
+    after Controller.take_reset(_, _) returned true { Tallies.want called }
+  }
+
+  claim before Tallies.want(wanted) { last Controller.tally returned tally and wanted == tally }
+  claim last Tallies.want(wanted) returned _ and wanted == @controller.tally()
+
   @take_requests()
   now = Clock.monotonic()
   var readings = Sensors.readings(now)
@@ -155,19 +175,14 @@ fn Keeper.step(edit self) {
 
   @controller.step(inputs, @config)
   @faulty_relays = relays.apply(@site, @controller.outputs(), @equipment)
-  Tallies.want(@tally())
+  Tallies.want(@controller.tally())
   @report(inputs, Sensors.unreadable(now))
 }
 
-fn Keeper.tally(self) -> Tally {
-  Tally { attempts: @controller.engine.attempts_to_save(), last_reset: @last_reset }
-}
-
 fn Keeper.take_requests(edit self) {
-  if Requests.get(:reset) is some(asked) and @last_reset != asked {
-    @controller.reset()
-    @last_reset = asked
-    Tallies.want(@tally())  // What was saved before the reset mustn't allow a crank after it.
+  if @controller.take_reset(Requests.get(:reset)) {
+    // What was saved before the reset mustn't allow a crank after it.
+    Tallies.want(@controller.tally())
     note("engine: the attempt count was reset by request")
   }
 

@@ -46,6 +46,20 @@ spec fn breaks_before_making(before: Controller, after: Controller, inputs: Inpu
   }
 }
 
+// The starter turns only while the engine reads stopped, and only a good start lowers the count.
+spec fn cranks_with_care(
+  before: Controller,
+  after: Controller,
+  inputs: Inputs,
+  config: Config,
+) -> Bool {
+  is_good_start = is_in_range(inputs.readings.generator_volts, config)
+    and (before.has_spent(:supplying, config.engine.prove_seconds, inputs.now)
+      or (before.outputs().fuel and not after.demand.needs_generator()))
+  (not after.outputs().starter or reads_stopped(inputs.readings, config))
+    and (after.engine.attempts >= before.engine.attempts or is_good_start)
+}
+
 // No phase outlasts its timeout, and nothing but a new phase restarts the timer.
 spec fn keeps_timeouts(before: Controller, after: Controller, now: Uptime, config: Config) -> Bool {
   limits = config.engine

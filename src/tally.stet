@@ -11,6 +11,18 @@ fn path(site: Path) -> Path { "{site}/state/attempts.json" }
 
 // Returns none if the file is damaged.
 pub fn load(site: Path) -> Tally? {
+  // It returns the tally that was saved. The count starts from nothing only if there's no file.
+  claim every tally: Tally {
+    if succeeds and any io.read(_, _) returned text { json.spells(text, tally) } { result == tally }
+  }
+
+  claim if succeeds and result is some(tally) {
+    io.read failed io.Error { reason: :missing, .. }
+      or any io.read(_, _) returned text { json.means_as_saved(json.unmarked(text), tally) }
+  }
+
+  claim before io.read(from, _) { from == path(site) }
+
   saved = io.read(path(site)) catch io.Error { reason: :missing, .. } {
     return Tally { attempts: 0 }
   }
@@ -64,6 +76,13 @@ pub fn keep_saved(site: Path) {
 }
 
 fn save(site: Path, tally: Tally) -> Bool {
+  // It succeeds only if the tally is on the disk, in a way that survives a power cut.
+  claim if result {
+    any io.save(to, text, durable) returned _ {
+      to == path(site) and json.spells(text, tally) and durable
+    }
+  }
+
   cores.without_blocking(() => io.save(path(site), json.encode(tally))) catch _ { return false }
   true
 }
