@@ -37,7 +37,7 @@ pub shared port Tallies = Saver { want, saved, begin_save, end_save }
 
 // `on_disk` is none from the start of a save until it has succeeded, since the disk may then have
 // either tally.
-pub type Saver { wanted: Tally? = none, on_disk: Tally? = none }
+pub type Saver { pub readonly wanted: Tally? = none, pub readonly on_disk: Tally? = none }
 
 pub fn Saver.new() -> Saver { Saver {} }
 

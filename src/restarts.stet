@@ -1,0 +1,88 @@
+// Proves that cranking stops at the attempt limit, however often the keeper dies and whatever its
+// saves do. It joins the real controller and saver as `Keeper.step` and `tally.keep_saved` do, and
+// has to be kept in step with them and their claims. The program doesn't run it.
+//
+// The disk is a model: a save that succeeds lasts, and any other leaves the old tally or the new.
+import ./config { Config }
+import ./controller { Controller, Inputs, Readings }
+import ./tally { Saver, Tally }
+import ./units { Uptime }
+
+pub type Event =
+  | step(Readings, now: Uptime, time_to_delivery: Duration)
+  | save_begins
+  | save_reaches_disk
+  | save_succeeds
+  | save_fails
+  | file_is_damaged
+  | restart(Readings, shed: Size)
+  | reset_is_asked(Moment)
+
+pub type Site {
+  config: Config,
+  controller: Controller,
+  saver: Saver = Saver(),
+  saving: Tally? = none,
+  disk: Tally? = Tally { attempts: 0 },  // none if it's damaged
+  reset: Moment? = none,                 // the engineer's latest request
+  is_reset_owed: Bool = false,
+  pub readonly cranks: Size = 0,  // since the last good start, or the first grant of the last reset
+}
+  claim @cranks <= @config.engine.attempt_limit
+
+  // That holds because every tally that a later run could start from covers those cranks.
+  claim @cranks <= @controller.engine.attempts
+  claim every tally in [some(@controller.tally()), @saving, @disk] {
+    covers(tally, @cranks, if @is_reset_owed { none } else { @reset })
+  }
+
+  // The saver knows what the controller wants, and isn't wrong about the disk.
+  claim @saver.wanted is none or @saver.wanted == @controller.tally()
+  claim @saver.on_disk is none or (@saving is none and (@disk is none or @disk == @saver.on_disk))
+
+// A tally has to count the cranks, and to record the reset that they've used, if any.
+spec fn covers(tally: Tally?, cranks: Int, used_reset: Moment?) -> Bool {
+  saved = tally else return true
+  cranks == 0
+    or (cranks <= saved.attempts and (used_reset is none or saved.last_reset == used_reset))
+}
+
+pub fn Site.new(take config: Config, seen: Readings) -> Site {
+  Site { controller: Controller.resume(Tally { attempts: 0 }, 0, seen, 0s, config), config }
+}
+
+pub fn Site.happen(edit self, event: Event) {
+  match event {
+    :step(readings, now, time_to_delivery) => {
+      if @controller.take_reset(@reset) {
+        @saver.want(@controller.tally())
+        if @is_reset_owed { (@cranks, @is_reset_owed) = (0, false) }
+      }
+
+      (attempts, was_cranking) = (@controller.engine.attempts, @controller.outputs().starter)
+      @controller.step(
+        Inputs { readings, now, time_to_delivery, saved_attempts: @saver.saved() },
+        @config,
+      )
+      @saver.want(@controller.tally())
+
+      // The controller's own claims say that only a good start lowers its count.
+      if @controller.engine.attempts < attempts { @cranks = 0 }
+      if @controller.outputs().starter and not was_cranking { @cranks += 1 }
+    }
+    :save_begins => if @saving is none { @saving = @saver.begin_save() }
+    :save_reaches_disk => if @saving is not none { @disk = @saving }
+    :save_succeeds => if @saving.take() is some(tally) {
+      @disk = tally
+      @saver.end_save(tally)
+    }
+    :save_fails => @saving = none
+    :file_is_damaged => @disk = none
+    :restart(seen, shed) => {
+      saved = @disk else Tally { attempts: @config.engine.attempt_limit, last_reset: @reset }
+      @controller = Controller.resume(saved, shed, seen, 0s, @config)
+      (@saver, @saving) = (Saver(), none)
+    }
+    :reset_is_asked(moment) => (@reset, @is_reset_owed) = (moment, true)
+  }
+}
