@@ -150,6 +150,15 @@ fn Keeper.step(edit self) {
 
   claim last relays.apply returned faulty and @faulty_relays == faulty
 
+  // Its time is the monotonic clock's, and a reset comes only from the engineer's request.
+  claim before Controller.step(_, inputs, _) {
+    any Clock.monotonic() returned now { inputs.now == now - old @started }
+  }
+
+  claim before Controller.take_reset(_, asked) {
+    any Requests.get(request) returned moment { request == :reset and asked == moment }
+  }
+
   // It's told only what the saver says is saved, and the saver is told of each change in the tally.
   claim before Controller.step(_, inputs, _) {
     last Tallies.saved returned saved and inputs.saved_attempts == saved

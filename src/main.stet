@@ -16,9 +16,12 @@ import ./status
 import ./tally
 import ./units { show_time }
 
-// The claims on the keeper's step cover every relay that's turned on, since there's no other way.
+// The claims on the keeper's step and the saver cover every relay that's turned on and every count
+// that's saved, since there's no other way.
 claim never uses relays.set except [relays.apply, relays.turn_off]
 claim never uses relays.apply except [keeper.Keeper.step]
+
+claim never uses tally.save except [tally.keep_saved]
 
 claim never uses files except [
   files.read,

@@ -66,6 +66,9 @@ pub fn keep_saved(site: Path) {
   // A tally never counts as saved unless its save has succeeded.
   claim before Tallies.end_save(tally) { last save(_, saved) returned true and saved == tally }
 
+  // What's saved is what the saver last asked for.
+  claim before save(_, tally) { last Tallies.begin_save returned begun and begun == tally }
+
   while changed.wait_for_item(() => Tallies.begin_save()) is :ok(tally) {
     if save(site, tally) {
       Tallies.end_save(tally)
