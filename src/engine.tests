@@ -134,3 +134,10 @@ test "a restart keeps the count and the rest, and leaves a running engine runnin
   expect Engine.resume(3, carrying, 0s).phase == :supplying
   expect Engine.resume(3, ready, 0s).phase == :warming
 }
+
+test "an engine that's started by hand is warmed and loaded without a crank, even at the limit" {
+  var bench = Bench(3)
+  expect bench.until(:stopped, dead) == 30s
+  expect bench.until(:warming, ready) == 1s and bench.until(:loading, ready) == 1m
+  expect bench.engine.attempts == 3
+}

@@ -8,7 +8,7 @@ import server/scenarios {
 }
 import ./field { drive, relay_files }
 import ./samples { config_json }
-import ./tower { Relays, Tower, in_outage, joules_per_percent }
+import ./tower { Relays, Switch, Tower, in_outage, joules_per_percent }
 
 fn at_site(scene: fn()) {
   config_file: (Str, [u8]) = ("site/config.json", config_json)
@@ -330,6 +330,53 @@ test "a generator whose voltage goes wrong under load is released, and the log s
     tower.loaded_volts = volts
     drive(edit tower, 1m)
     expect log().has(fault) and tower.relays == Relays { fuel: true }
+  })
+}
+
+fn alarms() -> List<Text> { log().filter(line => line.cut(':').0 is "ALARM" | "cleared") }
+
+test "at the reserve the engine cools and stops, and the engineer is told" with scenarios {
+  at_site(() => {
+    var tower = Tower { ..in_outage, microlitres: 11_100_000 }
+    expect keeper("delivery 2027-03-01T09:01:00Z").exit_code == 0
+    _ = start_keeper()
+    drive(edit tower, 100s)
+    expect tower.relays.generator and alarms().is_empty()
+    drive(edit tower, 240s)
+    expect not tower.is_running and tower.cranks == 1
+    expect alarms() == ["ALARM: the fuel is down to the reserve"]
+
+    page = keeper("status").stdout
+    expect page.contains("10.0 L, NOT ENOUGH to reach the delivery")
+    expect page.contains("was due at 2027-03-01T09:01:00Z, so the next is taken to be 72.00 h away")
+  })
+}
+
+test "a grid switch that won't close raises an alarm until it does" with scenarios {
+  at_site(() => {
+    var tower = Tower { grid_switch: Switch { is_closed: false, is_stuck: true } }
+    _ = start_keeper()
+    drive(edit tower, 29s)
+    expect alarms().is_empty()
+    drive(edit tower, 5s)
+    tower.grid_switch.is_stuck = false
+    drive(edit tower, 5s)
+    expect alarms() == [
+      "ALARM: the grid came back, but the switches didn't connect it",
+      "cleared: the grid came back, but the switches didn't connect it",
+    ]
+  })
+}
+
+test "an engine that runs with its fuel relay off raises an alarm" with scenarios {
+  at_site(() => {
+    var tower = Tower {}
+    _ = start_keeper()
+    drive(edit tower, 5s)
+    write_file("site/sensors/engine_running", "1\n")
+    drive(edit tower, 3s, silent: ["engine_running"])
+    expect alarms() == ["ALARM: the engine is running with its fuel relay off"]
+    expect tower.relays == Relays {}
   })
 }
 

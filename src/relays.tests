@@ -68,3 +68,13 @@ test "a restart finds how much was shed, and takes no missing or empty relay to 
   spoil(:equipment("lights"))
   expect left_shed("site", names) == if shed == 1 { 0 } else { shed }
 }
+
+test "a switch that's chosen but can't be written is reported, and the other is still opened" {
+  (outputs, chosen, other) = each(
+    (on_grid, Relay.grid_switch, Relay.generator_switch),
+    (on_generator, Relay.generator_switch, Relay.grid_switch),
+  )
+  expect set("site", other, true)
+  spoil(chosen)
+  expect apply("site", outputs, names) == [chosen] and was_left_on("site", other) == false
+}
