@@ -92,6 +92,9 @@ pub fn Books.observe(edit self, level: Level, today: Moment, fuel: Fuel) -> List
     result.last() is not some(:loss(_)) and @baseline == Baseline { level }
   }
 
+  // Only the last finding can be a loss.
+  claim every at in 0..result.size - 1 { result[at] is :refill(_) }
+
   var findings = List<Finding>()
   if @follow_level(level, today, fuel) is some(litres) { findings.push(:refill(litres)) }
   if @find_loss(level, fuel) is some(litres) { findings.push(:loss(litres)) }
@@ -160,5 +163,8 @@ fn Books.find_loss(edit self, level: Level, fuel: Fuel) -> Litres? {
 
 // Returns the finished account, and opens the next.
 pub fn Books.close_account(edit self, today: Moment) -> Account {
+  // Nothing that finds a loss is forgotten.
+  claim self == Books { ..old self, account: @account }
+
   replace(edit @account, Account { since: today })
 }
