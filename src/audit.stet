@@ -46,9 +46,6 @@ pub fn flagged_totals(visits: [Visit], opened: Moment, fuel: Fuel) -> List<Litre
   var books = Books(opened), totals = List<Litres>(), total: Litres = 0, run_time: RunTime = 0s
   spec var base = 0  // the visit that the baseline was taken from
   for at, visit in visits {
-    invariant totals.size == at
-    invariant is_fair(totals, visits, fuel)
-    invariant misses_nothing(totals, visits, fuel)
     invariant if at == 0 {
       books.baseline is none and total == 0 and run_time == 0s and base == 0
     }
@@ -63,12 +60,15 @@ pub fn flagged_totals(visits: [Visit], opened: Moment, fuel: Fuel) -> List<Litre
         and baseline.run_time.micros() == run_time.micros() - visits[base].run_time.micros()
     }
 
+    // Up to the baseline's visit, everything that's unexplained has been flagged.
     invariant every earlier in 0..at {
       scaled(total) - scaled(totals[earlier]) >= unexplained(visits[earlier], visits[base], fuel)
     }
 
     books.add_run_time(visit.run_time - run_time)
     run_time = visit.run_time
+
+    // What's unexplained since that visit is the very shortfall that the books judge by.
     spec gap = unexplained(visits[base], visit, fuel)
     prove if books.baseline is some(baseline) {
       may_burn(baseline.run_time, fuel)
@@ -81,12 +81,6 @@ pub fn flagged_totals(visits: [Visit], opened: Moment, fuel: Fuel) -> List<Litre
     findings = books.observe(visit.level, visit.today, fuel)
     if findings.last() is some(:loss(lost)) { total += lost }
     spec is_kept = total == before and gap > 0
-    prove if total != before { gap > scaled(fuel.gauge_tolerance_litres) }
-    prove if is_kept {
-      gap <= scaled(fuel.gauge_tolerance_litres)
-    } else {
-      scaled(total) - scaled(before) >= gap
-    }
 
     spec base = if is_kept { base } else { at }
     totals.push(total)

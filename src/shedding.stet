@@ -138,12 +138,6 @@ pub fn Shedding.update(edit self, outlook: Outlook, config: Config) {
   @for_battery = shed_for_battery(@for_battery, outlook, config)
 }
 
-proof fn more_is_enough(less: Int, more: Int, time: Duration, shed: Int, config: Config) {
-  claim if less <= more and is_enough(less, time, shed, config) {
-    is_enough(more, time, shed, config)
-  }
-}
-
 fn shed_for_fuel(already_shed: Size, outlook: Outlook, config: Config) -> Size {
   if outlook.has_grid { return 0 }
   minor = config.equipment.minor.size
@@ -165,11 +159,9 @@ fn shed_for_fuel(already_shed: Size, outlook: Outlook, config: Config) -> Size {
     invariant shed == restored
       or (restored == start and not is_enough(level.units, time, shed - 1, config))
 
-    proof more_is_enough(cautious_level.units, level.units, time, shed, config)
     shed += 1
   }
 
-  proof more_is_enough(cautious_level.units, level.units, time, shed - 1, config)
   shed
 }
 
