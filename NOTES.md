@@ -16,14 +16,15 @@
 6. If the fuel won't last until the next delivery, minor equipment is switched off, but only as much as that takes.
 7. Fuel that the engine's hours don't explain is flagged in the log, and fuel that they do explain isn't.
 8. The generator is released as soon as its voltage is out of range or can't be read.
+9. The engine warms before it takes the load, and cools without load before it's stopped.
 
 ## Other rules
 - A start is good once the generator has carried the load for `prove_seconds`, or is running with its voltage when it's no longer needed. A stall, or a timeout in warming or loading, leaves the attempt counted.
-- A voltage that's too high under load is a fault at once, and the engine cools and stops. After one that's low or unreadable, the generator takes the load again if it recovers within the load timeout.
+- A voltage that's too high under load is a fault at once, and the engine cools and stops. After one that's low or unreadable, the generator takes the load again if it can within the load timeout.
 - Spells of loading share one load timeout. It starts afresh once the generator has held the load for that long without a break.
 - Neither time nor the grid's return gives attempts back. A crash just before a crank may cost one.
 - A damaged attempt count is taken to be at the limit, and needs a `reset` after the keeper has started. If the disk gives an error when the count is read, the keeper exits, to be restarted.
-- Stopping the keeper ends a crank, and leaves every other relay as it is, so a running engine goes on unwatched. The next run takes it over, and doesn't trust the grid until the return time has passed.
+- Stopping the keeper ends a crank, and leaves every other relay as it is, so a running engine goes on unwatched. The next run takes it over, and doesn't trust the grid until the return time has passed. If it can't read the engine as running, it cuts the fuel without cooling.
 - An engine that's running when the keeper starts, or when it's needed, is taken over without a crank. Its hours count, whoever started it.
 - The tower is left on the grid whenever the generator isn't taking the load, even if the grid is down or out of range.
 - If the grid is steady but its switch hasn't read closed for 30 seconds, the keeper raises an alarm and acts as in an outage.

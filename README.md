@@ -64,12 +64,31 @@ demo/config.json is an example. A setting with no default is required.
 | | `link` | | The `name` and `watts` of the link that serves other towers |
 
 ## What's proved, and what's only tested
-These are proved of the keeper's decisions, for any readings.
-- **Switches.** It connects the generator only once the grid switch has been released and has read open for six seconds, and keeps it connected only while that reads open. Connecting the grid waits for the generator's switch in the same way. A restart takes over a generator that reads connected only if the grid switch reads open. The code that writes the switches' relays closes one only after it has written the other open.
+### Proved
+These hold of the step that `run` takes twice a second, for any readings and any config (src/rules.stet). That step is proved to use the sensors' latest readings and the monotonic clock, and to pass its choice to the code that writes the relays. Nothing else turns a relay on.
+- **Switches.** It connects the generator only once the grid switch has been released and has read open for six seconds, and keeps it connected only while that reads open. Connecting the grid waits for the generator's switch in the same way. A restart takes over a generator that reads connected only if the grid switch reads open. A switch's relay is closed only after the other's has been written open.
+- **Voltage.** It releases the generator at any step where its voltage is out of range or can't be read.
 - **Cranking.** Each crank is counted, is within the limit, and begins only once that count is reported saved. It's never begun or continued unless the engine reads stopped. Apart from a `reset`, only a good start lowers the count.
-- **Timeouts.** No step leaves the engine cranking, warming, loading or cooling past that phase's timeout.
-- **Brief returns.** After a bad reading, the grid isn't trusted until the whole return time has passed without another. Until then a charge ends only for a full battery, its timeout or lack of fuel.
-- **Shedding.** Only minor equipment is shed for fuel. With a readable gauge and no grid, either the fuel is forecast to last or all the minor equipment is shed, and more is shed only if the forecast needs it. The link is shed only when there's no supply and the battery is at its cutoff.
-- **Losses.** A fall in the tank is flagged exactly when it's more than the allowed burn and the gauge's tolerance together.
+- **Timeouts.** No step leaves the engine cranking, warming, loading or cooling past that phase's timeout. A restart begins the timers again.
+- **Warming and cooling.** The generator is connected only after a full warming, unless a restart finds it running with its switch closed. Its fuel is cut only after a full cooling with its switch told to open, unless it has stalled or its crank didn't fire. A restart that can't read the engine as running cuts the fuel at once.
+- **Starting.** With no grid, a battery at its start level and fuel to spare, the generator is needed. While it is, and there are attempts left, good readings take each phase to the next and connect it.
+- **Brief returns.** After a bad reading, the grid isn't trusted until the whole return time has passed without another. Until then a sound generator keeps the load, unless the battery is full, the charge times out or the fuel is at its reserve.
+- **Shedding for fuel.** Only minor equipment is shed for fuel. With a readable gauge and no grid, either the fuel above the reserve holds the energy that the rest will draw until the delivery, or all the minor equipment is shed. An item goes only if that needs it, and comes back when there's a gauge's tolerance to spare, or with the grid.
+- **Shedding for the battery.** With no supply, everything but the link goes at `low_percent`, and the link only at `cutoff_percent`. They come back with the grid, the generator or a battery above `start_percent`, and no sooner. A restart begins with as much shed as it's told was left off.
 
-The rest is only tested, against a model tower that fails the test if it's mistreated. That includes reading the sensors, joining the decisions together, that the generator does start and take the load, the order in which equipment's relays are written, the arithmetic of the forecast and the allowed burn, and the log. So is the survival of the attempt count and the fuel books through kills, power cuts and disk failures. test/run.sh takes the built program through an outage. Nothing has been tried on real hardware.
+These are proved of other parts.
+- **The order of shedding** (src/relays.stet). Equipment is told to go off in the configured order, and to come on in reverse. The link is told to go off only once all the rest have been written off.
+- **The attempt limit across restarts** (src/restarts.stet). The cranks since the last good start or `reset` never pass the limit, through any order of steps, saves, failed saves, a damaged count and restarts. That's proved of the real controller and saver, joined by a model of `run`'s tasks and of a disk that keeps the old count or the new. The model has one config, and can always read a `reset`. The real code is proved to save the controller's count durably, to read back what it saved, and to start from that.
+- **Sags** (src/engine.stet). Spells of loading share one timeout, until the load has been held for a whole one.
+- **Losses** (src/audit.stet). Over any series of levels and engine hours, a loss is flagged only if the level has fallen from an earlier one by more than the allowed burn and the gauge's tolerance together. Between any two levels, all of the fall beyond those two is flagged, however slowly it came. A theft that a delivery covers up between two readings can't be seen.
+
+### Only tested
+The rest is tested, mostly against a model tower that fails the test if it's mistreated.
+- Reading the sensors' files and judging their age, and the gauge's median, which the proofs take as the fuel level.
+- Writing a relay's file, and reading back at a restart what was left on or shed.
+- That the loop keeps stepping, that a whole start reaches the load, and that a surge is a fault.
+- That the forecast is what a tower really burns, and that the announced delivery reaches it.
+- Which moments count as engine hours, the size of a delivery, the accounts, the alarms, and the wording of the log and of `status`.
+- That the real tasks keep the attempt count and the fuel books through kills, power cuts and disk failures. Those simulations try only a sample of the possible faults.
+
+The config's limits, such as distinct names, are checked at run time as it's read. test/run.sh takes the built program through an outage. Nothing has been tried on real hardware.
