@@ -115,6 +115,11 @@ pub fn Engine.step(edit self, seen: Inputs, now: Uptime, limits: config.Engine) 
     @time_loading(now, limits) == (old self).time_loading(now, limits)
   }
 
+  // Holding the load for less than a whole timeout earns none of it back.
+  claim if @phase is :supplying and now - @since < limits.load_timeout_seconds {
+    @time_loading(now, limits) == @time_loading(@since, limits)
+  }
+
   elapsed = now - @since
   if @phase is :warming | :loading | :supplying | :cooling and seen.is_running == false {
     return @give_up(:stalled, :resting, now)

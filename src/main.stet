@@ -20,7 +20,6 @@ import ./units { show_time }
 // that's saved, since there's no other way.
 claim never uses relays.set except [relays.apply, relays.turn_off]
 claim never uses relays.apply except [keeper.Keeper.step]
-
 claim never uses tally.save except [tally.keep_saved]
 
 claim never uses files except [

@@ -51,25 +51,35 @@ pub fn left_shed(site: Path, equipment: [Name]) -> Size {
 // Writes every relay, and returns those that couldn't be written. It's called at every step, so a
 // failed write is tried again, and a driver that has restarted is soon put right.
 pub fn apply(site: Path, outputs: Outputs, equipment: [Name]) -> List<Relay> {
+  // Each relay is written by just one of the functions below, so their claims cover every write.
+  claim never uses set except [set_engine, set_switches, set_equipment]
+  claim before set_engine(_, passed) { passed == outputs }
+  claim before set_switches(_, passed) { passed == outputs }
+  claim before set_equipment(_, shed, names) { shed == outputs.shed and names == equipment }
+  claim set_engine called and set_switches called and set_equipment called
+
+  set_engine(site, outputs)
+    + set_switches(site, outputs)
+    + set_equipment(site, outputs.shed, equipment)
+}
+
+fn set_engine(site: Path, outputs: Outputs) -> List<Relay> {
   // The starter and the fuel are always written, and only as the controller chose.
   claim set(relay: :starter, is_on: outputs.starter) called
     and set(relay: :fuel, is_on: outputs.fuel) called
   claim before set(_, relay, is_on) {
-    (relay != :starter or is_on == outputs.starter) and (relay != :fuel or is_on == outputs.fuel)
+    (relay == :starter and is_on == outputs.starter) or (relay == :fuel and is_on == outputs.fuel)
   }
-
-  // The other relays are written only by the two functions below, which have their own claims.
-  claim before set_switches(_, passed) { passed == outputs }
-  claim before set_equipment(_, shed, names) { shed == outputs.shed and names == equipment }
-  claim set_switches called and set_equipment called
 
   var faulty = List<Relay>()
   if not set(site, :starter, outputs.starter) { faulty.push(:starter) }
   if not set(site, :fuel, outputs.fuel) { faulty.push(:fuel) }
-  faulty + set_switches(site, outputs) + set_equipment(site, outputs.shed, equipment)
+  faulty
 }
 
 fn set_switches(site: Path, outputs: Outputs) -> List<Relay> {
+  claim before set(_, relay, _) { relay is :grid_switch | :generator_switch }
+
   // A switch is told to close only if the controller chose it, and the other has just been told to
   // open.
   claim before set(_, relay, is_on) {
