@@ -76,6 +76,29 @@ test "an outage is carried on the generator, through a restart, until the grid i
   })
 }
 
+test "a restart that can't read the engine leaves its fuel on" with scenarios {
+  at_site(() => {
+    var tower = in_outage
+    first = start_keeper()
+    drive(edit tower, 90s)
+    first.signal(:kill)
+    silent: [Str] = ["engine_running", "generator_volts"]
+    drive(edit tower, 5s, silent)
+    _ = start_keeper()
+    drive(edit tower, 10s, silent)
+    expect tower.relays.fuel and not tower.relays.generator
+
+    // It takes the load again if the sensors come back, and otherwise cools and stops.
+    if each(true, false) {
+      drive(edit tower, 70s)
+      expect tower.relays.generator and tower.cranks == 1
+    } else {
+      drive(edit tower, 6m, silent)
+      expect tower.relays == Relays {}
+    }
+  })
+}
+
 test "a keeper that dies at each crank still stops at the limit" with scenarios {
   at_site(() => {
     var tower = wont_start
