@@ -35,6 +35,9 @@ pub data Inputs {
 
 pub data Outputs { fuel: Bool, starter: Bool, connected: Source?, shed: Size }
 
+// How an earlier run left the relays.
+pub data Handover { fuel: Bool = false, shed: Size = 0 }
+
 // How long the grid may be there without its switch closing, before the keeper does without it.
 const grid_switch_timeout = 30s
 
@@ -53,14 +56,14 @@ pub type Controller {
 
 pub fn Controller.resume(
   saved: Tally,
-  shed: Size,
+  left: Handover,
   seen: Readings,
   now: Uptime,
   config: Config,
 ) -> Controller {
   claim result.engine.attempts == saved.attempts and not result.outputs().starter
   claim result.tally() == saved
-  claim result.outputs().shed == shed
+  claim result.outputs().shed == left.shed
 
   // Its timers start afresh, and only a generator that already has the load skips its warming.
   claim result.engine.since == now
@@ -73,18 +76,22 @@ pub fn Controller.resume(
     reads_running(seen, config) and seen.switches.generator == :closed
   }
 
-  claim result.outputs().fuel == reads_running(seen, config)
+  // It cuts the fuel only of an engine that's known to have stopped, and turns it on only for one
+  // that's known to be running.
+  claim if left.fuel and not result.outputs().fuel { reads_stopped(seen, config) }
+  claim if not left.fuel { result.outputs().fuel == reads_running(seen, config) }
+  claim if reads_stopped(seen, config) { not result.outputs().fuel }
 
   // If the engine is running or anything is shed, the grid may have come back only a moment ago.
-  claim if seen.is_running(config) == true or shed > 0 { result.grid.last_bad == now }
+  claim if result.outputs().fuel or left.shed > 0 { result.grid.last_bad == now }
 
   is_running = seen.is_running(config) == true
   Controller {
     engine: Engine.resume(saved.attempts, engine_inputs(seen, false, none, config), now),
     transfer: Transfer.resume(seen.switches),
-    grid: Grid { last_bad: if is_running or shed > 0 { now } else { none } },
+    grid: Grid { last_bad: if is_running or left.shed > 0 { now } else { none } },
     demand: Demand { charging_since: if is_running { now } else { none } },
-    shedding: Shedding.resume(shed, config),
+    shedding: Shedding.resume(left.shed, config),
     last_reset: saved.last_reset,
   }
 }

@@ -12,14 +12,15 @@ type Rig {
 
 fn Rig.new(take tower: Tower) -> Rig {
   Rig {
-    controller: Controller.resume(Tally { attempts: 0 }, 0, tower.readings(), 0s, site()),
+    controller: Controller.resume(Tally { attempts: 0 }, Handover {}, tower.readings(), 0s, site()),
     tower,
   }
 }
 
 fn Rig.restart(edit self) {
-  shed = @tower.relays.equipment.count(is_on => not is_on)
-  @controller = Controller.resume(@controller.tally(), shed, @tower.readings(), @now, @config)
+  relays = @tower.relays
+  left = Handover { fuel: relays.fuel, shed: relays.equipment.count(is_on => not is_on) }
+  @controller = Controller.resume(@controller.tally(), left, @tower.readings(), @now, @config)
 }
 
 fn Rig.run(edit self, time: Duration) {

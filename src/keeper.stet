@@ -3,7 +3,7 @@
 import tasks
 import ./bookkeeper { Bookkeeper }
 import ./config { Config, Name }
-import ./controller { Controller, Inputs, Readings }
+import ./controller { Controller, Handover, Inputs, Readings }
 import ./journal { Backlog, Journal, note }
 import ./relays { Relay }
 import ./requests { Inbox, Requests }
@@ -79,13 +79,17 @@ fn control(site: Path, config: Config, saved: Tally) {
   bookkeeper = Bookkeeper(journal.load_books(site))
   if not wait_for_sensors() { return }
   equipment = config.equipment.in_order().map(load => load.name)
-  shed = relays.left_shed(site, equipment)
+  left = Handover {
+    fuel: relays.was_left_on(site, :fuel) == true,
+    shed: relays.left_shed(site, equipment),
+  }
+
   var keeper = Keeper {
     site,
     config,
     equipment,
     started: Clock.monotonic(),
-    controller: Controller.resume(saved, shed, first_readings(site), 0s, config),
+    controller: Controller.resume(saved, left, first_readings(site), 0s, config),
     bookkeeper,
   }
 

@@ -4,7 +4,7 @@
 //
 // The disk is a model: a save that succeeds lasts, and any other leaves the old tally or the new.
 import ./config { Config }
-import ./controller { Controller, Inputs, Readings }
+import ./controller { Controller, Handover, Inputs, Readings }
 import ./tally { Saver, Tally }
 import ./units { Uptime }
 
@@ -15,7 +15,7 @@ pub type Event =
   | save_succeeds
   | save_fails
   | file_is_damaged
-  | restart(Readings, shed: Size)
+  | restart(Readings, Handover)
   | reset_is_asked(Moment)
 
 pub type Site {
@@ -48,7 +48,10 @@ spec fn covers(tally: Tally?, cranks: Int, used_reset: Moment?) -> Bool {
 }
 
 pub fn Site.new(take config: Config, seen: Readings) -> Site {
-  Site { controller: Controller.resume(Tally { attempts: 0 }, 0, seen, 0s, config), config }
+  Site {
+    controller: Controller.resume(Tally { attempts: 0 }, Handover {}, seen, 0s, config),
+    config,
+  }
 }
 
 pub fn Site.happen(edit self, event: Event) {
@@ -78,9 +81,9 @@ pub fn Site.happen(edit self, event: Event) {
     }
     :save_fails => @saving = none
     :file_is_damaged => @disk = none
-    :restart(seen, shed) => {
+    :restart(seen, left) => {
       saved = @disk else Tally { attempts: @config.engine.attempt_limit, last_reset: @reset }
-      @controller = Controller.resume(saved, shed, seen, 0s, @config)
+      @controller = Controller.resume(saved, left, seen, 0s, @config)
       (@saver, @saving) = (Saver(), none)
     }
     :reset_is_asked(moment) => (@reset, @is_reset_owed) = (moment, true)

@@ -14,7 +14,7 @@ test "the model cranks up to the limit across restarts, and again after a reset"
     }
 
     counts.push(model.cranks)
-    model.happen(:restart(seen, 0))
+    model.happen(:restart(seen, Handover {}))
   }
 
   expect counts == [1, 2, 3, 3, 1, 2, 3, 3, 3]
