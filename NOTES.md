@@ -24,7 +24,7 @@
 - Spells of loading share one load timeout. It starts afresh once the generator has held the load for that long without a break.
 - Neither time nor the grid's return gives attempts back. A crash just before a crank may cost one.
 - A damaged attempt count is taken to be at the limit, and needs a `reset` after the keeper has started. If the disk gives an error when the count is read, the keeper exits, to be restarted.
-- Stopping the keeper ends a crank, and leaves every other relay as it is, so a running engine goes on unwatched. The next run takes it over, and doesn't trust the grid until the return time has passed. If it can't read the engine as running, it cuts the fuel without cooling.
+- Stopping the keeper ends a crank, and leaves every other relay as it is, so a running engine goes on unwatched. The next run takes it over, and doesn't trust the grid until the return time has passed. If it can't read the engine, it takes it to be running if its fuel was left on, and warms it again.
 - An engine that's running when the keeper starts, or when it's needed, is taken over without a crank. Its hours count, whoever started it.
 - The tower is left on the grid whenever the generator isn't taking the load, even if the grid is down or out of range.
 - If the grid is steady but its switch hasn't read closed for 30 seconds, the keeper raises an alarm and acts as in an outage.

@@ -82,12 +82,19 @@ pub fn Controller.resume(
   claim if not left.fuel { result.outputs().fuel == reads_running(seen, config) }
   claim if reads_stopped(seen, config) { not result.outputs().fuel }
 
-  // If the engine is running or anything is shed, the grid may have come back only a moment ago.
+  // If the engine may be running or anything is shed, the grid may have come back only a moment
+  // ago.
   claim if result.outputs().fuel or left.shed > 0 { result.grid.last_bad == now }
 
-  is_running = seen.is_running(config) == true
+  var found = engine_inputs(seen, false, none, config)
+  if found.is_running is none {
+    // Its fuel relay decides, but it has to warm again before it takes the load.
+    (found.is_running, found.is_connected) = (left.fuel, false)
+  }
+
+  is_running = found.is_running == true
   Controller {
-    engine: Engine.resume(saved.attempts, engine_inputs(seen, false, none, config), now),
+    engine: Engine.resume(saved.attempts, found, now),
     transfer: Transfer.resume(seen.switches),
     grid: Grid { last_bad: if is_running or left.shed > 0 { now } else { none } },
     demand: Demand { charging_since: if is_running { now } else { none } },
