@@ -249,6 +249,29 @@ test "a grid switch that can't be read is left closed, and never confirmed open"
   })
 }
 
+test "a generator switch that can't be read doesn't cost the tower its grid" with scenarios {
+  at_site(() => {
+    var tower = in_outage
+    _ = start_keeper()
+    drive(edit tower, 2m, silent: ["generator_switch_closed"])
+    tower.has_grid = true
+    drive(edit tower, 20s, silent: ["generator_switch_closed"])
+    expect tower.grid_switch.is_closed
+  })
+}
+
+test "a restart doesn't cost the tower its grid if that switch has dropped out in an outage"
+    with scenarios {
+  at_site(() => {
+    var tower = Tower { has_grid: false, grid_switch: Switch { is_closed: false, is_stuck: true } }
+    _ = start_keeper()
+    drive(edit tower, 10s, silent: ["generator_switch_closed"])
+    (tower.has_grid, tower.grid_switch.is_stuck) = (true, false)
+    drive(edit tower, 20s, silent: ["generator_switch_closed"])
+    expect tower.grid_switch.is_closed
+  })
+}
+
 test "a second keeper is refused" with scenarios {
   at_site(() => {
     _ = start_keeper()
