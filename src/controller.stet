@@ -36,7 +36,7 @@ pub data Inputs {
 pub data Outputs { fuel: Bool, starter: Bool, connected: Source?, shed: Size }
 
 // How an earlier run left the relays.
-pub data Handover { fuel: Bool = false, shed: Size = 0 }
+pub data Handover { fuel: Bool = false, grid_switch: Bool = false, shed: Size = 0 }
 
 // How long the grid may be there without its switch closing, before the keeper does without it.
 const grid_switch_timeout = 30s
@@ -75,6 +75,11 @@ pub fn Controller.resume(
   claim if result.engine.phase is :loading | :supplying {
     reads_running(seen, config) and seen.switches.generator == :closed
   }
+
+  // It holds on to the grid, unless the generator's switch reads closed, but never connects it
+  // anew.
+  claim (result.outputs().connected == :grid)
+    == (seen.switches.generator != :closed and (left.grid_switch or seen.switches.grid == :closed))
 
   // It cuts the fuel only of an engine that's known to have stopped, and turns it on only for one
   // that's known to be running.
@@ -157,6 +162,7 @@ pub fn Controller.step(edit self, inputs: Inputs, config: Config) {
   claim cools_before_stopping(old self, self, inputs, config)
   claim makes_progress(old self, self, inputs, config)
   claim connects_when_ready(self, inputs, config)
+  claim keeps_the_grid(old self, self, inputs)
   claim watches_grid(old self, self, inputs, config)
   claim protects_link(old self, self, inputs, config)
 

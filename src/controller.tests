@@ -19,7 +19,12 @@ fn Rig.new(take tower: Tower) -> Rig {
 
 fn Rig.restart(edit self) {
   relays = @tower.relays
-  left = Handover { fuel: relays.fuel, shed: relays.equipment.count(is_on => not is_on) }
+  left = Handover {
+    fuel: relays.fuel,
+    grid_switch: relays.grid,
+    shed: relays.equipment.count(is_on => not is_on),
+  }
+
   @controller = Controller.resume(@controller.tally(), left, @tower.readings(), @now, @config)
 }
 

@@ -81,6 +81,7 @@ fn control(site: Path, config: Config, saved: Tally) {
   equipment = config.equipment.in_order().map(load => load.name)
   left = Handover {
     fuel: relays.was_left_on(site, :fuel) == true,
+    grid_switch: relays.was_left_on(site, :grid_switch) == true,
     shed: relays.left_shed(site, equipment),
   }
 

@@ -135,6 +135,21 @@ spec fn connects_when_ready(after: Controller, inputs: Inputs, config: Config) -
   not (is_ready and is_settled) or after.outputs().connected == :generator
 }
 
+// There's no way back to the grid unless the generator's switch reads open. So the grid is let go
+// only if that does and the generator is wanted, or if it reads closed. The grid is taken back as
+// soon as that switch has settled open, unless the generator is still wanted.
+spec fn keeps_the_grid(before: Controller, after: Controller, inputs: Inputs) -> Bool {
+  if after.outputs().connected == :grid { return true }
+  is_wanted = after.engine.phase is :loading | :supplying
+  if before.outputs().connected == :grid {
+    position = inputs.readings.switches.generator
+    position == :closed or (position == :open and is_wanted)
+  } else {
+    is_wanted
+      or not (after.transfer.generator_open_since is some(since) and inputs.now - since >= 6s)
+  }
+}
+
 spec fn Controller.trusts_grid(self, now: Uptime, config: Config) -> Bool {
   last_bad = @grid.last_bad else return true
   now - last_bad >= config.supply.grid_return_seconds
