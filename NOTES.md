@@ -27,6 +27,7 @@
 - Stopping the keeper ends a crank, and leaves every other relay as it is, so a running engine goes on unwatched. The next run takes it over, and doesn't trust the grid until the return time has passed. If it can't read the engine, it takes it to be running if its fuel was left on, and warms it again.
 - An engine that's running when the keeper starts, or when it's needed, is taken over without a crank. Its hours count, whoever started it.
 - The tower is left on the grid whenever the generator isn't taking the load, even if the grid is down or out of range.
+- While the generator's switch can't be read, or its relay can't be written, the tower isn't taken off the grid. Each start then ends at the load timeout.
 - If the grid is steady but its switch hasn't read closed for 30 seconds, the keeper raises an alarm and acts as in an outage.
 - A reading is used until its file is four seconds old. The fuel level is the median of the last 30 seconds.
 - An unreadable grid counts as down. In an outage, an unreadable battery starts a charge, and an unreadable gauge sheds all the minor equipment but doesn't stop the engine. So a driver that's away for a few seconds can cause a short run.

@@ -100,7 +100,7 @@ pub fn Controller.resume(
   is_running = found.is_running == true
   Controller {
     engine: Engine.resume(saved.attempts, found, now),
-    transfer: Transfer.resume(seen.switches),
+    transfer: Transfer.resume(seen.switches, left.grid_switch),
     grid: Grid { last_bad: if is_running or left.shed > 0 { now } else { none } },
     demand: Demand { charging_since: if is_running { now } else { none } },
     shedding: Shedding.resume(left.shed, config),

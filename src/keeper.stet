@@ -90,7 +90,7 @@ fn control(site: Path, config: Config, saved: Tally) {
     config,
     equipment,
     started: Clock.monotonic(),
-    controller: Controller.resume(saved, left, first_readings(site), 0s, config),
+    controller: Controller.resume(saved, left, Sensors.readings(Clock.monotonic()), 0s, config),
     bookkeeper,
   }
 
@@ -119,16 +119,6 @@ fn wait_for_sensors() -> Bool {
   }
 
   true
-}
-
-// A restart mustn't cut off the grid just because its switch can't be read.
-fn first_readings(site: Path) -> Readings {
-  var readings = Sensors.readings(Clock.monotonic())
-  if readings.switches.grid is none and relays.was_left_on(site, :grid_switch) == true {
-    readings.switches.grid = :closed
-  }
-
-  readings
 }
 
 fn Keeper.step(edit self) {

@@ -20,16 +20,20 @@ pub type Transfer {
   pub readonly generator_open_since: Uptime? = none,
 }
 
-// Takes over the switches as they stand, so that a restart doesn't interrupt the supply.
-pub fn Transfer.resume(seen: Switches) -> Transfer {
+// Takes over the switches as they stand, so that a restart doesn't interrupt the supply. A grid
+// switch whose relay was left on stays chosen, even if it can't be read or has dropped out.
+pub fn Transfer.resume(seen: Switches, was_left_on_grid: Bool = false) -> Transfer {
   claim if result.connected == :generator { seen.generator == :closed and seen.grid == :open }
-  claim if result.connected == :grid { seen.grid == :closed and seen.generator != :closed }
+  claim if result.connected == :grid {
+    (seen.grid == :closed or was_left_on_grid) and seen.generator != :closed
+  }
+
   claim result.grid_open_since is none and result.generator_open_since is none
 
   if seen.generator == :closed {
     Transfer { connected: if seen.grid == :open { :generator } else { none } }
   } else {
-    Transfer { connected: if seen.grid == :closed { :grid } else { none } }
+    Transfer { connected: if seen.grid == :closed or was_left_on_grid { :grid } else { none } }
   }
 }
 
@@ -62,6 +66,9 @@ pub fn Transfer.step(edit self, wanted: Source, seen: Switches, now: Uptime) {
   @grid_open_since = if is_grid_open { @grid_open_since else now } else { none }
   is_generator_open = seen.generator == :open and @connected != :generator
   @generator_open_since = if is_generator_open { @generator_open_since else now } else { none }
+
+  // Only the generator's contact can confirm the way back, so the grid isn't left without it.
+  if @connected == :grid and seen.generator is none { return }
 
   is_allowed = if @connected is some(source) {
     source == wanted and may_stay(source, seen)
