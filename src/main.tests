@@ -461,6 +461,20 @@ test "no failure of the keeper or its disk hides a loss" with scenarios {
   })
 }
 
+test "a gauge that reads empty for a moment as it fails neither stops the engine nor flags a loss"
+    with scenarios {
+  at_site(() => {
+    var tower = in_outage
+    _ = start_keeper()
+    drive(edit tower, 90s)
+    write_file("site/sensors/fuel_litres", "0\n")
+    drive(edit tower, each(28s, 1m), silent: ["fuel_litres"])
+    drive(edit tower, 5s)
+    expect losses() == []
+    expect tower.relays.generator
+  })
+}
+
 test "damaged books don't stop the keeper" with scenarios {
   at_site(() => {
     write_file("site/state/books.json", "scrambled")
