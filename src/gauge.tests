@@ -27,3 +27,32 @@ test "the level is the middle one of the last 30 seconds' readings" (readings: L
   expect recent.count(other => other < level) <= recent.size / 2
   expect recent.count(other => other <= level) > recent.size / 2
 }
+
+type Spell = Int where 0 <= it <= 40  // seconds
+type Splash = Int where 1 <= it <= 5
+
+test "a few seconds of nonsense never move the level, whatever silences are around them" (
+  before: List<(Bool, Spell)>,
+  nonsense: Level,
+  splash: Splash,
+  after: List<(Bool, Spell)>,
+) {
+  var readings = List<Level?>()
+  readings.grow_by(30, 200)
+  for (is_read, seconds) in before {
+    readings.grow_by(seconds, if is_read { 200 } else { none })
+  }
+
+  readings.grow_by(splash, nonsense)
+  for (is_read, seconds) in after {
+    readings.grow_by(seconds, if is_read { 200 } else { none })
+  }
+
+  var gauge = Gauge(), unbroken = 0
+  for second, reading in readings {
+    gauge.observe(reading, 1s * second)
+    unbroken = if reading is none { 0 } else { unbroken + 1 }
+    expect if gauge.level() is some(level) { level == 200 } else { unbroken == 0 }
+    expect if gauge.settled_level() is some(level) { level == 200 } else { unbroken <= 15 }
+  }
+}
