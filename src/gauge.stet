@@ -3,24 +3,38 @@ import ./units { Level, Uptime }
 
 const window = 30s
 
-data Sample { at: Uptime, level: Level }
+// `time_read` is how long the gauge had been readable in all, when the sample was taken.
+data Sample { at: Uptime, time_read: Duration, level: Level }
 
-pub type Gauge { samples: List<Sample> = [] }
+pub type Gauge { samples: List<Sample> = [], now: Uptime = 0s, time_read: Duration = 0s }
 
 pub fn Gauge.new() -> Gauge { Gauge {} }
 
+// Only new readings push old ones out. If silence did, a failing gauge's last few would decide.
 pub fn Gauge.observe(edit self, reading: Level?, now: Uptime) {
-  @samples.retain(sample => now - sample.at < window)
-  if reading is some(level) { @samples.push(Sample { at: now, level }) }
+  if reading is some(level) {
+    @time_read += now - @now
+    @samples.push(Sample { at: now, time_read: @time_read, level })
+    oldest = @time_read - window
+    @samples.retain(sample => sample.time_read > oldest)
+  }
+
+  @now = now
 }
 
-// Returns the median of the recent readings.
+// Returns the median of the last window's worth of readings, unless it's been silent for as long.
 pub fn Gauge.level(self) -> Level? {
-  @samples.map(sample => sample.level).sorted().get(@samples.size / 2)
+  if @now - (try @samples.last()).at < window { median(@samples) } else { none }
 }
 
-// The first few readings are enough to run the engine by, but not to report a loss.
+// A few readings, or some from before a silence, are enough to run the engine by. Reporting a loss
+// takes half a window of recent ones.
 pub fn Gauge.settled_level(self) -> Level? {
-  span = (try @samples.last()).at - (try @samples.first()).at
-  if span >= window / 2 { @level() } else { none }
+  recent = @samples.filter(sample => @now - sample.at < window)
+  time_read = (try recent.last()).time_read - (try recent.first()).time_read
+  if time_read >= window / 2 { median(recent) } else { none }
+}
+
+fn median(samples: [Sample]) -> Level? {
+  samples.map(sample => sample.level).sorted().get(samples.size / 2)
 }

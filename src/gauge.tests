@@ -18,11 +18,13 @@ test "a gauge that has been silent for 30 seconds has no level" {
   expect gauge.level() is none
 }
 
-test "the level is the middle one of the last 30 seconds' readings" (readings: List<Level?>) {
+test "the level is the middle one of the last 30 seconds' worth of readings" (
+  readings: List<Level?>,
+) {
   var gauge = Gauge()
   for at, reading in readings { gauge.observe(reading, 5s * at) }
-  recent = readings.last_items(6).filter_map(reading => reading)
-  expect (gauge.level() is none) == recent.is_empty()
+  recent = readings.filter_map(reading => reading).last_items(6)
+  expect (gauge.level() is none) == readings.last_items(6).all(reading => reading is none)
   level = gauge.level() else return
   expect recent.count(other => other < level) <= recent.size / 2
   expect recent.count(other => other <= level) > recent.size / 2
