@@ -1,5 +1,5 @@
 import ./samples { site }
-import ./tower { Relays, Tower, in_outage }
+import ./tower { Relays, Switch, Tower, in_outage }
 
 // The controller wired to a model tower, with a disk that saves at once.
 type Rig {
@@ -142,6 +142,26 @@ test "a restart doesn't interrupt the generator, even during a brief return" {
   }
 }
 
+test "a restart doesn't take a generator switch that's stuck closed for an engine that has warmed" {
+  var rig = Rig(Tower {
+    ..in_outage,
+    relays: Relays { grid: false },
+    grid_switch: Switch { is_closed: false },
+    generator_switch: Switch { is_closed: true, is_stuck: true },
+  })
+
+  rig.run(10s)
+  rig.restart()
+
+  // The cold engine sags, and the switch comes free as it's released.
+  rig.tower.generator_switch.is_stuck = false
+  rig.tower.loaded_volts = 120
+  for _ in 0..50 {
+    rig.run(1s)
+    expect rig.tower.is_running and not rig.tower.relays.generator
+  }
+}
+
 fn Rig.set_volts(edit self, volts: Int) {
   (@tower.unloaded_volts, @tower.loaded_volts) = (volts, volts)
 }
@@ -217,7 +237,7 @@ table Output | volts: Int {
 
 type Seconds = Int where 1 <= it <= 200
 
-test "no run of mishaps breaks the tower's rules" (mishaps: List<(Mishap, Seconds)>) {
+fn suffer(mishaps: [(Mishap, Seconds)]) {
   var rig = Rig(in_outage)
   for (mishap, seconds) in mishaps {
     edit tower = rig.tower
@@ -237,6 +257,27 @@ test "no run of mishaps breaks the tower's rules" (mishaps: List<(Mishap, Second
   }
 
   expect rig.tower.seconds_cranked <= 10
+}
+
+test "no run of mishaps breaks the tower's rules" (mishaps: List<(Mishap, Seconds)>) {
+  suffer(mishaps)
+}
+
+test "stuck switches, stalls and a restart don't put the load on a cold engine" {
+  suffer([
+    (:generator_switch_flips, 1),
+    (:generator_switch_flips, 73),
+    (:generator_switch_flips, 1),
+    (:engine_flips, 1),
+    (:engine_flips, 1),
+    (:stall, 1),
+    (:grid_switch_flips, 9),
+    (:stall, 25),
+    (:restart, 1),
+    (:volts(:usable, :low), 1),
+    (:generator_switch_flips, 2),
+    (:grid_switch_flips, 3),
+  ])
 }
 
 // The model tower burns its fuel by the second, and knows nothing of the forecast.
