@@ -36,7 +36,12 @@ pub data Inputs {
 pub data Outputs { fuel: Bool, starter: Bool, connected: Source?, shed: Size }
 
 // How an earlier run left the relays.
-pub data Handover { fuel: Bool = false, grid_switch: Bool = false, shed: Size = 0 }
+pub data Handover {
+  fuel: Bool = false,
+  grid_switch: Bool = false,
+  generator_switch: Bool = false,
+  shed: Size = 0,
+}
 
 // How long the grid may be there without its switch closing, before the keeper does without it.
 const grid_switch_timeout = 30s
@@ -65,7 +70,7 @@ pub fn Controller.resume(
   claim result.tally() == saved
   claim result.outputs().shed == left.shed
 
-  // Its timers start afresh, and only a generator that already has the load skips its warming.
+  // Its timers start afresh, and only a generator that an earlier run loaded skips its warming.
   claim result.engine.since == now
   claim result.transfer.grid_open_since is none and result.transfer.generator_open_since is none
   claim if result.outputs().connected == :generator {
@@ -73,7 +78,7 @@ pub fn Controller.resume(
   }
 
   claim if result.engine.phase is :loading | :supplying {
-    reads_running(seen, config) and seen.switches.generator == :closed
+    reads_running(seen, config) and seen.switches.generator == :closed and left.generator_switch
   }
 
   // It holds on to the grid, unless the generator's switch reads closed, but never connects it

@@ -22,6 +22,7 @@ fn Rig.restart(edit self) {
   left = Handover {
     fuel: relays.fuel,
     grid_switch: relays.grid,
+    generator_switch: relays.generator,
     shed: relays.equipment.count(is_on => not is_on),
   }
 

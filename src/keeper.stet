@@ -82,6 +82,7 @@ fn control(site: Path, config: Config, saved: Tally) {
   left = Handover {
     fuel: relays.was_left_on(site, :fuel) == true,
     grid_switch: relays.was_left_on(site, :grid_switch) == true,
+    generator_switch: relays.was_left_on(site, :generator_switch) == true,
     shed: relays.left_shed(site, equipment),
   }
 
