@@ -96,13 +96,12 @@ pub fn Controller.resume(
   // ago.
   claim if result.outputs().fuel or left.shed > 0 { result.grid.last_bad == now }
 
+  // If the engine can't be read, its fuel relay decides. A switch that reads closed may be stuck,
+  // so it shows that the engine has warmed only if an earlier run closed it.
   var found = engine_inputs(seen, false, none, config)
-  if found.is_running is none {
-    // Its fuel relay decides, but it has to warm again before it takes the load.
-    (found.is_running, found.is_connected) = (left.fuel, false)
-  }
-
-  is_running = found.is_running == true
+  found.is_connected = found.is_connected and left.generator_switch and found.is_running == true
+  is_running = found.is_running else left.fuel
+  found.is_running = is_running
   Controller {
     engine: Engine.resume(saved.attempts, found, now),
     transfer: Transfer.resume(seen.switches, left.grid_switch),
