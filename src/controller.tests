@@ -117,6 +117,30 @@ test "a welded grid switch keeps the generator off the tower, and it isn't run f
   expect rig.tower.cranks == 3 and not rig.tower.is_running
 }
 
+// The model tower fails any test in which both switches are closed, so this one does without it.
+test "with both switches stuck closed, the engine isn't started, or kept running" {
+  grid: transfer.Position? = if each(true, false) { :closed } else { none }
+  var seen = Readings { ..in_outage.readings(), switches: Switches { grid, generator: :closed } }
+  was_running = each(false, true)
+  seen.engine_running = was_running
+  left = Handover { fuel: was_running, generator_switch: was_running }
+  var state = Controller.resume(Tally { attempts: 0 }, left, seen, 0s, site())
+  for second in 1..600 {
+    seen.engine_running = state.outputs().fuel
+    seen.generator_volts = if state.outputs().fuel { 230 } else { 0 }
+    inputs = Inputs {
+      readings: seen,
+      now: 1s * second,
+      time_to_delivery: 72h,
+      saved_attempts: state.tally().attempts,
+    }
+
+    // One that's running gets the load timeout for a switch to open, and then cools.
+    state.step(inputs, site())
+    expect state.outputs().fuel == (was_running and second <= 30 + 180)
+  }
+}
+
 test "if a stuck switch keeps the grid out, the generator carries the tower" {
   var rig = Rig(in_outage)
   rig.run(2m)
