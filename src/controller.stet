@@ -161,6 +161,7 @@ pub fn Controller.step(edit self, inputs: Inputs, config: Config) {
   claim @last_reset == old @last_reset
   claim cranks_with_care(old self, self, inputs, config)
   claim breaks_before_making(old self, self, inputs)
+  claim spares_the_line(old self, self, inputs)
   claim keeps_timeouts(old self, self, inputs.now, config)
   claim warms_before_loading(old self, self, inputs.now, config)
   claim cools_before_stopping(old self, self, inputs, config)

@@ -46,6 +46,25 @@ spec fn breaks_before_making(before: Controller, after: Controller, inputs: Inpu
   }
 }
 
+spec fn reads_joined(seen: Readings) -> Bool {
+  seen.switches.generator == :closed and seen.switches.grid != :open
+}
+
+// Switches can stick, whatever their relays say. While they may be joining the generator to the
+// grid, no run begins, and one that's under way passes only through its timed phases to its end.
+spec fn spares_the_line(before: Controller, after: Controller, inputs: Inputs) -> Bool {
+  if not reads_joined(inputs.readings) { return true }
+  was = before.engine.phase
+  match after.engine.phase {
+    :cranking => was is :cranking
+    :warming => was is :cranking | :warming
+    :loading => was is :warming | :loading | :supplying
+    :supplying => false
+    :cooling => before.outputs().fuel
+    :stopped | :preparing | :resting => not after.outputs().fuel
+  }
+}
+
 // The starter turns only while the engine reads stopped, and only a good start lowers the count.
 spec fn cranks_with_care(
   before: Controller,
