@@ -228,6 +228,7 @@ fn engine_inputs(
     has_voltage: config.supply.is_good(seen.generator_volts),
     is_voltage_high: seen.generator_volts is some(volts) and volts > config.supply.max_volts,
     is_connected: seen.switches.generator == :closed,
+    may_backfeed: seen.switches.may_backfeed(),
     saved_attempts,
   }
 }

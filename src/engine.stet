@@ -27,6 +27,7 @@ pub data Inputs {
   has_voltage: Bool,
   is_voltage_high: Bool,
   is_connected: Bool,
+  may_backfeed: Bool,
   saved_attempts: Size?,  // the count on the disk, or none while that isn't certain
 }
 
@@ -134,7 +135,10 @@ pub fn Engine.step(edit self, seen: Inputs, now: Uptime, limits: config.Engine) 
     :stopped | :preparing => @wait_for_need(seen, now, limits)
     :cranking => @crank(seen, now, limits)
     :warming | :loading | :supplying => @run(seen, now, limits)
-    :cooling => if seen.is_needed and seen.has_voltage and @failure is none {
+    :cooling => if seen.is_needed
+        and seen.has_voltage
+        and not seen.may_backfeed
+        and @failure is none {
       @enter(:warming, now)
     } else if elapsed >= limits.cool_seconds {
       @enter(:resting, now)
@@ -144,7 +148,9 @@ pub fn Engine.step(edit self, seen: Inputs, now: Uptime, limits: config.Engine) 
 }
 
 fn Engine.wait_for_need(edit self, seen: Inputs, now: Uptime, limits: config.Engine) {
-  if seen.is_needed and seen.is_running == true {
+  if seen.may_backfeed {
+    @enter(:stopped, now)
+  } else if seen.is_needed and seen.is_running == true {
     // Someone has started it by hand, or it never stopped.
     @failure = none
     @enter(:warming, now)
@@ -171,7 +177,7 @@ fn Engine.crank(edit self, seen: Inputs, now: Uptime, limits: config.Engine) {
 fn Engine.run(edit self, seen: Inputs, now: Uptime, limits: config.Engine) {
   elapsed = now - @since
   is_sound = seen.is_running == true and seen.has_voltage
-  is_carrying = is_sound and seen.is_connected
+  is_carrying = is_sound and seen.is_connected and not seen.may_backfeed
   if @phase is :warming and (elapsed < limits.warm_seconds or not is_sound) {
     if elapsed >= limits.warm_timeout_seconds { @give_up(:no_voltage, :cooling, now) }
   } else if not seen.is_needed {

@@ -6,6 +6,7 @@ const idle = Inputs {
   has_voltage: false,
   is_voltage_high: false,
   is_connected: false,
+  may_backfeed: false,
   saved_attempts: none,
 }
 

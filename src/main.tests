@@ -414,6 +414,24 @@ test "a grid switch that won't close raises an alarm until it does" with scenari
   })
 }
 
+test "two switches that both read closed raise an alarm, and the start waits for one to open"
+    with scenarios {
+  at_site(() => {
+    var tower = Tower { ..in_outage, grid_switch: Switch { is_closed: true, is_stuck: true } }
+    _ = start_keeper()
+    for _ in 0..10 {
+      write_file("site/sensors/generator_switch_closed", "1\n")
+      drive(edit tower, 1s, silent: ["generator_switch_closed"])
+    }
+
+    expect tower.cranks == 0
+    expect alarms()
+      == ["ALARM: the generator's switch is closed, and the grid switch doesn't read open"]
+    drive(edit tower, 5s)
+    expect tower.cranks == 1
+  })
+}
+
 test "an engine that runs with its fuel relay off raises an alarm" with scenarios {
   at_site(() => {
     var tower = Tower {}

@@ -129,6 +129,7 @@ spec fn makes_progress(
   config: Config,
 ) -> Bool {
   if after.demand.charging_since is none or after.demand.is_out_of_fuel { return true }
+  if reads_joined(inputs.readings) { return true }
   (seen, now, next) = (inputs.readings, inputs.now, after.engine.phase)
   may_crank = reads_stopped(seen, config) and before.engine.attempts < config.engine.attempt_limit
   has_voltage = is_in_range(seen.generator_volts, config)

@@ -13,6 +13,7 @@ pub type Alarm =
   | running_unbidden
   | out_of_fuel
   | grid_out_of_reach
+  | may_backfeed
   | sensor(Sensor)
   | relay(Relay)
 
@@ -23,6 +24,7 @@ pub fn Alarm.describe(self) -> Text {
     :running_unbidden => "the engine is running with its fuel relay off"
     :out_of_fuel => "the fuel is down to the reserve"
     :grid_out_of_reach => "the grid came back, but the switches didn't connect it"
+    :may_backfeed => "the generator's switch is closed, and the grid switch doesn't read open"
     :sensor(sensor) => "sensor {sensor.name} can't be read"
     :relay(relay) => "relay {relay.file_name()} can't be written"
   }
@@ -56,6 +58,7 @@ pub fn Situation.of(
   if phase is :stopped and readings.is_running(config) == true { alarms.push(:running_unbidden) }
   if state.demand.is_out_of_fuel { alarms.push(:out_of_fuel) }
   if state.is_grid_out_of_reach(now) { alarms.push(:grid_out_of_reach) }
+  if readings.switches.may_backfeed() { alarms.push(:may_backfeed) }
   Situation {
     is_grid_steady: state.grid.is_steady(now, config.supply),
     phase,

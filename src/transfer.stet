@@ -9,6 +9,9 @@ pub type Position = open | closed
 // What each switch's own contact reports. It's none if the position isn't known.
 pub data Switches { grid: Position? = none, generator: Position? = none }
 
+// Says whether a running generator could feed the grid's line.
+pub fn Switches.may_backfeed(self) -> Bool { @generator == :closed and @grid != :open }
+
 // How long a switch has to be released and report open before it counts as confirmed. It's longer
 // than a reading may be old, so no reading from before the release can confirm anything.
 pub const settle_time = 6s
