@@ -379,6 +379,21 @@ test "a generator whose voltage goes wrong under load is released, and the log s
   })
 }
 
+test "a generator whose voltage is too high is running, though the engine's sensor says not"
+    with scenarios {
+  at_site(() => {
+    var tower = Tower { ..in_outage, unloaded_volts: 270 }
+    _ = start_keeper()
+    for _ in 0..20 {
+      write_file("site/sensors/engine_running", "0\n")
+      drive(edit tower, 1s, silent: ["engine_running"])
+      expect not (tower.relays.starter and tower.seconds_since_firing > 2)
+    }
+
+    expect tower.is_running
+  })
+}
+
 fn alarms() -> List<Text> { log().filter(line => line.cut(':').0 is "ALARM" | "cleared") }
 
 test "at the reserve the engine cools and stops, and the engineer is told" with scenarios {
