@@ -6,12 +6,17 @@ spec fn is_in_range(volts: Volts?, config: Config) -> Bool {
   volts is some(seen) and config.supply.min_volts <= seen <= config.supply.max_volts
 }
 
+// Only an engine that's turning can give this much, whether or not it's fit to use.
+spec fn is_generating(seen: Readings, config: Config) -> Bool {
+  seen.generator_volts is some(volts) and volts >= config.supply.min_volts
+}
+
 spec fn reads_running(seen: Readings, config: Config) -> Bool {
-  seen.engine_running == true or is_in_range(seen.generator_volts, config)
+  seen.engine_running == true or is_generating(seen, config)
 }
 
 spec fn reads_stopped(seen: Readings, config: Config) -> Bool {
-  seen.engine_running == false and not is_in_range(seen.generator_volts, config)
+  seen.engine_running == false and not is_generating(seen, config)
 }
 
 spec fn Controller.has_spent(self, phase: Phase, time: Duration, now: Uptime) -> Bool {
