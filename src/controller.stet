@@ -21,9 +21,10 @@ pub data Readings {
   switches: Switches = Switches {},
 }
 
-// A generator that gives its voltage is running, whatever the engine's own sensor says.
+// A generator that gives its voltage or more is running, whatever the engine's own sensor says.
 pub fn Readings.is_running(self, config: Config) -> Bool? {
-  if config.supply.is_good(@generator_volts) { true } else { @engine_running }
+  if @generator_volts is some(volts) and volts >= config.supply.min_volts { return true }
+  @engine_running
 }
 
 pub data Inputs {
