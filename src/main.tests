@@ -554,6 +554,22 @@ test "an old reset doesn't make up for a damaged count, and a new one does" with
   })
 }
 
+test "an old reset isn't taken for a new one because it couldn't be read at first" with scenarios {
+  at_site(() => {
+    expect keeper("reset").exit_code == 0
+    write_file("site/state/attempts.json", "")
+    main_host().edit_disk(disk => disk.denied.push("site/state/reset"))
+    var tower = in_outage
+    first = start_keeper()
+    drive(edit tower, 5s)
+    main_host().edit_disk(disk => disk.denied.clear())
+    if first.exit_code() == 1 { _ = start_keeper() }
+    drive(edit tower, 40s)
+    expect tower.cranks == 0
+    expect alarms() == ["ALARM: the attempt limit is reached, and nothing cranks until a reset"]
+  })
+}
+
 // The scene begins on 1 March at 09:00 UTC, and the tank has 50 hours of fuel above its reserve.
 test "the delivery date decides what's shed" with scenarios {
   at_site(() => {
