@@ -52,6 +52,14 @@ fn load_tally(site: Path, config: Config) -> Tally {
       and result == (loaded else Tally { ..result, attempts: config.engine.attempt_limit })
   }
 
+  // A count that's made up uses up the reset on the disk, as the model in restarts.stet assumes.
+  claim if succeeds {
+    tally.load returned some(_)
+      or (last requests.load(_, request) returned asked
+        and request == :reset
+        and result.last_reset == asked)
+  }
+
   if tally.load(site) is some(saved) { return saved }
   note("FAULT: the attempt count is damaged, and is taken to be at the limit")
   Tally { attempts: config.engine.attempt_limit, last_reset: Requests.get(:reset) }

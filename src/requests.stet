@@ -30,9 +30,15 @@ pub fn Inbox.put(edit self, request: Request, moment: Moment?) { @moments[reques
 // If a file can't be read just now, what it last said still stands.
 pub fn refresh(site: Path) {
   for request in Request.all {
-    text = cores.without_blocking(() => read(request.path(site))) catch _ { continue }
-    Requests.put(request, time.parse(text.trim()))
+    moment = load(site, request) catch _ { continue }
+    Requests.put(request, moment)
   }
+}
+
+// Returns none if the request hasn't been made, and fails if the disk can't say.
+pub fn load(site: Path, request: Request) -> Moment? {
+  text = cores.without_blocking(() => read(request.path(site)))
+  time.parse(text.trim())
 }
 
 fn read(path: Path) -> List<u8> {
