@@ -23,7 +23,7 @@
 - A voltage that's too high under load is a fault at once, and the engine cools and stops. After one that's low or unreadable, the generator takes the load again if it can within the load timeout.
 - Spells of loading share one load timeout. It starts afresh once the generator has held the load for that long without a break.
 - Neither time nor the grid's return gives attempts back. A crash just before a crank may cost one.
-- A damaged attempt count is taken to be at the limit, and needs a `reset` after the keeper has started. If the disk gives an error when the count is read, the keeper exits, to be restarted.
+- A damaged attempt count is taken to be at the limit, and needs a `reset` after the keeper has started. If the disk gives an error when the count is read, or the count is damaged and the last `reset` can't be read, the keeper exits, to be restarted.
 - Stopping the keeper ends a crank, and leaves every other relay as it is, so a running engine goes on unwatched. The next run takes it over, and doesn't trust the grid until the return time has passed. If it can't read the engine, it takes it to be running if its fuel was left on, and warms it again.
 - The engine counts as running if its sensor says so, or the generator gives `min_volts` or more.
 - An engine that's running when the keeper starts, or when it's needed, is taken over without a crank. Its hours count, whoever started it.

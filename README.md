@@ -80,7 +80,7 @@ These hold of the step that `run` takes twice a second, for any readings and any
 
 These are proved of other parts.
 - **The order of shedding** (src/relays.stet). Equipment is told to go off in the configured order, and to come on in reverse. The link is told to go off only once all the rest have been written off, and is otherwise held on.
-- **The attempt limit across restarts** (src/restarts.stet). The cranks since the last good start or `reset` never pass the limit, through any order of steps, saves, failed saves, a damaged count and restarts. That's proved of the real controller and saver, joined by a model of `run`'s tasks and of a disk that keeps the old count or the new. The model has one config, and can always read a `reset`. The real code is proved to save the controller's count durably, to read back what it saved, and to start from that.
+- **The attempt limit across restarts** (src/restarts.stet). The cranks since the last good start or `reset` never pass the limit, through any order of steps, saves, failed saves, a damaged count and restarts. That's proved of the real controller and saver, joined by a model of `run`'s tasks and of a disk that keeps the old count or the new. The model has one config, and can always read a `reset`. The real code is proved to save the controller's count durably, to read back what it saved, and to start from that. With a damaged count, it's proved to start only once it has read the last `reset`, and to take that as used.
 - **Sags** (src/engine.stet). Spells of loading share one timeout, until the load has been held for a whole one.
 - **Losses** (src/audit.stet). Over any series of levels and engine hours, a loss is flagged only if the level has fallen from an earlier one by more than the allowed burn and the gauge's tolerance together. Between any two levels, all of the fall beyond those two is flagged, however slowly it came. A theft that a delivery covers up between two readings can't be seen.
 

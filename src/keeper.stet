@@ -30,8 +30,8 @@ pub fn run(site: Path, config: Config) {
       Requests = Inbox(),
       Status = Board() {
     note("keeper: started")
-    requests.refresh(site)
     saved = load_tally(site, config)
+    requests.refresh(site)
     _ = tasks.all(
       () => control(site, config, saved),
       () => sensors.poll(site),
@@ -62,7 +62,7 @@ fn load_tally(site: Path, config: Config) -> Tally {
 
   if tally.load(site) is some(saved) { return saved }
   note("FAULT: the attempt count is damaged, and is taken to be at the limit")
-  Tally { attempts: config.engine.attempt_limit, last_reset: Requests.get(:reset) }
+  Tally { attempts: config.engine.attempt_limit, last_reset: requests.load(site, :reset) }
 }
 
 type Keeper {
