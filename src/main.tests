@@ -193,6 +193,14 @@ test "a starter that was left on is turned off, even if the config is broken" wi
   })
 }
 
+test "a starter that was left on is turned off, even if the state folder is broken" with scenarios {
+  at_site(() => {
+    write_file("site/relays/starter", "1\n")
+    write_file("site/state", "")
+    expect keeper("run").exit_code == 1 and read_file("site/relays/starter") == "0\n"
+  })
+}
+
 test "a damaged count is taken to be at the limit" with scenarios {
   at_site(() => {
     write_file("site/state/attempts.json", each("", "\{}", `{"attempts":-1}`))
