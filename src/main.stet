@@ -56,6 +56,9 @@ fn show_order(site: Path) {
 }
 
 fn run(site: Path) {
+  // Whatever else fails, the starter is turned off, unless it's another keeper's to control.
+  claim relays.turn_off(relay: :starter) called != io.lock failed io.Error { reason: :busy, .. }
+
   io.make_folders("{site}/state")
 
   // `status` holds the lock for a moment, so wait a little.
