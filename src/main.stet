@@ -59,17 +59,26 @@ fn run(site: Path) {
   // Whatever else fails, the starter is turned off, unless it's another keeper's to control.
   claim relays.turn_off(relay: :starter) called != io.lock failed io.Error { reason: :busy, .. }
 
-  io.make_folders("{site}/state")
-
-  // `status` holds the lock for a moment, so wait a little.
-  _lock = io.lock("{site}/state/", 2s) catch io.Error { reason: :busy, .. } {
-    fail error.other("another keeper is running this site")
+  io.make_folders("{site}/state") catch e {
+    end_crank(site)
+    fail e
   }
 
-  // The last run may have been killed as it cranked, so this comes before anything that can fail.
-  if not relays.turn_off(site, :starter) { Log.line("can't turn off the starter") }
+  // `status` holds the lock for a moment, so wait a little.
+  _lock = io.lock("{site}/state/", 2s) catch e {
+    if e.reason is :busy { fail error.other("another keeper is running this site") }
+    end_crank(site)
+    fail e
+  }
+
+  end_crank(site)
   config = load_config(site)
   _ = sockets.until_signal([:int, :term, :hup], 10s, () => keeper.run(site, config))
+}
+
+// The last run may have been killed as it cranked.
+fn end_crank(site: Path) {
+  if not relays.turn_off(site, :starter) { Log.line("can't turn off the starter") }
 }
 
 fn show_status(site: Path) {
