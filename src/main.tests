@@ -42,6 +42,7 @@ test "a mistake in the config is named" with scenarios {
     (`"link"`, `"lnik"`, "link"),
     (`"fuel"`, `"battery": {"start_percent": 95}, "fuel"`, "levels must rise"),
     (`"fuel"`, `"engine": {"attempt_limit": 0}, "fuel"`, "attempt_limit"),
+    (`"fuel"`, `"engine": {"attempt_limit": 999999999999999999}, "fuel"`, "attempt_limit"),
     (`"fuel"`, `"engine": {"rest_seconds": 0}, "fuel"`, "at least 1 second"),
     (`"fuel"`, `"engine": {"load_timeout_seconds": 5}, "fuel"`, "at least 10 seconds"),
     (`"fuel"`, `"engine": {"warm_seconds": 180}, "fuel"`, "below warm_timeout_seconds"),
