@@ -32,7 +32,7 @@ pub data Battery {
   where cutoff_percent < low_percent < start_percent < stop_percent,
     "the levels must rise from cutoff_percent through low_percent and start_percent to stop_percent"
 
-pub type AttemptLimit = Int where it >= 1
+pub type AttemptLimit = Size where it >= 1
 
 // With less, the switches could never settle, and every start would fail.
 pub type LoadTimeout = time.Seconds where it >= 10s, "must be at least 10 seconds"
