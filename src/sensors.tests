@@ -60,3 +60,13 @@ test "an abandoned file isn't made fresh by the date going back" {
     expect seen().switches.grid is none
   })
 }
+
+test "an abandoned file isn't made fresh when its date comes round again" {
+  polling(() => {
+    set(:grid_switch_closed, "0")
+    wait(10s)
+    move_clock(-20s)
+    wait(10s)
+    expect seen().switches.grid is none
+  })
+}
