@@ -70,3 +70,24 @@ test "an abandoned file isn't made fresh when its date comes round again" {
     expect seen().switches.grid is none
   })
 }
+
+type Jump = Int where -12 <= it <= 12  // seconds
+type Jumps = List<Jump> where it.size <= 20
+
+test "however the date jumps, a reading lasts four seconds from when it was written" (
+  jumps: Jumps,
+) {
+  polling(() => {
+    set(:grid_switch_closed, "0")
+    wait(600ms)
+    for second, jump in jumps {
+      move_clock(1s * jump)
+      wait(1s)
+      expect (seen().switches.grid == :open) == (second < 3)
+    }
+
+    set(:grid_switch_closed, "1")
+    wait(1s)
+    expect seen().switches.grid == :closed
+  })
+}
