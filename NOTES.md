@@ -30,7 +30,7 @@
 - The tower is left on the grid whenever the generator isn't taking the load, even if the grid is down or out of range.
 - While the generator's switch can't be read, or its relay can't be written, the tower isn't taken off the grid. Each start then ends at the load timeout.
 - If the grid is steady but its switch hasn't read closed for 30 seconds, the keeper raises an alarm and acts as in an outage.
-- A reading is used until its file is four seconds old. The fuel level is the median of the last 30 seconds in which the gauge could be read, and is unknown after 30 seconds of silence. The books take a level only if the gauge could be read for 15 of the last 30 seconds.
+- A reading is used until its file is four seconds old, even if the date jumps meanwhile. The fuel level is the median of the last 30 seconds in which the gauge could be read, and is unknown after 30 seconds of silence. The books take a level only if the gauge could be read for 15 of the last 30 seconds.
 - An unreadable grid counts as down. In an outage, an unreadable battery starts a charge, and an unreadable gauge sheds all the minor equipment but doesn't stop the engine. So a driver that's away for a few seconds can cause a short run.
 - The fuel forecast assumes no grid until the delivery. It leaves out the battery's charge and the fuel for warming and cooling, and is made again at every step. Nothing is shed while the grid is steady.
 - Equipment that was shed for fuel comes back once there's a gauge's tolerance to spare, and an engine that stopped at the reserve needs the same margin, unless the keeper has restarted since.

@@ -76,26 +76,37 @@ fn position(value: F64) -> Position {
 pub fn poll(site: Path) {
   tasks.each_index(Sensor.all.size, index => {
     sensor = Sensor.all[index]
+    var latest: Write? = none
     loop {
-      if read(site, sensor) is some(sample) { Sensors.post(sensor, sample) }
+      if read(site, sensor, edit latest) is some(sample) { Sensors.post(sensor, sample) }
       if tasks.sleep(poll_interval) is not :woke { return }
     }
   })
 }
 
+// When a file was written, by its own date and by the monotonic clock.
+data Write { date: Moment, at: MonotonicTime }
+
 // A reading is as old as its file. Otherwise a driver that had died would go on saying that the
 // grid switch is open. Every way to fail gives none, which the controller has an answer for.
-fn read(site: Path, sensor: Sensor) -> Sample? {
+fn read(site: Path, sensor: Sensor, edit latest: Write?) -> Sample? {
   (began, today) = (Clock.monotonic(), Clock.now())
   path: Path = "{site}/sensors/{sensor.name}"
-  (modified, text) = cores.without_blocking(() => {
+  (date, text) = cores.without_blocking(() => {
     file = io.open(path)
-    (file.stat().modified, file.read_all(max_bytes: 4096))
+    (file.stat().modified.moment(), file.read_all(max_bytes: 4096))
   }) catch _ {
     return none
   }
 
-  age = (today - modified.moment()).abs()
-  if age > max_age { return none }
-  Sample { value: try sensor.parse(text), taken: began - age }
+  // Each write is timed only when it's first seen, since the date may jump afterward.
+  at = if latest is some(write) and write.date == date {
+    write.at
+  } else {
+    began - (today - date).abs()
+  }
+
+  latest = Write { date, at }
+  if began - at > max_age { return none }
+  Sample { value: try sensor.parse(text), taken: at }
 }
