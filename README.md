@@ -65,8 +65,8 @@ demo/config.json is an example. A setting with no default is required.
 
 ## What's proved, and what's only tested
 ### Proved
-These hold of the step that `run` takes twice a second, for any readings and any config (src/rules.stet). That step is proved to use the sensors' latest readings and the monotonic clock, and to pass its choice to the code that writes the relays. Nothing else turns a relay on.
-- **Switches.** It connects the generator only once the grid switch has been released and has read open for six seconds, and keeps it connected only while that reads open. Connecting the grid waits for the generator's switch in the same way. A restart takes over a generator that reads connected only if the grid switch reads open. A switch's relay is closed only after the other's has been written open.
+These hold of the step that `run` takes twice a second, for any readings and any config (src/rules.stet). That step is proved to use the sensors' latest readings and the monotonic clock, and to pass its choice to the code that writes the relays. Nothing else turns a relay on, or turns off any but the starter and the fuel.
+- **Switches.** It connects the generator only once the grid switch has been released and has read open for six seconds, and keeps it connected only while that reads open. Connecting the grid waits for the generator's switch in the same way. A restart takes over a generator that reads connected only if the grid switch reads open. A switch's relay is closed only after the other's has been written open, and the chosen one is always told to close unless a write fails.
 - **Stuck switches.** While the generator's switch reads closed and the grid's doesn't read open, no run begins, and one that's under way only goes on through its timed phases to a stop.
 - **Keeping the grid.** It lets go of the grid only to load a generator whose switch reads open, or because that switch reads closed. It takes the grid back once the generator isn't wanted and its switch has read open for six seconds.
 - **Voltage.** It releases the generator at any step where its voltage is out of range or can't be read.

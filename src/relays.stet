@@ -28,6 +28,9 @@ fn set(site: Path, relay: Relay, is_on: Bool) -> Bool {
 
 // Returns false if it couldn't be written. Nothing but `apply` can turn a relay on.
 pub fn turn_off(site: Path, relay: Relay) -> Bool {
+  // The switches and the equipment have an order to keep, so only `apply` may turn them off.
+  proved require relay is :starter | :fuel
+
   claim before set(_, written, is_on) { written == relay and not is_on }
 
   set(site, relay, false)
@@ -96,6 +99,18 @@ fn set_switches(site: Path, outputs: Outputs) -> List<Relay> {
 
   // The generator's switch is always told to open unless the controller chose it.
   claim outputs.connected == :generator or set(relay: :generator_switch, is_on: false) called
+
+  // So is the grid's. The one that was chosen is told to close, unless a write has failed.
+  claim outputs.connected == :grid or set(relay: :grid_switch, is_on: false) called
+  claim outputs.connected != :grid
+    or set(relay: :grid_switch, is_on: true) called
+    or set returned false
+  claim outputs.connected != :generator
+    or set(relay: :generator_switch, is_on: true) called
+    or set returned false
+
+  // A grid that's chosen is never let go, whatever fails.
+  claim if outputs.connected == :grid { set(relay: :grid_switch, is_on: false) never called }
 
   var faulty = List<Relay>()
   (first, second): (Relay, Relay) = if outputs.connected == :grid {
