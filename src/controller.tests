@@ -1,4 +1,5 @@
 import ./samples { site }
+import ./sensors { Sensor }
 import ./tower { Relays, Switch, Tower, in_outage }
 
 // The controller wired to a model tower, with a disk that saves at once.
@@ -8,6 +9,7 @@ type Rig {
   now: Uptime = 0s,
   delivery: Uptime = 72h,
   config: Config = site(),
+  silent: List<Sensor> = [],
 }
 
 fn Rig.new(take tower: Tower) -> Rig {
@@ -15,6 +17,23 @@ fn Rig.new(take tower: Tower) -> Rig {
     controller: Controller.resume(Tally { attempts: 0 }, Handover {}, tower.readings(), 0s, site()),
     tower,
   }
+}
+
+fn Rig.readings(self) -> Readings {
+  var seen = @tower.readings()
+  for sensor in @silent {
+    match sensor {
+      :grid_volts => seen.grid_volts = none
+      :generator_volts => seen.generator_volts = none
+      :battery_percent => seen.battery = none
+      :fuel_litres => seen.fuel = none
+      :engine_running => seen.engine_running = none
+      :grid_switch_closed => seen.switches.grid = none
+      :generator_switch_closed => seen.switches.generator = none
+    }
+  }
+
+  seen
 }
 
 fn Rig.restart(edit self) {
@@ -26,14 +45,14 @@ fn Rig.restart(edit self) {
     shed: relays.equipment.count(is_on => not is_on),
   }
 
-  @controller = Controller.resume(@controller.tally(), left, @tower.readings(), @now, @config)
+  @controller = Controller.resume(@controller.tally(), left, @readings(), @now, @config)
 }
 
 fn Rig.run(edit self, time: Duration) {
   for _ in 0..time.seconds() {
     @now += 1s
     inputs = Inputs {
-      readings: @tower.readings(),
+      readings: @readings(),
       now: @now,
       time_to_delivery: @delivery - @now,
       saved_attempts: @controller.engine.attempts_to_save(),
@@ -252,7 +271,10 @@ type Mishap =
   | volts(Output, loaded: Output)
   | grid_switch_flips
   | generator_switch_flips
+  | silence(Sensors)
   | restart
+
+type Sensors = List<Sensor> where it.size <= 7
 
 table Output | volts: Int {
   low        | 120
@@ -275,6 +297,7 @@ fn suffer(mishaps: [(Mishap, Seconds)]) {
       :grid_switch_flips => tower.grid_switch.is_stuck = not tower.grid_switch.is_stuck
       :generator_switch_flips =>
         tower.generator_switch.is_stuck = not tower.generator_switch.is_stuck
+      :silence(silent) => rig.silent = silent
       :restart => rig.restart()
     }
 
@@ -303,6 +326,10 @@ test "stuck switches, stalls and a restart don't put the load on a cold engine" 
     (:generator_switch_flips, 2),
     (:grid_switch_flips, 3),
   ])
+}
+
+test "an engine whose sensors go silent as it fires isn't cut off" {
+  suffer([(:generator_switch_flips, 4), (:silence([:generator_volts, :engine_running]), 1)])
 }
 
 // The model tower burns its fuel by the second, and knows nothing of the forecast.
