@@ -112,7 +112,7 @@ spec fn warms_before_loading(
 }
 
 // The fuel is cut only after a full cooling, throughout which the generator is released by the rule
-// above. The exceptions are an engine that has already stopped, and a crank that didn't fire.
+// above. The exception is an engine that reads stopped, because it stalled or didn't fire.
 spec fn cools_before_stopping(
   before: Controller,
   after: Controller,
@@ -122,7 +122,6 @@ spec fn cools_before_stopping(
   if not before.outputs().fuel or after.outputs().fuel { return true }
   before.has_spent(:cooling, config.engine.cool_seconds, inputs.now)
     or reads_stopped(inputs.readings, config)
-    or (before.outputs().starter and not reads_running(inputs.readings, config))
 }
 
 // A controller that did nothing would keep those rules, so this one says that a start goes ahead.
