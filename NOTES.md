@@ -26,6 +26,7 @@
 - A damaged attempt count is taken to be at the limit, and needs a `reset` after the keeper has started. If the disk gives an error when the count is read, or the count is damaged and the last `reset` can't be read, the keeper exits, to be restarted.
 - Stopping the keeper ends a crank, and leaves every other relay as it is, so a running engine goes on unwatched. The next run takes it over, and doesn't trust the grid until the return time has passed. If it can't read the engine, it takes it to be running if its fuel was left on, and warms it again.
 - The engine counts as running if its sensor says so, or the generator gives `min_volts` or more.
+- An engine that can't be read isn't cranked. If that begins during a crank, the crank ends and it's taken to have fired.
 - An engine that's running when the keeper starts, or when it's needed, is taken over without a crank. Its hours count, whoever started it.
 - The tower is left on the grid whenever the generator isn't taking the load, even if the grid is down or out of range.
 - While the generator's switch can't be read, or its relay can't be written, the tower isn't taken off the grid. Each start then ends at the load timeout.

@@ -72,7 +72,7 @@ These hold of the step that `run` takes twice a second, for any readings and any
 - **Voltage.** It releases the generator at any step where its voltage is out of range or can't be read.
 - **Cranking.** Each crank is counted, is within the limit, and begins only once that count is reported saved. It's never begun or continued unless the engine reads stopped. Apart from a `reset`, only a good start lowers the count.
 - **Timeouts.** No step leaves the engine cranking, warming, loading or cooling past that phase's timeout. A restart begins the timers again.
-- **Warming and cooling.** The generator is connected only after a full warming, unless a restart finds it running with its switch closed and that relay left on. Its fuel is cut only after a full cooling with its switch told to open, unless it has stalled or its crank didn't fire. A restart that's told the fuel was left on cuts it only if the engine reads stopped.
+- **Warming and cooling.** The generator is connected only after a full warming, unless a restart finds it running with its switch closed and that relay left on. Its fuel is cut only after a full cooling with its switch told to open, unless the engine reads stopped. A restart that's told the fuel was left on cuts it only if the engine reads stopped.
 - **Starting.** With no grid, a battery at its start level and fuel to spare, the generator is needed. While it is, there are attempts left and the count can be saved, good readings take each phase to the next and connect it.
 - **Brief returns.** After a bad reading, the grid isn't trusted until the whole return time has passed without another. Until then a sound generator keeps the load, unless the battery is full, the charge times out or the fuel is at its reserve.
 - **Shedding for fuel.** Only minor equipment is shed for fuel. With a readable gauge and no grid, either the fuel above the reserve holds the energy that the rest will draw until the delivery, or all the minor equipment is shed. An item goes only if that needs it, and comes back when there's a gauge's tolerance to spare, or with the grid.

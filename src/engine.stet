@@ -167,9 +167,10 @@ fn Engine.wait_for_need(edit self, seen: Inputs, now: Uptime, limits: config.Eng
 
 // A crank goes on even if the need has passed, so that a sound engine isn't left an attempt short.
 fn Engine.crank(edit self, seen: Inputs, now: Uptime, limits: config.Engine) {
-  if seen.is_running == true {
+  if seen.is_running != false {
+    // One that can't be read may have fired, so it loses the starter but keeps its fuel.
     @enter(:warming, now)
-  } else if seen.is_running is none or now - @since >= limits.crank_timeout_seconds {
+  } else if now - @since >= limits.crank_timeout_seconds {
     @give_up(:no_start, :resting, now)
   }
 }
