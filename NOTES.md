@@ -6,9 +6,16 @@
 - **May the link be shed to save fuel?** We took it that it may not. It goes only when the battery is about to be ruined.
 - **Which equipment is "minor"?** Whatever the config lists as minor. Major equipment, such as the tower's own radios, stays on even if the fuel then runs out before the delivery, since the grid may yet return.
 - **How far do the real gauges wobble?** `gauge_tolerance_litres` is from top to bottom, so the default of 5 suits a gauge that's good to 2.5 L either way. One that reads 404 and then 396 is flagged for 8 L, since a theft of 8 L reads just the same. We kept that, because taking it as 5 L either way would hide every theft of up to 10 L. If the gauges are that loose, the default should be 10.
+- **Should an engine that may be feeding the line stop without cooling?** If both switches stick closed during a run, it runs on for the load timeout and the cooling, which is three and a half minutes, and for any warming that's left. Cutting its fuel at once is safer for someone on the line, but a slow switch or a false contact would then stop a hot engine.
+- **May the grid be reconnected if the generator's contact dies during a run?** We took it that it may not, so the tower goes dark beside a healthy grid until that's mended. The alternative is to reconnect once the engine reads stopped, which wrecks the generator if its switch really is closed.
+- **Should a restart remember that the fuel was at the reserve?** It doesn't. If the gauge is dead by then, the engine runs the tank dry and has to be bled. If it did remember, a tank that's refilled under a dead gauge couldn't be used.
+- **How long should the engine run if the battery can't be read?** It runs for the whole outage, and the forecast doesn't allow for that. On the demo's figures, 90 usable litres last 30 hours instead of 90. The alternative is to run it on a timer, and risk a flat battery.
+- **Should the forecast have a margin?** It has none, and leaves out warming and cooling, so "enough" in `status` can be a little short. With just enough for 72 hours and all its minor equipment shed, the model tower lost its link for 46 minutes.
+- **Should the tower be taken off a grid whose voltage is too high?** It's left on, even at 400 V, as it is when the grid is low or down. That assumes that the rectifiers protect themselves.
+- **Should a disk error in reading the fuel books stop the keeper?** It doesn't: the books are begun again, which loses their totals and any theft since the keeper last ran. Exiting would keep them, and leave the tower unwatched until the disk answers.
 
 ## Rules that must always hold
-1. The generator is never connected until the grid switch is confirmed open, and the grid is never connected until the generator's switch is.
+1. The generator is never connected until the grid switch is confirmed open, and the grid is never connected until the generator's switch is. The engine isn't started, or kept running, while the generator's switch reads closed and the grid's doesn't read open.
 2. Cranking stops at the attempt limit, even across restarts and power cuts.
 3. Equipment is shed in the configured order, and the link serving other towers goes last.
 4. Cranking, warming, loading and cooling each end by their timeout.

@@ -73,7 +73,7 @@ These hold of the step that `run` takes twice a second, for any readings and any
 - **Cranking.** Each crank is counted, is within the limit, and begins only once that count is reported saved. It's never begun or continued unless the engine reads stopped. Apart from a `reset`, only a good start lowers the count.
 - **Timeouts.** No step leaves the engine cranking, warming, loading or cooling past that phase's timeout. A restart begins the timers again.
 - **Warming and cooling.** The generator is connected only after a full warming, unless a restart finds it running with its switch closed and that relay left on. Its fuel is cut only after a full cooling with its switch told to open, unless the engine reads stopped. A restart that's told the fuel was left on cuts it only if the engine reads stopped.
-- **Starting.** With no grid, a battery at its start level and fuel to spare, the generator is needed. While it is, there are attempts left and the count can be saved, good readings take each phase to the next and connect it.
+- **Starting.** With no grid, a battery at its start level and fuel to spare, the generator is needed. While it is, there are attempts left, the count can be saved and the switches aren't stuck as above, good readings take each phase to the next and connect it.
 - **Brief returns.** After a bad reading, the grid isn't trusted until the whole return time has passed without another. Until then a sound generator keeps the load, unless the battery is full, the charge times out or the fuel is at its reserve.
 - **Shedding for fuel.** Only minor equipment is shed for fuel. With a readable gauge and no grid, either the fuel above the reserve holds the energy that the rest will draw until the delivery, or all the minor equipment is shed. An item goes only if that needs it, and comes back when there's a gauge's tolerance to spare, or with the grid.
 - **Shedding for the battery.** With no supply, everything but the link goes at `low_percent`, and the link only at `cutoff_percent`. They come back with the grid, the generator or a battery above `start_percent`, and no sooner. A restart begins with as much shed as it's told was left off.
@@ -81,6 +81,7 @@ These hold of the step that `run` takes twice a second, for any readings and any
 These are proved of other parts.
 - **The order of shedding** (src/relays.stet). Equipment is told to go off in the configured order, and to come on in reverse. The link is told to go off only once all the rest have been written off, and is otherwise held on.
 - **The attempt limit across restarts** (src/restarts.stet). The cranks since the last good start or `reset` never pass the limit, through any order of steps, saves, failed saves, a damaged count and restarts. That's proved of the real controller and saver, joined by a model of `run`'s tasks and of a disk that keeps the old count or the new. The model has one config, and can always read a `reset`. The real code is proved to save the controller's count durably, to read back what it saved, and to start from that. With a damaged count, it's proved to start only once it has read the last `reset`, and to take that as used.
+- **A starter that was left on** (src/main.stet). `run` tells it to turn off even if the config or the state folder is broken, unless another keeper holds the site.
 - **Sags** (src/engine.stet). Spells of loading share one timeout, until the load has been held for a whole one.
 - **Losses** (src/audit.stet). Over any series of levels and engine hours, a loss is flagged only if the level has fallen from an earlier one by more than the allowed burn and the gauge's tolerance together. Between any two levels, all of the fall beyond those two is flagged, however slowly it came. A theft that a delivery covers up between two readings can't be seen.
 
