@@ -29,6 +29,7 @@
 - A start is good once the generator has carried the load for `prove_seconds`, or is running with its voltage when it's no longer needed. A stall, or a timeout in warming or loading, leaves the attempt counted.
 - A voltage that's too high under load is a fault at once, and the engine cools and stops. After one that's low or unreadable, the generator takes the load again if it can within the load timeout.
 - Spells of loading share one load timeout. It starts afresh once the generator has held the load for that long without a break.
+- `run_timeout_seconds` counts from when the charge was first needed, including any hours without fuel or attempts.
 - Neither time nor the grid's return gives attempts back. A crash just before a crank may cost one.
 - A damaged attempt count is taken to be at the limit, and needs a `reset` after the keeper has started. If the disk gives an error when the count is read, or the count is damaged and the last `reset` can't be read, the keeper exits, to be restarted.
 - Stopping the keeper ends a crank, and leaves every other relay as it is, so a running engine goes on unwatched. The next run takes it over, and doesn't trust the grid until the return time has passed. If it can't read the engine, it takes it to be running if its fuel was left on, and warms it again.
@@ -37,6 +38,7 @@
 - An engine that's running when the keeper starts, or when it's needed, is taken over without a crank. Its hours count, whoever started it.
 - The tower is left on the grid whenever the generator isn't taking the load, even if the grid is down or out of range.
 - While the generator's switch can't be read, or its relay can't be written, the tower isn't taken off the grid. Each start then ends at the load timeout.
+- If only the generator's switch is stuck closed, the engine is still run, though it then warms and cools under load.
 - If the grid is steady but its switch hasn't read closed for 30 seconds, the keeper raises an alarm and acts as in an outage.
 - A reading is used until its file is four seconds old, even if the date jumps meanwhile. The fuel level is the median of the last 30 seconds in which the gauge could be read, and is unknown after 30 seconds of silence. The books take a level only if the gauge could be read for 15 of the last 30 seconds.
 - An unreadable grid counts as down. In an outage, an unreadable battery starts a charge, and an unreadable gauge sheds all the minor equipment but doesn't stop the engine. So a driver that's away for a few seconds can cause a short run.
