@@ -136,7 +136,6 @@ test "a welded grid switch keeps the generator off the tower, and it isn't run f
   expect rig.tower.cranks == 3 and not rig.tower.is_running
 }
 
-// The model tower fails any test in which both switches are closed, so this one does without it.
 test "with both switches stuck closed, the engine isn't started, or kept running" {
   grid: transfer.Position? = if each(true, false) { :closed } else { none }
   var seen = Readings { ..in_outage.readings(), switches: Switches { grid, generator: :closed } }
@@ -154,9 +153,10 @@ test "with both switches stuck closed, the engine isn't started, or kept running
       saved_attempts: state.tally().attempts,
     }
 
-    // One that's running gets the load timeout for a switch to open, and then cools.
+    // If the grid's contact can't be read, one that's running gets the load timeout and then cools.
     state.step(inputs, site())
-    expect state.outputs().fuel == (was_running and second <= 30 + 180)
+    last_second = if grid is none { 30 + 180 } else { 5 }
+    expect state.outputs().fuel == (was_running and second <= last_second)
   }
 }
 

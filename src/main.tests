@@ -456,6 +456,89 @@ test "two switches that both read closed raise an alarm, and the start waits for
   })
 }
 
+const both_closed = "both switches are closed, so the engine was stopped without cooling"
+
+test "five seconds with both switches closed stop the engine, in any phase" with scenarios {
+  (site, time, phase) = each(
+    (wont_start, 3s, "cranking, attempt 1 of 3"),
+    (in_outage, 20s, "warming"),
+    (in_outage, 68s, "taking the load"),
+    (in_outage, 90s, "supplying the tower"),
+    (Tower { ..in_outage, loaded_volts: 400 }, 90s, "cooling"),
+  )
+  at_site(() => {
+    var tower = site
+    _ = start_keeper()
+    drive(edit tower, time)
+    expect log().last_where(line => line.starts_with("engine")) == "engine: {phase}"
+    tower.weld_switches()
+    drive(edit tower, 5s)
+    expect tower.relays.fuel
+    drive(edit tower, 2s)
+    expect not tower.relays.fuel and not tower.relays.starter
+
+    drive(edit tower, 1m)
+    expect tower.cranks == 1 and log().count(line => line == "FAULT: {both_closed}") == 1
+    expect keeper("status").stdout.contains("FAULT     {both_closed}\n")
+  })
+}
+
+test "neither a restart nor a reset gives the fuel back until a switch opens" with scenarios {
+  at_site(() => {
+    var tower = in_outage
+    first = start_keeper()
+    drive(edit tower, 90s)
+    tower.weld_switches()
+    drive(edit tower, 7s)
+    if each(true, false) { expect keeper("reset").exit_code == 0 }
+    if each(true, false) {
+      first.signal(:kill)
+      _ = start_keeper()
+    }
+
+    // The engine still reads running, as it does while it runs down.
+    for _ in 0..40 {
+      write_file("site/sensors/engine_running", "1\n")
+      drive(edit tower, 1s, silent: ["engine_running"])
+      expect not tower.relays.fuel
+    }
+
+    tower.grid_switch.is_stuck = false
+    drive(edit tower, 10s)
+    expect tower.is_running
+  })
+}
+
+test "the five seconds run while a restarted keeper waits for a dead sensor" with scenarios {
+  at_site(() => {
+    var tower = in_outage
+    first = start_keeper()
+    drive(edit tower, 90s, silent: ["fuel_litres"])
+    first.signal(:kill)
+    tower.weld_switches()
+    _ = start_keeper()
+    drive(edit tower, 7s, silent: ["fuel_litres"])
+    expect not tower.relays.fuel
+  })
+}
+
+test "overlaps of four seconds don't add up to a stop" with scenarios {
+  at_site(() => {
+    var tower = in_outage
+    _ = start_keeper()
+    drive(edit tower, 90s)
+    for _ in 0..3 {
+      tower.weld_switches()
+      drive(edit tower, 4s)
+      tower.grid_switch = Switch { is_closed: false }
+      drive(edit tower, 1s)
+    }
+
+    drive(edit tower, 10s)
+    expect tower.relays.generator and tower.cranks == 1
+  })
+}
+
 test "an engine that runs with its fuel relay off raises an alarm" with scenarios {
   at_site(() => {
     var tower = Tower {}

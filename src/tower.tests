@@ -42,6 +42,7 @@ pub data Tower {
   seconds_run_unloaded: Int = 0,
   seconds_since_firing: Int = 0,
   seconds_since_release: Int = 0,
+  seconds_joined: Int = 0,        // how long both switches have been closed
   seconds_on_bad_volts: Int = 0,  // how long the generator has been held on while out of range
   seconds_dark: Int = 0,          // how long the link has been without power
 }
@@ -52,7 +53,10 @@ pub fn Tower.set_relays(edit self, relays: Relays) {
 
   // The engine warms for a minute and cools for three, give or take the second that a relay takes.
   if relays.generator and not @generator_switch.is_closed { expect @seconds_since_firing >= 59 }
-  if @is_running and not relays.fuel { expect @seconds_since_release >= 179 }
+  if @is_running and not relays.fuel and @seconds_joined < 5 {
+    expect @seconds_since_release >= 179
+  }
+
   expect relays.equipment.is_sorted()
   if relays.starter and not @relays.starter {
     @cranks += 1
@@ -63,10 +67,20 @@ pub fn Tower.set_relays(edit self, relays: Relays) {
   @relays = relays
 }
 
+fn Tower.is_joined(self) -> Bool { @grid_switch.is_closed and @generator_switch.is_closed }
+
+// Nothing else may bring both switches to be closed at once.
+pub fn Tower.weld_switches(edit self) {
+  @grid_switch = Switch { is_closed: true, is_stuck: true }
+  @generator_switch = @grid_switch
+}
+
 pub fn Tower.pass_second(edit self) {
+  was_joined = @is_joined()
   @grid_switch.pass_second(@relays.grid)
   @generator_switch.pass_second(@relays.generator)
-  expect not (@grid_switch.is_closed and @generator_switch.is_closed)
+  expect was_joined or not @is_joined()
+  @seconds_joined = if @is_joined() { @seconds_joined + 1 } else { 0 }
 
   @seconds_cranked = if @relays.starter { @seconds_cranked + 1 } else { 0 }
   has_fired = @will_start and @seconds_cranked >= 3
