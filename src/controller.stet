@@ -8,7 +8,7 @@ import ./engine { Engine, Phase }
 import ./gauge { Gauge }
 import ./shedding { Outlook, Shedding }
 import ./tally { Tally }
-import ./transfer { Source, Switches, Transfer }
+import ./transfer { Overlap, Source, Switches, Transfer }
 import ./units { Level, Percent, Uptime, Volts }
 
 // A reading is none if its sensor has given nothing usable lately.
@@ -56,6 +56,7 @@ pub type Controller {
   pub readonly gauge: Gauge = Gauge(),
   pub readonly last_reset: Moment?,
   grid_awaited_since: Uptime? = none,
+  overlap: Overlap = Overlap {},
 }
   // The generator has the load only while it's needed.
   claim if @engine.wants_load() { @demand.needs_generator() }
@@ -88,9 +89,12 @@ pub fn Controller.resume(
     == (seen.switches.generator != :closed and (left.grid_switch or seen.switches.grid == :closed))
 
   // It cuts the fuel only of an engine that's known to have stopped, and turns it on only for one
-  // that's known to be running.
+  // that's known to be running, and never while both switches read closed.
   claim if left.fuel and not result.outputs().fuel { reads_stopped(seen, config) }
-  claim if not left.fuel { result.outputs().fuel == reads_running(seen, config) }
+  claim if not left.fuel {
+    result.outputs().fuel == (reads_running(seen, config) and not reads_both_closed(seen))
+  }
+
   claim if reads_stopped(seen, config) { not result.outputs().fuel }
 
   // If the engine may be running or anything is shed, the grid may have come back only a moment
@@ -163,6 +167,7 @@ pub fn Controller.step(edit self, inputs: Inputs, config: Config) {
   claim cranks_with_care(old self, self, inputs, config)
   claim breaks_before_making(old self, self, inputs)
   claim spares_the_line(old self, self, inputs)
+  claim stops_feeding_the_line(old self, self, inputs)
   claim keeps_timeouts(old self, self, inputs.now, config)
   claim warms_before_loading(old self, self, inputs.now, config)
   claim cools_before_stopping(old self, self, inputs, config)
@@ -181,6 +186,7 @@ pub fn Controller.step(edit self, inputs: Inputs, config: Config) {
   Inputs { readings, now, time_to_delivery, saved_attempts } = inputs
   @grid.observe(readings.grid_volts, now, config.supply)
   @gauge.observe(readings.fuel, now)
+  @overlap.observe(readings.switches, now)
   @watch_grid_switch(readings.switches, now, config)
   has_grid = @grid.is_steady(now, config.supply) and not @is_grid_out_of_reach(now)
   fuel = @gauge.level()

@@ -70,6 +70,23 @@ spec fn spares_the_line(before: Controller, after: Controller, inputs: Inputs) -
   }
 }
 
+spec fn reads_both_closed(seen: Readings) -> Bool {
+  seen.switches == Switches { grid: :closed, generator: :closed }
+}
+
+spec fn Controller.has_long_overlap(self, now: Uptime) -> Bool {
+  @overlap.since is some(since) and now - since >= 5s
+}
+
+// While both switches read closed, the fuel is never turned on. Once they have at every step for
+// five seconds, the fuel and the starter are off.
+spec fn stops_feeding_the_line(before: Controller, after: Controller, inputs: Inputs) -> Bool {
+  if not reads_both_closed(inputs.readings) { return after.overlap.since is none }
+  is_off = not after.outputs().fuel and not after.outputs().starter
+  after.overlap.since == (before.overlap.since else inputs.now)
+    and (is_off or (before.outputs().fuel and not after.has_long_overlap(inputs.now)))
+}
+
 // The starter turns only while the engine reads stopped, and only a good start lowers the count.
 spec fn cranks_with_care(
   before: Controller,

@@ -9,8 +9,17 @@ pub type Position = open | closed
 // What each switch's own contact reports. It's none if the position isn't known.
 pub data Switches { grid: Position? = none, generator: Position? = none }
 
+pub fn Switches.are_both_closed(self) -> Bool { @generator == :closed and @grid == :closed }
+
 // Says whether a running generator could feed the grid's line.
 pub fn Switches.may_backfeed(self) -> Bool { @generator == :closed and @grid != :open }
+
+// Times how long both switches have read closed without a break.
+pub data Overlap { since: Uptime? = none }
+
+pub fn Overlap.observe(edit self, seen: Switches, now: Uptime) {
+  @since = if seen.are_both_closed() { @since else now } else { none }
+}
 
 // How long a switch has to be released and report open before it counts as confirmed. It's longer
 // than a reading may be old, so no reading from before the release can confirm anything.
