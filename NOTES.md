@@ -6,7 +6,6 @@
 - **May the link be shed to save fuel?** We took it that it may not. It goes only when the battery is about to be ruined.
 - **Which equipment is "minor"?** Whatever the config lists as minor. Major equipment, such as the tower's own radios, stays on even if the fuel then runs out before the delivery, since the grid may yet return.
 - **How far do the real gauges wobble?** `gauge_tolerance_litres` is from top to bottom, so the default of 5 suits a gauge that's good to 2.5 L either way. One that reads 404 and then 396 is flagged for 8 L, since a theft of 8 L reads just the same. We kept that, because taking it as 5 L either way would hide every theft of up to 10 L. If the gauges are that loose, the default should be 10.
-- **Should an engine that may be feeding the line stop without cooling?** If both switches stick closed during a run, it runs on for the load timeout and the cooling, which is three and a half minutes, and for any warming that's left. Cutting its fuel at once is safer for someone on the line, but a slow switch or a false contact would then stop a hot engine.
 - **May the grid be reconnected if the generator's contact dies during a run?** We took it that it may not, so the tower goes dark beside a healthy grid until that's mended. The alternative is to reconnect once the engine reads stopped, which wrecks the generator if its switch really is closed.
 - **Should a restart remember that the fuel was at the reserve?** It doesn't. If the gauge is dead by then, the engine runs the tank dry and has to be bled. If it did remember, a tank that's refilled under a dead gauge couldn't be used.
 - **How long should the engine run if the battery can't be read?** It runs for the whole outage, and the forecast doesn't allow for that. On the demo's figures, 90 usable litres last 30 hours instead of 90. The alternative is to run it on a timer, and risk a flat battery.
@@ -23,7 +22,8 @@
 6. If the fuel won't last until the next delivery, minor equipment is switched off, but only as much as that takes.
 7. Fuel that the engine's hours don't explain is flagged in the log, and fuel that they do explain isn't.
 8. The generator is released as soon as its voltage is out of range or can't be read.
-9. The engine warms before it takes the load, and cools without load before it's stopped.
+9. The engine warms before it takes the load, and cools without load before it's stopped, unless rule 10 stops it.
+10. The engine never keeps its fuel once both switches have read closed for five seconds. While they read so, nothing turns the fuel on, not even a restart or a `reset`.
 
 ## Other rules
 - A start is good once the generator has carried the load for `prove_seconds`, or is running with its voltage when it's no longer needed. A stall, or a timeout in warming or loading, leaves the attempt counted.
@@ -38,6 +38,7 @@
 - An engine that's running when the keeper starts, or when it's needed, is taken over without a crank. Its hours count, whoever started it.
 - The tower is left on the grid whenever the generator isn't taking the load, even if the grid is down or out of range.
 - While the generator's switch can't be read, or its relay can't be written, the tower isn't taken off the grid. Each start then ends at the load timeout.
+- The five seconds with both switches closed count from a keeper's first reading of them, so a restart begins them again. The FAULT is raised only if the fuel was on. Like any other, it's shown until the next start, `reset` or restart, while the alarm lasts as long as the overlap. The engine may start again once it has rested and a switch has opened, with no `reset`.
 - If only the generator's switch is stuck closed, the engine is still run, though it then warms and cools under load.
 - If the grid is steady but its switch hasn't read closed for 30 seconds, the keeper raises an alarm and acts as in an outage.
 - A reading is used until its file is four seconds old, even if the date jumps meanwhile. The fuel level is the median of the last 30 seconds in which the gauge could be read, and is unknown after 30 seconds of silence. The books take a level only if the gauge could be read for 15 of the last 30 seconds.

@@ -56,7 +56,7 @@ pub type Controller {
   pub readonly gauge: Gauge = Gauge(),
   pub readonly last_reset: Moment?,
   grid_awaited_since: Uptime? = none,
-  overlap: Overlap = Overlap {},
+  overlap: Overlap,
 }
   // The generator has the load only while it's needed.
   claim if @engine.wants_load() { @demand.needs_generator() }
@@ -67,10 +67,12 @@ pub fn Controller.resume(
   seen: Readings,
   now: Uptime,
   config: Config,
+  overlap: Overlap = Overlap {},
 ) -> Controller {
   claim result.engine.attempts == saved.attempts and not result.outputs().starter
   claim result.tally() == saved
   claim result.outputs().shed == left.shed
+  claim result.overlap == overlap
 
   // Its timers start afresh, and only a generator that an earlier run loaded skips its warming.
   claim result.engine.since == now
@@ -106,7 +108,10 @@ pub fn Controller.resume(
   var found = engine_inputs(seen, false, none, config)
   found.is_connected = found.is_connected and left.generator_switch and found.is_running == true
   is_running = found.is_running else left.fuel
-  found.is_running = is_running
+
+  // An engine whose fuel was cut still reads running as it runs down.
+  may_have_fuel = left.fuel or not seen.switches.are_both_closed()
+  found.is_running = is_running and may_have_fuel
   Controller {
     engine: Engine.resume(saved.attempts, found, now),
     transfer: Transfer.resume(seen.switches, left.grid_switch),
@@ -114,6 +119,7 @@ pub fn Controller.resume(
     demand: Demand { charging_since: if is_running { now } else { none } },
     shedding: Shedding.resume(left.shed, config),
     last_reset: saved.last_reset,
+    overlap,
   }
 }
 
@@ -194,6 +200,7 @@ pub fn Controller.step(edit self, inputs: Inputs, config: Config) {
   @demand.observe_fuel(fuel, config)
   @demand.update(has_grid, readings.battery, now, config)
   is_needed = @demand.needs_generator()
+  if @overlap.is_too_long(now) { @engine.cut_off(now) }
   @engine.step(engine_inputs(readings, is_needed, saved_attempts, config), now, config.engine)
 
   // Without the generator, the tower stays on the grid even while that's down, so that each brief

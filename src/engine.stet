@@ -19,6 +19,7 @@ pub table Failure | description: Str {
   no_voltage      | "the generator gave no usable voltage"
   high_voltage    | "the generator's voltage went too high under load"
   no_load         | "the generator didn't take the load"
+  both_closed     | "both switches are closed, so the engine was stopped without cooling"
 }
 
 pub data Inputs {
@@ -83,6 +84,11 @@ pub fn Engine.time_loading(self, now: Uptime, limits: config.Engine) -> Span {
 
 // The engineer has seen to the engine, and allows it a new set of attempts.
 pub fn Engine.reset(edit self) { (@attempts, @failure) = (0, none) }
+
+// The generator is feeding the line, which someone may be mending, so there's no time to cool.
+pub fn Engine.cut_off(edit self, now: Uptime) {
+  if @phase.has_fuel { @give_up(:both_closed, :resting, now) }
+}
 
 pub fn Engine.step(edit self, seen: Inputs, now: Uptime, limits: config.Engine) {
   // Every crank is counted, is within the limit, and is on the disk before it begins.

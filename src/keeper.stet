@@ -12,6 +12,7 @@ import ./shedding
 import ./situation { Alarm, Situation }
 import ./status { Board, Snapshot, Status }
 import ./tally { Saver, Tallies, Tally }
+import ./transfer { Overlap }
 import ./units { Uptime, show_time }
 
 const step_interval = 500ms
@@ -85,7 +86,8 @@ type Keeper {
 
 fn control(site: Path, config: Config, saved: Tally) {
   bookkeeper = Bookkeeper(journal.load_books(site))
-  if not wait_for_sensors() { return }
+  started = Clock.monotonic()
+  overlap = wait_for_sensors(started) else return
   equipment = config.equipment.in_order().map(load => load.name)
   left = Handover {
     fuel: relays.was_left_on(site, :fuel) == true,
@@ -94,12 +96,20 @@ fn control(site: Path, config: Config, saved: Tally) {
     shed: relays.left_shed(site, equipment),
   }
 
+  now = Clock.monotonic()
   var keeper = Keeper {
     site,
     config,
     equipment,
-    started: Clock.monotonic(),
-    controller: Controller.resume(saved, left, Sensors.readings(Clock.monotonic()), 0s, config),
+    started,
+    controller: Controller.resume(
+      saved,
+      left,
+      Sensors.readings(now),
+      now - started,
+      config,
+      overlap,
+    ),
     bookkeeper,
   }
 
@@ -120,14 +130,16 @@ fn control(site: Path, config: Config, saved: Tally) {
   }
 }
 
-// Gives each sensor time to answer once. Returns false if the task is canceled.
-fn wait_for_sensors() -> Bool {
-  deadline = Clock.monotonic() + sensors.max_age
-  while not Sensors.unreadable(Clock.monotonic()).is_empty() and Clock.monotonic() < deadline {
-    if tasks.sleep(step_interval) is not :woke { return false }
+// Gives each sensor time to answer once, and times any overlap of the switches meanwhile. Returns
+// none if the task is canceled.
+fn wait_for_sensors(started: MonotonicTime) -> Overlap? {
+  var overlap = Overlap {}
+  loop {
+    now = Clock.monotonic()
+    overlap.observe(Sensors.readings(now).switches, now - started)
+    if Sensors.unreadable(now).is_empty() or now - started >= sensors.max_age { return overlap }
+    if tasks.sleep(step_interval) is not :woke { return none }
   }
-
-  true
 }
 
 fn Keeper.step(edit self) {

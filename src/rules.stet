@@ -56,7 +56,7 @@ spec fn reads_joined(seen: Readings) -> Bool {
 }
 
 // Switches can stick, whatever their relays say. While they may be joining the generator to the
-// grid, no run begins, and one that's under way passes only through its timed phases to its end.
+// grid, no run begins, and one that's under way only goes forward through its phases to its end.
 spec fn spares_the_line(before: Controller, after: Controller, inputs: Inputs) -> Bool {
   if not reads_joined(inputs.readings) { return true }
   was = before.engine.phase
@@ -129,7 +129,8 @@ spec fn warms_before_loading(
 }
 
 // The fuel is cut only after a full cooling, throughout which the generator is released by the rule
-// above. The exception is an engine that reads stopped, because it stalled or didn't fire.
+// above. The exceptions are an engine that reads stopped, because it stalled or didn't fire, and
+// five seconds with both switches closed.
 spec fn cools_before_stopping(
   before: Controller,
   after: Controller,
@@ -139,6 +140,7 @@ spec fn cools_before_stopping(
   if not before.outputs().fuel or after.outputs().fuel { return true }
   before.has_spent(:cooling, config.engine.cool_seconds, inputs.now)
     or reads_stopped(inputs.readings, config)
+    or after.has_long_overlap(inputs.now)
 }
 
 // A controller that did nothing would keep those rules, so this one says that a start goes ahead.

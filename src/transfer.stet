@@ -21,6 +21,13 @@ pub fn Overlap.observe(edit self, seen: Switches, now: Uptime) {
   @since = if seen.are_both_closed() { @since else now } else { none }
 }
 
+// A shorter overlap may be only a slow switch or a false contact.
+const overlap_limit = 5s
+
+pub fn Overlap.is_too_long(self, now: Uptime) -> Bool {
+  @since is some(since) and now - since >= overlap_limit
+}
+
 // How long a switch has to be released and report open before it counts as confirmed. It's longer
 // than a reading may be old, so no reading from before the release can confirm anything.
 pub const settle_time = 6s
