@@ -54,3 +54,11 @@ pub fn drive(edit tower: Tower, time: Duration, silent: [Str] = []) {
     wait(1s)
   }
 }
+
+// Lets time pass while one sensor gives a false value.
+pub fn misread(edit tower: Tower, time: Duration, sensor: Str, value: Str) {
+  for _ in 0..time.seconds() {
+    write_file("site/sensors/{sensor}", "{value}\n")
+    drive(edit tower, 1s, silent: [sensor])
+  }
+}

@@ -6,7 +6,7 @@ import server/scenarios {
   CommandResult, HostProcess, main_host, power_loss, read_file, run_command, set_disk_fault,
   start_command, wait, write_file,
 }
-import ./field { drive, relay_files }
+import ./field { drive, misread, relay_files }
 import ./samples { config_json }
 import ./tower { Relays, Switch, Tower, in_outage, joules_per_percent }
 
@@ -170,6 +170,50 @@ test "equipment that was shed for fuel still needs its margin after a restart" w
     tower.microlitres = 87_000_000
     drive(edit tower, 20s)
     expect tower.relays.equipment == [true; 4]
+  })
+}
+
+// The log has a line for every relay that moves.
+test "a brief false reading of the battery moves no relay" with scenarios {
+  (percent, litres, false_reading) = each((80, 500, "0"), (38, 10, "0"), (38, 500, "100"))
+  time = each(1s, 4s)
+  at_site(() => {
+    var tower = Tower {
+      has_grid: false,
+      battery_joules: percent * joules_per_percent,
+      microlitres: litres * 1_000_000,
+    }
+
+    _ = start_keeper()
+    drive(edit tower, 80s)
+    if tower.is_running { tower.battery_joules = 45 * joules_per_percent }
+    drive(edit tower, 15s)
+    (relays, lines) = (tower.relays, log())
+    misread(edit tower, time, "battery_percent", false_reading)
+    drive(edit tower, 20s)
+    expect tower.relays == relays and log() == lines
+  })
+}
+
+test "a battery that stays flat is acted on within 15 seconds" with scenarios {
+  at_site(() => {
+    var tower = Tower { has_grid: false }
+    _ = start_keeper()
+    drive(edit tower, 1m)
+    tower.battery_joules = 5 * joules_per_percent
+    drive(edit tower, 15s)
+    expect tower.cranks == 1 and tower.relays.equipment == [false; 4]
+  })
+}
+
+test "a battery sensor that reads 0 as it dies starts a charge, and sheds nothing" with scenarios {
+  at_site(() => {
+    var tower = Tower { has_grid: false }
+    _ = start_keeper()
+    drive(edit tower, each(15s, 1m))
+    misread(edit tower, 4s, "battery_percent", "0")
+    drive(edit tower, 7s, silent: ["battery_percent"])
+    expect tower.cranks == 1 and tower.seconds_dark == 0
   })
 }
 
@@ -498,8 +542,7 @@ test "neither a restart nor a reset gives the fuel back until a switch opens" wi
 
     // The engine still reads running, as it does while it runs down.
     for _ in 0..40 {
-      write_file("site/sensors/engine_running", "1\n")
-      drive(edit tower, 1s, silent: ["engine_running"])
+      misread(edit tower, 1s, "engine_running", "1")
       expect not tower.relays.fuel
     }
 
