@@ -10,6 +10,7 @@ type Rig {
   delivery: Uptime = 72h,
   config: Config = site(),
   silent: List<Sensor> = [],
+  battery_reading: Percent? = none,  // given in place of the true one
 }
 
 fn Rig.new(take tower: Tower) -> Rig {
@@ -21,6 +22,7 @@ fn Rig.new(take tower: Tower) -> Rig {
 
 fn Rig.readings(self) -> Readings {
   var seen = @tower.readings()
+  seen.battery = @battery_reading else seen.battery
   for sensor in @silent {
     match sensor {
       :grid_volts => seen.grid_volts = none
@@ -330,6 +332,82 @@ test "stuck switches, stalls and a restart don't put the load on a cold engine" 
 
 test "an engine whose sensors go silent as it fires isn't cut off" {
   suffer([(:generator_switch_flips, 4), (:silence([:generator_volts, :engine_running]), 1)])
+}
+
+fn Rig.read_battery(edit self, reading: Percent?, time: Duration) {
+  @battery_reading = reading
+  @silent = if reading is none { [:battery_percent] } else { [] }
+  @run(time)
+}
+
+type Spell = Int where 1 <= it <= 40                 // seconds
+type Glitch = List<Percent> where 1 <= it.size <= 4  // a reading for each second
+
+// An outage, and whatever the battery has read in it so far.
+data History { has_fuel: Bool, readings: List<(Percent?, Spell)> }
+
+fn History.play(self) -> Rig {
+  var rig = Rig(Tower { ..in_outage, microlitres: if @has_fuel { 500_000_000 } else { 9_000_000 } })
+  for (reading, seconds) in @readings { rig.read_battery(reading, 1s * seconds) }
+  rig
+}
+
+test "after 15 steady seconds, the relays do the same with any glitch of the battery as without" (
+  history: History,
+  steady: Percent,
+  glitch: Glitch,
+) {
+  var rig = history.play()
+  rig.read_battery(steady, 15s)
+  var undisturbed = copy rig
+  for second in 0..30 {
+    rig.read_battery(glitch.get(second) else steady, 1s)
+    undisturbed.run(1s)
+    expect rig.tower.relays == undisturbed.tower.relays
+  }
+}
+
+// That leaves three of the 15 seconds for the driver and the polling.
+test "any lasting reading of the battery is acted on in 12 seconds" (
+  history: History,
+  percent: Percent,
+) {
+  var rig = history.play()
+  rig.read_battery(percent, 12s)
+  is_needed = rig.controller.demand.needs_generator()
+  if percent <= 40 { expect is_needed == history.has_fuel }
+  if percent >= 90 { expect not is_needed }
+
+  [_, _, has_radios, has_link] = rig.tower.relays.equipment
+  if percent > 40 or rig.controller.engine.phase is :supplying {
+    expect has_radios and has_link
+  } else {
+    if percent <= 25 { expect not has_radios }
+    if percent <= 10 { expect not has_link }
+  }
+}
+
+type AboveCutoff = Int where 11 <= it <= 100
+
+test "no glitch of the battery switches off the link, even beside silences or a restart" (
+  steady: AboveCutoff,
+  before: List<(Bool, Spell)>,
+  restarts: Bool,
+  glitch: Glitch,
+  after: List<(Bool, Spell)>,
+) {
+  var rig = History { has_fuel: false, readings: [(steady, 15)] }.play()
+  for (is_read, seconds) in before {
+    rig.read_battery(if is_read { steady } else { none }, 1s * seconds)
+  }
+
+  if restarts { rig.restart() }
+  for reading in glitch { rig.read_battery(reading, 1s) }
+  for (is_read, seconds) in after {
+    rig.read_battery(if is_read { steady } else { none }, 1s * seconds)
+  }
+
+  expect rig.tower.seconds_dark == 0
 }
 
 // The model tower burns its fuel by the second, and knows nothing of the forecast.
