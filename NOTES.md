@@ -12,6 +12,7 @@
 - **Should the forecast have a margin?** It has none, and leaves out warming and cooling, so "enough" in `status` can be a little short. With just enough for 72 hours and all its minor equipment shed, the model tower lost its link for 46 minutes.
 - **Should the tower be taken off a grid whose voltage is too high?** It's left on, even at 400 V, as it is when the grid is low or down. That assumes that the rectifiers protect themselves.
 - **Should a disk error in reading the fuel books stop the keeper?** It doesn't: the books are begun again, which loses their totals and any theft since the keeper last ran. Exiting would keep them, and leave the tower unwatched until the disk answers.
+- **Is a battery that reads 255% false, or unreadable?** We took anything outside 0 to 100 to be unreadable, as it is for every sensor. So three or four seconds of that can start a charge, though it sheds nothing. The alternative is to wait a few seconds longer before any unreadable battery starts one.
 
 ## Rules that must always hold
 1. The generator is never connected until the grid switch is confirmed open, and the grid is never connected until the generator's switch is. The engine isn't started, or kept running, while the generator's switch reads closed and the grid's doesn't read open.
@@ -24,6 +25,7 @@
 8. The generator is released as soon as its voltage is out of range or can't be read.
 9. The engine warms before it takes the load, and cools without load before it's stopped, unless rule 10 stops it.
 10. The engine never keeps its fuel once both switches have read closed for five seconds. While they read so, nothing turns the fuel on, not even a restart or a `reset`.
+11. Among steady battery readings, a brief false one never switches off the link.
 
 ## Other rules
 - A start is good once the generator has carried the load for `prove_seconds`, or is running with its voltage when it's no longer needed. A stall, or a timeout in warming or loading, leaves the attempt counted.
@@ -42,6 +44,7 @@
 - If only the generator's switch is stuck closed, the engine is still run, though it then warms and cools under load.
 - If the grid is steady but its switch hasn't read closed for 30 seconds, the keeper raises an alarm and acts as in an outage.
 - A reading is used until its file is four seconds old, even if the date jumps meanwhile. The fuel level is the median of the last 30 seconds in which the gauge could be read, and is unknown after 30 seconds of silence. The books take a level only if the gauge could be read for 15 of the last 30 seconds.
+- The battery's level is the median of the last 20 seconds in which it could be read, and is unknown as soon as it can't be. After a long silence it stays unknown for ten seconds, unless it reads as it did before. `status` shows the latest reading, and not that median.
 - An unreadable grid counts as down. In an outage, an unreadable battery starts a charge, and an unreadable gauge sheds all the minor equipment but doesn't stop the engine. So a driver that's away for a few seconds can cause a short run.
 - The fuel forecast assumes no grid until the delivery. It leaves out the battery's charge and the fuel for warming and cooling, and is made again at every step. Nothing is shed while the grid is steady.
 - Equipment that was shed for fuel comes back once there's a gauge's tolerance to spare, and an engine that stopped at the reserve needs the same margin, unless the keeper has restarted since.

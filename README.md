@@ -38,6 +38,9 @@ Each follows `keeper --site FOLDER`. The exit code is 2 for a bad command line o
 
 The driver makes sensors/ and relays/, which are best kept in memory and linked here. It has to apply the relays and rewrite each sensor at least once a second, and stop writing a sensor that it can't read. The keeper rewrites every relay twice a second. A keeper that's killed can't end a crank, so have the driver drop the starter if that file is over two seconds old. A keeper that starts takes equipment whose relay is 0 to have been shed, so a driver that makes those files should write 1. None of this replaces a mechanical interlock between the switches.
 
+## False battery readings
+After 15 seconds of steady readings, a false one that lasts up to four seconds moves no relay. A change that lasts is acted on within 15 seconds. In an outage, a battery that can't be read starts a charge without that wait. So can a keeper's first reading, but nothing is shed or restored for the battery's level until it has been read for ten seconds.
+
 ## Config
 demo/config.json is an example. A setting with no default is required.
 
@@ -87,7 +90,7 @@ These are proved of other parts.
 
 ### Only tested
 The rest is tested, mostly against a model tower that fails the test if it's mistreated.
-- Reading the sensors' files and judging their age, and the gauge's median, which the proofs take as the fuel level.
+- Reading the sensors' files and judging their age, and the medians that the proofs take as the fuel's and the battery's levels. So the limits on false battery readings are only tested.
 - Writing a relay's file, and reading back at a restart what was left on or shed.
 - That the loop keeps stepping, that a whole start reaches the load, and that a surge is a fault.
 - That the forecast is what a tower really burns, and that the announced delivery reaches it.

@@ -53,8 +53,9 @@ pub type Controller {
   pub readonly grid: Grid,
   pub readonly demand: Demand,
   pub readonly shedding: Shedding,
-  pub readonly gauge: Gauge = Gauge(),
+  pub readonly gauge: Gauge<Level>,
   pub readonly last_reset: Moment?,
+  battery: Gauge<Percent>,
   grid_awaited_since: Uptime? = none,
   overlap: Overlap,
 }
@@ -118,7 +119,9 @@ pub fn Controller.resume(
     grid: Grid { last_bad: if is_running or left.shed > 0 { now } else { none } },
     demand: Demand { charging_since: if is_running { now } else { none } },
     shedding: Shedding.resume(left.shed, config),
+    gauge: gauge.for_fuel(now),
     last_reset: saved.last_reset,
+    battery: gauge.for_battery(now),
     overlap,
   }
 }
@@ -181,10 +184,11 @@ pub fn Controller.step(edit self, inputs: Inputs, config: Config) {
   claim connects_when_ready(self, inputs, config)
   claim keeps_the_grid(old self, self, inputs)
   claim watches_grid(old self, self, inputs, config)
-  claim protects_link(old self, self, inputs, config)
 
-  // These take the fuel level from the gauge, which is shown each reading.
-  claim Gauge.observe(reading: inputs.readings.fuel, now: inputs.now) called
+  // These take the levels from the two gauges, which are shown each reading.
+  claim @gauge == after_reading(old @gauge, inputs.readings.fuel, inputs.now)
+  claim @battery == after_reading(old @battery, inputs.readings.battery, inputs.now)
+  claim protects_link(old self, self, inputs, config)
   claim knows_need(self, inputs, @gauge.level(), config)
   claim ignores_brief_returns(old self, self, inputs, @gauge.level(), config)
   claim sheds_by_the_rules(old self, self, inputs, @gauge.level(), config)
@@ -192,13 +196,14 @@ pub fn Controller.step(edit self, inputs: Inputs, config: Config) {
   Inputs { readings, now, time_to_delivery, saved_attempts } = inputs
   @grid.observe(readings.grid_volts, now, config.supply)
   @gauge.observe(readings.fuel, now)
+  @battery.observe(readings.battery, now)
   @overlap.observe(readings.switches, now)
   @watch_grid_switch(readings.switches, now, config)
   has_grid = @grid.is_steady(now, config.supply) and not @is_grid_out_of_reach(now)
   fuel = @gauge.level()
 
   @demand.observe_fuel(fuel, config)
-  @demand.update(has_grid, readings.battery, now, config)
+  @demand.update(has_grid, @battery.live_level(), now, config)
   is_needed = @demand.needs_generator()
   if @overlap.is_too_long(now) { @engine.cut_off(now) }
   @engine.step(engine_inputs(readings, is_needed, saved_attempts, config), now, config.engine)
@@ -208,11 +213,10 @@ pub fn Controller.step(edit self, inputs: Inputs, config: Config) {
   is_generator_ready = @engine.wants_load() and config.supply.is_good(readings.generator_volts)
   @transfer.step(if is_generator_ready { :generator } else { :grid }, readings.switches, now)
 
+  // A keeper's first readings are enough to start a charge, but not to switch off the link.
+  battery = @battery.confirmed_level()
   has_generator = @engine.phase is :supplying
-  @shedding.update(
-    Outlook { has_grid, has_generator, battery: readings.battery, fuel, time_to_delivery },
-    config,
-  )
+  @shedding.update(Outlook { has_grid, has_generator, battery, fuel, time_to_delivery }, config)
 }
 
 // A grid that's steady is still no use if a stuck switch keeps it from the tower.

@@ -387,6 +387,13 @@ test "any lasting reading of the battery is acted on in 12 seconds" (
   }
 }
 
+fn Rig.keep_link(edit self, reading: Percent?, seconds: Int) {
+  for _ in 0..seconds {
+    @read_battery(reading, 1s)
+    expect @tower.relays.equipment[3]
+  }
+}
+
 type AboveCutoff = Int where 11 <= it <= 100
 
 test "no glitch of the battery switches off the link, even beside silences or a restart" (
@@ -398,16 +405,14 @@ test "no glitch of the battery switches off the link, even beside silences or a 
 ) {
   var rig = History { has_fuel: false, readings: [(steady, 15)] }.play()
   for (is_read, seconds) in before {
-    rig.read_battery(if is_read { steady } else { none }, 1s * seconds)
+    rig.keep_link(if is_read { steady } else { none }, seconds)
   }
 
   if restarts { rig.restart() }
-  for reading in glitch { rig.read_battery(reading, 1s) }
+  for reading in glitch { rig.keep_link(reading, 1) }
   for (is_read, seconds) in after {
-    rig.read_battery(if is_read { steady } else { none }, 1s * seconds)
+    rig.keep_link(if is_read { steady } else { none }, seconds)
   }
-
-  expect rig.tower.seconds_dark == 0
 }
 
 // The model tower burns its fuel by the second, and knows nothing of the forecast.

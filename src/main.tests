@@ -121,7 +121,7 @@ test "a link that was shed for the battery stays off through a restart" with sce
   at_site(() => {
     var tower = Tower { ..wont_start, battery_joules: 10 * joules_per_percent }
     first = start_keeper()
-    drive(edit tower, 5s)
+    drive(edit tower, 12s)
     expect tower.relays.equipment == [false; 4]
 
     // The battery recovers without its load, and the grid may be back for a moment.
@@ -136,7 +136,7 @@ test "a link that was shed for the battery stays off through a restart" with sce
     }
 
     tower.battery_joules = 42 * joules_per_percent
-    drive(edit tower, 3s)
+    drive(edit tower, 12s)
     expect tower.relays.equipment == [true; 4]
   })
 }
@@ -146,10 +146,10 @@ test "a link that's on stays on through a restart, with the battery near its cut
   at_site(() => {
     var tower = Tower { ..wont_start, battery_joules: 12 * joules_per_percent }
     first = start_keeper()
-    drive(edit tower, 5s)
+    drive(edit tower, 12s)
     first.signal(:kill)
     _ = start_keeper()
-    drive(edit tower, 10s)
+    drive(edit tower, 20s)
     expect tower.relays.equipment == [false, false, false, true] and tower.seconds_dark == 0
     expect log().has("shed: radios, because the battery is low")
   })
@@ -192,6 +192,16 @@ test "a brief false reading of the battery moves no relay" with scenarios {
     misread(edit tower, time, "battery_percent", false_reading)
     drive(edit tower, 20s)
     expect tower.relays == relays and log() == lines
+  })
+}
+
+test "a battery that reads 0 for a keeper's first four seconds sheds nothing" with scenarios {
+  at_site(() => {
+    var tower = Tower { has_grid: false }
+    _ = start_keeper()
+    misread(edit tower, 4s, "battery_percent", "0")
+    drive(edit tower, 20s)
+    expect not log().any(line => line.starts_with("shed"))
   })
 }
 

@@ -19,6 +19,12 @@ spec fn reads_stopped(seen: Readings, config: Config) -> Bool {
   seen.engine_running == false and not is_generating(seen, config)
 }
 
+spec fn after_reading<T: Ordered + Plain>(before: Gauge<T>, reading: T?, now: Uptime) -> Gauge<T> {
+  var after = before
+  after.observe(reading, now)
+  after
+}
+
 spec fn Controller.has_spent(self, phase: Phase, time: Duration, now: Uptime) -> Bool {
   @engine.phase == phase and now - @engine.since >= time
 }
@@ -232,7 +238,7 @@ spec fn ignores_brief_returns(
     and seen.switches == Switches { grid: :open, generator: :closed }
     and is_in_range(seen.generator_volts, config)
   may_stop = after.trusts_grid(now, config)
-    or (seen.battery is some(percent) and percent >= config.battery.stop_percent)
+    or (after.battery.live_level() is some(percent) and percent >= config.battery.stop_percent)
     or (before.demand.charging_since is some(since)
       and now - since >= config.engine.run_timeout_seconds)
     or (fuel is some(litres) and litres <= config.fuel.reserve_litres)
@@ -243,7 +249,9 @@ spec fn ignores_brief_returns(
 // and there's fuel. It isn't while there's a grid, or once the fuel is at its reserve.
 spec fn knows_need(after: Controller, inputs: Inputs, fuel: Level?, config: Config) -> Bool {
   is_needed = after.demand.charging_since is not none and not after.demand.is_out_of_fuel
-  is_charged = inputs.readings.battery is some(percent) and percent > config.battery.start_percent
+  is_charged = inputs.readings.battery is not none
+    and after.battery.live_level() is some(percent)
+    and percent > config.battery.start_percent
   reserve = config.fuel.reserve_litres
   if after.has_grid(inputs.now, config) { return not is_needed }
   litres = fuel else return is_needed or is_charged or after.demand.is_out_of_fuel
@@ -262,7 +270,7 @@ spec fn sheds_by_the_rules(
   outlook = Outlook {
     has_grid: after.has_grid(inputs.now, config),
     has_generator: after.engine.phase is :supplying,
-    battery: inputs.readings.battery,
+    battery: after.battery.confirmed_level(),
     fuel,
     time_to_delivery: inputs.time_to_delivery,
   }
@@ -284,6 +292,6 @@ spec fn protects_link(
   if after.outputs().shed <= before_link { return true }
   if after.has_grid(inputs.now, config) or after.engine.phase is :supplying { return false }
   was_off = before.outputs().shed > before_link
-  percent = inputs.readings.battery else return was_off
+  percent = after.battery.confirmed_level() else return was_off
   percent <= if was_off { config.battery.start_percent } else { config.battery.cutoff_percent }
 }
