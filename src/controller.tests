@@ -415,6 +415,32 @@ test "no glitch of the battery switches off the link, even beside silences or a 
   }
 }
 
+type NearReserve = Int where 5 <= it <= 20  // litres
+
+test "no restart ends a stop at the reserve sooner, whatever the gauge reads" (
+  spells: List<(Bool, NearReserve?, Spell)>,
+) {
+  var rig = Rig(Tower { ..in_outage, microlitres: 9_000_000 })
+  rig.run(30s)
+  var undisturbed = copy rig
+  for (restarts, litres, seconds) in spells {
+    rig.set_gauge(litres)
+    undisturbed.set_gauge(litres)
+    if restarts { rig.restart() }
+    for _ in 0..seconds {
+      rig.run(1s)
+      undisturbed.run(1s)
+      if undisturbed.controller.demand.needs_generator() { return }
+      expect not rig.controller.demand.needs_generator() and not rig.tower.relays.fuel
+    }
+  }
+}
+
+fn Rig.set_gauge(edit self, litres: NearReserve?) {
+  @silent = if litres is none { [:fuel_litres] } else { [] }
+  if litres is some(level) { @tower.microlitres = level * 1_000_000 }
+}
+
 // The model tower burns its fuel by the second, and knows nothing of the forecast.
 test "the forecast for a day is what the equipment uses, to a tenth of a litre" {
   var rig = Rig(in_outage)

@@ -1,6 +1,7 @@
-// Proves that cranking stops at the attempt limit, however often the keeper dies and whatever its
-// saves do. It joins the real controller and saver as `Keeper.step` and `tally.keep_saved` do, and
-// has to be kept in step with them and their claims. The program doesn't run it.
+// Proves that cranking stops at the attempt limit, and that a stop at the reserve holds, however
+// often the keeper dies and whatever its saves do. It joins the real controller and saver as
+// `Keeper.step` and `tally.keep_saved` do, and has to be kept in step with them and their claims.
+// The program doesn't run it.
 //
 // The disk is a model: a save that succeeds lasts, and any other leaves the old tally or the new.
 import ./config { Config }
@@ -26,6 +27,7 @@ pub type Site {
   disk: Tally? = Tally { attempts: 0 },  // none if it's damaged
   reset: Moment? = none,                 // the engineer's latest request
   is_reset_owed: Bool = false,
+  is_tank_low: Bool = false,  // from when a stop at the reserve is saved, until it may end
   pub readonly cranks: Size = 0,  // since the last good start, or the first grant of the last reset
 }
   claim @cranks <= @config.engine.attempt_limit
@@ -39,6 +41,9 @@ pub type Site {
   // The saver knows what the controller wants, and isn't wrong about the disk.
   claim @saver.wanted is none or @saver.wanted == @controller.tally()
   claim @saver.on_disk is none or (@saving is none and (@disk is none or @disk == @saver.on_disk))
+
+  // No restart forgets a stop at the reserve.
+  claim if @is_tank_low { @controller.demand.is_out_of_fuel }
 
 // A tally has to count the cranks, and to record the reset that they've used, if any.
 spec fn covers(tally: Tally?, cranks: Int, used_reset: Moment?) -> Bool {
@@ -55,11 +60,15 @@ pub fn Site.new(take config: Config, seen: Readings) -> Site {
 }
 
 pub fn Site.happen(edit self, event: Event) {
+  // Nothing gives the engine its fuel back while the tank is low.
+  claim if @is_tank_low and @controller.outputs().fuel { old @controller.outputs().fuel }
+
   match event {
     :step(readings, now, time_to_delivery) => {
       if @controller.take_reset(@reset) {
         @saver.want(@controller.tally())
         if @is_reset_owed { (@cranks, @is_reset_owed) = (0, false) }
+        if @controller.gauge.level() is none { @is_tank_low = false }
       }
 
       (attempts, was_cranking) = (@controller.engine.attempts, @controller.outputs().starter)
@@ -72,6 +81,10 @@ pub fn Site.happen(edit self, event: Event) {
       // The controller's own claims say that only a good start lowers its count.
       if @controller.engine.attempts < attempts { @cranks = 0 }
       if @controller.outputs().starter and not was_cranking { @cranks += 1 }
+
+      refilled = @config.fuel.reserve_litres + @config.fuel.gauge_tolerance_litres
+      if @controller.gauge.level() is some(level) and level > refilled { @is_tank_low = false }
+      if @controller.demand.is_out_of_fuel and @saver.saved() is not none { @is_tank_low = true }
     }
     :save_begins => if @saving is none { @saving = @saver.begin_save() }
     :save_reaches_disk => if @saving is not none { @disk = @saving }
@@ -80,7 +93,7 @@ pub fn Site.happen(edit self, event: Event) {
       @saver.end_save(tally)
     }
     :save_fails => @saving = none
-    :file_is_damaged => @disk = none
+    :file_is_damaged => (@disk, @is_tank_low) = (none, false)
     :restart(seen, left) => {
       saved = @disk else Tally { attempts: @config.engine.attempt_limit, last_reset: @reset }
       @controller = Controller.resume(saved, left, seen, 0s, @config)
