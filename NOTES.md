@@ -7,7 +7,6 @@
 - **Which equipment is "minor"?** Whatever the config lists as minor. Major equipment, such as the tower's own radios, stays on even if the fuel then runs out before the delivery, since the grid may yet return.
 - **How far do the real gauges wobble?** `gauge_tolerance_litres` is from top to bottom, so the default of 5 suits a gauge that's good to 2.5 L either way. One that reads 404 and then 396 is flagged for 8 L, since a theft of 8 L reads just the same. We kept that, because taking it as 5 L either way would hide every theft of up to 10 L. If the gauges are that loose, the default should be 10.
 - **May the grid be reconnected if the generator's contact dies during a run?** We took it that it may not, so the tower goes dark beside a healthy grid until that's mended. The alternative is to reconnect once the engine reads stopped, which wrecks the generator if its switch really is closed.
-- **Should a restart remember that the fuel was at the reserve?** It doesn't. If the gauge is dead by then, the engine runs the tank dry and has to be bled. If it did remember, a tank that's refilled under a dead gauge couldn't be used.
 - **How long should the engine run if the battery can't be read?** It runs for the whole outage, and the forecast doesn't allow for that. On the demo's figures, 90 usable litres last 30 hours instead of 90. The alternative is to run it on a timer, and risk a flat battery.
 - **Should the forecast have a margin?** It has none, and leaves out warming and cooling, so "enough" in `status` can be a little short. With just enough for 72 hours and all its minor equipment shed, the model tower lost its link for 46 minutes.
 - **Should the tower be taken off a grid whose voltage is too high?** It's left on, even at 400 V, as it is when the grid is low or down. That assumes that the rectifiers protect themselves.
@@ -26,6 +25,7 @@
 9. The engine warms before it takes the load, and cools without load before it's stopped, unless rule 10 stops it.
 10. The engine never keeps its fuel once both switches have read closed for five seconds. While they read so, nothing turns the fuel on, not even a restart or a `reset`.
 11. Among steady battery readings, a brief false one never switches off the link.
+12. No restart lets an engine that stopped at the reserve run again sooner.
 
 ## Other rules
 - A start is good once the generator has carried the load for `prove_seconds`, or is running with its voltage when it's no longer needed. A stall, or a timeout in warming or loading, leaves the attempt counted.
@@ -47,7 +47,10 @@
 - The battery's level is the median of the last 20 seconds in which it could be read, and is unknown as soon as it can't be. After a long silence it stays unknown for ten seconds, unless it reads as it did before. `status` shows the latest reading, and not that median.
 - An unreadable grid counts as down. In an outage, an unreadable battery starts a charge, and an unreadable gauge sheds all the minor equipment but doesn't stop the engine. So a driver that's away for a few seconds can cause a short run.
 - The fuel forecast assumes no grid until the delivery. It leaves out the battery's charge and the fuel for warming and cooling, and is made again at every step. Nothing is shed while the grid is steady.
-- Equipment that was shed for fuel comes back once there's a gauge's tolerance to spare, and an engine that stopped at the reserve needs the same margin, unless the keeper has restarted since.
+- Equipment that was shed for fuel comes back once there's a gauge's tolerance to spare.
+- A stop at the reserve is remembered through restarts and power cuts. It ends when the level is above the reserve plus the gauge's tolerance, which after a restart takes 15 seconds of such readings. A new `reset` also ends it, but only if the level is unknown when the keeper takes that reset.
+- That stop is saved with the attempt count. If nothing was saved, or it's damaged, the keeper starts with no stop. So a keeper that dies while its disk is failing forgets it, and the next one takes again a `reset` that couldn't be recorded.
+- A restart at the reserve never turns the fuel on. An engine that still has its fuel isn't loaded, but is warmed and cooled again before it stops.
 - Equipment that was shed for the battery comes back with the grid or the generator, or once the battery is above `start_percent`.
 - A restart learns what's shed from the relays' files, and leaves it off until those rules bring it back. If anything is shed, the grid isn't trusted until the return time has passed. Equipment whose file is missing, as after a power cut that empties relays/, counts as on.
 - Equipment whose relay can't be written is passed over, but the link then stays on.

@@ -26,7 +26,7 @@ Each follows `keeper --site FOLDER`. The exit code is 2 for a bad command line o
 | `status` | Shows the readings, the fuel outlook and any alarms. It fails if the keeper isn't running |
 | `check` | Checks config.json, and shows the order in which equipment is shed |
 | `delivery TIME` | Says when fuel is next due. TIME is like `2027-03-04T12:00:00+01:00` |
-| `reset` | Allows a new set of crank attempts. **The engine may crank at once** |
+| `reset` | Allows a new set of crank attempts. If the fuel level is unknown, it also ends a stop at the reserve, so refill the tank first. **The engine may crank at once** |
 
 ## The site's folder
 | Path | What it is |
@@ -34,7 +34,7 @@ Each follows `keeper --site FOLDER`. The exit code is 2 for a bad command line o
 | config.json | Read when the keeper starts |
 | sensors/ | Written by the site's I/O driver: `grid_volts`, `generator_volts`, `battery_percent` and `fuel_litres` as numbers, and `engine_running`, `grid_switch_closed` and `generator_switch_closed` as 0 or 1 |
 | relays/ | Written by the keeper, as 0 or 1: `fuel`, `starter`, `grid_switch`, `generator_switch` and `equipment_NAME`. 1 is on, closed or powered |
-| state/ | keeper.log, the attempt count, the fuel books and the engineer's requests. It has to survive a power cut |
+| state/ | keeper.log, the attempt count, any stop at the reserve, the fuel books and the engineer's requests. It has to survive a power cut |
 
 The driver makes sensors/ and relays/, which are best kept in memory and linked here. It has to apply the relays and rewrite each sensor at least once a second, and stop writing a sensor that it can't read. The keeper rewrites every relay twice a second. A keeper that's killed can't end a crank, so have the driver drop the starter if that file is over two seconds old. A keeper that starts takes equipment whose relay is 0 to have been shed, so a driver that makes those files should write 1. None of this replaces a mechanical interlock between the switches.
 
@@ -59,7 +59,7 @@ demo/config.json is an example. A setting with no default is required.
 | | `run_timeout_seconds` | 28800 | Ends a charge that never fills the battery, unless it's still at the start level |
 | | `cool_seconds` | 180 | The time without load before the engine stops |
 | fuel | `litres_per_hour`, `generator_watts` | | What the generator burns, and delivers to the equipment and the battery together |
-| | `reserve_litres` | 10 | The engine is cooled and stopped at this level |
+| | `reserve_litres` | 10 | The engine is cooled and stopped at this level. Even across restarts, it waits for a level above this plus the gauge's tolerance |
 | | `gauge_tolerance_litres` | 5 | How far the gauge may wobble **from top to bottom**. A gauge that errs by 4 L either way needs 8, or its swings are logged as losses and deliveries |
 | | `burn_tolerance_percent` | 15 | How far the burn may run over, before a loss is flagged |
 | | `delivery_interval_seconds` | 259200 | How far off a delivery is taken to be if it's overdue or unannounced |
@@ -76,7 +76,8 @@ These hold of the step that `run` takes twice a second, for any readings and any
 - **Cranking.** Each crank is counted, is within the limit, and begins only once that count is reported saved. It's never begun or continued unless the engine reads stopped. Apart from a `reset`, only a good start lowers the count.
 - **Timeouts.** No step leaves the engine cranking, warming, loading or cooling past that phase's timeout. A restart begins the timers again.
 - **Warming and cooling.** The generator is connected only after a full warming, unless a restart finds it running with its switch closed and that relay left on. Its fuel is cut only after a full cooling with its switch told to open, unless the engine reads stopped or both switches have read closed for five seconds. A restart that's told the fuel was left on cuts it only if the engine reads stopped.
-- **Starting.** With no grid, a battery at its start level and fuel to spare, the generator is needed. While it is, there are attempts left, the count can be saved and the switches aren't stuck as above, good readings take each phase to the next and connect it.
+- **Starting.** With no grid, a battery at its start level, fuel to spare and no stop left from an earlier run, the generator is needed. While it is, there are attempts left, the count can be saved and the switches aren't stuck as above, good readings take each phase to the next and connect it.
+- **The reserve.** A stop for fuel begins at the reserve, and ends at a level above the reserve plus the gauge's tolerance, or at a `reset` while the level is unknown. One from an earlier run also waits for the gauge to confirm that level. Until it ends, the fuel is never turned on.
 - **Brief returns.** After a bad reading, the grid isn't trusted until the whole return time has passed without another. Until then a sound generator keeps the load, unless the battery is full, the charge times out or the fuel is at its reserve.
 - **Shedding for fuel.** Only minor equipment is shed for fuel. With a readable gauge and no grid, either the fuel above the reserve holds the energy that the rest will draw until the delivery, or all the minor equipment is shed. An item goes only if that needs it, and comes back when there's a gauge's tolerance to spare, or with the grid.
 - **Shedding for the battery.** With no supply, everything but the link goes at `low_percent`, and the link only at `cutoff_percent`. They come back with the grid, the generator or a battery above `start_percent`, and no sooner. A restart begins with as much shed as it's told was left off.
@@ -84,13 +85,14 @@ These hold of the step that `run` takes twice a second, for any readings and any
 These are proved of other parts.
 - **The order of shedding** (src/relays.stet). Equipment is told to go off in the configured order, and to come on in reverse. The link is told to go off only once all the rest have been written off, and is otherwise held on.
 - **The attempt limit across restarts** (src/restarts.stet). The cranks since the last good start or `reset` never pass the limit, through any order of steps, saves, failed saves, a damaged count and restarts. That's proved of the real controller and saver, joined by a model of `run`'s tasks and of a disk that keeps the old count or the new. The model has one config, and can always read a `reset`. The real code is proved to save the controller's count durably, to read back what it saved, and to start from that. With a damaged count, it's proved to start only once it has read the last `reset`, and to take that as used.
+- **The reserve across restarts** (src/restarts.stet). In the same model, once a stop at the reserve has been saved, no restart ends it or turns the fuel on, unless the file is damaged.
 - **A starter that was left on** (src/main.stet). `run` tells it to turn off even if the config or the state folder is broken, unless another keeper holds the site.
 - **Sags** (src/engine.stet). Spells of loading share one timeout, until the load has been held for a whole one.
 - **Losses** (src/audit.stet). Over any series of levels and engine hours, a loss is flagged only if the level has fallen from an earlier one by more than the allowed burn and the gauge's tolerance together. Between any two levels, all of the fall beyond those two is flagged, however slowly it came. A theft that a delivery covers up between two readings can't be seen.
 
 ### Only tested
 The rest is tested, mostly against a model tower that fails the test if it's mistreated.
-- Reading the sensors' files and judging their age, and the medians that the proofs take as the fuel's and the battery's levels. So the limits on false battery readings are only tested.
+- Reading the sensors' files and judging their age, and the medians that the proofs take as the fuel's and the battery's levels. So the limits on false battery readings are only tested, as is that a splash just after a restart can't end a stop at the reserve.
 - Writing a relay's file, and reading back at a restart what was left on or shed.
 - That the loop keeps stepping, that a whole start reaches the load, and that a surge is a fault.
 - That the forecast is what a tower really burns, and that the announced delivery reaches it.

@@ -58,9 +58,11 @@ pub type Controller {
   battery: Gauge<Percent>,
   grid_awaited_since: Uptime? = none,
   overlap: Overlap,
+  is_stop_inherited: Bool,  // the stop at the reserve is an earlier run's
 }
   // The generator has the load only while it's needed.
   claim if @engine.wants_load() { @demand.needs_generator() }
+  claim if @is_stop_inherited { @demand.is_out_of_fuel }
 
 pub fn Controller.resume(
   saved: Tally,
@@ -74,6 +76,7 @@ pub fn Controller.resume(
   claim result.tally() == saved
   claim result.outputs().shed == left.shed
   claim result.overlap == overlap
+  claim result.is_stop_inherited == saved.is_out_of_fuel
 
   // Its timers start afresh, and only a generator that an earlier run loaded skips its warming.
   claim result.engine.since == now
@@ -92,10 +95,11 @@ pub fn Controller.resume(
     == (seen.switches.generator != :closed and (left.grid_switch or seen.switches.grid == :closed))
 
   // It cuts the fuel only of an engine that's known to have stopped, and turns it on only for one
-  // that's known to be running, and never while both switches read closed.
+  // that's known to be running, and never at the reserve or while both switches read closed.
   claim if left.fuel and not result.outputs().fuel { reads_stopped(seen, config) }
   claim if not left.fuel {
-    result.outputs().fuel == (reads_running(seen, config) and not reads_both_closed(seen))
+    result.outputs().fuel
+      == (reads_running(seen, config) and not saved.is_out_of_fuel and not reads_both_closed(seen))
   }
 
   claim if reads_stopped(seen, config) { not result.outputs().fuel }
@@ -107,22 +111,33 @@ pub fn Controller.resume(
   // If the engine can't be read, its fuel relay decides. A switch that reads closed may be stuck,
   // so it shows that the engine has warmed only if an earlier run closed it.
   var found = engine_inputs(seen, false, none, config)
-  found.is_connected = found.is_connected and left.generator_switch and found.is_running == true
+  found.is_connected = found.is_connected
+    and left.generator_switch
+    and found.is_running == true
+    and not saved.is_out_of_fuel
   is_running = found.is_running else left.fuel
 
   // An engine whose fuel was cut still reads running as it runs down.
-  may_have_fuel = left.fuel or not seen.switches.are_both_closed()
+  may_have_fuel = left.fuel or not (saved.is_out_of_fuel or seen.switches.are_both_closed())
   found.is_running = is_running and may_have_fuel
+
+  // A reset that's waiting is taken before the first step, and depends on the level.
+  var tank = gauge.for_fuel(now)
+  tank.observe(seen.fuel, now)
   Controller {
     engine: Engine.resume(saved.attempts, found, now),
     transfer: Transfer.resume(seen.switches, left.grid_switch),
     grid: Grid { last_bad: if is_running or left.shed > 0 { now } else { none } },
-    demand: Demand { charging_since: if is_running { now } else { none } },
+    demand: Demand {
+      charging_since: if is_running { now } else { none },
+      is_out_of_fuel: saved.is_out_of_fuel,
+    },
     shedding: Shedding.resume(left.shed, config),
-    gauge: gauge.for_fuel(now),
+    gauge: tank,
     last_reset: saved.last_reset,
     battery: gauge.for_battery(now),
     overlap,
+    is_stop_inherited: saved.is_out_of_fuel,
   }
 }
 
@@ -137,7 +152,11 @@ pub fn Controller.outputs(self) -> Outputs {
 
 // Returns what has to be on the disk.
 pub fn Controller.tally(self) -> Tally {
-  Tally { attempts: @engine.attempts_to_save(), last_reset: @last_reset }
+  Tally {
+    attempts: @engine.attempts_to_save(),
+    last_reset: @last_reset,
+    is_out_of_fuel: @demand.is_out_of_fuel,
+  }
 }
 
 // Grants the engineer's latest reset, unless it has been granted already. Returns true if it does.
@@ -149,9 +168,22 @@ pub fn Controller.take_reset(edit self, asked: Moment?) -> Bool {
     identical(self, old self)
   }
 
+  // It ends a stop at the reserve if the level is unknown, and only then.
+  claim if result {
+    @demand.is_out_of_fuel == (old @demand.is_out_of_fuel and (old @gauge).level() is not none)
+  }
+
+  claim @outputs() == old @outputs()
+
   if asked is none or asked == @last_reset { return false }
   @engine.reset()
   @last_reset = asked
+  if @demand.is_out_of_fuel and @gauge.level() is none {
+    // The tank may have been refilled, so old readings mustn't count if the gauge comes back.
+    (@demand.is_out_of_fuel, @is_stop_inherited) = (false, false)
+    @gauge.forget()
+  }
+
   true
 }
 
@@ -189,6 +221,7 @@ pub fn Controller.step(edit self, inputs: Inputs, config: Config) {
   claim @gauge == after_reading(old @gauge, inputs.readings.fuel, inputs.now)
   claim @battery == after_reading(old @battery, inputs.readings.battery, inputs.now)
   claim protects_link(old self, self, inputs, config)
+  claim keeps_the_reserve(old self, self, @gauge.level(), config)
   claim knows_need(self, inputs, @gauge.level(), config)
   claim ignores_brief_returns(old self, self, inputs, @gauge.level(), config)
   claim sheds_by_the_rules(old self, self, inputs, @gauge.level(), config)
@@ -202,7 +235,11 @@ pub fn Controller.step(edit self, inputs: Inputs, config: Config) {
   has_grid = @grid.is_steady(now, config.supply) and not @is_grid_out_of_reach(now)
   fuel = @gauge.level()
 
-  @demand.observe_fuel(fuel, config)
+  // Just after a restart a splash can move the level, so that can't end an earlier run's stop.
+  refilled = config.fuel.reserve_litres + config.fuel.gauge_tolerance_litres
+  @is_stop_inherited = @is_stop_inherited and not @gauge.has_mostly_read(level => level > refilled)
+  if not @is_stop_inherited { @demand.observe_fuel(fuel, config) }
+
   @demand.update(has_grid, @battery.live_level(), now, config)
   is_needed = @demand.needs_generator()
   if @overlap.is_too_long(now) { @engine.cut_off(now) }

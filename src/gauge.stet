@@ -2,8 +2,9 @@
 // sensor may be wrong for a moment.
 import ./units { Level, Percent, Uptime }
 
-// `time_read` is how long the gauge had been readable in all, when the sample was taken.
-data Sample<T> { at: Uptime, time_read: Duration, level: T }
+// `time_read` is how long the gauge had been readable in all, when the sample was taken, and `span`
+// is the sample's own part of that.
+data Sample<T> { at: Uptime, span: Duration, time_read: Duration, level: T }
 
 pub type Gauge<T: Ordered + Plain> {
   window: Duration,
@@ -22,14 +23,17 @@ pub fn for_battery(now: Uptime) -> Gauge<Percent> { Gauge { window: 20s, now } }
 // Only new readings push old ones out. If silence did, a failing gauge's last few would decide.
 pub fn Gauge.observe(edit self, reading: T?, now: Uptime) {
   if reading is some(level) {
-    @time_read += now - @now
-    @samples.push(Sample { at: now, time_read: @time_read, level })
+    span = now - @now
+    @time_read += span
+    @samples.push(Sample { at: now, span, time_read: @time_read, level })
     oldest = @time_read - @window
     @samples.retain(sample => sample.time_read > oldest)
   }
 
   (@now, @is_silent) = (now, reading is none)
 }
+
+pub fn Gauge.forget(edit self) { @samples.clear() }
 
 // Returns the median of the last window's worth of readings, unless it's been silent for as long.
 pub fn Gauge.level(self) -> T? {
@@ -55,6 +59,12 @@ pub fn Gauge.settled_level(self) -> T? {
   recent = @samples.filter(sample => @is_recent(sample))
   time_read = (try recent.last()).time_read - (try recent.first()).time_read
   if time_read >= @window / 2 { median(recent) } else { none }
+}
+
+// Says whether half a window's worth of readings pass the test, which is enough to decide the
+// level whatever was read before the keeper started.
+pub fn Gauge.has_mostly_read(self, passes: fn(T) -> Bool) -> Bool {
+  @samples.filter(sample => passes(sample.level)).sum(sample => sample.span) >= @window / 2
 }
 
 fn Gauge.is_recent(self, sample: Sample<T>) -> Bool { @now - sample.at < @window }

@@ -50,7 +50,8 @@ pub fn run(site: Path, config: Config) {
 fn load_tally(site: Path, config: Config) -> Tally {
   claim if succeeds {
     last tally.load returned loaded
-      and result == (loaded else Tally { ..result, attempts: config.engine.attempt_limit })
+      and result == (loaded
+        else Tally { attempts: config.engine.attempt_limit, last_reset: result.last_reset })
   }
 
   // A count that's made up uses up the reset on the disk, as the model in restarts.stet assumes.

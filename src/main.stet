@@ -43,7 +43,7 @@ type Command =
   | run  // keep the tower powered, until stopped by a signal
   | status  // show the tower's state, and any alarms
   | check  // check config.json, and show the order in which equipment is shed
-  | reset  // allow a new set of crank attempts
+  | reset  // allow a new set of crank attempts, and use a tank refilled under a dead gauge
   | delivery(time: time.Timestamp)  // say when fuel is next due, as in 2027-03-04T12:00:00+01:00
 
 Options is cli.Cli { site as "--site FOLDER", command as "COMMAND" }

@@ -27,7 +27,7 @@ pub type Site {
   disk: Tally? = Tally { attempts: 0 },  // none if it's damaged
   reset: Moment? = none,                 // the engineer's latest request
   is_reset_owed: Bool = false,
-  is_tank_low: Bool = false,  // from when a stop at the reserve is saved, until it may end
+  is_tank_low: Bool = false,      // from when a stop at the reserve is saved, until it may end
   pub readonly cranks: Size = 0,  // since the last good start, or the first grant of the last reset
 }
   claim @cranks <= @config.engine.attempt_limit
@@ -44,6 +44,9 @@ pub type Site {
 
   // No restart forgets a stop at the reserve.
   claim if @is_tank_low { @controller.demand.is_out_of_fuel }
+  claim if @is_tank_low {
+    @disk?.is_out_of_fuel == true and @saving?.is_out_of_fuel != false
+  }
 
 // A tally has to count the cranks, and to record the reset that they've used, if any.
 spec fn covers(tally: Tally?, cranks: Int, used_reset: Moment?) -> Bool {
@@ -60,15 +63,18 @@ pub fn Site.new(take config: Config, seen: Readings) -> Site {
 }
 
 pub fn Site.happen(edit self, event: Event) {
-  // Nothing gives the engine its fuel back while the tank is low.
-  claim if @is_tank_low and @controller.outputs().fuel { old @controller.outputs().fuel }
+  // Nothing turns the fuel on while the tank is low. A restart goes by how it finds that relay.
+  claim if @is_tank_low and @controller.outputs().fuel {
+    if event is :restart(_, left) { left.fuel } else { old @controller.outputs().fuel }
+  }
 
   match event {
     :step(readings, now, time_to_delivery) => {
+      is_level_known = @controller.gauge.level() is not none
       if @controller.take_reset(@reset) {
         @saver.want(@controller.tally())
         if @is_reset_owed { (@cranks, @is_reset_owed) = (0, false) }
-        if @controller.gauge.level() is none { @is_tank_low = false }
+        if not is_level_known { @is_tank_low = false }
       }
 
       (attempts, was_cranking) = (@controller.engine.attempts, @controller.outputs().starter)
@@ -77,6 +83,10 @@ pub fn Site.happen(edit self, event: Event) {
         @config,
       )
       @saver.want(@controller.tally())
+      prove @reset is none or @controller.last_reset == @reset
+      prove if @saver.saved() is not none {
+        @saving is none and (@disk is none or @disk == @controller.tally())
+      }
 
       // The controller's own claims say that only a good start lowers its count.
       if @controller.engine.attempts < attempts { @cranks = 0 }
@@ -84,7 +94,8 @@ pub fn Site.happen(edit self, event: Event) {
 
       refilled = @config.fuel.reserve_litres + @config.fuel.gauge_tolerance_litres
       if @controller.gauge.level() is some(level) and level > refilled { @is_tank_low = false }
-      if @controller.demand.is_out_of_fuel and @saver.saved() is not none { @is_tank_low = true }
+      is_saved = @saver.saved() is not none and @disk is not none
+      if @controller.demand.is_out_of_fuel and is_saved { @is_tank_low = true }
     }
     :save_begins => if @saving is none { @saving = @saver.begin_save() }
     :save_reaches_disk => if @saving is not none { @disk = @saving }

@@ -245,6 +245,29 @@ spec fn ignores_brief_returns(
   not is_carrying or may_stop or (after.outputs().fuel and after.outputs().connected == :generator)
 }
 
+// A stop for fuel begins at the reserve, and ends above the reserve plus the gauge's tolerance. One
+// from an earlier run lasts until the gauge has mostly read that. Meanwhile no fuel is turned on.
+spec fn keeps_the_reserve(
+  before: Controller,
+  after: Controller,
+  fuel: Level?,
+  config: Config,
+) -> Bool {
+  reserve = config.fuel.reserve_litres
+  refilled = reserve + config.fuel.gauge_tolerance_litres
+  is_inherited =
+    before.is_stop_inherited and not after.gauge.has_mostly_read(level => level > refilled)
+  is_stopped = match fuel {
+    some(litres) if litres <= reserve => true
+    some(litres) if litres > refilled => is_inherited
+    else => before.demand.is_out_of_fuel
+  }
+
+  after.is_stop_inherited == is_inherited
+    and after.demand.is_out_of_fuel == is_stopped
+    and not (is_stopped and after.outputs().fuel and not before.outputs().fuel)
+}
+
 // The generator is needed when there's no grid, the battery is at its start level or can't be read,
 // and there's fuel. It isn't while there's a grid, or once the fuel is at its reserve.
 spec fn knows_need(after: Controller, inputs: Inputs, fuel: Level?, config: Config) -> Bool {
@@ -256,7 +279,10 @@ spec fn knows_need(after: Controller, inputs: Inputs, fuel: Level?, config: Conf
   if after.has_grid(inputs.now, config) { return not is_needed }
   litres = fuel else return is_needed or is_charged or after.demand.is_out_of_fuel
   if litres <= reserve { return not is_needed }
-  is_needed or is_charged or litres <= reserve + config.fuel.gauge_tolerance_litres
+  is_needed
+    or is_charged
+    or litres <= reserve + config.fuel.gauge_tolerance_litres
+    or after.is_stop_inherited
 }
 
 // The rules of shedding hold of the tower's own readings, and decide what's switched off.
