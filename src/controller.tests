@@ -458,3 +458,11 @@ test "the forecast for a day is what the equipment uses, to a tenth of a litre" 
   expect shedding.fuel_lasts(level + 0.1, 24h, shed, rig.config)
   expect not shedding.fuel_lasts(level - 0.1, 24h, shed, rig.config)
 }
+
+test "the least fuel that's called enough keeps the link for 72 hours" {
+  var level: Level = 10
+  while not shedding.fuel_lasts(level, 72h, 2, site()) { level += 0.1 }
+  var rig = Rig(Tower { ..in_outage, microlitres: level.units * 1000 })
+  rig.run(72h)
+  expect rig.tower.seconds_dark == 0
+}

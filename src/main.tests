@@ -823,6 +823,34 @@ test "the delivery date decides what's shed" with scenarios {
   })
 }
 
+// Over 72 hours the tower burns 72 L, 64.8 L without its lights, 36 L without its aircon too, and
+// 216 L if the engine never stops. Each needs 15% more, and the reserve of 10 L.
+test "shedding and status allow for the burn's tolerance, and status for a dead battery sensor"
+    with scenarios {
+  (litres, is_battery_read, shed, outlook) = each(
+    ("92.8", true, "nothing", "enough"),
+    ("92.7", true, "lights", "with shedding, enough"),
+    ("84.6", true, "lights", "with shedding, enough"),
+    ("84.5", true, "lights, aircon", "with shedding, enough"),
+    ("51.4", true, "lights, aircon", "with shedding, enough"),
+    ("51.3", true, "lights, aircon", "NOT ENOUGH"),
+    ("258.4", false, "nothing", "enough"),
+    ("258.3", false, "nothing", "NOT ENOUGH"),
+    ("92.7", false, "lights", "NOT ENOUGH"),
+  )
+  at_site(() => {
+    var tower = Tower { has_grid: false }, silent: List<Str> = ["fuel_litres"]
+    if not is_battery_read { silent.push("battery_percent") }
+    _ = start_keeper()
+    for _ in 0..7 {
+      write_file("site/sensors/fuel_litres", litres)
+      drive(edit tower, 1s, silent)
+    }
+
+    expect keeper("status").stdout.contains("Shed      {shed}\nFuel      {litres} L, {outlook} to")
+  })
+}
+
 test "a request with a bad time or a mistyped site is refused" with scenarios {
   at_site(() => {
     expect keeper("delivery Thursday").exit_code == 2
