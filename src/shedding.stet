@@ -22,12 +22,13 @@ spec fn watts_left_on(equipment: Equipment, shed: Int) -> Int {
 }
 
 // Says whether the fuel above the reserve holds the energy that the equipment will draw, apart from
-// the first `shed` items. A litre gives generator_watts for 1 / litres_per_hour of an hour.
+// the first `shed` items. A litre gives generator_watts for 1 / litres_per_hour of an hour, but
+// the burn may run over by its tolerance.
 pub spec fn is_enough(millilitres: Int, time: Duration, shed: Int, config: Config) -> Bool {
   joules_needed = watts_left_on(config.equipment, shed) * time.seconds()
   joules_in_an_hour = config.fuel.generator_watts * 3600
-  joules_needed * config.fuel.litres_per_hour.units
-    <= (millilitres - config.fuel.reserve_litres.units) * joules_in_an_hour
+  joules_needed * config.fuel.litres_per_hour.units * (100 + config.fuel.burn_tolerance_percent)
+    <= (millilitres - config.fuel.reserve_litres.units) * joules_in_an_hour * 100
 }
 
 // Says whether this much fuel would carry the tower for that long, with `shed` minor items
