@@ -7,8 +7,6 @@
 - **Which equipment is "minor"?** Whatever the config lists as minor. Major equipment, such as the tower's own radios, stays on even if the fuel then runs out before the delivery, since the grid may yet return.
 - **How far do the real gauges wobble?** `gauge_tolerance_litres` is from top to bottom, so the default of 5 suits a gauge that's good to 2.5 L either way. One that reads 404 and then 396 is flagged for 8 L, since a theft of 8 L reads just the same. We kept that, because taking it as 5 L either way would hide every theft of up to 10 L. If the gauges are that loose, the default should be 10.
 - **May the grid be reconnected if the generator's contact dies during a run?** We took it that it may not, so the tower goes dark beside a healthy grid until that's mended. The alternative is to reconnect once the engine reads stopped, which wrecks the generator if its switch really is closed.
-- **How long should the engine run if the battery can't be read?** It runs for the whole outage, and the forecast doesn't allow for that. On the demo's figures, 90 usable litres last 30 hours instead of 90. The alternative is to run it on a timer, and risk a flat battery.
-- **Should the forecast have a margin?** It has none, and leaves out warming and cooling, so "enough" in `status` can be a little short. With just enough for 72 hours and all its minor equipment shed, the model tower lost its link for 46 minutes.
 - **Should the tower be taken off a grid whose voltage is too high?** It's left on, even at 400 V, as it is when the grid is low or down. That assumes that the rectifiers protect themselves.
 - **Should a disk error in reading the fuel books stop the keeper?** It doesn't: the books are begun again, which loses their totals and any theft since the keeper last ran. Exiting would keep them, and leave the tower unwatched until the disk answers.
 - **Is a battery that reads 255% false, or unreadable?** We took anything outside 0 to 100 to be unreadable, as it is for every sensor. So three or four seconds of that can start a charge, though it sheds nothing. The alternative is to wait a few seconds longer before any unreadable battery starts one.
@@ -46,7 +44,8 @@
 - A reading is used until its file is four seconds old, even if the date jumps meanwhile. The fuel level is the median of the last 30 seconds in which the gauge could be read, and is unknown after 30 seconds of silence. The books take a level only if the gauge could be read for 15 of the last 30 seconds.
 - The battery's level is the median of the last 20 seconds in which it could be read, and is unknown as soon as it can't be. After a long silence it stays unknown for ten seconds, unless it reads as it did before. `status` shows the latest reading, and not that median.
 - An unreadable grid counts as down. In an outage, an unreadable battery starts a charge, and an unreadable gauge sheds all the minor equipment but doesn't stop the engine. So a driver that's away for a few seconds can cause a short run.
-- The fuel forecast assumes no grid until the delivery. It leaves out the battery's charge and the fuel for warming and cooling, and is made again at every step. Nothing is shed while the grid is steady.
+- The fuel forecast assumes no grid until the delivery. For shedding and for `status`, it takes the burn to be `litres_per_hour` plus `burn_tolerance_percent`. That margin has to cover warming and cooling. It leaves out the battery's charge, and is made again at every step. Nothing is shed while the grid is steady.
+- An unreadable battery runs the engine throughout an outage. So while it can't be read, `status` judges the fuel by an engine that never stops. That doesn't change what's shed.
 - Equipment that was shed for fuel comes back once there's a gauge's tolerance to spare.
 - A stop at the reserve is remembered through restarts and power cuts. It ends when the level is above the reserve plus the gauge's tolerance, which after a restart takes 15 seconds of such readings. A new `reset` also ends it, but only if the level is unknown when the keeper takes that reset.
 - That stop is saved with the attempt count. If nothing was saved, or it's damaged, the keeper starts with no stop. So a keeper that dies while its disk is failing forgets it, and the next one takes again a `reset` that couldn't be recorded.

@@ -61,7 +61,7 @@ demo/config.json is an example. A setting with no default is required.
 | fuel | `litres_per_hour`, `generator_watts` | | What the generator burns, and delivers to the equipment and the battery together |
 | | `reserve_litres` | 10 | The engine is cooled and stopped at this level. Even across restarts, it waits for a level above this plus the gauge's tolerance |
 | | `gauge_tolerance_litres` | 5 | How far the gauge may wobble **from top to bottom**. A gauge that errs by 4 L either way needs 8, or its swings are logged as losses and deliveries |
-| | `burn_tolerance_percent` | 15 | How far the burn may run over, before a loss is flagged |
+| | `burn_tolerance_percent` | 15 | How far the burn may run over, before a loss is flagged. Shedding and `status` add it to their forecast, which has no other margin |
 | | `delivery_interval_seconds` | 259200 | How far off a delivery is taken to be if it's overdue or unannounced |
 | equipment | `minor`, `major` | empty | Lists of `name` and `watts`, in the order that they're shed. Only minor ones are shed to save fuel |
 | | `link` | | The `name` and `watts` of the link that serves other towers |
@@ -79,7 +79,7 @@ These hold of the step that `run` takes twice a second, for any readings and any
 - **Starting.** With no grid, a battery at its start level, fuel to spare and no stop left from an earlier run, the generator is needed. While it is, there are attempts left, the count can be saved and the switches aren't stuck as above, good readings take each phase to the next and connect it.
 - **The reserve.** A stop for fuel begins at the reserve, and ends at a level above the reserve plus the gauge's tolerance, or at a `reset` while the level is unknown. One from an earlier run also waits for the gauge to confirm that level. Until it ends, the fuel is never turned on.
 - **Brief returns.** After a bad reading, the grid isn't trusted until the whole return time has passed without another. Until then a sound generator keeps the load, unless the battery is full, the charge times out or the fuel is at its reserve.
-- **Shedding for fuel.** Only minor equipment is shed for fuel. With a readable gauge and no grid, either the fuel above the reserve holds the energy that the rest will draw until the delivery, or all the minor equipment is shed. An item goes only if that needs it, and comes back when there's a gauge's tolerance to spare, or with the grid.
+- **Shedding for fuel.** Only minor equipment is shed for fuel. With a readable gauge and no grid, either the fuel above the reserve holds the energy that the rest will draw until the delivery, with the burn's tolerance added, or all the minor equipment is shed. An item goes only if that needs it, and comes back when there's a gauge's tolerance to spare, or with the grid.
 - **Shedding for the battery.** With no supply, everything but the link goes at `low_percent`, and the link only at `cutoff_percent`. They come back with the grid, the generator or a battery above `start_percent`, and no sooner. A restart begins with as much shed as it's told was left off.
 
 These are proved of other parts.
@@ -95,7 +95,7 @@ The rest is tested, mostly against a model tower that fails the test if it's mis
 - Reading the sensors' files and judging their age, and the medians that the proofs take as the fuel's and the battery's levels. So the limits on false battery readings are only tested, as is that a splash just after a restart can't end a stop at the reserve.
 - Writing a relay's file, and reading back at a restart what was left on or shed.
 - That the loop keeps stepping, that a whole start reaches the load, and that a surge is a fault.
-- That the forecast is what a tower really burns, and that the announced delivery reaches it.
+- That the forecast is what a tower really burns, that its margin covers warming and cooling, and that the announced delivery reaches it. So is the outlook in `status`, which assumes an engine that never stops while the battery can't be read.
 - Which moments count as engine hours, the size of a delivery, the accounts, the alarms, and the wording of the log and of `status`.
 - That the real tasks keep the attempt count and the fuel books through kills, power cuts and disk failures. Those simulations try only a sample of the possible faults.
 

@@ -442,7 +442,7 @@ fn Rig.set_gauge(edit self, litres: NearReserve?) {
 }
 
 // The model tower burns its fuel by the second, and knows nothing of the forecast.
-test "the forecast for a day is what the equipment uses, to a tenth of a litre" {
+test "the forecast for a day is 15% over what the equipment uses, to a tenth of a litre" {
   var rig = Rig(in_outage)
   (delivery, shed) = each((72h, 0), (9000h, 2))
   rig.delivery = delivery
@@ -454,7 +454,7 @@ test "the forecast for a day is what the equipment uses, to a tenth of a litre" 
   stored = (rig.tower.battery_joules - in_outage.battery_joules) * 833 / 9000
   used =
     units.Litres.units((in_outage.microlitres - rig.tower.microlitres - unloaded - stored) / 1000)
-  level = rig.config.fuel.reserve_litres + used
+  level = rig.config.fuel.reserve_litres + units.Litres.units(used.units * 115 / 100)
   expect shedding.fuel_lasts(level + 0.1, 24h, shed, rig.config)
   expect not shedding.fuel_lasts(level - 0.1, 24h, shed, rig.config)
 }

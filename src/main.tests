@@ -155,19 +155,19 @@ test "a link that's on stays on through a restart, with the battery near its cut
   })
 }
 
-// For 72 hours the tower needs 82 L with its lights, and they come back at 87 L.
+// For 72 hours the tower needs 92.8 L with its lights, and they come back at 97.8 L.
 test "equipment that was shed for fuel still needs its margin after a restart" with scenarios {
   at_site(() => {
-    var tower = Tower { has_grid: false, microlitres: 81_000_000 }
+    var tower = Tower { has_grid: false, microlitres: 92_000_000 }
     first = start_keeper()
     drive(edit tower, 5s)
     first.signal(:kill)
-    tower.microlitres = 86_000_000
+    tower.microlitres = 97_000_000
     drive(edit tower, 2s)
     _ = start_keeper()
     drive(edit tower, 10s)
     expect tower.relays.equipment == [false, true, true, true]
-    tower.microlitres = 87_000_000
+    tower.microlitres = 98_000_000
     drive(edit tower, 20s)
     expect tower.relays.equipment == [true; 4]
   })
@@ -366,7 +366,7 @@ test "whatever happens to the keeper or its disk, cranking stops at the limit" w
 
 test "the log tells the story of an outage" with scenarios {
   at_site(() => {
-    var tower = Tower { microlitres: 80_000_000 }
+    var tower = Tower { microlitres: 90_000_000 }
     running = start_keeper()
     drive(edit tower, 5s)
     tower.has_grid = false
@@ -396,7 +396,7 @@ test "the log tells the story of an outage" with scenarios {
       "switches: set to the grid",
       "engine: resting",
       "fuel: since 2027-03-01T09:00:00Z the engine ran 0.16 h, which should burn 0.5 L; used 1.0 L"
-        + ", unexplained 0.0 L, added 0.0 L; the tank has 79.0 L",
+        + ", unexplained 0.0 L, added 0.0 L; the tank has 89.0 L",
       "engine: stopped",
       "keeper: stopped",
     ]
@@ -804,7 +804,8 @@ test "an old reset isn't taken for a new one because it couldn't be read at firs
   })
 }
 
-// The scene begins on 1 March at 09:00 UTC, and the tank has 50 hours of fuel above its reserve.
+// The scene begins on 1 March at 09:00 UTC, and the tank has fuel for 43 hours, or 48 with no
+// lights.
 test "the delivery date decides what's shed" with scenarios {
   at_site(() => {
     var tower = Tower { has_grid: false, microlitres: 60_000_000 }
@@ -817,7 +818,7 @@ test "the delivery date decides what's shed" with scenarios {
     drive(edit tower, 5s)
     expect tower.relays.equipment == [true; 4]
 
-    expect keeper("delivery 2027-03-03T14:00:00Z").exit_code == 0
+    expect keeper("delivery 2027-03-03T07:00:00Z").exit_code == 0
     drive(edit tower, 5s)
     expect tower.relays.equipment == [false, true, true, true]
   })

@@ -1,6 +1,6 @@
 // Decides how much equipment to switch off. The answer is only ever a count of items from the front
 // of the configured order, so nothing can be shed out of turn.
-import ./config { Config, Equipment }
+import ./config { Config, Equipment, Fuel }
 import ./units { Level, Percent }
 
 // A delivery that's overdue, or that nobody has announced, is taken to be a whole interval away.
@@ -41,9 +41,18 @@ pub fn fuel_lasts(level: Level, time: Duration, shed: Size, config: Config) -> B
     + config.equipment.major.sum(load => load.watts)
     + config.equipment.link.watts
   prove watts == watts_left_on(config.equipment, shed)
-  burned = i128(config.fuel.litres_per_hour.units) * time.seconds() * watts
-  usable = i128(level.units - config.fuel.reserve_litres.units)
-  burned <= usable * 3600 * config.fuel.generator_watts
+  can_supply(level, time, watts, config.fuel)
+}
+
+// Says whether this much fuel would last an engine that never stops.
+pub fn fuel_lasts_nonstop(level: Level, time: Duration, config: Config) -> Bool {
+  can_supply(level, time, config.fuel.generator_watts, config.fuel)
+}
+
+fn can_supply(level: Level, time: Duration, watts: Int, fuel: Fuel) -> Bool {
+  rate = fuel.litres_per_hour.units * (100 + fuel.burn_tolerance_percent)
+  usable = i128(level.units - fuel.reserve_litres.units)
+  i128(rate) * time.seconds() * watts <= usable * 100 * 3600 * fuel.generator_watts
 }
 
 pub data Outlook {

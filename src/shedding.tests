@@ -24,13 +24,13 @@ fn by_battery(percents: [Percent?]) -> List<Int> {
   counts(percents.map(battery => Outlook { ..outage, battery }))
 }
 
-// Over 100 hours the tower burns 100 L, or 90 L without its lights, and 10 L is the reserve.
+// Over 100 hours the tower may burn 115 L, or 103.5 L without its lights, and 10 L is the reserve.
 test "minor equipment goes in order as the fuel falls short, and the rest stays on" {
-  expect by_fuel([110, 109.9, 100, 99.9, 30, 0]) == [0, 1, 1, 2, 2, 2]
+  expect by_fuel([125, 124.9, 113.5, 113.4, 30, 0]) == [0, 1, 1, 2, 2, 2]
 }
 
 test "equipment comes back in reverse, once there's fuel to spare" {
-  expect by_fuel([99, 104, 105, 114, 115]) == [2, 2, 1, 1, 0]
+  expect by_fuel([113, 118.4, 118.5, 129.9, 130]) == [2, 2, 1, 1, 0]
 }
 
 test "a gauge that can't be read is taken to be short of fuel" {

@@ -29,7 +29,10 @@ fn show_position(position: Position?) -> Str { position?.name else "unknown" }
 fn Snapshot.describe_fuel(self, config: Config) -> Text {
   level = @fuel else return "unknown"
   time = shedding.time_to_delivery(@delivery, @today, config)
-  outlook = if shedding.fuel_lasts(level, time, 0, config) {
+  outlook = if @readings.battery is none {
+    // Nothing can tell the engine that the battery is full, so shedding saves no fuel.
+    if shedding.fuel_lasts_nonstop(level, time, config) { "enough" } else { "NOT ENOUGH" }
+  } else if shedding.fuel_lasts(level, time, 0, config) {
     "enough"
   } else if shedding.fuel_lasts(level, time, config.equipment.minor.size, config) {
     "with shedding, enough"

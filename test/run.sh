@@ -31,10 +31,10 @@ ln -s ../memory/sensors ../memory/relays site/
 cp "$demo/config.json" site/
 "$PROGRAM" --site site check | grep -q 'lights, aircon, radios, backhaul'
 
-echo 80 > site/world/fuel_litres
+echo 90 > site/world/fuel_litres
 sh "$demo/driver.sh" site &
 driver=$!
-await site/sensors/fuel_litres 80
+await site/sensors/fuel_litres 90
 start_keeper
 logged 'grid: steady'
 
@@ -55,8 +55,8 @@ await site/relays/equipment_lights 0
 await site/relays/equipment_backhaul 1
 await site/state/status.txt 'Attempts  0 of 3'
 
-# Half of the fuel is stolen, and the grid comes back.
-echo 40 > site/world/fuel_litres
+# Forty litres are stolen, and the grid comes back.
+echo 50 > site/world/fuel_litres
 echo 230 > site/world/grid_volts
 logged 'FUEL LOSS: 40.0 L'
 logged 'restored: lights'
