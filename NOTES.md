@@ -1,14 +1,6 @@
 # Notes
 
 ## Open questions
-- **What hardware is there?** The spec names none. The keeper reads sensors from files and sets relays by writing files, and the site's I/O driver connects those to the wires.
-- **What if a crank can't be counted, because the disk is full or the saved count is damaged?** The limit has to hold across restarts, so the keeper doesn't crank, even if the tower then goes dark.
-- **May the link be shed to save fuel?** We took it that it may not. It goes only when the battery is about to be ruined.
-- **Which equipment is "minor"?** Whatever the config lists as minor. Major equipment, such as the tower's own radios, stays on even if the fuel then runs out before the delivery, since the grid may yet return.
-- **How far do the real gauges wobble?** `gauge_tolerance_litres` is from top to bottom, so the default of 5 suits a gauge that's good to 2.5 L either way. One that reads 404 and then 396 is flagged for 8 L, since a theft of 8 L reads just the same. We kept that, because taking it as 5 L either way would hide every theft of up to 10 L. If the gauges are that loose, the default should be 10.
-- **May the grid be reconnected if the generator's contact dies during a run?** We took it that it may not, so the tower goes dark beside a healthy grid until that's mended. The alternative is to reconnect once the engine reads stopped, which wrecks the generator if its switch really is closed.
-- **Should the tower be taken off a grid whose voltage is too high?** It's left on, even at 400 V, as it is when the grid is low or down. That assumes that the rectifiers protect themselves.
-- **Should a disk error in reading the fuel books stop the keeper?** It doesn't: the books are begun again, which loses their totals and any theft since the keeper last ran. Exiting would keep them, and leave the tower unwatched until the disk answers.
 - **Is a battery that reads 255% false, or unreadable?** We took anything outside 0 to 100 to be unreadable, as it is for every sensor. So three or four seconds of that can start a charge, though it sheds nothing. The alternative is to wait a few seconds longer before any unreadable battery starts one.
 
 ## Rules that must always hold
@@ -26,6 +18,8 @@
 12. No restart lets an engine that stopped at the reserve run again sooner.
 
 ## Other rules
+- Sensors and relays are files, which the site's I/O driver connects to the wires.
+- A crank that can't be counted, because the disk is full or the saved count is damaged, isn't made, even if the tower then goes dark.
 - A start is good once the generator has carried the load for `prove_seconds`, or is running with its voltage when it's no longer needed. A stall, or a timeout in warming or loading, leaves the attempt counted.
 - A voltage that's too high under load is a fault at once, and the engine cools and stops. After one that's low or unreadable, the generator takes the load again if it can within the load timeout.
 - Spells of loading share one load timeout. It starts afresh once the generator has held the load for that long without a break.
@@ -36,7 +30,8 @@
 - The engine counts as running if its sensor says so, or the generator gives `min_volts` or more.
 - An engine that can't be read isn't cranked. If that begins during a crank, the crank ends and it's taken to have fired.
 - An engine that's running when the keeper starts, or when it's needed, is taken over without a crank. Its hours count, whoever started it.
-- The tower is left on the grid whenever the generator isn't taking the load, even if the grid is down or out of range.
+- The tower is left on the grid whenever the generator isn't taking the load, even if the grid is down, or its voltage is too low or too high.
+- The grid isn't reconnected while the generator's contact can't be read, even if the tower then goes dark.
 - While the generator's switch can't be read, or its relay can't be written, the tower isn't taken off the grid. Each start then ends at the load timeout.
 - The five seconds with both switches closed count from a keeper's first reading of them, so a restart begins them again. The FAULT is raised only if the fuel was on. Like any other, it's shown until the next start, `reset` or restart, while the alarm lasts as long as the overlap. The engine may start again once it has rested and a switch has opened, with no `reset`.
 - If only the generator's switch is stuck closed, the engine is still run, though it then warms and cools under load.
@@ -44,6 +39,7 @@
 - A reading is used until its file is four seconds old, even if the date jumps meanwhile. The fuel level is the median of the last 30 seconds in which the gauge could be read, and is unknown after 30 seconds of silence. The books take a level only if the gauge could be read for 15 of the last 30 seconds.
 - The battery's level is the median of the last 20 seconds in which it could be read, and is unknown as soon as it can't be. After a long silence it stays unknown for ten seconds, unless it reads as it did before. `status` shows the latest reading, and not that median.
 - An unreadable grid counts as down. In an outage, an unreadable battery starts a charge, and an unreadable gauge sheds all the minor equipment but doesn't stop the engine. So a driver that's away for a few seconds can cause a short run.
+- Only what the config lists as minor is shed for fuel. The major equipment and the link stay on, even if the fuel then runs out before the delivery.
 - The fuel forecast assumes no grid until the delivery. For shedding and for `status`, it takes the burn to be `litres_per_hour` plus `burn_tolerance_percent`. That margin has to cover warming and cooling. It leaves out the battery's charge, and is made again at every step. Nothing is shed while the grid is steady.
 - An unreadable battery runs the engine throughout an outage. So while it can't be read, `status` judges the fuel by an engine that never stops. That doesn't change what's shed.
 - Equipment that was shed for fuel comes back once there's a gauge's tolerance to spare.
@@ -51,9 +47,10 @@
 - That stop is saved with the attempt count. If nothing was saved, or it's damaged, the keeper starts with no stop. So a keeper that dies while its disk is failing forgets it, and the next one takes again a `reset` that couldn't be recorded.
 - A restart at the reserve never turns the fuel on. An engine that still has its fuel isn't loaded, but is warmed and cooled again before it stops.
 - Equipment that was shed for the battery comes back with the grid or the generator, or once the battery is above `start_percent`.
-- A restart learns what's shed from the relays' files, and leaves it off until those rules bring it back. If anything is shed, the grid isn't trusted until the return time has passed. Equipment whose file is missing, as after a power cut that empties relays/, counts as on.
+- A restart learns what's shed from the relays' files, and leaves it off until those rules bring it back. If anything is shed, the grid isn't trusted until the return time has passed. Equipment whose file is missing counts as on, so a power cut that empties relays/ forgets what was shed.
 - Equipment whose relay can't be written is passed over, but the link then stays on.
 - The log has a reconciliation after each run of a minute or more, and at least daily, as soon as the gauge can be read. Its times are UTC.
+- The gauge's tolerance is from the top of its wobble to the bottom, and its default is 5 L.
 - A flagged loss is the gauge's fall less the most that the engine may burn, so it can be out by the gauge's tolerance. A long theft may be flagged in several parts. Fuel that's burned while no keeper is running is unexplained too. A crash may flag a loss twice.
-- Fuel books that can't be read are begun again, and the log says so.
+- Fuel books that can't be read, whether for damage or a disk error, are begun again, and the log says so.
 - The log is never trimmed, and may be rotated by renaming it. While the disk fails, 100,000 lines wait in memory, and later ones are counted and dropped.
