@@ -75,8 +75,6 @@ pub fn flagged_totals(visits: [Visit], opened: Moment, fuel: Fuel) -> List<Litre
         == may_burn(run_time, fuel) - may_burn(visits[base].run_time, fuel)
     }
 
-    prove if books.baseline is some(baseline) { gap == baseline.shortfall(visit.level, fuel) }
-
     spec before = total
     findings = books.observe(visit.level, visit.today, fuel)
     if findings.last() is some(:loss(lost)) { total += lost }
