@@ -46,11 +46,38 @@ test "a mistake in the config is named" with scenarios {
     (`"fuel"`, `"engine": {"rest_seconds": 0}, "fuel"`, "at least 1 second"),
     (`"fuel"`, `"engine": {"load_timeout_seconds": 5}, "fuel"`, "at least 10 seconds"),
     (`"fuel"`, `"engine": {"warm_seconds": 180}, "fuel"`, "below warm_timeout_seconds"),
+    ("9000", `9000, "burn_tolerance_percent": -1`, "burn_tolerance_percent"),
   )
   at_site(() => {
     write_file("site/config.json", config_json.replace(right, wrong))
     result = keeper("check")
     expect result.exit_code == 2 and result.stderr.contains(complaint)
+  })
+}
+
+test "the burn may have no tolerance" with scenarios {
+  at_site(() => {
+    write_file("site/config.json", config_json.replace("9000", `9000, "burn_tolerance_percent": 0`))
+    expect keeper("check") == CommandResult {
+      stdout: "Equipment is shed in this order: lights, aircon, radios, backhaul\n",
+    }
+  })
+}
+
+test "a reset needs a sound config, but no keeper" with scenarios {
+  at_site(() => {
+    expect keeper("reset") == CommandResult {
+      stdout: "The keeper will reset the attempt count. Stand clear: the engine may crank.\n",
+    }
+
+    expect keeper("status")
+      == CommandResult { exit_code: 1, stderr: "keeper: no keeper has reported here yet\n" }
+
+    write_file("site/config.json", config_json.replace("9000", `9000, "reserve_litres": -1`))
+    result = keeper("reset")
+    expect result.exit_code == 2
+      and result.stdout == ""
+      and result.stderr.contains("reserve_litres")
   })
 }
 
