@@ -29,7 +29,7 @@
 - Stopping the keeper ends a crank, and leaves every other relay as it is, so a running engine goes on unwatched. The next run takes it over, and doesn't trust the grid until the return time has passed. If it can't read the engine, it takes it to be running if its fuel was left on, and warms it again.
 - The engine counts as running if its sensor says so, or the generator gives `min_volts` or more.
 - An engine that can't be read isn't cranked. If that begins during a crank, the crank ends and it's taken to have fired.
-- An engine that's running when the keeper starts, or when it's needed, is taken over without a crank. Its hours count, whoever started it.
+- An engine that's running when the keeper starts, or when it's needed, is taken over without a crank, unless two closed switches or the reserve keep its fuel off. Its hours count, whoever started it.
 - The tower is left on the grid whenever the generator isn't taking the load, even if the grid is down, or its voltage is too low or too high.
 - The grid isn't reconnected while the generator's contact can't be read, even if the tower then goes dark.
 - While the generator's switch can't be read, or its relay can't be written, the tower isn't taken off the grid. Each start then ends at the load timeout.

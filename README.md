@@ -92,8 +92,9 @@ These are proved of other parts.
 
 ### Only tested
 The rest is tested, mostly against a model tower that fails the test if it's mistreated.
-- Reading the sensors' files and judging their age, and the medians that the proofs take as the fuel's and the battery's levels. So the limits on false battery readings are only tested, as is that a splash just after a restart can't end a stop at the reserve.
+- Reading the sensors' files and judging their age, and the medians that the proofs take as the fuel's and the battery's levels. So the limits on false battery readings are only tested, as is that the gauge confirms a refill after a restart, and not a splash.
 - Writing a relay's file, and reading back at a restart what was left on or shed.
+- That two closed switches are timed while a keeper waits for its other sensors to answer.
 - That the loop keeps stepping, that a whole start reaches the load, and that a surge is a fault.
 - That the forecast is what a tower really burns, that its margin covers warming and cooling, and that the announced delivery reaches it. So is the outlook in `status`, which assumes an engine that never stops while the battery can't be read.
 - Which moments count as engine hours, the size of a delivery, the accounts, the alarms, and the wording of the log and of `status`.
