@@ -1,7 +1,7 @@
 # Notes
 
 ## Open questions
-- **Is a battery that reads 255% false, or unreadable?** We took anything outside 0 to 100 to be unreadable, as it is for every sensor. So three or four seconds of that can start a charge, though it sheds nothing. The alternative is to wait a few seconds longer before any unreadable battery starts one.
+- **Should holds that can't be read stop an engine that's already running?** The ticket says only that no run begins. So a run that's under way goes on, even through a restart, unless that keeper had already seen a hold. `hold` fails meanwhile, so nobody is told that the engine will stop.
 
 ## Rules that must always hold
 1. The generator is never connected until the grid switch is confirmed open, and the grid is never connected until the generator's switch is. The engine isn't started, or kept running, while the generator's switch reads closed and the grid's doesn't read open.
@@ -16,6 +16,9 @@
 10. The engine never keeps its fuel once both switches have read closed for five seconds. While they read so, nothing turns the fuel on, not even a restart or a `reset`.
 11. Among steady battery readings, a brief false one never switches off the link.
 12. No restart lets an engine that stopped at the reserve run again sooner.
+13. Once the keeper has seen a hold, nothing turns the fuel or the starter on until every job is released: no flat battery, `reset`, `test`, restart or power cut.
+14. One `test` causes one crank at most, even across restarts.
+15. Holds and tests keep every rule on the switches, attempts, reserve, warming and cooling.
 
 ## Other rules
 - Sensors and relays are files, which the site's I/O driver connects to the wires.
@@ -29,15 +32,16 @@
 - Stopping the keeper ends a crank, and leaves every other relay as it is, so a running engine goes on unwatched. The next run takes it over, and doesn't trust the grid until the return time has passed. If it can't read the engine, it takes it to be running if its fuel was left on, and warms it again.
 - The engine counts as running if its sensor says so, or the generator gives `min_volts` or more.
 - An engine that can't be read isn't cranked. If that begins during a crank, the crank ends and it's taken to have fired.
-- An engine that's running when the keeper starts, or when it's needed, is taken over without a crank, unless two closed switches or the reserve keep its fuel off. Its hours count, whoever started it.
+- An engine that's running when the keeper starts, or when it's needed, is taken over without a crank, unless two closed switches, the reserve or the holds keep its fuel off. Its hours count, whoever started it.
 - The tower is left on the grid whenever the generator isn't taking the load, even if the grid is down, or its voltage is too low or too high.
 - The grid isn't reconnected while the generator's contact can't be read, even if the tower then goes dark.
 - While the generator's switch can't be read, or its relay can't be written, the tower isn't taken off the grid. Each start then ends at the load timeout.
 - The five seconds with both switches closed count from a keeper's first reading of them, so a restart begins them again. The FAULT is raised only if the fuel was on. Like any other, it's shown until the next start, `reset` or restart, while the alarm lasts as long as the overlap. The engine may start again once it has rested and a switch has opened, with no `reset`.
 - If only the generator's switch is stuck closed, the engine is still run, though it then warms and cools under load.
-- If the grid is steady but its switch hasn't read closed for 30 seconds, the keeper raises an alarm and acts as in an outage.
+- If the grid is steady but its switch hasn't read closed for 30 seconds, the keeper raises an alarm and acts as in an outage. Time for which a test has the tower off the grid doesn't count.
 - A reading is used until its file is four seconds old, even if the date jumps meanwhile. The fuel level is the median of the last 30 seconds in which the gauge could be read, and is unknown after 30 seconds of silence. The books take a level only if the gauge could be read for 15 of the last 30 seconds.
 - The battery's level is the median of the last 20 seconds in which it could be read, and is unknown as soon as it can't be. After a long silence it stays unknown for ten seconds, unless it reads as it did before. `status` shows the latest reading, and not that median.
+- A battery reading outside 0 to 100 is unreadable, so three or four seconds of that can start a charge.
 - An unreadable grid counts as down. In an outage, an unreadable battery starts a charge, and an unreadable gauge sheds all the minor equipment but doesn't stop the engine. So a driver that's away for a few seconds can cause a short run.
 - Only what the config lists as minor is shed for fuel. The major equipment and the link stay on, even if the fuel then runs out before the delivery.
 - The fuel forecast assumes no grid until the delivery. For shedding and for `status`, it takes the burn to be `litres_per_hour` plus `burn_tolerance_percent`. That margin has to cover warming and cooling. It leaves out the battery's charge, and is made again at every step. Nothing is shed while the grid is steady.
@@ -54,3 +58,13 @@
 - A flagged loss is the gauge's fall less the most that the engine may burn, so it can be out by the gauge's tolerance. A long theft may be flagged in several parts. Fuel that's burned while no keeper is running is unexplained too. A crash may flag a loss twice.
 - Fuel books that can't be read, whether for damage or a disk error, are begun again, and the log says so.
 - The log is never trimmed, and may be rotated by renaming it. While the disk fails, 100,000 lines wait in memory, and later ones are counted and dropped.
+- The keeper reads the holds twice a second, and logs the changes that it sees. So it logs each standing hold again when it starts, and not a release that came while it was down.
+- The holds count as unreadable after one failed read, or four seconds without an answer, or if their file vanishes while a job holds. The jobs that the keeper last saw still hold. While the file can't be read, `hold`, `release` and `test` exit 1 and change nothing.
+- A crank that a hold ends raises no FAULT, and is followed by a rest. If the engine may have fired, it cools first. A hold cuts a warming short, and that start is good if the generator has its voltage.
+- A hold doesn't end the need for a charge, so one that it interrupted goes on after the release.
+- A test lets a cooling run to its end, and cranks after the rest. If the engine is already running for a charge, or was started by hand, the test uses that run.
+- A test fails once anything but a cooling or a rest has stood in its way for ten seconds, even during one of those. That includes a keeper that was too held up to see the request.
+- Any break in carrying the tower is a dropped load, even a sag that a charge would ride out.
+- The keeper logs `test: requested` when it takes a test. One that's replaced gets no verdict.
+- A test that a restart ends is failed by the next keeper, at that time. That keeper takes the running engine for a charge only if one was under way, though it distrusts the grid as after any restart.
+- The latest test is saved with the attempt count. If that file is damaged, or the verdict couldn't be saved, the next keeper reports the test as ended by the restart.
