@@ -7,7 +7,8 @@ import io
 import settings
 import sockets
 import time
-import ./config { Config }
+import ./config { Config, Name }
+import ./holds
 import ./journal
 import ./keeper
 import ./relays
@@ -22,6 +23,9 @@ claim never uses relays.set except [relays.apply, relays.turn_off]
 claim never uses relays.apply except [keeper.Keeper.step]
 claim never uses tally.save except [tally.keep_saved]
 
+// Only the engineer changes the holds.
+claim never uses holds.change except [hold, release]
+
 claim never uses files except [
   files.read,
   io.lock,
@@ -31,6 +35,7 @@ claim never uses files except [
   journal.flush,
   status.keep_saved,
   requests.send,
+  holds.change,
 ]
 
 // Keeps a cell tower powered from the grid, its batteries and a diesel generator.
@@ -45,6 +50,8 @@ type Command =
   | check  // check config.json, and show the order in which equipment is shed
   | reset  // allow a new set of crank attempts, and use a tank refilled under a dead gauge
   | delivery(time: time.Timestamp)  // say when fuel is next due, as in 2027-03-04T12:00:00+01:00
+  | hold(job: Name)  // keep the engine off until this job is released
+  | release(job: Name)  // end this job's hold
 
 Options is cli.Cli { site as "--site FOLDER", command as "COMMAND" }
 
@@ -119,6 +126,22 @@ fn announce_delivery(site: Path, due: Moment) {
   Console.print("The next delivery is due at {show_time(due)}.")
 }
 
+fn hold(site: Path, job: Name) {
+  _ = load_config(site)
+  jobs = holds.show(holds.change(site, :hold, job))
+  Console.print("Held for {jobs}. Wait until status says STOPPED, then isolate the engine.")
+}
+
+fn release(site: Path, job: Name) {
+  _ = load_config(site)
+  jobs = holds.change(site, :release, job)
+  if jobs.is_empty() {
+    Console.print("No holds are left. Stand clear: the engine may crank.")
+  } else {
+    Console.print("Still held for {holds.show(jobs)}.")
+  }
+}
+
 fn perform(command: Command, site: Path) {
   match command {
     :run => run(site)
@@ -126,6 +149,8 @@ fn perform(command: Command, site: Path) {
     :check => show_order(site)
     :reset => reset(site)
     :delivery(due) => announce_delivery(site, due.moment())
+    :hold(job) => hold(site, job)
+    :release(job) => release(site, job)
   }
 }
 

@@ -3,8 +3,8 @@ import sim
 import tasks
 import unix
 import server/scenarios {
-  CommandResult, HostProcess, main_host, power_loss, read_file, run_command, set_disk_fault,
-  start_command, wait, write_file,
+  CommandResult, HostProcess, check_all_or_nothing, check_concurrent, main_host, power_loss,
+  read_file, run_command, set_disk_fault, start_command, wait, write_file,
 }
 import ./field { drive, misread, relay_files }
 import ./samples { config_json }
@@ -939,5 +939,63 @@ test "status shows the tower, and says when that can't be relied on" with scenar
     result = keeper("status")
     expect result.exit_code == 1 and result.stderr.contains(complaint)
     expect result.stdout.contains("3 of 3 used")
+  })
+}
+
+fn held_for(jobs: Str) -> CommandResult {
+  CommandResult {
+    stdout: "Held for {jobs}. Wait until status says STOPPED, then isolate the engine.\n",
+  }
+}
+
+fn refused(reason: Str) -> CommandResult {
+  CommandResult { exit_code: 1, stderr: "keeper: {reason}\n" }
+}
+
+test "jobs hold and are released one by one, with no keeper" with scenarios {
+  at_site(() => {
+    expect keeper("release oil") == refused("there's no hold for oil")
+    expect keeper("hold oil") == held_for("oil")
+    expect keeper("hold belt") == held_for("belt, oil")
+    expect keeper("hold oil") == held_for("belt, oil")
+    expect keeper("release oil") == CommandResult { stdout: "Still held for belt.\n" }
+    expect keeper("release oil") == refused("there's no hold for oil")
+    expect keeper("release belt")
+      == CommandResult { stdout: "No holds are left. Stand clear: the engine may crank.\n" }
+  })
+}
+
+test "a hold or a release needs a good name and a good config" with scenarios {
+  command = each("hold", "release")
+  at_site(() => {
+    names: [Text] = ["", "Belt", "../belt", "belt oil", "x".repeat(201)]
+    for name in names { expect keeper("{command} {name}").exit_code == 2 }
+    write_file("site/config.json", "")
+    expect keeper("{command} belt").exit_code == 2 and read_file("site/state/holds.json") is none
+  })
+}
+
+test "damaged holds aren't written over" with scenarios {
+  damage = each("", "\{}", `{"jobs":["Belt"]}`)
+  at_site(() => {
+    write_file("site/state/holds.json", damage)
+    expect keeper(each("hold oil", "release oil"))
+      == refused("state/holds.json is damaged: README.md says how to recover")
+    expect read_file("site/state/holds.json") == damage
+  })
+}
+
+test "holds and releases that are given at once all count" with scenarios {
+  at_site(() => {
+    if each(true, false) { expect keeper("hold oil").exit_code == 0 }
+    check_concurrent("--site site hold belt", "--site site {each("hold fan", "release oil")}")
+  })
+}
+
+test "a hold that's been confirmed survives a power cut, and no crash loses another"
+    with scenarios {
+  at_site(() => {
+    expect keeper("hold oil").exit_code == 0
+    check_all_or_nothing("--site site hold belt")
   })
 }
