@@ -6,6 +6,7 @@ import ./config { Config }
 import ./demand { Demand, Grid }
 import ./engine { Engine, Phase }
 import ./gauge { Gauge }
+import ./holds { Hold }
 import ./shedding { Outlook, Shedding }
 import ./tally { Tally }
 import ./transfer { Overlap, Source, Switches, Transfer }
@@ -29,6 +30,7 @@ pub fn Readings.is_running(self, config: Config) -> Bool? {
 
 pub data Inputs {
   readings: Readings,
+  hold: Hold,
   now: Uptime,
   time_to_delivery: Duration,
   saved_attempts: Size?,
@@ -68,6 +70,7 @@ pub fn Controller.resume(
   saved: Tally,
   left: Handover,
   seen: Readings,
+  hold: Hold,
   now: Uptime,
   config: Config,
   overlap: Overlap = Overlap {},
@@ -110,7 +113,7 @@ pub fn Controller.resume(
 
   // If the engine can't be read, its fuel relay decides. A switch that reads closed may be stuck,
   // so it shows that the engine has warmed only if an earlier run closed it.
-  var found = engine_inputs(seen, false, none, config)
+  var found = engine_inputs(seen, false, hold, none, config)
   found.is_connected = found.is_connected
     and left.generator_switch
     and found.is_running == true
@@ -118,7 +121,8 @@ pub fn Controller.resume(
   is_running = found.is_running else left.fuel
 
   // An engine whose fuel was cut still reads running as it runs down.
-  may_have_fuel = left.fuel or not (saved.is_out_of_fuel or seen.switches.are_both_closed())
+  may_have_fuel =
+    left.fuel or (hold is :free and not (saved.is_out_of_fuel or seen.switches.are_both_closed()))
   found.is_running = is_running and may_have_fuel
 
   // A reset that's waiting is taken before the first step, and depends on the level.
@@ -226,7 +230,7 @@ pub fn Controller.step(edit self, inputs: Inputs, config: Config) {
   claim ignores_brief_returns(old self, self, inputs, @gauge.level(), config)
   claim sheds_by_the_rules(old self, self, inputs, @gauge.level(), config)
 
-  Inputs { readings, now, time_to_delivery, saved_attempts } = inputs
+  Inputs { readings, hold, now, time_to_delivery, saved_attempts } = inputs
   @grid.observe(readings.grid_volts, now, config.supply)
   @gauge.observe(readings.fuel, now)
   @battery.observe(readings.battery, now)
@@ -241,9 +245,9 @@ pub fn Controller.step(edit self, inputs: Inputs, config: Config) {
   if not @is_stop_inherited { @demand.observe_fuel(fuel, config) }
 
   @demand.update(has_grid, @battery.live_level(), now, config)
-  is_needed = @demand.needs_generator()
+  is_needed = @demand.needs_generator() and hold is not :held
   if @overlap.is_too_long(now) { @engine.cut_off(now) }
-  @engine.step(engine_inputs(readings, is_needed, saved_attempts, config), now, config.engine)
+  @engine.step(engine_inputs(readings, is_needed, hold, saved_attempts, config), now, config.engine)
 
   // Without the generator, the tower stays on the grid even while that's down, so that each brief
   // return charges the battery a little.
@@ -274,11 +278,13 @@ fn Controller.watch_grid_switch(edit self, seen: Switches, now: Uptime, config: 
 fn engine_inputs(
   seen: Readings,
   is_needed: Bool,
+  hold: Hold,
   saved_attempts: Size?,
   config: Config,
 ) -> engine.Inputs {
   engine.Inputs {
     is_needed,
+    hold,
     is_running: seen.is_running(config),
     has_voltage: config.supply.is_good(seen.generator_volts),
     is_voltage_high: seen.generator_volts is some(volts) and volts > config.supply.max_volts,

@@ -8,6 +8,7 @@ type Rig {
   controller: Controller,
   now: Uptime = 0s,
   delivery: Uptime = 72h,
+  hold: Hold = :free,
   config: Config = site(),
   silent: List<Sensor> = [],
   battery_reading: Percent? = none,  // given in place of the true one
@@ -15,7 +16,14 @@ type Rig {
 
 fn Rig.new(take tower: Tower) -> Rig {
   Rig {
-    controller: Controller.resume(Tally { attempts: 0 }, Handover {}, tower.readings(), 0s, site()),
+    controller: Controller.resume(
+      Tally { attempts: 0 },
+      Handover {},
+      tower.readings(),
+      :free,
+      0s,
+      site(),
+    ),
     tower,
   }
 }
@@ -47,7 +55,7 @@ fn Rig.restart(edit self) {
     shed: relays.equipment.count(is_on => not is_on),
   }
 
-  @controller = Controller.resume(@controller.tally(), left, @readings(), @now, @config)
+  @controller = Controller.resume(@controller.tally(), left, @readings(), @hold, @now, @config)
 }
 
 fn Rig.run(edit self, time: Duration) {
@@ -55,6 +63,7 @@ fn Rig.run(edit self, time: Duration) {
     @now += 1s
     inputs = Inputs {
       readings: @readings(),
+      hold: @hold,
       now: @now,
       time_to_delivery: @delivery - @now,
       saved_attempts: @controller.engine.attempts_to_save(),
@@ -62,6 +71,11 @@ fn Rig.run(edit self, time: Duration) {
 
     @controller.step(inputs, @config)
     outputs = @controller.outputs()
+    if @hold is not :free { expect @tower.relays.fuel or not outputs.fuel }
+    if @hold is :held {
+      expect not outputs.starter and outputs.connected != :generator
+    }
+
     @tower.set_relays(Relays {
       fuel: outputs.fuel,
       starter: outputs.starter,
@@ -144,12 +158,13 @@ test "with both switches stuck closed, the engine isn't started, or kept running
   was_running = each(false, true)
   seen.engine_running = was_running
   left = Handover { fuel: was_running, generator_switch: was_running }
-  var state = Controller.resume(Tally { attempts: 0 }, left, seen, 0s, site())
+  var state = Controller.resume(Tally { attempts: 0 }, left, seen, :free, 0s, site())
   for second in 1..600 {
     seen.engine_running = state.outputs().fuel
     seen.generator_volts = if state.outputs().fuel { 230 } else { 0 }
     inputs = Inputs {
       readings: seen,
+      hold: :free,
       now: 1s * second,
       time_to_delivery: 72h,
       saved_attempts: state.tally().attempts,
@@ -275,6 +290,7 @@ type Mishap =
   | generator_switch_flips
   | silence(Sensors)
   | restart
+  | hold(Hold)
 
 type Sensors = List<Sensor> where it.size <= 7
 
@@ -301,6 +317,7 @@ fn suffer(mishaps: [(Mishap, Seconds)]) {
         tower.generator_switch.is_stuck = not tower.generator_switch.is_stuck
       :silence(silent) => rig.silent = silent
       :restart => rig.restart()
+      :hold(hold) => rig.hold = hold
     }
 
     rig.run(1s * seconds)

@@ -1,5 +1,6 @@
 // Takes the engine through a run, and counts the attempts to start it.
 import ./config
+import ./holds { Hold }
 import ./units { Uptime }
 
 pub table Phase | has_fuel: Bool | description: Str {
@@ -24,6 +25,7 @@ pub table Failure | description: Str {
 
 pub data Inputs {
   is_needed: Bool,
+  hold: Hold,
   is_running: Bool?,  // none if the sensors can't tell
   has_voltage: Bool,
   is_voltage_high: Bool,
@@ -31,6 +33,8 @@ pub data Inputs {
   may_backfeed: Bool,
   saved_attempts: Size?,  // the count on the disk, or none while that isn't certain
 }
+
+fn Inputs.allows_new_run(self) -> Bool { @hold is :free and not @may_backfeed }
 
 type Span = Duration where it >= 0s
 
@@ -143,7 +147,7 @@ pub fn Engine.step(edit self, seen: Inputs, now: Uptime, limits: config.Engine) 
     :warming | :loading | :supplying => @run(seen, now, limits)
     :cooling => if seen.is_needed
         and seen.has_voltage
-        and not seen.may_backfeed
+        and seen.allows_new_run()
         and @failure is none {
       @enter(:warming, now)
     } else if elapsed >= limits.cool_seconds {
@@ -154,7 +158,7 @@ pub fn Engine.step(edit self, seen: Inputs, now: Uptime, limits: config.Engine) 
 }
 
 fn Engine.wait_for_need(edit self, seen: Inputs, now: Uptime, limits: config.Engine) {
-  if seen.may_backfeed {
+  if not seen.allows_new_run() {
     @enter(:stopped, now)
   } else if seen.is_needed and seen.is_running == true {
     // Someone has started it by hand, or it never stopped.
@@ -172,8 +176,11 @@ fn Engine.wait_for_need(edit self, seen: Inputs, now: Uptime, limits: config.Eng
 }
 
 // A crank goes on even if the need has passed, so that a sound engine isn't left an attempt short.
+// Only a hold ends it.
 fn Engine.crank(edit self, seen: Inputs, now: Uptime, limits: config.Engine) {
-  if seen.is_running != false {
+  if seen.hold is :held {
+    @enter(if seen.is_running == false { :resting } else { :cooling }, now)
+  } else if seen.is_running != false {
     // One that can't be read may have fired, so it loses the starter but keeps its fuel.
     @enter(:warming, now)
   } else if now - @since >= limits.crank_timeout_seconds {
@@ -185,7 +192,9 @@ fn Engine.run(edit self, seen: Inputs, now: Uptime, limits: config.Engine) {
   elapsed = now - @since
   is_sound = seen.is_running == true and seen.has_voltage
   is_carrying = is_sound and seen.is_connected and not seen.may_backfeed
-  if @phase is :warming and (elapsed < limits.warm_seconds or not is_sound) {
+  if @phase is :warming
+      and seen.hold is not :held
+      and (elapsed < limits.warm_seconds or not is_sound) {
     if elapsed >= limits.warm_timeout_seconds { @give_up(:no_voltage, :cooling, now) }
   } else if not seen.is_needed {
     if is_sound { @attempts = 0 }

@@ -2,6 +2,7 @@ import ./samples { site }
 
 const idle = Inputs {
   is_needed: false,
+  hold: :free,
   is_running: false,
   has_voltage: false,
   is_voltage_high: false,

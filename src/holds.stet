@@ -1,8 +1,10 @@
 // The jobs for which the engineer is holding the engine off. They share one file in SITE/state,
 // which only `hold` and `release` write.
+import cores
 import error
 import io
 import json { Json }
+import tasks
 import ./config { Name }
 
 data Saved is Json { jobs: Set<Name> }
@@ -48,3 +50,77 @@ fn apply(edit jobs: Set<Name>, wanted: Change, job: Name) {
 }
 
 pub fn show(jobs: Set<Name>) -> Text { jobs.keys().sorted().join(", ") }
+
+// Returns none if there's no file, and fails if it's damaged or the disk can't say.
+pub fn load(site: Path) -> Set<Name>? {
+  text = io.read(path(site)) catch io.Error { reason: :missing, .. } { return none }
+  decode(text)
+}
+
+// A run begins only while the engine is free, and ends once it's held.
+pub type Hold = free | unknown | held
+
+// What the keeper knows. While the file can't be read, the jobs that it last gave still hold.
+pub data Known { jobs: Set<Name>, is_readable: Bool }
+
+pub fn Known.hold(self) -> Hold {
+  if not @jobs.is_empty() { :held } else if @is_readable { :free } else { :unknown }
+}
+
+const poll_interval = 500ms
+
+// A hold has to be obeyed within five seconds, even if the disk has hung.
+const max_age = 4s
+
+pub shared port Holds = Watch { post, known, last_read }
+
+// `read_at` is when the last read to finish had begun.
+pub type Watch {
+  pub readonly jobs: Set<Name> = Set(),
+  is_readable: Bool = false,
+  read_at: MonotonicTime? = none,
+}
+
+pub type Reading = jobs(Set<Name>) | missing | unreadable
+
+pub fn Watch.new() -> Watch { Watch {} }
+
+pub fn Watch.post(edit self, reading: Reading, began: MonotonicTime) {
+  @read_at = began
+  match reading {
+    :jobs(jobs) => (@jobs, @is_readable) = (jobs, true)
+    // `release` never removes the file, so its loss releases nobody.
+    :missing => @is_readable = @jobs.is_empty()
+    :unreadable => @is_readable = false
+  }
+}
+
+pub fn Watch.known(self, now: MonotonicTime) -> Known {
+  is_recent = @read_at is some(began) and now - began <= max_age
+  Known { jobs: @jobs, is_readable: @is_readable and is_recent }
+}
+
+pub fn Watch.last_read(self) -> MonotonicTime? { @read_at }
+
+// Runs until it's canceled.
+pub fn poll(site: Path) {
+  loop {
+    began = Clock.monotonic()
+    reading = read(site)
+    if reading is :jobs(jobs) and not Holds.known(began).jobs.has_all(jobs) { make_durable(site) }
+    if tasks.is_canceled() { return }
+    Holds.post(reading, began)
+    if tasks.sleep(poll_interval) is not :woke { return }
+  }
+}
+
+fn read(site: Path) -> Reading {
+  loaded = cores.without_blocking(() => load(site)) catch _ { return :unreadable }
+  if loaded is some(jobs) { :jobs(jobs) } else { :missing }
+}
+
+// A `hold` that was killed can leave a file that's there to read, but that a power cut would undo.
+// It's obeyed in time even if the disk won't sync.
+pub fn make_durable(site: Path) {
+  tasks.limit_waits(1s, () => cores.without_blocking(() => io.sync_parent(path(site)))) catch _ {}
+}

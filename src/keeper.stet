@@ -4,6 +4,7 @@ import tasks
 import ./bookkeeper { Bookkeeper }
 import ./config { Config, Name }
 import ./controller { Controller, Handover, Inputs, Readings }
+import ./holds { Holds }
 import ./journal { Backlog, Journal, note }
 import ./relays { Relay }
 import ./requests { Inbox, Requests }
@@ -29,6 +30,7 @@ pub fn run(site: Path, config: Config) {
       Tallies = Saver(),
       Journal = Backlog(),
       Requests = Inbox(),
+      Holds = holds.Watch(),
       Status = Board() {
     note("keeper: started")
     saved = load_tally(site, config)
@@ -37,6 +39,7 @@ pub fn run(site: Path, config: Config) {
       () => control(site, config, saved),
       () => sensors.poll(site),
       () => requests.poll(site),
+      () => holds.poll(site),
       () => tally.keep_saved(site),
       () => journal.keep_written(site),
       () => status.keep_saved(site, config),
@@ -107,6 +110,7 @@ fn control(site: Path, config: Config, saved: Tally) {
       saved,
       left,
       Sensors.readings(now),
+      Holds.known(now).hold(),
       now - started,
       config,
       overlap,
@@ -131,14 +135,15 @@ fn control(site: Path, config: Config, saved: Tally) {
   }
 }
 
-// Gives each sensor time to answer once, and times any overlap of the switches meanwhile. Returns
-// none if the task is canceled.
+// Gives each sensor and the holds time to answer once, and times any overlap of the switches
+// meanwhile. Returns none if the task is canceled.
 fn wait_for_sensors(started: MonotonicTime) -> Overlap? {
   var overlap = Overlap {}
   loop {
     now = Clock.monotonic()
     overlap.observe(Sensors.readings(now).switches, now - started)
-    if Sensors.unreadable(now).is_empty() or now - started >= sensors.max_age { return overlap }
+    have_answered = Sensors.unreadable(now).is_empty() and Holds.last_read() is not none
+    if have_answered or now - started >= sensors.max_age { return overlap }
     if tasks.sleep(step_interval) is not :woke { return none }
   }
 }
@@ -192,8 +197,10 @@ fn Keeper.step(edit self) {
   now = Clock.monotonic()
   var readings = Sensors.readings(now)
   readings.switches = relays.trusted_positions(readings.switches, @faulty_relays)
+  held = Holds.known(now)
   inputs = Inputs {
     readings,
+    hold: held.hold(),
     now: now - @started,
     time_to_delivery: shedding.time_to_delivery(@delivery, Clock.now(), @config),
     saved_attempts: Tallies.saved(),
@@ -202,7 +209,7 @@ fn Keeper.step(edit self) {
   @controller.step(inputs, @config)
   @faulty_relays = relays.apply(@site, @controller.outputs(), @equipment)
   Tallies.want(@controller.tally())
-  @report(inputs, Sensors.unreadable(now))
+  @report(inputs, held, Sensors.unreadable(now))
 }
 
 fn Keeper.take_requests(edit self) {
@@ -220,10 +227,10 @@ fn Keeper.take_requests(edit self) {
   @delivery = delivery
 }
 
-fn Keeper.report(edit self, inputs: Inputs, unreadable: [Sensor]) {
+fn Keeper.report(edit self, inputs: Inputs, held: holds.Known, unreadable: [Sensor]) {
   faults =
     unreadable.map(sensor => Alarm.sensor(sensor)) + @faulty_relays.map(relay => Alarm.relay(relay))
-  current = Situation.of(@controller, inputs.readings, faults, inputs.now, @config)
+  current = Situation.of(@controller, inputs.readings, held, faults, inputs.now, @config)
   for line in current.changes(@logged, @config) { note(line) }
   @logged = current
   @keep_books(inputs)

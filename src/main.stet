@@ -36,6 +36,7 @@ claim never uses files except [
   status.keep_saved,
   requests.send,
   holds.change,
+  holds.make_durable,
 ]
 
 // Keeps a cell tower powered from the grid, its batteries and a diesel generator.

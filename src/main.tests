@@ -999,3 +999,146 @@ test "a hold that's been confirmed survives a power cut, and no crash loses anot
     check_all_or_nothing("--site site hold belt")
   })
 }
+
+fn ask(command: Str) { expect keeper(command).exit_code == 0 }
+
+test "a hold ends a crank at once, and it stays counted" with scenarios {
+  at_site(() => {
+    var tower = wont_start
+    _ = start_keeper()
+    drive(edit tower, 3s)
+    expect tower.relays.starter
+    ask("hold belt")
+    drive(edit tower, 2s)
+    expect tower.relays == Relays {}
+
+    drive(edit tower, 1m)
+    expect tower.cranks == 1 and not log().any(line => line.starts_with("FAULT"))
+    ask("release belt")
+    drive(edit tower, 5s)
+    expect log().has("engine: cranking, attempt 2 of 3")
+  })
+}
+
+test "a held engine drops any load, cools and stops, until every job is released" with scenarios {
+  at_site(() => {
+    var tower = in_outage
+    _ = start_keeper()
+    drive(edit tower, each(10s, 68s, 90s))  // warming, loading and supplying
+    ask("hold belt")
+    drive(edit tower, 3s)
+    expect tower.relays.fuel and not tower.relays.generator and log().has("engine: cooling")
+
+    ask("hold oil")
+    drive(edit tower, 3m)
+    ask("release belt")
+    drive(edit tower, 1m)
+    expect tower.relays == Relays {} and tower.cranks == 1
+
+    ask("release oil")
+    drive(edit tower, 5s)
+    expect log().count(line => line == "engine: cranking, attempt 1 of 3") == 2
+    expect log().filter(line => line.cut(':').0 is "held" | "released" | "ALARM" | "cleared") == [
+      "held: belt",
+      "ALARM: the engine is needed, but is held",
+      "held: oil",
+      "released: belt",
+      "released: oil",
+      "cleared: the engine is needed, but is held",
+    ]
+  })
+}
+
+test "no flat battery, reset, restart or power cut gets past a hold, and shedding goes on"
+    with scenarios {
+  engine_reading = each("0", "1")  // It may be running down, or have been started by hand.
+  at_site(() => {
+    var tower = Tower { ..in_outage, battery_joules: 5 * joules_per_percent }
+    ask("hold belt")
+    for run in 0..3 {
+      running = start_keeper()
+      ask("reset")
+      for _ in 0..15 {
+        misread(edit tower, 1s, "engine_running", engine_reading)
+        expect not tower.relays.fuel and not tower.relays.starter
+      }
+
+      expect tower.relays == Relays { equipment: [false; 4] }
+      if run == 0 { running.signal(:kill) } else { cut_power() }
+    }
+  })
+}
+
+// The driver makes the relays' files afresh.
+fn cut_power() {
+  power_loss()
+  for (name, contents) in relay_files() { write_file(name, contents) }
+}
+
+const holds_unreadable = "the holds are unreadable or damaged, so no run begins"
+
+test "no run begins while the holds are damaged, unreadable or hung" with scenarios {
+  trouble = each(0..3)
+  at_site(() => {
+    write_file("site/state/holds.json", if trouble == 0 { "" } else { `{"jobs": []}` })
+    if trouble == 1 {
+      main_host().edit_disk(disk => disk.denied.push("site/state/holds.json"))
+    }
+
+    if trouble == 2 { set_disk_fault(:stalled("site/state/holds.json")) }
+    var tower = in_outage
+    _ = start_keeper()
+    drive(edit tower, 30s)
+    expect tower.cranks == 0 and alarms() == ["ALARM: {holds_unreadable}"]
+
+    main_host().edit_disk(disk => disk.denied.clear())
+    set_disk_fault(:ok)
+    write_file("site/state/holds.json", `{"jobs": []}`)
+    drive(edit tower, 5s)
+    expect tower.cranks == 1 and log().has("cleared: {holds_unreadable}")
+  })
+}
+
+test "holds that hang after they were read stop a start within five seconds" with scenarios {
+  at_site(() => {
+    write_file("site/state/holds.json", `{"jobs": []}`)
+    var tower = Tower { ..in_outage, has_grid: true }
+    _ = start_keeper()
+    drive(edit tower, 5s)
+    set_disk_fault(:stalled("site/state/holds.json"))
+    drive(edit tower, 5s)
+    tower.has_grid = false
+    drive(edit tower, 20s)
+    expect tower.cranks == 0 and alarms() == ["ALARM: {holds_unreadable}"]
+    set_disk_fault(:ok)
+  })
+}
+
+test "a hold that's been seen outlasts the damage or loss of its file" with scenarios {
+  at_site(() => {
+    var tower = in_outage
+    ask("hold belt")
+    _ = start_keeper()
+    drive(edit tower, 5s)
+    if each(true, false) {
+      write_file("site/state/holds.json", "")
+    } else {
+      scenarios.remove_file("site/state/holds.json")
+    }
+
+    drive(edit tower, 20s)
+    expect tower.cranks == 0 and not log().has("released: belt")
+    expect log().has("ALARM: {holds_unreadable}")
+  })
+}
+
+test "damaged holds don't end a charge that's under way" with scenarios {
+  at_site(() => {
+    var tower = in_outage
+    _ = start_keeper()
+    drive(edit tower, 10s)
+    write_file("site/state/holds.json", "")
+    drive(edit tower, 80s)
+    expect tower.relays.generator
+  })
+}

@@ -6,17 +6,18 @@
 // The disk is a model: a save that succeeds lasts, and any other leaves the old tally or the new.
 import ./config { Config }
 import ./controller { Controller, Handover, Inputs, Readings }
+import ./holds { Hold }
 import ./tally { Saver, Tally }
 import ./units { Uptime }
 
 pub type Event =
-  | step(Readings, now: Uptime, time_to_delivery: Duration)
+  | step(Readings, Hold, now: Uptime, time_to_delivery: Duration)
   | save_begins
   | save_reaches_disk
   | save_succeeds
   | save_fails
   | file_is_damaged
-  | restart(Readings, Handover)
+  | restart(Readings, Hold, Handover)
   | reset_is_asked(Moment)
 
 pub type Site {
@@ -57,7 +58,7 @@ spec fn covers(tally: Tally?, cranks: Int, used_reset: Moment?) -> Bool {
 
 pub fn Site.new(take config: Config, seen: Readings) -> Site {
   Site {
-    controller: Controller.resume(Tally { attempts: 0 }, Handover {}, seen, 0s, config),
+    controller: Controller.resume(Tally { attempts: 0 }, Handover {}, seen, :free, 0s, config),
     config,
   }
 }
@@ -65,11 +66,11 @@ pub fn Site.new(take config: Config, seen: Readings) -> Site {
 pub fn Site.happen(edit self, event: Event) {
   // Nothing turns the fuel on while the tank is low. A restart goes by how it finds that relay.
   claim if @is_tank_low and @controller.outputs().fuel {
-    if event is :restart(_, left) { left.fuel } else { old @controller.outputs().fuel }
+    if event is :restart(_, _, left) { left.fuel } else { old @controller.outputs().fuel }
   }
 
   match event {
-    :step(readings, now, time_to_delivery) => {
+    :step(readings, hold, now, time_to_delivery) => {
       is_level_known = @controller.gauge.level() is not none
       if @controller.take_reset(@reset) {
         @saver.want(@controller.tally())
@@ -79,7 +80,7 @@ pub fn Site.happen(edit self, event: Event) {
 
       (attempts, was_cranking) = (@controller.engine.attempts, @controller.outputs().starter)
       @controller.step(
-        Inputs { readings, now, time_to_delivery, saved_attempts: @saver.saved() },
+        Inputs { readings, hold, now, time_to_delivery, saved_attempts: @saver.saved() },
         @config,
       )
       @saver.want(@controller.tally())
@@ -105,9 +106,9 @@ pub fn Site.happen(edit self, event: Event) {
     }
     :save_fails => @saving = none
     :file_is_damaged => (@disk, @is_tank_low) = (none, false)
-    :restart(seen, left) => {
+    :restart(seen, hold, left) => {
       saved = @disk else Tally { attempts: @config.engine.attempt_limit, last_reset: @reset }
-      @controller = Controller.resume(saved, left, seen, 0s, @config)
+      @controller = Controller.resume(saved, left, seen, hold, 0s, @config)
       (@saver, @saving) = (Saver(), none)
     }
     :reset_is_asked(moment) => (@reset, @is_reset_owed) = (moment, true)

@@ -8,13 +8,13 @@ test "the model cranks up to the limit across restarts, and again after a reset"
   for run in 0..9 {
     if run == 4 { model.happen(:reset_is_asked(Moment.epoch())) }
     for second in 0..40 {
-      for event in [Event.step(seen, 1s * second, 72h), :save_begins, :save_succeeds] {
+      for event in [Event.step(seen, :free, 1s * second, 72h), :save_begins, :save_succeeds] {
         model.happen(event)
       }
     }
 
     counts.push(model.cranks)
-    model.happen(:restart(seen, Handover {}))
+    model.happen(:restart(seen, :free, Handover {}))
   }
 
   expect counts == [1, 2, 3, 3, 1, 2, 3, 3, 3]

@@ -2,6 +2,7 @@
 import ./config { Config, Name }
 import ./controller { Controller, Readings }
 import ./engine { Failure, Phase }
+import ./holds
 import ./relays { Relay }
 import ./sensors { Sensor }
 import ./transfer { Source }
@@ -14,6 +15,8 @@ pub type Alarm =
   | out_of_fuel
   | grid_out_of_reach
   | may_backfeed
+  | needed_but_held
+  | holds_unreadable
   | sensor(Sensor)
   | relay(Relay)
 
@@ -25,6 +28,8 @@ pub fn Alarm.describe(self) -> Text {
     :out_of_fuel => "the fuel is down to the reserve"
     :grid_out_of_reach => "the grid came back, but the switches didn't connect it"
     :may_backfeed => "the generator's switch is closed, and the grid switch doesn't read open"
+    :needed_but_held => "the engine is needed, but is held"
+    :holds_unreadable => "the holds are unreadable or damaged, so no run begins"
     :sensor(sensor) => "sensor {sensor.name} can't be read"
     :relay(relay) => "relay {relay.file_name()} can't be written"
   }
@@ -40,6 +45,7 @@ pub data Situation {
   connected: Source?,
   shed: Size,
   is_battery_low: Bool,
+  jobs: Set<Name>,  // those that hold the engine off
   alarms: List<Alarm>,
 }
 
@@ -47,6 +53,7 @@ pub data Situation {
 pub fn Situation.of(
   state: Controller,
   readings: Readings,
+  held: holds.Known,
   faults: [Alarm],
   now: Uptime,
   config: Config,
@@ -59,6 +66,8 @@ pub fn Situation.of(
   if state.demand.is_out_of_fuel { alarms.push(:out_of_fuel) }
   if state.is_grid_out_of_reach(now) { alarms.push(:grid_out_of_reach) }
   if readings.switches.may_backfeed() { alarms.push(:may_backfeed) }
+  if held.hold() is :held and state.demand.needs_generator() { alarms.push(:needed_but_held) }
+  if not held.is_readable { alarms.push(:holds_unreadable) }
   Situation {
     is_grid_steady: state.grid.is_steady(now, config.supply),
     phase,
@@ -67,6 +76,7 @@ pub fn Situation.of(
     connected: state.transfer.connected,
     shed: state.shedding.count(),
     is_battery_low: state.shedding.for_battery > 0,
+    jobs: held.jobs,
     alarms: alarms + faults,
   }
 }
@@ -92,6 +102,11 @@ pub fn Situation.describe_switches(self) -> Str {
 pub fn Situation.changes(self, before: Situation?, config: Config) -> List<Text> {
   var lines = List<Text>()
   if before?.is_grid_steady != @is_grid_steady { lines.push("grid: {@describe_grid()}") }
+
+  old_jobs = before?.jobs else Set()
+  for job in @jobs.difference(old_jobs) { lines.push("held: {job}") }
+  for job in old_jobs.difference(@jobs) { lines.push("released: {job}") }
+
   if @failure is some(failure) and before?.failure != failure {
     lines.push("FAULT: {failure.description}")
   }

@@ -1,4 +1,5 @@
 import ./controller { Controller, Handover }
+import ./holds
 import ./samples { site }
 import ./tally { Tally }
 import ./units { Litres, Percent }
@@ -6,10 +7,17 @@ import ./units { Litres, Percent }
 // Says whether the page warns that this much won't last until a delivery that's `time` away.
 fn warns(level: Level, time: Duration, readings: Readings, config: Config) -> Bool {
   today = Moment.epoch()
-  state = Controller.resume(Tally { attempts: 0 }, Handover {}, readings, 0s, config)
+  state = Controller.resume(Tally { attempts: 0 }, Handover {}, readings, :free, 0s, config)
   snapshot = Snapshot {
     today,
-    situation: Situation.of(state, readings, [], 0s, config),
+    situation: Situation.of(
+      state,
+      readings,
+      holds.Known { jobs: Set(), is_readable: true },
+      [],
+      0s,
+      config,
+    ),
     readings,
     fuel: level,
     delivery: today + time,
