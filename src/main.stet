@@ -91,8 +91,9 @@ fn end_crank(site: Path) {
 
 fn show_status(site: Path) {
   (page, is_recent) = status.load(site) else fail error.other("no keeper has reported here yet")
-  io.write_stdout(page)
-  if not is_keeper_running(site) { fail error.other("the keeper isn't running") }
+  is_running = is_keeper_running(site)
+  io.write_stdout(if is_running and is_recent { page } else { status.without_all_clear(page) })
+  if not is_running { fail error.other("the keeper isn't running") }
   if not is_recent {
     fail error.other("this is out of date: the keeper or its disk is stuck")
   }

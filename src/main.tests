@@ -1142,3 +1142,93 @@ test "damaged holds don't end a charge that's under way" with scenarios {
     expect tower.relays.generator
   })
 }
+
+// Returns what follows this label in `status`.
+fn status_of(label: Str) -> Text? {
+  page = keeper("status").stdout
+  line = try page.lines().first_where(line => line.starts_with(label))
+  copy line[10..]
+}
+
+test "status says WAIT until a held engine has stopped, and not STOPPED from an earlier hold"
+    with scenarios {
+  at_site(() => {
+    var tower = in_outage
+    first = start_keeper()
+    drive(edit tower, 10s)
+    ask("hold oil")
+    ask("hold belt")
+    drive(edit tower, 1s)
+    expect status_of("Hold") == "belt, oil: WAIT"
+    drive(edit tower, 178s)
+    expect status_of("Hold") == "belt, oil: WAIT"
+    drive(edit tower, 5s)
+    expect status_of("Hold") == "belt, oil: STOPPED"
+
+    is_keeper_down = each(true, false)
+    if is_keeper_down { first.signal(:kill) }
+    ask("release oil")
+    ask("release belt")
+    if is_keeper_down { _ = start_keeper() }
+    drive(edit tower, 2s)
+    expect status_of("Hold") is none
+  })
+}
+
+type Doubt =
+  | turning
+  | generating
+  | silent
+  | fuel_unwritten
+  | starter_unwritten
+  | keeper_dead
+  | keeper_stuck
+
+test "status says WAIT if there's any doubt that the engine is off" with scenarios {
+  at_site(() => {
+    var tower = Tower {}
+    ask("hold belt")
+    running = start_keeper()
+    drive(edit tower, 3s)
+    expect status_of("Hold") == "belt: STOPPED" and alarms().is_empty()
+    doubt = each(Doubt.all)
+    match doubt {
+      :turning => misread(edit tower, 2s, "engine_running", "1")
+      :generating => misread(edit tower, 2s, "generator_volts", "230")
+      :silent => drive(edit tower, 5s, silent: ["engine_running"])
+      :fuel_unwritten | :starter_unwritten => {
+        relay = if doubt is :fuel_unwritten { "fuel" } else { "starter" }
+        main_host().edit_disk(disk => disk.denied.push("site/relays/{relay}"))
+        drive(edit tower, 2s)
+      }
+      :keeper_dead => running.signal(:kill)
+      :keeper_stuck => {
+        running.signal(:stop)
+        wait(15s)
+      }
+    }
+
+    expect status_of("Hold") == "belt: WAIT"
+  })
+}
+
+test "once the keeper has seen a hold, it outlasts a power cut, even if its command was killed"
+    with scenarios {
+  at_site(() => {
+    var tower = Tower { ..in_outage, has_grid: true }
+    _ = start_keeper()
+    drive(edit tower, 3s)
+
+    // Writing the log syncs the folder too, so some of these have to fall between its writes.
+    wait(300ms * each(0..4))
+    _ = simulate(only: [:process_crash], () => keeper("hold belt"))
+    wait(700ms)
+    if status_of("Hold") is none { return }
+
+    cut_power()
+    tower.has_grid = false
+    _ = start_keeper()
+    drive(edit tower, 5s)
+    expect tower.cranks == 0
+  })
+}

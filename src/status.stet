@@ -6,6 +6,7 @@ import ./bookkeeper
 import ./books { Books }
 import ./config { Config }
 import ./controller { Readings }
+import ./holds
 import ./shedding
 import ./situation { Situation }
 import ./transfer { Position }
@@ -53,6 +54,30 @@ fn Snapshot.describe_delivery(self, config: Config) -> Text {
   }
 }
 
+fn Snapshot.is_stopped(self, config: Config) -> Bool {
+  not @situation.phase.has_fuel
+    and not @situation.alarms.any(alarm => alarm is :relay(:fuel | :starter))
+    and @readings.is_running(config) == false
+}
+
+// Returns the lines that an engineer waits for, beside the engine.
+fn Snapshot.service_lines(self, config: Config) -> List<Text> {
+  var lines = List<Text>()
+  if not @situation.jobs.is_empty() {
+    advice = if @is_stopped(config) { "STOPPED" } else { "WAIT" }
+    lines.push("Hold      {holds.show(@situation.jobs)}: {advice}")
+  }
+
+  lines
+}
+
+fn service_lines_of(page: Str) -> List<Text> {
+  page.lines().filter(line => line.cut(' ').0 is "Hold").map(line => copy line)
+}
+
+// A page that no keeper stands behind mustn't tell anyone to reach into the engine.
+pub fn without_all_clear(page: Str) -> Text { page.replace(": STOPPED\n", ": WAIT\n") }
+
 fn Snapshot.page(self, config: Config) -> Text {
   switches = @readings.switches
   shed = config.equipment.in_order()[..@situation.shed].map(load => load.name)
@@ -70,27 +95,45 @@ fn Snapshot.page(self, config: Config) -> Text {
     In all    {show_hours(@books.total_run_time)} run, {show_litres(@books.total_lost)} unexplained
 
     """
+  for line in @service_lines(config) { page.add("{line}\n") }
   if @situation.failure is some(failure) { page.add("FAULT     {failure.description}\n") }
   for alarm in @situation.alarms { page.add("ALARM     {alarm.describe()}\n") }
   page
 }
+
+const posted = tasks.Notify.new()
 
 pub shared port Status = Board { post, latest }
 
 pub type Board { snapshot: Snapshot? = none }
 
 pub fn Board.new() -> Board { Board {} }
-pub fn Board.post(edit self, take snapshot: Snapshot) { @snapshot = snapshot }
+
+pub fn Board.post(edit self, take snapshot: Snapshot) {
+  @snapshot = snapshot
+  posted.wake_all()
+}
+
 pub fn Board.latest(self) -> Snapshot? { @snapshot }
 
 const save_interval = 5s
 
 fn path(site: Path) -> Path { "{site}/state/status.txt" }
 
-// Runs until it's canceled.
+// Runs until it's canceled. A change in the service lines is saved at once, so that an old STOPPED
+// isn't taken for a new one.
 pub fn keep_saved(site: Path, config: Config) {
-  while tasks.sleep(save_interval) is :woke {
-    page = (Status.latest() else continue).page(config)
+  earlier_page = cores.without_blocking(() => io.read_text(path(site))) catch _ { "" }
+  var shown = service_lines_of(earlier_page)
+  loop {
+    _ = posted.wait_until(save_interval, () => {
+      Status.latest() is some(latest) and latest.service_lines(config) != shown
+    })
+
+    if tasks.is_canceled() { return }
+    snapshot = Status.latest() else continue
+    page = snapshot.page(config)
+    shown = snapshot.service_lines(config)
 
     // The journal reports a failing disk, and `load` notices a page that's out of date.
     cores.without_blocking(() => io.save(path(site), page, durable: false)) catch _ {}
