@@ -7,6 +7,7 @@ import ./demand { Demand, Grid }
 import ./engine { Engine, Phase }
 import ./gauge { Gauge }
 import ./holds { Hold }
+import ./load_test { Tester }
 import ./shedding { Outlook, Shedding }
 import ./tally { Tally }
 import ./transfer { Overlap, Source, Switches, Transfer }
@@ -32,6 +33,7 @@ pub data Inputs {
   readings: Readings,
   hold: Hold,
   now: Uptime,
+  today: Moment,
   time_to_delivery: Duration,
   saved_attempts: Size?,
 }
@@ -57,13 +59,14 @@ pub type Controller {
   pub readonly shedding: Shedding,
   pub readonly gauge: Gauge<Level>,
   pub readonly last_reset: Moment?,
+  pub readonly tester: Tester,
   battery: Gauge<Percent>,
   grid_awaited_since: Uptime? = none,
   overlap: Overlap,
   is_stop_inherited: Bool,  // the stop at the reserve is an earlier run's
 }
-  // The generator has the load only while it's needed.
-  claim if @engine.wants_load() { @demand.needs_generator() }
+  // The generator has the load only while it's needed, or is being tested.
+  claim if @engine.wants_load() { @demand.needs_generator() or @tester.is_running() }
   claim if @is_stop_inherited { @demand.is_out_of_fuel }
 
 pub fn Controller.resume(
@@ -113,7 +116,7 @@ pub fn Controller.resume(
 
   // If the engine can't be read, its fuel relay decides. A switch that reads closed may be stuck,
   // so it shows that the engine has warmed only if an earlier run closed it.
-  var found = engine_inputs(seen, false, hold, none, config)
+  var found = engine_inputs(seen, hold, none, config)
   found.is_connected = found.is_connected
     and left.generator_switch
     and found.is_running == true
@@ -125,6 +128,9 @@ pub fn Controller.resume(
     left.fuel or (hold is :free and not (saved.is_out_of_fuel or seen.switches.are_both_closed()))
   found.is_running = is_running and may_have_fuel
 
+  // An engine that was running only for a test shows no need of a charge.
+  is_charging = is_running and saved.last_test?.state != :running(false)
+
   // A reset that's waiting is taken before the first step, and depends on the level.
   var tank = gauge.for_fuel(now)
   tank.observe(seen.fuel, now)
@@ -133,12 +139,13 @@ pub fn Controller.resume(
     transfer: Transfer.resume(seen.switches, left.grid_switch),
     grid: Grid { last_bad: if is_running or left.shed > 0 { now } else { none } },
     demand: Demand {
-      charging_since: if is_running { now } else { none },
+      charging_since: if is_charging { now } else { none },
       is_out_of_fuel: saved.is_out_of_fuel,
     },
     shedding: Shedding.resume(left.shed, config),
     gauge: tank,
     last_reset: saved.last_reset,
+    tester: Tester.resume(saved.last_test),
     battery: gauge.for_battery(now),
     overlap,
     is_stop_inherited: saved.is_out_of_fuel,
@@ -160,6 +167,7 @@ pub fn Controller.tally(self) -> Tally {
     attempts: @engine.attempts_to_save(),
     last_reset: @last_reset,
     is_out_of_fuel: @demand.is_out_of_fuel,
+    last_test: @tester.latest,
   }
 }
 
@@ -188,6 +196,14 @@ pub fn Controller.take_reset(edit self, asked: Moment?) -> Bool {
     @gauge.forget()
   }
 
+  true
+}
+
+// Begins the engineer's latest test, unless it has been begun already. Returns true if it does.
+// `asked_after` is when the request was last seen not to be there, if this keeper ever saw that.
+pub fn Controller.take_test(edit self, request: load_test.Request, asked_after: Uptime?) -> Bool {
+  if @tester.latest?.request == request { return false }
+  @tester = Tester.begin(request, asked_after, @demand.is_charging())
   true
 }
 
@@ -230,7 +246,7 @@ pub fn Controller.step(edit self, inputs: Inputs, config: Config) {
   claim ignores_brief_returns(old self, self, inputs, @gauge.level(), config)
   claim sheds_by_the_rules(old self, self, inputs, @gauge.level(), config)
 
-  Inputs { readings, hold, now, time_to_delivery, saved_attempts } = inputs
+  Inputs { readings, now, time_to_delivery, .. } = inputs
   @grid.observe(readings.grid_volts, now, config.supply)
   @gauge.observe(readings.fuel, now)
   @battery.observe(readings.battery, now)
@@ -245,9 +261,23 @@ pub fn Controller.step(edit self, inputs: Inputs, config: Config) {
   if not @is_stop_inherited { @demand.observe_fuel(fuel, config) }
 
   @demand.update(has_grid, @battery.live_level(), now, config)
-  is_needed = @demand.needs_generator() and hold is not :held
+  var seen = engine_inputs(readings, inputs.hold, inputs.saved_attempts, config)
+  var verdict = @tester.judge(@engine, seen, @demand.is_out_of_fuel, now, config.engine)
+
+  // A charge calls back an engine that's cooling, but a test waits for it.
+  is_tested = @tester.is_running() and verdict is none and @engine.phase is not :cooling
+  seen.is_needed = (@demand.needs_generator() or is_tested) and inputs.hold is not :held
+  earlier = @engine
   if @overlap.is_too_long(now) { @engine.cut_off(now) }
-  @engine.step(engine_inputs(readings, is_needed, hold, saved_attempts, config), now, config.engine)
+  @engine.step(seen, now, config.engine)
+  if @engine.new_failure(earlier) is some(failure) { verdict = :fault(failure) }
+  @tester.update(
+    if verdict is some(given) {
+      :ended(given, inputs.today)
+    } else {
+      :running(@demand.is_charging())
+    }
+  )
 
   // Without the generator, the tower stays on the grid even while that's down, so that each brief
   // return charges the battery a little.
@@ -266,9 +296,10 @@ pub fn Controller.is_grid_out_of_reach(self, now: Uptime) -> Bool {
 }
 
 fn Controller.watch_grid_switch(edit self, seen: Switches, now: Uptime, config: Config) {
+  is_left_for_test = @tester.is_running() and @engine.wants_load()
   if seen.grid == :closed {
     @grid_awaited_since = none
-  } else if @grid.is_steady(now, config.supply) {
+  } else if @grid.is_steady(now, config.supply) and not is_left_for_test {
     @grid_awaited_since = @grid_awaited_since else now
   } else if not @is_grid_out_of_reach(now) {
     @grid_awaited_since = none
@@ -277,13 +308,12 @@ fn Controller.watch_grid_switch(edit self, seen: Switches, now: Uptime, config: 
 
 fn engine_inputs(
   seen: Readings,
-  is_needed: Bool,
   hold: Hold,
   saved_attempts: Size?,
   config: Config,
 ) -> engine.Inputs {
   engine.Inputs {
-    is_needed,
+    is_needed: false,
     hold,
     is_running: seen.is_running(config),
     has_voltage: config.supply.is_good(seen.generator_volts),

@@ -65,6 +65,7 @@ fn Rig.run(edit self, time: Duration) {
       readings: @readings(),
       hold: @hold,
       now: @now,
+      today: Moment.epoch() + @now,
       time_to_delivery: @delivery - @now,
       saved_attempts: @controller.engine.attempts_to_save(),
     }
@@ -166,6 +167,7 @@ test "with both switches stuck closed, the engine isn't started, or kept running
       readings: seen,
       hold: :free,
       now: 1s * second,
+      today: Moment.epoch(),
       time_to_delivery: 72h,
       saved_attempts: state.tally().attempts,
     }
@@ -291,6 +293,7 @@ type Mishap =
   | silence(Sensors)
   | restart
   | hold(Hold)
+  | test_is_asked(Seconds)
 
 type Sensors = List<Sensor> where it.size <= 7
 
@@ -318,6 +321,7 @@ fn suffer(mishaps: [(Mishap, Seconds)]) {
       :silence(silent) => rig.silent = silent
       :restart => rig.restart()
       :hold(hold) => rig.hold = hold
+      :test_is_asked(length) => rig.ask_for_test(length)
     }
 
     rig.run(1s * seconds)
@@ -482,4 +486,155 @@ test "the least fuel that's called enough keeps the link for 72 hours" {
   var rig = Rig(Tower { ..in_outage, microlitres: level.units * 1000 })
   rig.run(72h)
   expect rig.tower.seconds_dark == 0
+}
+
+fn Rig.ask_for_test(edit self, seconds: load_test.Seconds) {
+  expect @controller.take_test(load_test.Request { asked: Moment.epoch() + @now, seconds }, @now)
+}
+
+fn Rig.verdict(self) -> load_test.Verdict? {
+  if @controller.tester.latest?.state is some(:ended(verdict, _)) { verdict } else { none }
+}
+
+fn Rig.run_until(edit self, phase: Phase) {
+  for _ in 0..3600 {
+    if @controller.engine.phase == phase { return }
+    @run(1s)
+  }
+
+  expect @controller.engine.phase == phase
+}
+
+// With this little fuel, anything that was taken for an outage would shed.
+test "a test passes once the generator has carried the tower for that long, and sheds nothing" {
+  seconds = each(1, 600, 3600)
+  var rig = Rig(Tower { microlitres: 30_000_000 }), carried = 0
+  rig.ask_for_test(seconds)
+  for _ in 0..seconds + 90 {
+    rig.run(1s)
+    if rig.is_on_generator() and rig.verdict() is none { carried += 1 }
+    expect rig.tower.relays.equipment == [true; 4]
+    expect not rig.controller.is_grid_out_of_reach(rig.now)
+  }
+
+  expect rig.verdict() == :passed and seconds <= carried <= seconds + 2
+  rig.run(3m)
+  expect rig.tower.relays == Relays {} and rig.tower.cranks == 1
+  expect rig.controller.engine.attempts == 0
+}
+
+test "after a test the engine runs only for a charge, even if a restart ended it" {
+  (percent, is_needed) = each((60, false), (35, true))
+  var rig = Rig(Tower { has_grid: false, battery_joules: percent * tower.joules_per_percent })
+  rig.ask_for_test(900)
+  rig.run(15m)
+  restarts = each(false, true)
+  if restarts { rig.restart() }
+  rig.run(5m)
+  expect rig.verdict() == if restarts { :failed(:restart) } else { :passed }
+  expect rig.tower.is_running == is_needed and rig.is_on_generator() == is_needed
+}
+
+test "a test of a generator that has the load counts from the latest request" {
+  var rig = Rig(in_outage)
+  rig.run(10m)
+  for _ in 0..2 {
+    rig.ask_for_test(100)
+    rig.run(100s)
+    expect rig.verdict() is none
+  }
+
+  rig.run(1s)
+  expect rig.verdict() == :passed and rig.tower.cranks == 1
+}
+
+test "a test keeps the load when the charge that it joined ends" {
+  var rig = Rig(in_outage)
+  rig.run(2m)
+  rig.tower.has_grid = true
+  rig.ask_for_test(600)
+  rig.run(601s)
+  expect rig.verdict() == :passed and not rig.controller.is_grid_out_of_reach(rig.now)
+}
+
+test "a fault ends a test after one crank, and the same fault ends the next" {
+  (broken, failure) = each(
+    (Tower { will_start: false }, engine.Failure.no_start),
+    (Tower { unloaded_volts: 120 }, engine.Failure.no_voltage),
+    (Tower { loaded_volts: 400 }, engine.Failure.high_voltage),
+    (Tower { grid_switch: Switch { is_closed: true, is_stuck: true } }, engine.Failure.no_load),
+  )
+  var rig = Rig(broken)
+  for count in 1..=2 {
+    rig.ask_for_test(60)
+    rig.run(10m)
+    expect rig.verdict() == :fault(failure)
+    expect rig.tower.cranks == count and rig.controller.engine.attempts == count
+  }
+}
+
+test "a stall, a sag, a hold or the reserve ends a test for good" {
+  var rig = Rig(Tower {})
+  rig.ask_for_test(600)
+  rig.run(2m)
+  verdicts: [load_test.Verdict] = [
+    :fault(:stalled),
+    :failed(:dropped_load),
+    :failed(:held),
+    :failed(:reserve),
+  ]
+  verdict = verdicts[each(0..4)]
+  match verdict {
+    :fault(_) => rig.tower.is_running = false
+    :failed(:dropped_load) => rig.set_volts(120)
+    :failed(:held) => rig.hold = :held
+    else => rig.tower.microlitres = 9_000_000
+  }
+
+  rig.run(if verdict is :failed(:reserve) { 20s } else { 1s })
+  rig.set_volts(230)
+  (rig.hold, rig.tower.microlitres) = (:free, 500_000_000)
+  rig.run(5m)
+  expect rig.verdict() == verdict and rig.tower.relays == Relays {} and rig.tower.cranks == 1
+}
+
+test "a test waits out a cooling or a rest" {
+  var rig = Rig(Tower {})
+  rig.ask_for_test(10)
+  rig.run_until(each(:cooling, :resting))
+  rig.ask_for_test(10)
+  rig.run(10m)
+  expect rig.verdict() == :passed and rig.tower.cranks == 2
+}
+
+test "a test that can't start fails in ten seconds, even in a rest, and never cranks later" {
+  var rig = Rig(Tower { will_start: false })
+  rig.ask_for_test(10)
+  rig.run_until(:resting)
+  rig.run(each(0s, 1m))
+  reason: load_test.Reason =
+    each(:attempt_limit, :holds_unreadable, :engine_unreadable, :may_backfeed)
+  sound = rig.tower
+  match reason {
+    :attempt_limit => rig.config.engine.attempt_limit = 1
+    :holds_unreadable => rig.hold = :unknown
+    :engine_unreadable => rig.silent = [:engine_running]
+    else => rig.tower.weld_switches()
+  }
+
+  rig.ask_for_test(10)
+  rig.run(10s)
+  expect rig.verdict() == :failed(reason) and rig.tower.cranks == 1
+  (rig.tower, rig.config, rig.hold, rig.silent) = (sound, site(), :free, [])
+  rig.run(5m)
+  expect rig.tower.cranks == 1
+}
+
+test "a keeper that was held up doesn't crank for a test when it wakes" {
+  var rig = Rig(Tower {})
+  rig.ask_for_test(10)
+  rig.run(each(0s, 1s))
+  rig.now += 1m
+  rig.run(1m)
+  expect rig.verdict() == :failed(:late) and rig.tower.cranks == 0
 }

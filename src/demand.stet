@@ -30,7 +30,8 @@ pub fn Grid.is_steady(self, now: Uptime, supply: Supply) -> Bool {
 
 pub data Demand { charging_since: Uptime? = none, is_out_of_fuel: Bool = false }
 
-pub fn Demand.needs_generator(self) -> Bool { @charging_since is not none and not @is_out_of_fuel }
+pub fn Demand.is_charging(self) -> Bool { @charging_since is not none }
+pub fn Demand.needs_generator(self) -> Bool { @is_charging() and not @is_out_of_fuel }
 
 pub fn Demand.update(edit self, has_grid: Bool, battery: Percent?, now: Uptime, config: Config) {
   claim if has_grid { not @needs_generator() }

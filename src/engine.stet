@@ -35,6 +35,8 @@ pub data Inputs {
 }
 
 fn Inputs.allows_new_run(self) -> Bool { @hold is :free and not @may_backfeed }
+fn Inputs.is_sound(self) -> Bool { @is_running == true and @has_voltage }
+pub fn Inputs.is_carrying(self) -> Bool { @is_sound() and @is_connected and not @may_backfeed }
 
 type Span = Duration where it >= 0s
 
@@ -70,6 +72,13 @@ pub fn Engine.attempts_to_save(self) -> Size {
 }
 
 pub fn Engine.wants_load(self) -> Bool { @phase is :loading | :supplying }
+
+// Returns what has gone wrong since the last step. A failure is remembered until the next run
+// begins.
+pub fn Engine.new_failure(self, before: Engine) -> Failure? {
+  was_in_run = before.phase is :cranking | :warming | :loading | :supplying
+  if was_in_run or @failure != before.failure { @failure } else { none }
+}
 
 pub fn Engine.is_locked_out(self, limits: config.Engine) -> Bool {
   @phase is :stopped | :resting and @attempts >= limits.attempt_limit
@@ -190,8 +199,7 @@ fn Engine.crank(edit self, seen: Inputs, now: Uptime, limits: config.Engine) {
 
 fn Engine.run(edit self, seen: Inputs, now: Uptime, limits: config.Engine) {
   elapsed = now - @since
-  is_sound = seen.is_running == true and seen.has_voltage
-  is_carrying = is_sound and seen.is_connected and not seen.may_backfeed
+  is_sound = seen.is_sound()
   if @phase is :warming
       and seen.hold is not :held
       and (elapsed < limits.warm_seconds or not is_sound) {
@@ -199,7 +207,7 @@ fn Engine.run(edit self, seen: Inputs, now: Uptime, limits: config.Engine) {
   } else if not seen.is_needed {
     if is_sound { @attempts = 0 }
     @enter(:cooling, now)
-  } else if @phase is not :warming and is_carrying {
+  } else if @phase is not :warming and seen.is_carrying() {
     if @phase is :supplying and elapsed >= limits.prove_seconds { @attempts = 0 }
     @enter_load_phase(:supplying, now, limits)
   } else if @time_loading(now, limits) >= limits.load_timeout_seconds {

@@ -194,7 +194,7 @@ fn Keeper.step(edit self) {
   claim last Tallies.want(wanted) returned _ and wanted == @controller.tally()
 
   @take_requests()
-  now = Clock.monotonic()
+  (now, today) = (Clock.monotonic(), Clock.now())
   var readings = Sensors.readings(now)
   readings.switches = relays.trusted_positions(readings.switches, @faulty_relays)
   held = Holds.known(now)
@@ -202,7 +202,8 @@ fn Keeper.step(edit self) {
     readings,
     hold: held.hold(),
     now: now - @started,
-    time_to_delivery: shedding.time_to_delivery(@delivery, Clock.now(), @config),
+    today,
+    time_to_delivery: shedding.time_to_delivery(@delivery, today, @config),
     saved_attempts: Tallies.saved(),
   }
 

@@ -11,7 +11,7 @@ import ./tally { Saver, Tally }
 import ./units { Uptime }
 
 pub type Event =
-  | step(Readings, Hold, now: Uptime, time_to_delivery: Duration)
+  | step(Readings, Hold, now: Uptime, today: Moment, time_to_delivery: Duration)
   | save_begins
   | save_reaches_disk
   | save_succeeds
@@ -70,7 +70,7 @@ pub fn Site.happen(edit self, event: Event) {
   }
 
   match event {
-    :step(readings, hold, now, time_to_delivery) => {
+    :step(readings, hold, now, today, time_to_delivery) => {
       is_level_known = @controller.gauge.level() is not none
       if @controller.take_reset(@reset) {
         @saver.want(@controller.tally())
@@ -80,7 +80,7 @@ pub fn Site.happen(edit self, event: Event) {
 
       (attempts, was_cranking) = (@controller.engine.attempts, @controller.outputs().starter)
       @controller.step(
-        Inputs { readings, hold, now, time_to_delivery, saved_attempts: @saver.saved() },
+        Inputs { readings, hold, now, today, time_to_delivery, saved_attempts: @saver.saved() },
         @config,
       )
       @saver.want(@controller.tally())

@@ -1,12 +1,19 @@
-// Keeps the count of crank attempts, and any stop at the reserve, on the disk. A task of its own
-// does the saving, so that a slow disk delays only the next crank, and never the end of this one.
+// Keeps the count of crank attempts, any stop at the reserve and the latest test on the disk. A
+// task of its own does the saving, so that a slow disk delays only the next crank, and never the
+// end of this one.
 import cores
 import io
 import json { Json }
 import tasks
+import ./load_test { LoadTest }
 
 // They share a file so that a reset and all that it did are saved together.
-pub data Tally is Json { attempts: Size, last_reset: Moment? = none, is_out_of_fuel: Bool = false }
+pub data Tally is Json {
+  attempts: Size,
+  last_reset: Moment? = none,
+  is_out_of_fuel: Bool = false,
+  last_test: LoadTest? = none,
+}
 
 fn path(site: Path) -> Path { "{site}/state/attempts.json" }
 

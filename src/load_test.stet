@@ -1,0 +1,101 @@
+// Judges the engineer's test of the engine under load.
+import json { Json }
+import ./config
+import ./engine { Engine, Failure }
+import ./units { Uptime }
+
+pub type Seconds = Int where 1 <= it <= 3600
+
+// The time tells one request from the next.
+pub data Request is Json { asked: Moment, seconds: Seconds }
+
+pub table Reason    | description: Str {
+  held              | "the engine is held"
+  reserve           | "the fuel is down to the reserve"
+  restart           | "the keeper was restarted"
+  dropped_load      | "the generator dropped the load"
+  holds_unreadable  | "the holds are unreadable or damaged"
+  may_backfeed      | "the generator's switch is closed, and the grid switch doesn't read open"
+  engine_unreadable | "the engine can't be read"
+  attempt_limit     | "the attempt limit is reached"
+  count_unsaved     | "the attempt count can't be saved"
+  late              | "the start was held up for too long"
+}
+
+pub type Verdict = passed | failed(Reason) | fault(Failure)
+
+// Returns none if it passed.
+pub fn Verdict.reason(self) -> Text? {
+  match self {
+    :passed => none
+    :failed(reason) => reason.description
+    :fault(failure) => failure.description
+  }
+}
+
+// A later keeper needs `is_charging` to tell whether the engine that it finds running is needed.
+pub type State = running(is_charging: Bool) | ended(Verdict, at: Moment)
+
+pub data LoadTest { request: Request, state: State }
+
+// The rest of the 15 seconds is for the log and the status page.
+const start_timeout = 10s
+
+pub type Tester {
+  pub readonly latest: LoadTest?,
+  pub readonly waiting_since: Uptime? = none,  // none if the request is older than this keeper
+  pub readonly carrying_since: Uptime? = none,
+}
+
+pub fn Tester.resume(saved: LoadTest?) -> Tester { Tester { latest: saved } }
+
+pub fn Tester.begin(request: Request, asked_after: Uptime?, is_charging: Bool) -> Tester {
+  Tester { latest: LoadTest { request, state: :running(is_charging) }, waiting_since: asked_after }
+}
+
+pub fn Tester.is_running(self) -> Bool { @latest?.state is some(:running(_)) }
+
+// Returns a verdict if the test has to end before the engine's next step.
+pub fn Tester.judge(
+  edit self,
+  state: Engine,
+  seen: engine.Inputs,
+  is_out_of_fuel: Bool,
+  now: Uptime,
+  limits: config.Engine,
+) -> Verdict? {
+  LoadTest { request, state: :running(_) } = (try @latest) else return none
+  waiting_since = @waiting_since else return :failed(:restart)
+  if seen.hold is :held { return :failed(:held) }
+  if is_out_of_fuel { return :failed(:reserve) }
+
+  match state.phase {
+    :stopped | :preparing | :cooling | :resting => {
+      obstacle = obstacle_to_start(state, seen, limits)
+      if now - waiting_since >= start_timeout { return :failed(obstacle else :late) }
+      if obstacle is none and state.phase is :cooling | :resting { @waiting_since = now }
+    }
+    :cranking | :warming | :loading => {}
+    :supplying => {
+      if not seen.is_carrying() { return :failed(:dropped_load) }
+      since = @carrying_since else now
+      @carrying_since = since
+      if now - since >= 1s * request.seconds { return :passed }
+    }
+  }
+
+  none
+}
+
+fn obstacle_to_start(state: Engine, seen: engine.Inputs, limits: config.Engine) -> Reason? {
+  if seen.hold is :unknown { return :holds_unreadable }
+  if seen.may_backfeed { return :may_backfeed }
+  if seen.is_running is none { return :engine_unreadable }
+  if state.attempts >= limits.attempt_limit { return :attempt_limit }
+  if seen.saved_attempts is none { :count_unsaved } else { none }
+}
+
+// A test that has ended stays as it is.
+pub fn Tester.update(edit self, state: State) {
+  if @is_running() and edit @latest is some(latest) { latest.state = state }
+}
