@@ -199,12 +199,11 @@ pub fn Controller.take_reset(edit self, asked: Moment?) -> Bool {
   true
 }
 
-// Begins the engineer's latest test, unless it has been begun already. Returns true if it does.
-// `asked_after` is when the request was last seen not to be there, if this keeper ever saw that.
-pub fn Controller.take_test(edit self, request: load_test.Request, asked_after: Uptime?) -> Bool {
-  if @tester.latest?.request == request { return false }
+// Begins the engineer's latest test, unless it has been begun already. `asked_after` is when the
+// request was last seen not to be there, if this keeper ever saw that.
+pub fn Controller.take_test(edit self, request: load_test.Request, asked_after: Uptime?) {
+  if @tester.latest?.request == request { return }
   @tester = Tester.begin(request, asked_after, @demand.is_charging())
-  true
 }
 
 pub fn Controller.step(edit self, inputs: Inputs, config: Config) {

@@ -489,7 +489,7 @@ test "the least fuel that's called enough keeps the link for 72 hours" {
 }
 
 fn Rig.ask_for_test(edit self, seconds: load_test.Seconds) {
-  expect @controller.take_test(load_test.Request { asked: Moment.epoch() + @now, seconds }, @now)
+  @controller.take_test(load_test.Request { asked: Moment.epoch() + @now, seconds }, @now)
 }
 
 fn Rig.verdict(self) -> load_test.Verdict? {

@@ -6,6 +6,7 @@ import ./config { Config, Name }
 import ./controller { Controller, Handover, Inputs, Readings }
 import ./holds { Holds }
 import ./journal { Backlog, Journal, note }
+import ./load_test { LoadTest }
 import ./relays { Relay }
 import ./requests { Inbox, Requests }
 import ./sensors { Latest, Sensor, Sensors }
@@ -13,6 +14,7 @@ import ./shedding
 import ./situation { Alarm, Situation }
 import ./status { Board, Snapshot, Status }
 import ./tally { Saver, Tallies, Tally }
+import ./test_requests { Lookout, TestRequests }
 import ./transfer { Overlap }
 import ./units { Uptime, show_time }
 
@@ -30,6 +32,7 @@ pub fn run(site: Path, config: Config) {
       Tallies = Saver(),
       Journal = Backlog(),
       Requests = Inbox(),
+      TestRequests = Lookout(),
       Holds = holds.Watch(),
       Status = Board() {
     note("keeper: started")
@@ -39,6 +42,7 @@ pub fn run(site: Path, config: Config) {
       () => control(site, config, saved),
       () => sensors.poll(site),
       () => requests.poll(site),
+      () => test_requests.poll(site),
       () => holds.poll(site),
       () => tally.keep_saved(site),
       () => journal.keep_written(site),
@@ -193,7 +197,9 @@ fn Keeper.step(edit self) {
   claim before Tallies.want(wanted) { last Controller.tally returned tally and wanted == tally }
   claim last Tallies.want(wanted) returned _ and wanted == @controller.tally()
 
+  earlier_test = @controller.tester.latest
   @take_requests()
+  @take_test()
   (now, today) = (Clock.monotonic(), Clock.now())
   var readings = Sensors.readings(now)
   readings.switches = relays.trusted_positions(readings.switches, @faulty_relays)
@@ -210,7 +216,7 @@ fn Keeper.step(edit self) {
   @controller.step(inputs, @config)
   @faulty_relays = relays.apply(@site, @controller.outputs(), @equipment)
   Tallies.want(@controller.tally())
-  @report(inputs, held, Sensors.unreadable(now))
+  @report(inputs, held, earlier_test, Sensors.unreadable(now))
 }
 
 fn Keeper.take_requests(edit self) {
@@ -228,11 +234,27 @@ fn Keeper.take_requests(edit self) {
   @delivery = delivery
 }
 
-fn Keeper.report(edit self, inputs: Inputs, held: holds.Known, unreadable: [Sensor]) {
+fn Keeper.take_test(edit self) {
+  sighting = TestRequests.latest() else return
+
+  // A test that comes straight after a release mustn't be failed for that hold.
+  is_behind = Holds.last_read() is some(began) and began <= sighting.seen_at
+  if is_behind and Holds.known(Clock.monotonic()).is_readable { return }
+
+  @controller.take_test(sighting.request, sighting.asked_after.map(time => time - @started))
+}
+
+fn Keeper.report(
+  edit self,
+  inputs: Inputs,
+  held: holds.Known,
+  earlier_test: LoadTest?,
+  unreadable: [Sensor],
+) {
   faults =
     unreadable.map(sensor => Alarm.sensor(sensor)) + @faulty_relays.map(relay => Alarm.relay(relay))
   current = Situation.of(@controller, inputs.readings, held, faults, inputs.now, @config)
-  for line in current.changes(@logged, @config) { note(line) }
+  for line in current.changes(@logged, earlier_test, @config) { note(line) }
   @logged = current
   @keep_books(inputs)
   Status.post(Snapshot {

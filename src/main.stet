@@ -11,10 +11,12 @@ import ./config { Config, Name }
 import ./holds
 import ./journal
 import ./keeper
+import ./load_test
 import ./relays
 import ./requests
 import ./status
 import ./tally
+import ./test_requests
 import ./units { show_time }
 
 // The claims on the keeper's step and the saver cover every relay that's turned on and every count
@@ -35,6 +37,7 @@ claim never uses files except [
   journal.flush,
   status.keep_saved,
   requests.send,
+  test_requests.send,
   holds.change,
   holds.make_durable,
 ]
@@ -53,6 +56,7 @@ type Command =
   | delivery(time: time.Timestamp)  // say when fuel is next due, as in 2027-03-04T12:00:00+01:00
   | hold(job: Name)  // keep the engine off until this job is released
   | release(job: Name)  // end this job's hold
+  | test(seconds: load_test.Seconds)  // run the engine under load for this long, up to 3600
 
 Options is cli.Cli { site as "--site FOLDER", command as "COMMAND" }
 
@@ -100,8 +104,9 @@ fn show_status(site: Path) {
 }
 
 fn is_keeper_running(site: Path) -> Bool {
-  _lock = io.lock("{site}/state/", 0s, shared: true) catch io.Error { reason: :busy, .. } {
-    return true
+  _lock = io.lock("{site}/state/", 0s, shared: true) catch e {
+    if e.reason is :busy | :missing { return e.reason is :busy }
+    fail e
   }
 
   false
@@ -144,6 +149,22 @@ fn release(site: Path, job: Name) {
   }
 }
 
+fn ask_for_test(site: Path, seconds: load_test.Seconds) {
+  _ = load_config(site)
+  if holds.load(site) is some(jobs) and not jobs.is_empty() {
+    fail error.other("the engine is held")
+  }
+
+  if not is_keeper_running(site) { fail error.other("the keeper isn't running") }
+  test_requests.send(site, load_test.Request { asked: Clock.now(), seconds }) catch e {
+    fail error.other("{e}. Stand clear: the request may still have reached the keeper")
+  }
+
+  Console.print(
+    "The keeper will test the engine under load for {seconds} s. Stand clear: the engine may crank."
+  )
+}
+
 fn perform(command: Command, site: Path) {
   match command {
     :run => run(site)
@@ -153,6 +174,7 @@ fn perform(command: Command, site: Path) {
     :delivery(due) => announce_delivery(site, due.moment())
     :hold(job) => hold(site, job)
     :release(job) => release(site, job)
+    :test(seconds) => ask_for_test(site, seconds)
   }
 }
 

@@ -3,6 +3,7 @@ import ./config { Config, Name }
 import ./controller { Controller, Readings }
 import ./engine { Failure, Phase }
 import ./holds
+import ./load_test { LoadTest }
 import ./relays { Relay }
 import ./sensors { Sensor }
 import ./transfer { Source }
@@ -46,6 +47,7 @@ pub data Situation {
   shed: Size,
   is_battery_low: Bool,
   jobs: Set<Name>,  // those that hold the engine off
+  last_test: LoadTest?,
   alarms: List<Alarm>,
 }
 
@@ -77,6 +79,7 @@ pub fn Situation.of(
     shed: state.shedding.count(),
     is_battery_low: state.shedding.for_battery > 0,
     jobs: held.jobs,
+    last_test: state.tester.latest,
     alarms: alarms + faults,
   }
 }
@@ -98,8 +101,14 @@ pub fn Situation.describe_switches(self) -> Str {
   }
 }
 
-// Returns the log's lines for what has changed. With no `before`, that's everything.
-pub fn Situation.changes(self, before: Situation?, config: Config) -> List<Text> {
+// Returns the log's lines for what has changed. With no `before`, that's everything but a test
+// that an earlier keeper has logged.
+pub fn Situation.changes(
+  self,
+  before: Situation?,
+  earlier_test: LoadTest?,
+  config: Config,
+) -> List<Text> {
   var lines = List<Text>()
   if before?.is_grid_steady != @is_grid_steady { lines.push("grid: {@describe_grid()}") }
 
@@ -110,6 +119,8 @@ pub fn Situation.changes(self, before: Situation?, config: Config) -> List<Text>
   if @failure is some(failure) and before?.failure != failure {
     lines.push("FAULT: {failure.description}")
   }
+
+  if @last_test is some(latest) { lines.append(test_changes(latest, earlier_test)) }
 
   if before?.phase != @phase and @phase is not :preparing {
     lines.push("engine: {@describe_engine(config)}")
@@ -132,6 +143,19 @@ pub fn Situation.changes(self, before: Situation?, config: Config) -> List<Text>
 
   for alarm in @alarms {
     if not old_alarms.has(alarm) { lines.push("ALARM: {alarm.describe()}") }
+  }
+
+  lines
+}
+
+fn test_changes(latest: LoadTest, earlier: LoadTest?) -> List<Text> {
+  var lines = List<Text>()
+  if earlier?.request != latest.request {
+    lines.push("test: requested, for {latest.request.seconds} s")
+  }
+
+  if latest.state is :ended(verdict, _) and earlier != latest {
+    lines.push(if verdict.reason() is some(why) { "test: failed: {why}" } else { "test: passed" })
   }
 
   lines

@@ -7,6 +7,7 @@ import ./books { Books }
 import ./config { Config }
 import ./controller { Readings }
 import ./holds
+import ./load_test
 import ./shedding
 import ./situation { Situation }
 import ./transfer { Position }
@@ -60,6 +61,12 @@ fn Snapshot.is_stopped(self, config: Config) -> Bool {
     and @readings.is_running(config) == false
 }
 
+fn describe_test(state: load_test.State) -> Text {
+  :ended(verdict, at) = state else return "running"
+  reason = verdict.reason() else return "passed at {show_time(at)}"
+  "failed at {show_time(at)}: {reason}"
+}
+
 // Returns the lines that an engineer waits for, beside the engine.
 fn Snapshot.service_lines(self, config: Config) -> List<Text> {
   var lines = List<Text>()
@@ -68,11 +75,12 @@ fn Snapshot.service_lines(self, config: Config) -> List<Text> {
     lines.push("Hold      {holds.show(@situation.jobs)}: {advice}")
   }
 
+  if @situation.last_test?.state is some(state) { lines.push("Test      {describe_test(state)}") }
   lines
 }
 
 fn service_lines_of(page: Str) -> List<Text> {
-  page.lines().filter(line => line.cut(' ').0 is "Hold").map(line => copy line)
+  page.lines().filter(line => line.cut(' ').0 is "Hold" | "Test").map(line => copy line)
 }
 
 // A page that no keeper stands behind mustn't tell anyone to reach into the engine.
@@ -121,7 +129,7 @@ const save_interval = 5s
 fn path(site: Path) -> Path { "{site}/state/status.txt" }
 
 // Runs until it's canceled. A change in the service lines is saved at once, so that an old STOPPED
-// isn't taken for a new one.
+// or an old verdict isn't taken for a new one.
 pub fn keep_saved(site: Path, config: Config) {
   earlier_page = cores.without_blocking(() => io.read_text(path(site))) catch _ { "" }
   var shown = service_lines_of(earlier_page)
