@@ -69,6 +69,9 @@ pub type Controller {
   claim if @engine.wants_load() { @demand.needs_generator() or @tester.is_running() }
   claim if @is_stop_inherited { @demand.is_out_of_fuel }
 
+  // A run begins with no failure, so one that ends it is always new.
+  claim if @engine.phase is :cranking | :warming | :loading | :supplying { @engine.failure is none }
+
 pub fn Controller.resume(
   saved: Tally,
   left: Handover,
@@ -101,11 +104,15 @@ pub fn Controller.resume(
     == (seen.switches.generator != :closed and (left.grid_switch or seen.switches.grid == :closed))
 
   // It cuts the fuel only of an engine that's known to have stopped, and turns it on only for one
-  // that's known to be running, and never at the reserve or while both switches read closed.
+  // that's known to be running, and never at the reserve, while both switches read closed or while
+  // a job may hold.
   claim if left.fuel and not result.outputs().fuel { reads_stopped(seen, config) }
   claim if not left.fuel {
     result.outputs().fuel
-      == (reads_running(seen, config) and not saved.is_out_of_fuel and not reads_both_closed(seen))
+      == (reads_running(seen, config)
+        and not saved.is_out_of_fuel
+        and not reads_both_closed(seen)
+        and hold == :free)
   }
 
   claim if reads_stopped(seen, config) { not result.outputs().fuel }
@@ -228,6 +235,7 @@ pub fn Controller.step(edit self, inputs: Inputs, config: Config) {
   claim breaks_before_making(old self, self, inputs)
   claim spares_the_line(old self, self, inputs)
   claim stops_feeding_the_line(old self, self, inputs)
+  claim obeys_holds(old self, self, inputs.hold)
   claim keeps_timeouts(old self, self, inputs.now, config)
   claim warms_before_loading(old self, self, inputs.now, config)
   claim cools_before_stopping(old self, self, inputs, config)
@@ -266,10 +274,10 @@ pub fn Controller.step(edit self, inputs: Inputs, config: Config) {
   // A charge calls back an engine that's cooling, but a test waits for it.
   is_tested = @tester.is_running() and verdict is none and @engine.phase is not :cooling
   seen.is_needed = (@demand.needs_generator() or is_tested) and inputs.hold is not :held
-  earlier = @engine
+  old_failure = @engine.failure
   if @overlap.is_too_long(now) { @engine.cut_off(now) }
   @engine.step(seen, now, config.engine)
-  if @engine.new_failure(earlier) is some(failure) { verdict = :fault(failure) }
+  if @engine.failure is some(failure) and old_failure != failure { verdict = :fault(failure) }
   @tester.update(
     if verdict is some(given) {
       :ended(given, inputs.today)

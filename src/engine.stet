@@ -73,13 +73,6 @@ pub fn Engine.attempts_to_save(self) -> Size {
 
 pub fn Engine.wants_load(self) -> Bool { @phase is :loading | :supplying }
 
-// Returns what has gone wrong since the last step. A failure is remembered until the next run
-// begins.
-pub fn Engine.new_failure(self, before: Engine) -> Failure? {
-  was_in_run = before.phase is :cranking | :warming | :loading | :supplying
-  if was_in_run or @failure != before.failure { @failure } else { none }
-}
-
 pub fn Engine.is_locked_out(self, limits: config.Engine) -> Bool {
   @phase is :stopped | :resting and @attempts >= limits.attempt_limit
 }

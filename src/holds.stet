@@ -64,6 +64,9 @@ pub type Hold = free | unknown | held
 pub data Known { jobs: Set<Name>, is_readable: Bool }
 
 pub fn Known.hold(self) -> Hold {
+  claim (result == :free) == (@is_readable and @jobs.size == 0)
+  claim (result == :held) == (@jobs.size > 0)
+
   if not @jobs.is_empty() { :held } else if @is_readable { :free } else { :unknown }
 }
 
@@ -86,6 +89,10 @@ pub type Reading = jobs(Set<Name>) | missing | unreadable
 pub fn Watch.new() -> Watch { Watch {} }
 
 pub fn Watch.post(edit self, reading: Reading, began: MonotonicTime) {
+  // Only a sound file changes the jobs.
+  claim @jobs == if reading is :jobs(jobs) { jobs } else { old @jobs }
+  claim if reading is :unreadable { not @is_readable }
+
   @read_at = began
   match reading {
     :jobs(jobs) => (@jobs, @is_readable) = (jobs, true)
@@ -96,6 +103,11 @@ pub fn Watch.post(edit self, reading: Reading, began: MonotonicTime) {
 }
 
 pub fn Watch.known(self, now: MonotonicTime) -> Known {
+  claim result.jobs == @jobs
+  claim if result.is_readable {
+    @is_readable and @read_at is some(began) and now - began < 5s
+  }
+
   is_recent = @read_at is some(began) and now - began <= max_age
   Known { jobs: @jobs, is_readable: @is_readable and is_recent }
 }

@@ -24,7 +24,7 @@ const books_interval = 1m
 // Runs until it's canceled.
 pub fn run(site: Path, config: Config) {
   // The count is read once, and is where the controller starts from.
-  claim before Controller.resume(saved, _, _, _, _) {
+  claim before Controller.resume(saved, _, _, _, _, _) {
     last load_tally returned loaded and saved == loaded
   }
 
@@ -93,6 +93,10 @@ type Keeper {
     )
 
 fn control(site: Path, config: Config, saved: Tally) {
+  claim before Controller.resume(_, _, _, hold, _, _) {
+    last Holds.known returned known and hold == known.hold()
+  }
+
   bookkeeper = Bookkeeper(journal.load_books(site))
   started = Clock.monotonic()
   overlap = wait_for_sensors(started) else return
@@ -172,6 +176,10 @@ fn Keeper.step(edit self) {
       and (seen.generator == sensed.switches.generator or seen.generator is none)
       and not (seen.grid == :open and faulty.has(:grid_switch))
       and not (seen.generator == :open and faulty.has(:generator_switch))
+  }
+
+  claim before Controller.step(_, inputs, _) {
+    last Holds.known returned known and inputs.hold == known.hold()
   }
 
   claim last relays.apply returned faulty and @faulty_relays == faulty

@@ -100,9 +100,10 @@ spec fn cranks_with_care(
   inputs: Inputs,
   config: Config,
 ) -> Bool {
+  is_wanted = (after.demand.needs_generator() or after.is_testing()) and inputs.hold != :held
   is_good_start = is_in_range(inputs.readings.generator_volts, config)
     and (before.has_spent(:supplying, config.engine.prove_seconds, inputs.now)
-      or (before.outputs().fuel and not after.demand.needs_generator()))
+      or (before.outputs().fuel and not is_wanted))
   (not after.outputs().starter or reads_stopped(inputs.readings, config))
     and (after.engine.attempts >= before.engine.attempts or is_good_start)
 }
@@ -150,14 +151,17 @@ spec fn cools_before_stopping(
 }
 
 // A controller that did nothing would keep those rules, so this one says that a start goes ahead.
-// While the generator is needed and the readings are good, each phase leads to the next.
+// While the generator is needed or tested, the holds allow it and the readings are good, each phase
+// leads to the next.
 spec fn makes_progress(
   before: Controller,
   after: Controller,
   inputs: Inputs,
   config: Config,
 ) -> Bool {
-  if after.demand.charging_since is none or after.demand.is_out_of_fuel { return true }
+  is_needed = after.demand.charging_since is not none and not after.demand.is_out_of_fuel
+  if not is_needed and not after.is_testing() { return true }
+  if inputs.hold == :held or (inputs.hold == :unknown and not before.outputs().fuel) { return true }
   if reads_joined(inputs.readings) { return true }
   (seen, now, next) = (inputs.readings, inputs.now, after.engine.phase)
   may_crank = reads_stopped(seen, config) and before.engine.attempts < config.engine.attempt_limit
@@ -224,7 +228,8 @@ spec fn watches_grid(
 }
 
 // A sound generator keeps the load until the grid has been good for the whole return time, unless
-// the battery is full, the charge has timed out or the fuel is at its reserve.
+// the battery is full, the charge has timed out or the fuel is at its reserve. A hold stops it too,
+// as does the end of a test that was its only reason to run.
 spec fn ignores_brief_returns(
   before: Controller,
   after: Controller,
@@ -242,6 +247,8 @@ spec fn ignores_brief_returns(
     or (before.demand.charging_since is some(since)
       and now - since >= config.engine.run_timeout_seconds)
     or (fuel is some(litres) and litres <= config.fuel.reserve_litres)
+    or inputs.hold == :held
+    or (before.is_testing() and not after.is_testing() and not before.demand.needs_generator())
   not is_carrying or may_stop or (after.outputs().fuel and after.outputs().connected == :generator)
 }
 
@@ -321,3 +328,27 @@ spec fn protects_link(
   percent = after.battery.confirmed_level() else return was_off
   percent <= if was_off { config.battery.start_percent } else { config.battery.cutoff_percent }
 }
+
+spec fn Controller.is_in_run(self) -> Bool {
+  @engine.phase is :cranking | :warming | :loading | :supplying
+}
+
+// Unless it's known that no job holds, nothing is turned on and no run begins. A held engine has no
+// starter and no load, and has fuel only to cool. A crank that it ends stays counted.
+spec fn obeys_holds(before: Controller, after: Controller, hold: Hold) -> Bool {
+  (was, now) = (before.outputs(), after.outputs())
+  begins_nothing = (was.fuel or not now.fuel)
+    and (was.starter or not now.starter)
+    and (before.is_in_run() or not after.is_in_run())
+  match hold {
+    :free => true
+    :unknown => begins_nothing
+    :held => begins_nothing
+      and not now.starter
+      and now.connected != :generator
+      and (not now.fuel or after.engine.phase is :cooling)
+      and (not was.starter or after.engine.attempts == before.engine.attempts)
+  }
+}
+
+spec fn Controller.is_testing(self) -> Bool { @tester.latest?.state is some(:running(_)) }
