@@ -68,6 +68,9 @@ pub type Controller {
   // The generator has the load only while it's needed, or is being tested.
   claim if @engine.wants_load() { @demand.needs_generator() or @tester.is_running() }
   claim if @is_stop_inherited { @demand.is_out_of_fuel }
+  claim if @tester.is_running() and @tester.carrying_since is not none {
+    @engine.phase is :supplying
+  }
 
   // A run begins with no failure, so one that ends it is always new.
   claim if @engine.phase is :cranking | :warming | :loading | :supplying { @engine.failure is none }
@@ -85,6 +88,7 @@ pub fn Controller.resume(
   claim result.tally() == saved
   claim result.outputs().shed == left.shed
   claim result.overlap == overlap
+  claim result.tester.waiting_since is none
   claim result.is_stop_inherited == saved.is_out_of_fuel
 
   // Its timers start afresh, and only a generator that an earlier run loaded skips its warming.
@@ -209,6 +213,16 @@ pub fn Controller.take_reset(edit self, asked: Moment?) -> Bool {
 // Begins the engineer's latest test, unless it has been begun already. `asked_after` is when the
 // request was last seen not to be there, if this keeper ever saw that.
 pub fn Controller.take_test(edit self, request: load_test.Request, asked_after: Uptime?) {
+  claim identical(self, Controller { ..old self, tester: @tester })
+  claim if old @tester.latest?.request == request {
+    @tester == old @tester
+  } else {
+    @tester.latest?.request == request
+      and @is_testing()
+      and @tester.waiting_since == asked_after
+      and @tester.carrying_since is none
+  }
+
   if @tester.latest?.request == request { return }
   @tester = Tester.begin(request, asked_after, @demand.is_charging())
 }
@@ -236,6 +250,10 @@ pub fn Controller.step(edit self, inputs: Inputs, config: Config) {
   claim spares_the_line(old self, self, inputs)
   claim stops_feeding_the_line(old self, self, inputs)
   claim obeys_holds(old self, self, inputs.hold)
+  claim ends_tests(old self, self, inputs)
+  claim never_tests_late(old self, self, inputs, config)
+  claim passes_fairly(old self, self, inputs, config)
+  claim leaves_grid_for_tests(old self, self, inputs.now)
   claim keeps_timeouts(old self, self, inputs.now, config)
   claim warms_before_loading(old self, self, inputs.now, config)
   claim cools_before_stopping(old self, self, inputs, config)

@@ -243,6 +243,12 @@ fn Keeper.take_requests(edit self) {
 }
 
 fn Keeper.take_test(edit self) {
+  claim before Controller.take_test(_, request, asked_after) {
+    last TestRequests.latest returned some(seen)
+      and request == seen.request
+      and asked_after == seen.asked_after.map(time => time - old @started)
+  }
+
   sighting = TestRequests.latest() else return
 
   // A test that comes straight after a release mustn't be failed for that hold.

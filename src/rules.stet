@@ -352,3 +352,75 @@ spec fn obeys_holds(before: Controller, after: Controller, hold: Hold) -> Bool {
 }
 
 spec fn Controller.is_testing(self) -> Bool { @tester.latest?.state is some(:running(_)) }
+
+spec fn Controller.test_verdict(self) -> load_test.Verdict? {
+  if @tester.latest?.state is some(:ended(verdict, _)) { verdict } else { none }
+}
+
+// Only a charge or a test begins a run. No step begins a test, and none outlives its run, a fault,
+// a dropped load, a hold, the reserve or its keeper.
+spec fn ends_tests(before: Controller, after: Controller, inputs: Inputs) -> Bool {
+  if after.tester.latest?.request != before.tester.latest?.request { return false }
+  if not before.is_testing() and after.tester.latest != before.tester.latest { return false }
+  if not after.is_testing() {
+    return before.is_in_run() or not after.is_in_run() or after.demand.needs_generator()
+  }
+
+  before.tester.waiting_since is not none
+    and inputs.hold != :held
+    and not after.demand.is_out_of_fuel
+    and (after.engine.failure is none or after.engine.failure == before.engine.failure)
+    and (after.is_in_run() or not before.is_in_run())
+    and (after.engine.phase is :supplying or before.engine.phase is not :supplying)
+}
+
+// A test waits under ten seconds for its run. Only a cooling or a rest renews that time, and only
+// while nothing else is in the way.
+spec fn never_tests_late(
+  before: Controller,
+  after: Controller,
+  inputs: Inputs,
+  config: Config,
+) -> Bool {
+  if not after.is_testing() or before.is_in_run() { return true }
+  since = before.tester.waiting_since else return false
+  is_only_pausing = before.engine.phase is :cooling | :resting
+    and before.engine.attempts < config.engine.attempt_limit
+    and inputs.saved_attempts is not none
+    and inputs.hold == :free
+    and not reads_joined(inputs.readings)
+    and (reads_running(inputs.readings, config) or reads_stopped(inputs.readings, config))
+  inputs.now - since < 10s
+    and after.tester.waiting_since == if is_only_pausing { inputs.now } else { since }
+}
+
+// A test passes just when the generator has carried the tower at every step for the time asked.
+spec fn passes_fairly(
+  before: Controller,
+  after: Controller,
+  inputs: Inputs,
+  config: Config,
+) -> Bool {
+  if not before.is_testing() { return true }
+  request = before.tester.latest?.request else return false
+  is_carrying = before.engine.phase is :supplying
+    and inputs.readings.switches == Switches { grid: :open, generator: :closed }
+    and is_in_range(inputs.readings.generator_volts, config)
+  since = before.tester.carrying_since else inputs.now
+  is_done = is_carrying and inputs.now - since >= 1s * request.seconds
+  match after.test_verdict() {
+    none => not is_done and after.tester.carrying_since == if is_carrying { since } else { none }
+    some(:passed) => is_done
+    some(:failed(:restart)) => before.tester.waiting_since is none
+    some(:failed(:held)) => inputs.hold == :held
+    some(:failed(:reserve)) => after.demand.is_out_of_fuel
+    else => not is_carrying
+  }
+}
+
+// Leaving the grid for a test isn't taken for a switch that won't close.
+spec fn leaves_grid_for_tests(before: Controller, after: Controller, now: Uptime) -> Bool {
+  is_off_grid = before.is_testing() and before.engine.phase is :loading | :supplying
+  was_lost = before.grid_awaited_since is some(since) and now - since >= 30s
+  not is_off_grid or was_lost or after.grid_awaited_since is none
+}

@@ -1,0 +1,84 @@
+// Proves that one `test` causes one crank at most, however often the keeper dies and whatever it
+// then finds saved. It joins the real controller and lookout as `Keeper.step` does, and has to be
+// kept in step with that. The program doesn't run it.
+import ./config { Config }
+import ./controller { Controller, Handover, Inputs, Readings }
+import ./holds { Hold }
+import ./load_test { Request }
+import ./tally { Tally }
+import ./test_requests { Lookout }
+
+pub type Event =
+  | test_is_asked(Request)
+  | request_is_lost
+  | look(began: MonotonicTime, ended: MonotonicTime)
+  | take_test(started: MonotonicTime)
+  | take_reset(Moment)
+  | step(Inputs)
+  | restart(Tally, Handover, Readings, Hold)
+
+// It follows one request, which may be any, among all the others.
+pub type Site {
+  followed: Request,
+  controller: Controller,
+  lookout: Lookout = Lookout(),
+  file: Request? = none,
+  was_asked: Bool = false,
+  pub readonly cranks: Size = 0,  // those that began while that test was running
+}
+  claim @cranks <= 1
+
+  // That holds because the test ends with the run that it began,
+  claim if @cranks == 1 and is_live(@controller, @followed) {
+    @controller.engine.phase is :cranking | :warming | :loading | :supplying
+  }
+
+  // and can never look new again.
+  claim if @cranks == 1 or is_live(@controller, @followed) {
+    @was_asked
+      and if @lookout.sighting is some(seen) and seen.request == @followed {
+        seen.asked_after is none or @controller.tester.latest?.request == @followed
+      } else {
+        @file != @followed or @lookout.looked_at is none
+      }
+  }
+
+  claim if @file == @followed or @lookout.sighting?.request == @followed { @was_asked }
+
+spec fn is_live(controller: Controller, request: Request) -> Bool {
+  tester = controller.tester
+  tester.is_running() and tester.latest?.request == request and tester.waiting_since is not none
+}
+
+pub fn Site.new(followed: Request, seen: Readings, config: Config) -> Site {
+  Site {
+    followed,
+    controller: Controller.resume(Tally { attempts: 0 }, Handover {}, seen, :free, 0s, config),
+  }
+}
+
+pub fn Site.happen(edit self, event: Event, config: Config) {
+  match event {
+    // No two requests are made at the same time.
+    :test_is_asked(request) => if request != @followed or not @was_asked {
+      (@file, @was_asked) = (request, @was_asked or request == @followed)
+    }
+    :request_is_lost => @file = none
+    :look(began, ended) => @lookout.post(@file, began, ended)
+    :take_test(started) => if @lookout.latest() is some(seen) {
+      @controller.take_test(seen.request, seen.asked_after.map(time => time - started))
+    }
+    :take_reset(asked) => _ = @controller.take_reset(asked)
+    :step(inputs) => {
+      was_cranking = @controller.outputs().starter
+      @controller.step(inputs, config)
+      tester = @controller.tester
+      is_followed = tester.is_running() and tester.latest?.request == @followed
+      if is_followed and @controller.outputs().starter and not was_cranking { @cranks += 1 }
+    }
+    :restart(saved, left, seen, hold) => {
+      @controller = Controller.resume(saved, left, seen, hold, 0s, config)
+      @lookout = Lookout()
+    }
+  }
+}
