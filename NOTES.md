@@ -66,5 +66,5 @@
 - A test fails once anything but a cooling or a rest has stood in its way for ten seconds, even during one of those. That includes a keeper that was too held up to see the request.
 - Any break in carrying the tower is a dropped load, even a sag that a charge would ride out.
 - The keeper logs `test: requested` when it takes a test. One that's replaced gets no verdict.
-- A test that a restart ends is failed by the next keeper, at that time. That keeper takes the running engine for a charge only if one was under way, though it distrusts the grid as after any restart.
+- A test that a restart ends is failed by the next keeper, at that time. A keeper that finds the engine running for a test, or cooling after one, takes that for a charge only if one was under way. It still distrusts the grid for the return time, so it may shed, or charge a battery that's at its start level.
 - The latest test is saved with the attempt count. If that file is damaged, or the verdict couldn't be saved, the next keeper reports the test as ended by the restart.

@@ -89,6 +89,7 @@ pub fn Controller.resume(
   claim result.outputs().shed == left.shed
   claim result.overlap == overlap
   claim result.tester.waiting_since is none
+  claim if result.is_run_for_test() { result.demand.charging_since is none }
   claim result.is_stop_inherited == saved.is_out_of_fuel
 
   // Its timers start afresh, and only a generator that an earlier run loaded skips its warming.
@@ -140,7 +141,9 @@ pub fn Controller.resume(
   found.is_running = is_running and may_have_fuel
 
   // An engine that was running only for a test shows no need of a charge.
-  is_charging = is_running and saved.last_test?.state != :running(false)
+  tester = Tester.resume(saved.last_test)
+  is_charging = is_running and saved.last_test?.owns_run != true
+  found.is_connected = found.is_connected and (is_charging or tester.is_running())
 
   // A reset that's waiting is taken before the first step, and depends on the level.
   var tank = gauge.for_fuel(now)
@@ -156,7 +159,7 @@ pub fn Controller.resume(
     shedding: Shedding.resume(left.shed, config),
     gauge: tank,
     last_reset: saved.last_reset,
-    tester: Tester.resume(saved.last_test),
+    tester,
     battery: gauge.for_battery(now),
     overlap,
     is_stop_inherited: saved.is_out_of_fuel,
@@ -254,6 +257,7 @@ pub fn Controller.step(edit self, inputs: Inputs, config: Config) {
   claim never_tests_late(old self, self, inputs, config)
   claim passes_fairly(old self, self, inputs, config)
   claim leaves_grid_for_tests(old self, self, inputs.now)
+  claim marks_test_runs(old self, self, inputs, config)
   claim keeps_timeouts(old self, self, inputs.now, config)
   claim warms_before_loading(old self, self, inputs.now, config)
   claim cools_before_stopping(old self, self, inputs, config)
@@ -296,13 +300,9 @@ pub fn Controller.step(edit self, inputs: Inputs, config: Config) {
   if @overlap.is_too_long(now) { @engine.cut_off(now) }
   @engine.step(seen, now, config.engine)
   if @engine.failure is some(failure) and old_failure != failure { verdict = :fault(failure) }
-  @tester.update(
-    if verdict is some(given) {
-      :ended(given, inputs.today)
-    } else {
-      :running(@demand.is_charging())
-    }
-  )
+  if verdict is some(given) { @tester.end(given, inputs.today) }
+  has_stopped = not @engine.phase.has_fuel and seen.is_running == false
+  @tester.follow_run(@demand.is_charging(), has_stopped)
 
   // Without the generator, the tower stays on the grid even while that's down, so that each brief
   // return charges the battery a little.

@@ -638,3 +638,21 @@ test "a keeper that was held up doesn't crank for a test when it wakes" {
   rig.run(1m)
   expect rig.verdict() == :failed(:late) and rig.tower.cranks == 0
 }
+
+test "a restart as the engine cools after a test doesn't lead to another crank" {
+  var rig = Rig(Tower {
+    has_grid: false,
+    battery_joules: 60 * tower.joules_per_percent,
+    loaded_volts: each(400, 230),
+  })
+
+  rig.ask_for_test(10)
+  for _ in 0..2 {
+    rig.run_until(:cooling)
+    rig.run(10s)
+    rig.restart()
+  }
+
+  rig.run(15m)
+  expect rig.tower.cranks == 1 and not rig.tower.is_running
+}

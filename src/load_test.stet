@@ -33,10 +33,11 @@ pub fn Verdict.reason(self) -> Text? {
   }
 }
 
-// A later keeper needs `is_charging` to tell whether the engine that it finds running is needed.
-pub type State = running(is_charging: Bool) | ended(Verdict, at: Moment)
+pub type State = running | ended(Verdict, at: Moment)
 
-pub data LoadTest { request: Request, state: State }
+// `owns_run` tells a later keeper that an engine that it finds running isn't charging. It outlasts
+// the test, until the engine has stopped.
+pub data LoadTest { request: Request, state: State, owns_run: Bool }
 
 // The rest of the 15 seconds is for the log and the status page.
 const start_timeout = 10s
@@ -50,10 +51,13 @@ pub type Tester {
 pub fn Tester.resume(saved: LoadTest?) -> Tester { Tester { latest: saved } }
 
 pub fn Tester.begin(request: Request, asked_after: Uptime?, is_charging: Bool) -> Tester {
-  Tester { latest: LoadTest { request, state: :running(is_charging) }, waiting_since: asked_after }
+  Tester {
+    latest: LoadTest { request, state: :running, owns_run: not is_charging },
+    waiting_since: asked_after,
+  }
 }
 
-pub fn Tester.is_running(self) -> Bool { @latest?.state is some(:running(_)) }
+pub fn Tester.is_running(self) -> Bool { @latest?.state == :running }
 
 // Returns a verdict if the test has to end before the engine's next step.
 pub fn Tester.judge(
@@ -64,7 +68,7 @@ pub fn Tester.judge(
   now: Uptime,
   limits: config.Engine,
 ) -> Verdict? {
-  LoadTest { request, state: :running(_) } = (try @latest) else return none
+  LoadTest { request, state: :running, .. } = (try @latest) else return none
   waiting_since = @waiting_since else return :failed(:restart)
   if seen.hold is :held { return :failed(:held) }
   if is_out_of_fuel { return :failed(:reserve) }
@@ -95,7 +99,14 @@ fn obstacle_to_start(state: Engine, seen: engine.Inputs, limits: config.Engine) 
   if seen.saved_attempts is none { :count_unsaved } else { none }
 }
 
-// A test that has ended stays as it is.
-pub fn Tester.update(edit self, state: State) {
-  if @is_running() and edit @latest is some(latest) { latest.state = state }
+// Records a step's verdict, unless the test has one already.
+pub fn Tester.end(edit self, verdict: Verdict, today: Moment) {
+  if @is_running() and edit @latest is some(latest) { latest.state = :ended(verdict, today) }
+}
+
+pub fn Tester.follow_run(edit self, is_charging: Bool, has_stopped: Bool) {
+  if edit @latest is some(latest) {
+    latest.owns_run =
+      not is_charging and (latest.state is :running or (latest.owns_run and not has_stopped))
+  }
 }

@@ -351,7 +351,7 @@ spec fn obeys_holds(before: Controller, after: Controller, hold: Hold) -> Bool {
   }
 }
 
-spec fn Controller.is_testing(self) -> Bool { @tester.latest?.state is some(:running(_)) }
+spec fn Controller.is_testing(self) -> Bool { @tester.latest?.state == :running }
 
 spec fn Controller.test_verdict(self) -> load_test.Verdict? {
   if @tester.latest?.state is some(:ended(verdict, _)) { verdict } else { none }
@@ -361,7 +361,10 @@ spec fn Controller.test_verdict(self) -> load_test.Verdict? {
 // a dropped load, a hold, the reserve or its keeper.
 spec fn ends_tests(before: Controller, after: Controller, inputs: Inputs) -> Bool {
   if after.tester.latest?.request != before.tester.latest?.request { return false }
-  if not before.is_testing() and after.tester.latest != before.tester.latest { return false }
+  if not before.is_testing() and after.tester.latest?.state != before.tester.latest?.state {
+    return false
+  }
+
   if not after.is_testing() {
     return before.is_in_run() or not after.is_in_run() or after.demand.needs_generator()
   }
@@ -423,4 +426,18 @@ spec fn leaves_grid_for_tests(before: Controller, after: Controller, now: Uptime
   is_off_grid = before.is_testing() and before.engine.phase is :loading | :supplying
   was_lost = before.grid_awaited_since is some(since) and now - since >= 30s
   not is_off_grid or was_lost or after.grid_awaited_since is none
+}
+
+spec fn Controller.is_run_for_test(self) -> Bool { @tester.latest?.owns_run == true }
+
+// A run that only a test needs is marked as such until the engine has stopped, and no charge is.
+spec fn marks_test_runs(
+  before: Controller,
+  after: Controller,
+  inputs: Inputs,
+  config: Config,
+) -> Bool {
+  if after.demand.charging_since is not none { return not after.is_run_for_test() }
+  may_be_running = after.outputs().fuel or not reads_stopped(inputs.readings, config)
+  after.is_run_for_test() == (after.is_testing() or (before.is_run_for_test() and may_be_running))
 }

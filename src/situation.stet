@@ -150,11 +150,12 @@ pub fn Situation.changes(
 
 fn test_changes(latest: LoadTest, earlier: LoadTest?) -> List<Text> {
   var lines = List<Text>()
-  if earlier?.request != latest.request {
+  is_new = earlier?.request != latest.request
+  if is_new {
     lines.push("test: requested, for {latest.request.seconds} s")
   }
 
-  if latest.state is :ended(verdict, _) and earlier != latest {
+  if latest.state is :ended(verdict, _) and (is_new or earlier?.state == :running) {
     lines.push(if verdict.reason() is some(why) { "test: failed: {why}" } else { "test: passed" })
   }
 
