@@ -2,39 +2,10 @@
 # Takes the built program, $PROGRAM, through an outage on the demo's site, with real files, signals
 # and time. It runs in an empty folder.
 set -eu
-demo=$(dirname "$0")/../demo
-driver='' keeper=''
-trap 'kill $driver $keeper 2> /dev/null || true' EXIT
+. "$(dirname "$0")/site.sh"
 
-# Waits up to a minute for a file to contain a text.
-await() {
-  for _ in $(seq 300); do
-    if grep -qsF -- "$2" "$1"; then return; fi
-    sleep 0.2
-  done
-
-  echo "expected '$2' in $1. The log has:"
-  cat site/state/keeper.log
-  exit 1
-}
-
-logged() { await site/state/keeper.log "$1"; }
-
-start_keeper() {
-  "$PROGRAM" --site site run &
-  keeper=$!
-}
-
-# On a real site, these two are links to a folder in memory.
-mkdir -p site/world memory/sensors memory/relays
-ln -s ../memory/sensors ../memory/relays site/
-cp "$demo/config.json" site/
+start_site
 "$PROGRAM" --site site check | grep -q 'lights, aircon, radios, backhaul'
-
-echo 90 > site/world/fuel_litres
-sh "$demo/driver.sh" site &
-driver=$!
-await site/sensors/fuel_litres 90
 start_keeper
 logged 'grid: steady'
 

@@ -1,0 +1,34 @@
+# What the scripts share: the demo's site, its driver and a keeper.
+demo=$(dirname "$0")/../demo
+driver='' keeper=''
+trap 'kill $driver $keeper 2> /dev/null || true' EXIT
+
+# Waits up to a minute for a file to contain a text.
+await() {
+  for _ in $(seq 300); do
+    if grep -qsF -- "$2" "$1"; then return; fi
+    sleep 0.2
+  done
+
+  echo "expected '$2' in $1. The log has:"
+  cat site/state/keeper.log
+  exit 1
+}
+
+logged() { await site/state/keeper.log "$1"; }
+
+start_keeper() {
+  "$PROGRAM" --site site run &
+  keeper=$!
+}
+
+start_site() {
+  # On a real site, these two are links to a folder in memory.
+  mkdir -p site/world memory/sensors memory/relays
+  ln -s ../memory/sensors ../memory/relays site/
+  cp "$demo/config.json" site/
+  echo 90 > site/world/fuel_litres
+  sh "$demo/driver.sh" site &
+  driver=$!
+  await site/sensors/fuel_litres 90
+}
