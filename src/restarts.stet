@@ -7,11 +7,14 @@
 import ./config { Config }
 import ./controller { Controller, Handover, Inputs, Readings }
 import ./holds { Hold }
+import ./load_test { Request }
 import ./tally { Saver, Tally }
 import ./units { Uptime }
 
+pub data AskedTest { request: Request, asked_after: Uptime? }
+
 pub type Event =
-  | step(Readings, Hold, now: Uptime, today: Moment, time_to_delivery: Duration)
+  | step(Readings, Hold, AskedTest?, now: Uptime, today: Moment, time_to_delivery: Duration)
   | save_begins
   | save_reaches_disk
   | save_succeeds
@@ -70,7 +73,7 @@ pub fn Site.happen(edit self, event: Event) {
   }
 
   match event {
-    :step(readings, hold, now, today, time_to_delivery) => {
+    :step(readings, hold, asked_test, now, today, time_to_delivery) => {
       is_level_known = @controller.gauge.level() is not none
       if @controller.take_reset(@reset) {
         @saver.want(@controller.tally())
@@ -78,6 +81,7 @@ pub fn Site.happen(edit self, event: Event) {
         if not is_level_known { @is_tank_low = false }
       }
 
+      if asked_test is some(asked) { @controller.take_test(asked.request, asked.asked_after) }
       (attempts, was_cranking) = (@controller.engine.attempts, @controller.outputs().starter)
       @controller.step(
         Inputs { readings, hold, now, today, time_to_delivery, saved_attempts: @saver.saved() },

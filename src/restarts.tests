@@ -9,7 +9,7 @@ test "the model cranks up to the limit across restarts, and again after a reset"
     if run == 4 { model.happen(:reset_is_asked(Moment.epoch())) }
     for second in 0..40 {
       for event in [
-        Event.step(seen, :free, 1s * second, Moment.epoch(), 72h),
+        Event.step(seen, :free, none, 1s * second, Moment.epoch(), 72h),
         :save_begins,
         :save_succeeds,
       ] {
