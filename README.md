@@ -27,6 +27,28 @@ Each follows `keeper --site FOLDER`. The exit code is 2 for a bad command line o
 | `check` | Checks config.json, and shows the order in which equipment is shed |
 | `delivery TIME` | Says when fuel is next due. TIME is like `2027-03-04T12:00:00+01:00` |
 | `reset` | Allows a new set of crank attempts. If the fuel level is unknown, it also ends a stop at the reserve, so refill the tank first. **The engine may crank at once** |
+| `hold JOB` | Keeps the engine off until every job is released, even across restarts and power cuts. JOB is 1 to 200 lower-case letters, digits, dashes or underscores. It needs no running keeper |
+| `release JOB` | Ends that job's hold. After the last, **the engine may crank at once** |
+| `test SECONDS` | Has the generator carry the tower for 1 to 3600 seconds. It's refused if the engine is held or the keeper isn't running. **The engine may crank at once** |
+
+## A service visit
+**A hold doesn't replace isolating the engine.** It only tells the relays to stay off, and can't stop a stuck relay, a faulty driver or a start by hand.
+
+1. Run `hold belt`. Give each job a name of its own, so that nobody releases another's hold.
+2. Run `status` until it says `Hold      belt: STOPPED`. It says `WAIT` while the engine cools, and if the engine can't be read, its relays can't be written, or the keeper is down or stuck. Only a running keeper adds that line.
+3. Isolate the engine, and do the work. In an outage the battery runs down meanwhile, and an alarm says that `the engine is needed, but is held`.
+4. Undo the isolation, stand clear, and run `release belt`.
+5. Run `test 600`. The keeper waits out any cooling or rest, cranks once, warms the engine and moves the tower to it, even if the grid is up.
+6. Run `status` until `Test      running` gives way to `passed at TIME` or `failed at TIME: REASON`. For a second or so it may still show the last test, so check the time. The engine then cools and stops, unless a charge needs it.
+
+A FAULT, a dropped load, a hold, the reserve or a restart fails a test. One that can't start, as at the attempt limit, fails within 15 seconds and never cranks later. Its crank counts like any other, so after mending a fault you may need a `reset`. Another `test` replaces one that's running. To end one early, use `hold`, since stopping the keeper leaves the engine running.
+
+### If the holds are damaged
+While state/holds.json is damaged or can't be read, no run begins and an alarm says so. `hold`, `release` and `test` fail. If the disk or the file's permissions are at fault, mend those. Otherwise find out who is still working on the engine. The log's `held:` and `released:` lines help. Then write the file afresh, with each of their jobs and one of your own:
+
+    echo '{"jobs": ["belt", "recovery"]}' > SITE/state/holds.json
+
+The alarm clears with no restart. Stand clear, and run `release recovery`. Don't delete the file, since the next keeper would take that for no holds.
 
 ## The site's folder
 | Path | What it is |
@@ -34,7 +56,7 @@ Each follows `keeper --site FOLDER`. The exit code is 2 for a bad command line o
 | config.json | Read when the keeper starts |
 | sensors/ | Written by the site's I/O driver: `grid_volts`, `generator_volts`, `battery_percent` and `fuel_litres` as numbers, and `engine_running`, `grid_switch_closed` and `generator_switch_closed` as 0 or 1 |
 | relays/ | Written by the keeper, as 0 or 1: `fuel`, `starter`, `grid_switch`, `generator_switch` and `equipment_NAME`. 1 is on, closed or powered |
-| state/ | keeper.log, the attempt count, any stop at the reserve, the fuel books and the engineer's requests. It has to survive a power cut |
+| state/ | keeper.log, the attempt count, any stop at the reserve, the fuel books, the holds, the latest test and the engineer's requests. It has to survive a power cut |
 
 The driver makes sensors/ and relays/, which are best kept in memory and linked here. It has to apply the relays and rewrite each sensor at least once a second, and stop writing a sensor that it can't read. The keeper rewrites every relay twice a second. A keeper that's killed can't end a crank, so have the driver drop the starter if that file is over two seconds old. A keeper that starts takes equipment whose relay is 0 to have been shed, so a driver that makes those files should write 1. None of this replaces a mechanical interlock between the switches.
 
@@ -68,7 +90,7 @@ demo/config.json is an example. A setting with no default is required.
 
 ## What's proved, and what's only tested
 ### Proved
-These hold of the step that `run` takes twice a second, for any readings and any config (src/rules.stet). That step is proved to use the sensors' latest readings and the monotonic clock, and to pass its choice to the code that writes the relays. Nothing else turns a relay on, or turns off any but the starter and the fuel.
+These hold of the step that `run` takes twice a second, for any readings and any config (src/rules.stet). That step is proved to use the sensors' latest readings, the holds as they were last read and the monotonic clock, and to pass its choice to the code that writes the relays. Nothing else turns a relay on, or turns off any but the starter and the fuel.
 - **Switches.** It connects the generator only once the grid switch has been released and has read open for six seconds, and keeps it connected only while that reads open. Connecting the grid waits for the generator's switch in the same way. A restart takes over a generator that reads connected only if the grid switch reads open. A switch's relay is closed only after the other's has been written open, and the chosen one is always told to close unless a write fails.
 - **Stuck switches.** While the generator's switch reads closed and the grid's doesn't read open, no run begins, and one that's under way only goes on through its timed phases to a stop. Once both have read closed for five seconds without a break, the fuel and the starter are off. While both read closed, no step or restart turns the fuel on, whatever has been reset. A restart begins the five seconds again.
 - **Keeping the grid.** It lets go of the grid only to load a generator whose switch reads open, or because that switch reads closed. It takes the grid back once the generator isn't wanted and its switch has read open for six seconds.
@@ -76,9 +98,11 @@ These hold of the step that `run` takes twice a second, for any readings and any
 - **Cranking.** Each crank is counted, is within the limit, and begins only once that count is reported saved. It's never begun or continued unless the engine reads stopped. Apart from a `reset`, only a good start lowers the count.
 - **Timeouts.** No step leaves the engine cranking, warming, loading or cooling past that phase's timeout. A restart begins the timers again.
 - **Warming and cooling.** The generator is connected only after a full warming, unless a restart finds it running with its switch closed and that relay left on. Its fuel is cut only after a full cooling with its switch told to open, unless the engine reads stopped or both switches have read closed for five seconds. A restart that's told the fuel was left on cuts it only if the engine reads stopped.
-- **Starting.** With no grid, a battery at its start level, fuel to spare and no stop left from an earlier run, the generator is needed. While it is, there are attempts left, the count can be saved and the switches aren't stuck as above, good readings take each phase to the next and connect it.
+- **Starting.** With no grid, a battery at its start level, fuel to spare and no stop left from an earlier run, the generator is needed. While it's needed or being tested, the holds allow it, there are attempts left, the count can be saved and the switches aren't stuck as above, good readings take each phase to the next and connect it.
 - **The reserve.** A stop for fuel begins at the reserve, and ends at a level above the reserve plus the gauge's tolerance, or at a `reset` while the level is unknown. One from an earlier run also waits for the gauge to confirm that level. Until it ends, the fuel is never turned on.
-- **Brief returns.** After a bad reading, the grid isn't trusted until the whole return time has passed without another. Until then a sound generator keeps the load, unless the battery is full, the charge times out or the fuel is at its reserve.
+- **Brief returns.** After a bad reading, the grid isn't trusted until the whole return time has passed without another. Until then a sound generator keeps the load, unless the battery is full, the charge times out, the fuel is at its reserve, the engine is held, or a test that was its only reason to run ends.
+- **Holds.** While a job holds, or the holds can't be read, no step or restart turns on the fuel or the starter, and no step begins a run. After any step with a hold, the starter is off, the generator is released, and the engine has fuel only to cool. A crank that a hold ends stays counted.
+- **Tests.** A test passes only once the generator has carried the tower at every step for the time asked, counted from no earlier than the request. A fault, a dropped load, a hold, the reserve or a restart ends it. It never waits ten seconds for its run, except through a cooling or a rest with nothing else in the way. No step begins a run without a charge or a test. Time off the grid for a test isn't taken for a stuck switch, and a restart doesn't take a run that's saved as a test's for a charge.
 - **Shedding for fuel.** Only minor equipment is shed for fuel. With a readable gauge and no grid, either the fuel above the reserve holds the energy that the rest will draw until the delivery, with the burn's tolerance added, or all the minor equipment is shed. An item goes only if that needs it, and comes back when there's a gauge's tolerance to spare, or with the grid.
 - **Shedding for the battery.** With no supply, everything but the link goes at `low_percent`, and the link only at `cutoff_percent`. They come back with the grid, the generator or a battery above `start_percent`, and no sooner. A restart begins with as much shed as it's told was left off.
 
@@ -86,6 +110,8 @@ These are proved of other parts.
 - **The order of shedding** (src/relays.stet). Equipment is told to go off in the configured order, and to come on in reverse. The link is told to go off only once all the rest have been written off, and is otherwise held on.
 - **The attempt limit across restarts** (src/restarts.stet). The cranks since the last good start or `reset` never pass the limit, through any order of steps, saves, failed saves, a damaged count and restarts. That's proved of the real controller and saver, joined by a model of `run`'s tasks and of a disk that keeps the old count or the new. The model has one config, and can always read a `reset`. The real code is proved to save the controller's count durably, to read back what it saved, and to start from that. With a damaged count, it's proved to start only once it has read the last `reset`, and to take that as used.
 - **The reserve across restarts** (src/restarts.stet). In the same model, once a stop at the reserve has been saved, no restart ends it or turns the fuel on, unless the file is damaged.
+- **One crank for a test** (src/one_crank.stet). While one request's test is running, the engine is cranked once at most, through any order of steps, resets, other tests and restarts, whatever those find saved. That's proved of the real controller and the code that notices requests, joined by a model in which no two requests have the same time.
+- **Jobs** (src/holds.stet). Holding or releasing one job changes no other. A running keeper forgets a job only on reading a sound file without it, and never takes the engine to be free on a read that's five seconds old.
 - **A starter that was left on** (src/main.stet). `run` tells it to turn off even if the config or the state folder is broken, unless another keeper holds the site.
 - **Sags** (src/engine.stet). Spells of loading share one timeout, until the load has been held for a whole one.
 - **Losses** (src/audit.stet). Over any series of levels and engine hours, a loss is flagged only if the level has fallen from an earlier one by more than the allowed burn and the gauge's tolerance together. Between any two levels, all of the fall beyond those two is flagged, however slowly it came. A theft that a delivery covers up between two readings can't be seen.
@@ -94,10 +120,12 @@ These are proved of other parts.
 The rest is tested, mostly against a model tower that fails the test if it's mistreated.
 - Reading the sensors' files and judging their age, and the medians that the proofs take as the fuel's and the battery's levels. So the limits on false battery readings are only tested, as is that the gauge confirms a refill after a restart, and not a splash.
 - Writing a relay's file, and reading back at a restart what was left on or shed.
+- Reading and writing the holds' file, so that holds given at once all count, outlast a power cut and are obeyed within five seconds. So is when `status` says STOPPED.
+- That `test` is refused when it should be, reaches the keeper in time, and has its verdict remembered through a restart.
 - That two closed switches are timed while a keeper waits for its other sensors to answer.
 - That the loop keeps stepping, that a whole start reaches the load, and that a surge is a fault.
 - That the forecast is what a tower really burns, that its margin covers warming and cooling, and that the announced delivery reaches it. So is the outlook in `status`, which assumes an engine that never stops while the battery can't be read.
 - Which moments count as engine hours, the size of a delivery, the accounts, the alarms, and the wording of the log and of `status`.
 - That the real tasks keep the attempt count and the fuel books through kills, power cuts and disk failures. Those simulations try only a sample of the possible faults.
 
-The config's limits, such as distinct names, are checked at run time as it's read. test/run.sh takes the built program through an outage. Nothing has been tried on real hardware.
+The config's limits, such as distinct names, are checked at run time as it's read. test/run.sh takes the built program through an outage, and test/service.sh through a service visit. Nothing has been tried on real hardware.
