@@ -101,7 +101,7 @@ These hold of the step that `run` takes twice a second, for any readings and any
 - **Starting.** With no grid, a battery at its start level, fuel to spare and no stop left from an earlier run, the generator is needed. While it's needed or being tested, the holds allow it, there are attempts left, the count can be saved and the switches aren't stuck as above, good readings take each phase to the next and connect it.
 - **The reserve.** A stop for fuel begins at the reserve, and ends at a level above the reserve plus the gauge's tolerance, or at a `reset` while the level is unknown. One from an earlier run also waits for the gauge to confirm that level. Until it ends, the fuel is never turned on.
 - **Brief returns.** After a bad reading, the grid isn't trusted until the whole return time has passed without another. Until then a sound generator keeps the load, unless the battery is full, the charge times out, the fuel is at its reserve, the engine is held, or a test that was its only reason to run ends.
-- **Holds.** While a job holds, or the holds can't be read, no step or restart turns on the fuel or the starter, and no step begins a run. After any step with a hold, the starter is off, the generator is released, and the engine has fuel only to cool. A crank that a hold ends stays counted.
+- **Holds.** While the keeper knows of a hold, or can't read the holds, no step or restart turns on the fuel or the starter, and no step begins a run. After any step with a hold, the starter is off, the generator is released, and the engine has fuel only to cool. A crank that a hold ends stays counted.
 - **Tests.** A test passes only once the generator has carried the tower at every step for the time asked, counted from no earlier than the request. A fault, a dropped load, a hold, the reserve or a restart ends it. It never waits ten seconds for its run, except through a cooling or a rest with nothing else in the way. No step begins a run without a charge or a test. Time off the grid for a test isn't taken for a stuck switch, and a restart doesn't take a run that's saved as a test's for a charge.
 - **Shedding for fuel.** Only minor equipment is shed for fuel. With a readable gauge and no grid, either the fuel above the reserve holds the energy that the rest will draw until the delivery, with the burn's tolerance added, or all the minor equipment is shed. An item goes only if that needs it, and comes back when there's a gauge's tolerance to spare, or with the grid.
 - **Shedding for the battery.** With no supply, everything but the link goes at `low_percent`, and the link only at `cutoff_percent`. They come back with the grid, the generator or a battery above `start_percent`, and no sooner. A restart begins with as much shed as it's told was left off.
