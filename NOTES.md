@@ -1,7 +1,7 @@
 # Notes
 
 ## Open questions
-- **Should holds that can't be read stop an engine that's already running?** The ticket says only that no run begins. So a run that's under way goes on, even through a restart, unless that keeper had already seen a hold. `hold` fails meanwhile, so nobody is told that the engine will stop.
+- **What should happen if an item's battery level is above that of one before it?** It can't go alone without breaking rule 3, and the ticket doesn't call that a bad config. So it goes at its level, and takes those before it along. With `lights, aircon (33%)`, both go at 33%, and a link at 30% takes the radios with it. `check` warns of each item that goes early. The other choices are to make the later item wait, or to refuse the config.
 
 ## Rules that must always hold
 1. The generator is never connected until the grid switch is confirmed open, and the grid is never connected until the generator's switch is. The engine isn't started, or kept running, while the generator's switch reads closed and the grid's doesn't read open.
@@ -19,6 +19,8 @@
 13. Once the keeper has seen a hold, nothing turns the fuel or the starter on until every job is released: no flat battery, `reset`, `test`, restart or power cut.
 14. One `test` causes one crank at most, even across restarts.
 15. Holds and tests keep every rule on the switches, attempts, reserve, warming and cooling.
+16. Equipment that went off for the battery doesn't come back just because the reading recovers a little, or the keeper restarts.
+17. A site that gives no `off_percent` behaves exactly as it did before there was that setting.
 
 ## Other rules
 - Sensors and relays are files, which the site's I/O driver connects to the wires.
@@ -52,6 +54,8 @@
 - A restart at the reserve never turns the fuel on. An engine that still has its fuel isn't loaded, but is warmed and cooled again before it stops.
 - Equipment that was shed for the battery comes back with the grid or the generator, or once the battery is above `start_percent`.
 - A restart learns what's shed from the relays' files, and leaves it off until those rules bring it back. If anything is shed, the grid isn't trusted until the return time has passed. Equipment whose file is missing counts as on, so a power cut that empties relays/ forgets what was shed.
+- The relays don't say why an item is off, so a restart assumes both the fuel and the battery wherever it could be either. A minor item with its own level that went for fuel then also waits for a supply, or a battery above `start_percent`. Minor items that go at `low_percent` are taken to be off for fuel alone if the last of the items that go with them is still on, and no major one is off.
+- The log gives each shed item its own reason, and the battery if both apply. After a restart it gives the fuel for minor items that the fuel keeps off, if the battery reads above `start_percent` and more than the link is on.
 - Equipment whose relay can't be written is passed over, but the link then stays on.
 - The log has a reconciliation after each run of a minute or more, and at least daily, as soon as the gauge can be read. Its times are UTC.
 - The gauge's tolerance is from the top of its wobble to the bottom, and its default is 5 L.
@@ -60,6 +64,7 @@
 - The log is never trimmed, and may be rotated by renaming it. While the disk fails, 100,000 lines wait in memory, and later ones are counted and dropped.
 - The keeper reads the holds twice a second, and logs the changes that it sees. So it logs each standing hold again when it starts, and not a release that came while it was down.
 - The holds count as unreadable after one failed read, or four seconds without an answer, or if their file vanishes while a job holds. The jobs that the keeper last saw still hold. While the file can't be read, `hold`, `release` and `test` exit 1 and change nothing.
+- Holds that can't be read don't stop a run that's under way, even through a restart, unless that keeper had already seen a hold.
 - A crank that a hold ends raises no FAULT, and is followed by a rest. If the engine may have fired, it cools first. A hold cuts a warming short, and that start is good if the generator has its voltage.
 - A hold doesn't end the need for a charge, so one that it interrupted goes on after the release.
 - A test lets a cooling run to its end, and cranks after the rest. If the engine is already running for a charge, or was started by hand, the test uses that run.
