@@ -13,7 +13,9 @@ pub data Config is Json {
   equipment: Equipment,
 }
   where equipment.in_order().sum(load => load.watts) <= fuel.generator_watts,
-    "the equipment draws more than generator_watts"
+    "the equipment draws more than generator_watts",
+    equipment.in_order().all(load => battery.allows(load.off_percent)),
+    "off_percent must be at least cutoff_percent and below start_percent"
 
 // The voltage range applies to both the grid and the generator.
 pub data Supply { min_volts: Volts = 180, max_volts: Volts = 260, grid_return_seconds: Period = 5m }
@@ -31,6 +33,11 @@ pub data Battery {
 }
   where cutoff_percent < low_percent < start_percent < stop_percent,
     "the levels must rise from cutoff_percent through low_percent and start_percent to stop_percent"
+
+fn Battery.allows(self, off_percent: Percent?) -> Bool {
+  level = off_percent else return true
+  @cutoff_percent <= level < @start_percent
+}
 
 pub type AttemptLimit = Size where it >= 1
 
@@ -67,7 +74,9 @@ pub type Name = Text
   where 1 <= it.size <= 200 and it.bytes.all(byte => name_characters.has(byte)),
     "must be 1 to 200 lower-case letters, digits, dashes or underscores"
 
-pub data Load { name: Name, watts: Watts }
+pub data Load { name: Name, watts: Watts, off_percent: Percent? = none }
+
+Load is Json { null_is_none = false }
 
 // The link has a field of its own, so that no config can put anything after it.
 pub data Equipment { minor: List<Load> = [], major: List<Load> = [], link: Load }

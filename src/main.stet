@@ -63,8 +63,11 @@ Options is cli.Cli { site as "--site FOLDER", command as "COMMAND" }
 fn load_config(site: Path) -> Config { settings.json_file<Config>("{site}/config.json") }
 
 fn show_order(site: Path) {
-  names = load_config(site).equipment.in_order().map(load => load.name)
-  Console.print("Equipment is shed in this order: {names.join(", ")}")
+  items = load_config(site).equipment.in_order().map(load => {
+    if load.off_percent is some(level) { "{load.name} ({level}%)" } else { load.name }
+  })
+
+  Console.print("Equipment is shed in this order: {items.join(", ")}")
 }
 
 fn run(site: Path) {

@@ -7,7 +7,7 @@ import server/scenarios {
   read_file, run_command, set_disk_fault, start_command, wait, write_file,
 }
 import ./field { drive, misread, relay_files }
-import ./samples { config_json }
+import ./samples { Levels, config_json, json_with }
 import ./tower { Relays, Switch, Tower, in_outage, joules_per_percent }
 
 fn at_site(scene: fn()) {
@@ -30,6 +30,32 @@ test "check shows the order in which equipment is shed" with scenarios {
   at_site(() => {
     expect keeper("check") == CommandResult {
       stdout: "Equipment is shed in this order: lights, aircon, radios, backhaul\n",
+    }
+  })
+}
+
+test "check shows the level of each item that was given one" with scenarios {
+  cases: [(Int, Levels, Str)] = [
+    (40, [38, 33, none, none], "lights (38%), aircon (33%), radios, backhaul"),
+    (40, [39, 39, 15, 10], "lights (39%), aircon (39%), radios (15%), backhaul (10%)"),
+    (60, [55, 25, none, none], "lights (55%), aircon (25%), radios, backhaul"),
+  ]
+  (start, levels, order) = cases[each(0..3)]
+  at_site(() => {
+    battery = "\"battery\": \{\"start_percent\": {start}}, \"fuel\""
+    write_file("site/config.json", json_with(levels).replace(`"fuel"`, battery))
+    expect keeper("check") == CommandResult { stdout: "Equipment is shed in this order: {order}\n" }
+  })
+}
+
+test "an off_percent must be a whole number from the cutoff to below the start level"
+    with scenarios {
+  name = each(`"lights"`, `"radios"`, `"backhaul"`)
+  at_site(() => {
+    for level in ["40", "9", "37.5", "-1", "101", `"38"`, "null"] {
+      write_file("site/config.json", config_json.replace(name, "{name}, \"off_percent\": {level}"))
+      result = keeper("check")
+      expect result.exit_code == 2 and result.stdout == "" and result.stderr.contains("off_percent")
     }
   })
 }

@@ -14,3 +14,17 @@ pub const config_json = """
 pub fn site() -> Config {
   json.try_decode<Config>(config_json) else panic("the sample is valid")
 }
+
+// An `off_percent`, or none, for the lights, the aircon, the radios and the backhaul.
+pub type Levels = [Int?; 4]
+
+pub fn json_with(levels: Levels) -> Text {
+  var text = copy config_json
+  names: [Str] = ["lights", "aircon", "radios", "backhaul"]
+  for index, name in names {
+    level = levels[index] else continue
+    text = text.replace("\"{name}\"", "\"{name}\", \"off_percent\": {level}")
+  }
+
+  text
+}
