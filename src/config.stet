@@ -88,3 +88,10 @@ fn are_names_distinct(loads: [Load]) -> Bool {
 
 // Lists all the equipment, in the order that it's shed.
 pub fn Equipment.in_order(self) -> List<Load> { @minor + @major + [@link] }
+
+// Lists each item's battery level, in the same order.
+pub fn Config.off_percents(self) -> List<Percent> {
+  @equipment.minor.map(load => load.off_percent else @battery.low_percent)
+    + @equipment.major.map(load => load.off_percent else @battery.low_percent)
+    + [@equipment.link.off_percent else @battery.cutoff_percent]
+}

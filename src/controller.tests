@@ -146,6 +146,17 @@ test "with a dead engine, the link outlasts everything else and returns with the
   expect rig.tower.relays == Relays {}
 }
 
+test "items that went at their own levels come back with the generator or the grid" {
+  var rig = Rig(Tower { ..in_outage, battery_joules: 30 * tower.joules_per_percent })
+  rig.config = site([38, 33, none, none])
+  rig.tower.will_start = each(true, false)
+  rig.run(30s)
+  expect rig.tower.relays.equipment == [false, false, true, true]
+  rig.tower.has_grid = not rig.tower.will_start
+  rig.run(5m)
+  expect rig.tower.relays.equipment == [true; 4]
+}
+
 test "a welded grid switch keeps the generator off the tower, and it isn't run forever" {
   var rig = Rig(in_outage)
   rig.tower.grid_switch.is_stuck = true

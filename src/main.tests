@@ -194,6 +194,35 @@ test "a link that was shed for the battery stays off through a restart" with sce
   })
 }
 
+const staggered: Levels = [38, 33, none, none]
+
+test "an item that went at its own level stays off through a recovery and a restart"
+    with scenarios {
+  (percent, equipment) = each((38, [false, true, true, true]), (33, [false, false, true, true]))
+  at_site(() => {
+    write_file("site/config.json", json_with(staggered))
+    var tower = Tower { ..wont_start, battery_joules: percent * joules_per_percent + 100_000 }
+    first = start_keeper()
+    drive(edit tower, 12s)
+    expect tower.relays.equipment == equipment
+
+    tower.battery_joules = 41 * joules_per_percent - 1
+    drive(edit tower, 15s)
+    tower.has_grid = each(false, true)
+    first.signal(each(:term, :kill))
+    drive(edit tower, 2s)
+    _ = start_keeper()
+    for _ in 0..20 {
+      misread(edit tower, 1s, "battery_percent", "40")
+      expect tower.relays.equipment == equipment
+    }
+
+    tower.battery_joules = 42 * joules_per_percent
+    drive(edit tower, 12s)
+    expect tower.relays.equipment == [true; 4]
+  })
+}
+
 test "a link that's on stays on through a restart, with the battery near its cutoff"
     with scenarios {
   at_site(() => {

@@ -313,8 +313,8 @@ spec fn sheds_by_the_rules(
     and after.outputs().shed == max(after.shedding.for_fuel, after.shedding.for_battery)
 }
 
-// Other towers lose their link only when this one has no supply and its battery is at the cutoff.
-// They get it back as soon as it has the grid, the generator or a recharged battery.
+// Other towers lose their link only when this one has no supply and its battery is at the link's
+// level. They get it back as soon as it has the grid, the generator or a recharged battery.
 spec fn protects_link(
   before: Controller,
   after: Controller,
@@ -326,7 +326,8 @@ spec fn protects_link(
   if after.has_grid(inputs.now, config) or after.engine.phase is :supplying { return false }
   was_off = before.outputs().shed > before_link
   percent = after.battery.confirmed_level() else return was_off
-  percent <= if was_off { config.battery.start_percent } else { config.battery.cutoff_percent }
+  level = config.equipment.link.off_percent else config.battery.cutoff_percent
+  percent <= if was_off { config.battery.start_percent } else { level }
 }
 
 spec fn Controller.is_in_run(self) -> Bool {

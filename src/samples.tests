@@ -11,8 +11,8 @@ pub const config_json = """
      "link": \{"name": "backhaul", "watts": 300}}}
   """
 
-pub fn site() -> Config {
-  json.try_decode<Config>(config_json) else panic("the sample is valid")
+pub fn site(levels: Levels = [none; 4]) -> Config {
+  json.try_decode<Config>(json_with(levels)) else panic("the sample is valid")
 }
 
 // An `off_percent`, or none, for the lights, the aircon, the radios and the backhaul.

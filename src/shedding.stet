@@ -74,8 +74,15 @@ pub fn Shedding.resume(shed: Size, config: Config) -> Shedding {
   claim if shed > config.equipment.minor.size { result.for_battery == shed }
 
   minor = config.equipment.minor.size
-  is_for_battery = shed > minor or shed == minor + config.equipment.major.size
-  Shedding { for_fuel: min(shed, minor), for_battery: if is_for_battery { shed } else { 0 } }
+  low = config.battery.low_percent
+
+  // The battery takes the items at `low_percent` together, so if only minor ones among them are
+  // off, those went for fuel.
+  is_partly_fuel = shed <= minor and shed < count_due(low, config)
+  Shedding {
+    for_fuel: min(shed, minor),
+    for_battery: if is_partly_fuel { min(shed, count_due(low + 1, config)) } else { shed },
+  }
 }
 
 pub fn Shedding.count(self) -> Size { max(@for_fuel, @for_battery) }
@@ -105,7 +112,19 @@ pub spec fn sheds_for_fuel(
   is_shed_enough and goes_off_rightly and comes_back and waits
 }
 
-// With no supply, everything but the link goes at the low level, and the link at the cutoff. It all
+// The battery level of the item at this place in the order.
+pub spec fn level_of(place: Int, config: Config) -> Int {
+  Equipment { minor, major, link } = config.equipment
+  if 0 <= place < minor.size {
+    minor[place].off_percent else config.battery.low_percent
+  } else if minor.size <= place < minor.size + major.size {
+    major[place - minor.size].off_percent else config.battery.low_percent
+  } else {
+    link.off_percent else config.battery.cutoff_percent
+  }
+}
+
+// With no supply, each item is off at its level or below. It goes sooner only to keep the order. It
 // comes back with a supply or a battery above its start level, and no sooner.
 pub spec fn sheds_for_battery(
   before: Shedding,
@@ -113,15 +132,14 @@ pub spec fn sheds_for_battery(
   outlook: Outlook,
   config: Config,
 ) -> Bool {
-  before_link = config.equipment.minor.size + config.equipment.major.size
-  levels = config.battery
-  after.for_battery == match outlook.battery {
-    _ if outlook.has_grid or outlook.has_generator => 0
-    some(percent) if percent > levels.start_percent => 0
-    some(percent) if percent <= levels.cutoff_percent => before_link + 1
-    some(percent) if percent <= levels.low_percent => max(before.for_battery, before_link)
-    else => before.for_battery
-  }
+  items = config.equipment.minor.size + config.equipment.major.size + 1
+  (was, shed) = (before.for_battery, after.for_battery)
+  if outlook.has_grid or outlook.has_generator { return shed == 0 }
+  percent = outlook.battery else return shed == was
+  if percent > config.battery.start_percent { return shed == 0 }
+  is_shed_enough = every place in shed..items { percent > level_of(place, config) }
+  goes_off_rightly = was < shed <= items and percent <= level_of(shed - 1, config)
+  is_shed_enough and (shed == was or goes_off_rightly)
 }
 
 pub fn Shedding.update(edit self, outlook: Outlook, config: Config) {
@@ -136,12 +154,12 @@ pub fn Shedding.update(edit self, outlook: Outlook, config: Config) {
   claim @for_fuel <= minor
   claim if outlook.has_generator { @count() <= minor }
 
-  // The link is switched off only when the battery is all that's left, and is at its cutoff.
+  // The link is switched off only when the battery is all that's left, and is at the link's level.
   claim if @count() > before_link and old @count() <= before_link {
     not outlook.has_grid
       and not outlook.has_generator
       and outlook.battery is some(percent)
-      and percent <= config.battery.cutoff_percent
+      and percent <= (config.equipment.link.off_percent else config.battery.cutoff_percent)
   }
 
   @for_fuel = shed_for_fuel(@for_fuel, outlook, config)
@@ -180,8 +198,12 @@ fn shed_for_fuel(already_shed: Size, outlook: Outlook, config: Config) -> Size {
 fn shed_for_battery(shed: Size, outlook: Outlook, config: Config) -> Size {
   if outlook.has_grid or outlook.has_generator { return 0 }
   percent = outlook.battery else return shed
-  before_link = config.equipment.minor.size + config.equipment.major.size
-  if percent <= config.battery.cutoff_percent { return before_link + 1 }
-  if percent <= config.battery.low_percent { return max(shed, before_link) }
-  if percent > config.battery.start_percent { 0 } else { shed }
+  if percent > config.battery.start_percent { 0 } else { max(shed, count_due(percent, config)) }
+}
+
+// Returns how many items have to be off with the battery at this level. The order outranks the
+// levels, so an item that's due takes those before it along.
+fn count_due(percent: Int, config: Config) -> Size {
+  last = config.off_percents().find_last_where(level => percent <= level) else return 0
+  last + 1
 }
