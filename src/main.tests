@@ -196,6 +196,74 @@ test "a link that was shed for the battery stays off through a restart" with sce
 
 const staggered: Levels = [38, 33, none, none]
 
+fn shed_lines() -> List<Text> { log().filter(line => line.cut(':').0 is "shed" | "restored") }
+
+test "with a dead engine each item goes at its level, and the log and status say so"
+    with scenarios {
+  stages: [(Int, Size, Str)] = [
+    (39, 0, "nothing"),
+    (38, 1, "lights"),
+    (34, 1, "lights"),
+    (33, 2, "lights, aircon"),
+    (26, 2, "lights, aircon"),
+    (25, 3, "lights, aircon, radios"),
+    (11, 3, "lights, aircon, radios"),
+    (10, 4, "lights, aircon, radios, backhaul"),
+  ]
+  at_site(() => {
+    write_file("site/config.json", json_with(staggered))
+    var tower = wont_start
+    _ = start_keeper()
+    for (percent, count, names) in stages {
+      misread(edit tower, 20s, "battery_percent", "{percent}")
+      expect tower.relays.equipment.count(is_on => not is_on) == count
+      expect status_of("Shed") == names
+    }
+
+    expect shed_lines() == [
+      "shed: lights, because the battery is low",
+      "shed: aircon, because the battery is low",
+      "shed: radios, because the battery is low",
+      "shed: backhaul, because the battery is low",
+    ]
+  })
+}
+
+test "the log gives each item its own reason, before and after a restart" with scenarios {
+  at_site(() => {
+    write_file("site/config.json", json_with([38, none, none, none]))
+    var tower = Tower { ..wont_start, battery_joules: 37 * joules_per_percent }
+    first = start_keeper()
+    drive(edit tower, 15s)
+    tower.microlitres = 60_000_000
+    drive(edit tower, 20s)
+    first.signal(:kill)
+    _ = start_keeper()
+    drive(edit tower, 5s)
+    lines: List<Text> = [
+      "shed: lights, because the battery is low",
+      "shed: aircon, because the fuel may not last",
+    ]
+    expect shed_lines() == lines + lines
+  })
+}
+
+test "a restart doesn't blame a charged battery for what the fuel keeps off" with scenarios {
+  at_site(() => {
+    write_file("site/config.json", json_with(staggered))
+    var tower = Tower { has_grid: false, microlitres: 92_000_000 }
+    first = start_keeper()
+    drive(edit tower, 5s)
+    first.signal(:kill)
+    _ = start_keeper()
+    drive(edit tower, 15s)
+    tower.microlitres = 98_000_000
+    drive(edit tower, 20s)
+    for_fuel = "shed: lights, because the fuel may not last"
+    expect shed_lines() == [for_fuel, for_fuel, "restored: lights"]
+  })
+}
+
 test "an item that went at its own level stays off through a recovery and a restart"
     with scenarios {
   (percent, equipment) = each((38, [false, true, true, true]), (33, [false, false, true, true]))

@@ -6,8 +6,9 @@ import ./holds
 import ./load_test { LoadTest }
 import ./relays { Relay }
 import ./sensors { Sensor }
+import ./shedding { Shedding }
 import ./transfer { Source }
-import ./units { Uptime }
+import ./units { Percent, Uptime }
 
 pub type Alarm =
   | locked_out
@@ -45,8 +46,8 @@ pub data Situation {
   failure: Failure?,
   connected: Source?,
   shed: Size,
-  is_battery_low: Bool,
-  jobs: Set<Name>,  // those that hold the engine off
+  shed_for_battery: Size,  // how many of those are put down to the battery
+  jobs: Set<Name>,         // those that hold the engine off
   last_test: LoadTest?,
   alarms: List<Alarm>,
 }
@@ -77,11 +78,20 @@ pub fn Situation.of(
     failure: state.engine.failure,
     connected: state.transfer.connected,
     shed: state.shedding.count(),
-    is_battery_low: state.shedding.for_battery > 0,
+    shed_for_battery: blamed_on_battery(state.shedding, readings.battery, config),
     jobs: held.jobs,
     last_test: state.tester.latest,
     alarms: alarms + faults,
   }
+}
+
+// A restart assumes that minor items with levels of their own are off for the battery too. The log
+// doesn't say so of a battery that reads charged, if the fuel explains them.
+fn blamed_on_battery(shed: Shedding, battery: Percent?, config: Config) -> Size {
+  before_link = config.equipment.minor.size + config.equipment.major.size
+  is_charged = battery is some(percent) and percent > config.battery.start_percent
+  is_explained = shed.for_battery <= shed.for_fuel and shed.for_battery < before_link
+  if is_charged and is_explained { 0 } else { shed.for_battery }
 }
 
 pub fn Situation.describe_grid(self) -> Str {
@@ -132,8 +142,11 @@ pub fn Situation.changes(
 
   names = config.equipment.in_order().map(load => load.name)
   was_shed = before?.shed else 0
-  reason = if @is_battery_low { "the battery is low" } else { "the fuel may not last" }
-  for index in was_shed..@shed { lines.push("shed: {names[index]}, because {reason}") }
+  for index in was_shed..@shed {
+    reason = if index < @shed_for_battery { "the battery is low" } else { "the fuel may not last" }
+    lines.push("shed: {names[index]}, because {reason}")
+  }
+
   for index in reverse @shed..was_shed { lines.push("restored: {names[index]}") }
 
   old_alarms = before?.alarms else []
