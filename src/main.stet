@@ -63,11 +63,27 @@ Options is cli.Cli { site as "--site FOLDER", command as "COMMAND" }
 fn load_config(site: Path) -> Config { settings.json_file<Config>("{site}/config.json") }
 
 fn show_order(site: Path) {
-  items = load_config(site).equipment.in_order().map(load => {
+  config = load_config(site)
+  items = config.equipment.in_order().map(load => {
     if load.off_percent is some(level) { "{load.name} ({level}%)" } else { load.name }
   })
 
   Console.print("Equipment is shed in this order: {items.join(", ")}")
+  for warning in level_warnings(config) { io.print_error("keeper: {warning}") }
+}
+
+// The order outranks the levels, so the engineer is told of each item that won't reach its own.
+fn level_warnings(config: Config) -> List<Text> {
+  loads = config.equipment.in_order()
+  var warnings = List<Text>(), highest = 0
+  for index, level in reverse config.off_percents() {
+    highest = max(highest, level)
+    if level < highest {
+      warnings.push("to keep that order, {loads[index].name} will go at {highest}%, not {level}%")
+    }
+  }
+
+  warnings.reversed()
 }
 
 fn run(site: Path) {

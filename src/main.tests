@@ -48,6 +48,20 @@ test "check shows the level of each item that was given one" with scenarios {
   })
 }
 
+test "levels that are out of order are accepted, and check says what will go early" with scenarios {
+  at_site(() => {
+    write_file("site/config.json", json_with([15, 33, none, 30]))
+    expect keeper("check") == CommandResult {
+      stdout: "Equipment is shed in this order: lights (15%), aircon (33%), radios, backhaul (30%)\n",
+      stderr: """
+        keeper: to keep that order, lights will go at 33%, not 15%
+        keeper: to keep that order, radios will go at 30%, not 25%
+
+        """,
+    }
+  })
+}
+
 test "an off_percent must be a whole number from the cutoff to below the start level"
     with scenarios {
   name = each(`"lights"`, `"radios"`, `"backhaul"`)
