@@ -87,6 +87,7 @@ pub fn Controller.resume(
   claim result.engine.attempts == saved.attempts and not result.outputs().starter
   claim result.tally() == saved
   claim result.outputs().shed == left.shed
+  claim result.shedding == Shedding.resume(left.shed, config)
   claim result.overlap == overlap
   claim result.tester.waiting_since is none
   claim if result.is_run_for_test() { result.demand.charging_since is none }
@@ -274,6 +275,7 @@ pub fn Controller.step(edit self, inputs: Inputs, config: Config) {
   claim knows_need(self, inputs, @gauge.level(), config)
   claim ignores_brief_returns(old self, self, inputs, @gauge.level(), config)
   claim sheds_by_the_rules(old self, self, inputs, @gauge.level(), config)
+  claim if (old @shedding).is_recognizable(config) { @shedding.is_recognizable(config) }
 
   Inputs { readings, now, time_to_delivery, .. } = inputs
   @grid.observe(readings.grid_volts, now, config.supply)

@@ -72,6 +72,15 @@ pub fn Shedding.new() -> Shedding { Shedding {} }
 pub fn Shedding.resume(shed: Size, config: Config) -> Shedding {
   claim result.count() == shed
   claim if shed > config.equipment.minor.size { result.for_battery == shed }
+  claim result.for_fuel == min(shed, config.equipment.minor.size)
+  claim result.is_recognizable(config)
+
+  // If no item has a level of its own, the battery sheds nothing less than all before the link.
+  claim if has_default_levels(config) {
+    Equipment { minor: minors, major: majors, .. } = config.equipment
+    is_for_battery = shed > minors.size or shed == minors.size + majors.size
+    result.for_battery == if is_for_battery { shed } else { 0 }
+  }
 
   minor = config.equipment.minor.size
   low = config.battery.low_percent
@@ -86,6 +95,21 @@ pub fn Shedding.resume(shed: Size, config: Config) -> Shedding {
 }
 
 pub fn Shedding.count(self) -> Size { max(@for_fuel, @for_battery) }
+
+// Says that what's off for the battery can't be mistaken for shedding for fuel alone. That's so
+// after every restart, and every update keeps it so.
+pub spec fn Shedding.is_recognizable(self, config: Config) -> Bool {
+  low = config.battery.low_percent
+  @for_battery > config.equipment.minor.size
+    or @for_battery <= count_due(low + 1, config)
+    or @for_battery >= count_due(low, config)
+}
+
+// Whatever was off for the battery is still held for it after a restart, whatever was off for fuel.
+pub proof fn restart_keeps_off(before: Shedding, config: Config) {
+  require before.is_recognizable(config)
+  claim Shedding.resume(before.count(), config).for_battery >= before.for_battery
+}
 
 // Only minor equipment is ever off to save fuel, and none while the grid is there.
 pub spec fn sheds_for_fuel(
@@ -142,12 +166,42 @@ pub spec fn sheds_for_battery(
   is_shed_enough and (shed == was or goes_off_rightly)
 }
 
+spec fn has_default_levels(config: Config) -> Bool {
+  Equipment { minor, major, link } = config.equipment
+  link.off_percent is none
+    and every load in minor { load.off_percent is none }
+    and every load in major { load.off_percent is none }
+}
+
+// With no `off_percent`, everything but the link goes at the low level, and the link at the cutoff.
+spec fn sheds_by_default(
+  before: Shedding,
+  after: Shedding,
+  outlook: Outlook,
+  config: Config,
+) -> Bool {
+  before_link = config.equipment.minor.size + config.equipment.major.size
+  levels = config.battery
+  after.for_battery == match outlook.battery {
+    _ if outlook.has_grid or outlook.has_generator => 0
+    some(percent) if percent > levels.start_percent => 0
+    some(percent) if percent <= levels.cutoff_percent => before_link + 1
+    some(percent) if percent <= levels.low_percent => max(before.for_battery, before_link)
+    else => before.for_battery
+  }
+}
+
 pub fn Shedding.update(edit self, outlook: Outlook, config: Config) {
   spec minor = config.equipment.minor.size
   spec before_link = minor + config.equipment.major.size
 
   claim sheds_for_fuel(old self, self, outlook, config)
   claim sheds_for_battery(old self, self, outlook, config)
+  claim if has_default_levels(config) and old @for_battery <= before_link + 1 {
+    sheds_by_default(old self, self, outlook, config)
+  }
+
+  claim if (old self).is_recognizable(config) { @is_recognizable(config) }
 
   // Nothing is off while the grid is there, and only minor equipment while the generator is.
   claim if outlook.has_grid { @count() == 0 }
@@ -204,6 +258,11 @@ fn shed_for_battery(shed: Size, outlook: Outlook, config: Config) -> Size {
 // Returns how many items have to be off with the battery at this level. The order outranks the
 // levels, so an item that's due takes those before it along.
 fn count_due(percent: Int, config: Config) -> Size {
+  spec items = config.equipment.minor.size + config.equipment.major.size + 1
+
+  claim result == 0 or (result <= items and percent <= level_of(result - 1, config))
+  claim every place in result..items { percent > level_of(place, config) }
+
   last = config.off_percents().find_last_where(level => percent <= level) else return 0
   last + 1
 }
