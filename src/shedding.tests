@@ -1,4 +1,3 @@
-import arrays
 import ./samples { Levels, site }
 
 const outage = Outlook {
@@ -98,7 +97,7 @@ test "with any levels and restarts, a battery that isn't recharged keeps off wha
   given: [OffPercent?; 4],
   steps: List<(Flat?, Bool)>,
 ) {
-  config = site(arrays.map(given, level => level.map(percent => Int(percent))))
+  config = site([given[0], given[1], given[2], given[3]])
   levels = [given[0] else 25, given[1] else 25, given[2] else 25, given[3] else 10]
   var shedding = Shedding(), lowest = 100
   for (battery, restarts) in steps {
