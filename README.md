@@ -24,7 +24,7 @@ Each follows `keeper --site FOLDER`. The exit code is 2 for a bad command line o
 |-|-|
 | `run` | Keeps the tower powered. Run it under a supervisor that restarts it |
 | `status` | Shows the readings, the fuel outlook and any alarms. It fails if the keeper isn't running |
-| `check` | Checks config.json, and shows the order in which equipment is shed |
+| `check` | Checks config.json, and shows the order in which equipment is shed, with each `off_percent` that was given |
 | `delivery TIME` | Says when fuel is next due. TIME is like `2027-03-04T12:00:00+01:00` |
 | `reset` | Allows a new set of crank attempts. If the fuel level is unknown, it also ends a stop at the reserve, so refill the tank first. **The engine may crank at once** |
 | `hold JOB` | Keeps the engine off until every job is released, even across restarts and power cuts. JOB is 1 to 200 lower-case letters, digits, dashes or underscores. It needs no running keeper |
@@ -71,8 +71,8 @@ demo/config.json is an example. A setting with no default is required.
 | supply | `min_volts`, `max_volts` | 180, 260 | The usable range, for the grid and the generator |
 | | `grid_return_seconds` | 300 | How long the grid has to stay in range before it's trusted |
 | battery | `start_percent`, `stop_percent` | 40, 90 | In an outage, the generator charges from one to the other |
-| | `low_percent` | 25 | With no supply, everything but the link is shed |
-| | `cutoff_percent` | 10 | With no supply, the link is shed too |
+| | `low_percent` | 25 | With no supply, everything but the link is shed, unless it has an `off_percent` |
+| | `cutoff_percent` | 10 | With no supply, the link is shed too, unless it has an `off_percent` |
 | engine | `attempt_limit` | 3 | Cranks without a good start, before a `reset` is needed |
 | | `crank_timeout_seconds`, `rest_seconds` | 10, 30 | The longest crank, and the pause after a crank or a run |
 | | `warm_seconds`, `warm_timeout_seconds` | 60, 180 | The least warming, and the longest wait for voltage |
@@ -87,6 +87,19 @@ demo/config.json is an example. A setting with no default is required.
 | | `delivery_interval_seconds` | 259200 | How far off a delivery is taken to be if it's overdue or unannounced |
 | equipment | `minor`, `major` | empty | Lists of `name` and `watts`, in the order that they're shed. Only minor ones are shed to save fuel |
 | | `link` | | The `name` and `watts` of the link that serves other towers |
+| | `off_percent`, on any item | `low_percent`, or `cutoff_percent` for the link | With no supply, the item is shed at this battery level or below. It's a whole number, at least `cutoff_percent` and below `start_percent` |
+
+### A battery level for each item
+If the engine won't start, dropping the minor equipment sooner keeps calls up for longer:
+
+    "minor": [
+      {"name": "lights", "watts": 300, "off_percent": 38},
+      {"name": "aircon", "watts": 1200, "off_percent": 33}
+    ]
+
+At the demo's site the lights then go at 38%, the aircon at 33%, the radios at 25% and the backhaul at 10%. Each comes back with the grid, the generator or a battery above `start_percent`. The levels don't change when the engine runs, or what's shed for fuel. But a restart can't tell why such an item is off, so one that went for fuel then waits for one of those three as well.
+
+**The order outranks the levels,** so list the items from the highest level to the lowest. One that reaches its level takes all those before it along, whatever their own levels are, and the link takes everything. `check` warns of each item that will go early for that reason.
 
 ## What's proved, and what's only tested
 ### Proved
@@ -104,7 +117,7 @@ These hold of the step that `run` takes twice a second, for any readings and any
 - **Holds.** While the keeper knows of a hold, or can't read the holds, no step or restart turns on the fuel or the starter, and no step begins a run. After any step with a hold, the starter is off, the generator is released, and the engine has fuel only to cool. A crank that a hold ends stays counted.
 - **Tests.** A test passes only once the generator has carried the tower at every step for the time asked, counted from no earlier than the request. A fault, a dropped load, a hold, the reserve or a restart ends it. It never waits ten seconds for its run, except through a cooling or a rest with nothing else in the way. No step begins a run without a charge or a test. Time off the grid for a test isn't taken for a stuck switch, and a restart doesn't take a run that's saved as a test's for a charge.
 - **Shedding for fuel.** Only minor equipment is shed for fuel. With a readable gauge and no grid, either the fuel above the reserve holds the energy that the rest will draw until the delivery, with the burn's tolerance added, or all the minor equipment is shed. An item goes only if that needs it, and comes back when there's a gauge's tolerance to spare, or with the grid.
-- **Shedding for the battery.** With no supply, everything but the link goes at `low_percent`, and the link only at `cutoff_percent`. They come back with the grid, the generator or a battery above `start_percent`, and no sooner. A restart begins with as much shed as it's told was left off.
+- **Shedding for the battery.** With no supply, each item is off at its level or below. It goes only at its own level or that of an item after it, so the link goes only at its own. They come back with the grid, the generator or a battery above `start_percent`, and no sooner. A restart begins with as much shed as it's told was left off. If that's all that the last keeper had shed, and the config is the same, whatever was off for the battery is still held for it. With no `off_percent`, everything but the link goes at `low_percent`, and the link only at `cutoff_percent`.
 
 These are proved of other parts.
 - **The order of shedding** (src/relays.stet). Equipment is told to go off in the configured order, and to come on in reverse. The link is told to go off only once all the rest have been written off, and is otherwise held on.
@@ -125,7 +138,7 @@ The rest is tested, mostly against a model tower that fails the test if it's mis
 - That two closed switches are timed while a keeper waits for its other sensors to answer.
 - That the loop keeps stepping, that a whole start reaches the load, and that a surge is a fault.
 - That the forecast is what a tower really burns, that its margin covers warming and cooling, and that the announced delivery reaches it. So is the outlook in `status`, which assumes an engine that never stops while the battery can't be read.
-- Which moments count as engine hours, the size of a delivery, the accounts, the alarms, and the wording of the log and of `status`.
+- Which moments count as engine hours, the size of a delivery, the accounts, the alarms, and the wording of the log and of `status`, including the reason that's given for shedding.
 - That the real tasks keep the attempt count and the fuel books through kills, power cuts and disk failures. Those simulations try only a sample of the possible faults.
 
-The config's limits, such as distinct names, are checked at run time as it's read. test/run.sh takes the built program through an outage, and test/service.sh through a service visit. Nothing has been tried on real hardware.
+The config's limits, such as distinct names and the range of `off_percent`, are checked at run time as it's read. test/run.sh takes the built program through an outage, test/service.sh through a service visit, and test/levels.sh through a restart with an item off at its own level. Nothing has been tried on real hardware.
