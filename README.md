@@ -104,30 +104,33 @@ At the demo's site the lights then go at 38%, the aircon at 33%, the radios at 2
 ## What's proved, and what's only tested
 ### Proved
 These hold of the step that `run` takes twice a second, for any readings and any config (src/rules.stet). That step is proved to use the sensors' latest readings, the holds as they were last read and the monotonic clock, and to pass its choice to the code that writes the relays. Nothing else turns a relay on, or turns off any but the starter and the fuel.
+
+In these rules, the keeper *has the grid* once the voltage has been good for the return time. That doesn't mean that power reaches the tower: a grid switch that won't close takes 30 seconds more to notice, and has to be noticed again after each restart. In those 30 seconds a charge ends, and shed equipment comes back (REVIEWS.md).
 - **Switches.** It connects the generator only once the grid switch has been released and has read open for six seconds, and keeps it connected only while that reads open. Connecting the grid waits for the generator's switch in the same way. A restart takes over a generator that reads connected only if the grid switch reads open. A switch's relay is closed only after the other's has been written open, and the chosen one is always told to close unless a write fails.
-- **Stuck switches.** While the generator's switch reads closed and the grid's doesn't read open, no run begins, and one that's under way only goes on through its timed phases to a stop. Once both have read closed for five seconds without a break, the fuel and the starter are off. While both read closed, no step or restart turns the fuel on, whatever has been reset. A restart begins the five seconds again.
+- **Stuck switches.** While the generator's switch reads closed and the grid's doesn't read open, no step begins a run, and one that's under way only goes on through its timed phases to a stop. While both read closed, nothing turns the fuel on, not even a restart or a `reset`. After five seconds of that without a break or a restart, the fuel and the starter are off. But if the grid's switch can't be read, a restart can turn the fuel back on for an engine that still reads running (REVIEWS.md).
 - **Keeping the grid.** It lets go of the grid only to load a generator whose switch reads open, or because that switch reads closed. It takes the grid back once the generator isn't wanted and its switch has read open for six seconds.
 - **Voltage.** It releases the generator at any step where its voltage is out of range or can't be read.
 - **Cranking.** Each crank is counted, is within the limit, and begins only once that count is reported saved. It's never begun or continued unless the engine reads stopped. Apart from a `reset`, only a good start lowers the count.
 - **Timeouts.** No step leaves the engine cranking, warming, loading or cooling past that phase's timeout. A restart begins the timers again.
 - **Warming and cooling.** The generator is connected only after a full warming, unless a restart finds it running with its switch closed and that relay left on. Its fuel is cut only after a full cooling with its switch told to open, unless the engine reads stopped or both switches have read closed for five seconds. A restart that's told the fuel was left on cuts it only if the engine reads stopped.
-- **Starting.** With no grid, a battery at its start level, fuel to spare and no stop left from an earlier run, the generator is needed. While it's needed or being tested, the holds allow it, there are attempts left, the count can be saved and the switches aren't stuck as above, good readings take each phase to the next and connect it.
+- **Starting.** The generator is needed when there's no grid, the battery is at its start level, and there's fuel to spare with no stop at the reserve. When it's needed or being tested, good readings take it from each phase to the next and connect it. That assumes clear holds, attempts left, a count that can be saved, and switches that aren't stuck as above.
 - **The reserve.** A stop for fuel begins at the reserve, and ends at a level above the reserve plus the gauge's tolerance, or at a `reset` while the level is unknown. One from an earlier run also waits for the gauge to confirm that level. Until it ends, the fuel is never turned on.
-- **Brief returns.** After a bad reading, the grid isn't trusted until the whole return time has passed without another. Until then a sound generator keeps the load, unless the battery is full, the charge times out, the fuel is at its reserve, the engine is held, or a test that was its only reason to run ends.
+- **Brief returns.** After a bad reading, the grid isn't trusted until the whole return time has passed without another. Until then a sound generator keeps the load, unless the battery is full, the charge times out, the fuel is at its reserve, the engine is held, or a test that was its only reason to run ends. A restart skips that wait if the engine is stopped and nothing is shed.
 - **Holds.** While the keeper knows of a hold, or can't read the holds, no step or restart turns on the fuel or the starter, and no step begins a run. After any step with a hold, the starter is off, the generator is released, and the engine has fuel only to cool. A crank that a hold ends stays counted.
-- **Tests.** A test passes only once the generator has carried the tower at every step for the time asked, counted from no earlier than the request. A fault, a dropped load, a hold, the reserve or a restart ends it. It never waits ten seconds for its run, except through a cooling or a rest with nothing else in the way. No step begins a run without a charge or a test. Time off the grid for a test isn't taken for a stuck switch, and a restart doesn't take a run that's saved as a test's for a charge.
-- **Shedding for fuel.** Only minor equipment is shed for fuel. With a readable gauge and no grid, either the fuel above the reserve holds the energy that the rest will draw until the delivery, with the burn's tolerance added, or all the minor equipment is shed. An item goes only if that needs it, and comes back when there's a gauge's tolerance to spare, or with the grid.
-- **Shedding for the battery.** With no supply, each item is off at its level or below. It goes only at its own level or that of an item after it, so the link goes only at its own. They come back with the grid, the generator or a battery above `start_percent`, and no sooner. A restart begins with as much shed as it's told was left off. If that's all that the last keeper had shed, and the config is the same, whatever was off for the battery is still held for it. With no `off_percent`, everything but the link goes at `low_percent`, and the link only at `cutoff_percent`.
+- **Tests.** A test passes only once the generator has carried the tower at every step for the time asked, counted from no earlier than the request. A fault, a dropped load, a hold, the reserve or a restart ends it. It fails if its run hasn't begun within ten seconds, not counting a cooling or a rest with nothing else in the way. No step begins a run without a charge or a test. Time off the grid for a test isn't taken for a stuck switch, and once a test is saved, a restart doesn't mistake its run for a charge.
+- **Shedding for fuel.** Only minor equipment is shed for fuel. With no grid, items go until the fuel is forecast to reach the delivery, and no further. If it never would, or the level is unknown, all the minor ones go. An item comes back with the grid, or when there's a gauge's tolerance to spare. The forecast adds the burn's tolerance. It counts all the fuel above the reserve, even while a stop at the reserve keeps the engine from using it (REVIEWS.md).
+- **Shedding for the battery.** With no supply, each item is shed at its level or below, and sooner only if an item after it has reached its own. With no `off_percent`, the link's level is `cutoff_percent`, and any other item's is `low_percent`. Items come back once the keeper has the grid, the generator or a battery above `start_percent`, and no sooner. While the battery can't be read, nothing more is shed for it.
+- **Shedding across a restart.** A new keeper begins with whatever was off for the battery still off, and brings it back by the same rule. That assumes the same config, and relays that still show all that was shed. A power cut that empties relays/ forgets it.
 
 These are proved of other parts.
-- **The order of shedding** (src/relays.stet). Equipment is told to go off in the configured order, and to come on in reverse. The link is told to go off only once all the rest have been written off, and is otherwise held on.
-- **The attempt limit across restarts** (src/restarts.stet). The cranks since the last good start or `reset` never pass the limit, through any order of steps, saves, failed saves, a damaged count and restarts. That's proved of the real controller and saver, joined by a model of `run`'s tasks and of a disk that keeps the old count or the new. The model has one config, and can always read a `reset`. The real code is proved to save the controller's count durably, to read back what it saved, and to start from that. With a damaged count, it's proved to start only once it has read the last `reset`, and to take that as used.
+- **The order of shedding** (src/relays.stet). Equipment is told to go off in the configured order, and to come on in reverse. The link is told to go off only once all the rest have been written off. If one of those writes fails, the link is told to be on, even if it was already off for the battery.
+- **The attempt limit across restarts** (src/restarts.stet). The cranks since the last good start or `reset` never pass the limit, through any order of steps, saves, failed saves, a damaged count and restarts. That's proved of the real controller and saver, joined by a model of `run`'s tasks and of a disk that keeps the old count or the new. The model has one config, can always read a `reset`, and never loses state/attempts.json. Without that file, a keeper starts with a new set of attempts and no stop at the reserve. The real code is proved to save the count durably and to start from what it saved. If the count is damaged, an old `reset` can't renew it.
 - **The reserve across restarts** (src/restarts.stet). In the same model, once a stop at the reserve has been saved, no restart ends it or turns the fuel on, unless the file is damaged.
 - **One crank for a test** (src/one_crank.stet). While one request's test is running, the engine is cranked once at most, through any order of steps, resets, other tests and restarts, whatever those find saved. That's proved of the real controller and the code that notices requests, joined by a model in which no two requests have the same time.
 - **Jobs** (src/holds.stet). Holding or releasing one job changes no other. A running keeper forgets a job only on reading a sound file without it, and never takes the engine to be free on a read that's five seconds old.
 - **A starter that was left on** (src/main.stet). `run` tells it to turn off even if the config or the state folder is broken, unless another keeper holds the site.
-- **Sags** (src/engine.stet). Spells of loading share one timeout, until the load has been held for a whole one.
-- **Losses** (src/audit.stet). Over any series of levels and engine hours, a loss is flagged only if the level has fallen from an earlier one by more than the allowed burn and the gauge's tolerance together. Between any two levels, all of the fall beyond those two is flagged, however slowly it came. A theft that a delivery covers up between two readings can't be seen.
+- **Sags** (src/engine.stet). A generator that keeps dropping the load has one load timeout for all its tries. It gets a new one only after it has held the load for that long.
+- **Losses** (src/audit.stet). Over any series of levels and engine hours, a loss is flagged only if the level has fallen from an earlier one by more than the allowed burn and the gauge's tolerance together. Between any two levels, all of the fall beyond those two is flagged, however slowly it came. That covers one unbroken set of books, and can't see a theft that a delivery covers up between two readings. An honest burn can still be flagged if no keeper was there to count its hours, or if the gauge's tolerance is 0 (REVIEWS.md).
 
 ### Only tested
 The rest is tested, mostly against a model tower that fails the test if it's mistreated.
