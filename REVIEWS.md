@@ -43,3 +43,53 @@ Each of these was seen, and could hurt a site. NOTES.md or README.md names the f
 - If attempts.json is deleted, the next keeper cranks a new set of attempts, with no `reset` and no warning.
 - If keeper.log is a link to another folder, neither the log nor the books are saved. Only stderr says so, and `status` has no alarm. A loss of 50 L was in `status`, and was gone without trace after a restart.
 - If state/ is replaced by a copy while the keeper runs, `status` says that it isn't running, and a second keeper starts beside it.
+
+## 2027-01-08, a second review, of 73e2dd6
+The code is the same, so all of the above is still open. I looked where that review didn't, again with the built program, a stand-in driver and demo/config.json. "Default timings" takes out its `supply` and `engine` sections. The disk's stalls and errors were injected by strace, and a limit on file size stood in for a full disk.
+
+These were right: a disk that fills and is then freed; a start on a full disk; a hold during a crank with 12 s syncs on one core; a sensor that's a pipe; a log that's renamed or emptied; a linked config.json and state/; a delivery in 9999; 2,000 items; and a whole 14-minute cycle with default timings, a flickering grid and a wobbling gauge. Memory stayed under 5 MB for half an hour. I didn't try a real power cut or a jump in the date.
+
+### Bugs, worst first
+1. **One slow rename in state/ freezes the whole keeper, with the starter or the fuel on.**
+   - Input: an outage at 35%, an engine that won't fire, and a `crank_timeout_seconds` of 10. On a new site, run the keeper under `strace -f -e trace=renameat -e inject=renameat:delay_enter=30s:when=2`, which stalls one save of books.json. After 8 s, run `hold belt`.
+   - Right: the crank ends within five seconds of the hold, and by its timeout in any case (rule 4). The sensors, the relays and the holds could all be read and written throughout.
+   - Seen: relays/starter stayed at 1 for 30 s, 23 s of them after the hold was confirmed. Only a driver that drops a stale starter, as README.md advises, would have ended it.
+   - Also seen, with a sound engine and `when=8`, which stalls status.txt: both switches read closed for 34 s before the fuel was cut. Rule 10 allows five.
+   - Also seen, with default timings, a good grid and 80%: a stall of just 5 s raised an alarm for every sensor, cranked the engine and moved the tower to the generator.
+2. **If holds.json is lost, one job's `hold` ends another's, and the engine then cranks.**
+   - Input: an outage at 35%, with the keeper running and `hold belt` logged. Remove state/holds.json. `status` still says `belt: STOPPED`, with the alarm. Run `hold oil`, and then `release oil`.
+   - Right: belt still holds, since this keeper saw it and nobody released it (rule 13). NOTES.md says that a file that vanishes while a job holds counts as unreadable, and that `hold`, `release` and `test` then exit 1 and change nothing.
+   - Seen: `hold oil` exited 0, the log said `released: belt`, and the alarm cleared. `release oil` said `No holds are left`, and the starter came on a second later. Before that, with belt held, `test 5` exited 0, though the keeper then failed it.
+3. **A keeper that starts over four seconds before the driver opens a working grid's switch, and may never close it.**
+   - Input: start the keeper with no sensors/ or relays/, as after a boot. Start the driver 6 s later, with relays/grid_switch at 1, that switch closed, 230 V and 100%. Don't write `generator_switch_closed`.
+   - Right: the tower stays on the grid, as it does if the driver is only 3 s late. README.md says that the keeper "lets go of the grid only to load a generator whose switch reads open, or because that switch reads closed".
+   - Seen: it wrote relays/grid_switch from 1 to 0 at once. With default timings, both switches were still open nearly six minutes later, and after a restart too. That leaves the tower on its battery beside a steady grid.
+   - Also seen, with demo/driver.sh, every sensor sound and default timings: the grid was dropped for about 7 s. The engine was cranked at 80%, and carried the tower for nearly four minutes.
+4. **A restart while the engine cools after a failed start gives all the attempts back.**
+   - Input: set `attempt_limit` to 1 and `cool_seconds` to 20, and keep `generator_switch_closed` at 0. Run `test 10`, which fails with `the generator didn't take the load`. Restart the keeper while it cools. Once it has stopped, begin an outage at 35%.
+   - Right: `1 of 1 used`, the limit's alarm and no crank, as with no restart. SPEC.md says that cranking stops at the limit "even across restarts", and NOTES.md that a timeout in loading leaves the attempt counted.
+   - Seen: `0 of 1 used`, no alarm, and another crank with no `reset`.
+   - Also seen, with no test: after a third such fault in an outage, a restart took `3 of 3` to `0 of 3` if the engine was held, or if the grid came back.
+5. **The fuel account doesn't add up around a delivery.**
+   - Input: with the engine stopped, the gauge reads 100, 200, 160 and then 260 L, about 40 s apart. That's two drums of 100 L, with 40 L drawn off in between. Wait six minutes.
+   - Right: 200 L added, and 40 L used and unexplained, which explains the rise of 160 L.
+   - Seen: `FUEL LOSS: 40.0 L`, `160.0 L delivered`, and `used 0.0 L, unexplained 40.0 L, added 160.0 L`. The same 40 L shows both as a theft and as a short delivery.
+   - Also seen, at 60 L an hour, with `test 180` just after a refill: the run's reconciliation said `should burn 3.2 L; used 0.0 L`, and the next account said `ran 0.00 h` and `used 3.2 L`.
+6. **A restart skips the rest after a run.**
+   - Input: set `rest_seconds` to 60. In an outage at 35%, stall the engine after 5 s under load, and restart the keeper as soon as it's resting.
+   - Right: no crank for 60 s. README.md calls that "the pause after a crank or a run".
+   - Seen: it cranked 1 s after the restart.
+
+### Gaps for the owner to decide
+Each of these was seen. They follow the rules as written, or no rule covers them, but they could hurt a site.
+- **A `load_timeout_seconds` of 10 is accepted, but can lock out a sound engine.** With a driver that cycles every 0.95 s and reports a switch one cycle after it moves, all three starts failed with `didn't take the load`. It depends on timing: other runs just made it.
+- **A drained tank whose gauge reads -0.2 L counts as unreadable.** After a fall from 200 L, the only alarm named the sensor. No loss was flagged, and the engine was cranked and loaded.
+- **A gauge that comes back is outvoted by its old readings for 15 s.** It went silent at 200 L and came back at 2 L. The keeper restored the lights and the aircon, said `200.0 L, enough`, and cranked.
+- A restart while the engine cools after a surge connects that generator again, even at the attempt limit. The tower got 300 V a second time.
+- Once the generator has taken over from a stuck grid switch, that switch isn't tried again until the charge ends. With the battery unreadable too, it doesn't end: the engine ran on past `run_timeout_seconds` and a `reset`, beside a steady grid and a mended switch.
+- A keeper's first reading can end a charge. One second of 100% stopped one at 45%. One second of 10 L, in a tank with 15 L, began a stop at the reserve that stayed.
+- After a hold that outlasts `run_timeout_seconds`, the charge stops at 41%.
+- `test` takes the tower off a good grid with the battery at 0%. With a generator's switch that wouldn't close, it had no supply for 36 s.
+- Moving a shed item later in the order, and restarting, sheds all before it. The radios went off at 35% `because the battery is low`, and stayed off.
+- If the disk's syncs fail as the keeper starts, it exits with `the system reported an error`, so nothing is shed or switched. On a full disk it runs, but the alarm that it can't crank reaches neither the log nor `status` until there's room.
+- A single sensor's or relay's file that's a link to another folder is never read or written. An alarm does name it.
