@@ -1269,6 +1269,52 @@ test "a hold that's been seen outlasts the damage or loss of its file" with scen
   })
 }
 
+const holds_lost = "state/holds.json is missing, and a job may hold: README.md says how to recover"
+
+test "holds that are lost under a running keeper stand until they're written afresh"
+    with scenarios {
+  at_site(() => {
+    var tower = in_outage
+    if each(true, false) {
+      ask("hold belt")
+    } else {
+      write_file("site/state/holds.json", `{"jobs": ["belt"]}`)
+    }
+
+    _ = start_keeper()
+    drive(edit tower, 3s)
+    scenarios.remove_file("site/state/holds.json")
+    commands: [Str] = ["hold oil", "release oil", "release belt", "test 5"]
+    for command in commands {
+      expect keeper(command) == refused(holds_lost)
+      drive(edit tower, 2s)
+    }
+
+    expect read_file("site/state/holds.json") is none and status_of("Test") is none
+    expect tower.cranks == 0 and not log().has("released: belt")
+
+    write_file("site/state/holds.json", `{"jobs": ["belt", "recovery"]}`)
+    expect keeper("release recovery") == CommandResult { stdout: "Still held for belt.\n" }
+    ask("release belt")
+    drive(edit tower, 5s)
+    expect tower.cranks == 1
+  })
+}
+
+test "a site's first hold works, however long its keeper has run" with scenarios {
+  at_site(() => {
+    var tower = Tower {}
+    running = start_keeper()
+    wait(each(0s, 1ms, 500ms, 2s))
+    if each(true, false) { running.signal(:term) }
+    expect keeper("hold belt") == held_for("belt")
+    running.signal(:kill)
+    _ = start_keeper()
+    drive(edit tower, 2s)
+    expect status_of("Hold") == "belt: STOPPED"
+  })
+}
+
 test "damaged holds don't end a charge that's under way" with scenarios {
   at_site(() => {
     var tower = in_outage
