@@ -1315,6 +1315,57 @@ test "a site's first hold works, however long its keeper has run" with scenarios
   })
 }
 
+type Job = belt | oil
+
+type Errand = hold(Job) | release(Job) | write_afresh(Job) | lose_holds | lose_every_file | pause
+
+// Belt holds from the start. The keeper has seen a hold once a pause has followed it, and one that
+// it hasn't seen may be lost with the file.
+fn run_errands(errands: [Errand]) {
+  var tower = Tower {}, given = Set.of([Job.belt]), seen = Set<Job>()
+  _ = start_keeper()
+  ask("hold belt")
+  for errand in [Errand.pause] + errands + [Errand.pause] {
+    match errand {
+      :hold(job) => if keeper("hold {job}").exit_code == 0 { given.add(job) }
+      :release(job) => if keeper("release {job}").exit_code == 0 {
+        given.swap_remove(job)
+        seen.swap_remove(job)
+      }
+      :write_afresh(job) => {
+        given.add(job)
+        names = given.map(name => "\"{name}\"").join(", ")
+        write_file("site/state/holds.json", "\{\"jobs\": [{names}]}")
+      }
+      :lose_holds | :lose_every_file => {
+        remove_files(if errand is :lose_holds { "site/state/holds.json" } else { "site/state/" })
+        given = seen
+      }
+      :pause => {
+        drive(edit tower, 6s)
+        seen = given
+        for job in seen {
+          expect status_of("Hold") is some(line) and line.contains(job.name)
+        }
+      }
+    }
+  }
+}
+
+fn remove_files(prefix: Str) {
+  for name in main_host().edit_disk(disk => disk.files.keys()) {
+    if name.starts_with(prefix) { scenarios.remove_file(name) }
+  }
+}
+
+type Errands = List<Errand> where it.size <= 8
+
+test "whatever files are lost, only its own release ends a hold that the keeper has seen" (
+  errands: Errands,
+) with scenarios {
+  at_site(() => run_errands(errands))
+}
+
 test "damaged holds don't end a charge that's under way" with scenarios {
   at_site(() => {
     var tower = in_outage
