@@ -21,6 +21,7 @@
 15. Holds and tests keep every rule on the switches, attempts, reserve, warming and cooling.
 16. Equipment that went off for the battery doesn't come back just because the reading recovers a little, or the keeper restarts.
 17. A site that gives no `off_percent` behaves exactly as it did before there was that setting.
+18. No command for one job ends another's hold that the running keeper has seen.
 
 ## Other rules
 - Sensors and relays are files, which the site's I/O driver connects to the wires.
@@ -64,6 +65,7 @@
 - The log is never trimmed, and may be rotated by renaming it. While the disk fails, 100,000 lines wait in memory, and later ones are counted and dropped.
 - The keeper reads the holds twice a second, and logs the changes that it sees. So it logs each standing hold again when it starts, and not a release that came while it was down.
 - The holds count as unreadable after one failed read, or four seconds without an answer, or if their file vanishes while a job holds. The jobs that the keeper last saw still hold. While the file can't be read, `hold`, `release` and `test` exit 1 and change nothing.
+- Those commands take a missing file for no holds only if no keeper is running, or it agrees within two seconds. So a site's first hold is refused while its keeper can't lock state/unheld.lock.
 - Holds that can't be read don't stop a run that's under way, even through a restart, unless that keeper had already seen a hold.
 - A crank that a hold ends raises no FAULT, and is followed by a rest. If the engine may have fired, it cools first. A hold cuts a warming short, and that start is good if the generator has its voltage.
 - A hold doesn't end the need for a charge, so one that it interrupted goes on after the release.

@@ -43,12 +43,12 @@ Each follows `keeper --site FOLDER`. The exit code is 2 for a bad command line o
 
 A FAULT, a dropped load, a hold, the reserve or a restart fails a test. One that can't start, as at the attempt limit, fails within 15 seconds and never cranks later. Its crank counts like any other, so after mending a fault you may need a `reset`. Another `test` replaces one that's running. To end one early, use `hold`, since stopping the keeper leaves the engine running.
 
-### If the holds are damaged
-While state/holds.json is damaged or can't be read, no run begins and an alarm says so. `hold`, `release` and `test` fail. If the disk or the file's permissions are at fault, mend those. Otherwise find out who is still working on the engine. The log's `held:` and `released:` lines help. Then write the file afresh, with each of their jobs and one of your own:
+### If the holds are damaged or lost
+While state/holds.json is damaged or can't be read, no run begins and an alarm says so. `hold`, `release` and `test` fail. So it is if the file vanishes while the running keeper knows of a hold, and that job still holds. If the disk or the file's permissions are at fault, mend those. Otherwise find out who is still working on the engine. The log's `held:` and `released:` lines help. Then write the file afresh, with each of their jobs and one of your own:
 
     echo '{"jobs": ["belt", "recovery"]}' > SITE/state/holds.json
 
-The alarm clears with no restart. Stand clear, and run `release recovery`. Don't delete the file, since the next keeper would take that for no holds.
+The alarm clears with no restart. Stand clear, and run `release recovery`. Don't delete the file, since the next keeper would take that for no holds. If state/ itself was removed or replaced, the commands can't tell that a keeper is running, so it accepts no release: write the file afresh, and then restart it.
 
 ## The site's folder
 | Path | What it is |
@@ -136,7 +136,7 @@ These are proved of other parts.
 The rest is tested, mostly against a model tower that fails the test if it's mistreated.
 - Reading the sensors' files and judging their age, and the medians that the proofs take as the fuel's and the battery's levels. So the limits on false battery readings are only tested, as is that the gauge confirms a refill after a restart, and not a splash.
 - Writing a relay's file, and reading back at a restart what was left on or shed.
-- Reading and writing the holds' file, so that holds given at once all count, outlast a power cut and are obeyed within five seconds. So is when `status` says STOPPED.
+- Reading and writing the holds' file, so that holds given at once all count, outlast a power cut and are obeyed within five seconds. So is that a lost file lets no command end another job's hold, and when `status` says STOPPED.
 - That `test` is refused when it should be, reaches the keeper in time, and has its verdict remembered through a restart.
 - That two closed switches are timed while a keeper waits for its other sensors to answer.
 - That the loop keeps stepping, that a whole start reaches the load, and that a surge is a fault.

@@ -6,6 +6,7 @@ import io
 import json { Json }
 import tasks
 import ./config { Name }
+import ./locks
 
 data Saved is Json { jobs: Set<Name> }
 
@@ -20,14 +21,36 @@ fn decode(text: [u8]) -> Set<Name> {
   saved.jobs
 }
 
+// A keeper that finds no file and knows of no hold vouches for that by locking this one. If its
+// lock said the opposite, losing both files would look like no holds.
+fn voucher_path(site: Path) -> Path { "{site}/state/unheld.lock" }
+
+// A missing file may have been lost, so it means no holds only if any running keeper agrees.
+fn without_file(site: Path) -> Set<Name> {
+  for _ in 0..40 {  // The keeper may not have looked yet.
+    if not locks.is_keeper_running(site) or locks.is_taken(voucher_path(site)) { return Set() }
+    _ = tasks.sleep(50ms)
+  }
+
+  fail lost()
+}
+
+fn lost() -> error.Error {
+  error.other("state/holds.json is missing, and a job may hold: README.md says how to recover")
+}
+
 pub type Change = hold | release
 
 // Returns the jobs that then hold, once that would survive a power cut.
 pub fn change(site: Path, wanted: Change, job: Name) -> Set<Name> {
   io.make_folders("{site}/state")
+
+  // No other command may make the file between this look at it and the update.
+  _turn = locks.acquire("{site}/state/holds.lock")
+  if_missing: Set<Name>? = if io.exists(path(site)) { none } else { without_file(site) }
   var jobs = Set<Name>()
   io.update(path(site), contents => {
-    jobs = if contents is some(text) { decode(text) } else { Set() }
+    jobs = if contents is some(text) { decode(text) } else { if_missing else fail lost() }
     apply(edit jobs, wanted, job)
     json.encode(Saved { jobs }).into_bytes()
   })
@@ -51,8 +74,11 @@ fn apply(edit jobs: Set<Name>, wanted: Change, job: Name) {
 
 pub fn show(jobs: Set<Name>) -> Text { jobs.keys().sorted().join(", ") }
 
+// Fails if the file is damaged or lost, or the disk can't say.
+pub fn current(site: Path) -> Set<Name> { load(site) else without_file(site) }
+
 // Returns none if there's no file, and fails if it's damaged or the disk can't say.
-pub fn load(site: Path) -> Set<Name>? {
+fn load(site: Path) -> Set<Name>? {
   text = io.read(path(site)) catch io.Error { reason: :missing, .. } { return none }
   decode(text)
 }
@@ -116,19 +142,36 @@ pub fn Watch.last_read(self) -> MonotonicTime? { @read_at }
 
 // Runs until it's canceled.
 pub fn poll(site: Path) {
+  var voucher: io.File? = none
   loop {
     began = Clock.monotonic()
-    reading = read(site)
-    if reading is :jobs(jobs) and not Holds.known(began).jobs.has_all(jobs) { make_durable(site) }
+    known = Holds.known(began).jobs
+    reading = cores.without_blocking(() => read(site, known)) catch _ { Reading.unreadable }
+    if reading is :jobs(jobs) and not known.has_all(jobs) { make_durable(site) }
     if tasks.is_canceled() { return }
+
+    // The voucher goes before a hold counts as seen, and is taken afresh in case its file was lost.
+    _ = voucher.take()
     Holds.post(reading, began)
+    if reading is :missing and known.is_empty() { voucher = vouch(site) }
     if tasks.sleep(poll_interval) is not :woke { return }
   }
 }
 
-fn read(site: Path) -> Reading {
-  loaded = cores.without_blocking(() => load(site)) catch _ { return :unreadable }
-  if loaded is some(jobs) { :jobs(jobs) } else { :missing }
+fn read(site: Path, known: Set<Name>) -> Reading {
+  jobs = load(site) else return :missing
+
+  // If the whole folder was lost, this keeper's lock went with it, and no command can ask it.
+  if jobs.has_all(known) or locks.is_keeper_running(site) { :jobs(jobs) } else { :unreadable }
+}
+
+fn vouch(site: Path) -> io.File? {
+  tasks.limit_waits(
+    1s,
+    () => cores.without_blocking(() => locks.acquire(voucher_path(site))),
+  ) catch _ {
+    none
+  }
 }
 
 // A `hold` that was killed can leave a file that's there to read, but that a power cut would undo.

@@ -12,6 +12,7 @@ import ./holds
 import ./journal
 import ./keeper
 import ./load_test
+import ./locks { is_keeper_running }
 import ./relays
 import ./requests
 import ./status
@@ -31,6 +32,8 @@ claim never uses holds.change except [hold, release]
 claim never uses files except [
   files.read,
   io.lock,
+  locks.acquire,
+  locks.is_taken,
   io.make_folders,
   relays.set,
   tally.save,
@@ -122,15 +125,6 @@ fn show_status(site: Path) {
   }
 }
 
-fn is_keeper_running(site: Path) -> Bool {
-  _lock = io.lock("{site}/state/", 0s, shared: true) catch e {
-    if e.reason is :busy | :missing { return e.reason is :busy }
-    fail e
-  }
-
-  false
-}
-
 // A mistyped folder mustn't look like a request that has been sent.
 fn send(site: Path, request: requests.Request, moment: Moment) {
   _ = load_config(site)
@@ -170,10 +164,7 @@ fn release(site: Path, job: Name) {
 
 fn ask_for_test(site: Path, seconds: load_test.Seconds) {
   _ = load_config(site)
-  if holds.load(site) is some(jobs) and not jobs.is_empty() {
-    fail error.other("the engine is held")
-  }
-
+  if not holds.current(site).is_empty() { fail error.other("the engine is held") }
   if not is_keeper_running(site) { fail error.other("the keeper isn't running") }
   test_requests.send(site, load_test.Request { asked: Clock.now(), seconds }) catch e {
     fail error.other("{e}. Stand clear: the request may still have reached the keeper")

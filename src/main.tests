@@ -1301,6 +1301,35 @@ test "holds that are lost under a running keeper stand until they're written afr
   })
 }
 
+test "a hold outlasts the loss of the whole state folder, whatever is done for other jobs"
+    with scenarios {
+  at_site(() => {
+    var tower = in_outage
+    ask("hold belt")
+    _ = start_keeper()
+    drive(edit tower, 3s)
+    main_host().run_function(() => io.remove_tree("site/state") catch e { panic("{e}") })
+    _ = keeper("hold oil")
+    _ = keeper("release oil")
+    drive(edit tower, 10s)
+    expect tower.cranks == 0 and alarms().has("ALARM: {holds_unreadable}")
+  })
+}
+
+test "a hold works if the file was lost while no job held" with scenarios {
+  at_site(() => {
+    var tower = Tower {}
+    _ = start_keeper()
+    for command in ["hold belt", "release belt"] {
+      ask(command)
+      drive(edit tower, 2s)
+    }
+
+    remove_files(each("site/state/holds.json", "site/state/"))
+    expect keeper("hold oil") == held_for("oil")
+  })
+}
+
 test "a site's first hold works, however long its keeper has run" with scenarios {
   at_site(() => {
     var tower = Tower {}
