@@ -1,11 +1,11 @@
 # What the scripts share: the demo's site, its driver and a keeper.
 demo=$(dirname "$0")/../demo
-driver='' keeper=''
-trap 'kill $driver $keeper 2> /dev/null || true' EXIT
+driver='' keeper='' tracer=''
+trap 'kill $driver $tracer $keeper 2> /dev/null || true' EXIT
 
-# Waits up to a minute for a file to contain a text.
+# Waits for a file to contain a text, for up to a minute or the given number of seconds.
 await() {
-  for _ in $(seq 300); do
+  for _ in $(seq $((${3:-60} * 5))); do
     if grep -qsF -- "$2" "$1"; then return; fi
     sleep 0.2
   done
