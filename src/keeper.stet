@@ -38,20 +38,27 @@ pub fn run(site: Path, config: Config) {
     note("keeper: started")
     saved = load_tally(site, config)
     requests.refresh(site)
-    _ = tasks.all(
-      () => control(site, config, saved),
-      () => sensors.poll(site),
-      () => requests.poll(site),
-      () => test_requests.poll(site),
-      () => holds.poll(site),
-      () => tally.keep_saved(site),
-      () => journal.keep_written(site),
-      () => status.keep_saved(site, config),
-    )
-
+    keep_tower(site, config, saved)
     note("keeper: stopped")
     as_cleanup(() => journal.flush(site))
   }
+}
+
+// Runs the control loop, and every task that shares its thread.
+fn keep_tower(site: Path, config: Config, saved: Tally) {
+  // A change to a file can block its whole thread, even in `without_blocking`, as a rename does.
+  claim never uses files except [files.read, relays.set]
+
+  _ = tasks.all(
+    () => control(site, config, saved),
+    () => sensors.poll(site),
+    () => requests.poll(site),
+    () => test_requests.poll(site),
+    () => holds.poll(site),
+    () => tally.keep_saved(site),
+    () => journal.keep_written(site),
+    () => status.keep_saved(site, config),
+  )
 }
 
 fn load_tally(site: Path, config: Config) -> Tally {
