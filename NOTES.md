@@ -22,6 +22,7 @@
 16. Equipment that went off for the battery doesn't come back just because the reading recovers a little, or the keeper restarts.
 17. A site that gives no `off_percent` behaves exactly as it did before there was that setting.
 18. No command for one job ends another's hold that the running keeper has seen.
+19. No save, however slow, holds up the sensors, the holds or the relays.
 
 ## Other rules
 - Sensors and relays are files, which the site's I/O driver connects to the wires.

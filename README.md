@@ -58,7 +58,17 @@ The alarm clears with no restart. Stand clear, and run `release recovery`. Don't
 | relays/ | Written by the keeper, as 0 or 1: `fuel`, `starter`, `grid_switch`, `generator_switch` and `equipment_NAME`. 1 is on, closed or powered |
 | state/ | keeper.log, the attempt count, any stop at the reserve, the fuel books, the holds, the latest test and the engineer's requests. It has to survive a power cut |
 
-The driver makes sensors/ and relays/, which are best kept in memory and linked here. It has to apply the relays and rewrite each sensor at least once a second, and stop writing a sensor that it can't read. The keeper rewrites every relay twice a second. A keeper that's killed can't end a crank, so have the driver drop the starter if that file is over two seconds old. A keeper that starts takes equipment whose relay is 0 to have been shed, so a driver that makes those files should write 1. None of this replaces a mechanical interlock between the switches.
+The driver makes sensors/ and relays/, which are best kept in memory and linked here. It has to apply the relays and rewrite each sensor at least once a second, and stop writing a sensor that it can't read. The keeper rewrites every relay twice a second. A keeper that's killed can't end a crank, so the driver has to watch for stale files, as it does for a slow disk (below). A keeper that starts takes equipment whose relay is 0 to have been shed, so a driver that makes those files should write 1. None of this replaces a mechanical interlock between the switches.
+
+### A slow disk
+However long a save takes, the keeper goes on reading the sensors and the holds, and writing the relays. A crank waits until it's counted, and the log and `status` fall behind. `status` shows its last page as current for up to 15 seconds, so check the `As of` time before you trust a STOPPED.
+
+It can't ride out these stalls:
+- **A stall in relays/,** or on the path to it, stops the control loop. So keep relays/ and sensors/ in memory.
+- **A keeper that's starting** has to read config.json and state/ before it takes over. One that's stopped during a stalled save may keep the next one out until the disk answers.
+- **`hold` has to write its file,** so it may wait too. Nothing is held until it says so.
+
+In the first two the relays' files go stale. So **the driver must drop the starter if its file is over two seconds old.** While the files are that old, it must also cut the fuel if the generator's switch is closed and the grid's isn't open.
 
 ## False battery readings
 After 15 seconds of steady readings, a false one that lasts up to four seconds moves no relay. A change that lasts is acted on within 15 seconds. In an outage, a battery that can't be read starts a charge without that wait. So can a keeper's first reading, but nothing is shed or restored for the battery's level until it has been read for ten seconds.
@@ -129,6 +139,7 @@ These are proved of other parts.
 - **One crank for a test** (src/one_crank.stet). While one request's test is running, the engine is cranked once at most, through any order of steps, resets, other tests and restarts, whatever those find saved. That's proved of the real controller and the code that notices requests, joined by a model in which no two requests have the same time.
 - **Jobs** (src/holds.stet). Holding or releasing one job changes no other. A running keeper forgets a job only on reading a sound file without it, and never takes the engine to be free on a read that's five seconds old.
 - **A starter that was left on** (src/main.stet). `run` tells it to turn off even if the config or the state folder is broken, unless another keeper holds the site.
+- **Saves** (src/keeper.stet). No task that runs with the control loop writes, locks or syncs any file but a relay's.
 - **Sags** (src/engine.stet). A generator that keeps dropping the load has one load timeout for all its tries. It gets a new one only after it has held the load for that long.
 - **Losses** (src/audit.stet). Over any series of levels and engine hours, a loss is flagged only if the level has fallen from an earlier one by more than the allowed burn and the gauge's tolerance together. Between any two levels, all of the fall beyond those two is flagged, however slowly it came. That covers one unbroken set of books, and can't see a theft that a delivery covers up between two readings. An honest burn can still be flagged if no keeper was there to count its hours, or if the gauge's tolerance is 0 (REVIEWS.md).
 
@@ -139,9 +150,9 @@ The rest is tested, mostly against a model tower that fails the test if it's mis
 - Reading and writing the holds' file, so that holds given at once all count, outlast a power cut and are obeyed within five seconds. So is that a lost file lets no command end another job's hold, and when `status` says STOPPED.
 - That `test` is refused when it should be, reaches the keeper in time, and has its verdict remembered through a restart.
 - That two closed switches are timed while a keeper waits for its other sensors to answer.
-- That the loop keeps stepping, that a whole start reaches the load, and that a surge is a fault.
+- That the loop keeps stepping, even while a save is stalled, that a whole start reaches the load, and that a surge is a fault.
 - That the forecast is what a tower really burns, that its margin covers warming and cooling, and that the announced delivery reaches it. So is the outlook in `status`, which assumes an engine that never stops while the battery can't be read.
 - Which moments count as engine hours, the size of a delivery, the accounts, the alarms, and the wording of the log and of `status`, including the reason that's given for shedding.
 - That the real tasks keep the attempt count and the fuel books through kills, power cuts and disk failures. Those simulations try only a sample of the possible faults.
 
-The config's limits, such as distinct names and the range of `off_percent`, are checked at run time as it's read. test/run.sh takes the built program through an outage, test/service.sh through a service visit, and test/levels.sh through a restart with an item off at its own level. Nothing has been tried on real hardware.
+The config's limits, such as distinct names and the range of `off_percent`, are checked at run time as it's read. test/run.sh takes the built program through an outage, test/service.sh through a service visit, test/levels.sh through a restart with an item off at its own level, and test/slow_disk.sh through stalled renames, if strace is there. Nothing has been tried on real hardware.

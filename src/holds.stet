@@ -101,7 +101,7 @@ const poll_interval = 500ms
 // A hold has to be obeyed within five seconds, even if the disk has hung.
 const max_age = 4s
 
-pub shared port Holds = Watch { post, known, last_read }
+pub locked port Holds = Watch { post, known, last_read }
 
 // `read_at` is when the last read to finish had begun.
 pub type Watch {

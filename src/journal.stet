@@ -11,7 +11,7 @@ import ./units { show_time }
 // A disk can stay broken for months, and the keeper mustn't run out of memory meanwhile.
 const max_waiting = 100_000
 
-pub shared port Journal = Backlog {
+pub locked port Journal = Backlog {
   add,
   waiting,
   remove_written,

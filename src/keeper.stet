@@ -1,5 +1,6 @@
 // Runs the keeper's tasks. The control loop owns the controller and the relays. Whatever can be
-// slow, such as a sensor or the disk, has a task of its own, so the loop never waits for it.
+// slow has a task of its own, and a thread too if it writes to the disk, so the loop never waits.
+import cores
 import tasks
 import ./bookkeeper { Bookkeeper }
 import ./config { Config, Name }
@@ -28,17 +29,17 @@ pub fn run(site: Path, config: Config) {
     last load_tally returned loaded and saved == loaded
   }
 
-  with Sensors = Latest(),
-      Tallies = Saver(),
-      Journal = Backlog(),
-      Requests = Inbox(),
-      TestRequests = Lookout(),
-      Holds = holds.Watch(),
-      Status = Board() {
+  with Tallies = Saver(), Journal = Backlog(), Holds = holds.Watch(), Status = Board() {
     note("keeper: started")
     saved = load_tally(site, config)
-    requests.refresh(site)
-    keep_tower(site, config, saved)
+    cores.each(5, thread => match thread {
+      0 => keep_tower(site, config, saved)
+      1 => holds.poll(site)
+      2 => tally.keep_saved(site)
+      3 => journal.keep_written(site)
+      else => status.keep_saved(site, config)
+    })
+
     note("keeper: stopped")
     as_cleanup(() => journal.flush(site))
   }
@@ -49,16 +50,15 @@ fn keep_tower(site: Path, config: Config, saved: Tally) {
   // A change to a file can block its whole thread, even in `without_blocking`, as a rename does.
   claim never uses files except [files.read, relays.set]
 
-  _ = tasks.all(
-    () => control(site, config, saved),
-    () => sensors.poll(site),
-    () => requests.poll(site),
-    () => test_requests.poll(site),
-    () => holds.poll(site),
-    () => tally.keep_saved(site),
-    () => journal.keep_written(site),
-    () => status.keep_saved(site, config),
-  )
+  with Sensors = Latest(), Requests = Inbox(), TestRequests = Lookout() {
+    requests.refresh(site)
+    _ = tasks.all(
+      () => control(site, config, saved),
+      () => sensors.poll(site),
+      () => requests.poll(site),
+      () => test_requests.poll(site),
+    )
+  }
 }
 
 fn load_tally(site: Path, config: Config) -> Tally {

@@ -37,6 +37,7 @@ claim never uses files except [
   io.make_folders,
   relays.set,
   tally.save,
+  tally.sync_folder,
   journal.flush,
   status.keep_saved,
   requests.send,
@@ -93,7 +94,8 @@ fn run(site: Path) {
   // Whatever else fails, the starter is turned off, unless it's another keeper's to control.
   claim relays.turn_off(relay: :starter) called != io.lock failed io.Error { reason: :busy, .. }
 
-  io.make_folders("{site}/state") catch e {
+  // A sync can be slow, so it's left to the count's saver.
+  io.make_folders("{site}/state", durable: false) catch e {
     end_crank(site)
     fail e
   }

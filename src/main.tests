@@ -475,6 +475,21 @@ test "a slow disk doesn't keep the fuel on with both switches closed" with scena
   })
 }
 
+test "a keeper that starts on a slow disk takes over at once" with scenarios {
+  at_site(() => {
+    var tower = in_outage
+    first = start_keeper()
+    drive(edit tower, 20s)
+    first.signal(:kill)
+    set_disk_fault(:slow(30s))
+    tower.weld_switches()
+    _ = start_keeper()
+    drive(edit tower, 7s)
+    expect not tower.relays.fuel
+    set_disk_fault(:ok)
+  })
+}
+
 test "a sensor that hangs doesn't keep the starter on" with scenarios {
   at_site(() => {
     var tower = wont_start
@@ -1593,8 +1608,8 @@ test "a test straight after a release passes with no alarm, and a restart rememb
     cut_power()
     _ = start_keeper()
     drive(edit tower, 20s)
-    expect status_of("Test") == "passed at 2027-03-01T09:02:19Z"
-    expect read_file("site/state/keeper.log") is some(text) and text.contains("02:19Z test: passed")
+    expect status_of("Test") == "passed at 2027-03-01T09:02:20Z"
+    expect read_file("site/state/keeper.log") is some(text) and text.contains("02:20Z test: passed")
     expect tower.cranks == 1 and verdicts() == ["test: passed"]
   })
 }

@@ -111,7 +111,7 @@ fn Snapshot.page(self, config: Config) -> Text {
 
 const posted = tasks.Notify.new()
 
-pub shared port Status = Board { post, latest }
+pub locked port Status = Board { post, latest }
 
 pub type Board { snapshot: Snapshot? = none }
 

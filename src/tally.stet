@@ -1,5 +1,5 @@
 // Keeps the count of crank attempts, any stop at the reserve and the latest test on the disk. A
-// task of its own does the saving, so that a slow disk delays only the next crank, and never the
+// thread of its own does the saving, so that a slow disk delays only the next crank, and never the
 // end of this one.
 import cores
 import io
@@ -41,7 +41,7 @@ pub fn load(site: Path) -> Tally? {
 const changed = tasks.Notify.new()
 const retry_interval = 5s
 
-pub shared port Tallies = Saver { want, saved, begin_save, end_save }
+pub locked port Tallies = Saver { want, saved, begin_save, end_save }
 
 // `on_disk` is none from the start of a save until it has succeeded, since the disk may then have
 // either tally.
@@ -77,6 +77,13 @@ pub fn keep_saved(site: Path) {
   // What's saved is what the saver last asked for.
   claim before save(_, tally) { last Tallies.begin_save returned begun and begun == tally }
 
+  // No power cut can take the folder away, and the tally with it.
+  claim before save(_, _) { sync_folder returned true }
+
+  while not sync_folder(site) {
+    if tasks.sleep(retry_interval) is not :woke { return }
+  }
+
   while changed.wait_for_item(() => Tallies.begin_save()) is :ok(tally) {
     if save(site, tally) {
       Tallies.end_save(tally)
@@ -84,6 +91,13 @@ pub fn keep_saved(site: Path) {
       return
     }
   }
+}
+
+fn sync_folder(site: Path) -> Bool {
+  claim if result { io.sync_parent returned _ }
+
+  cores.without_blocking(() => io.sync_parent("{site}/state")) catch _ { return false }
+  true
 }
 
 fn save(site: Path, tally: Tally) -> Bool {
