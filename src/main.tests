@@ -859,6 +859,23 @@ test "neither a restart nor a reset gives the fuel back until a switch opens" wi
   })
 }
 
+test "a restart doesn't fuel an engine that may be feeding the grid's line" with scenarios {
+  at_site(() => {
+    var tower = Tower { generator_switch: Switch { is_closed: true, is_stuck: true } }
+    write_file("site/relays/fuel", "0\n")
+    _ = start_keeper()
+    for _ in 0..20 {
+      write_file("site/sensors/engine_running", "1\n")
+      write_file("site/sensors/generator_volts", "230\n")
+      drive(edit tower, 1s, silent: ["engine_running", "generator_volts", "grid_switch_closed"])
+      expect not tower.relays.fuel
+    }
+
+    expect alarms()
+      .has("ALARM: the generator's switch is closed, and the grid switch doesn't read open")
+  })
+}
+
 test "the five seconds run while a restarted keeper waits for a dead sensor" with scenarios {
   at_site(() => {
     var tower = in_outage
