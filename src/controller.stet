@@ -92,6 +92,7 @@ pub fn Controller.resume(
   claim result.tester.waiting_since is none
   claim if result.is_run_for_test() { result.demand.charging_since is none }
   claim result.is_stop_inherited == saved.is_out_of_fuel
+  claim never_fuels_the_line(left.fuel, result, seen)
 
   // Its timers start afresh, and only a generator that an earlier run loaded skips its warming.
   claim result.engine.since == now
@@ -251,6 +252,7 @@ pub fn Controller.step(edit self, inputs: Inputs, config: Config) {
   claim @last_reset == old @last_reset
   claim cranks_with_care(old self, self, inputs, config)
   claim breaks_before_making(old self, self, inputs)
+  claim never_fuels_the_line(old @outputs().fuel, self, inputs.readings)
   claim spares_the_line(old self, self, inputs)
   claim stops_feeding_the_line(old self, self, inputs)
   claim obeys_holds(old self, self, inputs.hold)

@@ -61,6 +61,12 @@ spec fn reads_joined(seen: Readings) -> Bool {
   seen.switches.generator == :closed and seen.switches.grid != :open
 }
 
+// Someone may be working on the grid's line, so neither a step nor a restart turns the fuel on
+// while the generator may be joined to it.
+spec fn never_fuels_the_line(had_fuel: Bool, after: Controller, seen: Readings) -> Bool {
+  had_fuel or not after.outputs().fuel or not reads_joined(seen)
+}
+
 // Switches can stick, whatever their relays say. While they may be joining the generator to the
 // grid, no run begins, and one that's under way only goes forward through its phases to its end.
 spec fn spares_the_line(before: Controller, after: Controller, inputs: Inputs) -> Bool {
