@@ -13,7 +13,7 @@
 7. Fuel that the engine's hours don't explain is flagged in the log, and fuel that they do explain isn't.
 8. The generator is released as soon as its voltage is out of range or can't be read.
 9. The engine warms before it takes the load, and cools without load before it's stopped, unless rule 10 stops it.
-10. The engine never keeps its fuel once both switches have read closed for five seconds. While they read so, nothing turns the fuel on, not even a restart or a `reset`.
+10. The engine never keeps its fuel once both switches have read closed for five seconds. While the generator's reads closed and the grid's doesn't read open, nothing turns the fuel on, not even a restart or a `reset`.
 11. Among steady battery readings, a brief false one never switches off the link.
 12. No restart lets an engine that stopped at the reserve run again sooner.
 13. Once the keeper has seen a hold, nothing turns the fuel or the starter on until every job is released: no flat battery, `reset`, `test`, restart or power cut.
@@ -36,7 +36,7 @@
 - Stopping the keeper ends a crank, and leaves every other relay as it is, so a running engine goes on unwatched. The next run takes it over, and doesn't trust the grid until the return time has passed. If it can't read the engine, it takes it to be running if its fuel was left on, and warms it again.
 - The engine counts as running if its sensor says so, or the generator gives `min_volts` or more.
 - An engine that can't be read isn't cranked. If that begins during a crank, the crank ends and it's taken to have fired.
-- An engine that's running when the keeper starts, or when it's needed, is taken over without a crank, unless two closed switches, the reserve or the holds keep its fuel off. Its hours count, whoever started it.
+- An engine that's running when the keeper starts, or when it's needed, is taken over without a crank, unless the switches (rule 10), the reserve or the holds keep its fuel off. Its hours count, whoever started it.
 - The tower is left on the grid whenever the generator isn't taking the load, even if the grid is down, or its voltage is too low or too high.
 - The grid isn't reconnected while the generator's contact can't be read, even if the tower then goes dark.
 - While the generator's switch can't be read, or its relay can't be written, the tower isn't taken off the grid. Each start then ends at the load timeout.

@@ -117,7 +117,7 @@ These hold of the step that `run` takes twice a second, for any readings and any
 
 In these rules, the keeper *has the grid* once the voltage has been good for the return time. That doesn't mean that power reaches the tower: a grid switch that won't close takes 30 seconds more to notice, and has to be noticed again after each restart. In those 30 seconds a charge ends, and shed equipment comes back (REVIEWS.md).
 - **Switches.** It connects the generator only once the grid switch has been released and has read open for six seconds, and keeps it connected only while that reads open. Connecting the grid waits for the generator's switch in the same way. A restart takes over a generator that reads connected only if the grid switch reads open. A switch's relay is closed only after the other's has been written open, and the chosen one is always told to close unless a write fails.
-- **Stuck switches.** While the generator's switch reads closed and the grid's doesn't read open, no step begins a run, and one that's under way only goes on through its timed phases to a stop. While both read closed, nothing turns the fuel on, not even a restart or a `reset`. After five seconds of that without a break or a restart, the fuel and the starter are off. But if the grid's switch can't be read, a restart can turn the fuel back on for an engine that still reads running (REVIEWS.md).
+- **Stuck switches.** While the generator's switch reads closed and the grid's doesn't read open, no step begins a run, and one that's under way only goes on through its timed phases to a stop. Nothing turns the fuel on meanwhile, not even a restart or a `reset`. Once both have read closed for five seconds without a break or a restart, the fuel and the starter are off.
 - **Keeping the grid.** It lets go of the grid only to load a generator whose switch reads open, or because that switch reads closed. It takes the grid back once the generator isn't wanted and its switch has read open for six seconds.
 - **Voltage.** It releases the generator at any step where its voltage is out of range or can't be read.
 - **Cranking.** Each crank is counted, is within the limit, and begins only once that count is reported saved. It's never begun or continued unless the engine reads stopped. Apart from a `reset`, only a good start lowers the count.

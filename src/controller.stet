@@ -111,14 +111,14 @@ pub fn Controller.resume(
     == (seen.switches.generator != :closed and (left.grid_switch or seen.switches.grid == :closed))
 
   // It cuts the fuel only of an engine that's known to have stopped, and turns it on only for one
-  // that's known to be running, and never at the reserve, while both switches read closed or while
+  // that's known to be running, and never at the reserve, while it may feed the line or while
   // a job may hold.
   claim if left.fuel and not result.outputs().fuel { reads_stopped(seen, config) }
   claim if not left.fuel {
     result.outputs().fuel
       == (reads_running(seen, config)
         and not saved.is_out_of_fuel
-        and not reads_both_closed(seen)
+        and not reads_joined(seen)
         and hold == :free)
   }
 
@@ -139,7 +139,7 @@ pub fn Controller.resume(
 
   // An engine whose fuel was cut still reads running as it runs down.
   may_have_fuel =
-    left.fuel or (hold is :free and not (saved.is_out_of_fuel or seen.switches.are_both_closed()))
+    left.fuel or (hold is :free and not (saved.is_out_of_fuel or seen.switches.may_backfeed()))
   found.is_running = is_running and may_have_fuel
 
   // An engine that was running only for a test shows no need of a charge.

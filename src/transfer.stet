@@ -9,7 +9,7 @@ pub type Position = open | closed
 // What each switch's own contact reports. It's none if the position isn't known.
 pub data Switches { grid: Position? = none, generator: Position? = none }
 
-pub fn Switches.are_both_closed(self) -> Bool { @generator == :closed and @grid == :closed }
+fn Switches.are_both_closed(self) -> Bool { @generator == :closed and @grid == :closed }
 
 // Says whether a running generator could feed the grid's line.
 pub fn Switches.may_backfeed(self) -> Bool { @generator == :closed and @grid != :open }
