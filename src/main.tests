@@ -1648,6 +1648,39 @@ test "a restart ends a test, however far it had got" with scenarios {
   })
 }
 
+test "a restart as the engine cools after a failed start neither forgives nor loads it"
+    with scenarios {
+  is_test = each(true, false)
+  at_site(() => {
+    limits = `"engine": {"attempt_limit": 1}, "fuel"`
+    write_file("site/config.json", config_json.replace(`"fuel"`, limits))
+    var tower = if is_test { Tower {} } else { in_outage }
+    if each(true, false) {
+      tower.generator_switch.is_stuck = true
+    } else {
+      tower.loaded_volts = 300
+    }
+
+    first = start_keeper()
+    drive(edit tower, 2s)
+    if is_test { ask("test 10") }
+    drive(edit tower, 100s)
+    expect log().has("engine: cooling")
+
+    first.signal(:kill)
+    _ = start_keeper()
+    for _ in 0..250 {
+      drive(edit tower, 1s)
+      expect not tower.relays.generator
+    }
+
+    (tower.has_grid, tower.battery_joules) = (false, 35 * joules_per_percent)
+    drive(edit tower, 40s)
+    expect status_of("Attempts") == "1 of 1 used" and tower.cranks == 1 and not tower.is_running
+    expect alarms() == ["ALARM: the attempt limit is reached, and nothing cranks until a reset"]
+  })
+}
+
 test "a test at the attempt limit fails within 15 seconds, unless a reset came first"
     with scenarios {
   at_site(() => {
