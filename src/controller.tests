@@ -46,7 +46,9 @@ fn Rig.readings(self) -> Readings {
   seen
 }
 
-fn Rig.restart(edit self) {
+fn Rig.restart(edit self) { @restart_from(@controller.tally()) }
+
+fn Rig.restart_from(edit self, saved: Tally) {
   relays = @tower.relays
   left = Handover {
     fuel: relays.fuel,
@@ -55,7 +57,7 @@ fn Rig.restart(edit self) {
     shed: relays.equipment.count(is_on => not is_on),
   }
 
-  @controller = Controller.resume(@controller.tally(), left, @readings(), @hold, @now, @config)
+  @controller = Controller.resume(saved, left, @readings(), @hold, @now, @config)
 }
 
 fn Rig.run(edit self, time: Duration) {
@@ -666,4 +668,49 @@ test "a restart as the engine cools after a test doesn't lead to another crank" 
 
   rig.run(15m)
   expect rig.tower.cranks == 1 and not rig.tower.is_running
+}
+
+type Defect = no_voltage | surges | stuck_switch
+type Sequel = restart | grid_flips | hold(Hold) | engine_unreadable(Bool)
+
+test "whatever follows a failed start, it stays counted, and isn't loaded if that was saved" (
+  defect: Defect,
+  is_test: Bool,
+  is_saved: Bool,
+  sequels: List<(Sequel, Seconds)>,
+) {
+  var rig = Rig(if is_test { Tower {} } else { in_outage })
+  rig.config.engine.attempt_limit = 1
+  match defect {
+    :no_voltage => rig.set_volts(120)
+    :surges => rig.tower.loaded_volts = 400
+    :stuck_switch => rig.tower.generator_switch.is_stuck = true
+  }
+
+  if is_test { rig.ask_for_test(10) }
+  rig.run_until(:warming)
+  before_failure = rig.controller.tally()
+  rig.run_until(:cooling)
+  rig.tower.unloaded_volts = 230
+  if not is_saved { rig.restart_from(before_failure) }
+  for (sequel, seconds) in sequels {
+    match sequel {
+      :restart => rig.restart()
+      :grid_flips => rig.tower.has_grid = not rig.tower.has_grid
+      :hold(hold) => rig.hold = hold
+      :engine_unreadable(is_so) => rig.silent = if is_so {
+        [:engine_running, :generator_volts]
+      } else {
+        []
+      }
+    }
+
+    for _ in 0..seconds {
+      rig.run(1s)
+      expect rig.controller.tally().attempts == 1 and not (is_saved and rig.tower.relays.generator)
+    }
+  }
+
+  rig.run(10m)
+  expect rig.controller.engine.is_locked_out(rig.config.engine) and not rig.tower.is_running
 }

@@ -31,7 +31,8 @@ pub type Site {
   disk: Tally? = Tally { attempts: 0 },  // none if it's damaged
   reset: Moment? = none,                 // the engineer's latest request
   is_reset_owed: Bool = false,
-  is_tank_low: Bool = false,      // from when a stop at the reserve is saved, until it may end
+  is_run_inherited: Bool = false,  // from a restart that finds a run, until the next run
+  is_tank_low: Bool = false,  // from when a stop at the reserve is saved, until it may end
   pub readonly cranks: Size = 0,  // since the last good start, or the first grant of the last reset
 }
   claim @cranks <= @config.engine.attempt_limit
@@ -82,7 +83,7 @@ pub fn Site.happen(edit self, event: Event) {
       }
 
       if asked_test is some(asked) { @controller.take_test(asked.request, asked.asked_after) }
-      (attempts, was_cranking) = (@controller.engine.attempts, @controller.outputs().starter)
+      before = @controller.engine
       @controller.step(
         Inputs { readings, hold, now, today, time_to_delivery, saved_attempts: @saver.saved() },
         @config,
@@ -93,9 +94,16 @@ pub fn Site.happen(edit self, event: Event) {
         @saving is none and (@disk is none or @disk == @controller.tally())
       }
 
-      // The controller's own claims say that only a good start lowers its count.
-      if @controller.engine.attempts < attempts { @cranks = 0 }
-      if @controller.outputs().starter and not was_cranking { @cranks += 1 }
+      // The controller's own claims say that only a good start lowers its count. An earlier
+      // keeper's start may have failed, so that's good only once it has carried the load.
+      has_carried =
+        before.phase is :supplying and now - before.since >= @config.engine.prove_seconds
+      if @controller.engine.attempts < before.attempts and (has_carried or not @is_run_inherited) {
+        @cranks = 0
+      }
+
+      if @controller.outputs().starter and before.phase is not :cranking { @cranks += 1 }
+      if @controller.outputs().fuel and not before.phase.has_fuel { @is_run_inherited = false }
 
       refilled = @config.fuel.reserve_litres + @config.fuel.gauge_tolerance_litres
       if @controller.gauge.level() is some(level) and level > refilled { @is_tank_low = false }
@@ -114,6 +122,7 @@ pub fn Site.happen(edit self, event: Event) {
       saved = @disk else Tally { attempts: @config.engine.attempt_limit, last_reset: @reset }
       @controller = Controller.resume(saved, left, seen, hold, 0s, @config)
       (@saver, @saving) = (Saver(), none)
+      @is_run_inherited = @controller.outputs().fuel
     }
     :reset_is_asked(moment) => (@reset, @is_reset_owed) = (moment, true)
   }
