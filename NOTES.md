@@ -5,7 +5,7 @@
 
 ## Rules that must always hold
 1. The generator is never connected until the grid switch is confirmed open, and the grid is never connected until the generator's switch is. The engine isn't started, or kept running, while the generator's switch reads closed and the grid's doesn't read open.
-2. Cranking stops at the attempt limit, even across restarts and power cuts.
+2. Cranking stops at the attempt limit, even across restarts and power cuts. No restart gives back a failed start's attempt.
 3. Equipment is shed in the configured order, and the link serving other towers goes last.
 4. Cranking, warming, loading and cooling each end by their timeout.
 5. A brief return of the grid never stops the generator.
@@ -27,16 +27,17 @@
 ## Other rules
 - Sensors and relays are files, which the site's I/O driver connects to the wires.
 - A crank that can't be counted, because the disk is full or the saved count is damaged, isn't made, even if the tower then goes dark.
-- A start is good once the generator has carried the load for `prove_seconds`, or is running with its voltage when it's no longer needed. A stall, or a timeout in warming or loading, leaves the attempt counted.
+- A start is good once the generator has carried the load for `prove_seconds`, or is running with its voltage when the keeper that began the run no longer needs it. A stall, or a timeout in warming or loading, leaves the attempt counted.
+- A failed run is remembered until the engine reads stopped, a new run begins or there's a `reset`. A restart doesn't show its FAULT again.
 - A voltage that's too high under load is a fault at once, and the engine cools and stops. After one that's low or unreadable, the generator takes the load again if it can within the load timeout.
 - Spells of loading share one load timeout. It starts afresh once the generator has held the load for that long without a break.
 - `run_timeout_seconds` counts from when the charge was first needed, including any hours without fuel or attempts.
 - Neither time nor the grid's return gives attempts back. A crash just before a crank may cost one.
 - A damaged attempt count is taken to be at the limit, and needs a `reset` after the keeper has started. If the disk gives an error when the count is read, or the count is damaged and the last `reset` can't be read, the keeper exits, to be restarted.
-- Stopping the keeper ends a crank, and leaves every other relay as it is, so a running engine goes on unwatched. The next run takes it over, and doesn't trust the grid until the return time has passed. If it can't read the engine, it takes it to be running if its fuel was left on, and warms it again.
+- Stopping the keeper ends a crank, and leaves every other relay as it is, so a running engine goes on unwatched. The next run takes it over, and doesn't trust the grid until the return time has passed. If it can't read the engine, it takes it to be running if its fuel was left on, and warms it again, or cools it if that run had failed.
 - The engine counts as running if its sensor says so, or the generator gives `min_volts` or more.
 - An engine that can't be read isn't cranked. If that begins during a crank, the crank ends and it's taken to have fired.
-- An engine that's running when the keeper starts, or when it's needed, is taken over without a crank, unless the switches (rule 10), the reserve or the holds keep its fuel off. Its hours count, whoever started it.
+- An engine that's running when the keeper starts, or when it's needed, is taken over without a crank, unless the switches (rule 10), a failed run, the reserve or the holds keep its fuel off. Its hours count, whoever started it.
 - The tower is left on the grid whenever the generator isn't taking the load, even if the grid is down, or its voltage is too low or too high.
 - The grid isn't reconnected while the generator's contact can't be read, even if the tower then goes dark.
 - While the generator's switch can't be read, or its relay can't be written, the tower isn't taken off the grid. Each start then ends at the load timeout.
@@ -68,7 +69,7 @@
 - The holds count as unreadable after one failed read, or four seconds without an answer, or if their file vanishes while a job holds. The jobs that the keeper last saw still hold. While the file can't be read, `hold`, `release` and `test` exit 1 and change nothing.
 - Those commands take a missing file for no holds only if no keeper is running, or it agrees within two seconds. So a site's first hold is refused while its keeper can't lock state/unheld.lock.
 - Holds that can't be read don't stop a run that's under way, even through a restart, unless that keeper had already seen a hold.
-- A crank that a hold ends raises no FAULT, and is followed by a rest. If the engine may have fired, it cools first. A hold cuts a warming short, and that start is good if the generator has its voltage.
+- A crank that a hold ends raises no FAULT, and is followed by a rest. If the engine may have fired, it cools first. A hold cuts a warming short, and that start is good if the generator has its voltage and there's been no restart since it began.
 - A hold doesn't end the need for a charge, so one that it interrupted goes on after the release.
 - A test lets a cooling run to its end, and cranks after the rest. If the engine is already running for a charge, or was started by hand, the test uses that run.
 - A test fails once anything but a cooling or a rest has stood in its way for ten seconds, even during one of those. That includes a keeper that was too held up to see the request.

@@ -70,6 +70,11 @@ It can't ride out these stalls:
 
 In the first two the relays' files go stale. So **the driver must drop the starter if its file is over two seconds old.** While the files are that old, it must also cut the fuel if the generator's switch is closed and the grid's isn't open.
 
+## A restart during a run
+A failed start stays failed. The next keeper cools the engine again and stops it without loading it, and the attempt stays counted.
+
+A keeper can die before it has saved a failure, so the next one can't tell that any other start was sound. **That attempt stays counted until the generator has carried the load for `prove_seconds`.** If the run ends sooner, and that was the last attempt, it takes a `reset` to crank again.
+
 ## False battery readings
 After 15 seconds of steady readings, a false one that lasts up to four seconds moves no relay. A change that lasts is acted on within 15 seconds. In an outage, a battery that can't be read starts a charge without that wait. So can a keeper's first reading, but nothing is shed or restored for the battery's level until it has been read for ten seconds.
 
@@ -121,6 +126,7 @@ In these rules, the keeper *has the grid* once the voltage has been good for the
 - **Keeping the grid.** It lets go of the grid only to load a generator whose switch reads open, or because that switch reads closed. It takes the grid back once the generator isn't wanted and its switch has read open for six seconds.
 - **Voltage.** It releases the generator at any step where its voltage is out of range or can't be read.
 - **Cranking.** Each crank is counted, is within the limit, and begins only once that count is reported saved. It's never begun or continued unless the engine reads stopped. Apart from a `reset`, only a good start lowers the count.
+- **Failed runs.** An engine that's cooling after a FAULT isn't warmed or loaded again until its fuel has been cut, unless there's a `reset`. That holds across a restart, once the failure has been saved.
 - **Timeouts.** No step leaves the engine cranking, warming, loading or cooling past that phase's timeout. A restart begins the timers again.
 - **Warming and cooling.** The generator is connected only after a full warming, unless a restart finds it running with its switch closed and that relay left on. Its fuel is cut only after a full cooling with its switch told to open, unless the engine reads stopped or both switches have read closed for five seconds. A restart that's told the fuel was left on cuts it only if the engine reads stopped.
 - **Starting.** The generator is needed when there's no grid, the battery is at its start level, and there's fuel to spare with no stop at the reserve. When it's needed or being tested, good readings take it from each phase to the next and connect it. That assumes clear holds, attempts left, a count that can be saved, and switches that aren't stuck as above.
@@ -134,7 +140,7 @@ In these rules, the keeper *has the grid* once the voltage has been good for the
 
 These are proved of other parts.
 - **The order of shedding** (src/relays.stet). Equipment is told to go off in the configured order, and to come on in reverse. The link is told to go off only once all the rest have been written off. If one of those writes fails, the link is told to be on, even if it was already off for the battery.
-- **The attempt limit across restarts** (src/restarts.stet). The cranks since the last good start or `reset` never pass the limit, through any order of steps, saves, failed saves, a damaged count and restarts. That's proved of the real controller and saver, joined by a model of `run`'s tasks and of a disk that keeps the old count or the new. The model has one config, can always read a `reset`, and never loses state/attempts.json. Without that file, a keeper starts with a new set of attempts and no stop at the reserve. The real code is proved to save the count durably and to start from what it saved. If the count is damaged, an old `reset` can't renew it.
+- **The attempt limit across restarts** (src/restarts.stet). The cranks since the last good start or `reset` never pass the limit, through any order of steps, saves, failed saves, a damaged count and restarts. A run that a restart finds is a good start only once it has carried the load for `prove_seconds`. That's proved of the real controller and saver, joined by a model of `run`'s tasks and of a disk that keeps the old count or the new. The model has one config, can always read a `reset`, and never loses state/attempts.json. Without that file, a keeper starts with a new set of attempts and no stop at the reserve. The real code is proved to save the count durably and to start from what it saved. If the count is damaged, an old `reset` can't renew it.
 - **The reserve across restarts** (src/restarts.stet). In the same model, once a stop at the reserve has been saved, no restart ends it or turns the fuel on, unless the file is damaged.
 - **One crank for a test** (src/one_crank.stet). While one request's test is running, the engine is cranked once at most, through any order of steps, resets, other tests and restarts, whatever those find saved. That's proved of the real controller and the code that notices requests, joined by a model in which no two requests have the same time.
 - **Jobs** (src/holds.stet). Holding or releasing one job changes no other. A running keeper forgets a job only on reading a sound file without it, and never takes the engine to be free on a read that's five seconds old.

@@ -75,6 +75,10 @@ pub type Controller {
   // A run begins with no failure, so one that ends it is always new.
   claim if @engine.phase is :cranking | :warming | :loading | :supplying { @engine.failure is none }
 
+  // An engine that has failed can only cool and stop.
+  claim if @engine.phase is :cooling and @engine.failure is not none { @engine.must_stop }
+  claim if @engine.must_stop { @engine.phase is :cooling or not @engine.phase.has_fuel }
+
 pub fn Controller.resume(
   saved: Tally,
   left: Handover,
@@ -86,6 +90,7 @@ pub fn Controller.resume(
 ) -> Controller {
   claim result.engine.attempts == saved.attempts and not result.outputs().starter
   claim result.tally() == saved
+  claim result.engine.is_run_inherited == result.outputs().fuel
   claim result.outputs().shed == left.shed
   claim result.shedding == Shedding.resume(left.shed, config)
   claim result.overlap == overlap
@@ -111,13 +116,14 @@ pub fn Controller.resume(
     == (seen.switches.generator != :closed and (left.grid_switch or seen.switches.grid == :closed))
 
   // It cuts the fuel only of an engine that's known to have stopped, and turns it on only for one
-  // that's known to be running, and never at the reserve, while it may feed the line or while
-  // a job may hold.
+  // that's known to be running, and never at the reserve, after a failure, while it may feed the
+  // line or while a job may hold.
   claim if left.fuel and not result.outputs().fuel { reads_stopped(seen, config) }
   claim if not left.fuel {
     result.outputs().fuel
       == (reads_running(seen, config)
         and not saved.is_out_of_fuel
+        and not saved.must_stop
         and not reads_joined(seen)
         and hold == :free)
   }
@@ -138,8 +144,8 @@ pub fn Controller.resume(
   is_running = found.is_running else left.fuel
 
   // An engine whose fuel was cut still reads running as it runs down.
-  may_have_fuel =
-    left.fuel or (hold is :free and not (saved.is_out_of_fuel or seen.switches.may_backfeed()))
+  is_barred = saved.is_out_of_fuel or saved.must_stop or seen.switches.may_backfeed()
+  may_have_fuel = left.fuel or (hold is :free and not is_barred)
   found.is_running = is_running and may_have_fuel
 
   // An engine that was running only for a test shows no need of a charge.
@@ -151,7 +157,7 @@ pub fn Controller.resume(
   var tank = gauge.for_fuel(now)
   tank.observe(seen.fuel, now)
   Controller {
-    engine: Engine.resume(saved.attempts, found, now),
+    engine: Engine.resume(saved.attempts, found, now, saved.must_stop),
     transfer: Transfer.resume(seen.switches, left.grid_switch),
     grid: Grid { last_bad: if is_running or left.shed > 0 { now } else { none } },
     demand: Demand {
@@ -184,6 +190,7 @@ pub fn Controller.tally(self) -> Tally {
     last_reset: @last_reset,
     is_out_of_fuel: @demand.is_out_of_fuel,
     last_test: @tester.latest,
+    must_stop: @engine.must_stop,
   }
 }
 
@@ -251,6 +258,7 @@ pub fn Controller.step(edit self, inputs: Inputs, config: Config) {
 
   claim @last_reset == old @last_reset
   claim cranks_with_care(old self, self, inputs, config)
+  claim stops_after_failing(old self, self)
   claim breaks_before_making(old self, self, inputs)
   claim never_fuels_the_line(old @outputs().fuel, self, inputs.readings)
   claim spares_the_line(old self, self, inputs)

@@ -714,3 +714,32 @@ test "whatever follows a failed start, it stays counted, and isn't loaded if tha
   rig.run(10m)
   expect rig.controller.engine.is_locked_out(rig.config.engine) and not rig.tower.is_running
 }
+
+test "a start that a restart finds under way is good only once it has carried the load" {
+  var rig = Rig(in_outage)
+  rig.run_until(each(:warming, :supplying))
+  rig.restart()
+  rig.run_until(:supplying)
+  (time, attempts) = each((299s, 1), (300s, 0))
+  rig.run(time)
+  rig.hold = :held
+  rig.run(5m)
+  expect rig.controller.engine.attempts == attempts
+
+  // The next start is this keeper's own, so it's good as soon as it isn't needed.
+  rig.hold = :free
+  rig.run_until(:supplying)
+  rig.hold = :held
+  rig.run(1s)
+  expect rig.controller.engine.attempts == 0
+}
+
+test "a restart doesn't give the fuel back to a failed engine that's running down" {
+  var rig = Rig(in_outage)
+  rig.run(each(0s, 10m))  // Its start may have been good.
+  rig.tower.loaded_volts = 400
+  rig.run_until(:resting)
+  rig.tower.is_running = true
+  rig.restart()
+  expect rig.controller.engine.phase == :resting
+}

@@ -47,21 +47,23 @@ pub type Engine {
   pub readonly since: Uptime,
   pub readonly attempts: Size,
   pub readonly failure: Failure? = none,  // why the latest start or run went wrong
+  pub readonly must_stop: Bool,  // from a failure until the engine has stopped, across restarts
+  pub readonly is_run_inherited: Bool,  // the latest run began under an earlier keeper
   earlier_loading: Span = 0s,  // the part of the load timeout that was used before this phase
 }
 
-// Takes over after a restart. An engine that's running is left running, and one that may have just
-// been cranked gets its rest.
-pub fn Engine.resume(attempts: Size, seen: Inputs, now: Uptime) -> Engine {
+// Takes over after a restart. An engine that's running is left running, if only to cool, and one
+// that may have just been cranked, or has just failed, gets its rest.
+pub fn Engine.resume(attempts: Size, seen: Inputs, now: Uptime, must_stop: Bool = false) -> Engine {
   claim result.attempts == attempts and result.phase is not :cranking
 
   phase: Phase = if seen.is_running == true {
-    if seen.is_connected { :supplying } else { :warming }
+    if must_stop { :cooling } else if seen.is_connected { :supplying } else { :warming }
   } else {
-    if attempts > 0 { :resting } else { :stopped }
+    if attempts > 0 or must_stop { :resting } else { :stopped }
   }
 
-  Engine { phase, since: now, attempts }
+  Engine { phase, since: now, attempts, must_stop, is_run_inherited: phase.has_fuel }
 }
 
 // The count that has to be on the disk. A crank is counted there before it begins.
@@ -89,7 +91,7 @@ pub fn Engine.time_loading(self, now: Uptime, limits: config.Engine) -> Span {
 }
 
 // The engineer has seen to the engine, and allows it a new set of attempts.
-pub fn Engine.reset(edit self) { (@attempts, @failure) = (0, none) }
+pub fn Engine.reset(edit self) { (@attempts, @failure, @must_stop) = (0, none, false) }
 
 // The generator is feeding the line, which someone may be mending, so there's no time to cool.
 pub fn Engine.cut_off(edit self, now: Uptime) {
@@ -133,6 +135,11 @@ pub fn Engine.step(edit self, seen: Inputs, now: Uptime, limits: config.Engine) 
     @time_loading(now, limits) == @time_loading(@since, limits)
   }
 
+  @advance(seen, now, limits)
+  if seen.is_running == false { @must_stop = false }
+}
+
+fn Engine.advance(edit self, seen: Inputs, now: Uptime, limits: config.Engine) {
   elapsed = now - @since
   if @phase is :warming | :loading | :supplying | :cooling and seen.is_running == false {
     return @give_up(:stalled, :resting, now)
@@ -150,7 +157,7 @@ pub fn Engine.step(edit self, seen: Inputs, now: Uptime, limits: config.Engine) 
     :cooling => if seen.is_needed
         and seen.has_voltage
         and seen.allows_new_run()
-        and @failure is none {
+        and not @must_stop {
       @enter(:warming, now)
     } else if elapsed >= limits.cool_seconds {
       @enter(:resting, now)
@@ -164,17 +171,20 @@ fn Engine.wait_for_need(edit self, seen: Inputs, now: Uptime, limits: config.Eng
     @enter(:stopped, now)
   } else if seen.is_needed and seen.is_running == true {
     // Someone has started it by hand, or it never stopped.
-    @failure = none
-    @enter(:warming, now)
+    @begin_run(:warming, now)
   } else if not seen.is_needed or seen.is_running is none or @attempts >= limits.attempt_limit {
     @enter(:stopped, now)
   } else if @phase is :preparing and seen.saved_attempts == @attempts + 1 {
     @attempts += 1
-    @failure = none
-    @enter(:cranking, now)
+    @begin_run(:cranking, now)
   } else {
     @enter(:preparing, now)
   }
+}
+
+fn Engine.begin_run(edit self, phase: Phase, now: Uptime) {
+  (@failure, @must_stop, @is_run_inherited) = (none, false, false)
+  @enter(phase, now)
 }
 
 // A crank goes on even if the need has passed, so that a sound engine isn't left an attempt short.
@@ -198,7 +208,8 @@ fn Engine.run(edit self, seen: Inputs, now: Uptime, limits: config.Engine) {
       and (elapsed < limits.warm_seconds or not is_sound) {
     if elapsed >= limits.warm_timeout_seconds { @give_up(:no_voltage, :cooling, now) }
   } else if not seen.is_needed {
-    if is_sound { @attempts = 0 }
+    // An earlier keeper may have seen this start fail, and died before it could save that.
+    if is_sound and not @is_run_inherited { @attempts = 0 }
     @enter(:cooling, now)
   } else if @phase is not :warming and seen.is_carrying() {
     if @phase is :supplying and elapsed >= limits.prove_seconds { @attempts = 0 }
@@ -220,6 +231,6 @@ fn Engine.enter(edit self, phase: Phase, now: Uptime) {
 }
 
 fn Engine.give_up(edit self, failure: Failure, next: Phase, now: Uptime) {
-  @failure = failure
+  (@failure, @must_stop) = (failure, true)
   @enter(next, now)
 }

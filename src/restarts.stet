@@ -43,6 +43,8 @@ pub type Site {
     covers(tally, @cranks, if @is_reset_owed { none } else { @reset })
   }
 
+  claim @is_run_inherited == @controller.engine.is_run_inherited
+
   // The saver knows what the controller wants, and isn't wrong about the disk.
   claim @saver.wanted is none or @saver.wanted == @controller.tally()
   claim @saver.on_disk is none or (@saving is none and (@disk is none or @disk == @saver.on_disk))
@@ -61,10 +63,8 @@ spec fn covers(tally: Tally?, cranks: Int, used_reset: Moment?) -> Bool {
 }
 
 pub fn Site.new(take config: Config, seen: Readings) -> Site {
-  Site {
-    controller: Controller.resume(Tally { attempts: 0 }, Handover {}, seen, :free, 0s, config),
-    config,
-  }
+  controller = Controller.resume(Tally { attempts: 0 }, Handover {}, seen, :free, 0s, config)
+  Site { is_run_inherited: controller.outputs().fuel, controller, config }
 }
 
 pub fn Site.happen(edit self, event: Event) {

@@ -100,6 +100,7 @@ spec fn stops_feeding_the_line(before: Controller, after: Controller, inputs: In
 }
 
 // The starter turns only while the engine reads stopped, and only a good start lowers the count.
+// A run from before a restart has to carry the load to be one.
 spec fn cranks_with_care(
   before: Controller,
   after: Controller,
@@ -109,9 +110,17 @@ spec fn cranks_with_care(
   is_wanted = (after.demand.needs_generator() or after.is_testing()) and inputs.hold != :held
   is_good_start = is_in_range(inputs.readings.generator_volts, config)
     and (before.has_spent(:supplying, config.engine.prove_seconds, inputs.now)
-      or (before.outputs().fuel and not is_wanted))
+      or (before.outputs().fuel and not is_wanted and not before.engine.is_run_inherited))
+  is_new_run = after.outputs().fuel and not before.outputs().fuel
   (not after.outputs().starter or reads_stopped(inputs.readings, config))
     and (after.engine.attempts >= before.engine.attempts or is_good_start)
+    and after.engine.is_run_inherited == (before.engine.is_run_inherited and not is_new_run)
+}
+
+// A failure is remembered for as long as the engine keeps its fuel.
+spec fn stops_after_failing(before: Controller, after: Controller) -> Bool {
+  not (before.engine.must_stop and before.outputs().fuel and after.outputs().fuel)
+    or after.engine.must_stop
 }
 
 // No phase outlasts its timeout, and nothing but a new phase restarts the timer.

@@ -1,6 +1,6 @@
-// Keeps the count of crank attempts, any stop at the reserve and the latest test on the disk. A
-// thread of its own does the saving, so that a slow disk delays only the next crank, and never the
-// end of this one.
+// Keeps the count of crank attempts, a failed run, any stop at the reserve and the latest test on
+// the disk. A thread of its own does the saving, so that a slow disk delays only the next crank,
+// and never the end of this one.
 import cores
 import io
 import json { Json }
@@ -13,6 +13,7 @@ pub data Tally is Json {
   last_reset: Moment? = none,
   is_out_of_fuel: Bool = false,
   last_test: LoadTest? = none,
+  must_stop: Bool = false,  // the run has failed, and the engine hasn't stopped yet
 }
 
 fn path(site: Path) -> Path { "{site}/state/attempts.json" }
