@@ -1268,9 +1268,13 @@ test "no flat battery, reset, restart or power cut gets past a hold, and sheddin
 }
 
 // The driver makes the relays' files afresh.
+fn make_relays() {
+  for (name, contents) in relay_files() { write_file(name, contents) }
+}
+
 fn cut_power() {
   power_loss()
-  for (name, contents) in relay_files() { write_file(name, contents) }
+  make_relays()
 }
 
 const holds_unreadable = "the holds are unreadable or damaged, so no run begins"
@@ -1750,5 +1754,24 @@ test "holds and a test that are given at once leave the engine held" with scenar
     _ = simulate(only: [], () => tasks.map(commands, command => keeper(command)))
     drive(edit tower, 5s)
     expect status_of("Hold") == "belt, fan, oil: STOPPED" and status_of("Test") != "running"
+  })
+}
+
+// The driver hasn't made its folders yet.
+fn at_boot(scene: fn()) {
+  scenarios.run(main, autostart: false, files: [("site/config.json", config_json)], scene)
+}
+
+test "a keeper that starts before the driver leaves the tower on a good grid" with scenarios {
+  silent: List<Str> = if each(true, false) { [] } else { ["generator_switch_closed"] }
+  at_boot(() => {
+    var tower = Tower { battery_joules: 80 * joules_per_percent }
+    _ = start_keeper()
+    wait(each(6s, 10m))
+    make_relays()
+    for _ in 0..30 {
+      drive(edit tower, 1s, silent)
+      expect tower.relays == Relays {}
+    }
   })
 }
