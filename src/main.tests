@@ -8,6 +8,7 @@ import server/scenarios {
 }
 import ./field { drive, misread, relay_files }
 import ./samples { Levels, config_json, json_with }
+import ./sensors
 import ./tower { Relays, Switch, Tower, in_outage, joules_per_percent }
 
 fn at_site(scene: fn()) {
@@ -1774,4 +1775,77 @@ test "a keeper that starts before the driver leaves the tower on a good grid" wi
       expect tower.relays == Relays {}
     }
   })
+}
+
+type Leftovers = nothing | empty_folders | stale_files
+type Delay = Int where 0 <= it <= 200  // tenths of a second
+type Tank = Int where 0 <= it <= 120   // litres
+
+data Boot {
+  leftovers: Leftovers,
+  has_grid: Bool,
+  percent: units.Percent,
+  litres: Tank,
+  dead_sensor: sensors.Sensor?,
+  was_at_reserve: Bool,
+  is_reset: Bool,
+}
+
+// Starts the keeper this long before the driver, or else just after it. Returns the states that
+// each relay goes through.
+fn Boot.play(self, lead: Duration?) -> List<List<Bool>> {
+  var tower = Tower {
+    has_grid: @has_grid,
+    battery_joules: @percent * joules_per_percent + 200_000,
+    microlitres: @litres * 1_000_000 + 500_000,
+  }
+
+  folders: [Str] = ["state", "sensors", "relays"]
+  main_host().run_function(
+    () => for name in folders {
+      io.remove_tree("site/{name}") catch e { panic("{e}") }
+      if @leftovers is :empty_folders {
+        io.make_folders("site/{name}") catch e { panic("{e}") }
+      }
+    }
+  )
+
+  if @leftovers is :stale_files {
+    make_relays()
+    drive(edit tower, 1s)
+    wait(1m)
+  }
+
+  write_file("site/state/attempts.json", "\{\"attempts\":0,\"is_out_of_fuel\":{@was_at_reserve}}")
+  if @is_reset { ask("reset") }
+  var early: HostProcess? = none
+  if lead is some(time) {
+    early = start_keeper()
+    wait(time)
+  }
+
+  silent: List<Str> = if @dead_sensor is some(sensor) { [sensor.name] } else { [] }
+  make_relays()
+  drive(edit tower, 1s, silent)
+  running = early else start_keeper()
+  var moves = List.filled(8, List<Bool>())
+  for _ in 0..25 {
+    Relays { fuel, starter, grid, generator, equipment: [lights, aircon, radios, link] } =
+      tower.relays
+    for index, is_on in [fuel, starter, grid, generator, lights, aircon, radios, link] {
+      if moves[index].last() != is_on { moves[index].push(is_on) }
+    }
+
+    drive(edit tower, 1s, silent)
+  }
+
+  running.signal(:kill)
+  moves
+}
+
+test "however late the driver appears, the relays move as if the keeper had started after it" (
+  boot: Boot,
+  delay: Delay,
+) with scenarios {
+  at_boot(() => { expect boot.play(100ms * delay) == boot.play(none) })
 }
