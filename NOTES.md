@@ -23,6 +23,7 @@
 17. A site that gives no `off_percent` behaves exactly as it did before there was that setting.
 18. No command for one job ends another's hold that the running keeper has seen.
 19. No save, however slow, holds up the sensors, the holds or the relays.
+20. However late the driver first appears, the relays move as if the keeper had started just after it.
 
 ## Other rules
 - Sensors and relays are files, which the site's I/O driver connects to the wires.
@@ -35,6 +36,7 @@
 - Neither time nor the grid's return gives attempts back. A crash just before a crank may cost one.
 - A damaged attempt count is taken to be at the limit, and needs a `reset` after the keeper has started. If the disk gives an error when the count is read, or the count is damaged and the last `reset` can't be read, the keeper exits, to be restarted.
 - Stopping the keeper ends a crank, and leaves every other relay as it is, so a running engine goes on unwatched. The next run takes it over, and doesn't trust the grid until the return time has passed. If it can't read the engine, it takes it to be running if its fuel was left on, and warms it again, or cools it if that run had failed.
+- Until the driver appears, holds and deliveries are taken as usual, a test fails, and a `reset` waits. There's no alarm about a relay, and nothing is shed, even if an earlier keeper had seen the driver.
 - The engine counts as running if its sensor says so, or the generator gives `min_volts` or more.
 - An engine that can't be read isn't cranked. If that begins during a crank, the crank ends and it's taken to have fired.
 - An engine that's running when the keeper starts, or when it's needed, is taken over without a crank, unless the switches (rule 10), a failed run, the reserve or the holds keep its fuel off. Its hours count, whoever started it.

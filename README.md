@@ -60,6 +60,9 @@ The alarm clears with no restart. Stand clear, and run `release recovery`. Don't
 
 The driver makes sensors/ and relays/, which are best kept in memory and linked here. It has to apply the relays and rewrite each sensor at least once a second, and stop writing a sensor that it can't read. The keeper rewrites every relay twice a second. A keeper that's killed can't end a crank, so the driver has to watch for stale files, as it does for a slow disk (below). A keeper that starts takes equipment whose relay is 0 to have been shed, so a driver that makes those files should write 1. None of this replaces a mechanical interlock between the switches.
 
+### A late driver
+The keeper may start first. Until a sensor can be read it only turns the starter off, and after four seconds its alarms say what can't be read. It then goes on as if it had just started, so the driver should write all its sensors within three seconds of the first. The exception is a keeper that finds the fuel or the generator's relay on. It won't leave that engine unwatched, so it takes the driver to have gone silent, and takes over after four seconds.
+
 ### A slow disk
 However long a save takes, the keeper goes on reading the sensors and the holds, and writing the relays. A crank waits until it's counted, and the log and `status` fall behind. `status` shows its last page as current for up to 15 seconds, so check the `As of` time before you trust a STOPPED.
 
@@ -155,7 +158,7 @@ The rest is tested, mostly against a model tower that fails the test if it's mis
 - Writing a relay's file, and reading back at a restart what was left on or shed.
 - Reading and writing the holds' file, so that holds given at once all count, outlast a power cut and are obeyed within five seconds. So is that a lost file lets no command end another job's hold, and when `status` says STOPPED.
 - That `test` is refused when it should be, reaches the keeper in time, and has its verdict remembered through a restart.
-- That two closed switches are timed while a keeper waits for its other sensors to answer.
+- That a keeper waits for a late driver, and that two closed switches are timed while it waits for its other sensors to answer.
 - That the loop keeps stepping, even while a save is stalled, that a whole start reaches the load, and that a surge is a fault.
 - That the forecast is what a tower really burns, that its margin covers warming and cooling, and that the announced delivery reaches it. So is the outlook in `status`, which assumes an engine that never stops while the battery can't be read.
 - Which moments count as engine hours, the size of a delivery, the accounts, the alarms, and the wording of the log and of `status`, including the reason that's given for shedding.

@@ -24,9 +24,10 @@ const books_interval = 1m
 
 // Runs until it's canceled.
 pub fn run(site: Path, config: Config) {
-  // The count is read once, and is where the controller starts from.
+  // The count is read once, and is where the controller starts from. Only a test can be settled
+  // before the driver appears.
   claim before Controller.resume(saved, _, _, _, _, _) {
-    last load_tally returned loaded and saved == loaded
+    last load_tally returned loaded and saved == Tally { ..loaded, last_test: saved.last_test }
   }
 
   with Tallies = Saver(), Journal = Backlog(), Holds = holds.Watch(), Status = Board() {
@@ -88,6 +89,7 @@ type Keeper {
   started: MonotonicTime,
   controller: Controller,
   bookkeeper: Bookkeeper,
+  awaits_driver: Bool = true,
   delivery: Moment? = none,
   next_books_save: Uptime = 0s,
   faulty_relays: List<Relay> = [],
@@ -100,39 +102,7 @@ type Keeper {
     )
 
 fn control(site: Path, config: Config, saved: Tally) {
-  claim before Controller.resume(_, _, _, hold, _, _) {
-    last Holds.known returned known and hold == known.hold()
-  }
-
-  bookkeeper = Bookkeeper(journal.load_books(site))
-  started = Clock.monotonic()
-  overlap = wait_for_sensors(started) else return
-  equipment = config.equipment.in_order().map(load => load.name)
-  left = Handover {
-    fuel: relays.was_left_on(site, :fuel) == true,
-    grid_switch: relays.was_left_on(site, :grid_switch) == true,
-    generator_switch: relays.was_left_on(site, :generator_switch) == true,
-    shed: relays.left_shed(site, equipment),
-  }
-
-  now = Clock.monotonic()
-  var keeper = Keeper {
-    site,
-    config,
-    equipment,
-    started,
-    controller: Controller.resume(
-      saved,
-      left,
-      Sensors.readings(now),
-      Holds.known(now).hold(),
-      now - started,
-      config,
-      overlap,
-    ),
-    bookkeeper,
-  }
-
+  var keeper = take_over(site, config, saved) else return
   loop {
     keeper.step()
     if tasks.sleep(step_interval) is not :woke { break }
@@ -150,15 +120,95 @@ fn control(site: Path, config: Config, saved: Tally) {
   }
 }
 
+// Waits for the driver, and takes the tower as it then stands. Returns none if the task is
+// canceled.
+fn take_over(site: Path, config: Config, saved: Tally) -> Keeper? {
+  claim before Controller.resume(_, _, _, hold, _, _) {
+    last Holds.known returned known and hold == known.hold()
+  }
+
+  bookkeeper = Bookkeeper(journal.load_books(site))
+  started = Clock.monotonic()
+  equipment = config.equipment.in_order().map(load => load.name)
+
+  // This first controller is never stepped. It's only there to be reported on during the wait.
+  idle = Handover { shed: relays.left_shed(site, equipment) }
+  controller = Controller.resume(saved, idle, Readings {}, Holds.known(started).hold(), 0s, config)
+  var keeper = Keeper { site, config, equipment, started, controller, bookkeeper }
+  appeared = try keeper.wait_for_driver()
+  _ = relays.turn_off(site, :starter)  // `run` may have tried before there was a relay to write.
+  overlap = try wait_for_sensors(started, appeared)
+  left = Handover {
+    fuel: relays.was_left_on(site, :fuel) == true,
+    grid_switch: relays.was_left_on(site, :grid_switch) == true,
+    generator_switch: relays.was_left_on(site, :generator_switch) == true,
+    shed: relays.left_shed(site, equipment),
+  }
+
+  now = Clock.monotonic()
+  keeper.awaits_driver = false
+  keeper.controller = Controller.resume(
+    Tally { ..saved, last_test: keeper.controller.tester.latest },
+    left,
+    Sensors.readings(now),
+    Holds.known(now).hold(),
+    now - started,
+    config,
+    overlap,
+  )
+
+  keeper
+}
+
+// Returns when the driver was last seen not to be there, or none if the task is canceled.
+fn Keeper.wait_for_driver(edit self) -> MonotonicTime? {
+  var absent_at = @started
+  while not has_driver_appeared(@site) {
+    absent_at = Clock.monotonic()
+    if absent_at - @started >= sensors.max_age { @stand_by() }
+    if tasks.sleep(step_interval) is not :woke { return none }
+  }
+
+  absent_at
+}
+
+// A run that an earlier keeper left shows that the driver came and then went silent. That engine
+// can't be left unwatched.
+fn has_driver_appeared(site: Path) -> Bool {
+  Sensors.readings(Clock.monotonic()) != Readings {}
+    or relays.was_left_on(site, :fuel) == true
+    or relays.was_left_on(site, :generator_switch) == true
+}
+
+// Keeps the engineer informed while there's no driver. A reset is left waiting, since what it does
+// depends on the fuel level.
+fn Keeper.stand_by(edit self) {
+  claim never uses files
+  claim before Tallies.want(wanted) {
+    wanted == Tally { ..old @controller.tally(), last_test: wanted.last_test }
+  }
+
+  earlier_test = @controller.tester.latest
+  if TestRequests.latest() is some(seen) {
+    reason: load_test.Reason = if seen.asked_after is none { :restart } else { :engine_unreadable }
+    @controller.refuse_test(seen.request, reason, Clock.now())
+    Tallies.want(@controller.tally())
+  }
+
+  @take_delivery()
+  now = Clock.monotonic()
+  @report(Readings {}, now - @started, Holds.known(now), earlier_test, Sensor.all)
+}
+
 // Gives each sensor and the holds time to answer once, and times any overlap of the switches
 // meanwhile. Returns none if the task is canceled.
-fn wait_for_sensors(started: MonotonicTime) -> Overlap? {
+fn wait_for_sensors(started: MonotonicTime, appeared: MonotonicTime) -> Overlap? {
   var overlap = Overlap {}
   loop {
     now = Clock.monotonic()
     overlap.observe(Sensors.readings(now).switches, now - started)
     have_answered = Sensors.unreadable(now).is_empty() and Holds.last_read() is not none
-    if have_answered or now - started >= sensors.max_age { return overlap }
+    if have_answered or now - appeared >= sensors.max_age { return overlap }
     if tasks.sleep(step_interval) is not :woke { return none }
   }
 }
@@ -213,7 +263,8 @@ fn Keeper.step(edit self) {
   claim last Tallies.want(wanted) returned _ and wanted == @controller.tally()
 
   earlier_test = @controller.tester.latest
-  @take_requests()
+  @take_reset()
+  @take_delivery()
   @take_test()
   (now, today) = (Clock.monotonic(), Clock.now())
   var readings = Sensors.readings(now)
@@ -231,16 +282,18 @@ fn Keeper.step(edit self) {
   @controller.step(inputs, @config)
   @faulty_relays = relays.apply(@site, @controller.outputs(), @equipment)
   Tallies.want(@controller.tally())
-  @report(inputs, held, earlier_test, Sensors.unreadable(now))
+  @report(readings, inputs.now, held, earlier_test, Sensors.unreadable(now))
 }
 
-fn Keeper.take_requests(edit self) {
+fn Keeper.take_reset(edit self) {
   if @controller.take_reset(Requests.get(:reset)) {
     // What was saved before the reset mustn't allow a crank after it.
     Tallies.want(@controller.tally())
     note("engine: the attempt count was reset by request")
   }
+}
 
+fn Keeper.take_delivery(edit self) {
   delivery = Requests.get(:delivery)
   if delivery is some(due) and @delivery != due {
     note("fuel: the next delivery is due at {show_time(due)}")
@@ -267,35 +320,37 @@ fn Keeper.take_test(edit self) {
 
 fn Keeper.report(
   edit self,
-  inputs: Inputs,
+  readings: Readings,
+  now: Uptime,
   held: holds.Known,
   earlier_test: LoadTest?,
   unreadable: [Sensor],
 ) {
   faults =
     unreadable.map(sensor => Alarm.sensor(sensor)) + @faulty_relays.map(relay => Alarm.relay(relay))
-  current = Situation.of(@controller, inputs.readings, held, faults, inputs.now, @config)
+  var current = Situation.of(@controller, readings, held, faults, now, @config)
+  current.awaits_driver = @awaits_driver
   for line in current.changes(@logged, earlier_test, @config) { note(line) }
   @logged = current
-  @keep_books(inputs)
+  @keep_books(readings, now)
   Status.post(Snapshot {
     today: Clock.now(),
     situation: current,
-    readings: inputs.readings,
+    readings,
     fuel: @controller.gauge.level(),
     delivery: @delivery,
     books: @bookkeeper.books,
   })
 }
 
-fn Keeper.keep_books(edit self, inputs: Inputs) {
+fn Keeper.keep_books(edit self, readings: Readings, now: Uptime) {
   // Hours count whoever started the engine. If its sensors have failed, its fuel relay decides.
-  is_running = inputs.readings.is_running(@config) else @controller.outputs().fuel
+  is_running = readings.is_running(@config) else @controller.outputs().fuel
   level = @controller.gauge.settled_level()
-  lines = @bookkeeper.step(is_running, level, inputs.now, Clock.now(), @config.fuel)
+  lines = @bookkeeper.step(is_running, level, now, Clock.now(), @config.fuel)
   for line in lines { note(line) }
-  if not lines.is_empty() or inputs.now >= @next_books_save {
+  if not lines.is_empty() or now >= @next_books_save {
     Journal.post_books(@bookkeeper.books)
-    @next_books_save = inputs.now + books_interval
+    @next_books_save = now + books_interval
   }
 }

@@ -1696,7 +1696,7 @@ test "a test at the attempt limit fails within 15 seconds, unless a reset came f
     ask("test 600")
     drive(edit tower, 15s)
     expect verdicts() == ["test: failed: the attempt limit is reached"]
-    expect status_of("Test") == "failed at 2027-03-01T09:00:15Z: the attempt limit is reached"
+    expect status_of("Test") == "failed at 2027-03-01T09:00:14Z: the attempt limit is reached"
 
     drive(edit tower, 20s)
     ask("reset")
@@ -1848,4 +1848,74 @@ test "however late the driver appears, the relays move as if the keeper had star
   delay: Delay,
 ) with scenarios {
   at_boot(() => { expect boot.play(100ms * delay) == boot.play(none) })
+}
+
+test "until the driver appears, the engineer is told what can't be read, and is answered"
+    with scenarios {
+  at_boot(() => {
+    _ = start_keeper()
+    wait(6s)
+    unreadable = sensors.Sensor.all.map(sensor => "sensor {sensor.name} can't be read")
+    expect log() == ["keeper: started"] + unreadable.map(alarm => "ALARM: {alarm}")
+    expect status_of("ALARM") == unreadable[0] and status_of("Engine") == "unknown"
+
+    ask("test 600")
+    ask("delivery 2027-03-02T12:00:00Z")
+    ask("hold belt")
+    wait(8s)
+    expect status_of("Hold") == "belt: WAIT" and status_of("Delivery") == "2027-03-02T12:00:00Z"
+    expect verdicts() == ["test: failed: the engine can't be read"]
+    ask("release belt")
+    wait(2s)
+
+    logged = log().size
+    var tower = Tower {}
+    make_relays()
+    drive(edit tower, 10s)
+    expect log()[logged..]
+      == ["grid: steady", "engine: stopped", "switches: set to the grid"]
+        + unreadable.map(alarm => "cleared: {alarm}")
+  })
+}
+
+test "a late driver's running generator is taken over, and the wait isn't booked as its hours"
+    with scenarios {
+  at_site(() => {
+    var tower = in_outage
+    first = start_keeper()
+    drive(edit tower, 90s)
+    first.signal(:kill)
+    remove_files("site/relays/")
+    remove_files("site/sensors/")
+    _ = start_keeper()
+    wait(10m)
+    make_relays()
+    write_file("site/relays/grid_switch", "0\n")
+    write_file("site/relays/generator_switch", "1\n")
+    write_file("site/relays/fuel", "1\n")
+    wait(each(0s, 2s))  // Its sensors may come a little later.
+    for _ in 0..10 {
+      drive(edit tower, 1s)
+      expect tower.relays == Relays { fuel: true, grid: false, generator: true }
+    }
+
+    expect status_of("In all") == "0.02 h run, 0.0 L unexplained"
+  })
+}
+
+test "a keeper that finds a run under way doesn't wait for a driver that has gone silent"
+    with scenarios {
+  at_site(() => {
+    var tower = in_outage
+    first = start_keeper()
+    drive(edit tower, 90s)
+    first.signal(:kill)
+    silent: List<Str> = sensors.Sensor.all.map(sensor => sensor.name)
+    drive(edit tower, 5s, silent)
+    _ = start_keeper()
+    drive(edit tower, 6s, silent)
+    expect tower.relays.fuel and not tower.relays.generator
+    drive(edit tower, 6m, silent)
+    expect not tower.relays.fuel
+  })
 }

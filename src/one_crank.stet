@@ -1,10 +1,10 @@
 // Proves that one `test` causes one crank at most, however often the keeper dies and whatever it
-// then finds saved. It joins the real controller and lookout as `Keeper.step` does, and has to be
+// then finds saved. It joins the real controller and lookout as keeper.stet does, and has to be
 // kept in step with that. The program doesn't run it.
 import ./config { Config }
 import ./controller { Controller, Handover, Inputs, Readings }
 import ./holds { Hold }
-import ./load_test { Request }
+import ./load_test { Reason, Request }
 import ./tally { Tally }
 import ./test_requests { Lookout }
 
@@ -16,6 +16,8 @@ pub type Event =
   | take_reset(Moment)
   | step(Inputs)
   | restart(Tally, Handover, Readings, Hold)
+  | refuse_test(Reason, today: Moment)
+  | driver_appears(Handover, Readings, Hold)
 
 // It follows one request, which may be any, among all the others.
 pub type Site {
@@ -76,6 +78,11 @@ pub fn Site.happen(edit self, event: Event, config: Config) {
       is_followed = tester.is_running() and tester.latest?.request == @followed
       if is_followed and @controller.outputs().starter and not was_cranking { @cranks += 1 }
     }
+    :refuse_test(reason, today) => if @lookout.latest() is some(seen) {
+      if not @controller.outputs().fuel { @controller.refuse_test(seen.request, reason, today) }
+    }
+    :driver_appears(left, seen, hold) =>
+      @controller = Controller.resume(@controller.tally(), left, seen, hold, 0s, config)
     :restart(saved, left, seen, hold) => {
       @controller = Controller.resume(saved, left, seen, hold, 0s, config)
       @lookout = Lookout()

@@ -1,13 +1,13 @@
 // Proves that cranking stops at the attempt limit, and that a stop at the reserve holds, however
 // often the keeper dies and whatever its saves do. It joins the real controller and saver as
-// `Keeper.step` and `tally.keep_saved` do, and has to be kept in step with them and their claims.
+// keeper.stet and `tally.keep_saved` do, and has to be kept in step with them and their claims.
 // The program doesn't run it.
 //
 // The disk is a model: a save that succeeds lasts, and any other leaves the old tally or the new.
 import ./config { Config }
 import ./controller { Controller, Handover, Inputs, Readings }
 import ./holds { Hold }
-import ./load_test { Request }
+import ./load_test { Reason, Request }
 import ./tally { Saver, Tally }
 import ./units { Uptime }
 
@@ -21,6 +21,8 @@ pub type Event =
   | save_fails
   | file_is_damaged
   | restart(Readings, Hold, Handover)
+  | test_is_refused(Request, Reason, today: Moment)
+  | driver_appears(Readings, Hold, Handover)
   | reset_is_asked(Moment)
 
 pub type Site {
@@ -70,7 +72,11 @@ pub fn Site.new(take config: Config, seen: Readings) -> Site {
 pub fn Site.happen(edit self, event: Event) {
   // Nothing turns the fuel on while the tank is low. A restart goes by how it finds that relay.
   claim if @is_tank_low and @controller.outputs().fuel {
-    if event is :restart(_, _, left) { left.fuel } else { old @controller.outputs().fuel }
+    if event is :restart(_, _, left) | :driver_appears(_, _, left) {
+      left.fuel
+    } else {
+      old @controller.outputs().fuel
+    }
   }
 
   match event {
@@ -122,6 +128,14 @@ pub fn Site.happen(edit self, event: Event) {
       saved = @disk else Tally { attempts: @config.engine.attempt_limit, last_reset: @reset }
       @controller = Controller.resume(saved, left, seen, hold, 0s, @config)
       (@saver, @saving) = (Saver(), none)
+      @is_run_inherited = @controller.outputs().fuel
+    }
+    :test_is_refused(request, reason, today) => if not @controller.outputs().fuel {
+      @controller.refuse_test(request, reason, today)
+      @saver.want(@controller.tally())
+    }
+    :driver_appears(seen, hold, left) => {
+      @controller = Controller.resume(@controller.tally(), left, seen, hold, 0s, @config)
       @is_run_inherited = @controller.outputs().fuel
     }
     :reset_is_asked(moment) => (@reset, @is_reset_owed) = (moment, true)

@@ -50,6 +50,7 @@ pub data Situation {
   jobs: Set<Name>,         // those that hold the engine off
   last_test: LoadTest?,
   alarms: List<Alarm>,
+  awaits_driver: Bool = false,  // if so, nothing is known of the tower, and no relay is set
 }
 
 // `faults` are the alarms about sensors and relays, which the controller doesn't know by name.
@@ -95,10 +96,12 @@ fn blamed_on_battery(shed: Shedding, battery: Percent?, config: Config) -> Size 
 }
 
 pub fn Situation.describe_grid(self) -> Str {
+  if @awaits_driver { return "waiting for the driver" }
   if @is_grid_steady { "steady" } else { "down or unsteady" }
 }
 
 pub fn Situation.describe_engine(self, config: Config) -> Text {
+  if @awaits_driver { return "unknown" }
   if @phase is not :cranking { return @phase.description }
   "cranking, attempt {@attempts} of {config.engine.attempt_limit}"
 }
@@ -119,8 +122,17 @@ pub fn Situation.changes(
   earlier_test: LoadTest?,
   config: Config,
 ) -> List<Text> {
+  // The tower's own lines begin once the driver has appeared.
+  tower: Situation? = if @awaits_driver {
+    self
+  } else if before?.awaits_driver == true {
+    none
+  } else {
+    before
+  }
+
   var lines = List<Text>()
-  if before?.is_grid_steady != @is_grid_steady { lines.push("grid: {@describe_grid()}") }
+  if tower?.is_grid_steady != @is_grid_steady { lines.push("grid: {@describe_grid()}") }
 
   old_jobs = before?.jobs else Set()
   for job in @jobs.difference(old_jobs) { lines.push("held: {job}") }
@@ -132,16 +144,16 @@ pub fn Situation.changes(
 
   if @last_test is some(latest) { lines.append(test_changes(latest, earlier_test)) }
 
-  if before?.phase != @phase and @phase is not :preparing {
+  if tower?.phase != @phase and @phase is not :preparing {
     lines.push("engine: {@describe_engine(config)}")
   }
 
-  if before is none or before?.connected != @connected {
+  if tower is none or tower?.connected != @connected {
     lines.push("switches: {@describe_switches()}")
   }
 
   names = config.equipment.in_order().map(load => load.name)
-  was_shed = before?.shed else 0
+  was_shed = tower?.shed else 0
   for index in was_shed..@shed {
     reason = if index < @shed_for_battery { "the battery is low" } else { "the fuel may not last" }
     lines.push("shed: {names[index]}, because {reason}")
