@@ -1,7 +1,8 @@
 # Notes
 
 ## Open questions
-- **What should happen if an item's battery level is above that of one before it?** It can't go alone without breaking rule 3, and the ticket doesn't call that a bad config. So it goes at its level, and takes those before it along. With `lights, aircon (33%)`, both go at 33%, and a link at 30% takes the radios with it. `check` warns of each item that goes early. The other choices are to make the later item wait, or to refuse the config.
+- **Should a hold outlast the loss of its file and then a restart?** The ticket speaks only of the running keeper, so the next one still takes a missing file for no holds, and may crank. README.md warns of it. The other choice is a second record on the disk, with no run until the file is written afresh.
+- **Should a keeper wait for a late driver even if the relays show a run?** That would leave a generator connected whose voltage can't be read, against rule 8. So if the fuel or the generator's relay is on, the driver counts as having gone silent. Where relays/ outlasts a power cut during a run, a late driver can then still cause shedding and a short run.
 
 ## Rules that must always hold
 1. The generator is never connected until the grid switch is confirmed open, and the grid is never connected until the generator's switch is. The engine isn't started, or kept running, while the generator's switch reads closed and the grid's doesn't read open.

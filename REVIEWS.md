@@ -93,3 +93,6 @@ Each of these was seen. They follow the rules as written, or no rule covers them
 - Moving a shed item later in the order, and restarting, sheds all before it. The radios went off at 35% `because the battery is low`, and stayed off.
 - If the disk's syncs fail as the keeper starts, it exits with `the system reported an error`, so nothing is shed or switched. On a full disk it runs, but the alarm that it can't crank reaches neither the log nor `status` until there's room.
 - A single sensor's or relay's file that's a link to another folder is never read or written. An alarm does name it.
+
+## Since those reviews
+The first review's bug 2 and the second's bugs 1 to 4 are fixed. So are two of the second's gaps: a restart no longer connects a generator whose surge was saved, and failing syncs no longer stop a keeper from starting. The rest is open.
