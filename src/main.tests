@@ -1175,12 +1175,29 @@ test "a hold or a release needs a good name and a good config" with scenarios {
 }
 
 test "damaged holds aren't written over" with scenarios {
-  damage = each("", "\{}", `{"jobs":["Belt"]}`)
+  damage = each("", "\{}", `{"jobs":["Belt"]}`, `{"jobs": ["belt"`)
   at_site(() => {
     write_file("site/state/holds.json", damage)
-    expect keeper(each("hold oil", "release oil"))
+    expect keeper(each("hold oil", "release oil", "test 5"))
       == refused("state/holds.json is damaged: README.md says how to recover")
     expect read_file("site/state/holds.json") == damage
+  })
+}
+
+test "holds work at a site whose keeper has stopped, and on a file that was written afresh"
+    with scenarios {
+  at_site(() => {
+    write_file(
+      "site/state/keeper.log",
+      "2027-01-07T08:00:00Z keeper: started\n2027-01-07T09:00:00Z keeper: stopped\n",
+    )
+    expect keeper("hold belt") == held_for("belt")
+    ask("release belt")
+    expect keeper("hold oil") == held_for("oil")
+
+    write_file("site/state/holds.json", "\{\"jobs\": [\"belt\", \"recovery\"]}\n")
+    expect keeper("release recovery") == CommandResult { stdout: "Still held for belt.\n" }
+    expect keeper("hold oil") == held_for("belt, oil")
   })
 }
 
