@@ -44,7 +44,7 @@ Each follows `keeper --site FOLDER`. The exit code is 2 for a bad command line o
 A FAULT, a dropped load, a hold, the reserve or a restart fails a test. One that can't start, as at the attempt limit, fails within 15 seconds and never cranks later. Its crank counts like any other, so after mending a fault you may need a `reset`. Another `test` replaces one that's running. To end one early, use `hold`, since stopping the keeper leaves the engine running.
 
 ### If the holds are damaged or lost
-While state/holds.json is damaged or can't be read, no run begins and an alarm says so. `hold`, `release` and `test` fail. So it is if the file vanishes while the running keeper knows of a hold, and that job still holds. If the disk or the file's permissions are at fault, mend those. Otherwise find out who is still working on the engine. The log's `held:` and `released:` lines help. Then write the file afresh, with each of their jobs and one of your own:
+While state/holds.json is damaged or can't be read, no run begins and an alarm says so. `hold`, `release` and `test` fail. The same goes for a file that vanishes while the running keeper knows of a hold. That job still holds. If the disk or the file's permissions are at fault, mend those. Otherwise find out who is still working on the engine. The log's `held:` and `released:` lines help. Then write the file afresh, with each of their jobs and one of your own:
 
     echo '{"jobs": ["belt", "recovery"]}' > SITE/state/holds.json
 

@@ -102,6 +102,10 @@ type Keeper {
     )
 
 fn control(site: Path, config: Config, saved: Tally) {
+  claim before Controller.resume(_, _, _, hold, _, _) {
+    last Holds.known returned known and hold == known.hold()
+  }
+
   var keeper = take_over(site, config, saved) else return
   loop {
     keeper.step()
@@ -123,10 +127,6 @@ fn control(site: Path, config: Config, saved: Tally) {
 // Waits for the driver, and takes the tower as it then stands. Returns none if the task is
 // canceled.
 fn take_over(site: Path, config: Config, saved: Tally) -> Keeper? {
-  claim before Controller.resume(_, _, _, hold, _, _) {
-    last Holds.known returned known and hold == known.hold()
-  }
-
   bookkeeper = Bookkeeper(journal.load_books(site))
   started = Clock.monotonic()
   equipment = config.equipment.in_order().map(load => load.name)

@@ -1,7 +1,7 @@
 # What the scripts share: the demo's site, its driver and a keeper.
 demo=$(dirname "$0")/../demo
 driver='' keeper='' tracer=''
-trap 'kill $driver $tracer $keeper 2> /dev/null || true' EXIT
+trap 'kill -KILL $driver $tracer $keeper 2> /dev/null || true' EXIT
 
 # Waits for a file to contain a text, for up to a minute or the given number of seconds.
 await() {
