@@ -1,11 +1,7 @@
 # Notes
 
-## Open questions
-- **Should a hold outlast the loss of its file and then a restart?** The ticket speaks only of the running keeper, so the next one still takes a missing file for no holds, and may crank. README.md warns of it. The other choice is a second record on the disk, with no run until the file is written afresh.
-- **Should a keeper wait for a late driver even if the relays show a run?** That would leave a generator connected whose voltage can't be read, against rule 8. So if the fuel or the generator's relay is on, the driver counts as having gone silent. Where relays/ outlasts a power cut during a run, a late driver can then still cause shedding and a short run.
-
 ## Rules that must always hold
-1. The generator is never connected until the grid switch is confirmed open, and the grid is never connected until the generator's switch is. The engine isn't started, or kept running, while the generator's switch reads closed and the grid's doesn't read open.
+1. The generator is never connected until the grid switch is confirmed open, and the grid is never connected until the generator's switch is. While the generator's switch reads closed and the grid's doesn't read open, the engine isn't kept running, and nothing turns its fuel on, not even a restart or a `reset`. It never keeps its fuel once both have read closed for five seconds.
 2. Cranking stops at the attempt limit, even across restarts and power cuts. No restart gives back a failed start's attempt.
 3. Equipment is shed in the configured order, and the link serving other towers goes last.
 4. Cranking, warming, loading and cooling each end by their timeout.
@@ -13,18 +9,14 @@
 6. If the fuel won't last until the next delivery, minor equipment is switched off, but only as much as that takes.
 7. Fuel that the engine's hours don't explain is flagged in the log, and fuel that they do explain isn't.
 8. The generator is released as soon as its voltage is out of range or can't be read.
-9. The engine warms before it takes the load, and cools without load before it's stopped, unless rule 10 stops it.
-10. The engine never keeps its fuel once both switches have read closed for five seconds. While the generator's reads closed and the grid's doesn't read open, nothing turns the fuel on, not even a restart or a `reset`.
-11. Among steady battery readings, a brief false one never switches off the link.
-12. No restart lets an engine that stopped at the reserve run again sooner.
-13. Once the keeper has seen a hold, nothing turns the fuel or the starter on until every job is released: no flat battery, `reset`, `test`, restart or power cut.
-14. One `test` causes one crank at most, even across restarts.
-15. Holds and tests keep every rule on the switches, attempts, reserve, warming and cooling.
-16. Equipment that went off for the battery doesn't come back just because the reading recovers a little, or the keeper restarts.
-17. A site that gives no `off_percent` behaves exactly as it did before there was that setting.
-18. No command for one job ends another's hold that the running keeper has seen.
-19. No save, however slow, holds up the sensors, the holds or the relays.
-20. However late the driver first appears, the relays move as if the keeper had started just after it.
+9. The engine warms before it takes the load, and cools without load before it's stopped, unless two closed switches stop it (rule 1).
+10. Among steady battery readings, a brief false one never switches off the link.
+11. No restart lets an engine that stopped at the reserve run again sooner.
+12. Once the keeper has seen a hold, nothing turns the fuel or the starter on until that job is released: no flat battery, `reset`, `test`, restart, power cut or command for another job.
+13. One `test` causes one crank at most, even across restarts.
+14. Equipment that went off for the battery doesn't come back just because the reading recovers a little, or the keeper restarts.
+15. No save, however slow, holds up the sensors, the holds or the relays.
+16. However late the driver first appears, the relays move as if the keeper had started just after it.
 
 ## Other rules
 - Sensors and relays are files, which the site's I/O driver connects to the wires.
@@ -40,7 +32,7 @@
 - Until the driver appears, holds and deliveries are taken as usual, a test fails, and a `reset` waits. There's no alarm about a relay, and nothing is shed, even if an earlier keeper had seen the driver.
 - The engine counts as running if its sensor says so, or the generator gives `min_volts` or more.
 - An engine that can't be read isn't cranked. If that begins during a crank, the crank ends and it's taken to have fired.
-- An engine that's running when the keeper starts, or when it's needed, is taken over without a crank, unless the switches (rule 10), a failed run, the reserve or the holds keep its fuel off. Its hours count, whoever started it.
+- An engine that's running when the keeper starts, or when it's needed, is taken over without a crank, unless the switches (rule 1), a failed run, the reserve or the holds keep its fuel off. Its hours count, whoever started it.
 - The tower is left on the grid whenever the generator isn't taking the load, even if the grid is down, or its voltage is too low or too high.
 - The grid isn't reconnected while the generator's contact can't be read, even if the tower then goes dark.
 - While the generator's switch can't be read, or its relay can't be written, the tower isn't taken off the grid. Each start then ends at the load timeout.
