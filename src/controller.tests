@@ -1,4 +1,4 @@
-import ./samples { site }
+import ./samples { site, staggered }
 import ./sensors { Sensor }
 import ./tower { Relays, Switch, Tower, in_outage }
 
@@ -150,7 +150,7 @@ test "with a dead engine, the link outlasts everything else and returns with the
 
 test "items that went at their own levels come back with the generator or the grid" {
   var rig = Rig(Tower { ..in_outage, battery_joules: 30 * tower.joules_per_percent })
-  rig.config = site([38, 33, none, none])
+  rig.config = site(staggered)
   rig.tower.will_start = each(true, false)
   rig.run(30s)
   expect rig.tower.relays.equipment == [false, false, true, true]

@@ -19,6 +19,11 @@ pub fn relay_files() -> List<(Str, [u8])> {
   ]
 }
 
+// The driver makes the relays' files afresh.
+pub fn make_relays() {
+  for (name, contents) in relay_files() { write_file(name, contents) }
+}
+
 // Lets time pass. The sensors that are `silent` aren't written.
 pub fn drive(edit tower: Tower, time: Duration, silent: [Str] = []) {
   for _ in 0..time.seconds() {

@@ -6,26 +6,14 @@ import server/scenarios {
   CommandResult, HostProcess, check_all_or_nothing, check_concurrent, main_host, power_loss,
   read_file, run_command, set_disk_fault, start_command, wait, write_file,
 }
-import ./field { drive, misread, relay_files }
-import ./samples { Levels, config_json, json_with }
+import ./field { drive, make_relays, misread }
+import ./samples { Levels, config_json, json_with, staggered }
+import ./scenes/helpers {
+  alarms, ask, at_boot, at_site, cut_power, keeper, log, refused, remove_files, start_keeper,
+  status_of, verdicts,
+}
 import ./sensors
-import ./tower { Relays, Switch, Tower, in_outage, joules_per_percent }
-
-fn at_site(scene: fn()) {
-  config_file: (Str, [u8]) = ("site/config.json", config_json)
-  scenarios.run(main, autostart: false, files: relay_files() + [config_file], scene)
-}
-
-fn keeper(command: Str) -> CommandResult { run_command("--site site {command}") }
-fn start_keeper() -> HostProcess { start_command("--site site run") }
-
-// Returns the log's lines without their times.
-fn log() -> List<Text> {
-  text = read_file("site/state/keeper.log") else ""
-  text.lines().filter_map(line => line.cut(' ').1.map(message => copy message))
-}
-
-const wont_start = Tower { ..in_outage, will_start: false }
+import ./tower { Relays, Switch, Tower, in_outage, joules_per_percent, wont_start }
 
 test "check shows the order in which equipment is shed" with scenarios {
   at_site(() => {
@@ -208,8 +196,6 @@ test "a link that was shed for the battery stays off through a restart" with sce
     expect tower.relays.equipment == [true; 4]
   })
 }
-
-const staggered: Levels = [38, 33, none, none]
 
 fn shed_lines() -> List<Text> { log().filter(line => line.cut(':').0 is "shed" | "restored") }
 
@@ -665,8 +651,6 @@ test "a generator whose voltage is too high is running, though the engine's sens
     expect tower.is_running
   })
 }
-
-fn alarms() -> List<Text> { log().filter(line => line.cut(':').0 is "ALARM" | "cleared") }
 
 test "at the reserve the engine cools and stops, and the engineer is told" with scenarios {
   at_site(() => {
@@ -1147,10 +1131,6 @@ fn held_for(jobs: Str) -> CommandResult {
   }
 }
 
-fn refused(reason: Str) -> CommandResult {
-  CommandResult { exit_code: 1, stderr: "keeper: {reason}\n" }
-}
-
 test "jobs hold and are released one by one, with no keeper" with scenarios {
   at_site(() => {
     expect keeper("release oil") == refused("there's no hold for oil")
@@ -1215,8 +1195,6 @@ test "a hold that's been confirmed survives a power cut, and no crash loses anot
     check_all_or_nothing("--site site hold belt")
   })
 }
-
-fn ask(command: Str) { expect keeper(command).exit_code == 0 }
 
 test "a hold ends a crank at once, and it stays counted" with scenarios {
   at_site(() => {
@@ -1283,16 +1261,6 @@ test "no flat battery, reset, restart or power cut gets past a hold, and sheddin
       if run == 0 { running.signal(:kill) } else { cut_power() }
     }
   })
-}
-
-// The driver makes the relays' files afresh.
-fn make_relays() {
-  for (name, contents) in relay_files() { write_file(name, contents) }
-}
-
-fn cut_power() {
-  power_loss()
-  make_relays()
 }
 
 const holds_unreadable = "the holds are unreadable or damaged, so no run begins"
@@ -1464,12 +1432,6 @@ fn run_errands(errands: [Errand]) {
   }
 }
 
-fn remove_files(prefix: Str) {
-  for name in main_host().edit_disk(disk => disk.files.keys()) {
-    if name.starts_with(prefix) { scenarios.remove_file(name) }
-  }
-}
-
 type Errands = List<Errand> where it.size <= 8
 
 test "whatever files are lost, only its own release ends a hold that the keeper has seen" (
@@ -1487,13 +1449,6 @@ test "damaged holds don't end a charge that's under way" with scenarios {
     drive(edit tower, 80s)
     expect tower.relays.generator
   })
-}
-
-// Returns what follows this label in `status`.
-fn status_of(label: Str) -> Text? {
-  page = keeper("status").stdout
-  line = try page.lines().first_where(line => line.starts_with(label))
-  copy line[10..]
 }
 
 test "status says WAIT until a held engine has stopped, and not STOPPED from an earlier hold"
@@ -1577,10 +1532,6 @@ test "once the keeper has seen a hold, it outlasts a power cut, even if its comm
     drive(edit tower, 5s)
     expect tower.cranks == 0
   })
-}
-
-fn verdicts() -> List<Text> {
-  log().filter(line => line.starts_with("test: ") and not line.starts_with("test: requested"))
 }
 
 test "a test that's refused leaves nothing waiting" with scenarios {
@@ -1773,11 +1724,6 @@ test "holds and a test that are given at once leave the engine held" with scenar
     drive(edit tower, 5s)
     expect status_of("Hold") == "belt, fan, oil: STOPPED" and status_of("Test") != "running"
   })
-}
-
-// The driver hasn't made its folders yet.
-fn at_boot(scene: fn()) {
-  scenarios.run(main, autostart: false, files: [("site/config.json", config_json)], scene)
 }
 
 test "a keeper that starts before the driver leaves the tower on a good grid" with scenarios {

@@ -18,6 +18,8 @@ pub fn site(levels: Levels = [none; 4]) -> Config {
 // An `off_percent`, or none, for the lights, the aircon, the radios and the backhaul.
 pub type Levels = [Int?; 4]
 
+pub const staggered: Levels = [38, 33, none, none]
+
 pub fn json_with(levels: Levels) -> Text {
   var text = copy config_json
   names: [Str] = ["lights", "aircon", "radios", "backhaul"]

@@ -1,4 +1,4 @@
-import ./samples { Levels, site }
+import ./samples { Levels, site, staggered }
 
 const outage = Outlook {
   has_grid: false,
@@ -40,8 +40,6 @@ test "a gauge that can't be read is taken to be short of fuel" {
 test "a failing battery sheds everything else before the link" {
   expect by_battery([26, 25, 11, 10, 30, none, 41]) == [0, 3, 3, 4, 4, 4, 0]
 }
-
-const staggered: Levels = [38, 33, none, none]
 
 test "each item goes at its own level, and waits for a battery above the start level" {
   expect by_battery([39, 38, 34, 33, 26, 25, 11, 10], staggered) == [0, 1, 1, 2, 2, 3, 3, 4]

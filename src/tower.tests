@@ -133,3 +133,5 @@ pub fn Tower.readings(self) -> Readings {
 
 // An outage has just brought the battery down to the level at which the generator starts.
 pub const in_outage = Tower { has_grid: false, battery_joules: 40 * joules_per_percent }
+
+pub const wont_start = Tower { ..in_outage, will_start: false }
