@@ -61,9 +61,18 @@ pub fn drive(edit tower: Tower, time: Duration, silent: [Str] = []) {
 }
 
 // Lets time pass while one sensor gives a false value.
-pub fn misread(edit tower: Tower, time: Duration, sensor: Str, value: Str) {
+pub fn misread(edit tower: Tower, time: Duration, sensor: Str, value: Str, silent: [Str] = []) {
+  misread_several(edit tower, time, [(sensor, value)], silent)
+}
+
+pub fn misread_several(
+  edit tower: Tower,
+  time: Duration,
+  values: [(Str, Str)],
+  silent: [Str] = [],
+) {
   for _ in 0..time.seconds() {
-    write_file("site/sensors/{sensor}", "{value}\n")
-    drive(edit tower, 1s, silent: [sensor])
+    for (sensor, value) in values { write_file("site/sensors/{sensor}", "{value}\n") }
+    drive(edit tower, 1s, values.map(((sensor, _)) => sensor) + silent)
   }
 }

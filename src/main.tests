@@ -6,11 +6,11 @@ import server/scenarios {
   CommandResult, HostProcess, check_all_or_nothing, check_concurrent, main_host, power_loss,
   read_file, run_command, set_disk_fault, start_command, wait, write_file,
 }
-import ./field { drive, make_relays, misread }
-import ./samples { Levels, config_json, json_with, staggered }
+import ./field { drive, make_relays, misread, misread_several }
+import ./samples { Levels, config_json, json_with_levels, json_with_section, staggered }
 import ./scenes/helpers {
   alarms, ask, at_boot, at_site, cut_power, keeper, log, refused, remove_files, start_keeper,
-  status_of, verdicts,
+  status_of, verdicts, write_config,
 }
 import ./sensors
 import ./tower { Relays, Switch, Tower, in_outage, joules_per_percent, wont_start }
@@ -31,15 +31,15 @@ test "check shows the level of each item that was given one" with scenarios {
   ]
   (start, levels, order) = cases[each(0..3)]
   at_site(() => {
-    battery = "\"battery\": \{\"start_percent\": {start}}, \"fuel\""
-    write_file("site/config.json", json_with(levels).replace(`"fuel"`, battery))
+    battery = "\{\"start_percent\": {start}}"
+    write_config(json_with_levels(levels, json_with_section("battery", battery)))
     expect keeper("check") == CommandResult { stdout: "Equipment is shed in this order: {order}\n" }
   })
 }
 
 test "levels that are out of order are accepted, and check says what will go early" with scenarios {
   at_site(() => {
-    write_file("site/config.json", json_with([15, 33, none, 30]))
+    write_config(json_with_levels([15, 33, none, 30]))
     expect keeper("check") == CommandResult {
       stdout: "Equipment is shed in this order: lights (15%), aircon (33%), radios, backhaul (30%)\n",
       stderr: """
@@ -56,7 +56,7 @@ test "an off_percent must be a whole number from the cutoff to below the start l
   name = each(`"lights"`, `"radios"`, `"backhaul"`)
   at_site(() => {
     for level in ["40", "9", "37.5", "-1", "101", `"38"`, "null"] {
-      write_file("site/config.json", config_json.replace(name, "{name}, \"off_percent\": {level}"))
+      write_config(config_json.replace(name, "{name}, \"off_percent\": {level}"))
       result = keeper("check")
       expect result.exit_code == 2 and result.stdout == "" and result.stderr.contains("off_percent")
     }
@@ -64,21 +64,21 @@ test "an off_percent must be a whole number from the cutoff to below the start l
 }
 
 test "a mistake in the config is named" with scenarios {
-  (right, wrong, complaint) = each(
-    ("aircon", "backhaul", "the same name"),
-    ("aircon", "../starter", "lower-case letters"),
-    ("9000", "2999", "more than generator_watts"),
-    (`"link"`, `"lnik"`, "link"),
-    (`"fuel"`, `"battery": {"start_percent": 95}, "fuel"`, "levels must rise"),
-    (`"fuel"`, `"engine": {"attempt_limit": 0}, "fuel"`, "attempt_limit"),
-    (`"fuel"`, `"engine": {"attempt_limit": 999999999999999999}, "fuel"`, "attempt_limit"),
-    (`"fuel"`, `"engine": {"rest_seconds": 0}, "fuel"`, "at least 1 second"),
-    (`"fuel"`, `"engine": {"load_timeout_seconds": 5}, "fuel"`, "at least 10 seconds"),
-    (`"fuel"`, `"engine": {"warm_seconds": 180}, "fuel"`, "below warm_timeout_seconds"),
-    ("9000", `9000, "burn_tolerance_percent": -1`, "burn_tolerance_percent"),
+  (config, complaint) = each(
+    (config_json.replace("aircon", "backhaul"), "the same name"),
+    (config_json.replace("aircon", "../starter"), "lower-case letters"),
+    (config_json.replace("9000", "2999"), "more than generator_watts"),
+    (config_json.replace(`"link"`, `"lnik"`), "link"),
+    (json_with_section("battery", `{"start_percent": 95}`), "levels must rise"),
+    (json_with_section("engine", `{"attempt_limit": 0}`), "attempt_limit"),
+    (json_with_section("engine", `{"attempt_limit": 999999999999999999}`), "attempt_limit"),
+    (json_with_section("engine", `{"rest_seconds": 0}`), "at least 1 second"),
+    (json_with_section("engine", `{"load_timeout_seconds": 5}`), "at least 10 seconds"),
+    (json_with_section("engine", `{"warm_seconds": 180}`), "below warm_timeout_seconds"),
+    (config_json.replace("9000", `9000, "burn_tolerance_percent": -1`), "burn_tolerance_percent"),
   )
   at_site(() => {
-    write_file("site/config.json", config_json.replace(right, wrong))
+    write_config(config)
     result = keeper("check")
     expect result.exit_code == 2 and result.stderr.contains(complaint)
   })
@@ -86,7 +86,7 @@ test "a mistake in the config is named" with scenarios {
 
 test "the burn may have no tolerance" with scenarios {
   at_site(() => {
-    write_file("site/config.json", config_json.replace("9000", `9000, "burn_tolerance_percent": 0`))
+    write_config(config_json.replace("9000", `9000, "burn_tolerance_percent": 0`))
     expect keeper("check") == CommandResult {
       stdout: "Equipment is shed in this order: lights, aircon, radios, backhaul\n",
     }
@@ -102,7 +102,7 @@ test "a reset needs a sound config, but no keeper" with scenarios {
     expect keeper("status")
       == CommandResult { exit_code: 1, stderr: "keeper: no keeper has reported here yet\n" }
 
-    write_file("site/config.json", config_json.replace("9000", `9000, "reserve_litres": -1`))
+    write_config(config_json.replace("9000", `9000, "reserve_litres": -1`))
     result = keeper("reset")
     expect result.exit_code == 2
       and result.stdout == ""
@@ -212,7 +212,7 @@ test "with a dead engine each item goes at its level, and the log and status say
     (10, 4, "lights, aircon, radios, backhaul"),
   ]
   at_site(() => {
-    write_file("site/config.json", json_with(staggered))
+    write_config(json_with_levels(staggered))
     var tower = wont_start
     _ = start_keeper()
     for (percent, count, names) in stages {
@@ -232,7 +232,7 @@ test "with a dead engine each item goes at its level, and the log and status say
 
 test "the log gives each item its own reason, before and after a restart" with scenarios {
   at_site(() => {
-    write_file("site/config.json", json_with([38, none, none, none]))
+    write_config(json_with_levels([38, none, none, none]))
     var tower = Tower { ..wont_start, battery_joules: 37 * joules_per_percent }
     first = start_keeper()
     drive(edit tower, 15s)
@@ -251,7 +251,7 @@ test "the log gives each item its own reason, before and after a restart" with s
 
 test "a restart doesn't blame a charged battery for what the fuel keeps off" with scenarios {
   at_site(() => {
-    write_file("site/config.json", json_with(staggered))
+    write_config(json_with_levels(staggered))
     var tower = Tower { has_grid: false, microlitres: 92_000_000 }
     first = start_keeper()
     drive(edit tower, 5s)
@@ -269,7 +269,7 @@ test "an item that went at its own level stays off through a recovery and a rest
     with scenarios {
   (percent, equipment) = each((38, [false, true, true, true]), (33, [false, false, true, true]))
   at_site(() => {
-    write_file("site/config.json", json_with(staggered))
+    write_config(json_with_levels(staggered))
     var tower = Tower { ..wont_start, battery_joules: percent * joules_per_percent + 100_000 }
     first = start_keeper()
     drive(edit tower, 12s)
@@ -394,7 +394,7 @@ test "a signal ends a crank" with scenarios {
 test "a starter that was left on is turned off, even if the config is broken" with scenarios {
   at_site(() => {
     write_file("site/relays/starter", "1\n")
-    write_file("site/config.json", "")
+    write_config("")
     expect keeper("run").exit_code == 2 and read_file("site/relays/starter") == "0\n"
   })
 }
@@ -541,8 +541,7 @@ test "a second keeper is refused" with scenarios {
 
 test "whatever happens to the keeper or its disk, cranking stops at the limit" with scenarios {
   at_site(() => {
-    quick = `"engine": {"crank_timeout_seconds": 2, "rest_seconds": 2}, "fuel"`
-    write_file("site/config.json", config_json.replace(`"fuel"`, quick))
+    write_config(json_with_section("engine", `{"crank_timeout_seconds": 2, "rest_seconds": 2}`))
     var tower = wont_start
     main_host().start_service("--site site run")
 
@@ -643,8 +642,7 @@ test "a generator whose voltage is too high is running, though the engine's sens
     var tower = Tower { ..in_outage, unloaded_volts: 270 }
     _ = start_keeper()
     for _ in 0..20 {
-      write_file("site/sensors/engine_running", "0\n")
-      drive(edit tower, 1s, silent: ["engine_running"])
+      misread(edit tower, 1s, "engine_running", "0")
       expect not (tower.relays.starter and tower.seconds_since_firing > 2)
     }
 
@@ -779,11 +777,7 @@ test "two switches that both read closed raise an alarm, and the start waits for
   at_site(() => {
     var tower = Tower { ..in_outage, grid_switch: Switch { is_closed: true, is_stuck: true } }
     _ = start_keeper()
-    for _ in 0..10 {
-      write_file("site/sensors/generator_switch_closed", "1\n")
-      drive(edit tower, 1s, silent: ["generator_switch_closed"])
-    }
-
+    misread(edit tower, 10s, "generator_switch_closed", "1")
     expect tower.cranks == 0
     expect alarms()
       == ["ALARM: the generator's switch is closed, and the grid switch doesn't read open"]
@@ -849,10 +843,9 @@ test "a restart doesn't fuel an engine that may be feeding the grid's line" with
     var tower = Tower { generator_switch: Switch { is_closed: true, is_stuck: true } }
     write_file("site/relays/fuel", "0\n")
     _ = start_keeper()
+    running: [(Str, Str)] = [("engine_running", "1"), ("generator_volts", "230")]
     for _ in 0..20 {
-      write_file("site/sensors/engine_running", "1\n")
-      write_file("site/sensors/generator_volts", "230\n")
-      drive(edit tower, 1s, silent: ["engine_running", "generator_volts", "grid_switch_closed"])
+      misread_several(edit tower, 1s, running, silent: ["grid_switch_closed"])
       expect not tower.relays.fuel
     }
 
@@ -1050,14 +1043,10 @@ test "shedding and status allow for the burn's tolerance, and status for a dead 
     ("92.7", false, "lights", "NOT ENOUGH"),
   )
   at_site(() => {
-    var tower = Tower { has_grid: false }, silent: List<Str> = ["fuel_litres"]
-    if not is_battery_read { silent.push("battery_percent") }
+    var tower = Tower { has_grid: false }
+    silent: List<Str> = if is_battery_read { [] } else { ["battery_percent"] }
     _ = start_keeper()
-    for _ in 0..7 {
-      write_file("site/sensors/fuel_litres", litres)
-      drive(edit tower, 1s, silent)
-    }
-
+    misread(edit tower, 7s, "fuel_litres", litres, silent)
     expect keeper("status").stdout.contains("Shed      {shed}\nFuel      {litres} L, {outlook} to")
   })
 }
@@ -1149,7 +1138,7 @@ test "a hold or a release needs a good name and a good config" with scenarios {
   at_site(() => {
     names: [Text] = ["", "Belt", "../belt", "belt oil", "x".repeat(201)]
     for name in names { expect keeper("{command} {name}").exit_code == 2 }
-    write_file("site/config.json", "")
+    write_config("")
     expect keeper("{command} belt").exit_code == 2 and read_file("site/state/holds.json") is none
   })
 }
@@ -1553,7 +1542,7 @@ test "a test that's refused leaves nothing waiting" with scenarios {
     write_file("site/state/holds.json", "")
     expect keeper("test 600").exit_code == 1
     write_file("site/state/holds.json", `{"jobs": []}`)
-    write_file("site/config.json", "")
+    write_config("")
     expect keeper("test 600").exit_code == 2
     drive(edit tower, 20s)
     expect tower.cranks == 0 and status_of("Test") is none
@@ -1625,8 +1614,7 @@ test "a restart as the engine cools after a failed start neither forgives nor lo
     with scenarios {
   is_test = each(true, false)
   at_site(() => {
-    limits = `"engine": {"attempt_limit": 1}, "fuel"`
-    write_file("site/config.json", config_json.replace(`"fuel"`, limits))
+    write_config(json_with_section("engine", `{"attempt_limit": 1}`))
     var tower = if is_test { Tower {} } else { in_outage }
     if each(true, false) {
       tower.generator_switch.is_stuck = true
@@ -1700,8 +1688,7 @@ test "a test doesn't crank when a failing disk, or a request that couldn't be re
 
 test "whatever happens to the keeper or its disk, a test cranks once at most" with scenarios {
   at_site(() => {
-    quick = `"engine": {"crank_timeout_seconds": 2, "rest_seconds": 2}, "fuel"`
-    write_file("site/config.json", config_json.replace(`"fuel"`, quick))
+    write_config(json_with_section("engine", `{"crank_timeout_seconds": 2, "rest_seconds": 2}`))
     var tower = Tower { will_start: false }
     main_host().start_service("--site site run")
     drive(edit tower, 2s)

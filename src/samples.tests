@@ -12,7 +12,7 @@ pub const config_json = """
   """
 
 pub fn site(levels: Levels = [none; 4]) -> Config {
-  json.try_decode<Config>(json_with(levels)) else panic("the sample is valid")
+  json.try_decode<Config>(json_with_levels(levels)) else panic("the sample is valid")
 }
 
 // An `off_percent`, or none, for the lights, the aircon, the radios and the backhaul.
@@ -20,8 +20,8 @@ pub type Levels = [Int?; 4]
 
 pub const staggered: Levels = [38, 33, none, none]
 
-pub fn json_with(levels: Levels) -> Text {
-  var text = copy config_json
+pub fn json_with_levels(levels: Levels, base: Str = config_json) -> Text {
+  var text = copy base
   names: [Str] = ["lights", "aircon", "radios", "backhaul"]
   for index, name in names {
     level = levels[index] else continue
@@ -29,4 +29,9 @@ pub fn json_with(levels: Levels) -> Text {
   }
 
   text
+}
+
+// Adds one of the sections that the sample leaves out.
+pub fn json_with_section(name: Str, settings: Str) -> Text {
+  "\{\"{name}\": {settings}, {config_json[1..]}"
 }

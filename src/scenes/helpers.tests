@@ -2,6 +2,7 @@
 // These helpers set the scene, give the engineer's commands and read what the keeper reports.
 import server/scenarios {
   CommandResult, HostProcess, main_host, power_loss, read_file, run_command, start_command,
+  write_file,
 }
 import ../field { make_relays, relay_files }
 import ../main
@@ -16,6 +17,8 @@ pub fn at_site(scene: fn()) {
 pub fn at_boot(scene: fn()) {
   scenarios.run(main.main, autostart: false, files: [("site/config.json", config_json)], scene)
 }
+
+pub fn write_config(text: Str) { write_file("site/config.json", text) }
 
 pub fn keeper(command: Str) -> CommandResult { run_command("--site site {command}") }
 pub fn start_keeper() -> HostProcess { start_command("--site site run") }
