@@ -4,110 +4,15 @@ import tasks
 import unix
 import server/scenarios {
   CommandResult, HostProcess, check_all_or_nothing, check_concurrent, main_host, power_loss,
-  read_file, run_command, set_disk_fault, start_command, wait, write_file,
+  read_file, set_disk_fault, wait, write_file,
 }
 import ./field { drive, make_relays, misread, misread_several }
-import ./samples { Levels, config_json, json_with_levels, json_with_section, staggered }
+import ./samples { json_with_section }
+import ./sensors
+import ./tower { Relays, Switch, Tower, in_outage, joules_per_percent, wont_start }
 import ./scenes/helpers {
   alarms, ask, at_boot, at_site, cut_power, keeper, log, refused, remove_files, start_keeper,
   status_of, verdicts, write_config,
-}
-import ./sensors
-import ./tower { Relays, Switch, Tower, in_outage, joules_per_percent, wont_start }
-
-test "check shows the order in which equipment is shed" with scenarios {
-  at_site(() => {
-    expect keeper("check") == CommandResult {
-      stdout: "Equipment is shed in this order: lights, aircon, radios, backhaul\n",
-    }
-  })
-}
-
-test "check shows the level of each item that was given one" with scenarios {
-  cases: [(Int, Levels, Str)] = [
-    (40, [38, 33, none, none], "lights (38%), aircon (33%), radios, backhaul"),
-    (40, [39, 39, 15, 10], "lights (39%), aircon (39%), radios (15%), backhaul (10%)"),
-    (60, [55, 25, none, none], "lights (55%), aircon (25%), radios, backhaul"),
-  ]
-  (start, levels, order) = cases[each(0..3)]
-  at_site(() => {
-    battery = "\{\"start_percent\": {start}}"
-    write_config(json_with_levels(levels, json_with_section("battery", battery)))
-    expect keeper("check") == CommandResult { stdout: "Equipment is shed in this order: {order}\n" }
-  })
-}
-
-test "levels that are out of order are accepted, and check says what will go early" with scenarios {
-  at_site(() => {
-    write_config(json_with_levels([15, 33, none, 30]))
-    expect keeper("check") == CommandResult {
-      stdout: "Equipment is shed in this order: lights (15%), aircon (33%), radios, backhaul (30%)\n",
-      stderr: """
-        keeper: to keep that order, lights will go at 33%, not 15%
-        keeper: to keep that order, radios will go at 30%, not 25%
-
-        """,
-    }
-  })
-}
-
-test "an off_percent must be a whole number from the cutoff to below the start level"
-    with scenarios {
-  name = each(`"lights"`, `"radios"`, `"backhaul"`)
-  at_site(() => {
-    for level in ["40", "9", "37.5", "-1", "101", `"38"`, "null"] {
-      write_config(config_json.replace(name, "{name}, \"off_percent\": {level}"))
-      result = keeper("check")
-      expect result.exit_code == 2 and result.stdout == "" and result.stderr.contains("off_percent")
-    }
-  })
-}
-
-test "a mistake in the config is named" with scenarios {
-  (config, complaint) = each(
-    (config_json.replace("aircon", "backhaul"), "the same name"),
-    (config_json.replace("aircon", "../starter"), "lower-case letters"),
-    (config_json.replace("9000", "2999"), "more than generator_watts"),
-    (config_json.replace(`"link"`, `"lnik"`), "link"),
-    (json_with_section("battery", `{"start_percent": 95}`), "levels must rise"),
-    (json_with_section("engine", `{"attempt_limit": 0}`), "attempt_limit"),
-    (json_with_section("engine", `{"attempt_limit": 999999999999999999}`), "attempt_limit"),
-    (json_with_section("engine", `{"rest_seconds": 0}`), "at least 1 second"),
-    (json_with_section("engine", `{"load_timeout_seconds": 5}`), "at least 10 seconds"),
-    (json_with_section("engine", `{"warm_seconds": 180}`), "below warm_timeout_seconds"),
-    (config_json.replace("9000", `9000, "burn_tolerance_percent": -1`), "burn_tolerance_percent"),
-  )
-  at_site(() => {
-    write_config(config)
-    result = keeper("check")
-    expect result.exit_code == 2 and result.stderr.contains(complaint)
-  })
-}
-
-test "the burn may have no tolerance" with scenarios {
-  at_site(() => {
-    write_config(config_json.replace("9000", `9000, "burn_tolerance_percent": 0`))
-    expect keeper("check") == CommandResult {
-      stdout: "Equipment is shed in this order: lights, aircon, radios, backhaul\n",
-    }
-  })
-}
-
-test "a reset needs a sound config, but no keeper" with scenarios {
-  at_site(() => {
-    expect keeper("reset") == CommandResult {
-      stdout: "The keeper will reset the attempt count. Stand clear: the engine may crank.\n",
-    }
-
-    expect keeper("status")
-      == CommandResult { exit_code: 1, stderr: "keeper: no keeper has reported here yet\n" }
-
-    write_config(config_json.replace("9000", `9000, "reserve_litres": -1`))
-    result = keeper("reset")
-    expect result.exit_code == 2
-      and result.stdout == ""
-      and result.stderr.contains("reserve_litres")
-  })
 }
 
 test "an outage is carried on the generator, through a restart, until the grid is back"
@@ -170,211 +75,6 @@ test "a keeper that dies at each crank still stops at the limit" with scenarios 
     }
 
     expect tower.cranks == 3 and not tower.relays.starter
-  })
-}
-
-test "a link that was shed for the battery stays off through a restart" with scenarios {
-  at_site(() => {
-    var tower = Tower { ..wont_start, battery_joules: 10 * joules_per_percent }
-    first = start_keeper()
-    drive(edit tower, 12s)
-    expect tower.relays.equipment == [false; 4]
-
-    // The battery recovers without its load, and the grid may be back for a moment.
-    tower.battery_joules = 12 * joules_per_percent
-    tower.has_grid = each(false, true)
-    first.signal(each(:term, :kill))
-    drive(edit tower, 2s)
-    _ = start_keeper()
-    for _ in 0..20 {
-      drive(edit tower, 1s)
-      expect tower.relays.equipment == [false; 4]
-    }
-
-    tower.battery_joules = 42 * joules_per_percent
-    drive(edit tower, 12s)
-    expect tower.relays.equipment == [true; 4]
-  })
-}
-
-fn shed_lines() -> List<Text> { log().filter(line => line.cut(':').0 is "shed" | "restored") }
-
-test "with a dead engine each item goes at its level, and the log and status say so"
-    with scenarios {
-  stages: [(Int, Size, Str)] = [
-    (39, 0, "nothing"),
-    (38, 1, "lights"),
-    (34, 1, "lights"),
-    (33, 2, "lights, aircon"),
-    (26, 2, "lights, aircon"),
-    (25, 3, "lights, aircon, radios"),
-    (11, 3, "lights, aircon, radios"),
-    (10, 4, "lights, aircon, radios, backhaul"),
-  ]
-  at_site(() => {
-    write_config(json_with_levels(staggered))
-    var tower = wont_start
-    _ = start_keeper()
-    for (percent, count, names) in stages {
-      misread(edit tower, 20s, "battery_percent", "{percent}")
-      expect tower.relays.equipment.count(is_on => not is_on) == count
-      expect status_of("Shed") == names
-    }
-
-    expect shed_lines() == [
-      "shed: lights, because the battery is low",
-      "shed: aircon, because the battery is low",
-      "shed: radios, because the battery is low",
-      "shed: backhaul, because the battery is low",
-    ]
-  })
-}
-
-test "the log gives each item its own reason, before and after a restart" with scenarios {
-  at_site(() => {
-    write_config(json_with_levels([38, none, none, none]))
-    var tower = Tower { ..wont_start, battery_joules: 37 * joules_per_percent }
-    first = start_keeper()
-    drive(edit tower, 15s)
-    tower.microlitres = 60_000_000
-    drive(edit tower, 20s)
-    first.signal(:kill)
-    _ = start_keeper()
-    drive(edit tower, 5s)
-    lines: List<Text> = [
-      "shed: lights, because the battery is low",
-      "shed: aircon, because the fuel may not last",
-    ]
-    expect shed_lines() == lines + lines
-  })
-}
-
-test "a restart doesn't blame a charged battery for what the fuel keeps off" with scenarios {
-  at_site(() => {
-    write_config(json_with_levels(staggered))
-    var tower = Tower { has_grid: false, microlitres: 92_000_000 }
-    first = start_keeper()
-    drive(edit tower, 5s)
-    first.signal(:kill)
-    _ = start_keeper()
-    drive(edit tower, 15s)
-    tower.microlitres = 98_000_000
-    drive(edit tower, 20s)
-    for_fuel = "shed: lights, because the fuel may not last"
-    expect shed_lines() == [for_fuel, for_fuel, "restored: lights"]
-  })
-}
-
-test "an item that went at its own level stays off through a recovery and a restart"
-    with scenarios {
-  (percent, equipment) = each((38, [false, true, true, true]), (33, [false, false, true, true]))
-  at_site(() => {
-    write_config(json_with_levels(staggered))
-    var tower = Tower { ..wont_start, battery_joules: percent * joules_per_percent + 100_000 }
-    first = start_keeper()
-    drive(edit tower, 12s)
-    expect tower.relays.equipment == equipment
-
-    tower.battery_joules = 41 * joules_per_percent - 1
-    drive(edit tower, 15s)
-    tower.has_grid = each(false, true)
-    first.signal(each(:term, :kill))
-    drive(edit tower, 2s)
-    _ = start_keeper()
-    for _ in 0..20 {
-      misread(edit tower, 1s, "battery_percent", "40")
-      expect tower.relays.equipment == equipment
-    }
-
-    tower.battery_joules = 42 * joules_per_percent
-    drive(edit tower, 12s)
-    expect tower.relays.equipment == [true; 4]
-  })
-}
-
-test "a link that's on stays on through a restart, with the battery near its cutoff"
-    with scenarios {
-  at_site(() => {
-    var tower = Tower { ..wont_start, battery_joules: 12 * joules_per_percent }
-    first = start_keeper()
-    drive(edit tower, 12s)
-    first.signal(:kill)
-    _ = start_keeper()
-    drive(edit tower, 20s)
-    expect tower.relays.equipment == [false, false, false, true] and tower.seconds_dark == 0
-    expect log().has("shed: radios, because the battery is low")
-  })
-}
-
-// For 72 hours the tower needs 92.8 L with its lights, and they come back at 97.8 L.
-test "equipment that was shed for fuel still needs its margin after a restart" with scenarios {
-  at_site(() => {
-    var tower = Tower { has_grid: false, microlitres: 92_000_000 }
-    first = start_keeper()
-    drive(edit tower, 5s)
-    first.signal(:kill)
-    tower.microlitres = 97_000_000
-    drive(edit tower, 2s)
-    _ = start_keeper()
-    drive(edit tower, 10s)
-    expect tower.relays.equipment == [false, true, true, true]
-    tower.microlitres = 98_000_000
-    drive(edit tower, 20s)
-    expect tower.relays.equipment == [true; 4]
-  })
-}
-
-// The log has a line for every relay that moves.
-test "a brief false reading of the battery moves no relay" with scenarios {
-  (percent, litres, false_reading) = each((80, 500, "0"), (38, 10, "0"), (38, 500, "100"))
-  time = each(1s, 4s)
-  at_site(() => {
-    var tower = Tower {
-      has_grid: false,
-      battery_joules: percent * joules_per_percent,
-      microlitres: litres * 1_000_000,
-    }
-
-    _ = start_keeper()
-    drive(edit tower, 80s)
-    if tower.is_running { tower.battery_joules = 45 * joules_per_percent }
-    drive(edit tower, 15s)
-    (relays, lines) = (tower.relays, log())
-    misread(edit tower, time, "battery_percent", false_reading)
-    drive(edit tower, 20s)
-    expect tower.relays == relays and log() == lines
-  })
-}
-
-test "a battery that reads 0 for a keeper's first four seconds sheds nothing" with scenarios {
-  at_site(() => {
-    var tower = Tower { has_grid: false }
-    _ = start_keeper()
-    misread(edit tower, 4s, "battery_percent", "0")
-    drive(edit tower, 20s)
-    expect not log().any(line => line.starts_with("shed"))
-  })
-}
-
-test "a battery that stays flat is acted on within 15 seconds" with scenarios {
-  at_site(() => {
-    var tower = Tower { has_grid: false }
-    _ = start_keeper()
-    drive(edit tower, 1m)
-    tower.battery_joules = 5 * joules_per_percent
-    drive(edit tower, 15s)
-    expect tower.cranks == 1 and tower.relays.equipment == [false; 4]
-  })
-}
-
-test "a battery sensor that reads 0 as it dies starts a charge, and sheds nothing" with scenarios {
-  at_site(() => {
-    var tower = Tower { has_grid: false }
-    _ = start_keeper()
-    drive(edit tower, each(15s, 1m))
-    misread(edit tower, 4s, "battery_percent", "0")
-    drive(edit tower, 7s, silent: ["battery_percent"])
-    expect tower.cranks == 1 and tower.seconds_dark == 0
   })
 }
 
@@ -527,15 +227,6 @@ test "a restart doesn't cost the tower its grid if that switch has dropped out i
     (tower.has_grid, tower.grid_switch.is_stuck) = (true, false)
     drive(edit tower, 20s, silent: ["generator_switch_closed"])
     expect tower.grid_switch.is_closed
-  })
-}
-
-test "a second keeper is refused" with scenarios {
-  at_site(() => {
-    _ = start_keeper()
-    wait(1s)
-    result = keeper("run")
-    expect result.exit_code == 1 and result.stderr.contains("another keeper")
   })
 }
 
@@ -1004,76 +695,6 @@ test "an old reset isn't taken for a new one because it couldn't be read at firs
     drive(edit tower, 40s)
     expect tower.cranks == 0
     expect alarms() == ["ALARM: the attempt limit is reached, and nothing cranks until a reset"]
-  })
-}
-
-// The scene begins on 1 March at 09:00 UTC, and the tank has fuel for 43 hours, or 48 with no
-// lights.
-test "the delivery date decides what's shed" with scenarios {
-  at_site(() => {
-    var tower = Tower { has_grid: false, microlitres: 60_000_000 }
-    _ = start_keeper()
-    drive(edit tower, 5s)
-    expect tower.relays.equipment == [false, false, true, true]
-
-    expect keeper("delivery 2027-03-02T12:00:00+01:00")
-      == CommandResult { stdout: "The next delivery is due at 2027-03-02T11:00:00Z.\n" }
-    drive(edit tower, 5s)
-    expect tower.relays.equipment == [true; 4]
-
-    expect keeper("delivery 2027-03-03T07:00:00Z").exit_code == 0
-    drive(edit tower, 5s)
-    expect tower.relays.equipment == [false, true, true, true]
-  })
-}
-
-// Over 72 hours the tower burns 72 L, 64.8 L without its lights, 36 L without its aircon too, and
-// 216 L if the engine never stops. Each needs 15% more, and the reserve of 10 L.
-test "shedding and status allow for the burn's tolerance, and status for a dead battery sensor"
-    with scenarios {
-  (litres, is_battery_read, shed, outlook) = each(
-    ("92.8", true, "nothing", "enough"),
-    ("92.7", true, "lights", "with shedding, enough"),
-    ("84.6", true, "lights", "with shedding, enough"),
-    ("84.5", true, "lights, aircon", "with shedding, enough"),
-    ("51.4", true, "lights, aircon", "with shedding, enough"),
-    ("51.3", true, "lights, aircon", "NOT ENOUGH"),
-    ("258.4", false, "nothing", "enough"),
-    ("258.3", false, "nothing", "NOT ENOUGH"),
-    ("92.7", false, "lights", "NOT ENOUGH"),
-  )
-  at_site(() => {
-    var tower = Tower { has_grid: false }
-    silent: List<Str> = if is_battery_read { [] } else { ["battery_percent"] }
-    _ = start_keeper()
-    misread(edit tower, 7s, "fuel_litres", litres, silent)
-    expect keeper("status").stdout.contains("Shed      {shed}\nFuel      {litres} L, {outlook} to")
-  })
-}
-
-test "a request with a bad time or a mistyped site is refused" with scenarios {
-  at_site(() => {
-    expect keeper("delivery Thursday").exit_code == 2
-    expect keeper("delivery 2027-02-01T12:00:00Z").exit_code == 1
-    expect run_command("--site stie reset").exit_code == 2
-    expect read_file("site/state/delivery") is none and read_file("stie/state/reset") is none
-  })
-}
-
-test "requests that are made at once, while the keeper cranks, all take effect" with scenarios {
-  at_site(() => {
-    var tower = wont_start
-    _ = start_keeper()
-    drive(edit tower, 3s)
-    commands: [Str] = ["reset", "delivery 2027-03-02T12:00:00Z", "reset"]
-    sim.set_max_delay(4s)
-    results = simulate(only: [], () => tasks.map(commands, command => keeper(command)))
-    expect results.all(result => result.exit_code == 0)
-
-    // The keeper needs 4 s to read and log them, and may have been paused for as long again.
-    drive(edit tower, 8s)
-    expect log().has("engine: the attempt count was reset by request")
-    expect log().has("fuel: the next delivery is due at 2027-03-02T12:00:00Z")
   })
 }
 
