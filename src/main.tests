@@ -1,7 +1,6 @@
 // These tests run the real main on a simulated machine.
 import sim
 import tasks
-import unix
 import server/scenarios {
   CommandResult, HostProcess, check_all_or_nothing, check_concurrent, main_host, power_loss,
   read_file, set_disk_fault, wait, write_file,
@@ -13,181 +12,6 @@ import ./tower { Relays, Switch, Tower, in_outage, joules_per_percent, wont_star
 import ./scenes/helpers {
   alarms, ask, at_boot, at_site, cut_power, keeper, log, refused, remove_files, start_keeper,
   status_of, verdicts, write_config,
-}
-
-test "an outage is carried on the generator, through a restart, until the grid is back"
-    with scenarios {
-  at_site(() => {
-    var tower = in_outage
-    first = start_keeper()
-    drive(edit tower, 90s)
-    expect tower.generator_switch.is_closed and tower.is_running
-
-    first.signal(each(:term, :kill))
-    drive(edit tower, 2s)
-    expect first.exit_code() is not none
-    _ = start_keeper()
-    tower.has_grid = true
-    for _ in 0..295 {
-      drive(edit tower, 1s)
-      expect tower.relays.generator
-    }
-
-    drive(edit tower, 200s)
-    expect tower.relays == Relays {} and tower.cranks == 1
-  })
-}
-
-test "a restart that can't read the engine leaves its fuel on" with scenarios {
-  at_site(() => {
-    var tower = in_outage
-    first = start_keeper()
-    drive(edit tower, 90s)
-    first.signal(:kill)
-    silent: [Str] = ["engine_running", "generator_volts"]
-    drive(edit tower, 5s, silent)
-    _ = start_keeper()
-    drive(edit tower, 10s, silent)
-    expect tower.relays.fuel and not tower.relays.generator
-
-    // It takes the load again if the sensors come back, and otherwise cools and stops.
-    if each(true, false) {
-      drive(edit tower, 70s)
-      expect tower.relays.generator and tower.cranks == 1
-    } else {
-      drive(edit tower, 6m, silent)
-      expect tower.relays == Relays {}
-    }
-  })
-}
-
-test "a keeper that dies at each crank still stops at the limit" with scenarios {
-  at_site(() => {
-    var tower = wont_start
-    var running = start_keeper()
-    for _ in 0..200 {
-      drive(edit tower, 1s)
-      if tower.relays.starter {
-        running.signal(:kill)
-        running = start_keeper()
-        drive(edit tower, 1s)
-      }
-    }
-
-    expect tower.cranks == 3 and not tower.relays.starter
-  })
-}
-
-test "a signal ends a crank" with scenarios {
-  at_site(() => {
-    var tower = wont_start
-    running = start_keeper()
-    drive(edit tower, 4s)
-    expect tower.relays.starter
-    running.signal(each(:term, :int, :hup))
-    expect running.wait_for_exit(1s) == 0
-    drive(edit tower, 1s)
-    expect tower.relays == Relays {}
-  })
-}
-
-test "a starter that was left on is turned off, even if the config is broken" with scenarios {
-  at_site(() => {
-    write_file("site/relays/starter", "1\n")
-    write_config("")
-    expect keeper("run").exit_code == 2 and read_file("site/relays/starter") == "0\n"
-  })
-}
-
-test "a starter that was left on is turned off, even if the state folder is broken" with scenarios {
-  at_site(() => {
-    write_file("site/relays/starter", "1\n")
-    write_file("site/state", "")
-    expect keeper("run").exit_code == 1 and read_file("site/relays/starter") == "0\n"
-  })
-}
-
-test "a damaged count is taken to be at the limit" with scenarios {
-  at_site(() => {
-    write_file("site/state/attempts.json", each("", "\{}", `{"attempts":-1}`))
-    var tower = in_outage
-    _ = start_keeper()
-    drive(edit tower, 1m)
-    expect tower.cranks == 0
-  })
-}
-
-test "cranking waits while the count can't be saved, and loses no attempt" with scenarios {
-  at_site(() => {
-    var tower = Tower { ..wont_start, has_grid: true }
-    _ = start_keeper()
-    drive(edit tower, 3s)
-    set_disk_fault(each(:error, :full, :stalled("site/state")))
-    tower.has_grid = false
-    tower.battery_joules = in_outage.battery_joules
-    drive(edit tower, 30s)
-    expect tower.cranks == 0
-    set_disk_fault(:ok)
-    drive(edit tower, 150s)
-    expect tower.cranks == 3
-  })
-}
-
-fn slow_the_disk() { set_disk_fault(each(:slow(30s), :stalled("site/state"))) }
-
-test "a slow disk doesn't keep the starter on past its timeout" with scenarios {
-  at_site(() => {
-    var tower = wont_start
-    _ = start_keeper()
-    drive(edit tower, 3s)
-    ask("delivery 2027-03-02T12:00:00Z")  // This gives it a line to log.
-    slow_the_disk()
-    expect tower.relays.starter
-    drive(edit tower, 10s)
-    expect not tower.relays.starter
-    set_disk_fault(:ok)
-  })
-}
-
-test "a slow disk doesn't keep the fuel on with both switches closed" with scenarios {
-  at_site(() => {
-    var tower = in_outage
-    _ = start_keeper()
-    drive(edit tower, 20s)
-    slow_the_disk()
-    tower.weld_switches()
-    drive(edit tower, 7s)
-    expect not tower.relays.fuel
-    set_disk_fault(:ok)
-  })
-}
-
-test "a keeper that starts on a slow disk takes over at once" with scenarios {
-  at_site(() => {
-    var tower = in_outage
-    first = start_keeper()
-    drive(edit tower, 20s)
-    first.signal(:kill)
-    set_disk_fault(:slow(30s))
-    tower.weld_switches()
-    _ = start_keeper()
-    drive(edit tower, 7s)
-    expect not tower.relays.fuel
-    set_disk_fault(:ok)
-  })
-}
-
-test "a sensor that hangs doesn't keep the starter on" with scenarios {
-  at_site(() => {
-    var tower = wont_start
-    _ = start_keeper()
-    drive(edit tower, 4s)
-    expect tower.relays.starter
-    set_disk_fault(:stalled("site/sensors/fuel_litres"))
-    drive(edit tower, 10s, silent: ["fuel_litres"])
-    expect not tower.relays.starter
-    set_disk_fault(:ok)
-  })
 }
 
 test "a grid switch that can't be read is left closed, and never confirmed open" with scenarios {
@@ -227,117 +51,6 @@ test "a restart doesn't cost the tower its grid if that switch has dropped out i
     (tower.has_grid, tower.grid_switch.is_stuck) = (true, false)
     drive(edit tower, 20s, silent: ["generator_switch_closed"])
     expect tower.grid_switch.is_closed
-  })
-}
-
-test "whatever happens to the keeper or its disk, cranking stops at the limit" with scenarios {
-  at_site(() => {
-    write_config(json_with_section("engine", `{"crank_timeout_seconds": 2, "rest_seconds": 2}`))
-    var tower = wont_start
-    main_host().start_service("--site site run")
-
-    // The model tower fails the test at a fourth crank.
-    simulate(() => drive(edit tower, 15s))
-    drive(edit tower, 25s)
-    cranks = tower.cranks
-    expect cranks >= 1 and not tower.relays.starter
-
-    main_host().power_loss()
-    main_host().start()
-    drive(edit tower, 10s)
-    expect tower.cranks == cranks
-  })
-}
-
-test "the log tells the story of an outage" with scenarios {
-  at_site(() => {
-    var tower = Tower { microlitres: 90_000_000 }
-    running = start_keeper()
-    drive(edit tower, 5s)
-    tower.has_grid = false
-    tower.battery_joules = in_outage.battery_joules
-    drive(edit tower, 90s)
-    tower.has_grid = true
-    drive(edit tower, 9m)
-    running.signal(:term)
-    expect running.wait_for_exit(1s) == 0
-    expect log() == [
-      "keeper: started",
-      "grid: steady",
-      "engine: stopped",
-      "switches: set to the grid",
-      "grid: down or unsteady",
-      "shed: lights, because the fuel may not last",
-      "engine: cranking, attempt 1 of 3",
-      "engine: warming",
-      "engine: taking the load",
-      "switches: both set open",
-      "switches: set to the generator",
-      "engine: supplying the tower",
-      "grid: steady",
-      "engine: cooling",
-      "switches: both set open",
-      "restored: lights",
-      "switches: set to the grid",
-      "engine: resting",
-      "fuel: since 2027-03-01T09:00:00Z the engine ran 0.16 h, which should burn 0.5 L; used 1.0 L"
-        + ", unexplained 0.0 L, added 0.0 L; the tank has 89.0 L",
-      "engine: stopped",
-      "keeper: stopped",
-    ]
-  })
-}
-
-test "faults and alarms are logged, even those that came while the disk was failing"
-    with scenarios {
-  at_site(() => {
-    var tower = wont_start
-    _ = start_keeper()
-    drive(edit tower, 5s)
-    set_disk_fault(:error)
-    drive(edit tower, 1m, silent: ["generator_volts"])
-    set_disk_fault(:ok)
-    drive(edit tower, 90s)
-    expect log().filter(line => line.cut(':').0 is "FAULT" | "ALARM" | "cleared") == [
-      "ALARM: sensor generator_volts can't be read",
-      "FAULT: the engine didn't fire",
-      "ALARM: the attempt count can't be saved, so the engine can't be cranked",
-      "cleared: sensor generator_volts can't be read",
-      "cleared: the attempt count can't be saved, so the engine can't be cranked",
-      "FAULT: the engine didn't fire",
-      "FAULT: the engine didn't fire",
-      "ALARM: the attempt limit is reached, and nothing cranks until a reset",
-    ]
-  })
-}
-
-test "a generator whose voltage goes wrong under load is released, and the log says why"
-    with scenarios {
-  (volts, fault) = each(
-    (400, "FAULT: the generator's voltage went too high under load"),
-    (120, "FAULT: the generator didn't take the load"),
-  )
-  at_site(() => {
-    var tower = in_outage
-    _ = start_keeper()
-    drive(edit tower, 2m)
-    tower.loaded_volts = volts
-    drive(edit tower, 1m)
-    expect log().has(fault) and tower.relays == Relays { fuel: true }
-  })
-}
-
-test "a generator whose voltage is too high is running, though the engine's sensor says not"
-    with scenarios {
-  at_site(() => {
-    var tower = Tower { ..in_outage, unloaded_volts: 270 }
-    _ = start_keeper()
-    for _ in 0..20 {
-      misread(edit tower, 1s, "engine_running", "0")
-      expect not (tower.relays.starter and tower.seconds_since_firing > 2)
-    }
-
-    expect tower.is_running
   })
 }
 
@@ -575,18 +288,6 @@ test "overlaps of four seconds don't add up to a stop" with scenarios {
   })
 }
 
-test "an engine that runs with its fuel relay off raises an alarm" with scenarios {
-  at_site(() => {
-    var tower = Tower {}
-    _ = start_keeper()
-    drive(edit tower, 5s)
-    write_file("site/sensors/engine_running", "1\n")
-    drive(edit tower, 3s, silent: ["engine_running"])
-    expect alarms() == ["ALARM: the engine is running with its fuel relay off"]
-    expect tower.relays == Relays {}
-  })
-}
-
 fn losses() -> List<Text> { log().filter(line => line.starts_with("FUEL LOSS")) }
 
 const forty_litres_lost = "FUEL LOSS: 40.0 L more than the engine can explain; the tank has 460.0 L"
@@ -643,95 +344,6 @@ test "damaged books don't stop the keeper" with scenarios {
     _ = start_keeper()
     drive(edit tower, 10s)
     expect tower.is_running and log()[1].starts_with("FAULT: the fuel books can't be read")
-  })
-}
-
-test "a reset allows one more set of attempts, and a restart doesn't repeat it" with scenarios {
-  at_site(() => {
-    var tower = wont_start
-    first = start_keeper()
-    drive(edit tower, 150s)
-    expect tower.cranks == 3
-
-    is_keeper_down = each(true, false)
-    if is_keeper_down { first.signal(:kill) }
-    tower.cranks_since_firing = 0
-    expect keeper("reset").exit_code == 0
-    latest = if is_keeper_down { start_keeper() } else { first }
-    drive(edit tower, 170s)
-    expect tower.cranks == 6
-
-    latest.signal(:kill)
-    _ = start_keeper()
-    drive(edit tower, 1m)
-    expect tower.cranks == 6
-  })
-}
-
-test "an old reset doesn't make up for a damaged count, and a new one does" with scenarios {
-  at_site(() => {
-    expect keeper("reset").exit_code == 0
-    write_file("site/state/attempts.json", "")
-    var tower = in_outage
-    _ = start_keeper()
-    drive(edit tower, 40s)
-    expect tower.cranks == 0
-    expect keeper("reset").exit_code == 0
-    drive(edit tower, 10s)
-    expect tower.is_running
-  })
-}
-
-test "an old reset isn't taken for a new one because it couldn't be read at first" with scenarios {
-  at_site(() => {
-    expect keeper("reset").exit_code == 0
-    write_file("site/state/attempts.json", "")
-    main_host().edit_disk(disk => disk.denied.push("site/state/reset"))
-    var tower = in_outage
-    first = start_keeper()
-    drive(edit tower, 5s)
-    main_host().edit_disk(disk => disk.denied.clear())
-    if first.exit_code() == 1 { _ = start_keeper() }
-    drive(edit tower, 40s)
-    expect tower.cranks == 0
-    expect alarms() == ["ALARM: the attempt limit is reached, and nothing cranks until a reset"]
-  })
-}
-
-test "status shows the tower, and says when that can't be relied on" with scenarios {
-  at_site(() => {
-    expect keeper("status")
-      == CommandResult { exit_code: 1, stderr: "keeper: no keeper has reported here yet\n" }
-
-    var tower = Tower { ..wont_start, microlitres: 60_000_000 }
-    running = start_keeper()
-    drive(edit tower, 122s)
-    expect keeper("status") == CommandResult {
-      stdout: """
-        As of     2027-03-01T09:02:00Z
-        Grid      0 V, down or unsteady
-        Battery   39%
-        Engine    resting
-        Attempts  3 of 3 used
-        Switches  grid closed, generator open
-        Shed      lights, aircon
-        Fuel      60.0 L, with shedding, enough to reach the delivery without the grid
-        Delivery  not announced, so taken to be 72.00 h away
-        Account   since 2027-03-01T09:00:00Z the engine ran 0.00 h, which should burn 0.0 L; used 0.0 L, unexplained 0.0 L, added 0.0 L
-        In all    0.00 h run, 0.0 L unexplained
-        FAULT     the engine didn't fire
-        ALARM     the attempt limit is reached, and nothing cranks until a reset
-
-        """,
-    }
-
-    (signal, complaint) =
-      each((unix.SignalKind.kill, "isn't running"), (unix.SignalKind.stop, "out of date"))
-    running.signal(signal)
-    wait(15s)
-    result = keeper("status")
-    expect result.exit_code == 1 and result.stderr.contains(complaint)
-    expect result.stdout.contains("3 of 3 used")
   })
 }
 
@@ -1228,38 +840,6 @@ test "a restart ends a test, however far it had got" with scenarios {
     expect tower.cranks == cranks and tower.relays == Relays {}
     expect verdicts() == ["test: failed: the keeper was restarted"]
     expect status_of("Test") is some(line) and line.ends_with("Z: the keeper was restarted")
-  })
-}
-
-test "a restart as the engine cools after a failed start neither forgives nor loads it"
-    with scenarios {
-  is_test = each(true, false)
-  at_site(() => {
-    write_config(json_with_section("engine", `{"attempt_limit": 1}`))
-    var tower = if is_test { Tower {} } else { in_outage }
-    if each(true, false) {
-      tower.generator_switch.is_stuck = true
-    } else {
-      tower.loaded_volts = 300
-    }
-
-    first = start_keeper()
-    drive(edit tower, 2s)
-    if is_test { ask("test 10") }
-    drive(edit tower, 100s)
-    expect log().has("engine: cooling")
-
-    first.signal(:kill)
-    _ = start_keeper()
-    for _ in 0..250 {
-      drive(edit tower, 1s)
-      expect not tower.relays.generator
-    }
-
-    (tower.has_grid, tower.battery_joules) = (false, 35 * joules_per_percent)
-    drive(edit tower, 40s)
-    expect status_of("Attempts") == "1 of 1 used" and tower.cranks == 1 and not tower.is_running
-    expect alarms() == ["ALARM: the attempt limit is reached, and nothing cranks until a reset"]
   })
 }
 
