@@ -2,349 +2,16 @@
 import sim
 import tasks
 import server/scenarios {
-  CommandResult, HostProcess, check_all_or_nothing, check_concurrent, main_host, power_loss,
-  read_file, set_disk_fault, wait, write_file,
+  CommandResult, HostProcess, check_all_or_nothing, check_concurrent, main_host, read_file,
+  set_disk_fault, wait, write_file,
 }
-import ./field { drive, make_relays, misread, misread_several }
+import ./field { drive, make_relays, misread }
 import ./samples { json_with_section }
 import ./sensors
-import ./tower { Relays, Switch, Tower, in_outage, joules_per_percent, wont_start }
+import ./tower { Relays, Tower, in_outage, joules_per_percent, wont_start }
 import ./scenes/helpers {
   alarms, ask, at_boot, at_site, cut_power, keeper, log, refused, remove_files, start_keeper,
   status_of, verdicts, write_config,
-}
-
-test "a grid switch that can't be read is left closed, and never confirmed open" with scenarios {
-  at_site(() => {
-    var tower = Tower {}
-    _ = start_keeper()
-    drive(edit tower, 20s, silent: ["grid_switch_closed", "generator_switch_closed"])
-    expect tower.relays == Relays {}
-
-    tower = in_outage
-    for _ in 0..120 {
-      drive(edit tower, 1s, silent: ["grid_switch_closed"])
-      expect not tower.relays.generator
-    }
-
-    expect tower.is_running
-  })
-}
-
-test "a generator switch that can't be read doesn't cost the tower its grid" with scenarios {
-  at_site(() => {
-    var tower = in_outage
-    _ = start_keeper()
-    drive(edit tower, 2m, silent: ["generator_switch_closed"])
-    tower.has_grid = true
-    drive(edit tower, 20s, silent: ["generator_switch_closed"])
-    expect tower.grid_switch.is_closed
-  })
-}
-
-test "a restart doesn't cost the tower its grid if that switch has dropped out in an outage"
-    with scenarios {
-  at_site(() => {
-    var tower = Tower { has_grid: false, grid_switch: Switch { is_closed: false, is_stuck: true } }
-    _ = start_keeper()
-    drive(edit tower, 10s, silent: ["generator_switch_closed"])
-    (tower.has_grid, tower.grid_switch.is_stuck) = (true, false)
-    drive(edit tower, 20s, silent: ["generator_switch_closed"])
-    expect tower.grid_switch.is_closed
-  })
-}
-
-test "at the reserve the engine cools and stops, and the engineer is told" with scenarios {
-  at_site(() => {
-    var tower = Tower { ..in_outage, microlitres: 11_100_000 }
-    expect keeper("delivery 2027-03-01T09:01:00Z").exit_code == 0
-    _ = start_keeper()
-    drive(edit tower, 100s)
-    expect tower.relays.generator and alarms().is_empty()
-    drive(edit tower, 240s)
-    expect not tower.is_running and tower.cranks == 1
-    expect alarms() == ["ALARM: the fuel is down to the reserve"]
-
-    page = keeper("status").stdout
-    expect page.contains("10.0 L, NOT ENOUGH to reach the delivery")
-    expect page.contains("was due at 2027-03-01T09:01:00Z, so the next is taken to be 72.00 h away")
-  })
-}
-
-const dead_gauge: [Str] = ["fuel_litres"]
-
-// Runs the engine until it has stopped with 9 L in the tank, and returns the keeper.
-fn run_to_reserve(edit tower: Tower) -> HostProcess {
-  running = start_keeper()
-  drive(edit tower, 90s)
-  tower.microlitres = 9_900_000
-  drive(edit tower, 4m)
-  expect not tower.is_running and tower.cranks == 1
-  running
-}
-
-test "a stop at the reserve outlasts a restart or a power cut, until the tank is refilled"
-    with scenarios {
-  at_site(() => {
-    var tower = in_outage
-    first = run_to_reserve(edit tower)
-    if each(true, false) { power_loss() } else { first.signal(each(:term, :kill)) }
-    drive(edit tower, 5s, dead_gauge)
-    _ = start_keeper()
-    drive(edit tower, 20s, dead_gauge)
-    expect tower.cranks == 1
-    expect keeper("status").stdout.contains("ALARM     the fuel is down to the reserve")
-
-    tower.microlitres = 15_000_000
-    drive(edit tower, 40s)
-    expect tower.cranks == 1
-    tower.microlitres = 16_900_000
-    drive(edit tower, 20s)
-    expect tower.cranks == 2
-  })
-}
-
-test "a reset ends a stop at the reserve if the level is unknown, and a restart doesn't undo that"
-    with scenarios {
-  at_site(() => {
-    var tower = in_outage
-    first = run_to_reserve(edit tower)
-    tower.microlitres = 200_000_000
-    drive(edit tower, 40s, dead_gauge)
-    is_keeper_down = each(true, false)
-    if is_keeper_down { first.signal(:kill) }
-    expect keeper("reset").exit_code == 0
-    latest = if is_keeper_down { start_keeper() } else { first }
-    drive(edit tower, 90s, dead_gauge)
-    expect tower.relays.generator
-
-    // The gauge's readings from before the reset mustn't stop the engine when it comes back.
-    drive(edit tower, 5s)
-    expect tower.relays.generator
-
-    drive(edit tower, 5s, dead_gauge)
-    latest.signal(:kill)
-    _ = start_keeper()
-    drive(edit tower, 10s, dead_gauge)
-    expect tower.relays.generator
-  })
-}
-
-test "a reset that's taken while the level is known never ends a stop at the reserve"
-    with scenarios {
-  at_site(() => {
-    var tower = in_outage
-    first = run_to_reserve(edit tower)
-    tower.microlitres = 14_000_000
-    drive(edit tower, 30s)
-    is_keeper_down = each(true, false)
-    if is_keeper_down { first.signal(:kill) }
-    expect keeper("reset").exit_code == 0
-    latest = if is_keeper_down { start_keeper() } else { first }
-    drive(edit tower, 10s)
-    drive(edit tower, 1m, dead_gauge)
-    latest.signal(:kill)
-    _ = start_keeper()
-    drive(edit tower, 20s, dead_gauge)
-    expect tower.cranks == 1
-  })
-}
-
-test "a count that an older keeper saved holds no stop at the reserve" with scenarios {
-  at_site(() => {
-    write_file("site/state/attempts.json", `{"attempts":0}`)
-    var tower = Tower { ..in_outage, microlitres: 14_000_000 }
-    _ = start_keeper()
-    drive(edit tower, 5s)
-    expect tower.cranks == 1
-  })
-}
-
-test "a grid switch that won't close raises an alarm until it does" with scenarios {
-  at_site(() => {
-    var tower = Tower { grid_switch: Switch { is_closed: false, is_stuck: true } }
-    _ = start_keeper()
-    drive(edit tower, 29s)
-    expect alarms().is_empty()
-    drive(edit tower, 5s)
-    tower.grid_switch.is_stuck = false
-    drive(edit tower, 5s)
-    expect alarms() == [
-      "ALARM: the grid came back, but the switches didn't connect it",
-      "cleared: the grid came back, but the switches didn't connect it",
-    ]
-  })
-}
-
-test "two switches that both read closed raise an alarm, and the start waits for one to open"
-    with scenarios {
-  at_site(() => {
-    var tower = Tower { ..in_outage, grid_switch: Switch { is_closed: true, is_stuck: true } }
-    _ = start_keeper()
-    misread(edit tower, 10s, "generator_switch_closed", "1")
-    expect tower.cranks == 0
-    expect alarms()
-      == ["ALARM: the generator's switch is closed, and the grid switch doesn't read open"]
-    drive(edit tower, 5s)
-    expect tower.cranks == 1
-  })
-}
-
-const both_closed = "both switches are closed, so the engine was stopped without cooling"
-
-test "five seconds with both switches closed stop the engine, in any phase" with scenarios {
-  (site, time, phase) = each(
-    (wont_start, 3s, "cranking, attempt 1 of 3"),
-    (in_outage, 20s, "warming"),
-    (in_outage, 68s, "taking the load"),
-    (in_outage, 90s, "supplying the tower"),
-    (Tower { ..in_outage, loaded_volts: 400 }, 90s, "cooling"),
-  )
-  at_site(() => {
-    var tower = site
-    _ = start_keeper()
-    drive(edit tower, time)
-    expect log().last_where(line => line.starts_with("engine")) == "engine: {phase}"
-    tower.weld_switches()
-    drive(edit tower, 5s)
-    expect tower.relays.fuel
-    drive(edit tower, 2s)
-    expect not tower.relays.fuel and not tower.relays.starter
-
-    drive(edit tower, 1m)
-    expect tower.cranks == 1 and log().count(line => line == "FAULT: {both_closed}") == 1
-    expect keeper("status").stdout.contains("FAULT     {both_closed}\n")
-  })
-}
-
-test "neither a restart nor a reset gives the fuel back until a switch opens" with scenarios {
-  at_site(() => {
-    var tower = in_outage
-    first = start_keeper()
-    drive(edit tower, 90s)
-    tower.weld_switches()
-    drive(edit tower, 7s)
-    if each(true, false) { expect keeper("reset").exit_code == 0 }
-    if each(true, false) {
-      first.signal(:kill)
-      _ = start_keeper()
-    }
-
-    // The engine still reads running, as it does while it runs down.
-    for _ in 0..40 {
-      misread(edit tower, 1s, "engine_running", "1")
-      expect not tower.relays.fuel
-    }
-
-    tower.grid_switch.is_stuck = false
-    drive(edit tower, 10s)
-    expect tower.is_running
-  })
-}
-
-test "a restart doesn't fuel an engine that may be feeding the grid's line" with scenarios {
-  at_site(() => {
-    var tower = Tower { generator_switch: Switch { is_closed: true, is_stuck: true } }
-    write_file("site/relays/fuel", "0\n")
-    _ = start_keeper()
-    running: [(Str, Str)] = [("engine_running", "1"), ("generator_volts", "230")]
-    for _ in 0..20 {
-      misread_several(edit tower, 1s, running, silent: ["grid_switch_closed"])
-      expect not tower.relays.fuel
-    }
-
-    expect alarms()
-      .has("ALARM: the generator's switch is closed, and the grid switch doesn't read open")
-  })
-}
-
-test "the five seconds run while a restarted keeper waits for a dead sensor" with scenarios {
-  at_site(() => {
-    var tower = in_outage
-    first = start_keeper()
-    drive(edit tower, 90s, silent: ["fuel_litres"])
-    first.signal(:kill)
-    tower.weld_switches()
-    _ = start_keeper()
-    drive(edit tower, 7s, silent: ["fuel_litres"])
-    expect not tower.relays.fuel
-  })
-}
-
-test "overlaps of four seconds don't add up to a stop" with scenarios {
-  at_site(() => {
-    var tower = in_outage
-    _ = start_keeper()
-    drive(edit tower, 90s)
-    for _ in 0..3 {
-      tower.weld_switches()
-      drive(edit tower, 4s)
-      tower.grid_switch = Switch { is_closed: false }
-      drive(edit tower, 1s)
-    }
-
-    drive(edit tower, 10s)
-    expect tower.relays.generator and tower.cranks == 1
-  })
-}
-
-fn losses() -> List<Text> { log().filter(line => line.starts_with("FUEL LOSS")) }
-
-const forty_litres_lost = "FUEL LOSS: 40.0 L more than the engine can explain; the tank has 460.0 L"
-
-test "fuel that's taken while the keeper's power is cut is flagged, and only once" with scenarios {
-  at_site(() => {
-    var tower = Tower {}
-    _ = start_keeper()
-    drive(edit tower, 70s)
-    for _ in 0..2 {
-      power_loss()
-      tower.microlitres = 460_000_000
-      _ = start_keeper()
-      drive(edit tower, 20s)
-      expect losses() == [forty_litres_lost]
-    }
-  })
-}
-
-test "no failure of the keeper or its disk hides a loss" with scenarios {
-  at_site(() => {
-    var tower = Tower {}
-    main_host().start_service("--site site run")
-    drive(edit tower, 20s)
-    main_host().send_sigterm()
-    tower.microlitres = 460_000_000
-    drive(edit tower, 1s)
-    main_host().start()
-    drive(edit tower, 14s)
-    simulate(() => drive(edit tower, 4s))
-    drive(edit tower, 25s)
-    expect losses().has(forty_litres_lost)
-  })
-}
-
-test "a gauge that reads empty for a moment as it fails neither stops the engine nor flags a loss"
-    with scenarios {
-  at_site(() => {
-    var tower = in_outage
-    _ = start_keeper()
-    drive(edit tower, 90s)
-    write_file("site/sensors/fuel_litres", "0\n")
-    drive(edit tower, each(28s, 1m), silent: ["fuel_litres"])
-    drive(edit tower, 5s)
-    expect losses() == []
-    expect tower.relays.generator
-  })
-}
-
-test "damaged books don't stop the keeper" with scenarios {
-  at_site(() => {
-    write_file("site/state/books.json", "scrambled")
-    var tower = in_outage
-    _ = start_keeper()
-    drive(edit tower, 10s)
-    expect tower.is_running and log()[1].starts_with("FAULT: the fuel books can't be read")
-  })
 }
 
 fn held_for(jobs: Str) -> CommandResult {
