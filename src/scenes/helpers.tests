@@ -25,6 +25,12 @@ pub fn start_keeper() -> HostProcess { start_command("--site site run") }
 
 pub fn ask(command: Str) { expect keeper(command).exit_code == 0 }
 
+pub fn held_for(jobs: Str) -> CommandResult {
+  CommandResult {
+    stdout: "Held for {jobs}. Wait until status says STOPPED, then isolate the engine.\n",
+  }
+}
+
 pub fn refused(reason: Str) -> CommandResult {
   CommandResult { exit_code: 1, stderr: "keeper: {reason}\n" }
 }
