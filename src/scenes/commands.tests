@@ -43,6 +43,16 @@ test "levels that are out of order are accepted, and check says what will go ear
   })
 }
 
+test "check warns only of the item that will go early" with scenarios {
+  at_site(() => {
+    write_config(json_with_levels([20, 33, none, none]))
+    expect keeper("check") == CommandResult {
+      stdout: "Equipment is shed in this order: lights (20%), aircon (33%), radios, backhaul\n",
+      stderr: "keeper: to keep that order, lights will go at 33%, not 20%\n",
+    }
+  })
+}
+
 test "an off_percent must be a whole number from the cutoff to below the start level"
     with scenarios {
   name = each(`"lights"`, `"radios"`, `"backhaul"`)
@@ -58,6 +68,7 @@ test "an off_percent must be a whole number from the cutoff to below the start l
 test "a mistake in the config is named" with scenarios {
   (config, complaint) = each(
     (config_json.replace("aircon", "backhaul"), "the same name"),
+    (config_json.replace("radios", "lights"), "the same name"),
     (config_json.replace("aircon", "../starter"), "lower-case letters"),
     (config_json.replace("9000", "2999"), "more than generator_watts"),
     (config_json.replace(`"link"`, `"lnik"`), "link"),
@@ -108,6 +119,17 @@ test "a request with a bad time or a mistyped site is refused" with scenarios {
     expect keeper("delivery 2027-02-01T12:00:00Z").exit_code == 1
     expect run_command("--site stie reset").exit_code == 2
     expect read_file("site/state/delivery") is none and read_file("stie/state/reset") is none
+  })
+}
+
+test "a delivery needs no keeper, and a time that has passed is refused before the config is read"
+    with scenarios {
+  at_site(() => {
+    expect keeper("delivery 2099-03-01T00:30:00+01:00")
+      == CommandResult { stdout: "The next delivery is due at 2099-02-28T23:30:00Z.\n" }
+    if each(false, true) { write_config("") }
+    result = keeper("delivery 2020-03-04T12:00:00Z")
+    expect result.exit_code == 1 and result.stdout == "" and result.stderr.contains("passed")
   })
 }
 

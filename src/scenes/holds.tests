@@ -227,3 +227,27 @@ test "status says WAIT if there's any doubt that the engine is off" with scenari
     expect status_of("Hold") == "belt: WAIT"
   })
 }
+
+test "status shows the page that a dead keeper left, but with WAIT for STOPPED" with scenarios {
+  page = """
+    As of     2027-01-07T09:00:00Z
+    Grid      230 V, steady
+    Battery   80%
+    Engine    stopped
+    Attempts  0 of 3 used
+    Switches  grid closed, generator open
+    Shed      nothing
+    Fuel      200.0 L, enough to reach the delivery without the grid
+    Delivery  not announced, so taken to be 72.00 h away
+    Account   since 2027-01-07T08:00:00Z the engine ran 0.00 h, which should burn 0.0 L; used 0.0 L, unexplained 0.0 L, added 0.0 L
+    In all    0.00 h run, 0.0 L unexplained
+
+    """
+  at_site(() => {
+    write_file("site/state/status.txt", "{page}Hold      belt: STOPPED\n")
+    expect keeper("status") == CommandResult {
+      ..refused("the keeper isn't running"),
+      stdout: "{page}Hold      belt: WAIT\n",
+    }
+  })
+}
