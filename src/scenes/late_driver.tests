@@ -122,6 +122,57 @@ test "until the driver appears, the engineer is told what can't be read, and is 
   })
 }
 
+test "a keeper that waits shows what the last one left, and logs the shedding once it takes over"
+    with scenarios {
+  at_site(() => {
+    write_file("site/state/attempts.json", `{"attempts":3,"is_out_of_fuel":true}`)
+    write_file("site/state/holds.json", "")
+    write_file("site/relays/equipment_lights", "0\n")
+    _ = start_keeper()
+    wait(6s)
+    expect status_of("Grid") == "unknown, waiting for the driver" and status_of("Fuel") == "unknown"
+    expect status_of("Attempts") == "3 of 3 used" and status_of("Shed") == "lights"
+    expect log().filter(line => not line.contains("sensor")) == [
+      "keeper: started",
+      "ALARM: the attempt limit is reached, and nothing cranks until a reset",
+      "ALARM: the fuel is down to the reserve",
+      "ALARM: the holds are unreadable or damaged, so no run begins",
+    ]
+
+    logged = log().size
+    var tower = Tower { microlitres: 9_000_000 }
+    drive(edit tower, 5s)
+    expect log()[logged..].filter(line => not line.contains("sensor")) == [
+      "grid: down or unsteady",
+      "engine: resting",
+      "switches: set to the grid",
+      "shed: lights, because the fuel may not last",
+      "shed: aircon, because the fuel may not last",
+    ]
+  })
+}
+
+test "a keeper that waits fails the last one's test, and no later keeper repeats that"
+    with scenarios {
+  at_site(() => {
+    write_file("site/state/attempts.json", `{"attempts":3}`)
+    var tower = Tower {}, running = start_keeper()
+    drive(edit tower, 2s)
+    ask("test 600")
+    drive(edit tower, 2s)
+    for _ in 0..2 {
+      running.signal(:kill)
+      wait(5s)
+      running = start_keeper()
+      wait(8s)
+      expect verdicts() == ["test: failed: the keeper was restarted"]
+    }
+
+    drive(edit tower, 15s)
+    expect verdicts() == ["test: failed: the keeper was restarted"]
+  })
+}
+
 test "a late driver's running generator is taken over, and the wait isn't booked as its hours"
     with scenarios {
   at_site(() => {
