@@ -7,10 +7,11 @@ import json { Json }
 import tasks
 import ./config { Name }
 import ./locks
+import ./state_folder
 
 data Saved is Json { jobs: Set<Name> }
 
-fn path(site: Path) -> Path { "{site}/state/holds.json" }
+fn path(site: Path) -> Path { "{state_folder.of(site)}/holds.json" }
 
 // Damage is never taken for an empty list, since someone's hands may be in the engine.
 fn decode(text: [u8]) -> Set<Name> {
@@ -23,7 +24,7 @@ fn decode(text: [u8]) -> Set<Name> {
 
 // A keeper that finds no file and knows of no hold vouches for that by locking this one. If its
 // lock said the opposite, losing both files would look like no holds.
-fn voucher_path(site: Path) -> Path { "{site}/state/unheld.lock" }
+fn voucher_path(site: Path) -> Path { "{state_folder.of(site)}/unheld.lock" }
 
 // A missing file may have been lost, so it means no holds only if any running keeper agrees.
 fn without_file(site: Path) -> Set<Name> {
@@ -43,10 +44,10 @@ pub type Change = hold | release
 
 // Returns the jobs that then hold, once that would survive a power cut.
 pub fn change(site: Path, wanted: Change, job: Name) -> Set<Name> {
-  io.make_folders("{site}/state")
+  io.make_folders(state_folder.of(site))
 
   // No other command may make the file between this look at it and the update.
-  _turn = locks.acquire("{site}/state/holds.lock")
+  _turn = locks.acquire("{state_folder.of(site)}/holds.lock")
   if_missing: Set<Name>? = if io.exists(path(site)) { none } else { without_file(site) }
   var jobs = Set<Name>()
   io.update(path(site), contents => {

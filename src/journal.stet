@@ -6,6 +6,7 @@ import json
 import system
 import tasks
 import ./books { Books }
+import ./state_folder
 import ./units { show_time }
 
 // A disk can stay broken for months, and the keeper mustn't run out of memory meanwhile.
@@ -51,7 +52,8 @@ pub fn Backlog.mark_saved(edit self, books: Books) {
   if @books == books { @books = none }
 }
 
-fn books_path(site: Path) -> Path { "{site}/state/books.json" }
+fn log_path(site: Path) -> Path { "{state_folder.of(site)}/keeper.log" }
+fn books_path(site: Path) -> Path { "{state_folder.of(site)}/books.json" }
 
 // The tower matters more than its books, so books that can't be read are begun again.
 pub fn load_books(site: Path) -> Books {
@@ -90,7 +92,7 @@ pub fn flush(site: Path) {
   loop {
     lines = Journal.waiting()
     if lines.is_empty() { break }
-    cores.without_blocking(() => io.append_lines("{site}/state/keeper.log", lines.join("")))
+    cores.without_blocking(() => io.append_lines(log_path(site), lines.join("")))
     Journal.remove_written(lines.size)
   }
 

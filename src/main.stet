@@ -15,6 +15,7 @@ import ./load_test
 import ./locks { is_keeper_running }
 import ./relays
 import ./requests
+import ./state_folder
 import ./status
 import ./tally
 import ./test_requests
@@ -66,6 +67,9 @@ Options is cli.Cli { site as "--site FOLDER", command as "COMMAND" }
 
 fn load_config(site: Path) -> Config { settings.json_file<Config>("{site}/config.json") }
 
+// Comes before a command writes to the site, so that a mistyped folder can't look like a success.
+fn check_site(site: Path) { _ = load_config(site) }
+
 fn show_order(site: Path) {
   config = load_config(site)
   items = config.equipment.in_order().map(load => {
@@ -95,13 +99,13 @@ fn run(site: Path) {
   claim relays.turn_off(relay: :starter) called != io.lock failed io.Error { reason: :busy, .. }
 
   // A sync can be slow, so it's left to the count's saver.
-  io.make_folders("{site}/state", durable: false) catch e {
+  io.make_folders(state_folder.of(site), durable: false) catch e {
     end_crank(site)
     fail e
   }
 
   // `status` holds the lock for a moment, so wait a little.
-  _lock = io.lock("{site}/state/", 2s) catch e {
+  _lock = io.lock(locks.keeper_path(site), 2s) catch e {
     if e.reason is :busy { fail error.other("another keeper is running this site") }
     end_crank(site)
     fail e
@@ -127,9 +131,8 @@ fn show_status(site: Path) {
   }
 }
 
-// A mistyped folder mustn't look like a request that has been sent.
 fn send(site: Path, request: requests.Request, moment: Moment) {
-  _ = load_config(site)
+  check_site(site)
   requests.send(site, request, moment)
 }
 
@@ -149,13 +152,13 @@ fn announce_delivery(site: Path, due: Moment) {
 }
 
 fn hold(site: Path, job: Name) {
-  _ = load_config(site)
+  check_site(site)
   jobs = holds.show(holds.change(site, :hold, job))
   Console.print("Held for {jobs}. Wait until status says STOPPED, then isolate the engine.")
 }
 
 fn release(site: Path, job: Name) {
-  _ = load_config(site)
+  check_site(site)
   jobs = holds.change(site, :release, job)
   if jobs.is_empty() {
     Console.print("No holds are left. Stand clear: the engine may crank.")
@@ -165,7 +168,7 @@ fn release(site: Path, job: Name) {
 }
 
 fn ask_for_test(site: Path, seconds: load_test.Seconds) {
-  _ = load_config(site)
+  check_site(site)
   if not holds.current(site).is_empty() { fail error.other("the engine is held") }
   if not is_keeper_running(site) { fail error.other("the keeper isn't running") }
   test_requests.send(site, load_test.Request { asked: Clock.now(), seconds }) catch e {

@@ -1,9 +1,9 @@
 // Carries the engineer's commands to the keeper. Each is a file in SITE/state, so a command takes
 // effect even if the keeper isn't running just then.
-import cores
 import io
 import tasks
 import time
+import ./state_folder
 
 // A reset is known by when it was asked for. The tally records the last one that was granted, so
 // each is granted once, however often the keeper restarts.
@@ -12,10 +12,10 @@ pub table Request | file_name: Str {
   delivery        | "delivery"
 }
 
-fn Request.path(self, site: Path) -> Path { "{site}/state/{@file_name}" }
+fn Request.path(self, site: Path) -> Path { "{state_folder.of(site)}/{@file_name}" }
 
 pub fn send(site: Path, request: Request, moment: Moment) {
-  io.make_folders("{site}/state")
+  io.make_folders(state_folder.of(site))
   io.save(request.path(site), "{time.format(moment)}\n")
 }
 
@@ -37,12 +37,7 @@ pub fn refresh(site: Path) {
 
 // Returns none if the request hasn't been made, and fails if the disk can't say.
 pub fn load(site: Path, request: Request) -> Moment? {
-  text = cores.without_blocking(() => read(request.path(site)))
-  time.parse(text.trim())
-}
-
-fn read(path: Path) -> List<u8> {
-  io.read(path) catch io.Error { reason: :missing, .. } { [] }
+  time.parse(state_folder.read_or_empty(request.path(site)).trim())
 }
 
 // Runs until it's canceled.

@@ -10,6 +10,7 @@ import ./holds
 import ./load_test
 import ./shedding
 import ./situation { Situation }
+import ./state_folder
 import ./transfer { Position }
 import ./units { Level, show_hours, show_litres, show_time }
 
@@ -126,7 +127,7 @@ pub fn Board.latest(self) -> Snapshot? { @snapshot }
 
 const save_interval = 5s
 
-fn path(site: Path) -> Path { "{site}/state/status.txt" }
+fn path(site: Path) -> Path { "{state_folder.of(site)}/status.txt" }
 
 // Runs until it's canceled. A change in the service lines is saved at once, so that an old STOPPED
 // or an old verdict isn't taken for a new one.

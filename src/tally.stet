@@ -6,6 +6,7 @@ import io
 import json { Json }
 import tasks
 import ./load_test { LoadTest }
+import ./state_folder
 
 // They share a file so that a reset and all that it did are saved together.
 pub data Tally is Json {
@@ -16,7 +17,7 @@ pub data Tally is Json {
   must_stop: Bool = false,  // the run has failed, and the engine hasn't stopped yet
 }
 
-fn path(site: Path) -> Path { "{site}/state/attempts.json" }
+fn path(site: Path) -> Path { "{state_folder.of(site)}/attempts.json" }
 
 // Returns none if the file is damaged.
 pub fn load(site: Path) -> Tally? {
@@ -97,7 +98,7 @@ pub fn keep_saved(site: Path) {
 fn sync_folder(site: Path) -> Bool {
   claim if result { io.sync_parent returned _ }
 
-  cores.without_blocking(() => io.sync_parent("{site}/state")) catch _ { return false }
+  cores.without_blocking(() => io.sync_parent(state_folder.of(site))) catch _ { return false }
   true
 }
 

@@ -1,13 +1,13 @@
 // Carries the engineer's `test` to the keeper. Unlike the other requests it mustn't take effect
 // late, so the keeper notes when it last saw the file without it. No jump in the date can fool
 // that.
-import cores
 import io
 import json
 import tasks
 import ./load_test { Request }
+import ./state_folder
 
-fn path(site: Path) -> Path { "{site}/state/test.json" }
+fn path(site: Path) -> Path { "{state_folder.of(site)}/test.json" }
 
 pub fn send(site: Path, request: Request) { io.save(path(site), json.encode(request)) }
 
@@ -43,10 +43,7 @@ pub fn poll(site: Path) {
 // A file that's damaged asks for nothing.
 fn look(site: Path) {
   began = Clock.monotonic()
-  text = cores.without_blocking(() => {
-    io.read(path(site)) catch io.Error { reason: :missing, .. } { [] }
-  })
-
+  text = state_folder.read_or_empty(path(site))
   found: Request? = json.decode_saved<Request>(text) catch _ { none }
   TestRequests.post(found, began, Clock.monotonic())
 }
