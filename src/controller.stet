@@ -66,9 +66,9 @@ pub type Controller {
   is_stop_inherited: Bool,  // the stop at the reserve is an earlier run's
 }
   // The generator has the load only while it's needed, or is being tested.
-  claim if @engine.wants_load() { @demand.needs_generator() or @tester.is_running() }
+  claim if @engine.wants_load() { @demand.needs_generator() or @tester.is_under_way() }
   claim if @is_stop_inherited { @demand.is_out_of_fuel }
-  claim if @tester.is_running() and @tester.carrying_since is not none {
+  claim if @tester.is_under_way() and @tester.carrying_since is not none {
     @engine.phase is :supplying
   }
 
@@ -151,7 +151,7 @@ pub fn Controller.resume(
   // An engine that was running only for a test shows no need of a charge.
   tester = Tester.resume(saved.last_test)
   is_charging = is_running and saved.last_test?.owns_run != true
-  found.is_connected = found.is_connected and (is_charging or tester.is_running())
+  found.is_connected = found.is_connected and (is_charging or tester.is_under_way())
 
   // A reset that's waiting is taken before the first step, and depends on the level.
   var tank = gauge.for_fuel(now)
@@ -321,7 +321,7 @@ pub fn Controller.step(edit self, inputs: Inputs, config: Config) {
   var verdict = @tester.judge(@engine, seen, @demand.is_out_of_fuel, now, config.engine)
 
   // A charge calls back an engine that's cooling, but a test waits for it.
-  is_tested = @tester.is_running() and verdict is none and @engine.phase is not :cooling
+  is_tested = @tester.is_under_way() and verdict is none and @engine.phase is not :cooling
   seen.is_needed = (@demand.needs_generator() or is_tested) and inputs.hold is not :held
   old_failure = @engine.failure
   if @overlap.is_too_long(now) { @engine.cut_off(now) }
@@ -348,7 +348,7 @@ pub fn Controller.is_grid_out_of_reach(self, now: Uptime) -> Bool {
 }
 
 fn Controller.watch_grid_switch(edit self, seen: Switches, now: Uptime, config: Config) {
-  is_left_for_test = @tester.is_running() and @engine.wants_load()
+  is_left_for_test = @tester.is_under_way() and @engine.wants_load()
   if seen.grid == :closed {
     @grid_awaited_since = none
   } else if @grid.is_steady(now, config.supply) and not is_left_for_test {

@@ -8,8 +8,8 @@ import ./controller { Controller, Handover, Inputs, Readings }
 import ./holds { Holds }
 import ./journal { Backlog, Journal, note }
 import ./load_test { LoadTest }
+import ./notices { Inbox, Notices }
 import ./relays { Relay }
-import ./requests { Inbox, Requests }
 import ./sensors { Latest, Sensor, Sensors }
 import ./shedding
 import ./situation { Alarm, Situation }
@@ -51,12 +51,12 @@ fn keep_tower(site: Path, config: Config, saved: Tally) {
   // A change to a file can block its whole thread, even in `without_blocking`, as a rename does.
   claim never uses files except [files.read, relays.set]
 
-  with Sensors = Latest(), Requests = Inbox(), TestRequests = Lookout() {
-    requests.refresh(site)
+  with Sensors = Latest(), Notices = Inbox(), TestRequests = Lookout() {
+    notices.refresh(site)
     _ = tasks.all(
       () => control(site, config, saved),
       () => sensors.poll(site),
-      () => requests.poll(site),
+      () => notices.poll(site),
       () => test_requests.poll(site),
     )
   }
@@ -72,14 +72,14 @@ fn load_tally(site: Path, config: Config) -> Tally {
   // A count that's made up uses up the reset on the disk, as the model in restarts.stet assumes.
   claim if succeeds {
     tally.load returned some(_)
-      or (last requests.load(_, request) returned asked
-        and request == :reset
+      or (last notices.load(_, notice) returned asked
+        and notice == :reset
         and result.last_reset == asked)
   }
 
   if tally.load(site) is some(saved) { return saved }
   note("FAULT: the attempt count is damaged, and is taken to be at the limit")
-  Tally { attempts: config.engine.attempt_limit, last_reset: requests.load(site, :reset) }
+  Tally { attempts: config.engine.attempt_limit, last_reset: notices.load(site, :reset) }
 }
 
 type Keeper {
@@ -247,7 +247,7 @@ fn Keeper.step(edit self) {
   }
 
   claim before Controller.take_reset(_, asked) {
-    any Requests.get(request) returned moment { request == :reset and asked == moment }
+    any Notices.get(notice) returned moment { notice == :reset and asked == moment }
   }
 
   // It's told only what the saver says is saved, and the saver is told of each change in the tally.
@@ -286,7 +286,7 @@ fn Keeper.step(edit self) {
 }
 
 fn Keeper.take_reset(edit self) {
-  if @controller.take_reset(Requests.get(:reset)) {
+  if @controller.take_reset(Notices.get(:reset)) {
     // What was saved before the reset mustn't allow a crank after it.
     Tallies.want(@controller.tally())
     note("engine: the attempt count was reset by request")
@@ -294,7 +294,7 @@ fn Keeper.take_reset(edit self) {
 }
 
 fn Keeper.take_delivery(edit self) {
-  delivery = Requests.get(:delivery)
+  delivery = Notices.get(:delivery)
   if delivery is some(due) and @delivery != due {
     note("fuel: the next delivery is due at {show_time(due)}")
   }

@@ -57,7 +57,7 @@ pub fn Tester.begin(request: Request, asked_after: Uptime?, is_charging: Bool) -
   }
 }
 
-pub fn Tester.is_running(self) -> Bool { @latest?.state == :running }
+pub fn Tester.is_under_way(self) -> Bool { @latest?.state == :running }
 
 // Returns a verdict if the test has to end before the engine's next step.
 pub fn Tester.judge(
@@ -101,12 +101,12 @@ fn obstacle_to_start(state: Engine, seen: engine.Inputs, limits: config.Engine) 
 
 // Records a step's verdict, unless the test has one already.
 pub fn Tester.end(edit self, verdict: Verdict, today: Moment) {
-  if @is_running() and edit @latest is some(latest) { latest.state = :ended(verdict, today) }
+  if @is_under_way() and edit @latest is some(latest) { latest.state = :ended(verdict, today) }
 }
 
 // Fails a test without beginning it, unless it has a verdict already.
 pub fn Tester.refuse(edit self, request: Request, reason: Reason, today: Moment) {
-  if @latest?.request == request and not @is_running() { return }
+  if @latest?.request == request and not @is_under_way() { return }
   owns_run = @latest?.owns_run == true
   @latest = LoadTest { request, state: :ended(:failed(reason), today), owns_run }
 }

@@ -13,8 +13,8 @@ import ./journal
 import ./keeper
 import ./load_test
 import ./locks { is_keeper_running }
+import ./notices
 import ./relays
-import ./requests
 import ./state_folder
 import ./status
 import ./tally
@@ -41,7 +41,7 @@ claim never uses files except [
   tally.sync_folder,
   journal.flush,
   status.keep_saved,
-  requests.send,
+  notices.send,
   test_requests.send,
   holds.change,
   holds.make_durable,
@@ -131,9 +131,9 @@ fn show_status(site: Path) {
   }
 }
 
-fn send(site: Path, request: requests.Request, moment: Moment) {
+fn send(site: Path, notice: notices.Notice, moment: Moment) {
   check_site(site)
-  requests.send(site, request, moment)
+  notices.send(site, notice, moment)
 }
 
 fn reset(site: Path) {

@@ -49,7 +49,7 @@ pub type Site {
 
 spec fn is_live(controller: Controller, request: Request) -> Bool {
   tester = controller.tester
-  tester.is_running() and tester.latest?.request == request and tester.waiting_since is not none
+  tester.is_under_way() and tester.latest?.request == request and tester.waiting_since is not none
 }
 
 pub fn Site.new(followed: Request, seen: Readings, config: Config) -> Site {
@@ -75,7 +75,7 @@ pub fn Site.happen(edit self, event: Event, config: Config) {
       was_cranking = @controller.outputs().starter
       @controller.step(inputs, config)
       tester = @controller.tester
-      is_followed = tester.is_running() and tester.latest?.request == @followed
+      is_followed = tester.is_under_way() and tester.latest?.request == @followed
       if is_followed and @controller.outputs().starter and not was_cranking { @cranks += 1 }
     }
     :refuse_test(reason, today) => if @lookout.latest() is some(seen) {

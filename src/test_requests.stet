@@ -1,6 +1,5 @@
-// Carries the engineer's `test` to the keeper. Unlike the other requests it mustn't take effect
-// late, so the keeper notes when it last saw the file without it. No jump in the date can fool
-// that.
+// Carries the engineer's `test` to the keeper. Unlike a notice it mustn't take effect late, so the
+// keeper notes when it last saw the file without it. No jump in the date can fool that.
 import io
 import json
 import tasks
