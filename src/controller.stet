@@ -2,6 +2,7 @@
 // ports, so the tests can run it through days of outages in a moment.
 part rules
 
+import ./checkpoint { Checkpoint }
 import ./config { Config }
 import ./demand { Demand, Grid }
 import ./engine { Engine, Phase }
@@ -9,7 +10,6 @@ import ./gauge { Gauge }
 import ./holds { Hold }
 import ./load_test { Tester }
 import ./shedding { Outlook, Shedding }
-import ./tally { Tally }
 import ./transfer { Overlap, Source, Switches, Transfer }
 import ./units { Level, Percent, Uptime, Volts }
 
@@ -80,7 +80,7 @@ pub type Controller {
   claim if @engine.must_stop { @engine.phase is :cooling or not @engine.phase.has_fuel }
 
 pub fn Controller.resume(
-  saved: Tally,
+  saved: Checkpoint,
   left: Handover,
   seen: Readings,
   hold: Hold,
@@ -89,7 +89,7 @@ pub fn Controller.resume(
   overlap: Overlap = Overlap {},
 ) -> Controller {
   claim result.engine.attempts == saved.attempts and not result.outputs().starter
-  claim result.tally() == saved
+  claim result.checkpoint() == saved
   claim result.engine.is_run_inherited == result.outputs().fuel
   claim result.outputs().shed == left.shed
   claim result.shedding == Shedding.resume(left.shed, config)
@@ -184,8 +184,8 @@ pub fn Controller.outputs(self) -> Outputs {
 }
 
 // Returns what has to be on the disk.
-pub fn Controller.tally(self) -> Tally {
-  Tally {
+pub fn Controller.checkpoint(self) -> Checkpoint {
+  Checkpoint {
     attempts: @engine.attempts_to_save(),
     last_reset: @last_reset,
     is_out_of_fuel: @demand.is_out_of_fuel,

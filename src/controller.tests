@@ -17,7 +17,7 @@ type Rig {
 fn Rig.new(take tower: Tower) -> Rig {
   Rig {
     controller: Controller.resume(
-      Tally { attempts: 0 },
+      Checkpoint { attempts: 0 },
       Handover {},
       tower.readings(),
       :free,
@@ -46,9 +46,9 @@ fn Rig.readings(self) -> Readings {
   seen
 }
 
-fn Rig.restart(edit self) { @restart_from(@controller.tally()) }
+fn Rig.restart(edit self) { @restart_from(@controller.checkpoint()) }
 
-fn Rig.restart_from(edit self, saved: Tally) {
+fn Rig.restart_from(edit self, saved: Checkpoint) {
   relays = @tower.relays
   left = Handover {
     fuel: relays.fuel,
@@ -172,7 +172,7 @@ test "with both switches stuck closed, the engine isn't started, or kept running
   was_running = each(false, true)
   seen.engine_running = was_running
   left = Handover { fuel: was_running, generator_switch: was_running }
-  var state = Controller.resume(Tally { attempts: 0 }, left, seen, :free, 0s, site())
+  var state = Controller.resume(Checkpoint { attempts: 0 }, left, seen, :free, 0s, site())
   for second in 1..600 {
     seen.engine_running = state.outputs().fuel
     seen.generator_volts = if state.outputs().fuel { 230 } else { 0 }
@@ -182,7 +182,7 @@ test "with both switches stuck closed, the engine isn't started, or kept running
       now: 1s * second,
       today: Moment.epoch(),
       time_to_delivery: 72h,
-      saved_attempts: state.tally().attempts,
+      saved_attempts: state.checkpoint().attempts,
     }
 
     // If the grid's contact can't be read, one that's running gets the load timeout and then cools.
@@ -689,7 +689,7 @@ test "whatever follows a failed start, it stays counted, and isn't loaded if tha
 
   if is_test { rig.ask_for_test(10) }
   rig.run_until(:warming)
-  before_failure = rig.controller.tally()
+  before_failure = rig.controller.checkpoint()
   rig.run_until(:cooling)
   rig.tower.unloaded_volts = 230
   if not is_saved { rig.restart_from(before_failure) }
@@ -707,7 +707,8 @@ test "whatever follows a failed start, it stays counted, and isn't loaded if tha
 
     for _ in 0..seconds {
       rig.run(1s)
-      expect rig.controller.tally().attempts == 1 and not (is_saved and rig.tower.relays.generator)
+      expect rig.controller.checkpoint().attempts == 1
+        and not (is_saved and rig.tower.relays.generator)
     }
   }
 

@@ -3,6 +3,7 @@
 import cores
 import tasks
 import ./bookkeeper { Bookkeeper }
+import ./checkpoint { Saver, Checkpoints, Checkpoint }
 import ./config { Config, Name }
 import ./controller { Controller, Handover, Inputs, Readings }
 import ./holds { Holds }
@@ -14,7 +15,6 @@ import ./sensors { Latest, Sensor, Sensors }
 import ./shedding
 import ./situation { Alarm, Situation }
 import ./status { Board, Snapshot, Status }
-import ./tally { Saver, Tallies, Tally }
 import ./test_requests { Lookout, TestRequests }
 import ./transfer { Overlap }
 import ./units { Uptime, show_time }
@@ -24,19 +24,20 @@ const books_interval = 1m
 
 // Runs until it's canceled.
 pub fn run(site: Path, config: Config) {
-  // The count is read once, and is where the controller starts from. Only a test can be settled
-  // before the driver appears.
+  // The checkpoint is read once, and is where the controller starts from. Only a test can be
+  // settled before the driver appears.
   claim before Controller.resume(saved, _, _, _, _, _) {
-    last load_tally returned loaded and saved == Tally { ..loaded, last_test: saved.last_test }
+    last load_checkpoint returned loaded
+      and saved == Checkpoint { ..loaded, last_test: saved.last_test }
   }
 
-  with Tallies = Saver(), Journal = Backlog(), Holds = holds.Watch(), Status = Board() {
+  with Checkpoints = Saver(), Journal = Backlog(), Holds = holds.Watch(), Status = Board() {
     note("keeper: started")
-    saved = load_tally(site, config)
+    saved = load_checkpoint(site, config)
     cores.each(5, thread => match thread {
       0 => keep_tower(site, config, saved)
       1 => holds.poll(site)
-      2 => tally.keep_saved(site)
+      2 => checkpoint.keep_saved(site)
       3 => journal.keep_written(site)
       else => status.keep_saved(site, config)
     })
@@ -47,7 +48,7 @@ pub fn run(site: Path, config: Config) {
 }
 
 // Runs the control loop, and every task that shares its thread.
-fn keep_tower(site: Path, config: Config, saved: Tally) {
+fn keep_tower(site: Path, config: Config, saved: Checkpoint) {
   // A change to a file can block its whole thread, even in `without_blocking`, as a rename does.
   claim never uses files except [files.read, relays.set]
 
@@ -62,24 +63,24 @@ fn keep_tower(site: Path, config: Config, saved: Tally) {
   }
 }
 
-fn load_tally(site: Path, config: Config) -> Tally {
+fn load_checkpoint(site: Path, config: Config) -> Checkpoint {
   claim if succeeds {
-    last tally.load returned loaded
+    last checkpoint.load returned loaded
       and result == (loaded
-        else Tally { attempts: config.engine.attempt_limit, last_reset: result.last_reset })
+        else Checkpoint { attempts: config.engine.attempt_limit, last_reset: result.last_reset })
   }
 
-  // A count that's made up uses up the reset on the disk, as the model in restarts.stet assumes.
+  // A made-up checkpoint uses up the reset on the disk, as the model in restarts.stet assumes.
   claim if succeeds {
-    tally.load returned some(_)
+    checkpoint.load returned some(_)
       or (last notices.load(_, notice) returned asked
         and notice == :reset
         and result.last_reset == asked)
   }
 
-  if tally.load(site) is some(saved) { return saved }
+  if checkpoint.load(site) is some(saved) { return saved }
   note("FAULT: the attempt count is damaged, and is taken to be at the limit")
-  Tally { attempts: config.engine.attempt_limit, last_reset: notices.load(site, :reset) }
+  Checkpoint { attempts: config.engine.attempt_limit, last_reset: notices.load(site, :reset) }
 }
 
 type Keeper {
@@ -101,7 +102,7 @@ type Keeper {
       load => load.name
     )
 
-fn control(site: Path, config: Config, saved: Tally) {
+fn control(site: Path, config: Config, saved: Checkpoint) {
   claim before Controller.resume(_, _, _, hold, _, _) {
     last Holds.known returned known and hold == known.hold()
   }
@@ -126,7 +127,7 @@ fn control(site: Path, config: Config, saved: Tally) {
 
 // Waits for the driver, and takes the tower as it then stands. Returns none if the task is
 // canceled.
-fn take_over(site: Path, config: Config, saved: Tally) -> Keeper? {
+fn take_over(site: Path, config: Config, saved: Checkpoint) -> Keeper? {
   bookkeeper = Bookkeeper(journal.load_books(site))
   started = Clock.monotonic()
   equipment = config.equipment.in_order().map(load => load.name)
@@ -148,7 +149,7 @@ fn take_over(site: Path, config: Config, saved: Tally) -> Keeper? {
   now = Clock.monotonic()
   keeper.awaits_driver = false
   keeper.controller = Controller.resume(
-    Tally { ..saved, last_test: keeper.controller.tester.latest },
+    Checkpoint { ..saved, last_test: keeper.controller.tester.latest },
     left,
     Sensors.readings(now),
     Holds.known(now).hold(),
@@ -184,15 +185,15 @@ fn has_driver_appeared(site: Path) -> Bool {
 // depends on the fuel level.
 fn Keeper.stand_by(edit self) {
   claim never uses files
-  claim before Tallies.want(wanted) {
-    wanted == Tally { ..old @controller.tally(), last_test: wanted.last_test }
+  claim before Checkpoints.want(wanted) {
+    wanted == Checkpoint { ..old @controller.checkpoint(), last_test: wanted.last_test }
   }
 
   earlier_test = @controller.tester.latest
   if TestRequests.latest() is some(seen) {
     reason: load_test.Reason = if seen.asked_after is none { :restart } else { :engine_unreadable }
     @controller.refuse_test(seen.request, reason, Clock.now())
-    Tallies.want(@controller.tally())
+    Checkpoints.want(@controller.checkpoint())
   }
 
   @take_delivery()
@@ -250,17 +251,20 @@ fn Keeper.step(edit self) {
     any Notices.get(notice) returned moment { notice == :reset and asked == moment }
   }
 
-  // It's told only what the saver says is saved, and the saver is told of each change in the tally.
+  // It's told only what the saver says is saved, and the saver is told of each new checkpoint.
   claim before Controller.step(_, inputs, _) {
-    last Tallies.saved returned saved and inputs.saved_attempts == saved
+    last Checkpoints.saved_attempts returned saved and inputs.saved_attempts == saved
   }
 
-  claim before Tallies.saved() {
-    after Controller.take_reset(_, _) returned true { Tallies.want called }
+  claim before Checkpoints.saved_attempts() {
+    after Controller.take_reset(_, _) returned true { Checkpoints.want called }
   }
 
-  claim before Tallies.want(wanted) { last Controller.tally returned tally and wanted == tally }
-  claim last Tallies.want(wanted) returned _ and wanted == @controller.tally()
+  claim before Checkpoints.want(wanted) {
+    last Controller.checkpoint returned checkpoint and wanted == checkpoint
+  }
+
+  claim last Checkpoints.want(wanted) returned _ and wanted == @controller.checkpoint()
 
   earlier_test = @controller.tester.latest
   @take_reset()
@@ -276,19 +280,19 @@ fn Keeper.step(edit self) {
     now: now - @started,
     today,
     time_to_delivery: shedding.time_to_delivery(@delivery, today, @config),
-    saved_attempts: Tallies.saved(),
+    saved_attempts: Checkpoints.saved_attempts(),
   }
 
   @controller.step(inputs, @config)
   @faulty_relays = relays.apply(@site, @controller.outputs(), @equipment)
-  Tallies.want(@controller.tally())
+  Checkpoints.want(@controller.checkpoint())
   @report(readings, inputs.now, held, earlier_test, Sensors.unreadable(now))
 }
 
 fn Keeper.take_reset(edit self) {
   if @controller.take_reset(Notices.get(:reset)) {
     // What was saved before the reset mustn't allow a crank after it.
-    Tallies.want(@controller.tally())
+    Checkpoints.want(@controller.checkpoint())
     note("engine: the attempt count was reset by request")
   }
 }

@@ -7,6 +7,7 @@ import io
 import settings
 import sockets
 import time
+import ./checkpoint
 import ./config { Config, Name }
 import ./holds
 import ./journal
@@ -17,15 +18,14 @@ import ./notices
 import ./relays
 import ./state_folder
 import ./status
-import ./tally
 import ./test_requests
 import ./units { show_time }
 
-// The claims on the keeper's step and the saver cover every relay that's turned on and every count
-// that's saved, since there's no other way.
+// The claims on the keeper's step and the saver cover every relay that's turned on and every
+// checkpoint that's saved, since there's no other way.
 claim never uses relays.set except [relays.apply, relays.turn_off]
 claim never uses relays.apply except [keeper.Keeper.step]
-claim never uses tally.save except [tally.keep_saved]
+claim never uses checkpoint.save except [checkpoint.keep_saved]
 
 // Only the engineer changes the holds.
 claim never uses holds.change except [hold, release]
@@ -37,8 +37,8 @@ claim never uses files except [
   locks.is_taken,
   io.make_folders,
   relays.set,
-  tally.save,
-  tally.sync_folder,
+  checkpoint.save,
+  checkpoint.sync_folder,
   journal.flush,
   status.keep_saved,
   notices.send,
@@ -98,7 +98,7 @@ fn run(site: Path) {
   // Whatever else fails, the starter is turned off, unless it's another keeper's to control.
   claim relays.turn_off(relay: :starter) called != io.lock failed io.Error { reason: :busy, .. }
 
-  // A sync can be slow, so it's left to the count's saver.
+  // A sync can be slow, so it's left to the checkpoint's saver.
   io.make_folders(state_folder.of(site), durable: false) catch e {
     end_crank(site)
     fail e

@@ -5,8 +5,8 @@ import tasks
 import time
 import ./state_folder
 
-// A reset is known by when it was asked for. The tally records the last one that was granted, so
-// each is granted once, however often the keeper restarts.
+// A reset is known by when it was asked for. The checkpoint records the last one that was granted,
+// so each is granted once, however often the keeper restarts.
 pub table Notice | file_name: Str {
   reset          | "reset"
   delivery       | "delivery"

@@ -1,11 +1,11 @@
 // Proves that one `test` causes one crank at most, however often the keeper dies and whatever it
 // then finds saved. It joins the real controller and lookout as keeper.stet does, and has to be
 // kept in step with that. The program doesn't run it.
+import ./checkpoint { Checkpoint }
 import ./config { Config }
 import ./controller { Controller, Handover, Inputs, Readings }
 import ./holds { Hold }
 import ./load_test { Reason, Request }
-import ./tally { Tally }
 import ./test_requests { Lookout }
 
 pub type Event =
@@ -15,7 +15,7 @@ pub type Event =
   | take_test(started: MonotonicTime)
   | take_reset(Moment)
   | step(Inputs)
-  | restart(Tally, Handover, Readings, Hold)
+  | restart(Checkpoint, Handover, Readings, Hold)
   | refuse_test(Reason, today: Moment)
   | driver_appears(Handover, Readings, Hold)
 
@@ -55,7 +55,7 @@ spec fn is_live(controller: Controller, request: Request) -> Bool {
 pub fn Site.new(followed: Request, seen: Readings, config: Config) -> Site {
   Site {
     followed,
-    controller: Controller.resume(Tally { attempts: 0 }, Handover {}, seen, :free, 0s, config),
+    controller: Controller.resume(Checkpoint { attempts: 0 }, Handover {}, seen, :free, 0s, config),
   }
 }
 
@@ -82,7 +82,7 @@ pub fn Site.happen(edit self, event: Event, config: Config) {
       if not @controller.outputs().fuel { @controller.refuse_test(seen.request, reason, today) }
     }
     :driver_appears(left, seen, hold) =>
-      @controller = Controller.resume(@controller.tally(), left, seen, hold, 0s, config)
+      @controller = Controller.resume(@controller.checkpoint(), left, seen, hold, 0s, config)
     :restart(saved, left, seen, hold) => {
       @controller = Controller.resume(saved, left, seen, hold, 0s, config)
       @lookout = Lookout()

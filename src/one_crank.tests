@@ -18,7 +18,7 @@ test "the model cranks a dead engine once for a test, even if a restart forgets 
         now: 1s * second,
         today,
         time_to_delivery: 72h,
-        saved_attempts: model.controller.tally().attempts,
+        saved_attempts: model.controller.checkpoint().attempts,
       }
 
       for event in [Event.look(started, started), :take_test(started), :step(inputs)] {
@@ -27,6 +27,6 @@ test "the model cranks a dead engine once for a test, even if a restart forgets 
     }
 
     expect model.cranks == 1
-    model.happen(:restart(Tally { attempts: 0 }, Handover {}, readings, :free), site())
+    model.happen(:restart(Checkpoint { attempts: 0 }, Handover {}, readings, :free), site())
   }
 }

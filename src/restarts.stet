@@ -1,14 +1,14 @@
 // Proves that cranking stops at the attempt limit, and that a stop at the reserve holds, however
 // often the keeper dies and whatever its saves do. It joins the real controller and saver as
-// keeper.stet and `tally.keep_saved` do, and has to be kept in step with them and their claims.
-// The program doesn't run it.
+// keeper.stet and `checkpoint.keep_saved` do, and has to be kept in step with them and their
+// claims. The program doesn't run it.
 //
-// The disk is a model: a save that succeeds lasts, and any other leaves the old tally or the new.
+// The disk is a model: a save that succeeds lasts, and any other leaves the old file or the new.
+import ./checkpoint { Saver, Checkpoint }
 import ./config { Config }
 import ./controller { Controller, Handover, Inputs, Readings }
 import ./holds { Hold }
 import ./load_test { Reason, Request }
-import ./tally { Saver, Tally }
 import ./units { Uptime }
 
 pub data AskedTest { request: Request, asked_after: Uptime? }
@@ -29,9 +29,9 @@ pub type Site {
   config: Config,
   controller: Controller,
   saver: Saver = Saver(),
-  saving: Tally? = none,
-  disk: Tally? = Tally { attempts: 0 },  // none if it's damaged
-  reset: Moment? = none,                 // the engineer's latest request
+  saving: Checkpoint? = none,
+  disk: Checkpoint? = Checkpoint { attempts: 0 },  // none if it's damaged
+  reset: Moment? = none,                           // the engineer's latest request
   is_reset_owed: Bool = false,
   is_run_inherited: Bool = false,  // from a restart that finds a run, until the next run
   is_tank_low: Bool = false,  // from when a stop at the reserve is saved, until it may end
@@ -39,16 +39,16 @@ pub type Site {
 }
   claim @cranks <= @config.engine.attempt_limit
 
-  // That holds because every tally that a later run could start from covers those cranks.
+  // That holds because every checkpoint that a later run could start from covers those cranks.
   claim @cranks <= @controller.engine.attempts
-  claim every tally in [some(@controller.tally()), @saving, @disk] {
-    covers(tally, @cranks, if @is_reset_owed { none } else { @reset })
+  claim every checkpoint in [some(@controller.checkpoint()), @saving, @disk] {
+    covers(checkpoint, @cranks, if @is_reset_owed { none } else { @reset })
   }
 
   claim @is_run_inherited == @controller.engine.is_run_inherited
 
   // The saver knows what the controller wants, and isn't wrong about the disk.
-  claim @saver.wanted is none or @saver.wanted == @controller.tally()
+  claim @saver.wanted is none or @saver.wanted == @controller.checkpoint()
   claim @saver.on_disk is none or (@saving is none and (@disk is none or @disk == @saver.on_disk))
 
   // No restart forgets a stop at the reserve.
@@ -57,15 +57,15 @@ pub type Site {
     @disk?.is_out_of_fuel == true and @saving?.is_out_of_fuel != false
   }
 
-// A tally has to count the cranks, and to record the reset that they've used, if any.
-spec fn covers(tally: Tally?, cranks: Int, used_reset: Moment?) -> Bool {
-  saved = tally else return true
+// A checkpoint has to count the cranks, and to record the reset that they've used, if any.
+spec fn covers(checkpoint: Checkpoint?, cranks: Int, used_reset: Moment?) -> Bool {
+  saved = checkpoint else return true
   cranks == 0
     or (cranks <= saved.attempts and (used_reset is none or saved.last_reset == used_reset))
 }
 
 pub fn Site.new(take config: Config, seen: Readings) -> Site {
-  controller = Controller.resume(Tally { attempts: 0 }, Handover {}, seen, :free, 0s, config)
+  controller = Controller.resume(Checkpoint { attempts: 0 }, Handover {}, seen, :free, 0s, config)
   Site { is_run_inherited: controller.outputs().fuel, controller, config }
 }
 
@@ -83,7 +83,7 @@ pub fn Site.happen(edit self, event: Event) {
     :step(readings, hold, asked_test, now, today, time_to_delivery) => {
       is_level_known = @controller.gauge.level() is not none
       if @controller.take_reset(@reset) {
-        @saver.want(@controller.tally())
+        @saver.want(@controller.checkpoint())
         if @is_reset_owed { (@cranks, @is_reset_owed) = (0, false) }
         if not is_level_known { @is_tank_low = false }
       }
@@ -91,13 +91,20 @@ pub fn Site.happen(edit self, event: Event) {
       if asked_test is some(asked) { @controller.take_test(asked.request, asked.asked_after) }
       before = @controller.engine
       @controller.step(
-        Inputs { readings, hold, now, today, time_to_delivery, saved_attempts: @saver.saved() },
+        Inputs {
+          readings,
+          hold,
+          now,
+          today,
+          time_to_delivery,
+          saved_attempts: @saver.saved_attempts(),
+        },
         @config,
       )
-      @saver.want(@controller.tally())
+      @saver.want(@controller.checkpoint())
       prove @reset is none or @controller.last_reset == @reset
-      prove if @saver.saved() is not none {
-        @saving is none and (@disk is none or @disk == @controller.tally())
+      prove if @saver.saved_attempts() is not none {
+        @saving is none and (@disk is none or @disk == @controller.checkpoint())
       }
 
       // The controller's own claims say that only a good start lowers its count. An earlier
@@ -113,29 +120,29 @@ pub fn Site.happen(edit self, event: Event) {
 
       refilled = @config.fuel.reserve_litres + @config.fuel.gauge_tolerance_litres
       if @controller.gauge.level() is some(level) and level > refilled { @is_tank_low = false }
-      is_saved = @saver.saved() is not none and @disk is not none
+      is_saved = @saver.saved_attempts() is not none and @disk is not none
       if @controller.demand.is_out_of_fuel and is_saved { @is_tank_low = true }
     }
     :save_begins => if @saving is none { @saving = @saver.begin_save() }
     :save_reaches_disk => if @saving is not none { @disk = @saving }
-    :save_succeeds => if @saving.take() is some(tally) {
-      @disk = tally
-      @saver.end_save(tally)
+    :save_succeeds => if @saving.take() is some(checkpoint) {
+      @disk = checkpoint
+      @saver.end_save(checkpoint)
     }
     :save_fails => @saving = none
     :file_is_damaged => (@disk, @is_tank_low) = (none, false)
     :restart(seen, hold, left) => {
-      saved = @disk else Tally { attempts: @config.engine.attempt_limit, last_reset: @reset }
+      saved = @disk else Checkpoint { attempts: @config.engine.attempt_limit, last_reset: @reset }
       @controller = Controller.resume(saved, left, seen, hold, 0s, @config)
       (@saver, @saving) = (Saver(), none)
       @is_run_inherited = @controller.outputs().fuel
     }
     :test_is_refused(request, reason, today) => if not @controller.outputs().fuel {
       @controller.refuse_test(request, reason, today)
-      @saver.want(@controller.tally())
+      @saver.want(@controller.checkpoint())
     }
     :driver_appears(seen, hold, left) => {
-      @controller = Controller.resume(@controller.tally(), left, seen, hold, 0s, @config)
+      @controller = Controller.resume(@controller.checkpoint(), left, seen, hold, 0s, @config)
       @is_run_inherited = @controller.outputs().fuel
     }
     :reset_is_asked(moment) => (@reset, @is_reset_owed) = (moment, true)

@@ -1,13 +1,13 @@
+import ./checkpoint { Checkpoint }
 import ./controller { Controller, Handover }
 import ./holds
 import ./samples { site }
-import ./tally { Tally }
 import ./units { Litres, Percent }
 
 // Says whether the page warns that this much won't last until a delivery that's `time` away.
 fn warns(level: Level, time: Duration, readings: Readings, config: Config) -> Bool {
   today = Moment.epoch()
-  state = Controller.resume(Tally { attempts: 0 }, Handover {}, readings, :free, 0s, config)
+  state = Controller.resume(Checkpoint { attempts: 0 }, Handover {}, readings, :free, 0s, config)
   snapshot = Snapshot {
     today,
     situation: Situation.of(
