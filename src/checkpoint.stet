@@ -8,13 +8,15 @@ import ./load_test { LoadTest }
 import ./state_folder
 
 // These share a file so that a reset and all that it did are saved together.
-pub data Checkpoint is Json {
+pub data Checkpoint {
   attempts: Size,
   last_reset: Moment? = none,
   is_out_of_fuel: Bool = false,
   last_test: LoadTest? = none,
-  must_stop: Bool = false,  // the run has failed, and the engine hasn't stopped yet
+  has_run_failed: Bool = false,  // and the engine hasn't stopped yet
 }
+
+pub Checkpoint is Json { has_run_failed as "must_stop" }
 
 fn path(site: Path) -> Path { "{state_folder.of(site)}/attempts.json" }
 

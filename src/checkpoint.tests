@@ -3,6 +3,6 @@ test "what earlier keepers saved is read, and is written back under the same nam
     + `"last_test":{"request":{"asked":"2027-01-07T09:00:00.000Z","seconds":600},`
     + `"state":"running","owns_run":true},"must_stop":true}`
   saved = json.decode_saved<Checkpoint>(text)
-  expect saved.attempts == 2 and saved.is_out_of_fuel and saved.must_stop
+  expect saved.attempts == 2 and saved.is_out_of_fuel and saved.has_run_failed
   expect json.encode(saved) == text
 }

@@ -76,8 +76,8 @@ pub type Controller {
   claim if @engine.phase is :cranking | :warming | :loading | :supplying { @engine.failure is none }
 
   // An engine that has failed can only cool and stop.
-  claim if @engine.phase is :cooling and @engine.failure is not none { @engine.must_stop }
-  claim if @engine.must_stop { @engine.phase is :cooling or not @engine.phase.has_fuel }
+  claim if @engine.phase is :cooling and @engine.failure is not none { @engine.has_run_failed }
+  claim if @engine.has_run_failed { @engine.phase is :cooling or not @engine.phase.has_fuel }
 
 pub fn Controller.resume(
   saved: Checkpoint,
@@ -123,7 +123,7 @@ pub fn Controller.resume(
     result.outputs().fuel
       == (reads_running(seen, config)
         and not saved.is_out_of_fuel
-        and not saved.must_stop
+        and not saved.has_run_failed
         and not reads_joined(seen)
         and hold == :free)
   }
@@ -144,7 +144,7 @@ pub fn Controller.resume(
   is_running = found.is_running else left.fuel
 
   // An engine whose fuel was cut still reads running as it runs down.
-  is_barred = saved.is_out_of_fuel or saved.must_stop or seen.switches.may_backfeed()
+  is_barred = saved.is_out_of_fuel or saved.has_run_failed or seen.switches.may_backfeed()
   may_have_fuel = left.fuel or (hold is :free and not is_barred)
   found.is_running = is_running and may_have_fuel
 
@@ -157,7 +157,7 @@ pub fn Controller.resume(
   var tank = gauge.for_fuel(now)
   tank.observe(seen.fuel, now)
   Controller {
-    engine: Engine.resume(saved.attempts, found, now, saved.must_stop),
+    engine: Engine.resume(saved.attempts, found, now, saved.has_run_failed),
     transfer: Transfer.resume(seen.switches, left.grid_switch),
     grid: Grid { last_bad: if is_running or left.shed > 0 { now } else { none } },
     demand: Demand {
@@ -190,7 +190,7 @@ pub fn Controller.checkpoint(self) -> Checkpoint {
     last_reset: @last_reset,
     is_out_of_fuel: @demand.is_out_of_fuel,
     last_test: @tester.latest,
-    must_stop: @engine.must_stop,
+    has_run_failed: @engine.has_run_failed,
   }
 }
 

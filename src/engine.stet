@@ -47,23 +47,29 @@ pub type Engine {
   pub readonly since: Uptime,
   pub readonly attempts: Size,
   pub readonly failure: Failure? = none,  // why the latest start or run went wrong
-  pub readonly must_stop: Bool,  // from a failure until the engine has stopped, across restarts
+  // from a failure until the engine has stopped, across restarts
+  pub readonly has_run_failed: Bool,
   pub readonly is_run_inherited: Bool,  // the latest run began under an earlier keeper
   earlier_loading: Span = 0s,  // the part of the load timeout that was used before this phase
 }
 
 // Takes over after a restart. An engine that's running is left running, if only to cool, and one
 // that may have just been cranked, or has just failed, gets its rest.
-pub fn Engine.resume(attempts: Size, seen: Inputs, now: Uptime, must_stop: Bool = false) -> Engine {
+pub fn Engine.resume(
+  attempts: Size,
+  seen: Inputs,
+  now: Uptime,
+  has_run_failed: Bool = false,
+) -> Engine {
   claim result.attempts == attempts and result.phase is not :cranking
 
   phase: Phase = if seen.is_running == true {
-    if must_stop { :cooling } else if seen.is_connected { :supplying } else { :warming }
+    if has_run_failed { :cooling } else if seen.is_connected { :supplying } else { :warming }
   } else {
-    if attempts > 0 or must_stop { :resting } else { :stopped }
+    if attempts > 0 or has_run_failed { :resting } else { :stopped }
   }
 
-  Engine { phase, since: now, attempts, must_stop, is_run_inherited: phase.has_fuel }
+  Engine { phase, since: now, attempts, has_run_failed, is_run_inherited: phase.has_fuel }
 }
 
 // The count that has to be on the disk. A crank is counted there before it begins.
@@ -91,7 +97,7 @@ pub fn Engine.time_loading(self, now: Uptime, limits: config.Engine) -> Span {
 }
 
 // The engineer has seen to the engine, and allows it a new set of attempts.
-pub fn Engine.reset(edit self) { (@attempts, @failure, @must_stop) = (0, none, false) }
+pub fn Engine.reset(edit self) { (@attempts, @failure, @has_run_failed) = (0, none, false) }
 
 // The generator is feeding the line, which someone may be mending, so there's no time to cool.
 pub fn Engine.cut_off(edit self, now: Uptime) {
@@ -136,7 +142,7 @@ pub fn Engine.step(edit self, seen: Inputs, now: Uptime, limits: config.Engine) 
   }
 
   @advance(seen, now, limits)
-  if seen.is_running == false { @must_stop = false }
+  if seen.is_running == false { @has_run_failed = false }
 }
 
 fn Engine.advance(edit self, seen: Inputs, now: Uptime, limits: config.Engine) {
@@ -157,7 +163,7 @@ fn Engine.advance(edit self, seen: Inputs, now: Uptime, limits: config.Engine) {
     :cooling => if seen.is_needed
         and seen.has_voltage
         and seen.allows_new_run()
-        and not @must_stop {
+        and not @has_run_failed {
       @enter(:warming, now)
     } else if elapsed >= limits.cool_seconds {
       @enter(:resting, now)
@@ -183,7 +189,7 @@ fn Engine.wait_for_need(edit self, seen: Inputs, now: Uptime, limits: config.Eng
 }
 
 fn Engine.begin_run(edit self, phase: Phase, now: Uptime) {
-  (@failure, @must_stop, @is_run_inherited) = (none, false, false)
+  (@failure, @has_run_failed, @is_run_inherited) = (none, false, false)
   @enter(phase, now)
 }
 
@@ -231,6 +237,6 @@ fn Engine.enter(edit self, phase: Phase, now: Uptime) {
 }
 
 fn Engine.give_up(edit self, failure: Failure, next: Phase, now: Uptime) {
-  (@failure, @must_stop) = (failure, true)
+  (@failure, @has_run_failed) = (failure, true)
   @enter(next, now)
 }

@@ -119,8 +119,8 @@ spec fn cranks_with_care(
 
 // A failure is remembered for as long as the engine keeps its fuel.
 spec fn stops_after_failing(before: Controller, after: Controller) -> Bool {
-  not (before.engine.must_stop and before.outputs().fuel and after.outputs().fuel)
-    or after.engine.must_stop
+  not (before.engine.has_run_failed and before.outputs().fuel and after.outputs().fuel)
+    or after.engine.has_run_failed
 }
 
 // No phase outlasts its timeout, and nothing but a new phase restarts the timer.
