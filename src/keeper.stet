@@ -6,7 +6,7 @@ import ./bookkeeper { Bookkeeper }
 import ./checkpoint { Saver, Checkpoints, Checkpoint }
 import ./config { Config, Name }
 import ./controller { Controller, Handover, Inputs, Readings }
-import ./holds { Holds }
+import ./hold_watch { Holds }
 import ./journal { Backlog, Journal, note }
 import ./load_test { LoadTest }
 import ./notices { Inbox, Notices }
@@ -31,12 +31,12 @@ pub fn run(site: Path, config: Config) {
       and saved == Checkpoint { ..loaded, last_test: saved.last_test }
   }
 
-  with Checkpoints = Saver(), Journal = Backlog(), Holds = holds.Watch(), Status = Board() {
+  with Checkpoints = Saver(), Journal = Backlog(), Holds = hold_watch.Watch(), Status = Board() {
     note("keeper: started")
     saved = load_checkpoint(site, config)
     cores.each(5, thread => match thread {
       0 => keep_tower(site, config, saved)
-      1 => holds.poll(site)
+      1 => hold_watch.poll(site)
       2 => checkpoint.keep_saved(site)
       3 => journal.keep_written(site)
       else => status.keep_saved(site, config)
@@ -326,7 +326,7 @@ fn Keeper.report(
   edit self,
   readings: Readings,
   now: Uptime,
-  held: holds.Known,
+  held: hold_watch.Known,
   earlier_test: LoadTest?,
   unreadable: [Sensor],
 ) {

@@ -9,6 +9,8 @@ import sockets
 import time
 import ./checkpoint
 import ./config { Config, Name }
+import ./hold_commands
+import ./hold_watch
 import ./holds
 import ./journal
 import ./keeper
@@ -28,7 +30,7 @@ claim never uses relays.apply except [keeper.Keeper.step]
 claim never uses checkpoint.save except [checkpoint.keep_saved]
 
 // Only the engineer changes the holds.
-claim never uses holds.change except [hold, release]
+claim never uses hold_commands.change except [hold, release]
 
 claim never uses files except [
   files.read,
@@ -43,8 +45,8 @@ claim never uses files except [
   status.keep_saved,
   notices.send,
   test_requests.send,
-  holds.change,
-  holds.make_durable,
+  hold_commands.change,
+  hold_watch.make_durable,
 ]
 
 // Keeps a cell tower powered from the grid, its batteries and a diesel generator.
@@ -153,13 +155,13 @@ fn announce_delivery(site: Path, due: Moment) {
 
 fn hold(site: Path, job: Name) {
   check_site(site)
-  jobs = holds.show(holds.change(site, :hold, job))
+  jobs = holds.show(hold_commands.change(site, :hold, job))
   Console.print("Held for {jobs}. Wait until status says STOPPED, then isolate the engine.")
 }
 
 fn release(site: Path, job: Name) {
   check_site(site)
-  jobs = holds.change(site, :release, job)
+  jobs = hold_commands.change(site, :release, job)
   if jobs.is_empty() {
     Console.print("No holds are left. Stand clear: the engine may crank.")
   } else {
@@ -169,7 +171,7 @@ fn release(site: Path, job: Name) {
 
 fn ask_for_test(site: Path, seconds: load_test.Seconds) {
   check_site(site)
-  if not holds.current(site).is_empty() { fail error.other("the engine is held") }
+  if not hold_commands.confirmed_jobs(site).is_empty() { fail error.other("the engine is held") }
   if not is_keeper_running(site) { fail error.other("the keeper isn't running") }
   test_requests.send(site, load_test.Request { asked: Clock.now(), seconds }) catch e {
     fail error.other("{e}. Stand clear: the request may still have reached the keeper")

@@ -2,7 +2,7 @@
 import ./config { Config, Name }
 import ./controller { Controller, Readings }
 import ./engine { Failure, Phase }
-import ./holds
+import ./hold_watch
 import ./load_test { LoadTest }
 import ./relays { Relay }
 import ./sensors { Sensor }
@@ -57,7 +57,7 @@ pub data Situation {
 pub fn Situation.of(
   state: Controller,
   readings: Readings,
-  held: holds.Known,
+  held: hold_watch.Known,
   faults: [Alarm],
   now: Uptime,
   config: Config,

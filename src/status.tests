@@ -1,6 +1,6 @@
 import ./checkpoint { Checkpoint }
 import ./controller { Controller, Handover }
-import ./holds
+import ./hold_watch
 import ./samples { site }
 import ./units { Litres, Percent }
 
@@ -13,7 +13,7 @@ fn warns(level: Level, time: Duration, readings: Readings, config: Config) -> Bo
     situation: Situation.of(
       state,
       readings,
-      holds.Known { jobs: Set(), is_readable: true },
+      hold_watch.Known { jobs: Set(), is_readable: true },
       [],
       0s,
       config,
