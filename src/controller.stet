@@ -10,6 +10,7 @@ import ./gauge { Gauge }
 import ./holds { Hold }
 import ./load_test { Tester }
 import ./shedding { Outlook, Shedding }
+import ./tank { Tank }
 import ./transfer { Overlap, Source, Switches, Transfer }
 import ./units { Level, Percent, Uptime, Volts }
 
@@ -57,17 +58,15 @@ pub type Controller {
   pub readonly grid: Grid,
   pub readonly demand: Demand,
   pub readonly shedding: Shedding,
-  pub readonly gauge: Gauge<Level>,
+  pub readonly tank: Tank,
   pub readonly last_reset: Moment?,
   pub readonly tester: Tester,
   battery: Gauge<Percent>,
   grid_awaited_since: Uptime? = none,
   overlap: Overlap,
-  is_stop_inherited: Bool,  // the stop at the reserve is an earlier run's
 }
   // The generator has the load only while it's needed, or is being tested.
-  claim if @engine.wants_load() { @demand.needs_generator() or @tester.is_under_way() }
-  claim if @is_stop_inherited { @demand.is_out_of_fuel }
+  claim if @engine.wants_load() { @demand.needs_generator(@tank) or @tester.is_under_way() }
   claim if @tester.is_under_way() and @tester.carrying_since is not none {
     @engine.phase is :supplying
   }
@@ -96,7 +95,7 @@ pub fn Controller.resume(
   claim result.overlap == overlap
   claim result.tester.waiting_since is none
   claim if result.is_run_for_test() { result.demand.charging_since is none }
-  claim result.is_stop_inherited == saved.is_out_of_fuel
+  claim (result.tank.stop == :inherited) == saved.is_out_of_fuel
   claim never_fuels_the_line(left.fuel, result, seen)
 
   // Its timers start afresh, and only a generator that an earlier run loaded skips its warming.
@@ -153,24 +152,17 @@ pub fn Controller.resume(
   is_charging = is_running and saved.last_test?.owns_run != true
   found.is_connected = found.is_connected and (is_charging or tester.is_under_way())
 
-  // A reset that's waiting is taken before the first step, and depends on the level.
-  var tank = gauge.for_fuel(now)
-  tank.observe(seen.fuel, now)
   Controller {
     engine: Engine.resume(saved.attempts, found, now, saved.has_run_failed),
     transfer: Transfer.resume(seen.switches, left.grid_switch),
     grid: Grid { last_bad: if is_running or left.shed > 0 { now } else { none } },
-    demand: Demand {
-      charging_since: if is_charging { now } else { none },
-      is_out_of_fuel: saved.is_out_of_fuel,
-    },
+    demand: Demand { charging_since: if is_charging { now } else { none } },
     shedding: Shedding.resume(left.shed, config),
-    gauge: tank,
+    tank: Tank.resume(saved.is_out_of_fuel, seen.fuel, now),
     last_reset: saved.last_reset,
     tester,
     battery: gauge.for_battery(now),
     overlap,
-    is_stop_inherited: saved.is_out_of_fuel,
   }
 }
 
@@ -188,7 +180,7 @@ pub fn Controller.checkpoint(self) -> Checkpoint {
   Checkpoint {
     attempts: @engine.attempts_to_save(),
     last_reset: @last_reset,
-    is_out_of_fuel: @demand.is_out_of_fuel,
+    is_out_of_fuel: @tank.is_out_of_fuel(),
     last_test: @tester.latest,
     has_run_failed: @engine.has_run_failed,
   }
@@ -205,7 +197,7 @@ pub fn Controller.take_reset(edit self, asked: Moment?) -> Bool {
 
   // It ends a stop at the reserve if the level is unknown, and only then.
   claim if result {
-    @demand.is_out_of_fuel == (old @demand.is_out_of_fuel and (old @gauge).level() is not none)
+    @tank.is_out_of_fuel() == (old @tank.is_out_of_fuel() and (old @tank.gauge).level() is not none)
   }
 
   claim @outputs() == old @outputs()
@@ -213,12 +205,7 @@ pub fn Controller.take_reset(edit self, asked: Moment?) -> Bool {
   if asked is none or asked == @last_reset { return false }
   @engine.reset()
   @last_reset = asked
-  if @demand.is_out_of_fuel and @gauge.level() is none {
-    // The tank may have been refilled, so old readings mustn't count if the gauge comes back.
-    (@demand.is_out_of_fuel, @is_stop_inherited) = (false, false)
-    @gauge.forget()
-  }
-
+  @tank.reset()
   true
 }
 
@@ -293,36 +280,31 @@ pub fn Controller.step(edit self, inputs: Inputs, config: Config) {
   claim watches_grid(old self, self, inputs, config)
 
   // These take the levels from the two gauges, which are shown each reading.
-  claim @gauge == after_reading(old @gauge, inputs.readings.fuel, inputs.now)
+  claim @tank.gauge == after_reading(old @tank.gauge, inputs.readings.fuel, inputs.now)
   claim @battery == after_reading(old @battery, inputs.readings.battery, inputs.now)
   claim protects_link(old self, self, inputs, config)
-  claim keeps_the_reserve(old self, self, @gauge.level(), config)
-  claim knows_need(self, inputs, @gauge.level(), config)
-  claim ignores_brief_returns(old self, self, inputs, @gauge.level(), config)
-  claim sheds_by_the_rules(old self, self, inputs, @gauge.level(), config)
+  claim keeps_the_reserve(old self, self, @tank.gauge.level(), config)
+  claim knows_need(self, inputs, @tank.gauge.level(), config)
+  claim ignores_brief_returns(old self, self, inputs, @tank.gauge.level(), config)
+  claim sheds_by_the_rules(old self, self, inputs, @tank.gauge.level(), config)
   claim if (old @shedding).is_recognizable(config) { @shedding.is_recognizable(config) }
 
   Inputs { readings, now, time_to_delivery, .. } = inputs
   @grid.observe(readings.grid_volts, now, config.supply)
-  @gauge.observe(readings.fuel, now)
   @battery.observe(readings.battery, now)
   @overlap.observe(readings.switches, now)
   @watch_grid_switch(readings.switches, now, config)
   has_grid = @grid.is_steady(now, config.supply) and not @is_grid_out_of_reach(now)
-  fuel = @gauge.level()
+  fuel = @tank.gauge.level()
 
-  // Just after a restart a splash can move the level, so that can't end an earlier run's stop.
-  refilled = config.fuel.reserve_litres + config.fuel.gauge_tolerance_litres
-  @is_stop_inherited = @is_stop_inherited and not @gauge.has_mostly_read(level => level > refilled)
-  if not @is_stop_inherited { @demand.observe_fuel(fuel, config) }
-
+  @tank.observe(readings.fuel, now, config.fuel)
   @demand.update(has_grid, @battery.live_level(), now, config)
   var seen = engine_inputs(readings, inputs.hold, inputs.saved_attempts, config)
-  var verdict = @tester.judge(@engine, seen, @demand.is_out_of_fuel, now, config.engine)
+  var verdict = @tester.judge(@engine, seen, @tank.is_out_of_fuel(), now, config.engine)
 
   // A charge calls back an engine that's cooling, but a test waits for it.
   is_tested = @tester.is_under_way() and verdict is none and @engine.phase is not :cooling
-  seen.is_needed = (@demand.needs_generator() or is_tested) and inputs.hold is not :held
+  seen.is_needed = (@demand.needs_generator(@tank) or is_tested) and inputs.hold is not :held
   old_failure = @engine.failure
   if @overlap.is_too_long(now) { @engine.cut_off(now) }
   @engine.step(seen, now, config.engine)

@@ -408,7 +408,7 @@ test "any lasting reading of the battery is acted on in 12 seconds" (
 ) {
   var rig = history.play()
   rig.read_battery(percent, 12s)
-  is_needed = rig.controller.demand.needs_generator()
+  is_needed = rig.controller.demand.needs_generator(rig.controller.tank)
   if percent <= 40 { expect is_needed == history.has_fuel }
   if percent >= 90 { expect not is_needed }
 
@@ -464,8 +464,9 @@ test "no restart ends a stop at the reserve sooner, whatever the gauge reads" (
     for _ in 0..seconds {
       rig.run(1s)
       undisturbed.run(1s)
-      if undisturbed.controller.demand.needs_generator() { return }
-      expect not rig.controller.demand.needs_generator() and not rig.tower.relays.fuel
+      if undisturbed.controller.demand.needs_generator(undisturbed.controller.tank) { return }
+      expect not rig.controller.demand.needs_generator(rig.controller.tank)
+        and not rig.tower.relays.fuel
     }
   }
 }

@@ -28,7 +28,7 @@ fn needs(percents: [Percent?]) -> List<Bool> {
   var demand = Demand {}, answers = List<Bool>()
   for hour, percent in percents {
     demand.update(false, percent, 1h * hour, site())
-    answers.push(demand.needs_generator())
+    answers.push(demand.needs_generator(Tank.resume(false, 500, 0s)))
   }
 
   answers
@@ -45,20 +45,4 @@ test "a battery that can't be read is charged" {
 test "a battery that never fills is charged for eight hours, or for as long as it's low" {
   expect needs([40, 70, 70, 70, 70, 70, 70, 70, 70]).find(false) == 8
   expect not needs([40, 40, 40, 40, 40, 40, 40, 40, 40, 40]).has(false)
-}
-
-test "the engine stops at the reserve, and a wobbling gauge doesn't start it again" {
-  var demand = Demand { charging_since: 0s }
-  steps: [(Level?, Bool)] = [
-    (none, true),
-    (10.1, true),
-    (10, false),
-    (15, false),
-    (none, false),
-    (15.1, true),
-  ]
-  for (level, is_needed) in steps {
-    demand.observe_fuel(level, site())
-    expect demand.needs_generator() == is_needed
-  }
 }

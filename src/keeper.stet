@@ -341,7 +341,7 @@ fn Keeper.report(
     today: Clock.now(),
     situation: current,
     readings,
-    fuel: @controller.gauge.level(),
+    fuel: @controller.tank.gauge.level(),
     delivery: @delivery,
     books: @bookkeeper.books,
   })
@@ -350,7 +350,7 @@ fn Keeper.report(
 fn Keeper.keep_books(edit self, readings: Readings, now: Uptime) {
   // Hours count whoever started the engine. If its sensors have failed, its fuel relay decides.
   is_running = readings.is_running(@config) else @controller.outputs().fuel
-  level = @controller.gauge.settled_level()
+  level = @controller.tank.gauge.settled_level()
   lines = @bookkeeper.step(is_running, level, now, Clock.now(), @config.fuel)
   for line in lines { note(line) }
   if not lines.is_empty() or now >= @next_books_save {

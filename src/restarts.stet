@@ -52,7 +52,7 @@ pub type Site {
   claim @saver.on_disk is none or (@saving is none and (@disk is none or @disk == @saver.on_disk))
 
   // No restart forgets a stop at the reserve.
-  claim if @is_tank_low { @controller.demand.is_out_of_fuel }
+  claim if @is_tank_low { @controller.tank.is_out_of_fuel() }
   claim if @is_tank_low {
     @disk?.is_out_of_fuel == true and @saving?.is_out_of_fuel != false
   }
@@ -81,7 +81,7 @@ pub fn Site.happen(edit self, event: Event) {
 
   match event {
     :step(readings, hold, asked_test, now, today, time_to_delivery) => {
-      is_level_known = @controller.gauge.level() is not none
+      is_level_known = @controller.tank.gauge.level() is not none
       if @controller.take_reset(@reset) {
         @saver.want(@controller.checkpoint())
         if @is_reset_owed { (@cranks, @is_reset_owed) = (0, false) }
@@ -119,9 +119,9 @@ pub fn Site.happen(edit self, event: Event) {
       if @controller.outputs().fuel and not before.phase.has_fuel { @is_run_inherited = false }
 
       refilled = @config.fuel.reserve_litres + @config.fuel.gauge_tolerance_litres
-      if @controller.gauge.level() is some(level) and level > refilled { @is_tank_low = false }
+      if @controller.tank.gauge.level() is some(level) and level > refilled { @is_tank_low = false }
       is_saved = @saver.saved_attempts() is not none and @disk is not none
-      if @controller.demand.is_out_of_fuel and is_saved { @is_tank_low = true }
+      if @controller.tank.is_out_of_fuel() and is_saved { @is_tank_low = true }
     }
     :save_begins => if @saving is none { @saving = @saver.begin_save() }
     :save_reaches_disk => if @saving is not none { @disk = @saving }

@@ -107,7 +107,8 @@ spec fn cranks_with_care(
   inputs: Inputs,
   config: Config,
 ) -> Bool {
-  is_wanted = (after.demand.needs_generator() or after.is_testing()) and inputs.hold != :held
+  is_wanted =
+    (after.demand.needs_generator(after.tank) or after.is_testing()) and inputs.hold != :held
   is_good_start = is_in_range(inputs.readings.generator_volts, config)
     and (before.has_spent(:supplying, config.engine.prove_seconds, inputs.now)
       or (before.outputs().fuel and not is_wanted and not before.engine.is_run_inherited))
@@ -174,7 +175,7 @@ spec fn makes_progress(
   inputs: Inputs,
   config: Config,
 ) -> Bool {
-  is_needed = after.demand.charging_since is not none and not after.demand.is_out_of_fuel
+  is_needed = after.demand.charging_since is not none and not after.tank.is_out_of_fuel()
   if not is_needed and not after.is_testing() { return true }
   if inputs.hold == :held or (inputs.hold == :unknown and not before.outputs().fuel) { return true }
   if reads_joined(inputs.readings) { return true }
@@ -263,7 +264,9 @@ spec fn ignores_brief_returns(
       and now - since >= config.engine.run_timeout_seconds)
     or (fuel is some(litres) and litres <= config.fuel.reserve_litres)
     or inputs.hold == :held
-    or (before.is_testing() and not after.is_testing() and not before.demand.needs_generator())
+    or (before.is_testing()
+      and not after.is_testing()
+      and not before.demand.needs_generator(before.tank))
   not is_carrying or may_stop or (after.outputs().fuel and after.outputs().connected == :generator)
 }
 
@@ -277,34 +280,34 @@ spec fn keeps_the_reserve(
 ) -> Bool {
   reserve = config.fuel.reserve_litres
   refilled = reserve + config.fuel.gauge_tolerance_litres
-  is_inherited =
-    before.is_stop_inherited and not after.gauge.has_mostly_read(level => level > refilled)
+  is_inherited = before.tank.stop == :inherited
+    and not after.tank.gauge.has_mostly_read(level => level > refilled)
   is_stopped = match fuel {
     some(litres) if litres <= reserve => true
     some(litres) if litres > refilled => is_inherited
-    else => before.demand.is_out_of_fuel
+    else => before.tank.is_out_of_fuel()
   }
 
-  after.is_stop_inherited == is_inherited
-    and after.demand.is_out_of_fuel == is_stopped
+  (after.tank.stop == :inherited) == is_inherited
+    and after.tank.is_out_of_fuel() == is_stopped
     and not (is_stopped and after.outputs().fuel and not before.outputs().fuel)
 }
 
 // The generator is needed when there's no grid, the battery is at its start level or can't be read,
 // and there's fuel. It isn't while there's a grid, or once the fuel is at its reserve.
 spec fn knows_need(after: Controller, inputs: Inputs, fuel: Level?, config: Config) -> Bool {
-  is_needed = after.demand.charging_since is not none and not after.demand.is_out_of_fuel
+  is_needed = after.demand.charging_since is not none and not after.tank.is_out_of_fuel()
   is_charged = inputs.readings.battery is not none
     and after.battery.live_level() is some(percent)
     and percent > config.battery.start_percent
   reserve = config.fuel.reserve_litres
   if after.has_grid(inputs.now, config) { return not is_needed }
-  litres = fuel else return is_needed or is_charged or after.demand.is_out_of_fuel
+  litres = fuel else return is_needed or is_charged or after.tank.is_out_of_fuel()
   if litres <= reserve { return not is_needed }
   is_needed
     or is_charged
     or litres <= reserve + config.fuel.gauge_tolerance_litres
-    or after.is_stop_inherited
+    or after.tank.stop == :inherited
 }
 
 // The rules of shedding hold of the tower's own readings, and decide what's switched off.
@@ -382,12 +385,12 @@ spec fn ends_tests(before: Controller, after: Controller, inputs: Inputs) -> Boo
   }
 
   if not after.is_testing() {
-    return before.is_in_run() or not after.is_in_run() or after.demand.needs_generator()
+    return before.is_in_run() or not after.is_in_run() or after.demand.needs_generator(after.tank)
   }
 
   before.tester.waiting_since is not none
     and inputs.hold != :held
-    and not after.demand.is_out_of_fuel
+    and not after.tank.is_out_of_fuel()
     and (after.engine.failure is none or after.engine.failure == before.engine.failure)
     and (after.is_in_run() or not before.is_in_run())
     and (after.engine.phase is :supplying or before.engine.phase is not :supplying)
@@ -432,7 +435,7 @@ spec fn passes_fairly(
     some(:passed) => is_done
     some(:failed(:restart)) => before.tester.waiting_since is none
     some(:failed(:held)) => inputs.hold == :held
-    some(:failed(:reserve)) => after.demand.is_out_of_fuel
+    some(:failed(:reserve)) => after.tank.is_out_of_fuel()
     else => not is_carrying
   }
 }

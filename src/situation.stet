@@ -67,10 +67,13 @@ pub fn Situation.of(
   if state.engine.is_locked_out(config.engine) { alarms.push(:locked_out) }
   if phase is :preparing and now - state.engine.since >= slow_save { alarms.push(:count_unsaved) }
   if phase is :stopped and readings.is_running(config) == true { alarms.push(:running_unbidden) }
-  if state.demand.is_out_of_fuel { alarms.push(:out_of_fuel) }
+  if state.tank.is_out_of_fuel() { alarms.push(:out_of_fuel) }
   if state.is_grid_out_of_reach(now) { alarms.push(:grid_out_of_reach) }
   if readings.switches.may_backfeed() { alarms.push(:may_backfeed) }
-  if held.hold() is :held and state.demand.needs_generator() { alarms.push(:needed_but_held) }
+  if held.hold() is :held and state.demand.needs_generator(state.tank) {
+    alarms.push(:needed_but_held)
+  }
+
   if not held.is_readable { alarms.push(:holds_unreadable) }
   Situation {
     is_grid_steady: state.grid.is_steady(now, config.supply),
