@@ -49,6 +49,17 @@ pub data Handover {
   shed: Size = 0,
 }
 
+// If the engine can't be read, its fuel relay decides.
+fn Handover.had_running_engine(self, seen: Readings, config: Config) -> Bool {
+  seen.is_running(config) else @fuel
+}
+
+// A switch that reads closed may be stuck, so it shows that the engine has warmed only if an
+// earlier run closed it.
+fn Handover.had_loaded_generator(self, seen: Readings, config: Config) -> Bool {
+  @generator_switch and seen.switches.generator == :closed and seen.is_running(config) == true
+}
+
 // How long the grid may be there without its switch closing, before the keeper does without it.
 const grid_switch_timeout = 30s
 
@@ -133,29 +144,25 @@ pub fn Controller.resume(
   // ago.
   claim if result.outputs().fuel or left.shed > 0 { result.grid.last_bad == now }
 
-  // If the engine can't be read, its fuel relay decides. A switch that reads closed may be stuck,
-  // so it shows that the engine has warmed only if an earlier run closed it.
-  var found = engine_inputs(seen, hold, none, config)
-  found.is_connected = found.is_connected
-    and left.generator_switch
-    and found.is_running == true
-    and not saved.is_out_of_fuel
-  is_running = found.is_running else left.fuel
-
-  // An engine whose fuel was cut still reads running as it runs down.
-  is_barred = saved.is_out_of_fuel or saved.has_run_failed or seen.switches.may_backfeed()
-  may_have_fuel = left.fuel or (hold is :free and not is_barred)
-  found.is_running = is_running and may_have_fuel
-
   // An engine that was running only for a test shows no need of a charge.
+  was_running = left.had_running_engine(seen, config)
+  is_charging = was_running and saved.last_test?.owns_run != true
   tester = Tester.resume(saved.last_test)
-  is_charging = is_running and saved.last_test?.owns_run != true
-  found.is_connected = found.is_connected and (is_charging or tester.is_under_way())
+  is_wanted = (is_charging or tester.is_under_way()) and not saved.is_out_of_fuel
+
+  has_fuel = was_running and (left.fuel or may_restore_fuel(saved, seen, hold))
+  takeover: engine.Takeover = if not has_fuel {
+    :without_fuel
+  } else if is_wanted and left.had_loaded_generator(seen, config) {
+    :loaded
+  } else {
+    :unloaded
+  }
 
   Controller {
-    engine: Engine.resume(saved.attempts, found, now, saved.has_run_failed),
+    engine: Engine.resume(saved.attempts, takeover, now, saved.has_run_failed),
     transfer: Transfer.resume(seen.switches, left.grid_switch),
-    grid: Grid { last_bad: if is_running or left.shed > 0 { now } else { none } },
+    grid: Grid { last_bad: if was_running or left.shed > 0 { now } else { none } },
     demand: Demand { charging_since: if is_charging { now } else { none } },
     shedding: Shedding.resume(left.shed, config),
     tank: Tank.resume(saved.is_out_of_fuel, seen.fuel, now),
@@ -164,6 +171,13 @@ pub fn Controller.resume(
     battery: gauge.for_battery(now),
     overlap,
   }
+}
+
+// An engine whose fuel was cut still reads running as it runs down, so any reason to have cut it
+// keeps it off.
+fn may_restore_fuel(saved: Checkpoint, seen: Readings, hold: Hold) -> Bool {
+  is_barred = saved.is_out_of_fuel or saved.has_run_failed or seen.switches.may_backfeed()
+  hold is :free and not is_barred
 }
 
 pub fn Controller.outputs(self) -> Outputs {

@@ -53,20 +53,24 @@ pub type Engine {
   earlier_loading: Span = 0s,  // the part of the load timeout that was used before this phase
 }
 
-// Takes over after a restart. An engine that's running is left running, if only to cool, and one
-// that may have just been cranked, or has just failed, gets its rest.
+// How a restart takes the engine over.
+pub type Takeover = without_fuel | unloaded | loaded
+
+// An engine that has fuel is left running, if only to cool. One that may have just been cranked, or
+// has just failed, gets its rest.
 pub fn Engine.resume(
   attempts: Size,
-  seen: Inputs,
+  takeover: Takeover,
   now: Uptime,
   has_run_failed: Bool = false,
 ) -> Engine {
   claim result.attempts == attempts and result.phase is not :cranking
 
-  phase: Phase = if seen.is_running == true {
-    if has_run_failed { :cooling } else if seen.is_connected { :supplying } else { :warming }
-  } else {
-    if attempts > 0 or has_run_failed { :resting } else { :stopped }
+  phase: Phase = match takeover {
+    :without_fuel => if attempts > 0 or has_run_failed { :resting } else { :stopped }
+    _ if has_run_failed => :cooling
+    :unloaded => :warming
+    :loaded => :supplying
   }
 
   Engine { phase, since: now, attempts, has_run_failed, is_run_inherited: phase.has_fuel }

@@ -19,7 +19,9 @@ const carrying = Inputs { ..ready, is_connected: true }
 // An engine that's stepped each second, with a disk that saves at once.
 type Bench { engine: Engine, now: Uptime = 0s, limits: config.Engine = site().engine }
 
-fn Bench.new(attempts: Size = 0) -> Bench { Bench { engine: Engine.resume(attempts, idle, 0s) } }
+fn Bench.new(attempts: Size = 0) -> Bench {
+  Bench { engine: Engine.resume(attempts, :without_fuel, 0s) }
+}
 
 fn Bench.step(edit self, seen: Inputs) {
   @now += 1s
@@ -113,7 +115,7 @@ test "an engine that's needed again as it cools isn't stopped and cranked" {
 }
 
 test "nothing is cranked until the count is saved, and waiting for that costs no attempt" {
-  var engine = Engine.resume(0, idle, 0s)
+  var engine = Engine.resume(0, :without_fuel, 0s)
   for second in 0..100 {
     engine.step(Inputs { ..dead, saved_attempts: 0 }, 1s * second, site().engine)
   }
@@ -133,8 +135,8 @@ test "a restart keeps the count and the rest, and leaves a running engine runnin
   expect bench.until(:cranking, dead) == 32s and bench.engine.attempts == 3
   bench = Bench(each(3, 4))
   expect bench.until(:cranking, dead) is none
-  expect Engine.resume(3, carrying, 0s).phase == :supplying
-  expect Engine.resume(3, ready, 0s).phase == :warming
+  expect Engine.resume(3, :loaded, 0s).phase == :supplying
+  expect Engine.resume(3, :unloaded, 0s).phase == :warming
 }
 
 test "an engine that's started by hand is warmed and loaded without a crank, even at the limit" {
