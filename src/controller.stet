@@ -39,6 +39,18 @@ pub data Inputs {
   saved_attempts: Size?,
 }
 
+fn Inputs.for_engine(self, config: Config) -> engine.Inputs {
+  engine.Inputs {
+    hold: @hold,
+    is_running: @readings.is_running(config),
+    has_voltage: config.supply.is_good(@readings.generator_volts),
+    is_voltage_high: @readings.generator_volts is some(volts) and volts > config.supply.max_volts,
+    is_connected: @readings.switches.generator == :closed,
+    may_backfeed: @readings.switches.may_backfeed(),
+    saved_attempts: @saved_attempts,
+  }
+}
+
 pub data Outputs { fuel: Bool, starter: Bool, connected: Source?, shed: Size }
 
 // How an earlier run left the relays.
@@ -303,37 +315,52 @@ pub fn Controller.step(edit self, inputs: Inputs, config: Config) {
   claim sheds_by_the_rules(old self, self, inputs, @tank.gauge.level(), config)
   claim if (old @shedding).is_recognizable(config) { @shedding.is_recognizable(config) }
 
-  Inputs { readings, now, time_to_delivery, .. } = inputs
+  @observe(inputs.readings, inputs.now, config)
+  has_grid = @grid.is_steady(inputs.now, config.supply) and not @is_grid_out_of_reach(inputs.now)
+  @run_generator(inputs, has_grid, config)
+  @choose_source(inputs.readings, inputs.now, config)
+  @shed(has_grid, inputs.time_to_delivery, config)
+}
+
+fn Controller.observe(edit self, readings: Readings, now: Uptime, config: Config) {
   @grid.observe(readings.grid_volts, now, config.supply)
   @battery.observe(readings.battery, now)
   @overlap.observe(readings.switches, now)
   @watch_grid_switch(readings.switches, now, config)
-  has_grid = @grid.is_steady(now, config.supply) and not @is_grid_out_of_reach(now)
-  fuel = @tank.gauge.level()
+}
 
-  @tank.observe(readings.fuel, now, config.fuel)
+// The tank, the charge and the test are updated along with the engine, so that it never keeps a
+// load that nothing wants.
+fn Controller.run_generator(edit self, inputs: Inputs, has_grid: Bool, config: Config) {
+  (now, seen) = (inputs.now, inputs.for_engine(config))
+  @tank.observe(inputs.readings.fuel, now, config.fuel)
   @demand.update(has_grid, @battery.live_level(), now, config)
-  var seen = engine_inputs(readings, inputs.hold, inputs.saved_attempts, config)
   var verdict = @tester.judge(@engine, seen, @tank.is_out_of_fuel(), now, config.engine)
 
   // A charge calls back an engine that's cooling, but a test waits for it.
   is_tested = @tester.is_under_way() and verdict is none and @engine.phase is not :cooling
-  seen.is_needed = (@demand.needs_generator(@tank) or is_tested) and inputs.hold is not :held
+  is_needed = (@demand.needs_generator(@tank) or is_tested) and inputs.hold is not :held
   old_failure = @engine.failure
   if @overlap.is_too_long(now) { @engine.cut_off(now) }
-  @engine.step(seen, now, config.engine)
+  @engine.step(is_needed, seen, now, config.engine)
+
   if @engine.failure is some(failure) and old_failure != failure { verdict = :fault(failure) }
   if verdict is some(given) { @tester.end(given, inputs.today) }
   has_stopped = not @engine.phase.has_fuel and seen.is_running == false
   @tester.follow_run(@demand.is_charging(), has_stopped)
+}
 
-  // Without the generator, the tower stays on the grid even while that's down, so that each brief
-  // return charges the battery a little.
+// Without the generator, the tower stays on the grid even while that's down, so that each brief
+// return charges the battery a little.
+fn Controller.choose_source(edit self, readings: Readings, now: Uptime, config: Config) {
   is_generator_ready = @engine.wants_load() and config.supply.is_good(readings.generator_volts)
   @transfer.step(if is_generator_ready { :generator } else { :grid }, readings.switches, now)
+}
 
+fn Controller.shed(edit self, has_grid: Bool, time_to_delivery: Duration, config: Config) {
   // A keeper's first readings are enough to start a charge, but not to switch off the link.
   battery = @battery.confirmed_level()
+  fuel = @tank.gauge.level()
   has_generator = @engine.phase is :supplying
   @shedding.update(Outlook { has_grid, has_generator, battery, fuel, time_to_delivery }, config)
 }
@@ -351,23 +378,5 @@ fn Controller.watch_grid_switch(edit self, seen: Switches, now: Uptime, config: 
     @grid_awaited_since = @grid_awaited_since else now
   } else if not @is_grid_out_of_reach(now) {
     @grid_awaited_since = none
-  }
-}
-
-fn engine_inputs(
-  seen: Readings,
-  hold: Hold,
-  saved_attempts: Size?,
-  config: Config,
-) -> engine.Inputs {
-  engine.Inputs {
-    is_needed: false,
-    hold,
-    is_running: seen.is_running(config),
-    has_voltage: config.supply.is_good(seen.generator_volts),
-    is_voltage_high: seen.generator_volts is some(volts) and volts > config.supply.max_volts,
-    is_connected: seen.switches.generator == :closed,
-    may_backfeed: seen.switches.may_backfeed(),
-    saved_attempts,
   }
 }

@@ -24,7 +24,6 @@ pub table Failure | description: Str {
 }
 
 pub data Inputs {
-  is_needed: Bool,
   hold: Hold,
   is_running: Bool?,  // none if the sensors can't tell
   has_voltage: Bool,
@@ -108,7 +107,7 @@ pub fn Engine.cut_off(edit self, now: Uptime) {
   if @phase.has_fuel { @give_up(:both_closed, :resting, now) }
 }
 
-pub fn Engine.step(edit self, seen: Inputs, now: Uptime, limits: config.Engine) {
+pub fn Engine.step(edit self, is_needed: Bool, seen: Inputs, now: Uptime, limits: config.Engine) {
   // Every crank is counted, is within the limit, and is on the disk before it begins.
   claim if @phase is :cranking and old @phase is not :cranking {
     @attempts == old @attempts + 1
@@ -120,8 +119,7 @@ pub fn Engine.step(edit self, seen: Inputs, now: Uptime, limits: config.Engine) 
   claim if @attempts < old @attempts {
     seen.is_running == true
       and seen.has_voltage
-      and (not seen.is_needed
-        or (old @phase is :supplying and now - old @since >= limits.prove_seconds))
+      and (not is_needed or (old @phase is :supplying and now - old @since >= limits.prove_seconds))
   }
 
   // The starter never grinds against an engine that's turning, or that might be.
@@ -145,11 +143,11 @@ pub fn Engine.step(edit self, seen: Inputs, now: Uptime, limits: config.Engine) 
     @time_loading(now, limits) == @time_loading(@since, limits)
   }
 
-  @advance(seen, now, limits)
+  @advance(is_needed, seen, now, limits)
   if seen.is_running == false { @has_run_failed = false }
 }
 
-fn Engine.advance(edit self, seen: Inputs, now: Uptime, limits: config.Engine) {
+fn Engine.advance(edit self, is_needed: Bool, seen: Inputs, now: Uptime, limits: config.Engine) {
   elapsed = now - @since
   if @phase is :warming | :loading | :supplying | :cooling and seen.is_running == false {
     return @give_up(:stalled, :resting, now)
@@ -161,10 +159,10 @@ fn Engine.advance(edit self, seen: Inputs, now: Uptime, limits: config.Engine) {
   }
 
   match @phase {
-    :stopped | :preparing => @wait_for_need(seen, now, limits)
+    :stopped | :preparing => @wait_for_need(is_needed, seen, now, limits)
     :cranking => @crank(seen, now, limits)
-    :warming | :loading | :supplying => @run(seen, now, limits)
-    :cooling => if seen.is_needed
+    :warming | :loading | :supplying => @run(is_needed, seen, now, limits)
+    :cooling => if is_needed
         and seen.has_voltage
         and seen.allows_new_run()
         and not @has_run_failed {
@@ -176,13 +174,19 @@ fn Engine.advance(edit self, seen: Inputs, now: Uptime, limits: config.Engine) {
   }
 }
 
-fn Engine.wait_for_need(edit self, seen: Inputs, now: Uptime, limits: config.Engine) {
+fn Engine.wait_for_need(
+  edit self,
+  is_needed: Bool,
+  seen: Inputs,
+  now: Uptime,
+  limits: config.Engine,
+) {
   if not seen.allows_new_run() {
     @enter(:stopped, now)
-  } else if seen.is_needed and seen.is_running == true {
+  } else if is_needed and seen.is_running == true {
     // Someone has started it by hand, or it never stopped.
     @begin_run(:warming, now)
-  } else if not seen.is_needed or seen.is_running is none or @attempts >= limits.attempt_limit {
+  } else if not is_needed or seen.is_running is none or @attempts >= limits.attempt_limit {
     @enter(:stopped, now)
   } else if @phase is :preparing and seen.saved_attempts == @attempts + 1 {
     @attempts += 1
@@ -210,14 +214,14 @@ fn Engine.crank(edit self, seen: Inputs, now: Uptime, limits: config.Engine) {
   }
 }
 
-fn Engine.run(edit self, seen: Inputs, now: Uptime, limits: config.Engine) {
+fn Engine.run(edit self, is_needed: Bool, seen: Inputs, now: Uptime, limits: config.Engine) {
   elapsed = now - @since
   is_sound = seen.is_sound()
   if @phase is :warming
       and seen.hold is not :held
       and (elapsed < limits.warm_seconds or not is_sound) {
     if elapsed >= limits.warm_timeout_seconds { @give_up(:no_voltage, :cooling, now) }
-  } else if not seen.is_needed {
+  } else if not is_needed {
     // An earlier keeper may have seen this start fail, and died before it could save that.
     if is_sound and not @is_run_inherited { @attempts = 0 }
     @enter(:cooling, now)

@@ -1,7 +1,6 @@
 import ./samples { site }
 
-const idle = Inputs {
-  is_needed: false,
+const dead = Inputs {
   hold: :free,
   is_running: false,
   has_voltage: false,
@@ -11,7 +10,6 @@ const idle = Inputs {
   saved_attempts: none,
 }
 
-const dead = Inputs { ..idle, is_needed: true }
 const turning = Inputs { ..dead, is_running: true }
 const ready = Inputs { ..turning, has_voltage: true }
 const carrying = Inputs { ..ready, is_connected: true }
@@ -23,17 +21,22 @@ fn Bench.new(attempts: Size = 0) -> Bench {
   Bench { engine: Engine.resume(attempts, :without_fuel, 0s) }
 }
 
-fn Bench.step(edit self, seen: Inputs) {
+fn Bench.step(edit self, seen: Inputs, is_needed: Bool = true) {
   @now += 1s
-  @engine.step(Inputs { ..seen, saved_attempts: @engine.attempts_to_save() }, @now, @limits)
+  @engine.step(
+    is_needed,
+    Inputs { ..seen, saved_attempts: @engine.attempts_to_save() },
+    @now,
+    @limits,
+  )
 }
 
 // Returns how long it takes to reach this phase, or none if it takes over an hour.
-fn Bench.until(edit self, phase: Phase, seen: Inputs) -> Duration? {
+fn Bench.until(edit self, phase: Phase, seen: Inputs, is_needed: Bool = true) -> Duration? {
   began = @now
   while @engine.phase != phase {
     if @now - began > 1h { return none }
-    @step(seen)
+    @step(seen, is_needed)
   }
 
   @now - began
@@ -50,10 +53,9 @@ fn Bench.supplying() -> Bench {
 
 test "a run goes through cranking, warming, loading and cooling" {
   var bench = Bench.supplying()
-  unneeded = Inputs { ..ready, is_needed: false }
-  expect bench.until(:cooling, unneeded) == 1s
-  expect bench.until(:resting, unneeded) == 3m
-  expect bench.until(:stopped, idle) == 30s
+  expect bench.until(:cooling, ready, is_needed: false) == 1s
+  expect bench.until(:resting, ready, is_needed: false) == 3m
+  expect bench.until(:stopped, dead, is_needed: false) == 30s
   expect bench.engine.attempts == 0 and bench.engine.failure is none
 }
 
@@ -91,8 +93,8 @@ test "five minutes under load clear the count" {
 test "a start that turns out not to be needed costs no attempt" {
   var bench = Bench()
   expect bench.until(:cranking, dead) is not none
-  bench.step(idle)
-  expect bench.until(:cooling, Inputs { ..ready, is_needed: false }) == 61s
+  bench.step(dead, is_needed: false)
+  expect bench.until(:cooling, ready, is_needed: false) == 61s
   expect bench.engine.attempts == 0
 }
 
@@ -110,18 +112,18 @@ test "warming and loading time out, and the engine then cools and stops" {
 
 test "an engine that's needed again as it cools isn't stopped and cranked" {
   var bench = Bench.supplying()
-  bench.step(Inputs { ..ready, is_needed: false })
+  bench.step(ready, is_needed: false)
   expect bench.until(:loading, ready) == 61s and bench.engine.attempts == 0
 }
 
 test "nothing is cranked until the count is saved, and waiting for that costs no attempt" {
   var engine = Engine.resume(0, :without_fuel, 0s)
   for second in 0..100 {
-    engine.step(Inputs { ..dead, saved_attempts: 0 }, 1s * second, site().engine)
+    engine.step(true, Inputs { ..dead, saved_attempts: 0 }, 1s * second, site().engine)
   }
 
   expect engine.phase == :preparing and engine.attempts_to_save() == 1
-  engine.step(idle, 100s, site().engine)
+  engine.step(false, dead, 100s, site().engine)
   expect engine.attempts_to_save() == 0
 }
 
