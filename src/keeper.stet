@@ -2,25 +2,23 @@
 // slow has a task of its own, and a thread too if it writes to the disk, so the loop never waits.
 import cores
 import tasks
-import ./bookkeeper { Bookkeeper }
-import ./checkpoint { Saver, Checkpoints, Checkpoint }
+import ./checkpoint { Checkpoint, Checkpoints, Saver }
 import ./config { Config, Name }
 import ./controller { Controller, Handover, Inputs, Readings }
 import ./hold_watch { Holds }
 import ./journal { Backlog, Journal, note }
-import ./load_test { LoadTest }
+import ./load_test
 import ./notices { Inbox, Notices }
 import ./relays { Relay }
+import ./reporter { Reporter }
 import ./sensors { Latest, Sensor, Sensors }
 import ./shedding
 import ./situation { Alarm, Situation }
-import ./status { Board, Snapshot, Status }
+import ./status { Board, Status }
 import ./test_requests { Lookout, TestRequests }
 import ./transfer { Overlap }
-import ./units { Uptime, show_time }
 
 const step_interval = 500ms
-const books_interval = 1m
 
 // Runs until it's canceled.
 pub fn run(site: Path, config: Config) {
@@ -89,12 +87,8 @@ type Keeper {
   equipment: List<Name>,
   started: MonotonicTime,
   controller: Controller,
-  bookkeeper: Bookkeeper,
-  awaits_driver: Bool = true,
-  delivery: Moment? = none,
-  next_books_save: Uptime = 0s,
+  reporter: Reporter,
   faulty_relays: List<Relay> = [],
-  logged: Situation? = none,
 }
   // The relays are written in the configured order: minor, major, and the link last.
   claim @equipment
@@ -113,7 +107,7 @@ fn control(site: Path, config: Config, saved: Checkpoint) {
     if tasks.sleep(step_interval) is not :woke { break }
   }
 
-  Journal.post_books(keeper.bookkeeper.books)
+  keeper.reporter.post_books()
 
   // The rest of the relays stay as they are, so that a restart doesn't interrupt the supply.
   if keeper.controller.outputs().starter {
@@ -128,14 +122,14 @@ fn control(site: Path, config: Config, saved: Checkpoint) {
 // Waits for the driver, and takes the tower as it then stands. Returns none if the task is
 // canceled.
 fn take_over(site: Path, config: Config, saved: Checkpoint) -> Keeper? {
-  bookkeeper = Bookkeeper(journal.load_books(site))
+  reporter = Reporter(journal.load_books(site), saved.last_test)
   started = Clock.monotonic()
   equipment = config.equipment.in_order().map(load => load.name)
 
   // This first controller is never stepped. It's only there to be reported on during the wait.
   idle = Handover { shed: relays.left_shed(site, equipment) }
   controller = Controller.resume(saved, idle, Readings {}, Holds.known(started).hold(), 0s, config)
-  var keeper = Keeper { site, config, equipment, started, controller, bookkeeper }
+  var keeper = Keeper { site, config, equipment, started, controller, reporter }
   appeared = try keeper.wait_for_driver()
   _ = relays.turn_off(site, :starter)  // `run` may have tried before there was a relay to write.
   overlap = try wait_for_sensors(started, appeared)
@@ -147,7 +141,6 @@ fn take_over(site: Path, config: Config, saved: Checkpoint) -> Keeper? {
   }
 
   now = Clock.monotonic()
-  keeper.awaits_driver = false
   keeper.controller = Controller.resume(
     Checkpoint { ..saved, last_test: keeper.controller.tester.latest },
     left,
@@ -189,16 +182,17 @@ fn Keeper.stand_by(edit self) {
     wanted == Checkpoint { ..old @controller.checkpoint(), last_test: wanted.last_test }
   }
 
-  earlier_test = @controller.tester.latest
   if TestRequests.latest() is some(seen) {
     reason: load_test.Reason = if seen.asked_after is none { :restart } else { :engine_unreadable }
     @controller.refuse_test(seen.request, reason, Clock.now())
     Checkpoints.want(@controller.checkpoint())
   }
 
-  @take_delivery()
+  @reporter.take_delivery()
   now = Clock.monotonic()
-  @report(Readings {}, now - @started, Holds.known(now), earlier_test, Sensor.all)
+  shed = @controller.outputs().shed
+  current = Situation.without_driver(@controller.checkpoint(), shed, Holds.known(now), @config)
+  @reporter.report_wait(current, now - @started, @config)
 }
 
 // Gives each sensor and the holds time to answer once, and times any overlap of the switches
@@ -266,9 +260,8 @@ fn Keeper.step(edit self) {
 
   claim last Checkpoints.want(wanted) returned _ and wanted == @controller.checkpoint()
 
-  earlier_test = @controller.tester.latest
   @take_reset()
-  @take_delivery()
+  @reporter.take_delivery()
   @take_test()
   (now, today) = (Clock.monotonic(), Clock.now())
   var readings = Sensors.readings(now)
@@ -279,14 +272,18 @@ fn Keeper.step(edit self) {
     hold: held.hold(),
     now: now - @started,
     today,
-    time_to_delivery: shedding.time_to_delivery(@delivery, today, @config),
+    time_to_delivery: shedding.time_to_delivery(@reporter.delivery, today, @config),
     saved_attempts: Checkpoints.saved_attempts(),
   }
 
   @controller.step(inputs, @config)
   @faulty_relays = relays.apply(@site, @controller.outputs(), @equipment)
   Checkpoints.want(@controller.checkpoint())
-  @report(readings, inputs.now, held, earlier_test, Sensors.unreadable(now))
+
+  faults = Sensors.unreadable(now).map(sensor => Alarm.sensor(sensor))
+    + @faulty_relays.map(relay => Alarm.relay(relay))
+  current = Situation.of(@controller, readings, held, faults, inputs.now, @config)
+  @reporter.report_step(current, @controller, readings, inputs.now, @config)
 }
 
 fn Keeper.take_reset(edit self) {
@@ -295,15 +292,6 @@ fn Keeper.take_reset(edit self) {
     Checkpoints.want(@controller.checkpoint())
     note("engine: the attempt count was reset by request")
   }
-}
-
-fn Keeper.take_delivery(edit self) {
-  delivery = Notices.get(:delivery)
-  if delivery is some(due) and @delivery != due {
-    note("fuel: the next delivery is due at {show_time(due)}")
-  }
-
-  @delivery = delivery
 }
 
 fn Keeper.take_test(edit self) {
@@ -320,41 +308,4 @@ fn Keeper.take_test(edit self) {
   if is_behind and Holds.known(Clock.monotonic()).is_readable { return }
 
   @controller.take_test(sighting.request, sighting.asked_after.map(time => time - @started))
-}
-
-fn Keeper.report(
-  edit self,
-  readings: Readings,
-  now: Uptime,
-  held: hold_watch.Known,
-  earlier_test: LoadTest?,
-  unreadable: [Sensor],
-) {
-  faults =
-    unreadable.map(sensor => Alarm.sensor(sensor)) + @faulty_relays.map(relay => Alarm.relay(relay))
-  var current = Situation.of(@controller, readings, held, faults, now, @config)
-  current.awaits_driver = @awaits_driver
-  for line in current.changes(@logged, earlier_test, @config) { note(line) }
-  @logged = current
-  @keep_books(readings, now)
-  Status.post(Snapshot {
-    today: Clock.now(),
-    situation: current,
-    readings,
-    fuel: @controller.tank.gauge.level(),
-    delivery: @delivery,
-    books: @bookkeeper.books,
-  })
-}
-
-fn Keeper.keep_books(edit self, readings: Readings, now: Uptime) {
-  // Hours count whoever started the engine. If its sensors have failed, its fuel relay decides.
-  is_running = readings.is_running(@config) else @controller.outputs().fuel
-  level = @controller.tank.gauge.settled_level()
-  lines = @bookkeeper.step(is_running, level, now, Clock.now(), @config.fuel)
-  for line in lines { note(line) }
-  if not lines.is_empty() or now >= @next_books_save {
-    Journal.post_books(@bookkeeper.books)
-    @next_books_save = now + books_interval
-  }
 }

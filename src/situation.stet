@@ -1,4 +1,5 @@
 // What the engineer is told about the tower. The log has a line for each change in it.
+import ./checkpoint { Checkpoint }
 import ./config { Config, Name }
 import ./controller { Controller, Readings }
 import ./engine { Failure, Phase }
@@ -40,17 +41,42 @@ pub fn Alarm.describe(self) -> Text {
 const slow_save = 10s
 
 pub data Situation {
-  is_grid_steady: Bool,
-  phase: Phase,
+  control: Control?,  // none while the keeper waits for the driver
   attempts: Size,
-  failure: Failure?,
-  connected: Source?,
   shed: Size,
-  shed_for_battery: Size,  // how many of those are put down to the battery
-  jobs: Set<Name>,         // those that hold the engine off
+  jobs: Set<Name>,  // those that hold the engine off
   last_test: LoadTest?,
   alarms: List<Alarm>,
-  awaits_driver: Bool = false,  // if so, nothing is known of the tower, and no relay is set
+}
+
+// What's known only once the keeper has taken over the tower.
+pub data Control {
+  is_grid_steady: Bool,
+  phase: Phase,
+  failure: Failure?,
+  connected: Source?,
+  shed_for_battery: Size,  // how many of the shed items are put down to the battery
+}
+
+// With no driver, all that's known of the tower is what an earlier keeper saved and shed.
+pub fn Situation.without_driver(
+  saved: Checkpoint,
+  shed: Size,
+  held: hold_watch.Known,
+  config: Config,
+) -> Situation {
+  var alarms = List<Alarm>()
+  if saved.attempts >= config.engine.attempt_limit { alarms.push(:locked_out) }
+  if saved.is_out_of_fuel { alarms.push(:out_of_fuel) }
+  if not held.is_readable { alarms.push(:holds_unreadable) }
+  Situation {
+    control: none,
+    attempts: saved.attempts,
+    shed,
+    jobs: held.jobs,
+    last_test: saved.last_test,
+    alarms: alarms + Sensor.all.map(sensor => Alarm.sensor(sensor)),
+  }
 }
 
 // `faults` are the alarms about sensors and relays, which the controller doesn't know by name.
@@ -76,13 +102,15 @@ pub fn Situation.of(
 
   if not held.is_readable { alarms.push(:holds_unreadable) }
   Situation {
-    is_grid_steady: state.grid.is_steady(now, config.supply),
-    phase,
+    control: Control {
+      is_grid_steady: state.grid.is_steady(now, config.supply),
+      phase,
+      failure: state.engine.failure,
+      connected: state.transfer.connected,
+      shed_for_battery: blamed_on_battery(state.shedding, readings.battery, config),
+    },
     attempts: state.engine.attempts,
-    failure: state.engine.failure,
-    connected: state.transfer.connected,
     shed: state.shedding.count(),
-    shed_for_battery: blamed_on_battery(state.shedding, readings.battery, config),
     jobs: held.jobs,
     last_test: state.tester.latest,
     alarms: alarms + faults,
@@ -99,17 +127,17 @@ fn blamed_on_battery(shed: Shedding, battery: Percent?, config: Config) -> Size 
 }
 
 pub fn Situation.describe_grid(self) -> Str {
-  if @awaits_driver { return "waiting for the driver" }
-  if @is_grid_steady { "steady" } else { "down or unsteady" }
+  control = @control else return "waiting for the driver"
+  if control.is_grid_steady { "steady" } else { "down or unsteady" }
 }
 
 pub fn Situation.describe_engine(self, config: Config) -> Text {
-  if @awaits_driver { return "unknown" }
-  if @phase is not :cranking { return @phase.description }
+  phase = @control?.phase else return "unknown"
+  if phase is not :cranking { return phase.description }
   "cranking, attempt {@attempts} of {config.engine.attempt_limit}"
 }
 
-pub fn Situation.describe_switches(self) -> Str {
+fn Control.describe_switches(self) -> Str {
   match @connected {
     some(:grid) => "set to the grid"
     some(:generator) => "set to the generator"
@@ -125,44 +153,21 @@ pub fn Situation.changes(
   earlier_test: LoadTest?,
   config: Config,
 ) -> List<Text> {
-  // The tower's own lines begin once the driver has appeared.
-  tower: Situation? = if @awaits_driver {
-    self
-  } else if before?.awaits_driver == true {
-    none
-  } else {
-    before
-  }
-
   var lines = List<Text>()
-  if tower?.is_grid_steady != @is_grid_steady { lines.push("grid: {@describe_grid()}") }
+  if @control is some(control) and before?.control?.is_grid_steady != control.is_grid_steady {
+    lines.push("grid: {@describe_grid()}")
+  }
 
   old_jobs = before?.jobs else Set()
   for job in @jobs.difference(old_jobs) { lines.push("held: {job}") }
   for job in old_jobs.difference(@jobs) { lines.push("released: {job}") }
 
-  if @failure is some(failure) and before?.failure != failure {
+  if @control?.failure is some(failure) and before?.control?.failure != failure {
     lines.push("FAULT: {failure.description}")
   }
 
   if @last_test is some(latest) { lines.append(test_changes(latest, earlier_test)) }
-
-  if tower?.phase != @phase and @phase is not :preparing {
-    lines.push("engine: {@describe_engine(config)}")
-  }
-
-  if tower is none or tower?.connected != @connected {
-    lines.push("switches: {@describe_switches()}")
-  }
-
-  names = config.equipment.in_order().map(load => load.name)
-  was_shed = tower?.shed else 0
-  for index in was_shed..@shed {
-    reason = if index < @shed_for_battery { "the battery is low" } else { "the fuel may not last" }
-    lines.push("shed: {names[index]}, because {reason}")
-  }
-
-  for index in reverse @shed..was_shed { lines.push("restored: {names[index]}") }
+  lines.append(@relay_changes(before, config))
 
   old_alarms = before?.alarms else []
   for alarm in old_alarms {
@@ -173,6 +178,32 @@ pub fn Situation.changes(
     if not old_alarms.has(alarm) { lines.push("ALARM: {alarm.describe()}") }
   }
 
+  lines
+}
+
+// Returns the lines for the engine, the switches and the equipment. The log has none of these until
+// the keeper takes over, and then has them all.
+fn Situation.relay_changes(self, before: Situation?, config: Config) -> List<Text> {
+  control = @control else return []
+  earlier = before?.control
+  var lines = List<Text>()
+  if earlier?.phase != control.phase and control.phase is not :preparing {
+    lines.push("engine: {@describe_engine(config)}")
+  }
+
+  if earlier is none or earlier?.connected != control.connected {
+    lines.push("switches: {control.describe_switches()}")
+  }
+
+  names = config.equipment.in_order().map(load => load.name)
+  was_shed = if before is some(logged) and logged.control is not none { logged.shed } else { 0 }
+  for index in was_shed..@shed {
+    is_for_battery = index < control.shed_for_battery
+    reason = if is_for_battery { "the battery is low" } else { "the fuel may not last" }
+    lines.push("shed: {names[index]}, because {reason}")
+  }
+
+  for index in reverse @shed..was_shed { lines.push("restored: {names[index]}") }
   lines
 }
 

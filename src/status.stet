@@ -57,7 +57,8 @@ fn Snapshot.describe_delivery(self, config: Config) -> Text {
 }
 
 fn Snapshot.is_stopped(self, config: Config) -> Bool {
-  not @situation.phase.has_fuel
+  @situation.control is some(control)
+    and not control.phase.has_fuel
     and not @situation.alarms.any(alarm => alarm is :relay(:fuel | :starter))
     and @readings.is_running(config) == false
 }
@@ -105,7 +106,7 @@ fn Snapshot.page(self, config: Config) -> Text {
 
     """
   for line in @service_lines(config) { page.add("{line}\n") }
-  if @situation.failure is some(failure) { page.add("FAULT     {failure.description}\n") }
+  if @situation.control?.failure is some(failure) { page.add("FAULT     {failure.description}\n") }
   for alarm in @situation.alarms { page.add("ALARM     {alarm.describe()}\n") }
   page
 }
