@@ -4,7 +4,7 @@ import cores
 import io
 import json { Json }
 import tasks
-import ./load_test { LoadTest }
+import ./load_test { LoadTest, Reason, Request }
 import ./state_folder
 
 // These share a file so that a reset and all that it did are saved together.
@@ -17,6 +17,16 @@ pub data Checkpoint {
 }
 
 pub Checkpoint is Json { has_run_failed as "must_stop" }
+
+// Fails a test without beginning it, unless it has a verdict already.
+pub fn Checkpoint.refuse_test(edit self, request: Request, reason: Reason, today: Moment) {
+  claim identical(self, Checkpoint { ..old self, last_test: @last_test })
+  claim @last_test?.request == request and @last_test?.state != :running
+
+  if @last_test?.request == request and @last_test?.state != :running { return }
+  owns_run = @last_test?.owns_run == true
+  @last_test = LoadTest { request, state: :ended(:failed(reason), today), owns_run }
+}
 
 fn path(site: Path) -> Path { "{state_folder.of(site)}/attempts.json" }
 

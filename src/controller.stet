@@ -252,21 +252,6 @@ pub fn Controller.take_test(edit self, request: load_test.Request, asked_after: 
   @tester = Tester.begin(request, asked_after, @demand.is_charging())
 }
 
-// Answers the engineer's latest test in place of `take_test`, while no step can be taken.
-pub fn Controller.refuse_test(
-  edit self,
-  request: load_test.Request,
-  reason: load_test.Reason,
-  today: Moment,
-) {
-  require not @outputs().fuel
-
-  claim identical(self, Controller { ..old self, tester: @tester })
-  claim @tester.latest?.request == request and not @is_testing()
-
-  @tester.refuse(request, reason, today)
-}
-
 pub fn Controller.step(edit self, inputs: Inputs, config: Config) {
   claim if @outputs().connected == :generator {
     inputs.readings.switches.grid == :open and old @outputs().connected != :grid

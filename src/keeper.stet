@@ -7,16 +7,15 @@ import ./config { Config, Name }
 import ./controller { Controller, Handover, Inputs, Readings }
 import ./hold_watch { Holds }
 import ./journal { Backlog, Journal, note }
-import ./load_test
 import ./notices { Inbox, Notices }
 import ./relays { Relay }
 import ./reporter { Reporter }
-import ./sensors { Latest, Sensor, Sensors }
+import ./sensors { Latest, Sensors }
 import ./shedding
 import ./situation { Alarm, Situation }
+import ./standby { Standby }
 import ./status { Board, Status }
 import ./test_requests { Lookout, TestRequests }
-import ./transfer { Overlap }
 
 const step_interval = 500ms
 
@@ -126,13 +125,10 @@ fn take_over(site: Path, config: Config, saved: Checkpoint) -> Keeper? {
   started = Clock.monotonic()
   equipment = config.equipment.in_order().map(load => load.name)
 
-  // This first controller is never stepped. It's only there to be reported on during the wait.
-  idle = Handover { shed: relays.left_shed(site, equipment) }
-  controller = Controller.resume(saved, idle, Readings {}, Holds.known(started).hold(), 0s, config)
-  var keeper = Keeper { site, config, equipment, started, controller, reporter }
-  appeared = try keeper.wait_for_driver()
+  var waiting = Standby { started, shed: relays.left_shed(site, equipment), saved, reporter }
+  last_absent = try waiting.wait_for_driver(site, config)
   _ = relays.turn_off(site, :starter)  // `run` may have tried before there was a relay to write.
-  overlap = try wait_for_sensors(started, appeared)
+  overlap = try standby.wait_for_sensors(started, last_absent)
   left = Handover {
     fuel: relays.was_left_on(site, :fuel) == true,
     grid_switch: relays.was_left_on(site, :grid_switch) == true,
@@ -141,71 +137,9 @@ fn take_over(site: Path, config: Config, saved: Checkpoint) -> Keeper? {
   }
 
   now = Clock.monotonic()
-  keeper.controller = Controller.resume(
-    Checkpoint { ..saved, last_test: keeper.controller.tester.latest },
-    left,
-    Sensors.readings(now),
-    Holds.known(now).hold(),
-    now - started,
-    config,
-    overlap,
-  )
-
-  keeper
-}
-
-// Returns when the driver was last seen not to be there, or none if the task is canceled.
-fn Keeper.wait_for_driver(edit self) -> MonotonicTime? {
-  var absent_at = @started
-  while not has_driver_appeared(@site) {
-    absent_at = Clock.monotonic()
-    if absent_at - @started >= sensors.max_age { @stand_by() }
-    if tasks.sleep(step_interval) is not :woke { return none }
-  }
-
-  absent_at
-}
-
-// A run that an earlier keeper left shows that the driver came and then went silent. That engine
-// can't be left unwatched.
-fn has_driver_appeared(site: Path) -> Bool {
-  Sensors.readings(Clock.monotonic()) != Readings {}
-    or relays.was_left_on(site, :fuel) == true
-    or relays.was_left_on(site, :generator_switch) == true
-}
-
-// Keeps the engineer informed while there's no driver. A reset is left waiting, since what it does
-// depends on the fuel level.
-fn Keeper.stand_by(edit self) {
-  claim never uses files
-  claim before Checkpoints.want(wanted) {
-    wanted == Checkpoint { ..old @controller.checkpoint(), last_test: wanted.last_test }
-  }
-
-  if TestRequests.latest() is some(seen) {
-    reason: load_test.Reason = if seen.asked_after is none { :restart } else { :engine_unreadable }
-    @controller.refuse_test(seen.request, reason, Clock.now())
-    Checkpoints.want(@controller.checkpoint())
-  }
-
-  @reporter.take_delivery()
-  now = Clock.monotonic()
-  shed = @controller.outputs().shed
-  current = Situation.without_driver(@controller.checkpoint(), shed, Holds.known(now), @config)
-  @reporter.report_wait(current, now - @started, @config)
-}
-
-// Gives each sensor and the holds time to answer once, and times any overlap of the switches
-// meanwhile. Returns none if the task is canceled.
-fn wait_for_sensors(started: MonotonicTime, appeared: MonotonicTime) -> Overlap? {
-  var overlap = Overlap {}
-  loop {
-    now = Clock.monotonic()
-    overlap.observe(Sensors.readings(now).switches, now - started)
-    have_answered = Sensors.unreadable(now).is_empty() and Holds.last_read() is not none
-    if have_answered or now - appeared >= sensors.max_age { return overlap }
-    if tasks.sleep(step_interval) is not :woke { return none }
-  }
+  (seen, hold) = (Sensors.readings(now), Holds.known(now).hold())
+  controller = Controller.resume(waiting.saved, left, seen, hold, now - started, config, overlap)
+  Keeper { site, config, equipment, started, controller, reporter: waiting.reporter }
 }
 
 fn Keeper.step(edit self) {

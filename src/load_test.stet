@@ -104,13 +104,6 @@ pub fn Tester.end(edit self, verdict: Verdict, today: Moment) {
   if @is_under_way() and edit @latest is some(latest) { latest.state = :ended(verdict, today) }
 }
 
-// Fails a test without beginning it, unless it has a verdict already.
-pub fn Tester.refuse(edit self, request: Request, reason: Reason, today: Moment) {
-  if @latest?.request == request and not @is_under_way() { return }
-  owns_run = @latest?.owns_run == true
-  @latest = LoadTest { request, state: :ended(:failed(reason), today), owns_run }
-}
-
 pub fn Tester.follow_run(edit self, is_charging: Bool, has_stopped: Bool) {
   if edit @latest is some(latest) {
     latest.owns_run =

@@ -6,6 +6,7 @@ import ./config { Config }
 import ./controller { Controller, Handover, Inputs, Readings }
 import ./holds { Hold }
 import ./load_test { Reason, Request }
+import ./restarts { Stage }
 import ./test_requests { Lookout }
 
 pub type Event =
@@ -15,14 +16,14 @@ pub type Event =
   | take_test(started: MonotonicTime)
   | take_reset(Moment)
   | step(Inputs)
-  | restart(Checkpoint, Handover, Readings, Hold)
+  | restart(Checkpoint)
   | refuse_test(Reason, today: Moment)
   | driver_appears(Handover, Readings, Hold)
 
 // It follows one request, which may be any, among all the others.
 pub type Site {
   followed: Request,
-  controller: Controller,
+  keeper: Stage,
   lookout: Lookout = Lookout(),
   file: Request? = none,
   was_asked: Bool = false,
@@ -31,15 +32,16 @@ pub type Site {
   claim @cranks <= 1
 
   // That holds because the test ends with the run that it began,
-  claim if @cranks == 1 and is_live(@controller, @followed) {
-    @controller.engine.phase is :cranking | :warming | :loading | :supplying
+  claim if @cranks == 1 and is_live(@keeper, @followed) {
+    @keeper is :in_control(controller)
+      and controller.engine.phase is :cranking | :warming | :loading | :supplying
   }
 
   // and can never look new again.
-  claim if @cranks == 1 or is_live(@controller, @followed) {
+  claim if @cranks == 1 or is_live(@keeper, @followed) {
     @was_asked
       and if @lookout.sighting is some(seen) and seen.request == @followed {
-        seen.asked_after is none or @controller.tester.latest?.request == @followed
+        seen.asked_after is none or last_request(@keeper) == @followed
       } else {
         @file != @followed or @lookout.looked_at is none
       }
@@ -47,16 +49,22 @@ pub type Site {
 
   claim if @file == @followed or @lookout.sighting?.request == @followed { @was_asked }
 
-spec fn is_live(controller: Controller, request: Request) -> Bool {
+spec fn is_live(keeper: Stage, request: Request) -> Bool {
+  :in_control(controller) = keeper else return false
   tester = controller.tester
   tester.is_under_way() and tester.latest?.request == request and tester.waiting_since is not none
 }
 
-pub fn Site.new(followed: Request, seen: Readings, config: Config) -> Site {
-  Site {
-    followed,
-    controller: Controller.resume(Checkpoint { attempts: 0 }, Handover {}, seen, :free, 0s, config),
+spec fn last_request(keeper: Stage) -> Request? {
+  match keeper {
+    :waiting(saved) => saved.last_test?.request
+    :in_control(controller) => controller.tester.latest?.request
   }
+}
+
+pub fn Site.new(followed: Request, seen: Readings, config: Config) -> Site {
+  controller = Controller.resume(Checkpoint { attempts: 0 }, Handover {}, seen, :free, 0s, config)
+  Site { followed, keeper: :in_control(controller) }
 }
 
 pub fn Site.happen(edit self, event: Event, config: Config) {
@@ -68,24 +76,26 @@ pub fn Site.happen(edit self, event: Event, config: Config) {
     :request_is_lost => @file = none
     :look(began, ended) => @lookout.post(@file, began, ended)
     :take_test(started) => if @lookout.latest() is some(seen) {
-      @controller.take_test(seen.request, seen.asked_after.map(time => time - started))
+      edit controller = @keeper.controller() else return
+      controller.take_test(seen.request, seen.asked_after.map(time => time - started))
     }
-    :take_reset(asked) => _ = @controller.take_reset(asked)
+    :take_reset(asked) => {
+      edit controller = @keeper.controller() else return
+      _ = controller.take_reset(asked)
+    }
     :step(inputs) => {
-      was_cranking = @controller.outputs().starter
-      @controller.step(inputs, config)
-      tester = @controller.tester
+      edit controller = @keeper.controller() else return
+      was_cranking = controller.outputs().starter
+      controller.step(inputs, config)
+      tester = controller.tester
       is_followed = tester.is_under_way() and tester.latest?.request == @followed
-      if is_followed and @controller.outputs().starter and not was_cranking { @cranks += 1 }
+      if is_followed and controller.outputs().starter and not was_cranking { @cranks += 1 }
     }
     :refuse_test(reason, today) => if @lookout.latest() is some(seen) {
-      if not @controller.outputs().fuel { @controller.refuse_test(seen.request, reason, today) }
+      if edit @keeper is :waiting(saved) { saved.refuse_test(seen.request, reason, today) }
     }
     :driver_appears(left, seen, hold) =>
-      @controller = Controller.resume(@controller.checkpoint(), left, seen, hold, 0s, config)
-    :restart(saved, left, seen, hold) => {
-      @controller = Controller.resume(saved, left, seen, hold, 0s, config)
-      @lookout = Lookout()
-    }
+      @keeper = :in_control(Controller.resume(@keeper.checkpoint(), left, seen, hold, 0s, config))
+    :restart(saved) => (@keeper, @lookout) = (:waiting(saved), Lookout())
   }
 }

@@ -18,7 +18,7 @@ test "the model cranks a dead engine once for a test, even if a restart forgets 
         now: 1s * second,
         today,
         time_to_delivery: 72h,
-        saved_attempts: model.controller.checkpoint().attempts,
+        saved_attempts: model.keeper.checkpoint().attempts,
       }
 
       for event in [Event.look(started, started), :take_test(started), :step(inputs)] {
@@ -27,6 +27,7 @@ test "the model cranks a dead engine once for a test, even if a restart forgets 
     }
 
     expect model.cranks == 1
-    model.happen(:restart(Checkpoint { attempts: 0 }, Handover {}, readings, :free), site())
+    model.happen(:restart(Checkpoint { attempts: 0 }), site())
+    model.happen(:driver_appears(Handover {}, readings, :free), site())
   }
 }

@@ -4,12 +4,37 @@
 // claims. The program doesn't run it.
 //
 // The disk is a model: a save that succeeds lasts, and any other leaves the old file or the new.
-import ./checkpoint { Saver, Checkpoint }
+import ./checkpoint { Checkpoint, Saver }
 import ./config { Config }
 import ./controller { Controller, Handover, Inputs, Readings }
 import ./holds { Hold }
 import ./load_test { Reason, Request }
 import ./units { Uptime }
+
+// A keeper has only its checkpoint until the driver appears, as in standby.stet.
+pub type Stage = waiting(Checkpoint) | in_control(Controller)
+
+pub fn Stage.controller(self) -> edit Controller? {
+  if edit self is :in_control(controller) { controller } else { none }
+}
+
+pub fn Stage.checkpoint(self) -> Checkpoint {
+  match self {
+    :waiting(saved) => saved
+    :in_control(controller) => controller.checkpoint()
+  }
+}
+
+fn Stage.gives_fuel(self) -> Bool {
+  self is :in_control(controller) and controller.outputs().fuel
+}
+
+spec fn Stage.is_out_of_fuel(self) -> Bool {
+  match self {
+    :waiting(saved) => saved.is_out_of_fuel
+    :in_control(controller) => controller.tank.is_out_of_fuel()
+  }
+}
 
 pub data AskedTest { request: Request, asked_after: Uptime? }
 
@@ -20,14 +45,14 @@ pub type Event =
   | save_succeeds
   | save_fails
   | file_is_damaged
-  | restart(Readings, Hold, Handover)
+  | restart
   | test_is_refused(Request, Reason, today: Moment)
   | driver_appears(Readings, Hold, Handover)
   | reset_is_asked(Moment)
 
 pub type Site {
   config: Config,
-  controller: Controller,
+  keeper: Stage,
   saver: Saver = Saver(),
   saving: Checkpoint? = none,
   disk: Checkpoint? = Checkpoint { attempts: 0 },  // none if it's damaged
@@ -40,57 +65,62 @@ pub type Site {
   claim @cranks <= @config.engine.attempt_limit
 
   // That holds because every checkpoint that a later run could start from covers those cranks.
-  claim @cranks <= @controller.engine.attempts
-  claim every checkpoint in [some(@controller.checkpoint()), @saving, @disk] {
-    covers(checkpoint, @cranks, if @is_reset_owed { none } else { @reset })
+  claim if @keeper is :in_control(controller) { @cranks <= controller.engine.attempts }
+  claim match @keeper {
+    :waiting(saved) => covers(saved, @cranks, @reset, @is_reset_owed)
+    :in_control(controller) => covers(controller.checkpoint(), @cranks, @reset, @is_reset_owed)
   }
 
-  claim @is_run_inherited == @controller.engine.is_run_inherited
+  claim every saved in [@saving, @disk] { covers(saved, @cranks, @reset, @is_reset_owed) }
 
-  // The saver knows what the controller wants, and isn't wrong about the disk.
-  claim @saver.wanted is none or @saver.wanted == @controller.checkpoint()
+  claim @is_run_inherited
+    == (@keeper is :in_control(controller) and controller.engine.is_run_inherited)
+
+  // The saver knows what the keeper wants, and isn't wrong about the disk.
+  claim @saver.wanted is none or match @keeper {
+    :waiting(saved) => @saver.wanted == saved
+    :in_control(controller) => @saver.wanted == controller.checkpoint()
+  }
+
   claim @saver.on_disk is none or (@saving is none and (@disk is none or @disk == @saver.on_disk))
 
   // No restart forgets a stop at the reserve.
-  claim if @is_tank_low { @controller.tank.is_out_of_fuel() }
+  claim if @is_tank_low { @keeper.is_out_of_fuel() }
   claim if @is_tank_low {
     @disk?.is_out_of_fuel == true and @saving?.is_out_of_fuel != false
   }
 
 // A checkpoint has to count the cranks, and to record the reset that they've used, if any.
-spec fn covers(checkpoint: Checkpoint?, cranks: Int, used_reset: Moment?) -> Bool {
+spec fn covers(checkpoint: Checkpoint?, cranks: Int, reset: Moment?, is_reset_owed: Bool) -> Bool {
   saved = checkpoint else return true
   cranks == 0
-    or (cranks <= saved.attempts and (used_reset is none or saved.last_reset == used_reset))
+    or (cranks <= saved.attempts and (reset is none or is_reset_owed or saved.last_reset == reset))
 }
 
 pub fn Site.new(take config: Config, seen: Readings) -> Site {
   controller = Controller.resume(Checkpoint { attempts: 0 }, Handover {}, seen, :free, 0s, config)
-  Site { is_run_inherited: controller.outputs().fuel, controller, config }
+  Site { is_run_inherited: controller.outputs().fuel, keeper: :in_control(controller), config }
 }
 
 pub fn Site.happen(edit self, event: Event) {
   // Nothing turns the fuel on while the tank is low. A restart goes by how it finds that relay.
-  claim if @is_tank_low and @controller.outputs().fuel {
-    if event is :restart(_, _, left) | :driver_appears(_, _, left) {
-      left.fuel
-    } else {
-      old @controller.outputs().fuel
-    }
+  claim if @is_tank_low and @keeper.gives_fuel() {
+    if event is :driver_appears(_, _, left) { left.fuel } else { old @keeper.gives_fuel() }
   }
 
   match event {
     :step(readings, hold, asked_test, now, today, time_to_delivery) => {
-      is_level_known = @controller.tank.gauge.level() is not none
-      if @controller.take_reset(@reset) {
-        @saver.want(@controller.checkpoint())
+      edit controller = @keeper.controller() else return
+      is_level_known = controller.tank.gauge.level() is not none
+      if controller.take_reset(@reset) {
+        @saver.want(controller.checkpoint())
         if @is_reset_owed { (@cranks, @is_reset_owed) = (0, false) }
         if not is_level_known { @is_tank_low = false }
       }
 
-      if asked_test is some(asked) { @controller.take_test(asked.request, asked.asked_after) }
-      before = @controller.engine
-      @controller.step(
+      if asked_test is some(asked) { controller.take_test(asked.request, asked.asked_after) }
+      before = controller.engine
+      controller.step(
         Inputs {
           readings,
           hold,
@@ -101,27 +131,27 @@ pub fn Site.happen(edit self, event: Event) {
         },
         @config,
       )
-      @saver.want(@controller.checkpoint())
-      prove @reset is none or @controller.last_reset == @reset
+      @saver.want(controller.checkpoint())
+      prove @reset is none or controller.last_reset == @reset
       prove if @saver.saved_attempts() is not none {
-        @saving is none and (@disk is none or @disk == @controller.checkpoint())
+        @saving is none and (@disk is none or @disk == controller.checkpoint())
       }
 
       // The controller's own claims say that only a good start lowers its count. An earlier
       // keeper's start may have failed, so that's good only once it has carried the load.
       has_carried =
         before.phase is :supplying and now - before.since >= @config.engine.prove_seconds
-      if @controller.engine.attempts < before.attempts and (has_carried or not @is_run_inherited) {
+      if controller.engine.attempts < before.attempts and (has_carried or not @is_run_inherited) {
         @cranks = 0
       }
 
-      if @controller.outputs().starter and before.phase is not :cranking { @cranks += 1 }
-      if @controller.outputs().fuel and not before.phase.has_fuel { @is_run_inherited = false }
+      if controller.outputs().starter and before.phase is not :cranking { @cranks += 1 }
+      if controller.outputs().fuel and not before.phase.has_fuel { @is_run_inherited = false }
 
       refilled = @config.fuel.reserve_litres + @config.fuel.gauge_tolerance_litres
-      if @controller.tank.gauge.level() is some(level) and level > refilled { @is_tank_low = false }
+      if controller.tank.gauge.level() is some(level) and level > refilled { @is_tank_low = false }
       is_saved = @saver.saved_attempts() is not none and @disk is not none
-      if @controller.tank.is_out_of_fuel() and is_saved { @is_tank_low = true }
+      if controller.tank.is_out_of_fuel() and is_saved { @is_tank_low = true }
     }
     :save_begins => if @saving is none { @saving = @saver.begin_save() }
     :save_reaches_disk => if @saving is not none { @disk = @saving }
@@ -131,19 +161,18 @@ pub fn Site.happen(edit self, event: Event) {
     }
     :save_fails => @saving = none
     :file_is_damaged => (@disk, @is_tank_low) = (none, false)
-    :restart(seen, hold, left) => {
+    :restart => {
       saved = @disk else Checkpoint { attempts: @config.engine.attempt_limit, last_reset: @reset }
-      @controller = Controller.resume(saved, left, seen, hold, 0s, @config)
-      (@saver, @saving) = (Saver(), none)
-      @is_run_inherited = @controller.outputs().fuel
+      (@keeper, @saver, @saving) = (:waiting(saved), Saver(), none)
+      @is_run_inherited = false
     }
-    :test_is_refused(request, reason, today) => if not @controller.outputs().fuel {
-      @controller.refuse_test(request, reason, today)
-      @saver.want(@controller.checkpoint())
+    :test_is_refused(request, reason, today) => if edit @keeper is :waiting(saved) {
+      saved.refuse_test(request, reason, today)
+      @saver.want(saved)
     }
     :driver_appears(seen, hold, left) => {
-      @controller = Controller.resume(@controller.checkpoint(), left, seen, hold, 0s, @config)
-      @is_run_inherited = @controller.outputs().fuel
+      @keeper = :in_control(Controller.resume(@keeper.checkpoint(), left, seen, hold, 0s, @config))
+      @is_run_inherited = @keeper.gives_fuel()
     }
     :reset_is_asked(moment) => (@reset, @is_reset_owed) = (moment, true)
   }

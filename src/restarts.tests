@@ -18,7 +18,8 @@ test "the model cranks up to the limit across restarts, and again after a reset"
     }
 
     counts.push(model.cranks)
-    model.happen(:restart(seen, :free, Handover {}))
+    model.happen(:restart)
+    model.happen(:driver_appears(seen, :free, Handover {}))
   }
 
   expect counts == [1, 2, 3, 3, 1, 2, 3, 3, 3]
