@@ -34,6 +34,8 @@ pub data Demand { charging_since: Uptime? = none }
 pub fn Demand.is_charging(self) -> Bool { @charging_since is not none }
 
 pub fn Demand.needs_generator(self, tank: Tank) -> Bool {
+  claim result == (@charging_since is not none and tank.stop is none)
+
   @is_charging() and not tank.is_out_of_fuel()
 }
 

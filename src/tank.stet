@@ -20,7 +20,12 @@ pub fn Tank.resume(was_out_of_fuel: Bool, reading: Level?, now: Uptime) -> Tank 
   tank
 }
 
-pub fn Tank.is_out_of_fuel(self) -> Bool { @stop is not none }
+pub fn Tank.is_out_of_fuel(self) -> Bool {
+  // The controller's rules are stated in terms of this.
+  claim result == (@stop == :own or @stop == :inherited)
+
+  @stop is not none
+}
 
 pub fn Tank.observe(edit self, reading: Level?, now: Uptime, fuel: Fuel) {
   claim if @gauge.level() is some(litres) and litres <= fuel.reserve_litres { @is_out_of_fuel() }
