@@ -36,6 +36,21 @@ spec fn Stage.is_out_of_fuel(self) -> Bool {
   }
 }
 
+// It spells out `checkpoint`, which the prover can't assume to return.
+spec fn Stage.wants(self, wanted: Checkpoint) -> Bool {
+  match self {
+    :waiting(saved) => wanted == saved
+    :in_control(controller) => {
+      next_crank = if controller.engine.phase is :preparing { 1 } else { 0 }
+      wanted.attempts == controller.engine.attempts + next_crank
+        and wanted.last_reset == controller.last_reset
+        and wanted.is_out_of_fuel == controller.tank.is_out_of_fuel()
+        and wanted.last_test == controller.tester.latest
+        and wanted.has_run_failed == controller.engine.has_run_failed
+    }
+  }
+}
+
 pub data AskedTest { request: Request, asked_after: Uptime? }
 
 pub type Event =
@@ -65,10 +80,10 @@ pub type Site {
   claim @cranks <= @config.engine.attempt_limit
 
   // That holds because every checkpoint that a later run could start from covers those cranks.
-  claim if @keeper is :in_control(controller) { @cranks <= controller.engine.attempts }
   claim match @keeper {
     :waiting(saved) => covers(saved, @cranks, @reset, @is_reset_owed)
-    :in_control(controller) => covers(controller.checkpoint(), @cranks, @reset, @is_reset_owed)
+    :in_control(controller) => @cranks <= controller.engine.attempts
+      and (@cranks == 0 or @reset is none or @is_reset_owed or controller.last_reset == @reset)
   }
 
   claim every saved in [@saving, @disk] { covers(saved, @cranks, @reset, @is_reset_owed) }
@@ -77,11 +92,7 @@ pub type Site {
     == (@keeper is :in_control(controller) and controller.engine.is_run_inherited)
 
   // The saver knows what the keeper wants, and isn't wrong about the disk.
-  claim @saver.wanted is none or match @keeper {
-    :waiting(saved) => @saver.wanted == saved
-    :in_control(controller) => @saver.wanted == controller.checkpoint()
-  }
-
+  claim if @saver.wanted is some(wanted) { @keeper.wants(wanted) }
   claim @saver.on_disk is none or (@saving is none and (@disk is none or @disk == @saver.on_disk))
 
   // No restart forgets a stop at the reserve.
