@@ -1,14 +1,17 @@
 # Tower Generator Keeper
-Keeps a remote cell tower powered from an unreliable grid, batteries and diesel. The battery carries an outage, and the generator runs only to recharge it. The keeper sheds minor equipment if the fuel won't last until the next delivery, and its log reconciles engine hours with fuel used.
+The keeper keeps a remote cell tower powered between an engineer's visits. When the grid fails, the battery carries the tower, and the keeper runs the diesel generator only to recharge it. It *sheds* (switches off) minor equipment if the fuel won't last until the next delivery, and everything in turn if the battery runs down. The link that serves other towers goes last. Its log compares engine hours with fuel used, and flags unexplained losses.
+
+The keeper only reads and writes files. A *driver*, which you supply, connects those to the sensors and relays. **Nothing has been tried on real hardware,** so read [Known limits](#known-limits) before you install it.
 
 ## Try it
-demo/driver.sh stands in for the hardware, and the demo's timings are short.
+Run this in the project's folder. It starts a stand-in driver and a keeper with short timings, and then cuts the grid with the battery at 35%.
 
     stet build -o tmp/keeper
     mkdir -p tmp/site && cp demo/config.json tmp/site/
     sh demo/driver.sh tmp/site & driver=$!
     sleep 1
     tmp/keeper --site tmp/site run & keeper=$!
+    sleep 2
 
     echo 0 > tmp/site/world/grid_volts
     echo 35 > tmp/site/world/battery_percent
@@ -17,8 +20,27 @@ demo/driver.sh stands in for the hardware, and the demo's timings are short.
     cat tmp/site/state/keeper.log
     kill $keeper $driver
 
+After half a minute, the generator is carrying the tower. The status page includes these lines:
+
+    Grid      0 V, down or unsteady
+    Battery   35%
+    Engine    supplying the tower
+    Switches  grid open, generator closed
+
+The log ends with these, each after its time in UTC:
+
+    grid: down or unsteady
+    engine: cranking, attempt 1 of 3
+    engine: warming
+    engine: taking the load
+    switches: both set open
+    switches: set to the generator
+    engine: supplying the tower
+
+Remove tmp/site before you try it again.
+
 ## Commands
-Each follows `keeper --site FOLDER`. The exit code is 2 for a bad command line or config, and 1 for any other failure.
+Each command follows `keeper --site FOLDER`. The exit code is 2 for a bad command line or config, and 1 for any other failure.
 
 | Command | What it does |
 |-|-|
@@ -35,53 +57,41 @@ Each follows `keeper --site FOLDER`. The exit code is 2 for a bad command line o
 **A hold doesn't replace isolating the engine.** It only tells the relays to stay off, and can't stop a stuck relay, a faulty driver or a start by hand.
 
 1. Run `hold belt`. Give each job a name of its own, so that nobody releases another's hold.
-2. Run `status` until it says `Hold      belt: STOPPED`. It says `WAIT` while the engine cools, and if the engine can't be read, its relays can't be written, or the keeper is down or stuck. Only a running keeper adds that line.
-3. Isolate the engine, and do the work. In an outage the battery runs down meanwhile, and an alarm says that `the engine is needed, but is held`.
+2. Run `status` until it says `Hold      belt: STOPPED`. Only a running keeper adds that line. It says `WAIT` while the engine cools, or if there's any doubt that it's off. **Check the `As of` time,** since a stuck keeper or disk can leave an old STOPPED showing for 15 seconds.
+3. Isolate the engine, and do the work. In an outage the battery runs down meanwhile.
 4. Undo the isolation, stand clear, and run `release belt`.
 5. Run `test 600`. The keeper waits out any cooling or rest, cranks once, warms the engine and moves the tower to it, even if the grid is up.
-6. Run `status` until `Test      running` gives way to `passed at TIME` or `failed at TIME: REASON`. For a second or so it may still show the last test, so check the time. The engine then cools and stops, unless a charge needs it.
+6. Run `status` until `Test      running` gives way to `passed at TIME` or `failed at TIME: REASON`. Check the time, since at first it may show the last test. The engine then cools and stops, unless a charge needs it.
 
-A FAULT, a dropped load, a hold, the reserve or a restart fails a test. One that can't start, as at the attempt limit, fails within 15 seconds and never cranks later. Its crank counts like any other, so after mending a fault you may need a `reset`. Another `test` replaces one that's running. To end one early, use `hold`, since stopping the keeper leaves the engine running.
+A fault, a dropped load, a hold, the reserve or a restart fails a test. A test that can't start fails within 15 seconds, and never cranks later. Its crank counts like any other, so after mending a fault you may need a `reset`. Another `test` replaces one that's running. To end one early, use `hold`, since **stopping the keeper leaves the engine running.**
 
 ### If the holds are damaged or lost
-While state/holds.json is damaged or can't be read, no run begins and an alarm says so. `hold`, `release` and `test` fail. The same goes for a file that vanishes while the running keeper knows of a hold. That job still holds. If the disk or the file's permissions are at fault, mend those. Otherwise find out who is still working on the engine. The log's `held:` and `released:` lines help. Then write the file afresh, with each of their jobs and one of your own:
+While state/holds.json is damaged or unreadable, no run begins, an alarm says so, and `hold`, `release` and `test` fail. The same happens if the file vanishes while the keeper knows of a hold, and that job still holds.
+
+**Don't delete the file or restart the keeper** (see Known limits). If the disk or the permissions are at fault, mend those. Otherwise find out who is still working on the engine, with help from the log's `held:` and `released:` lines. Write the file afresh, with their jobs and one of your own:
 
     echo '{"jobs": ["belt", "recovery"]}' > SITE/state/holds.json
 
-The alarm clears with no restart. Stand clear, and run `release recovery`. Don't delete the file, since the next keeper would take that for no holds. If state/ itself was removed or replaced, the commands can't tell that a keeper is running, so it accepts no release: write the file afresh, and then restart it.
+The alarm then clears. Stand clear, and run `release recovery`.
 
-## The site's folder
-| Path | What it is |
-|-|-|
-| config.json | Read when the keeper starts |
-| sensors/ | Written by the site's I/O driver: `grid_volts`, `generator_volts`, `battery_percent` and `fuel_litres` as numbers, and `engine_running`, `grid_switch_closed` and `generator_switch_closed` as 0 or 1 |
-| relays/ | Written by the keeper, as 0 or 1: `fuel`, `starter`, `grid_switch`, `generator_switch` and `equipment_NAME`. 1 is on, closed or powered |
-| state/ | keeper.log, the attempt count, any stop at the reserve, the fuel books, the holds, the latest test and the engineer's requests. It has to survive a power cut |
+If state/ itself was removed or replaced, the commands can't see the keeper. It accepts no release, and a second keeper could start beside it. Write the file afresh, and then restart it.
 
-The driver makes sensors/ and relays/, which are best kept in memory and linked here. It has to apply the relays and rewrite each sensor at least once a second, and stop writing a sensor that it can't read. The keeper rewrites every relay twice a second. A keeper that's killed can't end a crank, so the driver has to watch for stale files, as it does for a slow disk (below). A keeper that starts takes equipment whose relay is 0 to have been shed, so a driver that makes those files should write 1. None of this replaces a mechanical interlock between the switches.
+## Setting up a site
+A site is a folder. You write config.json, which the keeper reads when it starts, and the driver makes sensors/ and relays/. The keeper makes state/, for keeper.log and all that it has to remember, so that folder must survive a power cut. A whole folder may be a link, but a link to a single sensor, relay or log won't work.
 
-### A late driver
-The keeper may start first. Until a sensor can be read it only turns the starter off, and after four seconds its alarms say what can't be read. It then goes on as if it had just started, so the driver should write all its sensors within three seconds of the first. The exception is a keeper that finds the fuel or the generator's relay on. It won't leave that engine unwatched, so it takes the driver to have gone silent, and takes over after four seconds.
+### What the driver must do
+**None of this replaces a mechanical interlock between the switches.**
 
-### A slow disk
-However long a save takes, the keeper goes on reading the sensors and the holds, and writing the relays. A crank waits until it's counted, and the log and `status` fall behind. `status` shows its last page as current for up to 15 seconds, so check the `As of` time before you trust a STOPPED.
+- Make sensors/ and relays/. Keep them in memory and link them into the site, since a stall in relays/ stops the keeper.
+- Rewrite each sensor at least once a second. `grid_volts`, `generator_volts`, `battery_percent` and `fuel_litres` are numbers. `engine_running`, `grid_switch_closed` and `generator_switch_closed` are 0 or 1.
+- Stop writing a sensor that it can't read.
+- Apply the relays at least once a second. They are `fuel`, `starter`, `grid_switch`, `generator_switch` and `equipment_NAME`, and 1 means on, closed or powered.
+- Write 1 in any equipment file that it makes, since a keeper that starts takes 0 to mean shed.
+- Write all its sensors within three seconds of the first. The keeper may start before the driver. It turns the starter off, and then waits for that first sensor.
+- **Drop the starter if its file is over two seconds old.** The keeper rewrites every relay twice a second, and can't end a crank once it's dead or stalled.
+- **While the relays' files are that old, cut the fuel if the generator's switch is closed and the grid's isn't open.**
 
-It can't ride out these stalls:
-- **A stall in relays/,** or on the path to it, stops the control loop. So keep relays/ and sensors/ in memory.
-- **A keeper that's starting** has to read config.json and state/ before it takes over. One that's stopped during a stalled save may keep the next one out until the disk answers.
-- **`hold` has to write its file,** so it may wait too. Nothing is held until it says so.
-
-In the first two the relays' files go stale. So **the driver must drop the starter if its file is over two seconds old.** While the files are that old, it must also cut the fuel if the generator's switch is closed and the grid's isn't open.
-
-## A restart during a run
-A failed start stays failed. The next keeper cools the engine again and stops it without loading it, and the attempt stays counted.
-
-A keeper can die before it has saved a failure, so the next one can't tell that any other start was sound. **That attempt stays counted until the generator has carried the load for `prove_seconds`.** If the run ends sooner, and that was the last attempt, it takes a `reset` to crank again.
-
-## False battery readings
-After 15 seconds of steady readings, a false one that lasts up to four seconds moves no relay. A change that lasts is acted on within 15 seconds. In an outage, a battery that can't be read starts a charge without that wait. So can a keeper's first reading, but nothing is shed or restored for the battery's level until it has been read for ten seconds.
-
-## Config
+### Config
 demo/config.json is an example. A setting with no default is required.
 
 | Section | Setting | Default | Meaning |
@@ -107,61 +117,72 @@ demo/config.json is an example. A setting with no default is required.
 | | `link` | | The `name` and `watts` of the link that serves other towers |
 | | `off_percent`, on any item | `low_percent`, or `cutoff_percent` for the link | With no supply, the item is shed at this battery level or below. It's a whole number, at least `cutoff_percent` and below `start_percent` |
 
-### A battery level for each item
-If the engine won't start, dropping the minor equipment sooner keeps calls up for longer:
+If the engine won't start, shedding sooner keeps calls up for longer. For example, `{"name": "lights", "watts": 300, "off_percent": 38}` goes off at 38%. It comes back with the grid, the generator or a battery above `start_percent`. **The order outranks the levels,** so an item that reaches its level takes all those before it along, and the link takes everything. `check` warns of each item that will go early.
 
-    "minor": [
-      {"name": "lights", "watts": 300, "off_percent": 38},
-      {"name": "aircon", "watts": 1200, "off_percent": 33}
-    ]
-
-At the demo's site the lights then go at 38%, the aircon at 33%, the radios at 25% and the backhaul at 10%. Each comes back with the grid, the generator or a battery above `start_percent`. The levels don't change when the engine runs, or what's shed for fuel. But a restart can't tell why such an item is off, so one that went for fuel then waits for one of those three as well.
-
-**The order outranks the levels,** so list the items from the highest level to the lowest. One that reaches its level takes all those before it along, whatever their own levels are, and the link takes everything. `check` warns of each item that will go early for that reason.
+### False battery readings
+After 15 seconds of steady readings, a false one from 0 to 100 that lasts up to four seconds moves no relay. A lasting change is acted on within 15 seconds. In an outage, an unreadable battery starts a charge without that wait.
 
 ## What's proved, and what's only tested
+`stet prove` checks the proofs, and `stet test --scripts` runs the tests.
+
 ### Proved
-These hold of the step that `run` takes twice a second, for any readings and any config (src/rules.stet). That step is proved to use the sensors' latest readings, the holds as they were last read and the monotonic clock, and to pass its choice to the code that writes the relays. Nothing else turns a relay on, or turns off any but the starter and the fuel.
+The proofs are about what the keeper decides and tells the relays, for any readings and any config. They can't show that a reading is true or that a relay obeys. Most of the exact statements are in src/rules.stet.
 
-In these rules, the keeper *has the grid* once the voltage has been good for the return time. That doesn't mean that power reaches the tower: a grid switch that won't close takes 30 seconds more to notice, and has to be noticed again after each restart. In those 30 seconds a charge ends, and shed equipment comes back (REVIEWS.md).
-- **Switches.** It connects the generator only once the grid switch has been released and has read open for six seconds, and keeps it connected only while that reads open. Connecting the grid waits for the generator's switch in the same way. A restart takes over a generator that reads connected only if the grid switch reads open. A switch's relay is closed only after the other's has been written open, and the chosen one is always told to close unless a write fails.
-- **Stuck switches.** While the generator's switch reads closed and the grid's doesn't read open, no step begins a run, and one that's under way only goes on through its timed phases to a stop. Nothing turns the fuel on meanwhile, not even a restart or a `reset`. Once both have read closed for five seconds without a break or a restart, the fuel and the starter are off.
-- **Keeping the grid.** It lets go of the grid only to load a generator whose switch reads open, or because that switch reads closed. It takes the grid back once the generator isn't wanted and its switch has read open for six seconds.
-- **Voltage.** It releases the generator at any step where its voltage is out of range or can't be read.
-- **Cranking.** Each crank is counted, is within the limit, and begins only once that count is reported saved. It's never begun or continued unless the engine reads stopped. Apart from a `reset`, only a good start lowers the count.
-- **Failed runs.** An engine that's cooling after a FAULT isn't warmed or loaded again until its fuel has been cut, unless there's a `reset`. That holds across a restart, once the failure has been saved.
-- **Timeouts.** No step leaves the engine cranking, warming, loading or cooling past that phase's timeout. A restart begins the timers again.
-- **Warming and cooling.** The generator is connected only after a full warming, unless a restart finds it running with its switch closed and that relay left on. Its fuel is cut only after a full cooling with its switch told to open, unless the engine reads stopped or both switches have read closed for five seconds. A restart that's told the fuel was left on cuts it only if the engine reads stopped.
-- **Starting.** The generator is needed when there's no grid, the battery is at its start level, and there's fuel to spare with no stop at the reserve. When it's needed or being tested, good readings take it from each phase to the next and connect it. That assumes clear holds, attempts left, a count that can be saved, and switches that aren't stuck as above.
-- **The reserve.** A stop for fuel begins at the reserve, and ends at a level above the reserve plus the gauge's tolerance, or at a `reset` while the level is unknown. One from an earlier run also waits for the gauge to confirm that level. Until it ends, the fuel is never turned on.
-- **Brief returns.** After a bad reading, the grid isn't trusted until the whole return time has passed without another. Until then a sound generator keeps the load, unless the battery is full, the charge times out, the fuel is at its reserve, the engine is held, or a test that was its only reason to run ends. A restart skips that wait if the engine is stopped and nothing is shed.
-- **Holds.** While the keeper knows of a hold, or can't read the holds, no step or restart turns on the fuel or the starter, and no step begins a run. After any step with a hold, the starter is off, the generator is released, and the engine has fuel only to cool. A crank that a hold ends stays counted.
-- **Tests.** A test passes only once the generator has carried the tower at every step for the time asked, counted from no earlier than the request. A fault, a dropped load, a hold, the reserve or a restart ends it. It fails if its run hasn't begun within ten seconds, not counting a cooling or a rest with nothing else in the way. No step begins a run without a charge or a test. Time off the grid for a test isn't taken for a stuck switch, and once a test is saved, a restart doesn't mistake its run for a charge.
-- **Shedding for fuel.** Only minor equipment is shed for fuel. With no grid, items go until the fuel is forecast to reach the delivery, and no further. If it never would, or the level is unknown, all the minor ones go. An item comes back with the grid, or when there's a gauge's tolerance to spare. The forecast adds the burn's tolerance. It counts all the fuel above the reserve, even while a stop at the reserve keeps the engine from using it (REVIEWS.md).
-- **Shedding for the battery.** With no supply, each item is shed at its level or below, and sooner only if an item after it has reached its own. With no `off_percent`, the link's level is `cutoff_percent`, and any other item's is `low_percent`. Items come back once the keeper has the grid, the generator or a battery above `start_percent`, and no sooner. While the battery can't be read, nothing more is shed for it.
-- **Shedding across a restart.** A new keeper begins with whatever was off for the battery still off, and brings it back by the same rule. That assumes the same config, and relays that still show all that was shed. A power cut that empties relays/ forgets it.
+- **Switches.** The keeper connects the generator only after the grid's switch has read open for six seconds, and the other way round. A restart takes over a connected generator only if the grid's switch reads open.
+- **The grid's line.** The fuel is never turned on while the generator's switch reads closed and the grid's doesn't read open. It's cut once one keeper has seen both closed for five seconds.
+- **Starting.** When the battery needs a charge, good readings take the engine through each phase to the load, unless the holds, the attempt count, the reserve or the switches stand in the way.
+- **Cranking.** Each crank is counted and saved before it begins, and the starter turns only while the engine reads stopped.
+- **Timeouts.** No decision leaves the engine cranking, warming, loading or cooling past its timeout. A restart begins those timers again.
+- **Warming and cooling.** The engine warms fully before it's connected, unless a restart finds it loaded. It cools fully before its fuel is cut, unless it reads stopped or both switches are closed.
+- **Faults.** The generator is released as soon as its voltage is bad or unreadable. An engine that has failed only cools and stops, unless there's a `reset`, or a restart before the failure is saved.
+- **Brief returns.** The grid's return doesn't take a charging generator off the tower until it has lasted for `grid_return_seconds`.
+- **The reserve.** After a stop at the reserve, the fuel isn't turned on until the level shows a refill, or there's a `reset` while the level is unknown.
+- **Holds.** While the keeper knows of a hold, or can't read the holds, it turns on neither the fuel nor the starter. An engine that it knows to be held has fuel only to cool.
+- **Load tests.** A `test` passes only if the generator read as carrying the tower for the whole time asked.
+- **Shedding.** Equipment is told to go off in the configured order, with the link last. Only minor items go for fuel, and only as the forecast requires, or all of them if the level is unknown. With no supply, each item goes at its battery level, or sooner to keep the order.
+- **Losses.** Within one set of fuel books, a fall in the level is flagged if it's more than the counted engine hours and the tolerances explain, and not otherwise.
 
-These are proved of other parts.
-- **The order of shedding** (src/relays.stet). Equipment is told to go off in the configured order, and to come on in reverse. The link is told to go off only once all the rest have been written off. If one of those writes fails, the link is told to be on, even if it was already off for the battery.
-- **The attempt limit across restarts** (src/restarts.stet). The cranks since the last good start or `reset` never pass the limit, through any order of steps, saves, failed saves, a damaged count and restarts. A run that a restart finds is a good start only once it has carried the load for `prove_seconds`. That's proved of the real controller and saver, joined by a model of `run`'s tasks and of a disk that keeps the old count or the new. The model has one config, can always read a `reset`, and never loses state/attempts.json. Without that file, a keeper starts with a new set of attempts and no stop at the reserve. The real code is proved to save the count durably and to start from what it saved. If the count is damaged, an old `reset` can't renew it.
-- **The reserve across restarts** (src/restarts.stet). In the same model, once a stop at the reserve has been saved, no restart ends it or turns the fuel on, unless the file is damaged.
-- **One crank for a test** (src/one_crank.stet). While one request's test is running, the engine is cranked once at most, through any order of steps, resets, other tests and restarts, whatever those find saved. That's proved of the real controller and the code that notices requests, joined by a model in which no two requests have the same time.
-- **Jobs** (src/holds.stet). Holding or releasing one job changes no other. A running keeper forgets a job only on reading a sound file without it, and never takes the engine to be free on a read that's five seconds old.
-- **A starter that was left on** (src/main.stet). `run` tells it to turn off even if the config or the state folder is broken, unless another keeper holds the site.
-- **Saves** (src/keeper.stet). No task that runs with the control loop writes, locks or syncs any file but a relay's.
-- **Sags** (src/engine.stet). A generator that keeps dropping the load has one load timeout for all its tries. It gets a new one only after it has held the load for that long.
-- **Losses** (src/audit.stet). Over any series of levels and engine hours, a loss is flagged only if the level has fallen from an earlier one by more than the allowed burn and the gauge's tolerance together. Between any two levels, all of the fall beyond those two is flagged, however slowly it came. That covers one unbroken set of books, and can't see a theft that a delivery covers up between two readings. An honest burn can still be flagged if no keeper was there to count its hours, or if the gauge's tolerance is 0 (REVIEWS.md).
+Three more rules are proved of the real controller inside a hand-written model of restarts (src/restarts.stet and src/one_crank.stet). Cranking stops at the attempt limit, a saved stop at the reserve lasts, and one `test` cranks once at most. The model assumes that the config stays the same, that state/attempts.json is never lost, and that no two tests are asked for at the same instant. Damage to that file forgets a stop at the reserve.
 
 ### Only tested
-The rest is tested, mostly against a model tower that fails the test if it's mistreated.
-- Reading the sensors' files and judging their age, and the medians that the proofs take as the fuel's and the battery's levels. So the limits on false battery readings are only tested, as is that the gauge confirms a refill after a restart, and not a splash.
-- Writing a relay's file, and reading back at a restart what was left on or shed.
-- Reading and writing the holds' file, so that holds given at once all count, outlast a power cut and are obeyed within five seconds. So is that a lost file lets no command end another job's hold, and when `status` says STOPPED.
-- That `test` is refused when it should be, reaches the keeper in time, and has its verdict remembered through a restart.
-- That a keeper waits for a late driver, and that two closed switches are timed while it waits for its other sensors to answer.
-- That the loop keeps stepping, even while a save is stalled, that a whole start reaches the load, and that a surge is a fault.
-- That the forecast is what a tower really burns, that its margin covers warming and cooling, and that the announced delivery reaches it. So is the outlook in `status`, which assumes an engine that never stops while the battery can't be read.
-- Which moments count as engine hours, the size of a delivery, the accounts, the alarms, and the wording of the log and of `status`, including the reason that's given for shedding.
-- That the real tasks keep the attempt count and the fuel books through kills, power cuts and disk failures. Those simulations try only a sample of the possible faults.
+Everything else is only tested, mostly against a model tower that fails the test if it's mistreated. src/scenes/ runs the whole program on a simulated machine, with a file for each subject. The scripts in test/ run the built program.
 
-The config's limits, such as distinct names and the range of `off_percent`, are checked at run time as it's read. test/run.sh takes the built program through an outage, test/service.sh through a service visit, test/levels.sh through a restart with an item off at its own level, and test/slow_disk.sh through stalled renames, if strace is there. Nothing has been tried on real hardware.
+- Reading and writing the sensors' and relays' files is only tested, as are the medians that steady the fuel and battery levels, and so what's said above of false readings.
+- So is the holds' file: that a hold outlasts a power cut, is obeyed within five seconds and survives the file's loss, and when `status` says STOPPED.
+- So are waiting for a late driver, carrying on through a slow disk, and getting a `test` to the keeper.
+- So are the forecast's match to a tower's burn, the counting of engine hours, the alarms, and all that the log and `status` say.
+- Kills, power cuts and disk failures are tried on the real tasks, but only a sample of them.
+
+The config's limits are checked each time that it's read.
+
+## Known limits
+These include the known exceptions to the rules in NOTES.md.
+
+**The engine may run when it shouldn't.**
+- A keeper that starts with no holds' file takes that for no holds, and may crank.
+- If the holds are damaged and the keeper restarts while a held engine cools in an outage, that engine is warmed and loaded again. That can happen even if the grid is back.
+- A keeper that's stopped, or that exits on a mistyped config, leaves a running engine unwatched. A bad config makes `hold` fail too.
+- If the generator's switch is closed and the grid's can't be read, a run that's under way takes minutes to time out and stop. If only the generator's is stuck closed, the engine warms and cools under load.
+- If state/attempts.json is deleted, the next keeper has a new set of attempts. If it's deleted, damaged or couldn't be saved, that keeper forgets a stop at the reserve.
+- A restart can skip the rest after a run.
+- Four seconds of a battery reading outside 0 to 100 can start a charge, because the battery then counts as unreadable. While it's unreadable, nothing more is shed for it, and only the grid ends a charge. With a grid switch that stuck, even that doesn't.
+- A keeper that finds the fuel or the generator's relay on doesn't wait for the driver, and takes over after four seconds. A late driver can then cause shedding and a short run.
+
+**The tower may lose power sooner.**
+- A power cut that empties relays/ forgets what was shed. A restart that finds only the minor items off may bring them back early.
+- With the grid's switch stuck open, a restart trusts the grid for 30 seconds. That ends a charge, and brings shed equipment back.
+- During a stop at the reserve, the forecast counts fuel that the engine isn't yet allowed to use. So `status` may say `enough`, with nothing shed.
+- If an item's relay can't be written, the link is kept or turned on, even at a flat battery, though the log and `status` call it shed.
+- `test` leaves a good grid even if the battery is flat.
+- A `load_timeout_seconds` near 10 can lock out a sound engine if the driver is slow.
+- A keeper acts on its first reading, so a false one can start or end a charge, or begin a stop at the reserve. A gauge that comes back from silence is outvoted by its old readings for 15 seconds.
+- A restart can't tell why an item is off. One that went for fuel may be blamed on the battery, and stay off after a refill. Moving a shed item later in the order sheds all those before it.
+
+**The fuel books can be wrong.**
+- An honest burn is flagged if `gauge_tolerance_litres` is 0, or if no keeper was running to count it. A gauge that reads 0 for over 15 seconds has the whole tank flagged.
+- A theft can be hidden by damaged books, or by a delivery between two readings. A gauge that reads below 0 counts as unreadable, so that tank is neither flagged nor stopped at the reserve.
+- Around a delivery, the account may not add up. A theft may show as a short delivery too, and a run's fuel may land in the next account.
+
+**Some disk faults aren't ridden out.**
+- A slow save only delays a crank, the log and `status`. But a stall in relays/ stops all control, and one in state/ can hold up a keeper that's starting. `hold` may wait too, and nothing is held until it says so.
+- On a full disk the engine isn't cranked, and the alarm for that isn't seen until there's room.
