@@ -1,6 +1,8 @@
 # Notes
 
 ## Rules that must always hold
+README.md gives their exceptions, under "Known limits".
+
 1. The generator is never connected until the grid switch is confirmed open, and the grid is never connected until the generator's switch is. While the generator's switch reads closed and the grid's doesn't read open, the engine isn't kept running, and nothing turns its fuel on, not even a restart or a `reset`. It never keeps its fuel once both have read closed for five seconds.
 2. Cranking stops at the attempt limit, even across restarts and power cuts. No restart gives back a failed start's attempt.
 3. Equipment is shed in the configured order, and the link serving other towers goes last.
@@ -19,56 +21,63 @@
 16. However late the driver first appears, the relays move as if the keeper had started just after it.
 
 ## Other rules
-- Sensors and relays are files, which the site's I/O driver connects to the wires.
-- A crank that can't be counted, because the disk is full or the saved count is damaged, isn't made, even if the tower then goes dark.
-- A start is good once the generator has carried the load for `prove_seconds`, or is running with its voltage when the keeper that began the run no longer needs it. A stall, or a timeout in warming or loading, leaves the attempt counted.
-- A failed run is remembered until the engine reads stopped, a new run begins or there's a `reset`. A restart doesn't show its FAULT again.
-- A voltage that's too high under load is a fault at once, and the engine cools and stops. After one that's low or unreadable, the generator takes the load again if it can within the load timeout.
-- Spells of loading share one load timeout. It starts afresh once the generator has held the load for that long without a break.
-- `run_timeout_seconds` counts from when the charge was first needed, including any hours without fuel or attempts.
+### Attempts
+- A crank that can't be counted isn't made, even if the tower then goes dark.
+- A start is also good if the generator is running with its voltage when the keeper that began the run no longer needs it. One that a restart finds stays counted until it has carried the load for `prove_seconds`. A stall, or a timeout in warming or loading, leaves the attempt counted.
 - Neither time nor the grid's return gives attempts back. A crash just before a crank may cost one.
 - A damaged attempt count is taken to be at the limit, and needs a `reset` after the keeper has started. If the disk gives an error when the count is read, or the count is damaged and the last `reset` can't be read, the keeper exits, to be restarted.
-- Stopping the keeper ends a crank, and leaves every other relay as it is, so a running engine goes on unwatched. The next run takes it over, and doesn't trust the grid until the return time has passed. If it can't read the engine, it takes it to be running if its fuel was left on, and warms it again, or cools it if that run had failed.
-- Until the driver appears, holds and deliveries are taken as usual, a test fails, and a `reset` waits. There's no alarm about a relay, and nothing is shed, even if an earlier keeper had seen the driver.
-- The engine counts as running if its sensor says so, or the generator gives `min_volts` or more.
-- An engine that can't be read isn't cranked. If that begins during a crank, the crank ends and it's taken to have fired.
+
+### The engine
+- The engine counts as running if its sensor says so, or the generator gives `min_volts` or more. If it becomes unreadable during a crank, the crank ends and it's taken to have fired.
 - An engine that's running when the keeper starts, or when it's needed, is taken over without a crank, unless the switches (rule 1), a failed run, the reserve or the holds keep its fuel off. Its hours count, whoever started it.
+- A voltage that's too high under load is a fault at once. After one that's low or unreadable, the generator takes the load again if it can. Those tries share one load timeout, which starts afresh once the generator has held the load for that long without a break.
+- A failed run is remembered until the engine reads stopped, a new run begins or there's a `reset`. A restart doesn't show its FAULT again.
+- `run_timeout_seconds` counts from when the charge was first needed, including any hours that were held, or without fuel or attempts.
+
+### Starting and stopping the keeper
+- Stopping the keeper ends a crank, and leaves every other relay as it is. `run` turns the starter off even if the config or state/ is broken, unless another keeper has the site.
+- A restart that finds the engine running, or anything shed, doesn't trust the grid until the return time has passed. If it can't read the engine, it takes it to be running if its fuel was left on, and warms it again, or cools it if that run had failed.
+- Until the driver appears, holds and deliveries are taken as usual, a test fails, and a `reset` waits. The sensors' alarms begin after four seconds. There's no alarm about a relay, and nothing is shed, even if an earlier keeper had seen the driver.
+
+### The switches
 - The tower is left on the grid whenever the generator isn't taking the load, even if the grid is down, or its voltage is too low or too high.
-- The grid isn't reconnected while the generator's contact can't be read, even if the tower then goes dark.
-- While the generator's switch can't be read, or its relay can't be written, the tower isn't taken off the grid. Each start then ends at the load timeout.
-- The five seconds with both switches closed count from a keeper's first reading of them, so a restart begins them again. The FAULT is raised only if the fuel was on. Like any other, it's shown until the next start, `reset` or restart, while the alarm lasts as long as the overlap. The engine may start again once it has rested and a switch has opened, with no `reset`.
-- If only the generator's switch is stuck closed, the engine is still run, though it then warms and cools under load.
-- If the grid is steady but its switch hasn't read closed for 30 seconds, the keeper raises an alarm and acts as in an outage. Time for which a test has the tower off the grid doesn't count.
-- A reading is used until its file is four seconds old, even if the date jumps meanwhile. The fuel level is the median of the last 30 seconds in which the gauge could be read, and is unknown after 30 seconds of silence. The books take a level only if the gauge could be read for 15 of the last 30 seconds.
-- The battery's level is the median of the last 20 seconds in which it could be read, and is unknown as soon as it can't be. After a long silence it stays unknown for ten seconds, unless it reads as it did before. `status` shows the latest reading, and not that median.
-- A battery reading outside 0 to 100 is unreadable, so three or four seconds of that can start a charge.
-- An unreadable grid counts as down. In an outage, an unreadable battery starts a charge, and an unreadable gauge sheds all the minor equipment but doesn't stop the engine. So a driver that's away for a few seconds can cause a short run.
-- Only what the config lists as minor is shed for fuel. The major equipment and the link stay on, even if the fuel then runs out before the delivery.
-- The fuel forecast assumes no grid until the delivery. For shedding and for `status`, it takes the burn to be `litres_per_hour` plus `burn_tolerance_percent`. That margin has to cover warming and cooling. It leaves out the battery's charge, and is made again at every step. Nothing is shed while the grid is steady.
-- An unreadable battery runs the engine throughout an outage. So while it can't be read, `status` judges the fuel by an engine that never stops. That doesn't change what's shed.
+- While the generator's switch can't be read, or its relay can't be written, the tower isn't taken off the grid, and each start ends at the load timeout. Nor is the grid reconnected, even if the tower then goes dark.
+- Two closed switches raise a FAULT only if the fuel was on. Like any other, it's shown until the next start, `reset` or restart, while the alarm lasts as long as the overlap. The engine may start again once it has rested and a switch has opened, with no `reset`.
+- If the grid is steady but its switch hasn't read closed for 30 seconds, the keeper raises an alarm and acts as in an outage. Once the generator has the tower, that switch isn't tried again until the charge ends. Time for which a test has the tower off the grid doesn't count.
+
+### Readings
+- A reading is used until its file is four seconds old, even if the date jumps meanwhile.
+- The fuel level is the median of the last 30 seconds in which the gauge could be read, and is unknown after 30 seconds of silence. The books take a level only if the gauge could be read for 15 of the last 30 seconds.
+- The battery's level is the median of the last 20 seconds in which it could be read, and is unknown as soon as it can't be. After a long silence it stays unknown for ten seconds, unless it reads as it did before. A new keeper sheds and restores nothing for that level until it has been read for ten seconds. `status` shows the latest reading, and not the median.
+- An unreadable grid counts as down, and an unreadable gauge doesn't stop the engine. So a driver that's away for a few seconds can cause a short run.
+
+### Fuel and shedding
+- The fuel forecast assumes no grid until the delivery. It leaves out the battery's charge, and is made again at every step. Nothing is shed while the grid is steady.
+- While the battery can't be read, `status` judges the fuel by an engine that never stops. That doesn't change what's shed.
 - Equipment that was shed for fuel comes back once there's a gauge's tolerance to spare.
-- A stop at the reserve is remembered through restarts and power cuts. It ends when the level is above the reserve plus the gauge's tolerance, which after a restart takes 15 seconds of such readings. A new `reset` also ends it, but only if the level is unknown when the keeper takes that reset.
-- That stop is saved with the attempt count. If nothing was saved, or it's damaged, the keeper starts with no stop. So a keeper that dies while its disk is failing forgets it, and the next one takes again a `reset` that couldn't be recorded.
-- A restart at the reserve never turns the fuel on. An engine that still has its fuel isn't loaded, but is warmed and cooled again before it stops.
-- Equipment that was shed for the battery comes back with the grid or the generator, or once the battery is above `start_percent`.
-- A restart learns what's shed from the relays' files, and leaves it off until those rules bring it back. If anything is shed, the grid isn't trusted until the return time has passed. Equipment whose file is missing counts as on, so a power cut that empties relays/ forgets what was shed.
-- The relays don't say why an item is off, so a restart assumes both the fuel and the battery wherever it could be either. A minor item with its own level that went for fuel then also waits for a supply, or a battery above `start_percent`. Minor items that go at `low_percent` are taken to be off for fuel alone if the last of the items that go with them is still on, and no major one is off.
+- After a restart, it takes 15 seconds of readings to end a stop at the reserve. An engine that the restart finds with its fuel on isn't loaded, but is warmed and cooled again before it stops.
+- A `reset` that couldn't be recorded is taken again by the next keeper.
+- A restart assumes that an item is off for both the fuel and the battery wherever it could be either. Minor items that go at `low_percent` are taken to be off for fuel alone if the last of the items that go with them is still on, and no major one is off.
 - The log gives each shed item its own reason, and the battery if both apply. After a restart it gives the fuel for minor items that the fuel keeps off, if the battery reads above `start_percent` and more than the link is on.
-- Equipment whose relay can't be written is passed over, but the link then stays on.
-- The log has a reconciliation after each run of a minute or more, and at least daily, as soon as the gauge can be read. Its times are UTC.
-- The gauge's tolerance is from the top of its wobble to the bottom, and its default is 5 L.
-- A flagged loss is the gauge's fall less the most that the engine may burn, so it can be out by the gauge's tolerance. A long theft may be flagged in several parts. Fuel that's burned while no keeper is running is unexplained too. A crash may flag a loss twice.
+- Equipment whose relay can't be written is passed over.
+
+### The log and the books
+- The log has a reconciliation after each run of a minute or more, and at least daily, as soon as the gauge can be read.
+- A flagged loss is the gauge's fall less the most that the engine may burn, so it can be out by the gauge's tolerance. A long theft may be flagged in several parts. A crash may flag a loss twice.
 - Fuel books that can't be read, whether for damage or a disk error, are begun again, and the log says so.
 - The log is never trimmed, and may be rotated by renaming it. While the disk fails, 100,000 lines wait in memory, and later ones are counted and dropped.
+
+### Holds
 - The keeper reads the holds twice a second, and logs the changes that it sees. So it logs each standing hold again when it starts, and not a release that came while it was down.
-- The holds count as unreadable after one failed read, or four seconds without an answer, or if their file vanishes while a job holds. The jobs that the keeper last saw still hold. While the file can't be read, `hold`, `release` and `test` exit 1 and change nothing.
-- Those commands take a missing file for no holds only if no keeper is running, or it agrees within two seconds. So a site's first hold is refused while its keeper can't lock state/unheld.lock.
-- Holds that can't be read don't stop a run that's under way, even through a restart, unless that keeper had already seen a hold.
-- A crank that a hold ends raises no FAULT, and is followed by a rest. If the engine may have fired, it cools first. A hold cuts a warming short, and that start is good if the generator has its voltage and there's been no restart since it began.
+- The holds count as unreadable after one failed read, or four seconds without an answer. The jobs that the keeper last saw still hold. If it saw none, a run that's under way goes on.
+- `hold`, `release` and `test` take a missing file for no holds only if no keeper is running, or it agrees within two seconds. So a site's first hold is refused while its keeper can't lock state/unheld.lock.
+- A crank that a hold ends stays counted, raises no FAULT, and is followed by a rest. If the engine may have fired, it cools first. A hold cuts a warming short.
 - A hold doesn't end the need for a charge, so one that it interrupted goes on after the release.
-- A test lets a cooling run to its end, and cranks after the rest. If the engine is already running for a charge, or was started by hand, the test uses that run.
+
+### Load tests
+- If the engine is already running for a charge, or was started by hand, the test uses that run.
 - A test fails once anything but a cooling or a rest has stood in its way for ten seconds, even during one of those. That includes a keeper that was too held up to see the request.
 - Any break in carrying the tower is a dropped load, even a sag that a charge would ride out.
 - The keeper logs `test: requested` when it takes a test. One that's replaced gets no verdict.
-- A test that a restart ends is failed by the next keeper, at that time. A keeper that finds the engine running for a test, or cooling after one, takes that for a charge only if one was under way. It still distrusts the grid for the return time, so it may shed, or charge a battery that's at its start level.
-- The latest test is saved with the attempt count. If that file is damaged, or the verdict couldn't be saved, the next keeper reports the test as ended by the restart.
+- A test that a restart ends is failed by the next keeper, at that time. So is one whose verdict couldn't be saved, or was lost with a damaged attempt count.
+- A keeper that finds the engine running for a test, or cooling after one, takes that for a charge only if one was under way. It still distrusts the grid, so it may shed, or charge a battery that's at its start level.
