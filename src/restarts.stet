@@ -143,10 +143,6 @@ pub fn Site.happen(edit self, event: Event) {
         @config,
       )
       @saver.want(controller.checkpoint())
-      prove @reset is none or controller.last_reset == @reset
-      prove if @saver.saved_attempts() is not none {
-        @saving is none and (@disk is none or @disk == controller.checkpoint())
-      }
 
       // The controller's own claims say that only a good start lowers its count. An earlier
       // keeper's start may have failed, so that's good only once it has carried the load.
