@@ -133,8 +133,8 @@ The proofs are about what the keeper decides and tells the relays, for any readi
 - **Starting.** When the battery needs a charge, good readings take the engine through each phase to the load, unless the holds, the attempt count, the reserve or the switches stand in the way.
 - **Cranking.** Each crank is counted and saved before it begins, and the starter turns only while the engine reads stopped.
 - **Timeouts.** No decision leaves the engine cranking, warming, loading or cooling past its timeout. A restart begins those timers again.
-- **Warming and cooling.** The engine warms fully before it's connected, unless a restart finds it loaded. It cools fully before its fuel is cut, unless it reads stopped or both switches are closed.
-- **Faults.** The generator is released as soon as its voltage is bad or unreadable. An engine that has failed only cools and stops, unless there's a `reset`, or a restart before the failure is saved.
+- **Warming and cooling.** The engine warms fully before it's connected, unless a restart finds it loaded. It cools fully before its fuel is cut, unless it reads stopped or both switches have read closed for five seconds.
+- **Faults.** The generator is released as soon as its voltage is bad or unreadable. After a fault, the engine isn't warmed or loaded again until its fuel has been cut, unless there's a `reset`, or a restart before the failure is saved.
 - **Brief returns.** The grid's return doesn't take a charging generator off the tower until it has lasted for `grid_return_seconds`.
 - **The reserve.** After a stop at the reserve, the fuel isn't turned on until the level shows a refill, or there's a `reset` while the level is unknown.
 - **Holds.** While the keeper knows of a hold, or can't read the holds, it turns on neither the fuel nor the starter. An engine that it knows to be held has fuel only to cool.
@@ -165,7 +165,7 @@ These include the known exceptions to the rules in NOTES.md.
 - If the generator's switch is closed and the grid's can't be read, a run that's under way takes minutes to time out and stop. If only the generator's is stuck closed, the engine warms and cools under load.
 - If state/attempts.json is deleted, the next keeper has a new set of attempts. If it's deleted, damaged or couldn't be saved, that keeper forgets a stop at the reserve.
 - A restart can skip the rest after a run.
-- Four seconds of a battery reading outside 0 to 100 can start a charge, because the battery then counts as unreadable. While it's unreadable, nothing more is shed for it, and only the grid ends a charge. With a grid switch that stuck, even that doesn't.
+- Four seconds of a battery reading outside 0 to 100 can start a charge, because the battery then counts as unreadable. While it's unreadable, nothing more is shed for it, and the charge goes on until the grid is back. If the grid's switch has stuck, it goes on even then.
 - A keeper that finds the fuel or the generator's relay on doesn't wait for the driver, and takes over after four seconds. A late driver can then cause shedding and a short run.
 
 **The tower may lose power sooner.**
